@@ -1,0 +1,109 @@
+// One precinct: what has been entered for it, and which figures the county counts.
+import json { Json }
+import ./ballots { Count, Votes }
+
+pub table Source | title: Str     | noun: Str {
+  phoned         | "Phoned in"    | "phoned figures"
+  tally          | "Signed tally" | "signed tally"
+}
+
+// A part of the signed tally that has its own subtotal, such as the mail ballots.
+pub data Batch { name: Text, votes: Votes }
+
+pub data Figures {
+  phoned: Votes? = none,
+  tally: Votes? = none,
+  ballots_cast: Count? = none,
+  batches: List<Batch> = [],
+}
+
+// What staff copy from one call or one tally sheet. A sheet with no votes withdraws that source.
+pub data Sheet {
+  source: Source,
+  votes: Votes?,
+  ballots_cast: Count? = none,
+  batches: List<Batch> = [],
+}
+
+// The figures that staff settled on.
+pub type Choice = phoned | tally | corrected(Votes)
+
+pub data Precinct { key name: Text, figures: Figures = Figures {}, choice: Choice? = none }
+pub Precinct is Json
+
+pub table Status | label: Str {
+  over_ballots   | "Over ballots"
+  differs        | "Differs"
+  agrees         | "Agrees"
+  tally_only     | "Not phoned"
+  awaiting_tally | "Awaiting tally"
+  unreported     | "No figures"
+  settled        | "Settled"
+}
+
+pub fn Figures.votes(self, source: Source) -> Votes? {
+  match source {
+    :phoned => @phoned
+    :tally => @tally
+  }
+}
+
+// Until staff choose, the phoned figures stand, whatever the tally says.
+pub fn Figures.chosen(self, choice: Choice?) -> Votes? {
+  match choice {
+    none => if @phoned is none { @tally } else { @phoned }
+    some(:phoned) => @phoned
+    some(:tally) => @tally
+    some(:corrected(votes)) => votes
+  }
+}
+
+// A sheet that leaves the ballots cast blank keeps the number that's already known.
+pub fn Figures.after(self, sheet: Sheet) -> Figures {
+  ballots_cast = if sheet.ballots_cast is none { @ballots_cast } else { sheet.ballots_cast }
+  match sheet.source {
+    :phoned => Figures { ..self, phoned: sheet.votes, ballots_cast }
+    :tally => Figures { ..self, tally: sheet.votes, ballots_cast, batches: sheet.batches }
+  }
+}
+
+// Whether the sheet would replace a count that was entered before, which takes a reason.
+pub fn Figures.is_amended_by(self, sheet: Sheet) -> Bool {
+  earlier = @votes(sheet.source)
+  changes_votes = earlier is not none and earlier != sheet.votes
+  changes_ballots = @ballots_cast is not none and @ballots_cast != @after(sheet).ballots_cast
+  changes_votes or changes_ballots
+}
+
+pub fn Figures.has_rows(self, rows: Size) -> Bool {
+  (@phoned?.size else rows) == rows
+    and (@tally?.size else rows) == rows
+    and @batches.all(batch => batch.votes.size == rows)
+}
+
+// How many votes a source has beyond what the ballots allow. It's 0 until both are known.
+pub fn Figures.excess(self, source: Source, seats: Size) -> Int {
+  votes = @votes(source) else return 0
+  ballots.excess(votes, @ballots_cast else return 0, seats)
+}
+
+// The figures that go into the county's totals.
+pub fn Precinct.counted(self) -> Votes? { @figures.chosen(@choice) }
+
+pub fn Precinct.is_settled(self) -> Bool { @choice is not none }
+
+pub fn Precinct.status(self, seats: Size) -> Status {
+  claim (result == :settled) == (@choice is not none)
+
+  if @is_settled() { return :settled }
+  if @figures.excess(:phoned, seats) > 0 or @figures.excess(:tally, seats) > 0 {
+    return :over_ballots
+  }
+
+  match (@figures.phoned, @figures.tally) {
+    (some(phoned), some(tally)) => if phoned == tally { :agrees } else { :differs }
+    (some(_), none) => :awaiting_tally
+    (none, some(_)) => :tally_only
+    (none, none) => :unreported
+  }
+}
