@@ -49,12 +49,15 @@ pub fn Figures.votes(self, source: Source) -> Votes? {
 }
 
 // Until staff choose, the phoned figures stand, whatever the tally says.
-pub fn Figures.chosen(self, choice: Choice?) -> Votes? {
+pub fn Figures.provisional(self) -> Votes? {
+  if @phoned is none { @tally } else { @phoned }
+}
+
+pub fn Figures.chosen(self, choice: Choice) -> Votes? {
   match choice {
-    none => if @phoned is none { @tally } else { @phoned }
-    some(:phoned) => @phoned
-    some(:tally) => @tally
-    some(:corrected(votes)) => votes
+    :phoned => @phoned
+    :tally => @tally
+    :corrected(votes) => votes
   }
 }
 
@@ -88,7 +91,15 @@ pub fn Figures.excess(self, source: Source, seats: Size) -> Int {
 }
 
 // The figures that go into the county's totals.
-pub fn Precinct.counted(self) -> Votes? { @figures.chosen(@choice) }
+pub fn Precinct.counted(self) -> Votes? {
+  claim if @choice is none and @figures.phoned is not none { result == @figures.phoned }
+  claim if @choice is none and @figures.phoned is none { result == @figures.tally }
+  claim if @choice is some(:phoned) { result == @figures.phoned }
+  claim if @choice is some(:tally) { result == @figures.tally }
+  claim if @choice is some(:corrected(votes)) { result == votes }
+
+  if @choice is some(choice) { @figures.chosen(choice) } else { @figures.provisional() }
+}
 
 pub fn Precinct.is_settled(self) -> Bool { @choice is not none }
 

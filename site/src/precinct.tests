@@ -3,11 +3,11 @@ const both = Figures { phoned: [61, 30], tally: [16, 30], ballots_cast: 100 }
 fn status_of(figures: Figures) -> Status { Precinct { name: "Mill", figures }.status(1) }
 
 test "the phoned figures are counted until staff choose" {
-  expect both.chosen(none) == [61, 30]
-  expect both.chosen(Choice.tally) == [16, 30]
-  expect both.chosen(Choice.corrected([17, 30])) == [17, 30]
-  expect Figures { tally: [16, 30] }.chosen(none) == [16, 30]
-  expect Figures {}.chosen(none) is none
+  expect both.provisional() == [61, 30]
+  expect both.chosen(:tally) == [16, 30]
+  expect both.chosen(:corrected([17, 30])) == [17, 30]
+  expect Figures { tally: [16, 30] }.provisional() == [16, 30]
+  expect Figures {}.provisional() is none
 }
 
 test "each status follows from what has been entered" {

@@ -1,0 +1,138 @@
+// A contest and every change that can be made to it. Other files can only read its fields, so the
+// claims here hold whatever the page does.
+import json { Json }
+import ./ballots
+import ./log { Entry, Stamp }
+import ./precinct { Choice, Figures, Precinct, Sheet }
+import ./refusal { Refusal }
+
+pub type Contest {
+  pub readonly title: Text,
+  pub readonly candidates: List<Text>,
+  pub readonly seats: Size,
+  pub readonly precincts: List<Precinct>,
+  pub readonly log: List<Entry> = [],
+}
+  claim 1 <= @seats < @candidates.size
+  claim every p in @precincts { p.figures.has_rows(@candidates.size) }
+  // No settled precinct shows more votes than its ballots allow. This is written from the spec, and
+  // shares no code with the check that `settle` makes.
+  claim every p in @precincts {
+    if p.choice is not none {
+      p.counted() is some(votes)
+        and p.figures.ballots_cast is some(cast)
+        and votes.size == @candidates.size
+        and votes.sum() <= cast * @seats
+        and every count in votes { count <= cast }
+    }
+  }
+  // Nothing is ever taken out of the log, or changed in it.
+  claim every method {
+    @log.size >= old @log.size and @log[..old @log.size] == old @log
+  }
+
+pub Contest is Json
+
+pub fn Contest.new(title: Str, candidates: [Text], seats: Size, precincts: [Text]) -> Contest {
+  require 1 <= seats < candidates.size
+
+  Contest { title, candidates, seats, precincts: precincts.map(name => Precinct { name }) }
+}
+
+pub fn Contest.find(self, name: Str) -> Precinct? { @precincts.first_where(p => p.name == name) }
+
+fn Contest.place_of(self, name: Str) -> Size {
+  @precincts.find_where(p => p.name == name) else fail Refusal.unknown_precinct
+}
+
+// Records what staff copied from a call or a tally sheet.
+pub fn Contest.enter(edit self, name: Str, sheet: Sheet, stamp: Stamp) {
+  claim if fails { identical(self, old self) }
+  claim @precincts.size == old @precincts.size
+  claim every at, was in old @precincts {
+    now = @precincts[at]
+    now == was
+      or (was.name == name
+        and not was.is_settled()
+        and now == Precinct { ..was, figures: was.figures.after(sheet) }
+        and @log.size == old @log.size + 1)
+  }
+
+  // A tally that arrives never moves the count away from the phoned figures.
+  claim every at, was in old @precincts {
+    if sheet.source == :tally and was.figures.phoned is not none {
+      @precincts[at].counted() == was.counted()
+    }
+  }
+
+  place = @place_of(name)
+  if @precincts[place].is_settled() { fail Refusal.already_settled }
+  before = @precincts[place].figures
+  after = before.after(sheet)
+  if not after.has_rows(@candidates.size) { fail Refusal.wrong_rows }
+  if after == before { return }
+
+  is_amendment = before.is_amended_by(sheet)
+  if is_amendment and stamp.reason.is_blank() { fail Refusal.needs_reason }
+  event: log.Event = if is_amendment { :amended(before, after) } else { :entered(before, after) }
+  @log.push(Entry { stamp, subject: name, event })
+  @precincts[place].figures = after
+}
+
+// Says what stops a precinct with these figures from being settled on a choice, if anything does.
+pub fn Contest.obstacle(self, figures: Figures, choice: Choice) -> Refusal? {
+  if figures.tally is none { return :needs_tally }
+  cast = figures.ballots_cast else return :needs_ballots
+  votes = figures.chosen(choice) else return :needs_figures
+  if votes.size != @candidates.size { return :wrong_rows }
+  if not ballots.allow(votes, cast, @seats) { return :over_ballots }
+  none
+}
+
+pub fn Contest.settle(edit self, name: Str, choice: Choice, stamp: Stamp) {
+  claim if fails { identical(self, old self) }
+  claim @precincts.size == old @precincts.size
+  claim every at, was in old @precincts {
+    if was.name != name { @precincts[at] == was }
+  }
+
+  claim if succeeds { not stamp.reason.is_blank() }
+  claim if succeeds {
+    any at, was in old @precincts {
+      was.name == name
+        and @precincts[at] == Precinct { ..was, choice }
+        and @log
+          == old @log + [Entry { stamp, subject: name, event: :settled(was.figures, choice) }]
+    }
+  }
+
+  place = @place_of(name)
+  if @precincts[place].is_settled() { fail Refusal.already_settled }
+  figures = @precincts[place].figures
+  if @obstacle(figures, choice) is some(obstacle) { fail obstacle }
+  if stamp.reason.is_blank() { fail Refusal.needs_reason }
+
+  @log.push(Entry { stamp, subject: name, event: :settled(figures, choice) })
+  @precincts[place].choice = choice
+}
+
+pub fn Contest.reopen(edit self, name: Str, stamp: Stamp) {
+  claim if fails { identical(self, old self) }
+  claim @precincts.size == old @precincts.size
+  claim every at, was in old @precincts {
+    @precincts[at] == was
+      or (was.name == name and @precincts[at] == Precinct { ..was, choice: none })
+  }
+
+  claim if succeeds { not stamp.reason.is_blank() }
+  claim if succeeds {
+    @log.size == old @log.size + 1 and @log.last()?.stamp == stamp
+  }
+
+  place = @place_of(name)
+  choice = @precincts[place].choice else fail Refusal.not_settled
+  if stamp.reason.is_blank() { fail Refusal.needs_reason }
+
+  @log.push(Entry { stamp, subject: name, event: :reopened(@precincts[place].figures, choice) })
+  @precincts[place].choice = none
+}

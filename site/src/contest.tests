@@ -1,0 +1,58 @@
+import ./ballots { Count, Votes }
+import ./fixtures { because, report }
+
+fn mill(phoned: Votes?, tally: Votes?, cast: Count?) -> Contest {
+  var race = Contest("Mayor", ["Ann", "Bo"], 1, ["Mill"])
+  report(edit race, "Mill", phoned, tally, cast)
+  race
+}
+
+test "a precinct can be settled only on figures that its ballots allow" {
+  var race = mill([61, 30], [16, 30], 50)
+  expect race.settle("Mill", :phoned, because("Sure")) fails Refusal.over_ballots
+  expect race.settle("Mill", :corrected([21, 30]), because("Recount")) fails Refusal.over_ballots
+  expect race.settle("Mill", :corrected([20]), because("Recount")) fails Refusal.wrong_rows
+  race.settle("Mill", :corrected([20, 30]), because("Recount"))
+  expect race.precincts[0].counted() == [20, 30]
+}
+
+test "settling takes the tally, the ballots cast and a reason" {
+  var no_tally = mill([6, 3], none, 10)
+  expect no_tally.settle("Mill", :phoned, because("Sure")) fails Refusal.needs_tally
+  var no_ballots = mill([6, 3], [6, 3], none)
+  expect no_ballots.settle("Mill", :tally, because("Sure")) fails Refusal.needs_ballots
+  var no_call = mill(none, [6, 3], 10)
+  expect no_call.settle("Mill", :phoned, because("Sure")) fails Refusal.needs_figures
+  expect no_call.settle("Mill", :tally, because(" \n")) fails Refusal.needs_reason
+  expect no_call.settle("Dam", :tally, because("Sure")) fails Refusal.unknown_precinct
+}
+
+test "a settled precinct is locked until it's reopened" {
+  var race = mill([61, 30], [16, 30], 100)
+  fewer_ballots = Sheet { source: :tally, votes: [16, 30], ballots_cast: 10 }
+  expect race.reopen("Mill", because("Again")) fails Refusal.not_settled
+  race.settle("Mill", :tally, because("Reversed"))
+  expect race.settle("Mill", :phoned, because("Twice")) fails Refusal.already_settled
+  expect race.enter("Mill", fewer_ballots, because("Poll book")) fails Refusal.already_settled
+  expect race.reopen("Mill", because("")) fails Refusal.needs_reason
+
+  race.reopen("Mill", because("Poll book"))
+  expect race.precincts[0].counted() == [61, 30]
+  expect race.enter("Mill", fewer_ballots, because("")) fails Refusal.needs_reason
+  race.enter("Mill", fewer_ballots, because("Poll book"))
+  expect race.log.map(entry => entry.stamp.reason) == ["", "", "Reversed", "Poll book", "Poll book"]
+}
+
+test "entering the same sheet twice logs it once" {
+  var race = mill([6, 3], none, 10)
+  race.enter("Mill", Sheet { source: :phoned, votes: [6, 3] }, because(""))
+  expect race.log.size == 1
+}
+
+test "a saved contest that was edited to break the ballots rule can't be read" {
+  var race = mill([6, 3], [6, 3], 777)
+  race.settle("Mill", :tally, because("Agrees"))
+  saved = json.encode(race)
+  expect json.try_decode<Contest>(saved) == race
+  expect json.try_decode<Contest>(saved.replace("777", "8")) is none
+}

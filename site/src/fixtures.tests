@@ -1,0 +1,13 @@
+// Small contests for the tests of the rules.
+import ./ballots { Count, Votes }
+import ./contest { Contest }
+import ./log { Stamp }
+import ./precinct { Sheet }
+
+pub fn because(reason: Str) -> Stamp { Stamp { at: Moment.from_ms(0), reason } }
+
+// Enters both sets of figures for a precinct.
+pub fn report(edit race: Contest, name: Str, phoned: Votes?, tally: Votes?, cast: Count? = 1000) {
+  race.enter(name, Sheet { source: :phoned, votes: phoned, ballots_cast: cast }, because(""))
+  race.enter(name, Sheet { source: :tally, votes: tally }, because(""))
+}

@@ -1,0 +1,12 @@
+// Why a change to the contest was turned down.
+pub table Refusal  | message: Str {
+  unknown_precinct | "That precinct is no longer in the contest."
+  already_settled  | "That precinct is settled. Reopen it before changing it."
+  not_settled      | "That precinct is already open."
+  wrong_rows       | "There has to be one figure for each candidate."
+  needs_reason     | "Give a reason. It goes in the correction log."
+  needs_tally      | "A precinct can't be settled until its signed tally is entered."
+  needs_ballots    | "A precinct can't be settled until its ballots cast are entered."
+  needs_figures    | "Choose the figures that should stand."
+  over_ballots     | "These figures show more votes than the ballots allow, so they can't be settled."
+}
