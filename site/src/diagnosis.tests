@@ -1,0 +1,68 @@
+import ./ballots { Votes }
+
+fn compare(phoned: Votes, tally: Votes) -> Diagnosis { diagnose(Figures { phoned, tally }) }
+
+fn only(finding: Finding) -> Diagnosis { Diagnosis { findings: [finding] } }
+
+test "figures that agree have nothing to diagnose" (votes: Votes) {
+  expect compare(votes, votes) == Diagnosis {}
+}
+
+test "digits that changed places are found" {
+  expect compare([5, 381], [5, 318]) == only(:reversed(1))
+  expect compare([813, 5], [318, 5]) == only(:reversed(0))
+  expect compare([4321, 5], [1234, 5]) == only(:reversed(0))
+}
+
+test "a difference that's only a multiple of nine isn't a reversal" {
+  expect compare([327, 5], [318, 5]) == Diagnosis { unexplained: [0] }
+  expect compare([231, 5], [123, 5]) == Diagnosis { unexplained: [0] }
+  expect compare([100, 5], [10, 5]) == Diagnosis { unexplained: [0] }
+}
+
+test "candidates can be swapped with any other row" {
+  expect compare([200, 150, 7], [150, 200, 7]) == only(:swapped(0, 1))
+  expect compare([7, 200, 150], [150, 200, 7]) == only(:swapped(0, 2))
+}
+
+test "rows can be shifted down or up" {
+  tally: Votes = [150, 200, 40, 7]
+  expect compare([0, 150, 200, 40], tally) == only(:shifted(Shift { first: 0, last: 2, step: 1 }))
+  expect compare([7, 150, 200, 40], tally) == only(:shifted(Shift { first: 0, last: 2, step: 1 }))
+  expect compare([150, 40, 7, 0], tally) == only(:shifted(Shift { first: 2, last: 3, step: -1 }))
+  expect compare([0, 150], [150, 200]) == only(:shifted(Shift { first: 0, last: 0, step: 1 }))
+}
+
+test "a stray figure beside a shift is left unexplained" {
+  expect compare([99, 150, 200], [150, 200, 40]).unexplained == [0]
+}
+
+test "one figure that happens to match its neighbor isn't a shift" {
+  expect compare([150, 3, 3], [150, 3, 4]) == Diagnosis { unexplained: [2] }
+}
+
+test "one precinct can have several mistakes" {
+  expect compare([200, 150, 14, 9], [150, 200, 41, 7])
+    == Diagnosis { findings: [:reversed(2), :swapped(0, 1)], unexplained: [3] }
+}
+
+test "a planted swap is always found" (tally: Votes, a: u8, b: u8) {
+  if tally.is_empty() { return }
+  (one, other) = (Int(a) % tally.size, Int(b) % tally.size)
+  var phoned = copy tally
+  phoned.swap(one, other)
+
+  found = compare(phoned, tally)
+  expect found.unexplained.is_empty()
+  expect found.findings.has(:swapped(min(one, other), max(one, other))) == (phoned != tally)
+}
+
+test "a planted shift is always found" (head: Votes, first: Count, rest: Votes, last: Count) {
+  tally = head + [first] + rest + [last]
+  phoned = head + [0, first] + rest
+  if differing_rows(phoned, tally).size < 2 { return }
+
+  found = compare(phoned, tally)
+  expect found.findings.any(finding => finding.mistake() == :shifted)
+  expect found.unexplained.is_empty()
+}
