@@ -1,29 +1,42 @@
 // Tests a mismatch for the copying mistakes that would explain it. A finding is only advice: this
 // file is given a copy of the figures, and can't reach the contest.
 import ./ballots { Count }
+import ./doubling { Doubling }
 import ./precinct { Figures }
 
 // The tally's rows from `first` to `last` were each phoned in `step` rows further down.
 pub data Shift { first: Size, last: Size, step: Int }
 
-pub type Finding = reversed(row: Size) | swapped(upper: Size, lower: Size) | shifted(Shift)
+pub type Finding =
+  | reversed(row: Size)
+  | swapped(upper: Size, lower: Size)
+  | shifted(Shift)
+  | doubled(Doubling)
 
 pub table Mistake | label: Str {
   reversed        | "Reversed digits"
   swapped         | "Swapped candidates"
   shifted         | "Shifted rows"
+  doubled         | "Batch counted twice"
 }
 
 // `unexplained` has the rows that differ, and that no finding accounts for.
 pub data Diagnosis { findings: List<Finding> = [], unexplained: List<Size> = [] }
 
-pub fn diagnose(figures: Figures) -> Diagnosis {
+pub fn diagnose(figures: Figures, seats: Size) -> Diagnosis {
   phoned = figures.phoned else return Diagnosis {}
   tally = figures.tally else return Diagnosis {}
 
   differing = differing_rows(phoned, tally)
   findings = reversals(phoned, tally) + swaps(phoned, tally) + shifts(phoned, tally)
   unexplained = differing.filter(row => not findings.any(f => f.explains(row, phoned, tally)))
+  if doubling.find(figures, seats) is some(batch) {
+    // A guess at a batch isn't worth making when every row has an exact explanation.
+    if batch.is_exact() or not unexplained.is_empty() {
+      return Diagnosis { findings: findings + [Finding.doubled(batch)] }
+    }
+  }
+
   Diagnosis { findings, unexplained }
 }
 
@@ -32,7 +45,13 @@ pub fn Finding.mistake(self) -> Mistake {
     :reversed(_) => :reversed
     :swapped(_, _) => :swapped
     :shifted(_) => :shifted
+    :doubled(_) => :doubled
   }
+}
+
+// Whether the mistake would give exactly these figures, and doesn't just look likely.
+pub fn Finding.is_exact(self) -> Bool {
+  if self is :doubled(batch) { batch.is_exact() } else { true }
 }
 
 fn Finding.explains(self, row: Size, phoned: [Count], tally: [Count]) -> Bool {
@@ -41,9 +60,10 @@ fn Finding.explains(self, row: Size, phoned: [Count], tally: [Count]) -> Bool {
     :swapped(upper, lower) => row == upper or row == lower
     :shifted(shift) => {
       shift.first <= row - shift.step <= shift.last
-        or (row == shift.vacated() and phoned[row] is 0)
+        or (row == shift.vacated() and phoned[row] == 0)
         or (row == shift.vacated() and phoned[row] == tally[shift.overrun()])
     }
+    :doubled(batch) => batch.extra[row] > 0
   }
 }
 

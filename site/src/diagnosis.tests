@@ -1,6 +1,6 @@
 import ./ballots { Votes }
 
-fn compare(phoned: Votes, tally: Votes) -> Diagnosis { diagnose(Figures { phoned, tally }) }
+fn compare(phoned: Votes, tally: Votes) -> Diagnosis { diagnose(Figures { phoned, tally }, 1) }
 
 fn only(finding: Finding) -> Diagnosis { Diagnosis { findings: [finding] } }
 
@@ -44,6 +44,11 @@ test "one figure that happens to match its neighbor isn't a shift" {
 test "one precinct can have several mistakes" {
   expect compare([200, 150, 14, 9], [150, 200, 41, 7])
     == Diagnosis { findings: [:reversed(2), :swapped(0, 1)], unexplained: [3] }
+}
+
+test "a batch is only guessed at when nothing else explains the rows" {
+  expect compare([240, 122], [200, 100]).findings.map(f => f.mistake()) == [Mistake.doubled]
+  expect compare([231, 121], [213, 112]) == Diagnosis { findings: [:reversed(0), :reversed(1)] }
 }
 
 test "a planted swap is always found" (tally: Votes, a: u8, b: u8) {

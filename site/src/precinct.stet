@@ -7,6 +7,10 @@ pub table Source | title: Str     | noun: Str {
   tally          | "Signed tally" | "signed tally"
 }
 
+pub fn Source.other(self) -> Source {
+  if self == :phoned { :tally } else { :phoned }
+}
+
 // A part of the signed tally that has its own subtotal, such as the mail ballots.
 pub data Batch { name: Text, votes: Votes }
 

@@ -1,0 +1,68 @@
+// Looks for a batch of ballots that one source counted twice. That can be either source, since a
+// signed tally is added up by hand too.
+import ./ballots { Count, Votes }
+import ./precinct { Figures, Source }
+
+// With no subtotal to match, fewer extra votes than this are more likely a miscount.
+const smallest_batch = 10
+
+// How far a batch's shares of the vote may stray from its precinct's, in percentage points.
+const widest_skew = 15
+
+pub type Evidence =
+  | listed_batch(name: Text)
+  | whole_precinct
+  // These two are circumstantial, since no subtotal confirms them.
+  | ballots_exceeded
+  | similar_shares
+
+// `source` is the one that has the `extra` votes.
+pub data Doubling { source: Source, extra: Votes, evidence: Evidence }
+
+pub fn Doubling.is_exact(self) -> Bool { @evidence is :listed_batch(_) | :whole_precinct }
+
+pub fn find(figures: Figures, seats: Size) -> Doubling? {
+  Source.all.filter_map(source => find_in(source, figures, seats)).first()
+}
+
+fn find_in(source: Source, figures: Figures, seats: Size) -> Doubling? {
+  smaller = try figures.votes(source.other())
+  extra = try surplus(try figures.votes(source), smaller)
+  if ballots.total(extra) == 0 { return none }
+
+  evidence: Evidence = if figures.batches.first_where(b => b.votes == extra) is some(batch) {
+    :listed_batch(batch.name)
+  } else if extra == smaller {
+    :whole_precinct
+  } else if ballots.total(extra) < smallest_batch or extra.count(count => count > 0) < 2 {
+    return none
+  } else if figures.excess(source, seats) > 0 and figures.excess(source.other(), seats) == 0 {
+    :ballots_exceeded
+  } else if have_similar_shares(extra, smaller) {
+    :similar_shares
+  } else {
+    return none
+  }
+
+  Doubling { source, extra, evidence }
+}
+
+// Returns none if any row is lower, since counting a batch again can't take votes away.
+fn surplus(larger: [Count], smaller: [Count]) -> Votes? {
+  var extra = List<Count>()
+  for row, count in larger { extra.push(try Count.of(count - smaller[row])) }
+
+  extra
+}
+
+fn have_similar_shares(part: [Count], whole: [Count]) -> Bool {
+  (part_total, whole_total) = (F64(ballots.total(part)), F64(ballots.total(whole)))
+  if whole_total == 0.0 { return false }
+
+  var skew = 0.0
+  for row, count in part {
+    skew += max(F64(count) / part_total - F64(whole[row]) / whole_total, 0.0)
+  }
+
+  skew * 100.0 <= F64(widest_skew)
+}

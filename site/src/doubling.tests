@@ -1,0 +1,34 @@
+import ./precinct { Batch }
+
+const batches: List<Batch> = [
+  Batch { name: "Early", votes: [50, 20, 1] },
+  Batch { name: "Mail", votes: [10, 60, 2] },
+]
+
+fn evidence_for(phoned: Votes, cast: Count? = none) -> Evidence? {
+  find(Figures { phoned, tally: [200, 100, 10], ballots_cast: cast, batches }, 1)?.evidence
+}
+
+test "extra votes that equal a subtotal name that batch" {
+  expect evidence_for([210, 160, 12]) == Evidence.listed_batch("Mail")
+  expect evidence_for([400, 200, 20]) == Evidence.whole_precinct
+}
+
+test "the signed tally can be the one that counted a batch twice" {
+  figures = Figures { phoned: [200, 100, 10], tally: [250, 120, 11], batches }
+  expect find(figures, 1)
+    == Doubling { source: :tally, extra: [50, 20, 1], evidence: :listed_batch("Early") }
+}
+
+test "an unlisted batch is suspected from its shares, or from the ballots" {
+  expect evidence_for([240, 122, 11]) == Evidence.similar_shares
+  expect evidence_for([205, 160, 10], cast: 320) == Evidence.ballots_exceeded
+  expect evidence_for([205, 160, 10], cast: 400) is none
+}
+
+test "other differences aren't blamed on a batch" {
+  expect evidence_for([200, 100, 10]) is none
+  expect evidence_for([202, 101, 10]) is none
+  expect evidence_for([290, 100, 10], cast: 320) is none
+  expect evidence_for([240, 122, 9]) is none
+}
