@@ -105,6 +105,12 @@ pub fn Precinct.counted(self) -> Votes? {
   if @choice is some(choice) { @figures.chosen(choice) } else { @figures.provisional() }
 }
 
+// How many of the counted votes are beyond what the ballots allow.
+pub fn Precinct.excess(self, seats: Size) -> Int {
+  votes = @counted() else return 0
+  ballots.excess(votes, @figures.ballots_cast else return 0, seats)
+}
+
 pub fn Precinct.is_settled(self) -> Bool { @choice is not none }
 
 pub fn Precinct.status(self, seats: Size) -> Status {
