@@ -1,0 +1,54 @@
+// Puts the state of the lead into words.
+import ./contest { Contest }
+import ./lead { Gap }
+
+pub table Verdict | label: Str              | tone: Literal {
+  no_figures      | "No figures yet"        | "neutral"
+  in_doubt        | "The lead could change" | "danger"
+  incomplete      | "Figures still to come" | "warning"
+  holds           | "The lead holds"        | "success"
+  tied            | "Tied"                  | "warning"
+  all_settled     | "All precincts settled" | "success"
+}
+
+pub fn judge(race: Contest, gap: Gap) -> Verdict {
+  if race.precincts.all(place => place.counted() is none) { return :no_figures }
+  if race.precincts.all(place => place.is_settled()) { return :all_settled }
+  if gap.is_in_doubt() { return :in_doubt }
+  if unchecked(race) > 0 { return :incomplete }
+  if gap.margin == 0 { :tied } else { :holds }
+}
+
+// Nothing limits how far these precincts could still move.
+fn unchecked(race: Contest) -> Size {
+  race.precincts.count(place => place.figures.tally is none or place.figures.ballots_cast is none)
+}
+
+pub fn headline(race: Contest, gap: Gap) -> Text {
+  if judge(race, gap) == :no_figures { return "Waiting for the first call" }
+  (leader, challenger) = (race.candidates[gap.leader], race.candidates[gap.challenger])
+  prize = if race.seats > 1 { " for a seat" } else { "" }
+  if gap.margin == 0 { return "{leader} and {challenger} are tied{prize}" }
+  "{leader} leads {challenger} by {gap.margin.with_commas()}{prize}"
+}
+
+pub fn explanation(race: Contest, gap: Gap) -> Text {
+  finding = match judge(race, gap) {
+    :no_figures => return "Choose a precinct below, and enter its figures as they come in."
+    :all_settled =>
+      return "Each precinct has a reason on record. The correction log is ready to print."
+    :in_doubt => "The open differences are enough to alter that."
+    else => "No open difference can alter that, alone or with others."
+  }
+
+  missing = unchecked(race)
+  if missing == 0 { return finding }
+  "{finding} {missing.with_noun("precinct", "precincts")} can't be checked yet, and could move it by any amount."
+}
+
+// Says who would be ahead at some margin, such as "Ann by 12".
+pub fn outcome(race: Contest, gap: Gap, margin: Int) -> Text {
+  if margin == 0 { return "a tie" }
+  ahead = if margin > 0 { gap.leader } else { gap.challenger }
+  "{race.candidates[ahead]} by {margin.abs().with_commas()}"
+}
