@@ -1,8 +1,10 @@
 import icons { Icon }
 import ./store
-import ./views/standing { Standing }
+import ./views/desk { Desk }
 
-view Page() {
+// The place in the page is kept in the query string, so that any static host can serve it.
+view Page(edit precinct: Text = "") at "/" {
+  <title>"{store.race.title} · Phoned Results Against Tallies"</title>
   <div class="shell">
     <header>
       <a class="brand" href="/">
@@ -11,7 +13,7 @@ view Page() {
     </header>
     <main class="flow">
       <header><h1>{store.race.title}</h1></header>
-      <Standing race={store.race}/>
+      <Desk race={store.race} selected={edit @precinct}/>
     </main>
   </div>
 }

@@ -40,6 +40,14 @@ pub fn diagnose(figures: Figures, seats: Size) -> Diagnosis {
   Diagnosis { findings, unexplained }
 }
 
+// Names each kind of mistake that was found. It's empty if there's no mismatch.
+pub fn Diagnosis.summary(self) -> Text {
+  found = Mistake.all.filter(mistake => @findings.any(finding => finding.mistake() == mistake))
+  var labels: List<Text> = found.map(mistake => "{mistake.label}")
+  if not @unexplained.is_empty() { labels.push("Unexplained") }
+  labels.join(" · ")
+}
+
 pub fn Finding.mistake(self) -> Mistake {
   match self {
     :reversed(_) => :reversed

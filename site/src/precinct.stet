@@ -32,6 +32,14 @@ pub data Sheet {
 // The figures that staff settled on.
 pub type Choice = phoned | tally | corrected(Votes)
 
+pub fn Choice.noun(self) -> Text {
+  match self {
+    :phoned => Source.phoned.noun
+    :tally => Source.tally.noun
+    :corrected(_) => "corrected figures"
+  }
+}
+
 pub data Precinct { key name: Text, figures: Figures = Figures {}, choice: Choice? = none }
 pub Precinct is Json
 

@@ -1,6 +1,7 @@
 // Puts the state of the lead into words.
 import ./contest { Contest }
 import ./lead { Gap }
+import ./ranking { Item }
 
 pub table Verdict | label: Str              | tone: Literal {
   no_figures      | "No figures yet"        | "neutral"
@@ -51,4 +52,19 @@ pub fn outcome(race: Contest, gap: Gap, margin: Int) -> Text {
   if margin == 0 { return "a tie" }
   ahead = if margin > 0 { gap.leader } else { gap.challenger }
   "{race.candidates[ahead]} by {margin.abs().with_commas()}"
+}
+
+// Says what one open difference could do to the lead.
+pub fn stakes(race: Contest, item: Item) -> Text? {
+  (gap, loss, gain) = (item.effect.gap, item.effect.loss, item.effect.gain)
+  now = outcome(race, gap, gap.margin)
+  worse = outcome(race, gap, gap.margin - loss)
+  match item.priority {
+    :decisive => "This precinct alone could turn the count from {now} to {worse}."
+    :contributing => "It could cut the lead to {worse}, and other precincts could take the rest."
+    :minor if loss > gain => "It could cut the lead to {worse}, but can't alter it."
+    :minor if gain > 0 => "It could widen the lead to {outcome(race, gap, gap.margin + gain)}."
+    :minor => "It doesn't move the margin between {race.candidates[gap.leader]} and {race.candidates[gap.challenger]}."
+    else => none
+  }
 }

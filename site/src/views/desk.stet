@@ -1,0 +1,29 @@
+// The main screen: the standing, the queue of precincts, and the one that's being worked on.
+import ../contest { Contest }
+import ../ranking
+import ./panel { Panel }
+import ./standing { Standing }
+import ./worklist { Worklist }
+
+pub view Desk(race: Contest, edit selected: Text) {
+  live items = ranking.worklist(race)
+  live current = @items.get(@items.find_where(item => item.name == @selected) else 0)
+
+  // The most urgent precinct opens first, and then stays open however the ranking changes.
+  task hold_selection {
+    restart on @selected
+
+    if @current is some(item) { @selected = item.name }
+  }
+
+  fn select(name: Str) {
+    @selected = name
+    Window.focus("precinct-name")
+  }
+
+  <Standing race={race}/>
+  <div class="desk">
+    <Worklist items={@items} seats={race.seats} selected={@selected} on.select={select(value)}/>
+    if @current is some(item) { <Panel key={item.name} race={race} item={item}/> }
+  </div>
+}
