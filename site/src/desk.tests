@@ -35,3 +35,48 @@ test "each precinct says what's at stake, and stays open after a reload" {
   tab.reload()
   expect tab.texts(css(".stakes")) == ["It could widen the lead to Maya Okafor by 105."]
 }
+
+test "a swap is drawn as two lines that cross" {
+  tab = open_tab("/")
+  expect tab.texts(css(".paper-phoned dd")) == ["342", "289", "44", "12", "687"]
+  expect tab.texts(css(".paper-tally dd")) == ["289", "342", "44", "12", "687"]
+  expect tab.attribute(css(".threads :nth-child(1)"), "d") == "M0 5 C50 5 50 15 100 15"
+  expect tab.attribute(css(".threads :nth-child(2)"), "d") == "M0 15 C50 15 50 5 100 5"
+  expect tab.count(css(".thread-same")) == 2
+  expect tab.texts(css(".checks .outcome")) == ["No sign", "Fits", "No sign", "No sign", "Within"]
+  expect tab.is_visible("Maya Okafor and Tom Lindqvist have each other's figures.")
+}
+
+test "a shift is drawn from each phoned row to the tally's row above it" {
+  tab = open_tab("/?precinct=Quarry+Road")
+  expect tab.count(css(".thread-moved")) == 3 and tab.count(css(".threads path")) == 3
+  expect tab.attribute(css(".threads :nth-child(1)"), "d") == "M0 15 C50 15 50 5 100 5"
+  expect tab.texts(css(".check-fits .detail")) == [
+    "The tally's figures from Maya Okafor to Ruth Delgado are one row lower in the phoned figures.",
+  ]
+}
+
+test "each mismatch is explained, and reading about it changes no count" {
+  tab = open_tab("/")
+  tab.click("Open Cedar Flats")
+  expect tab.texts(css(".paper mark")) == ["2", "6", "6", "2"]
+  expect tab.texts(css(".check-fits .detail"))
+    == ["Tom Lindqvist has 226 by phone and 262 on the tally."]
+
+  tab.click("Open Riverside")
+  expect tab.texts(css(".checks .detail")) == [
+    "The 110 extra in the phoned figures match the batch “Mail” in every row.",
+    "With 761 cast, the most votes allowed is 761. That's 103 too few for the phoned figures.",
+  ]
+
+  tab.click("Open Orchard Park")
+  expect tab.texts(css(".checks .detail")) == [
+    "The 92 extra in the signed tally match the batch “Early voting” in every row.",
+    "With 478 cast, the most votes allowed is 478. That's 86 too few for the signed tally.",
+  ]
+
+  tab.click("Open Lakeview")
+  expect tab.texts(css(".check-unexplained .detail"))
+    == ["Sam Whitlock has 15 by phone and 50 on the tally."]
+  expect tab.texts(css(".bars strong")) == ["2,992", "2,932", "525", "124"]
+}

@@ -1,7 +1,10 @@
 // Everything about one precinct.
+import ../checks
 import ../contest { Contest }
 import ../ranking { Item }
 import ../verdict
+import ./checklist { Checklist }
+import ./comparison { Comparison }
 import ./worklist { StatusBadge }
 
 pub view Panel(race: Contest, item: Item) {
@@ -13,5 +16,9 @@ pub view Panel(race: Contest, item: Item) {
       </div>
       if verdict.stakes(race, item) is some(stakes) { <p class="stakes">{stakes}</p> }
     </header>
+    <Comparison race={race} figures={item.place.figures}/>
+    if item.status != :unreported {
+      <Checklist results={checks.run(race, item.place.figures)}/>
+    }
   </article>
 }

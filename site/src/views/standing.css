@@ -27,6 +27,8 @@
 .bar { grid-column: 1 / -1; display: flex; height: 0.6rem; background: var(--muted) }
 .bar div { transition: width 0.4s }
 .firm { background: var(--primary) }
-.loose { background: repeating-linear-gradient(135deg, var(--primary) 0 1.5px, transparent 1.5px 5px) }
+.loose {
+  background: repeating-linear-gradient(135deg, var(--primary) 0 15%, transparent 15% 50%) 0 0 / 7px 7px;
+}
 .legend { display: flex; gap: 1.25rem; margin: 0.75rem 0 0; font-size: 0.8rem; color: var(--muted-foreground) }
 .legend i { display: inline-block; width: 1rem; height: 0.6rem; margin-inline-end: 0.4rem }

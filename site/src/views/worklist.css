@@ -16,6 +16,7 @@ button {
   display: grid;
   grid-template-columns: 1fr auto;
   gap: 0 0.5rem;
+  margin: 0;
   padding: 0.45rem 0.75rem;
   border: 1px solid var(--border);
   border-inline-start: 4px solid var(--edge);

@@ -1,0 +1,112 @@
+// The five checks on a precinct, in the words that staff read.
+import ./ballots
+import ./contest { Contest }
+import ./diagnosis { Finding, Mistake, Shift }
+import ./doubling { Doubling }
+import ./precinct { Figures, Source }
+
+pub table Outcome | label: Str {
+  fits            | "Fits"
+  possible        | "Possible"
+  no_sign         | "No sign"
+  unexplained     | "Unexplained"
+  exceeded        | "Exceeded"
+  within          | "Within"
+  unknown         | "Not entered"
+}
+
+pub data Check { title: Text, outcome: Outcome, detail: Text = "" }
+
+// The tests for mistakes are left out unless there's a mismatch to explain.
+pub fn run(race: Contest, figures: Figures) -> List<Check> {
+  mismatch_checks(race, figures) + [ballots_check(figures, race.seats)]
+}
+
+fn mismatch_checks(race: Contest, figures: Figures) -> List<Check> {
+  (some(phoned), some(tally)) = (figures.phoned, figures.tally) else return []
+  if phoned == tally { return [] }
+  found = diagnosis.diagnose(figures, race.seats)
+  rows = Rows { names: race.candidates, phoned, tally }
+
+  var checks = List<Check>()
+  for mistake in Mistake.all {
+    findings = found.findings.filter(finding => finding.mistake() == mistake)
+    if findings.is_empty() {
+      checks.push(Check { title: mistake.label, outcome: :no_sign })
+    }
+
+    for finding in findings {
+      outcome: Outcome = if finding.is_exact() { :fits } else { :possible }
+      checks.push(Check { title: mistake.label, outcome, detail: rows.describe(finding) })
+    }
+  }
+
+  if not found.unexplained.is_empty() {
+    detail = found.unexplained.map(row => rows.contrast(row)).join(" ")
+    checks.push(Check { title: "Other differences", outcome: :unexplained, detail })
+  }
+
+  checks
+}
+
+type Rows { names: List<Text>, phoned: ballots.Votes, tally: ballots.Votes }
+
+fn Rows.describe(self, finding: Finding) -> Text {
+  match finding {
+    :reversed(row) => @contrast(row)
+    :swapped(upper, lower) => "{@names[upper]} and {@names[lower]} have each other's figures."
+    :shifted(shift) => @describe_shift(shift)
+    :doubled(batch) => describe_doubling(batch)
+  }
+}
+
+fn Rows.contrast(self, row: Size) -> Text {
+  (phoned, signed) = (@phoned[row].with_commas(), @tally[row].with_commas())
+  "{@names[row]} has {phoned} by phone and {signed} on the tally."
+}
+
+fn Rows.describe_shift(self, shift: Shift) -> Text {
+  direction = if shift.step > 0 { "lower" } else { "higher" }
+  subject = if shift.first == shift.last {
+    "figure for {@names[shift.first]} is"
+  } else {
+    "figures from {@names[shift.first]} to {@names[shift.last]} are"
+  }
+
+  "The tally's {subject} one row {direction} in the phoned figures."
+}
+
+fn describe_doubling(batch: Doubling) -> Text {
+  extra = "The {ballots.total(batch.extra).with_commas()} extra in the {batch.source.noun}"
+  match batch.evidence {
+    :listed_batch(name) => "{extra} match the batch “{name}” in every row."
+    :whole_precinct => "{extra} are the whole precinct over again."
+    :ballots_exceeded => "{extra} overrun the ballots, but no batch subtotal confirms it."
+    :similar_shares => "{extra} split as the precinct does, but no batch subtotal confirms it."
+  }
+}
+
+fn ballots_check(figures: Figures, seats: Size) -> Check {
+  title = "Ballots cast"
+  cast = figures.ballots_cast else return Check {
+    title,
+    outcome: :unknown,
+    detail: "Add the poll book's count to either sheet.",
+  }
+
+  over = Source.all.filter(source => figures.excess(source, seats) > 0)
+  sentences = [allowance(cast, seats)] + over.map(source => {
+    "That's {figures.excess(source, seats).with_commas()} too few for the {source.noun}."
+  })
+
+  Check {
+    title,
+    outcome: if over.is_empty() { :within } else { :exceeded },
+    detail: sentences.join(" "),
+  }
+}
+
+fn allowance(cast: Int, seats: Size) -> Text {
+  each_limit = if seats > 1 { ", and {cast.with_commas()} for any one candidate" } else { "" }
+  "With {cast.with_commas()} cast, the most votes allowed is {(cast * seats).with_commas()}{each_limit}."
+}
