@@ -1,4 +1,5 @@
 import icons { Icon }
+import widgets/toasts
 import ./store
 import ./views/desk { Desk }
 
@@ -15,5 +16,6 @@ view Page(edit precinct: Text = "") at "/" {
       <header><h1>{store.race.title}</h1></header>
       <Desk race={store.race} selected={edit @precinct}/>
     </main>
+    <toasts.ToastList/>
   </div>
 }

@@ -22,6 +22,15 @@ pub fn run(race: Contest, figures: Figures) -> List<Check> {
   mismatch_checks(race, figures) + [ballots_check(figures, race.seats)]
 }
 
+pub const agreement = "The phoned figures match the signed tally."
+
+// What the checks found, as sentences that staff may put in a reason.
+pub fn quote(race: Contest, figures: Figures) -> Text {
+  if figures.phoned == figures.tally { return agreement }
+  found = mismatch_checks(race, figures).filter(check => check.outcome != :no_sign)
+  found.map(check => "{check.title}: {check.detail}").join(" ")
+}
+
 fn mismatch_checks(race: Contest, figures: Figures) -> List<Check> {
   (some(phoned), some(tally)) = (figures.phoned, figures.tally) else return []
   if phoned == tally { return [] }

@@ -1,7 +1,10 @@
 // The contest that's open, which is saved in this browser and is the same in all of its tabs.
 import json { Json }
 import storage
+import unicode
 import ./contest { Contest }
+import ./log { Stamp }
+import ./precinct { Choice }
 import ./sample
 
 data Saved { race: Contest, is_sample: Bool = false }
@@ -12,3 +15,22 @@ live saved = storage.slot("contest", Saved { race: sample.night(), is_sample: tr
 
 pub live race = @saved.value.race
 pub live is_sample = @saved.value.is_sample
+
+live initials = storage.slot("initials", "")
+pub live clerk = @initials.value
+
+pub fn set_clerk(name: Str) { @initials.set(name) }
+
+pub fn settle(name: Str, choice: Choice, reason: Str) {
+  stamp = stamp_now(reason)
+  @saved.change(it => it.race.settle(name, choice, stamp))
+}
+
+pub fn reopen(name: Str, reason: Str) {
+  stamp = stamp_now(reason)
+  @saved.change(it => it.race.reopen(name, stamp))
+}
+
+fn stamp_now(reason: Str) -> Stamp {
+  Stamp { at: Clock.now(), by: unicode.trim(@clerk), reason: unicode.trim(reason) }
+}

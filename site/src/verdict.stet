@@ -2,6 +2,8 @@
 import ./contest { Contest }
 import ./lead { Gap }
 import ./ranking { Item }
+import ./precinct { Choice }
+import ./log
 
 pub table Verdict | label: Str              | tone: Literal {
   no_figures      | "No figures yet"        | "neutral"
@@ -67,4 +69,14 @@ pub fn stakes(race: Contest, item: Item) -> Text? {
     :minor => "It doesn't move the margin between {race.candidates[gap.leader]} and {race.candidates[gap.challenger]}."
     else => none
   }
+}
+
+// The headline as it would be after a settlement, which is tried out on a copy of the contest.
+pub fn preview(race: Contest, name: Str, choice: Choice) -> Text? {
+  var trial = copy race
+  trial.settle(name, choice, log.Stamp { at: Moment.from_ms(0), reason: "Trial" }) catch _ {
+    return none
+  }
+
+  headline(trial, lead.closest(trial))
 }

@@ -9,7 +9,7 @@ pub view Desk(race: Contest, edit selected: Text) {
   live items = ranking.worklist(race)
   live current = @items.get(@items.find_where(item => item.name == @selected) else 0)
 
-  // The most urgent precinct opens first, and then stays open however the ranking changes.
+  // With none selected, the most urgent precinct opens, and stays open however the ranking changes.
   task hold_selection {
     restart on @selected
 
@@ -24,6 +24,8 @@ pub view Desk(race: Contest, edit selected: Text) {
   <Standing race={race}/>
   <div class="desk">
     <Worklist items={@items} seats={race.seats} selected={@selected} on.select={select(value)}/>
-    if @current is some(item) { <Panel key={item.name} race={race} item={item}/> }
+    if @current is some(item) {
+      <Panel key={item.name} race={race} item={item} on.settled={select("")}/>
+    }
   </div>
 }

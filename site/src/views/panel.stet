@@ -1,13 +1,16 @@
 // Everything about one precinct.
 import ../checks
 import ../contest { Contest }
+import ../precinct { Precinct }
 import ../ranking { Item }
+import ../refusal { Refusal }
 import ../verdict
 import ./checklist { Checklist }
 import ./comparison { Comparison }
+import ./settling { ReopenForm, SettleForm }
 import ./worklist { StatusBadge }
 
-pub view Panel(race: Contest, item: Item) {
+pub view Panel(race: Contest, item: Item, on.settled) {
   <article class="panel card">
     <header>
       <div class="row">
@@ -20,5 +23,18 @@ pub view Panel(race: Contest, item: Item) {
     if item.status != :unreported {
       <Checklist results={checks.run(race, item.place.figures)}/>
     }
+    <Decision race={race} place={item.place} on.settled={on.settled()}/>
   </article>
+}
+
+view Decision(race: Contest, place: Precinct, on.settled) {
+  if place.choice is some(choice) {
+    <ReopenForm place={place} choice={choice}/>
+  } else if place.figures.tally is none {
+    <p class="muted">{Refusal.needs_tally.message}</p>
+  } else if place.figures.ballots_cast is none {
+    <p class="muted">{Refusal.needs_ballots.message}</p>
+  } else {
+    <SettleForm key={place.name} race={race} place={place} on.settled={on.settled()}/>
+  }
 }

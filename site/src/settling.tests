@@ -1,0 +1,81 @@
+import test_tabs { css, open_tab }
+import ./steps { problems, sample_totals, settle, totals_shown }
+
+with test_tabs
+
+const too_many = "These figures show more votes than the ballots allow, so they can't be settled."
+
+test "the count moves only once staff have chosen, given a reason and settled" {
+  tab = open_tab("/")
+  tab.click("Settle Millbrook")
+  expect problems(tab) == ["Choose the figures that should stand."]
+  tab.click("Tally figures")
+  expect tab.is_visible("Once this is settled, Tom Lindqvist leads Maya Okafor by 46.")
+  tab.click("Settle Millbrook")
+  expect problems(tab) == ["Give a reason. It goes in the correction log."]
+  tab.click("Add the findings to the reason")
+  expect tab.value("Reason")
+    == "Swapped candidates: Maya Okafor and Tom Lindqvist have each other's figures."
+  expect totals_shown(tab) == sample_totals
+
+  tab.click("Settle Millbrook")
+  expect tab.is_visible("Tom Lindqvist leads Maya Okafor by 46")
+
+  // Quarry Road could give her 45 back, which is one too few, and is now the largest difference.
+  expect tab.is_visible("Figures still to come")
+  expect tab.texts(css("#precinct-name")) == ["Quarry Road"]
+  expect tab.value("Reason") == "" and not tab.is_checked("Tally figures")
+  tab.reload()
+  expect totals_shown(tab) == ["2,985", "2,939", "525", "124"]
+}
+
+test "figures beyond the ballots can't be settled, even if they're signed" {
+  tab = open_tab("/?precinct=Orchard+Park")
+  expect tab.texts(css(".options small"))
+    == ["Counted now", "86 over the ballots", "If neither set is right"]
+  tab.type("Reason", "Recounted.")
+  tab.click("Tally figures")
+  expect problems(tab) == [too_many] and tab.is_disabled("Settle Orchard Park")
+
+  // The other three have 302 of the 478 ballots.
+  tab.click("Corrected figures")
+  tab.type("Corrected: Maya Okafor", "177")
+  tab.press("enter")
+  expect problems(tab) == [too_many] and totals_shown(tab) == sample_totals
+  tab.type("Corrected: Maya Okafor", "")
+  tab.click("Settle Orchard Park")
+  expect problems(tab) == ["Enter a figure for every candidate, with 0 for no votes."]
+  tab.type("Corrected: Maya Okafor", "176")
+  tab.click("Settle Orchard Park")
+  expect totals_shown(tab) == ["2,976", "2,947", "531", "125"]
+}
+
+test "a precinct with no tally can't be settled" {
+  tab = open_tab("/?precinct=North+Ridge")
+  expect tab.is_visible("A precinct can't be settled until its signed tally is entered.")
+  expect tab.count(css(".panel form")) == 0
+}
+
+test "reopening takes a reason, and puts the phoned figures back" {
+  tab = open_tab("/?precinct=Fire+Station")
+  tab.click("Reopen")
+  tab.click("Reopen Fire Station")
+  expect problems(tab).size == 1 and totals_shown(tab) == sample_totals
+  tab.type("Reason for reopening", "The judge called again.")
+  tab.click("Reopen Fire Station")
+  expect totals_shown(tab) == ["2,992", "2,932", "552", "124"]
+
+  // The phoned figures come to 603, from 580 ballots.
+  expect tab.is_visible("Unsettled: over ballots")
+}
+
+test "two tabs work on one contest without losing each other's changes" {
+  (first, second) = (open_tab("/"), open_tab("/?precinct=Cedar+Flats"))
+  second.click("Tally figures")
+  second.type("Reason", "Half typed")
+  settle(first, "Millbrook", "Tally figures")
+  expect second.value("Reason") == "Half typed"
+  second.click("Settle Cedar Flats")
+  expect totals_shown(first) == ["3,021", "2,939", "525", "124"]
+  expect totals_shown(second) == totals_shown(first)
+}

@@ -1,0 +1,146 @@
+// The forms that settle a precinct and reopen it. Nothing is chosen for staff in advance.
+import widgets/toasts
+import ../checks
+import ../contest { Contest }
+import ../precinct { Choice, Precinct }
+import ../refusal { Refusal }
+import ../store
+import ../verdict
+import ./inputs { InitialsField, Problem, VoteFields }
+
+table Basis | label: Str {
+  phoned    | "Phoned figures"
+  tally     | "Tally figures"
+  corrected | "Corrected figures"
+}
+
+pub view SettleForm(race: Contest, place: Precinct, on.settled) {
+  var basis: Basis? = none
+  var counts = inputs.draft_of(place.figures.tally, race.candidates.size)
+  var reason = ""
+  var problem = ""
+
+  live choice = if @basis is some(picked) { choice_for(picked, @counts) } else { none }
+  live obstacle = if @choice is some(made) { race.obstacle(place.figures, made) } else { none }
+  live findings = checks.quote(race, place.figures)
+  live figures = place.figures
+
+  // A choice was made about particular figures, so it doesn't outlast an amendment to them.
+  task forget_choice {
+    restart on @figures
+
+    @basis = none
+    @counts = inputs.draft_of(@figures.tally, race.candidates.size)
+  }
+
+  fn submit() {
+    made = copy (@choice else {
+      @problem = if @basis is none { Refusal.needs_figures.message } else { inputs.fill_every_row }
+      return
+    })
+
+    store.settle(place.name, made, @reason) catch refusal {
+      @problem = refusal.message
+      return
+    }
+
+    toasts.show("{place.name} is settled on the {made.noun()}.", kind: :success)
+    on.settled()
+  }
+
+  <form aria-label="Settlement" on.submit={submit()} on.input={@problem = ""}>
+    <fieldset class="options">
+      <legend>"Which figures should stand?"</legend>
+      for option in Basis.all if option != :phoned or place.figures.phoned is not none {
+        <label>
+          <input
+            type="radio"
+            name="basis"
+            aria-label={option.label}
+            checked={@basis == option}
+            on.change={@basis = option}
+          />
+          <span><strong>{option.label}</strong><small>{hint(race, place, option)}</small></span>
+        </label>
+      }
+    </fieldset>
+    if @basis == :corrected {
+      <VoteFields legend="Corrected" candidates={race.candidates} counts={edit @counts}/>
+    }
+    if @obstacle is some(refusal) {
+      <Problem message={refusal.message}/>
+    } else if @choice is some(made) and verdict.preview(race, place.name, made) is some(headline) {
+      <p class="preview" role="status">"Once this is settled, {headline}."</p>
+    }
+    <label>
+      "Reason"
+      <textarea
+        placeholder="What you checked, and who confirmed it"
+        value={edit @reason}
+      ></textarea>
+    </label>
+    <Problem message={@problem}/>
+    <footer>
+      <InitialsField/>
+      if not @reason.contains(@findings) {
+        <button
+          type="button"
+          class="ghost"
+          on.click={(@reason, @problem) = ("{@reason} {@findings}".trim(), "")}
+        >
+          "Add the findings to the reason"
+        </button>
+      }
+      <button class="primary" disabled={@obstacle is not none}>"Settle {place.name}"</button>
+    </footer>
+  </form>
+}
+
+fn choice_for(basis: Basis, counts: inputs.Draft) -> Choice? {
+  match basis {
+    :phoned => Choice.phoned
+    :tally => Choice.tally
+    :corrected => Choice.corrected(try inputs.complete(counts))
+  }
+}
+
+fn hint(race: Contest, place: Precinct, basis: Basis) -> Text {
+  source: precinct.Source = match basis {
+    :phoned => :phoned
+    :tally => :tally
+    :corrected => return "If neither set is right"
+  }
+
+  excess = place.figures.excess(source, race.seats)
+  if excess > 0 { return "{excess.with_commas()} over the ballots" }
+  if place.figures.votes(source) == place.counted() { "Counted now" } else { "Changes the totals" }
+}
+
+pub view ReopenForm(place: Precinct, choice: Choice) {
+  var is_open = false
+  var reason = ""
+  var problem = ""
+
+  fn submit() {
+    store.reopen(place.name, @reason) catch refusal { @problem = refusal.message }
+  }
+
+  <div class="settled">
+    <strong>"Settled on the {choice.noun()}"</strong>
+    if not @is_open { <button on.click={@is_open = true}>"Reopen"</button> }
+  </div>
+  if @is_open {
+    <form aria-label="Reopening" on.submit={submit()}>
+      <label>"Reason for reopening" <textarea autofocus value={edit @reason}></textarea></label>
+      <p class="muted">
+        "The totals go back to the figures that were counted before it was settled."
+      </p>
+      <Problem message={@problem}/>
+      <footer>
+        <InitialsField/>
+        <button type="button" on.click={(@is_open, @problem) = (false, "")}>"Cancel"</button>
+        <button class="primary">"Reopen {place.name}"</button>
+      </footer>
+    </form>
+  }
+}
