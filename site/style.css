@@ -4,6 +4,7 @@
 
 :root {
   --font-heading: Charter, "Iowan Old Style", Georgia, "Liberation Serif", serif;
+  --font-figures: ui-monospace, "Liberation Mono", monospace;
   --radius: 0.4rem;
 
   /* A clerk's desk has a yellow message pad, a white tally form and a red pencil. */

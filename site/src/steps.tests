@@ -13,3 +13,9 @@ pub fn settle(tab: BrowserTab, name: Str, basis: Str, reason: Str = "Checked wit
   tab.type("Reason", reason)
   tab.click("Settle {name}")
 }
+
+const sample_names: List<Text> = ["Maya Okafor", "Tom Lindqvist", "Ruth Delgado", "Sam Whitlock"]
+
+pub fn type_votes(tab: BrowserTab, legend: Str, votes: [Int], names: [Text] = sample_names) {
+  for row, count in votes { tab.type("{legend}: {names[row]}", "{count}") }
+}

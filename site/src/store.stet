@@ -4,7 +4,7 @@ import storage
 import unicode
 import ./contest { Contest }
 import ./log { Stamp }
-import ./precinct { Choice }
+import ./precinct { Choice, Sheet }
 import ./sample
 
 data Saved { race: Contest, is_sample: Bool = false }
@@ -20,6 +20,11 @@ live initials = storage.slot("initials", "")
 pub live clerk = @initials.value
 
 pub fn set_clerk(name: Str) { @initials.set(name) }
+
+pub fn enter(name: Str, sheet: Sheet, reason: Str) {
+  stamp = stamp_now(reason)
+  @saved.change(it => it.race.enter(name, sheet, stamp))
+}
 
 pub fn settle(name: Str, choice: Choice, reason: Str) {
   stamp = stamp_now(reason)

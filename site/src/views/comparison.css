@@ -23,7 +23,7 @@
 dl { display: block; margin: 0 }
 dl div { height: var(--row); border-bottom: 1px solid color-mix(in srgb, var(--primary) 20%, transparent) }
 dt { flex: 1; overflow: hidden; text-overflow: ellipsis; white-space: nowrap; color: inherit; font-size: inherit }
-dd { margin: 0; font: 1.15rem ui-monospace, "Liberation Mono", monospace; white-space: nowrap }
+dd { margin: 0; font: 1.15rem var(--font-figures); white-space: nowrap }
 mark { padding: 0; border-radius: 0; border-bottom: 2px solid; background: none; color: var(--pencil); font-weight: 700 }
 dl .sum { border-bottom: 0 }
 .sum * { font-weight: 700 }

@@ -3,21 +3,34 @@ import icons { Icon }
 import ../ballots { Count }
 import ../contest { Contest }
 import ../diagnosis { Finding }
-import ../precinct { Figures, Source }
+import ../precinct { Figures, Precinct, Source }
 
-pub view Comparison(race: Contest, figures: Figures) {
+pub view Comparison(race: Contest, place: Precinct, on.enter: Source) {
   <div class="comparison">
-    <Paper race={race} figures={figures} source={:phoned}/>
-    <Threads figures={figures} rows={race.candidates.size} seats={race.seats}/>
-    <Paper race={race} figures={figures} source={:tally}/>
+    <Paper race={race} place={place} source={:phoned} on.enter={on.enter(:phoned)}/>
+    <Threads figures={place.figures} rows={race.candidates.size} seats={race.seats}/>
+    <Paper race={race} place={place} source={:tally} on.enter={on.enter(:tally)}/>
   </div>
 }
 
-view Paper(race: Contest, figures: Figures, source: Source) {
+view Paper(race: Contest, place: Precinct, source: Source, on.enter) {
+  figures = place.figures
+  verb = if figures.votes(source) is none { "Enter" } else { "Amend" }
+
   <section class="paper paper-{source.name}">
     <header>
       <Icon name={if source == :phoned { icons.phone } else { icons.signature }}/>
       <h3>{source.title}</h3>
+      if not place.is_settled() {
+        <button
+          class="small"
+          class.ghost={verb == "Amend"}
+          aria-label="{verb} the {source.noun}"
+          on.click={on.enter()}
+        >
+          {verb}
+        </button>
+      }
     </header>
     if figures.votes(source) is some(votes) {
       <dl>

@@ -1,16 +1,19 @@
 // Everything about one precinct.
 import ../checks
 import ../contest { Contest }
-import ../precinct { Precinct }
+import ../precinct { Precinct, Source }
 import ../ranking { Item }
 import ../refusal { Refusal }
 import ../verdict
 import ./checklist { Checklist }
 import ./comparison { Comparison }
+import ./entry { EntryDialog }
 import ./settling { ReopenForm, SettleForm }
 import ./worklist { StatusBadge }
 
 pub view Panel(race: Contest, item: Item, on.settled) {
+  var entering: Source? = none
+
   <article class="panel card">
     <header>
       <div class="row">
@@ -19,12 +22,21 @@ pub view Panel(race: Contest, item: Item, on.settled) {
       </div>
       if verdict.stakes(race, item) is some(stakes) { <p class="stakes">{stakes}</p> }
     </header>
-    <Comparison race={race} figures={item.place.figures}/>
+    <Comparison race={race} place={item.place} on.enter={@entering = value}/>
     if item.status != :unreported {
       <Checklist results={checks.run(race, item.place.figures)}/>
     }
     <Decision race={race} place={item.place} on.settled={on.settled()}/>
   </article>
+  if @entering is some(source) {
+    <EntryDialog
+      key="{item.name} {source.name}"
+      race={race}
+      place={item.place}
+      source={source}
+      on.close={@entering = none}
+    />
+  }
 }
 
 view Decision(race: Contest, place: Precinct, on.settled) {

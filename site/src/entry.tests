@@ -1,0 +1,80 @@
+import test_tabs { css, open_tab }
+import ./steps { problems, sample_totals, settle, totals_shown, type_votes }
+
+with test_tabs
+
+test "a tally that arrives is diagnosed and ranked, and changes no count" {
+  tab = open_tab("/?precinct=North+Ridge")
+  tab.click("Enter the signed tally")
+  expect tab.value("Votes: Maya Okafor") == ""
+  type_votes(tab, "Votes", [43, 129, 20, 4])
+  tab.click("Add a batch subtotal")
+  tab.type("Name of batch 1", "Drop box")
+  type_votes(tab, "Batch 1", [90, 20, 1, 0])
+  expect tab.texts(css(".running")) == ["196 votes in all"]
+  tab.click("Save")
+
+  expect tab.is_visible(
+    "The 111 extra in the phoned figures match the batch “Drop box” in every row."
+  )
+  expect tab.texts(css(".priority-decisive strong")) == ["Millbrook", "North Ridge"]
+  expect totals_shown(tab) == sample_totals
+}
+
+test "a blank or mistyped figure is never saved" {
+  tab = open_tab("/?precinct=North+Ridge")
+  tab.click("Enter the signed tally")
+  type_votes(tab, "Votes", [133, 149, 21])
+  tab.type("Votes: Sam Whitlock", each("", "-4", "4.5", "four", "99999999"))
+  tab.click("Save")
+  tab.click("Cancel")
+  expect tab.is_visible("Unsettled: awaiting tally")
+}
+
+test "figures beyond the ballots are saved as reported, with a warning" {
+  tab = open_tab("/?precinct=North+Ridge")
+  tab.click("Enter the signed tally")
+  type_votes(tab, "Votes", [133, 194, 21, 4])
+  expect tab.texts(css(".running")) == ["352 votes in all, which is 42 more than the ballots allow"]
+  tab.click("Save")
+  expect tab.is_visible("Unsettled: over ballots")
+}
+
+test "amending takes a reason, and clears a choice that was made before it" {
+  tab = open_tab("/")
+  tab.click("Phoned figures")
+  tab.click("Amend the phoned figures")
+  tab.type("Votes: Maya Okafor", "343")
+  tab.click("Save")
+  expect problems(tab) == ["Give a reason. It goes in the correction log."]
+  tab.type("Reason for the change", "The slip says 343.")
+  tab.click("Save")
+  expect totals_shown(tab) == ["2,993", "2,932", "525", "124"]
+  expect not tab.is_checked("Phoned figures")
+}
+
+test "figures can be withdrawn, and the precinct stays open as its rank changes" {
+  tab = open_tab("/")
+  tab.click("Amend the signed tally")
+  tab.type("Reason for the change", "This was another precinct's sheet.")
+  tab.click("Wrong precinct? Withdraw these figures")
+  expect tab.texts(css("#precinct-name")) == ["Millbrook"]
+  expect tab.is_visible("Unsettled: awaiting tally")
+}
+
+test "removing one batch keeps the other's figures" {
+  tab = open_tab("/?precinct=Riverside")
+  tab.click("Amend the signed tally")
+  tab.click("Remove batch 1")
+  expect tab.value("Name of batch 1") == "Mail" and tab.value("Batch 1: Maya Okafor") == "64"
+}
+
+test "an amendment is refused if another tab has settled the precinct meanwhile" {
+  (first, second) = (open_tab("/"), open_tab("/"))
+  first.click("Amend the signed tally")
+  first.type("Ballots cast", "100")
+  first.type("Reason for the change", "Poll book")
+  settle(second, "Millbrook", "Tally figures")
+  first.click("Save")
+  expect problems(first) == ["That precinct is settled. Reopen it before changing it."]
+}
