@@ -1,21 +1,45 @@
 import icons { Icon }
 import widgets/toasts
 import ./store
+import ./views/county { County }
 import ./views/desk { Desk }
 
+table Screen | label: Str {
+  desk       | "Desk"
+  totals     | "County totals"
+}
+
 // The place in the page is kept in the query string, so that any static host can serve it.
-view Page(edit precinct: Text = "") at "/" {
-  <title>"{store.race.title} · Phoned Results Against Tallies"</title>
+view Page(screen: Screen = :desk, edit precinct: Text = "") at "/" {
+  <title>"{screen.label} · {store.race.title}"</title>
   <div class="shell">
-    <header>
-      <a class="brand" href="/">
-        <Icon name={icons.phone_incoming}/>"Phoned Results Against Tallies"
-      </a>
-    </header>
+    <TopBar current={screen}/>
     <main class="flow">
       <header><h1>{store.race.title}</h1></header>
-      <Desk race={store.race} selected={edit @precinct}/>
+      match screen {
+        :desk => <Desk race={store.race} selected={edit @precinct}/>
+        :totals => <County race={store.race}/>
+      }
     </main>
     <toasts.ToastList/>
   </div>
+}
+
+view TopBar(current: Screen) {
+  <header>
+    <a class="brand" href="/">
+      <Icon name={icons.phone_incoming}/>"Phoned Results Against Tallies"
+    </a>
+    <nav>
+      for screen in Screen.all {
+        <a href="/?screen={screen.name}" aria-current={if screen == current { "page" }}>
+          match screen {
+            :desk => <Icon name={icons.list_checks}/>
+            :totals => <Icon name={icons.sigma}/>
+          }
+          {screen.label}
+        </a>
+      }
+    </nav>
+  </header>
 }

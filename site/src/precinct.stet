@@ -113,6 +113,12 @@ pub fn Precinct.counted(self) -> Votes? {
   if @choice is some(choice) { @figures.chosen(choice) } else { @figures.provisional() }
 }
 
+// Names the figures that are counted.
+pub fn Precinct.basis(self) -> Text {
+  if @choice is some(choice) { return choice.noun() }
+  Source.all.first_where(source => @figures.votes(source) is not none)?.noun else "nothing yet"
+}
+
 // How many of the counted votes are beyond what the ballots allow.
 pub fn Precinct.excess(self, seats: Size) -> Int {
   votes = @counted() else return 0

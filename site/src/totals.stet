@@ -34,3 +34,11 @@ fn total_for(precincts: [Precinct], row: Size) -> Total {
 
   Total { row, votes, unsettled }
 }
+
+// The sentence that goes wherever the totals do, so that nobody takes them as final too soon.
+pub fn caveat(race: Contest) -> Text {
+  unsettled = race.precincts.count(place => not place.is_settled())
+  if unsettled == 0 { return "Every precinct is settled." }
+  all = race.precincts.size.with_noun("precinct", "precincts")
+  "These totals are provisional, with {unsettled} of {all} unsettled."
+}

@@ -1,0 +1,87 @@
+// The figures that are counted for every precinct, and their sum.
+import fields
+import extra/data_table
+import ../contest { Contest }
+import ../precinct { Precinct, Status }
+import ../totals
+import ./worklist { StatusBadge }
+
+pub data Line { name: Text, status: Status, basis: Text, votes: List<Int>, ballots_cast: Int? }
+pub Line is fields.Fields
+
+pub view County(race: Contest) {
+  live lines = race.precincts.map(place => line_for(place, race.seats))
+  live columns = columns_for(race.candidates)
+  live table = data_table.table(@lines, line => line.name, @columns, is_paged: false)
+
+  <p class="county-note">{totals.caveat(race)}</p>
+  <data_table.Table
+    table={@table}
+    label="County totals by precinct"
+    class="county pin-first"
+    cards={false}
+  >
+    view body() {
+      <data_table.Rows table={@table}>
+        view row(index, row) {
+          <data_table.TableRow table={@table} index={index} row={row} cell={Cell}/>
+        }
+      </data_table.Rows>
+      <Sums race={race}/>
+    }
+  </data_table.Table>
+}
+
+view Cell(line: Line, field: Text) {
+  match field {
+    "name" => <a href="/?precinct={line.name}">{line.name}</a>
+    "status" => <StatusBadge status={line.status}/>
+    "basis" => "{line.basis}"
+    "ballots_cast" => "{figure(line.ballots_cast)}"
+    else => {
+      row = field.to_int() else panic("a candidate's column is named by their row")
+      "{figure(line.votes.get(row))}"
+    }
+  }
+}
+
+view Sums(race: Contest) {
+  county = totals.county(race)
+
+  <Sum label="Settled precincts" votes={county.map(total => total.votes - total.unsettled)}/>
+  <Sum label="Unsettled precincts" votes={county.map(total => total.unsettled)}/>
+  <Sum label="County total" votes={county.map(total => total.votes)}/>
+}
+
+view Sum(label: Str, votes: List<Int>) {
+  <tr class="sum">
+    <th scope="row" colspan="3">{label}</th>
+    for row, count in votes key row { <td>{figure(count)}</td> }
+    <td></td>
+  </tr>
+}
+
+fn figure(count: Int?) -> Text { count?.with_commas() else "–" }
+
+fn line_for(place: Precinct, seats: Size) -> Line {
+  Line {
+    name: place.name,
+    status: place.status(seats),
+    basis: place.basis(),
+    votes: (place.counted() else []).map(count => Int(count)),
+    ballots_cast: place.figures.ballots_cast,
+  }
+}
+
+fn columns_for(candidates: [Text]) -> List<data_table.Column> {
+  var columns: List<data_table.Column> = [
+    data_table.column("name", "Precinct"),
+    data_table.column("status", "Status"),
+    data_table.column("basis", "Counted from"),
+  ]
+  for row, name in candidates {
+    columns.push(data_table.column("{row}", name, numeric: true, has_data: false))
+  }
+
+  columns + [data_table.column("ballots_cast", "Ballots cast")]
+}
