@@ -16,4 +16,17 @@
 
 @media screen {
   body { background: var(--desk) }
+
+  .report {
+    --background: var(--card);
+    border: 1px solid var(--border);
+    border-radius: var(--radius);
+    background: var(--card);
+    padding: 0.25rem 1rem 1rem;
+  }
+}
+
+@media print {
+  :root { --font-size: 12px }
+  .screen-only, .toasts { display: none !important }
 }

@@ -1,12 +1,14 @@
 import icons { Icon }
 import widgets/toasts
 import ./store
+import ./views/corrections { Corrections }
 import ./views/county { County }
 import ./views/desk { Desk }
 
 table Screen | label: Str {
   desk       | "Desk"
   totals     | "County totals"
+  log        | "Correction log"
 }
 
 // The place in the page is kept in the query string, so that any static host can serve it.
@@ -15,10 +17,21 @@ view Page(screen: Screen = :desk, edit precinct: Text = "") at "/" {
   <div class="shell">
     <TopBar current={screen}/>
     <main class="flow">
-      <header><h1>{store.race.title}</h1></header>
+      <header>
+        <hgroup>
+          <h1>{store.race.title}</h1>
+          if screen != :desk { <p>{screen.label}</p> }
+        </hgroup>
+        if screen is :totals | :log {
+          <button class="primary screen-only" on.click={Window.print()}>
+            <Icon name={icons.printer}/>"Print"
+          </button>
+        }
+      </header>
       match screen {
         :desk => <Desk race={store.race} selected={edit @precinct}/>
         :totals => <County race={store.race}/>
+        :log => <Corrections race={store.race}/>
       }
     </main>
     <toasts.ToastList/>
@@ -36,6 +49,7 @@ view TopBar(current: Screen) {
           match screen {
             :desk => <Icon name={icons.list_checks}/>
             :totals => <Icon name={icons.sigma}/>
+            :log => <Icon name={icons.scroll_text}/>
           }
           {screen.label}
         </a>

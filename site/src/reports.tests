@@ -27,3 +27,55 @@ test "the county's table lists the chosen figures, labels the unsettled, and add
   tab.click("Riverside")
   expect tab.texts(css("#precinct-name")) == ["Riverside"]
 }
+
+test "the log gives each correction's change, findings, reason and clerk" {
+  tab = open_tab("/")
+  tab.type("Your initials", "KT")
+  settle(tab, "Millbrook", "Tally figures", "Read back by the judge.")
+  settle(tab, "Orchard Park", "Phoned figures", "The tape was added twice.")
+  tab.click("Correction log")
+
+  expect tab.texts(css(".log strong"))
+    == ["Courthouse", "Grange Hall", "Fire Station", "Millbrook", "Orchard Park"]
+  expect tab.texts(css(".log .summary"))[3..]
+    == ["Settled on the signed tally", "Settled on the phoned figures"]
+  expect tab.texts(css(".log .change"))
+    == ["Ruth Delgado: 74 → 47", "Maya Okafor: 342 → 289", "Tom Lindqvist: 289 → 342"]
+  expect tab.texts(css(".log .finding")) == [
+    "Reversed digits",
+    "Swapped candidates",
+    "Batch counted twice",
+    "Overrules the tally's 262 / 252 / 41 / 9",
+  ]
+  expect tab.texts(css(".log .reason"))[3..]
+    == ["Read back by the judge.", "The tape was added twice."]
+  expect tab.texts(css(".log .when"))[4].ends_with(" · KT")
+  expect tab.texts(css(".closing dd")) == ["2,939", "2,985", "525", "124"]
+  expect tab.texts(css(".unsettled")) == [
+    "Unsettled: Cedar Flats; Depot Street; Lakeview; North Ridge; Quarry Road; Riverside; Union School",
+  ]
+}
+
+test "a reopening and an amendment are added to the history, and nothing is taken out" {
+  tab = open_tab("/?precinct=Fire+Station")
+  tab.click("Reopen")
+  tab.type("Reason for reopening", "Second thoughts.")
+  tab.click("Reopen Fire Station")
+  tab.click("Amend the signed tally")
+  tab.type("Ballots cast", "608")
+  tab.type("Reason for the change", "A page of the poll book was missed.")
+  tab.click("Save")
+  expect tab.texts(css(".history strong")) == [
+    "Amended the ballots cast",
+    "Reopened",
+    "Settled on the signed tally",
+    "Entered the signed tally",
+    "Entered the phoned figures",
+  ]
+
+  tab.click("Correction log")
+  expect tab.texts(css(".log .change"))
+    == ["Ruth Delgado: 74 → 47", "Ruth Delgado: 47 → 74", "Ballots cast: 580 → 608"]
+  tab.click("Include the first entry of each call and tally")
+  expect tab.texts(css(".log .change"))[..2] == ["Maya Okafor: 231", "Tom Lindqvist: 226"]
+}

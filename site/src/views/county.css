@@ -1,4 +1,5 @@
-.sum > * { padding: 0.5rem 0.75rem; background: var(--muted); color: inherit; font: inherit }
+.sum > * { color: var(--muted-foreground); font: inherit }
+:global(tr:not(.sum)) + .sum > * { border-top: 1px solid var(--foreground) }
 .sum th { text-align: start }
 .sum td { text-align: end; font-variant-numeric: tabular-nums }
-.sum:last-child > * { border-top: 3px double var(--foreground); font-weight: 700 }
+.sum:last-child > * { border-top: 3px double var(--foreground); color: inherit; font-weight: 700 }

@@ -12,15 +12,13 @@ pub Line is fields.Fields
 pub view County(race: Contest) {
   live lines = race.precincts.map(place => line_for(place, race.seats))
   live columns = columns_for(race.candidates)
-  live table = data_table.table(@lines, line => line.name, @columns, is_paged: false)
 
-  <p class="county-note">{totals.caveat(race)}</p>
-  <data_table.Table
-    table={@table}
-    label="County totals by precinct"
-    class="county pin-first"
-    cards={false}
-  >
+  // Every row goes on one page, to be printed.
+  live query = data_table.Query { page_size: max(@lines.size, 1) }
+  live table = data_table.table(@lines, line => line.name, @columns, @query)
+
+  <p>{totals.caveat(race)}</p>
+  <data_table.Table table={@table} label="County totals by precinct" class="report" cards={false}>
     view body() {
       <data_table.Rows table={@table}>
         view row(index, row) {

@@ -7,6 +7,7 @@ import ../refusal { Refusal }
 import ../verdict
 import ./checklist { Checklist }
 import ./comparison { Comparison }
+import ./corrections { History }
 import ./entry { EntryDialog }
 import ./settling { ReopenForm, SettleForm }
 import ./worklist { StatusBadge }
@@ -27,6 +28,7 @@ pub view Panel(race: Contest, item: Item, on.settled) {
       <Checklist results={checks.run(race, item.place.figures)}/>
     }
     <Decision race={race} place={item.place} on.settled={on.settled()}/>
+    <History race={race} name={item.name}/>
   </article>
   if @entering is some(source) {
     <EntryDialog

@@ -1,0 +1,62 @@
+// Puts the log's entries into words.
+import ./ballots { Count, Votes }
+import ./contest { Contest }
+import ./diagnosis
+import ./log { Event }
+import ./precinct { Figures, Source }
+
+pub fn summary(event: Event) -> Text {
+  match event {
+    :entered(before, after) => "Entered the {parts_changed(before, after)}"
+    :amended(before, after) => "Amended the {parts_changed(before, after)}"
+    :settled(_, choice) => "Settled on the {choice.noun()}"
+    :reopened(_, _) => "Reopened"
+  }
+}
+
+fn parts_changed(before: Figures, after: Figures) -> Text {
+  for source in Source.all {
+    if before.votes(source) != after.votes(source) { return source.noun }
+  }
+
+  if before.ballots_cast != after.ballots_cast { "ballots cast" } else { "batch subtotals" }
+}
+
+// Returns a line for each number that changed, such as "Ann: 74 → 47".
+pub fn changes(race: Contest, event: Event) -> List<Text> {
+  names = race.candidates
+  match event {
+    :entered(before, after) | :amended(before, after) => {
+      vote_changes(names, before.phoned, after.phoned)
+        + vote_changes(names, before.tally, after.tally)
+        + change("Ballots cast", before.ballots_cast, after.ballots_cast)
+    }
+    :settled(figures, choice) => vote_changes(names, figures.provisional(), figures.chosen(choice))
+    :reopened(figures, choice) => vote_changes(names, figures.chosen(choice), figures.provisional())
+  }
+}
+
+fn vote_changes(names: [Text], before: Votes?, after: Votes?) -> List<Text> {
+  var lines = List<Text>()
+  for row, name in names { lines += change(name, before?.get(row), after?.get(row)) }
+
+  lines
+}
+
+fn change(label: Str, before: Count?, after: Count?) -> List<Text> {
+  if before == after { return [] }
+  now = after?.with_commas() else "withdrawn"
+  if before is some(was) { ["{label}: {was.with_commas()} → {now}"] } else { ["{label}: {now}"] }
+}
+
+// What the checks made of the figures that a settlement was about. Going against a signed sheet is
+// pointed out, since it may leave the count unchanged and so be easy to miss.
+pub fn findings(race: Contest, event: Event) -> List<Text> {
+  :settled(figures, choice) = event else return []
+  var notes: List<Text> = [diagnosis.diagnose(figures, race.seats).summary()]
+  if figures.tally is some(signed) and figures.chosen(choice) != signed {
+    notes.push("Overrules the tally's {signed.map(count => "{count}").join(" / ")}")
+  }
+
+  notes.filter(note => note != "")
+}
