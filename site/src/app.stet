@@ -1,9 +1,11 @@
 import icons { Icon }
+import widgets/dialog
 import widgets/toasts
 import ./store
 import ./views/corrections { Corrections }
 import ./views/county { County }
 import ./views/desk { Desk }
+import ./views/new_contest { NewContestDialog }
 
 table Screen | label: Str {
   desk       | "Desk"
@@ -11,29 +13,24 @@ table Screen | label: Str {
   log        | "Correction log"
 }
 
+var is_creating = false
+
 // The place in the page is kept in the query string, so that any static host can serve it.
 view Page(screen: Screen = :desk, edit precinct: Text = "") at "/" {
   <title>"{screen.label} · {store.race.title}"</title>
   <div class="shell">
     <TopBar current={screen}/>
-    <main class="flow">
-      <header>
-        <hgroup>
-          <h1>{store.race.title}</h1>
-          if screen != :desk { <p>{screen.label}</p> }
-        </hgroup>
-        if screen is :totals | :log {
-          <button class="primary screen-only" on.click={Window.print()}>
-            <Icon name={icons.printer}/>"Print"
-          </button>
-        }
-      </header>
+    // The key drops any half-filled form when another contest is opened, even by another tab.
+    <main class="flow" key={store.edition}>
+      <Heading screen={screen}/>
       match screen {
         :desk => <Desk race={store.race} selected={edit @precinct}/>
         :totals => <County race={store.race}/>
         :log => <Corrections race={store.race}/>
       }
     </main>
+    if @is_creating { <NewContestDialog on.close={@is_creating = false}/> }
+    <dialog.ConfirmDialog/>
     <toasts.ToastList/>
   </div>
 }
@@ -55,5 +52,30 @@ view TopBar(current: Screen) {
         </a>
       }
     </nav>
+  </header>
+}
+
+view Heading(screen: Screen) {
+  <header>
+    <hgroup>
+      <h1>
+        {store.race.title} if screen is :totals | :log { ": {screen.label.lower_ascii()}" }
+      </h1>
+      <p>
+        if store.is_sample { "An invented contest to practice on · " }
+        "Vote for {store.race.seats} · {store.race.precincts.size.with_noun("precinct", "precincts")}"
+      </p>
+    </hgroup>
+    <div class="row screen-only">
+      if screen is :totals | :log {
+        <button class="primary" on.click={Window.print()}>
+          <Icon name={icons.printer}/>"Print"
+        </button>
+      } else if store.is_sample {
+        <button on.click={@is_creating = true}>
+          <Icon name={icons.plus}/>"Start a new contest"
+        </button>
+      }
+    </div>
   </header>
 }

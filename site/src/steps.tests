@@ -19,3 +19,12 @@ const sample_names: List<Text> = ["Maya Okafor", "Tom Lindqvist", "Ruth Delgado"
 pub fn type_votes(tab: BrowserTab, legend: Str, votes: [Int], names: [Text] = sample_names) {
   for row, count in votes { tab.type("{legend}: {names[row]}", "{count}") }
 }
+
+pub fn start_contest(tab: BrowserTab, candidates: Str, precincts: Str, seats: Int = 1) {
+  tab.click("Start a new contest")
+  tab.type("Name of the contest", "Council")
+  tab.type("Candidates", candidates)
+  tab.type("Seats", "{seats}")
+  tab.type("Precincts", precincts)
+  tab.click("Create the contest")
+}

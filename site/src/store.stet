@@ -1,13 +1,16 @@
 // The contest that's open, which is saved in this browser and is the same in all of its tabs.
 import json { Json }
+import router
 import storage
 import unicode
+import widgets/dialog
 import ./contest { Contest }
 import ./log { Stamp }
 import ./precinct { Choice, Sheet }
 import ./sample
 
-data Saved { race: Contest, is_sample: Bool = false }
+// `edition` goes up each time that another contest is opened.
+data Saved { race: Contest, is_sample: Bool = false, edition: Int = 0 }
 Saved is Json
 
 // A save in the area :unsent survives a browser that's killed.
@@ -15,6 +18,7 @@ live saved = storage.slot("contest", Saved { race: sample.night(), is_sample: tr
 
 pub live race = @saved.value.race
 pub live is_sample = @saved.value.is_sample
+pub live edition = @saved.value.edition
 
 live initials = storage.slot("initials", "")
 pub live clerk = @initials.value
@@ -34,6 +38,22 @@ pub fn settle(name: Str, choice: Choice, reason: Str) {
 pub fn reopen(name: Str, reason: Str) {
   stamp = stamp_now(reason)
   @saved.change(it => it.race.reopen(name, stamp))
+}
+
+// Puts another contest in place of this one, and returns whether it did. It asks first, unless
+// only the sample would be lost.
+pub fn offer_to_open(other: Contest, as_sample: Bool = false) -> Bool {
+  question = "Replace “{@race.title}”?"
+  detail =
+    "Its figures and its log will be erased from this browser. Save a backup first to keep them."
+  if not @is_sample
+      and not await dialog.confirm(question, detail, accept: "Replace it", is_destructive: true) {
+    return false
+  }
+
+  @saved.set(Saved { race: other, is_sample: as_sample, edition: @edition + 1 })
+  router.push("/")
+  true
 }
 
 fn stamp_now(reason: Str) -> Stamp {

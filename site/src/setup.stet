@@ -1,0 +1,37 @@
+// Builds a contest from what's typed into the form for a new one.
+import unicode
+import ./contest { Contest }
+
+pub data Problem { message: Text }
+
+// The candidates and the precincts each have one name to a line.
+pub fn build(title: Str, candidate_lines: Str, seats: Int, precinct_lines: Str) -> Contest {
+  (candidates, precincts) = (names_in(candidate_lines), names_in(precinct_lines))
+  if title.is_blank() { fail Problem { message: "Give the contest a name." } }
+  check_names(candidates, precincts)
+  if not (1 <= seats < candidates.size) {
+    fail Problem { message: "There has to be at least one seat, and fewer seats than candidates." }
+  }
+
+  Contest(unicode.trim(title), candidates, seats, precincts)
+}
+
+pub fn check_names(candidates: [Text], precincts: [Text]) {
+  if candidates.size < 2 { fail Problem { message: "List at least two candidates." } }
+  if precincts.is_empty() { fail Problem { message: "List at least one precinct." } }
+  check_distinct(candidates)
+  check_distinct(precincts)
+}
+
+fn check_distinct(names: [Text]) {
+  var seen = Set<Text>()
+  for name in names {
+    if not seen.add(unicode.name_key(name)) {
+      fail Problem { message: "“{name}” is listed twice." }
+    }
+  }
+}
+
+fn names_in(lines: Str) -> List<Text> {
+  lines.lines().filter(line => not line.is_blank()).map(line => "{unicode.trim(line)}")
+}
