@@ -6,11 +6,13 @@ import ./views/corrections { Corrections }
 import ./views/county { County }
 import ./views/desk { Desk }
 import ./views/new_contest { NewContestDialog }
+import ./views/settings { Settings }
 
 table Screen | label: Str {
   desk       | "Desk"
   totals     | "County totals"
   log        | "Correction log"
+  contest    | "Contest"
 }
 
 var is_creating = false
@@ -27,6 +29,7 @@ view Page(screen: Screen = :desk, edit precinct: Text = "") at "/" {
         :desk => <Desk race={store.race} selected={edit @precinct}/>
         :totals => <County race={store.race}/>
         :log => <Corrections race={store.race}/>
+        :contest => <Settings race={store.race} on.create={@is_creating = true}/>
       }
     </main>
     if @is_creating { <NewContestDialog on.close={@is_creating = false}/> }
@@ -47,6 +50,7 @@ view TopBar(current: Screen) {
             :desk => <Icon name={icons.list_checks}/>
             :totals => <Icon name={icons.sigma}/>
             :log => <Icon name={icons.scroll_text}/>
+            :contest => <Icon name={icons.vote}/>
           }
           {screen.label}
         </a>
@@ -71,7 +75,7 @@ view Heading(screen: Screen) {
         <button class="primary" on.click={Window.print()}>
           <Icon name={icons.printer}/>"Print"
         </button>
-      } else if store.is_sample {
+      } else if screen == :desk and store.is_sample {
         <button on.click={@is_creating = true}>
           <Icon name={icons.plus}/>"Start a new contest"
         </button>

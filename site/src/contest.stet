@@ -1,6 +1,7 @@
 // A contest and every change that can be made to it. Other files can only read its fields, so the
 // claims here hold whatever the page does.
 import json { Json }
+import unicode
 import ./ballots
 import ./log { Entry, Stamp }
 import ./precinct { Choice, Figures, Precinct, Sheet }
@@ -135,4 +136,47 @@ pub fn Contest.reopen(edit self, name: Str, stamp: Stamp) {
 
   @log.push(Entry { stamp, subject: name, event: :reopened(@precincts[place].figures, choice) })
   @precincts[place].choice = none
+}
+
+pub fn Contest.add_precinct(edit self, name: Str, stamp: Stamp) {
+  claim if fails { identical(self, old self) }
+  claim if succeeds { @precincts == old @precincts + [Precinct { name }] }
+
+  check_name(name, @precincts.map(p => p.name))
+  @log.push(Entry { stamp, subject: name, event: :added })
+  @precincts.push(Precinct { name })
+}
+
+pub fn Contest.remove_precinct(edit self, name: Str, stamp: Stamp) {
+  claim if fails { identical(self, old self) }
+
+  // No vote can leave the count this way.
+  claim every was in old @precincts {
+    if was.counted() is not none { @precincts.has(was) }
+  }
+
+  place = @place_of(name)
+  if @precincts[place].counted() is not none { fail Refusal.has_figures }
+  if @precincts.size == 1 { fail Refusal.last_precinct }
+  @log.push(Entry { stamp, subject: name, event: :removed })
+  _ = @precincts.remove(place)
+}
+
+// This is logged, since giving a row another name would give its votes to someone else.
+pub fn Contest.rename_candidate(edit self, row: Size, name: Str, stamp: Stamp) {
+  claim if fails { identical(self, old self) }
+  claim @precincts == old @precincts
+
+  if row >= @candidates.size { fail Refusal.wrong_rows }
+  was = copy @candidates[row]
+  if name == was { return }
+  check_name(name, @candidates.filter(other => other != was))
+  @log.push(Entry { stamp, subject: "All precincts", event: :renamed(was, name) })
+  @candidates[row] = name
+}
+
+fn check_name(name: Str, taken: [Text]) {
+  if name.is_blank() { fail Refusal.needs_name }
+  key = unicode.name_key(name)
+  if taken.any(other => unicode.name_key(other) == key) { fail Refusal.name_taken }
 }

@@ -11,6 +11,9 @@ pub type Event =
   | amended(before: Figures, after: Figures)
   | settled(figures: Figures, choice: Choice)
   | reopened(figures: Figures, choice: Choice)
+  | added
+  | removed
+  | renamed(from: Text, to: Text)
 
 pub data Entry { stamp: Stamp, subject: Text, event: Event }
 pub Entry is Json

@@ -11,6 +11,9 @@ pub fn summary(event: Event) -> Text {
     :amended(before, after) => "Amended the {parts_changed(before, after)}"
     :settled(_, choice) => "Settled on the {choice.noun()}"
     :reopened(_, _) => "Reopened"
+    :added => "Added to the contest"
+    :removed => "Removed from the contest"
+    :renamed(from, to) => "Renamed {from} to {to}"
   }
 }
 
@@ -33,6 +36,7 @@ pub fn changes(race: Contest, event: Event) -> List<Text> {
     }
     :settled(figures, choice) => vote_changes(names, figures.provisional(), figures.chosen(choice))
     :reopened(figures, choice) => vote_changes(names, figures.chosen(choice), figures.provisional())
+    :added | :removed | :renamed(_, _) => []
   }
 }
 

@@ -9,4 +9,8 @@ pub table Refusal  | message: Str {
   needs_ballots    | "A precinct can't be settled until its ballots cast are entered."
   needs_figures    | "Choose the figures that should stand."
   over_ballots     | "These figures show more votes than the ballots allow, so they can't be settled."
+  needs_name       | "Enter a name."
+  name_taken       | "That name is already in the list."
+  has_figures      | "That precinct has figures, so it can't be removed."
+  last_precinct    | "A contest needs at least one precinct."
 }

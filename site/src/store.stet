@@ -40,6 +40,27 @@ pub fn reopen(name: Str, reason: Str) {
   @saved.change(it => it.race.reopen(name, stamp))
 }
 
+pub fn add_precinct(name: Str) {
+  stamp = stamp_now("")
+  @saved.change(it => it.race.add_precinct(unicode.trim(name), stamp))
+}
+
+pub fn remove_precinct(name: Str) {
+  stamp = stamp_now("")
+  @saved.change(it => it.race.remove_precinct(name, stamp))
+}
+
+pub fn rename_candidate(row: Size, name: Str) {
+  stamp = stamp_now("")
+  @saved.change(it => it.race.rename_candidate(row, unicode.trim(name), stamp))
+}
+
+pub action open_sample() {
+  skip if running
+
+  _ = await offer_to_open(sample.night(), as_sample: true)
+}
+
 // Puts another contest in place of this one, and returns whether it did. It asks first, unless
 // only the sample would be lost.
 pub fn offer_to_open(other: Contest, as_sample: Bool = false) -> Bool {

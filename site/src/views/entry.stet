@@ -119,7 +119,7 @@ view Batches(candidates: List<Text>, edit drafts: List<BatchDraft>) {
 }
 
 fn batch_draft(batch: Batch) -> BatchDraft {
-  BatchDraft { name: batch.name, counts: inputs.draft_of(batch.votes, batch.votes.size) }
+  BatchDraft { name: batch.name, counts: batch.votes.map(count => some(count)) }
 }
 
 // Returns none while any count is blank.

@@ -1,0 +1,52 @@
+import test_tabs { css, open_tab }
+import ./steps { problems, sample_totals, settle, start_contest, totals_shown }
+
+with test_tabs
+
+test "changes to the lists of candidates and precincts are logged" {
+  tab = open_tab("/?screen=contest")
+  tab.type("Candidate 2", "maya okafor")
+  tab.click("Rename Tom Lindqvist")
+  expect problems(tab) == ["That name is already in the list."]
+  tab.type("Candidate 2", "Tom Lindquist")
+  tab.click("Rename Tom Lindqvist")
+
+  for name in ["Airport", "Zoo", " zoo "] {
+    tab.type("New precinct", name)
+    tab.click("Add")
+  }
+
+  expect problems(tab) == ["That name is already in the list."]
+  expect tab.count(css(".precincts button")) == 2
+  tab.click("Remove Zoo")
+
+  tab.click("Correction log")
+  expect tab.texts(css(".log .summary"))[3..] == [
+    "Renamed Tom Lindqvist to Tom Lindquist",
+    "Added to the contest",
+    "Added to the contest",
+    "Removed from the contest",
+  ]
+  expect tab.is_visible("These totals are provisional, with 10 of 13 precincts unsettled.")
+  expect tab.texts(css(".closing dd")) == sample_totals
+}
+
+test "one's own contest is replaced only after a yes" {
+  tab = open_tab("/")
+  start_contest(tab, "Ann\nBo", "Mill")
+  tab.click("Contest")
+  tab.click("Remove Mill")
+  expect problems(tab) == ["A contest needs at least one precinct."]
+
+  tab.click("Start the sample afresh")
+  tab.click("Cancel")
+  expect tab.texts(css("h1")) == ["Council"]
+  start_contest(tab, "Cy\nDi", "Dam")
+  tab.click("Replace it")
+  expect tab.texts(css("#precinct-name")) == ["Dam"] and tab.count(css("dialog")) == 0
+
+  tab.click("Contest")
+  tab.click("Start the sample afresh")
+  tab.click("Replace it")
+  expect totals_shown(tab) == sample_totals
+}
