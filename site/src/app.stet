@@ -25,6 +25,11 @@ view Page(screen: Screen = :desk, edit precinct: Text = "") at "/" {
     // The key drops any half-filled form when another contest is opened, even by another tab.
     <main class="flow" key={store.edition}>
       <Heading screen={screen}/>
+      if store.is_unreadable {
+        <p class="alert danger" role="alert">
+          "The contest saved in this browser can't be read, so this is the sample. You can open a backup under Contest."
+        </p>
+      }
       match screen {
         :desk => <Desk race={store.race} selected={edit @precinct}/>
         :totals => <County race={store.race}/>

@@ -50,3 +50,31 @@ test "one's own contest is replaced only after a yes" {
   tab.click("Replace it")
   expect totals_shown(tab) == sample_totals
 }
+
+test "a backup carries the work to another browser, unless it breaks the rules" {
+  tab = open_tab("/")
+  settle(tab, "Millbrook", "Tally figures", "Read back.")
+  tab.click("Contest")
+  tab.click("Save a backup")
+  saved = tab.downloads()[0].text()
+
+  other = open_tab("/?screen=contest", browser: "laptop")
+  for at, damaged in ["", saved.replace(":693", ":600"), saved.replace("Lakeview", "Millbrook")] {
+    other.add_file("{at}.json", "application/json", damaged.bytes)
+    other.type(css("input[type=file]"), "{at}.json")
+    expect problems(other) == ["That file isn't a backup from this page, or it has been damaged."]
+  }
+
+  other.add_file("good.json", "application/json", saved.bytes)
+  other.type(css("input[type=file]"), "good.json")
+  expect totals_shown(other) == ["2,985", "2,939", "525", "124"]
+  other.click("Correction log")
+  expect other.texts(css(".log .reason")).last() == "Read back."
+}
+
+test "staff are told if what the browser saved can't be read" {
+  tab = open_tab("/")
+  tab.store(:unsent, "contest", "nonsense")
+  tab.reload()
+  expect problems(tab)[0].starts_with("The contest saved in this browser can't be read")
+}

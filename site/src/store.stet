@@ -18,6 +18,7 @@ live saved = storage.slot("contest", Saved { race: sample.night(), is_sample: tr
 
 pub live race = @saved.value.race
 pub live is_sample = @saved.value.is_sample
+pub live is_unreadable = @saved.is_unreadable
 pub live edition = @saved.value.edition
 
 live initials = storage.slot("initials", "")

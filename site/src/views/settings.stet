@@ -2,6 +2,7 @@
 import widgets/toasts
 import ../contest { Contest }
 import ../store
+import ./backups { Backups }
 import ./inputs { Problem }
 
 pub view Settings(race: Contest, on.create) {
@@ -14,6 +15,13 @@ pub view Settings(race: Contest, on.create) {
       for row, name in race.candidates key name { <Candidate row={row} name={name}/> }
     </div>
     <Precincts race={race}/>
+    <div class="card stack">
+      <h2>"Backup"</h2>
+      <p class="muted">
+        "Your work is kept in this browser alone. A backup has every figure and the log."
+      </p>
+      <Backups race={race}/>
+    </div>
     <div class="card stack">
       <h2>"Another contest"</h2>
       <p class="muted">
