@@ -1,0 +1,123 @@
+// Many precincts' figures at once, to and from a spreadsheet. Rows and columns are matched by name
+// and never by position, so that an import can't swap candidates or shift rows itself.
+import csv
+import unicode
+import ./ballots { Count }
+import ./contest { Contest }
+import ./precinct { Sheet, Source }
+import ./totals
+
+const precinct_column = "Precinct"
+const ballots_column = "Ballots cast"
+
+// Excel needs this mark to read a file as UTF-8.
+const byte_order_mark = "\u{feff}"
+
+pub data Row { name: Text, sheet: Sheet, is_amendment: Bool }
+pub data Unreadable { message: Text }
+
+pub fn write_totals(race: Contest) -> Text {
+  var out = csv.Writer.for_people(',', [:words])
+  write_line(edit out, [precinct_column, "Status", "Counted from"], race.candidates)
+  for place in race.precincts {
+    status = if place.is_settled() { "Settled" } else { "Unsettled" }
+    votes =
+      List.filled_by(race.candidates.size, row => place.counted()?.get(row).map(n => "{n}") else "")
+    write_line(edit out, [place.name, status, place.basis()], votes)
+  }
+
+  sums = totals.county(race).map(total => "{total.votes}")
+  write_line(edit out, ["County total", totals.caveat(race), ""], sums)
+  "{byte_order_mark}{out.take_text()}"
+}
+
+pub fn write_blank(race: Contest) -> Text {
+  var out = csv.Writer.for_people(',', [:words])
+  write_line(edit out, [precinct_column, ballots_column], race.candidates)
+  for place in race.precincts {
+    write_line(edit out, [place.name, ""], race.candidates.map(_ => ""))
+  }
+
+  "{byte_order_mark}{out.take_text()}"
+}
+
+fn write_line(edit out: csv.Writer, labels: [Text], by_candidate: [Text]) {
+  out.write_row(labels + by_candidate)
+}
+
+// Returns the rows that would change something. One bad cell refuses the whole text.
+pub fn read(race: Contest, source: Source, text: Str) -> List<Row> {
+  lines = csv.rows(text, csv.guess_separator(text)) catch error { fail refusal("{error}") }
+  columns = find_columns(lines.first() else return [], race.candidates)
+
+  var rows = List<Row>(), seen = Set<Text>()
+  for cells in lines[1..] {
+    row = read_row(race, source, columns, cells) else continue
+    if not seen.add(row.name) { fail refusal("{row.name} is listed twice.") }
+    place = race.find(row.name) else panic("the row was read for that precinct")
+    if place.figures.after(row.sheet) == place.figures { continue }
+    if place.is_settled() {
+      fail refusal("{row.name} is settled. Reopen it, or leave its row out.")
+    }
+
+    rows.push(row)
+  }
+
+  rows
+}
+
+type Columns { count: Size, name: Size, ballots_cast: Size?, votes: List<Size> }
+
+fn find_columns(header: [Text], candidates: [Text]) -> Columns {
+  Columns {
+    count: header.size,
+    name: column_for(header, precinct_column),
+    ballots_cast: header.find_where(cell => is_named(cell, ballots_column)),
+    votes: candidates.map(name => column_for(header, name)),
+  }
+}
+
+fn column_for(header: [Text], name: Str) -> Size {
+  if header.count(cell => is_named(cell, name)) > 1 {
+    fail refusal("Two columns are headed “{name}”.")
+  }
+
+  header.find_where(cell => is_named(cell, name)) else fail refusal("No column is headed “{name}”.")
+}
+
+// Returns none for a row with no votes filled in.
+fn read_row(race: Contest, source: Source, columns: Columns, cells: [Text]) -> Row? {
+  if columns.votes.all(at => cells.get(at)?.is_blank() else true) { return none }
+  if cells.size != columns.count {
+    fail refusal(
+      "The row that starts “{cells[0]}” has {cells.size} cells, and not {columns.count}."
+    )
+  }
+
+  place = race.precincts.first_where(p => is_named(cells[columns.name], p.name))
+    else fail refusal("There's no precinct called “{cells[columns.name]}”.")
+  votes = columns.votes.map(at => read_count(cells[at], place.name))
+  var sheet = Sheet { source, votes, batches: place.figures.batches }
+  if columns.ballots_cast is some(at) and not cells[at].is_blank() {
+    sheet.ballots_cast = read_count(cells[at], place.name)
+  }
+
+  Row { name: place.name, is_amendment: place.figures.is_amended_by(sheet), sheet }
+}
+
+// A comma is accepted only where it separates thousands.
+fn read_count(cell: Str, name: Str) -> Count {
+  typed = unicode.trim(cell)
+  if typed.is_empty() { fail refusal("{name} has a blank. Enter 0 for no votes.") }
+  if typed.replace(",", "").to_int() is some(number) and Count.of(number) is some(count) {
+    if not typed.has(',') or typed == count.with_commas() { return count }
+  }
+
+  fail refusal("{name} has “{typed}”, which isn't a count.")
+}
+
+fn is_named(cell: Str, name: Str) -> Bool {
+  unicode.name_key(csv.unescape_formula(cell)) == unicode.name_key(name)
+}
+
+fn refusal(message: Str) -> Unreadable { Unreadable { message } }

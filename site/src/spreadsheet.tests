@@ -1,0 +1,49 @@
+import ./fixtures { because, report }
+
+fn county() -> Contest {
+  var race = Contest("Mayor", ["Ann", "Bo, Jr."], 1, ["Mill", "Dam", "007"])
+  report(edit race, "Mill", [61, 30], [16, 30])
+  race.settle("Mill", :tally, because("Reversed"))
+  report(edit race, "Dam", [5, 7], none)
+  race
+}
+
+test "the totals are written with the unsettled precincts labeled" {
+  expect write_totals(county()).starts_with("\u{feff}")
+  expect write_totals(county()).lines() == [
+    "Precinct,Status,Counted from,Ann,\"Bo, Jr.\"",
+    "Mill,Settled,signed tally,16,30",
+    "Dam,Unsettled,phoned figures,5,7",
+    `"'007","Unsettled","nothing yet","",""`,
+    `County total,"These totals are provisional, with 2 of 3 precincts unsettled.",,21,37`,
+  ]
+}
+
+test "columns are found by name, in any order" {
+  pasted = "bo, jr.\tPRECINCT\tAnn\tNotes\n1,204\t dam\t9\tlate\n30\tMill\t16\t"
+  expect read(county(), :tally, pasted)
+    == [Row { name: "Dam", sheet: Sheet { source: :tally, votes: [9, 1204] }, is_amendment: false }]
+}
+
+test "the blank sheet reads back, with only the rows that were filled in" {
+  blank = write_blank(county())
+  expect read(county(), :phoned, blank).is_empty()
+  expect read(county(), :phoned, blank.replace(`007","","",""`, `007",9,3,4`)).map(row => row.sheet)
+    == [Sheet { source: :phoned, votes: [3, 4], ballots_cast: 9 }]
+}
+
+test "a bad row refuses the whole text" {
+  (line, message) = each(
+    ("Weir;1;2", "There's no precinct called “Weir”."),
+    ("007;1;2", "007 is listed twice."),
+    ("Mill;1;2", "Mill is settled. Reopen it, or leave its row out."),
+    ("Dam;1;", "Dam has a blank. Enter 0 for no votes."),
+    ("Dam;1;-2", "Dam has “-2”, which isn't a count."),
+    ("Dam;1;2,5", "Dam has “2,5”, which isn't a count."),
+    ("Dam;1;204;3", "The row that starts “Dam” has 4 cells, and not 3."),
+  )
+  text = "Precinct;Ann;Bo, Jr.\n007;1;2\n{line}"
+  race = county()
+  said = "{read(race, :tally, text).size} rows" catch problem { problem.message }
+  expect said == message
+}
