@@ -14,6 +14,8 @@
   --desk: light-dark(#f7f5f0, #141312);
 }
 
+dialog textarea { max-height: 12rem }
+
 @media screen {
   body { background: var(--desk) }
 

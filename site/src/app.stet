@@ -1,10 +1,13 @@
+import browser
 import icons { Icon }
 import widgets/dialog
 import widgets/toasts
+import ./spreadsheet
 import ./store
 import ./views/corrections { Corrections }
 import ./views/county { County }
 import ./views/desk { Desk }
+import ./views/importing { ImportDialog }
 import ./views/new_contest { NewContestDialog }
 import ./views/settings { Settings }
 
@@ -65,6 +68,8 @@ view TopBar(current: Screen) {
 }
 
 view Heading(screen: Screen) {
+  var is_importing = false
+
   <header>
     <hgroup>
       <h1>
@@ -76,15 +81,29 @@ view Heading(screen: Screen) {
       </p>
     </hgroup>
     <div class="row screen-only">
-      if screen is :totals | :log {
-        <button class="primary" on.click={Window.print()}>
-          <Icon name={icons.printer}/>"Print"
-        </button>
-      } else if screen == :desk and store.is_sample {
+      if screen == :desk and store.is_sample {
         <button on.click={@is_creating = true}>
           <Icon name={icons.plus}/>"Start a new contest"
         </button>
       }
+      if screen == :desk {
+        <button on.click={@is_importing = true}><Icon name={icons.sheet}/>"Import figures"</button>
+      }
+      if screen == :totals {
+        <button on.click={download_totals()}><Icon name={icons.download}/>"Download CSV"</button>
+      }
+      if screen is :totals | :log {
+        <button class="primary" on.click={Window.print()}>
+          <Icon name={icons.printer}/>"Print"
+        </button>
+      }
     </div>
   </header>
+  if @is_importing {
+    <ImportDialog race={store.race} on.close={@is_importing = false}/>
+  }
+}
+
+fn download_totals() {
+  Files.download(File([spreadsheet.write_totals(store.race)], "{store.race.title} totals.csv"))
 }

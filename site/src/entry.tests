@@ -78,3 +78,35 @@ test "an amendment is refused if another tab has settled the precinct meanwhile"
   first.click("Save")
   expect problems(first) == ["That precinct is settled. Reopen it before changing it."]
 }
+
+const headings = "Precinct,Sam Whitlock,Ruth Delgado,Tom Lindqvist,Maya Okafor"
+
+test "an import that replaces figures takes a reason, and enters nothing without one" {
+  tab = open_tab("/?precinct=North+Ridge")
+  tab.click("Import figures")
+  tab.type("Where they came from", "Signed tally")
+  tab.add_file(
+    "tallies.csv",
+    "text/csv",
+    "{headings}\nNorth Ridge,4,21,149,131\nLakeview,15,49,298,305".bytes,
+  )
+  tab.type(css("input[type=file]"), "tallies.csv")
+  expect tab.is_visible("This replaces what was entered for Lakeview.")
+  tab.click("Enter 2 rows")
+  expect problems(tab) == ["Give a reason. It goes in the correction log."]
+  expect open_tab("/").texts(css(".priority-waiting strong")) == ["North Ridge"]
+
+  tab.type("Reason for the change", "Retyped from the sheet.")
+  tab.click("Enter 2 rows")
+  expect tab.texts(css(".paper-tally dd")) == ["131", "149", "21", "4", "305"]
+  expect totals_shown(tab) == sample_totals
+}
+
+test "an import with a missing column can't be entered" {
+  tab = open_tab("/")
+  tab.click("Import figures")
+  tab.type("Where they came from", "Phoned in")
+  tab.type("Rows", "Precinct,Maya Okafor\nLakeview,1")
+  expect problems(tab) == ["No column is headed “Tom Lindqvist”."]
+    and tab.is_disabled("Enter 0 rows")
+}

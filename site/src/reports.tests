@@ -24,6 +24,9 @@ test "the county's table lists the chosen figures, labels the unsettled, and add
   expect tab.texts(css(".sum > :nth-child(2)")) == ["1,166", "1,773", "2,939"]
   expect tab.texts(css(".sum:last-child td"))[..4] == ["2,939", "2,985", "525", "124"]
 
+  tab.click("Download CSV")
+  expect tab.downloads()[0].text().ends_with(",2939,2985,525,124\r\n")
+
   tab.click("Riverside")
   expect tab.texts(css("#precinct-name")) == ["Riverside"]
 }

@@ -8,6 +8,7 @@ import ./contest { Contest }
 import ./log { Stamp }
 import ./precinct { Choice, Sheet }
 import ./sample
+import ./spreadsheet
 
 // `edition` goes up each time that another contest is opened.
 data Saved { race: Contest, is_sample: Bool = false, edition: Int = 0 }
@@ -29,6 +30,12 @@ pub fn set_clerk(name: Str) { @initials.set(name) }
 pub fn enter(name: Str, sheet: Sheet, reason: Str) {
   stamp = stamp_now(reason)
   @saved.change(it => it.race.enter(name, sheet, stamp))
+}
+
+// If any row is refused, none is entered.
+pub fn enter_all(rows: [spreadsheet.Row], reason: Str) {
+  stamp = stamp_now(reason)
+  @saved.change(it => for row in rows { it.race.enter(row.name, row.sheet, stamp) })
 }
 
 pub fn settle(name: Str, choice: Choice, reason: Str) {

@@ -1,0 +1,110 @@
+// The dialog that takes many calls or tallies at once from a spreadsheet.
+import browser
+import uploads
+import widgets/dialog
+import widgets/toasts
+import ../contest { Contest }
+import ../precinct { Source }
+import ../spreadsheet { Row }
+import ../store
+import ./inputs { InitialsField, Problem }
+
+data Reading { rows: List<Row> = [], problem: Text = "" }
+
+pub view ImportDialog(race: Contest, on.close) {
+  var source: Source? = none
+  var text = ""
+  var reason = ""
+  var problem = ""
+
+  live reading = read_rows(race, @source, @text)
+  live amended = @reading.rows.filter(row => row.is_amendment).map(row => row.name)
+
+  action open(file: File) {
+    restart if running
+
+    @text = (await Files.read_text(file)) else ""
+    @problem = if @text == "" { "That file couldn't be read. Save it as CSV in UTF-8." } else { "" }
+  }
+
+  fn submit() {
+    rows = copy @reading.rows
+    store.enter_all(rows, @reason) catch refusal {
+      @problem = refusal.message
+      return
+    }
+
+    toasts.show(
+      "Entered figures for {rows.size.with_noun("precinct", "precincts")}.",
+      kind: :success,
+    )
+    on.close()
+  }
+
+  <dialog.AlertDialog aria-label="Import figures" on.close={on.close()}>
+    <form on.submit={submit()} on.input={@problem = ""}>
+      <h2>"Import figures"</h2>
+      <label>
+        "Where they came from"
+        <select value={edit @source}>
+          <option value="">"Choose…"</option>
+          for option in Source.all { <option value={option.name}>{option.title}</option> }
+        </select>
+      </label>
+      <label>
+        "Rows"
+        <textarea
+          aria-label="Rows"
+          placeholder="Paste from a spreadsheet"
+          value={edit @text}
+        ></textarea>
+        <small>
+          "The headings are Precinct, each candidate's name and, if you have it, Ballots cast."
+        </small>
+      </label>
+      <div class="row">
+        <uploads.FileButton
+          accept=".csv,.tsv,.txt"
+          multiple={false}
+          on.files={for file in value { open(file) }}
+        >
+          "Open a CSV file"
+        </uploads.FileButton>
+        <button type="button" class="link" on.click={download_blank(race)}>
+          "Download a blank sheet"
+        </button>
+      </div>
+      if not @amended.is_empty() {
+        <p class="alert warning">"This replaces what was entered for {@amended.join("; ")}."</p>
+        <label>"Reason for the change" <input autocomplete="off" value={edit @reason}/></label>
+      }
+      <Problem message={@reading.problem}/>
+      <Problem message={@problem}/>
+      <footer>
+        <InitialsField/>
+        <button type="button" on.click={on.close()}>"Cancel"</button>
+        <button class="primary" disabled={@reading.rows.is_empty()}>
+          "Enter {@reading.rows.size.with_noun("row", "rows")}"
+        </button>
+      </footer>
+    </form>
+  </dialog.AlertDialog>
+}
+
+fn download_blank(race: Contest) {
+  Files.download(File([spreadsheet.write_blank(race)], "{race.title} blank.csv"))
+}
+
+fn read_rows(race: Contest, source: Source?, text: Str) -> Reading {
+  if text.is_blank() { return Reading {} }
+  chosen = source else return Reading { problem: "Choose where these figures came from." }
+  rows = spreadsheet.read(race, chosen, text) catch refusal {
+    return Reading { problem: refusal.message }
+  }
+
+  if rows.is_empty() {
+    Reading { problem: "These rows have no new figures." }
+  } else {
+    Reading { rows }
+  }
+}
