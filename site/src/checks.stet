@@ -1,4 +1,5 @@
 // The five checks on a precinct, in the words that staff read.
+import ./agreement
 import ./ballots
 import ./contest { Contest }
 import ./diagnosis { Finding, Mistake, Shift }
@@ -22,11 +23,9 @@ pub fn run(race: Contest, figures: Figures) -> List<Check> {
   mismatch_checks(race, figures) + [ballots_check(figures, race.seats)]
 }
 
-pub const agreement = "The phoned figures match the signed tally."
-
 // What the checks found, as sentences that staff may put in a reason.
 pub fn quote(race: Contest, figures: Figures) -> Text {
-  if figures.phoned == figures.tally { return agreement }
+  if figures.phoned == figures.tally { return agreement.reason }
   found = mismatch_checks(race, figures).filter(check => check.outcome != :no_sign)
   found.map(check => "{check.title}: {check.detail}").join(" ")
 }

@@ -80,3 +80,11 @@ test "each mismatch is explained, and reading about it changes no count" {
     == ["Sam Whitlock has 15 by phone and 50 on the tally."]
   expect tab.texts(css(".bars strong")) == ["2,992", "2,932", "525", "124"]
 }
+
+test "a caller's precinct can be found by typing part of its name" {
+  tab = open_tab("/")
+  tab.type("Find a precinct", "ri")
+  expect tab.texts(css(".worklist strong")) == ["Riverside", "North Ridge"]
+  tab.type("Find a precinct", "zz")
+  expect tab.is_visible("No precinct has that in its name.")
+}

@@ -1,5 +1,6 @@
 // An invented election night, partway through, with one of each kind of mistake in it.
 import time
+import ./agreement
 import ./ballots { Count, Votes }
 import ./contest { Contest }
 import ./log { Stamp }
@@ -50,7 +51,7 @@ fn play_out() -> Contest {
     race.enter(polls.title, signed, Stamp { at: close + 3h + 4m * at, by: "RP" })
   }
 
-  agreed = Stamp { at: close + 4h, by: "RP", reason: "The phoned figures match the signed tally." }
+  agreed = Stamp { at: close + 4h, by: "RP", reason: agreement.reason }
   race.settle("Courthouse", :tally, agreed)
   race.settle("Grange Hall", :tally, agreed)
   called_back = "Called the precinct judge, who read back 47 for Delgado. We had written 74."

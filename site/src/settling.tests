@@ -79,3 +79,19 @@ test "two tabs work on one contest without losing each other's changes" {
   expect totals_shown(first) == ["3,021", "2,939", "525", "124"]
   expect totals_shown(second) == totals_shown(first)
 }
+
+test "the precincts that agree can be settled together, unless one changes meanwhile" {
+  (tab, other) = (open_tab("/"), open_tab("/?precinct=Union+School"))
+  tab.click("Settle the 2 that agree")
+  other.click("Amend the signed tally")
+  other.type("Votes: Maya Okafor", "178")
+  other.type("Reason for the change", "Misread.")
+  other.click("Save")
+  tab.click("Settle")
+
+  expect tab.texts(css(".priority-done strong"))
+    == ["Courthouse", "Depot Street", "Fire Station", "Grange Hall"]
+  expect totals_shown(tab) == sample_totals
+  tab.click("Open Depot Street")
+  expect tab.texts(css(".history .reason")) == ["The phoned figures match the signed tally."]
+}

@@ -4,6 +4,7 @@ import router
 import storage
 import unicode
 import widgets/dialog
+import ./agreement
 import ./contest { Contest }
 import ./log { Stamp }
 import ./precinct { Choice, Sheet }
@@ -41,6 +42,11 @@ pub fn enter_all(rows: [spreadsheet.Row], reason: Str) {
 pub fn settle(name: Str, choice: Choice, reason: Str) {
   stamp = stamp_now(reason)
   @saved.change(it => it.race.settle(name, choice, stamp))
+}
+
+pub fn settle_agreeing(names: [Text]) {
+  stamp = stamp_now(agreement.reason)
+  @saved.change(it => agreement.settle(edit it.race, names, stamp))
 }
 
 pub fn reopen(name: Str, reason: Str) {

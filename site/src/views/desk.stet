@@ -1,6 +1,9 @@
 // The main screen: the standing, the queue of precincts, and the one that's being worked on.
+import widgets/dialog
+import ../agreement
 import ../contest { Contest }
 import ../ranking
+import ../store
 import ./panel { Panel }
 import ./standing { Standing }
 import ./worklist { Worklist }
@@ -23,9 +26,30 @@ pub view Desk(race: Contest, edit selected: Text) {
 
   <Standing race={race}/>
   <div class="desk">
-    <Worklist items={@items} seats={race.seats} selected={@selected} on.select={select(value)}/>
+    <Worklist items={@items} seats={race.seats} selected={@selected} on.select={select(value)}>
+      view shortcut() { <SettleAgreeing race={race}/> }
+    </Worklist>
     if @current is some(item) {
       <Panel key={item.name} race={race} item={item} on.settled={select("")}/>
     }
   </div>
+}
+
+view SettleAgreeing(race: Contest) {
+  live ready = agreement.ready(race)
+
+  action ask() {
+    skip if running
+
+    names = copy @ready
+    detail =
+      "{names.join("; ")}. No count will change. The reason for each will be “{agreement.reason}”"
+    if await dialog.confirm("Settle {names.size} precincts?", detail, accept: "Settle") {
+      store.settle_agreeing(names)
+    }
+  }
+
+  if @ready.size > 1 {
+    <button class="small" on.click={ask()}>"Settle the {@ready.size} that agree"</button>
+  }
 }

@@ -1,4 +1,5 @@
 .worklist { display: grid; gap: 1rem; align-content: start; overflow-y: auto; padding: 2px }
+input { width: 100% }
 section { display: grid; gap: 0.3rem; --edge: var(--border) }
 .priority-decisive { --edge: var(--pencil) }
 .priority-contributing { --edge: #d9942b }

@@ -1,12 +1,30 @@
 // The precincts, in the order that staff should take them.
+import text_search
 import ../diagnosis
 import ../precinct { Status }
 import ../ranking { Item, Priority }
 
-pub view Worklist(items: List<Item>, seats: Size, selected: Str, on.select: Text) {
+// `shortcut` is drawn under the precincts that have nothing in dispute.
+pub view Worklist(
+  items: List<Item>,
+  seats: Size,
+  selected: Str,
+  on.select: Text,
+  shortcut: view(),
+) {
+  var search = ""
+  live found = items.filter(item => text_search.contains(item.name, @search))
+
   <div class="worklist" role="group" aria-label="Precincts, most urgent first">
+    <input
+      type="search"
+      aria-label="Find a precinct"
+      placeholder="Find a precinct"
+      value={edit @search}
+    />
+    if @found.is_empty() { <p class="muted">"No precinct has that in its name."</p> }
     for priority in Priority.all {
-      group = items.filter(item => item.priority == priority)
+      group = @found.filter(item => item.priority == priority)
       if group.is_empty() { continue }
       <section class="priority-{priority.name}">
         <h2>{priority.label}</h2>
@@ -22,6 +40,7 @@ pub view Worklist(items: List<Item>, seats: Size, selected: Str, on.select: Text
             <span class="effect number">{effect_text(item)}</span>
           </button>
         }
+        if priority == :ready { shortcut() }
       </section>
     }
   </div>
