@@ -95,3 +95,21 @@ test "the precincts that agree can be settled together, unless one changes meanw
   tab.click("Open Depot Street")
   expect tab.texts(css(".history .reason")) == ["The phoned figures match the signed tally."]
 }
+
+test "a half-written reason waits while staff look at another precinct" {
+  tab = open_tab("/")
+  tab.type("Reason", "The judge says")
+  tab.click("Open Lakeview")
+  expect tab.value("Reason") == ""
+  tab.click("Open Millbrook")
+  expect tab.value("Reason") == "The judge says"
+}
+
+test "a double click settles one precinct, once" {
+  tab = open_tab("/")
+  tab.click("Tally figures")
+  tab.type("Reason", "Read back.")
+  tab.double_click("Settle Millbrook")
+  tab.click("Correction log")
+  expect tab.texts(css(".log strong"))[3..] == ["Millbrook"]
+}

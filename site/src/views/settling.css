@@ -2,7 +2,8 @@ form { max-width: none; gap: 0.75rem }
 form p { margin: 0 }
 textarea { min-height: 3.5rem }
 footer { justify-content: end; align-items: center }
-footer button { max-width: 100%; white-space: normal }
+footer button { max-width: 100%; height: auto; white-space: normal }
+.quote { justify-self: start; margin: 0 }
 
 .options { display: grid; grid-template-columns: repeat(auto-fit, minmax(11rem, 1fr)); gap: 0.6rem }
 .options legend { font-size: 1.05rem; font-weight: 700 }

@@ -14,15 +14,20 @@ table Basis | label: Str {
   corrected | "Corrected figures"
 }
 
+// A half-written reason is kept while staff turn to another precinct, as when the phone rings.
+var reasons = Map<(Int, Text), Text>()
+
+fn reason_for(name: Text) -> Text { @reasons.get((store.edition, name)) else "" }
+
+fn set_reason(name: Text, reason: Str) { @reasons[(store.edition, name)] = reason }
+
 pub view SettleForm(race: Contest, place: Precinct, on.settled) {
   var basis: Basis? = none
   var counts = inputs.draft_of(place.figures.tally, race.candidates.size)
-  var reason = ""
   var problem = ""
 
   live choice = if @basis is some(picked) { choice_for(picked, @counts) } else { none }
   live obstacle = if @choice is some(made) { race.obstacle(place.figures, made) } else { none }
-  live findings = checks.quote(race, place.figures)
   live figures = place.figures
 
   // A choice was made about particular figures, so it doesn't outlast an amendment to them.
@@ -39,31 +44,18 @@ pub view SettleForm(race: Contest, place: Precinct, on.settled) {
       return
     })
 
-    store.settle(place.name, made, @reason) catch refusal {
+    store.settle(place.name, made, reason_for(place.name)) catch refusal {
       @problem = refusal.message
       return
     }
 
+    set_reason(place.name, "")
     toasts.show("{place.name} is settled on the {made.noun()}.", kind: :success)
     on.settled()
   }
 
   <form aria-label="Settlement" on.submit={submit()} on.input={@problem = ""}>
-    <fieldset class="options">
-      <legend>"Which figures should stand?"</legend>
-      for option in Basis.all if option != :phoned or place.figures.phoned is not none {
-        <label>
-          <input
-            type="radio"
-            name="basis"
-            aria-label={option.label}
-            checked={@basis == option}
-            on.change={@basis = option}
-          />
-          <span><strong>{option.label}</strong><small>{hint(race, place, option)}</small></span>
-        </label>
-      }
-    </fieldset>
+    <Options race={race} place={place} basis={edit @basis}/>
     if @basis == :corrected {
       <VoteFields legend="Corrected" candidates={race.candidates} counts={edit @counts}/>
     }
@@ -72,28 +64,60 @@ pub view SettleForm(race: Contest, place: Precinct, on.settled) {
     } else if @choice is some(made) and verdict.preview(race, place.name, made) is some(headline) {
       <p class="preview" role="status">"Once this is settled, {headline}."</p>
     }
-    <label>
-      "Reason"
-      <textarea
-        placeholder="What you checked, and who confirmed it"
-        value={edit @reason}
-      ></textarea>
-    </label>
+    <ReasonField
+      name={place.name}
+      findings={checks.quote(race, place.figures)}
+      on.quote={@problem = ""}
+    />
     <Problem message={@problem}/>
     <footer>
       <InitialsField/>
-      if not @reason.contains(@findings) {
-        <button
-          type="button"
-          class="ghost"
-          on.click={(@reason, @problem) = ("{@reason} {@findings}".trim(), "")}
-        >
-          "Add the findings to the reason"
-        </button>
-      }
       <button class="primary" disabled={@obstacle is not none}>"Settle {place.name}"</button>
     </footer>
   </form>
+}
+
+view Options(race: Contest, place: Precinct, edit basis: Basis?) {
+  <fieldset class="options">
+    <legend>"Which figures should stand?"</legend>
+    for option in Basis.all if option != :phoned or place.figures.phoned is not none {
+      <label>
+        <input
+          type="radio"
+          name="basis"
+          aria-label={option.label}
+          checked={@basis == option}
+          on.change={@basis = option}
+        />
+        <span><strong>{option.label}</strong><small>{hint(race, place, option)}</small></span>
+      </label>
+    }
+  </fieldset>
+}
+
+view ReasonField(name: Text, findings: Str, on.quote) {
+  live reason = reason_for(name)
+
+  fn quote() {
+    set_reason(name, "{@reason} {findings}".trim())
+    on.quote()
+    Window.focus("reason")
+  }
+
+  <label>
+    "Reason"
+    <textarea
+      id="reason"
+      placeholder="What you checked, and who confirmed it"
+      value={@reason}
+      on.input={set_reason(name, value)}
+    ></textarea>
+  </label>
+  if not @reason.contains(findings) {
+    <button type="button" class="link quote" on.click={quote()}>
+      "Add the findings to the reason"
+    </button>
+  }
 }
 
 fn choice_for(basis: Basis, counts: inputs.Draft) -> Choice? {
