@@ -4,7 +4,7 @@ import ./ballots
 import ./contest { Contest }
 import ./diagnosis { Finding, Mistake, Shift }
 import ./doubling { Doubling }
-import ./precinct { Figures, Source }
+import ./precinct { Figures, Precinct, Source }
 
 pub table Outcome | label: Str {
   fits            | "Fits"
@@ -19,8 +19,8 @@ pub table Outcome | label: Str {
 pub data Check { title: Text, outcome: Outcome, detail: Text = "" }
 
 // The tests for mistakes are left out unless there's a mismatch to explain.
-pub fn run(race: Contest, figures: Figures) -> List<Check> {
-  mismatch_checks(race, figures) + [ballots_check(figures, race.seats)]
+pub fn run(race: Contest, place: Precinct) -> List<Check> {
+  mismatch_checks(race, place.figures) + [ballots_check(place, race.seats)]
 }
 
 // What the checks found, as sentences that staff may put in a reason.
@@ -94,27 +94,32 @@ fn describe_doubling(batch: Doubling) -> Text {
   }
 }
 
-fn ballots_check(figures: Figures, seats: Size) -> Check {
+fn ballots_check(place: Precinct, seats: Size) -> Check {
   title = "Ballots cast"
-  cast = figures.ballots_cast else return Check {
+  cast = place.figures.ballots_cast else return Check {
     title,
     outcome: :unknown,
-    detail: "Add the poll book's count to either sheet.",
+    detail: "Use Amend to add the poll book's count.",
   }
 
-  over = Source.all.filter(source => figures.excess(source, seats) > 0)
-  sentences = [allowance(cast, seats)] + over.map(source => {
-    "That's {figures.excess(source, seats).with_commas()} too few for the {source.noun}."
-  })
-
-  Check {
-    title,
-    outcome: if over.is_empty() { :within } else { :exceeded },
-    detail: sentences.join(" "),
+  limit = allowance(cast, seats)
+  if place.is_settled() {
+    return Check { title, outcome: :within, detail: "{limit} The settled figures are within that." }
   }
+
+  overruns = Source.all.filter_map(source => overrun(place.figures, source, seats))
+  outcome: Outcome = if overruns.is_empty() { :within } else { :exceeded }
+  Check { title, outcome, detail: ([limit] + overruns).join(" ") }
 }
 
 fn allowance(cast: Int, seats: Size) -> Text {
   each_limit = if seats > 1 { ", and {cast.with_commas()} for any one candidate" } else { "" }
-  "With {cast.with_commas()} cast, the most votes allowed is {(cast * seats).with_commas()}{each_limit}."
+  most = (cast * seats).with_noun("vote", "votes")
+  "{cast.with_noun("ballot", "ballots")} can hold up to {most}{each_limit}."
+}
+
+fn overrun(figures: Figures, source: Source, seats: Size) -> Text? {
+  excess = figures.excess(source, seats)
+  if excess == 0 { return none }
+  "That leaves {excess.with_commas()} too many in the {source.noun}."
 }

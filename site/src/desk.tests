@@ -29,11 +29,13 @@ test "each precinct says what's at stake, and stays open after a reload" {
     == ["This precinct alone could turn the count from Maya Okafor by 60 to Tom Lindqvist by 46."]
   tab.click("Open Cedar Flats")
   expect tab.is_focused(css("#precinct-name"))
-  expect tab.texts(css(".stakes"))
-    == ["It could cut the lead to Maya Okafor by 24, and other precincts could take the rest."]
+  expect tab.texts(css(".stakes")) == [
+    "It could cut Maya Okafor's lead over Tom Lindqvist to 24, and other precincts could take the rest.",
+  ]
   tab.click("Open Quarry Road")
   tab.reload()
-  expect tab.texts(css(".stakes")) == ["It could widen the lead to Maya Okafor by 105."]
+  expect tab.texts(css(".stakes"))
+    == ["It could widen Maya Okafor's lead over Tom Lindqvist to 105."]
 }
 
 test "a swap is drawn as two lines that cross" {
@@ -66,13 +68,13 @@ test "each mismatch is explained, and reading about it changes no count" {
   tab.click("Open Riverside")
   expect tab.texts(css(".checks .detail")) == [
     "The 110 extra in the phoned figures match the batch “Mail” in every row.",
-    "With 761 cast, the most votes allowed is 761. That's 103 too few for the phoned figures.",
+    "761 ballots can hold up to 761 votes. That leaves 103 too many in the phoned figures.",
   ]
 
   tab.click("Open Orchard Park")
   expect tab.texts(css(".checks .detail")) == [
     "The 92 extra in the signed tally match the batch “Early voting” in every row.",
-    "With 478 cast, the most votes allowed is 478. That's 86 too few for the signed tally.",
+    "478 ballots can hold up to 478 votes. That leaves 86 too many in the signed tally.",
   ]
 
   tab.click("Open Lakeview")

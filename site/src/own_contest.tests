@@ -46,6 +46,7 @@ test "with two seats, a ballot holds two votes and the lead is for the second se
   expect verdict_shown(tab) == "Figures still to come: Cy leads Bo by 30 for a seat"
   expect tab.is_visible("A precinct can't be settled until its ballots cast are entered.")
   enter(tab, "Mill", "phoned figures", [70, 40, 90], cast: "100")
+  expect tab.is_visible("100 ballots can hold up to 200 votes, and 100 for any one candidate.")
   expect verdict_shown(tab) == "The lead holds: Ann leads Bo by 30 for a seat"
   settle(tab, "Mill", "Tally figures")
   expect verdict_shown(tab) == "All precincts settled: Cy leads Bo by 30 for a seat"

@@ -24,6 +24,9 @@ test "the count moves only once staff have chosen, given a reason and settled" {
   // Quarry Road could give her 45 back, which is one too few, and is now the largest difference.
   expect tab.is_visible("Figures still to come")
   expect tab.texts(css("#precinct-name")) == ["Quarry Road"]
+  expect tab.is_visible(
+    "It could cut Tom Lindqvist's lead over Maya Okafor to 1, but can't overturn it."
+  )
   expect tab.value("Reason") == "" and not tab.is_checked("Tally figures")
   tab.reload()
   expect totals_shown(tab) == ["2,985", "2,939", "525", "124"]
@@ -48,6 +51,9 @@ test "figures beyond the ballots can't be settled, even if they're signed" {
   tab.type("Corrected: Maya Okafor", "176")
   tab.click("Settle Orchard Park")
   expect totals_shown(tab) == ["2,976", "2,947", "531", "125"]
+  tab.click("Open Orchard Park")
+  expect tab.texts(css(".counted dd")) == ["176", "252", "41", "9"]
+  expect tab.texts(css(".checks .outcome")).last() == "Within"
 }
 
 test "a precinct with no tally can't be settled" {

@@ -40,7 +40,7 @@ pub fn explanation(race: Contest, gap: Gap) -> Text {
     :no_figures => return "Choose a precinct below, and enter its figures as they come in."
     :all_settled =>
       return "Each precinct has a reason on record. The correction log is ready to print."
-    :in_doubt => "The open differences are enough to alter that."
+    :in_doubt => "The open differences are enough to alter that, so work from the top of the list."
     else => "No open difference can alter that, alone or with others."
   }
 
@@ -59,14 +59,16 @@ pub fn outcome(race: Contest, gap: Gap, margin: Int) -> Text {
 // Says what one open difference could do to the lead.
 pub fn stakes(race: Contest, item: Item) -> Text? {
   (gap, loss, gain) = (item.effect.gap, item.effect.loss, item.effect.gain)
-  now = outcome(race, gap, gap.margin)
-  worse = outcome(race, gap, gap.margin - loss)
+  (leader, challenger) = (race.candidates[gap.leader], race.candidates[gap.challenger])
+  (now, worse) = (outcome(race, gap, gap.margin), outcome(race, gap, gap.margin - loss))
+  advantage = "{leader}'s lead over {challenger}"
+  narrowing = "It could cut {advantage} to {(gap.margin - loss).with_commas()}"
   match item.priority {
     :decisive => "This precinct alone could turn the count from {now} to {worse}."
-    :contributing => "It could cut the lead to {worse}, and other precincts could take the rest."
-    :minor if loss > gain => "It could cut the lead to {worse}, but can't alter it."
-    :minor if gain > 0 => "It could widen the lead to {outcome(race, gap, gap.margin + gain)}."
-    :minor => "It doesn't move the margin between {race.candidates[gap.leader]} and {race.candidates[gap.challenger]}."
+    :contributing => "{narrowing}, and other precincts could take the rest."
+    :minor if loss > 0 => "{narrowing}, but can't overturn it."
+    :minor if gain > 0 => "It could widen {advantage} to {(gap.margin + gain).with_commas()}."
+    :minor => "It doesn't move the margin between {leader} and {challenger}."
     else => none
   }
 }

@@ -1,4 +1,5 @@
 // Everything about one precinct.
+import ../ballots { Votes }
 import ../checks
 import ../contest { Contest }
 import ../precinct { Precinct, Source }
@@ -25,7 +26,7 @@ pub view Panel(race: Contest, item: Item, on.settled) {
     </header>
     <Comparison race={race} place={item.place} on.enter={@entering = value}/>
     if item.status != :unreported {
-      <Checklist results={checks.run(race, item.place.figures)}/>
+      <Checklist results={checks.run(race, item.place)}/>
     }
     <Decision race={race} place={item.place} on.settled={on.settled()}/>
     <History race={race} name={item.name}/>
@@ -43,6 +44,7 @@ pub view Panel(race: Contest, item: Item, on.settled) {
 
 view Decision(race: Contest, place: Precinct, on.settled) {
   if place.choice is some(choice) {
+    <Counted candidates={race.candidates} votes={place.counted() else []}/>
     <ReopenForm place={place} choice={choice}/>
   } else if place.figures.tally is none {
     <p class="muted">{Refusal.needs_tally.message}</p>
@@ -51,4 +53,15 @@ view Decision(race: Contest, place: Precinct, on.settled) {
   } else {
     <SettleForm key={place.name} race={race} place={place} on.settled={on.settled()}/>
   }
+}
+
+view Counted(candidates: List<Text>, votes: Votes) {
+  <div class="counted">
+    <h3>"Counted for the county"</h3>
+    <dl>
+      for row, count in votes key row {
+        <div><dt>{candidates[row]}</dt><dd>{count.with_commas()}</dd></div>
+      }
+    </dl>
+  </div>
 }
