@@ -14,13 +14,17 @@
   --desk: light-dark(#f7f5f0, #141312);
 }
 
+/* The blur keeps one set of figures out of sight while the other is typed. */
+dialog::backdrop { backdrop-filter: blur(6px) }
+form footer { flex-wrap: wrap }
 dialog textarea { max-height: 12rem }
 
 @media screen {
   body { background: var(--desk) }
 
   .report {
-    --background: var(--card);
+    --row-background: var(--card);
+    margin-inline: 0;
     border: 1px solid var(--border);
     border-radius: var(--radius);
     background: var(--card);
@@ -30,5 +34,11 @@ dialog textarea { max-height: 12rem }
 
 @media print {
   :root { --font-size: 12px }
+  .report thead * { white-space: normal; overflow-wrap: anywhere }
+  .report .badge { height: auto; white-space: normal }
   .screen-only, .toasts { display: none !important }
 }
+
+/* With six candidates or more, the county's table is printed sideways so that no column is lost. */
+@page wide { size: landscape }
+body:has(.report th:nth-child(10)) { page: wide }

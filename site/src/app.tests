@@ -27,3 +27,18 @@ test "the drawings are to scale" {
   expect tab.attribute(css(".bars li:nth-child(2) .firm"), "style") == "width: 29.4%;"
   expect tab.attribute(css(".bars li:nth-child(2) .loose"), "style") == "width: 68.5%;"
 }
+
+test "every screen fits a phone" {
+  tab = open_tab("/")
+  tab.resize(360, 740)
+  for screen in ["County totals", "Correction log", "Contest", "Desk"] {
+    tab.click(screen)
+    expect not tab.overflows_horizontally(css("html"))
+  }
+}
+
+test "clicking and typing at random never breaks the page" {
+  set_time_limit(120s)
+  tab = open_tab(each("/", "/?precinct=Riverside", "/?screen=contest"))
+  tab.run_random_steps(60)
+}

@@ -1,5 +1,5 @@
 import test_tabs { css, open_tab }
-import ./steps { settle }
+import ./steps { settle, start_contest }
 
 with test_tabs
 
@@ -81,4 +81,29 @@ test "a reopening and an amendment are added to the history, and nothing is take
     == ["Ruth Delgado: 74 → 47", "Ruth Delgado: 47 → 74", "Ballots cast: 580 → 608"]
   tab.click("Include the first entry of each call and tally")
   expect tab.texts(css(".log .change"))[..2] == ["Maya Okafor: 231", "Tom Lindqvist: 226"]
+}
+
+test "the printouts keep their totals and signatures, and lose the controls" {
+  tab = open_tab("/?screen=log")
+
+  // This is about the width of a sheet of paper, less its margins.
+  tab.resize(700, 950)
+  expect tab.is_visible("Print")
+  tab.set_printing(true)
+  expect tab.is_visible("Ruth Delgado: 74 → 47") and tab.is_visible("Checked by")
+  expect not tab.is_visible("Print") and not tab.is_visible("Desk")
+
+  tab.set_printing(false)
+  tab.click("County totals")
+  tab.set_printing(true)
+  expect tab.is_visible("County total") and not tab.overflows_horizontally(css("html"))
+}
+
+test "ten candidates fit across a printed sheet" {
+  tab = open_tab("/")
+  tab.resize(700, 950)
+  start_contest(tab, List.filled_by(10, n => "Candidate {n}").join("\n"), "Mill")
+  tab.click("County totals")
+  tab.set_printing(true)
+  expect not tab.overflows_horizontally(css("html"))
 }

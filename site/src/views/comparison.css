@@ -20,6 +20,7 @@
 .paper header { margin: 0; flex-wrap: nowrap; height: var(--head); border-bottom: 3px double color-mix(in srgb, currentcolor 40%, transparent) }
 .paper h3 { flex: 1; margin: 0; font-size: 1.05rem; white-space: nowrap }
 .paper p { margin: 0; padding: 3rem 1rem; text-align: center }
+.paper .ghost { color: var(--primary-text); text-decoration: underline }
 dl { display: block; margin: 0 }
 dl div { height: var(--row); border-bottom: 1px solid color-mix(in srgb, var(--primary) 20%, transparent) }
 dt { flex: 1; overflow: hidden; text-overflow: ellipsis; white-space: nowrap; color: inherit; font-size: inherit }
@@ -37,5 +38,7 @@ path { fill: none; stroke: var(--pencil); stroke-width: 2; vector-effect: non-sc
 @container (width < 30rem) {
   .paper header > :global(svg) { display: none }
   .paper h3, dd { font-size: 0.95rem }
+  .paper header { gap: 0 }
+  .paper button { padding-inline: 0.25rem; font-size: 0.75rem }
   dt { font-size: 0.8rem }
 }

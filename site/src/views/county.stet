@@ -4,6 +4,7 @@ import extra/data_table
 import ../contest { Contest }
 import ../precinct { Precinct, Status }
 import ../totals
+import ./standing { Bars }
 import ./worklist { StatusBadge }
 
 pub data Line { name: Text, status: Status, basis: Text, votes: List<Int>, ballots_cast: Int? }
@@ -18,7 +19,10 @@ pub view County(race: Contest) {
   live table = data_table.table(@lines, line => line.name, @columns, @query)
 
   <p>{totals.caveat(race)}</p>
-  <data_table.Table table={@table} label="County totals by precinct" class="report" cards={false}>
+
+  // On a phone the rows become cards, which have no columns to add up.
+  <div class="card narrow-only screen-only"><Bars race={race}/></div>
+  <data_table.Table table={@table} label="County totals by precinct" class="report">
     view body() {
       <data_table.Rows table={@table}>
         view row(index, row) {
@@ -52,7 +56,7 @@ view Sums(race: Contest) {
 }
 
 view Sum(label: Str, votes: List<Int>) {
-  <tr class="sum">
+  <tr class="sum wide-only">
     <th scope="row" colspan="3">{label}</th>
     for row, count in votes key row { <td>{figure(count)}</td> }
     <td></td>

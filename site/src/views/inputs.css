@@ -1,6 +1,10 @@
-.votes { display: grid; gap: 0.4rem; width: 100% }
+.votes { display: grid; gap: 0.4rem; width: 100%; max-width: 26rem }
 label { display: flex; align-items: center; justify-content: space-between; gap: 0.75rem; font-weight: 400 }
 .votes span { overflow-wrap: anywhere }
 .votes input { flex: none; width: 7rem; font-family: var(--font-figures); text-align: end }
-.initials { margin-inline-end: auto; white-space: nowrap }
-.initials input { width: 4.5rem }
+.initials { flex: none; margin-inline-end: auto; white-space: nowrap }
+.initials input { flex: none; width: 4.5rem }
+
+@media (width < 30rem) {
+  .initials { flex-basis: 100%; justify-content: start }
+}

@@ -41,7 +41,7 @@ view Reach(race: Contest, gap: Gap) {
   </figure>
 }
 
-view Bars(race: Contest) {
+pub view Bars(race: Contest) {
   live county = totals.county(race).sorted_by(total => -total.votes)
 
   <div class="bars">
