@@ -40,8 +40,6 @@ pub fn Contest.new(title: Str, candidates: [Text], seats: Size, precincts: [Text
   Contest { title, candidates, seats, precincts: precincts.map(name => Precinct { name }) }
 }
 
-pub fn Contest.find(self, name: Str) -> Precinct? { @precincts.first_where(p => p.name == name) }
-
 fn Contest.place_of(self, name: Str) -> Size {
   @precincts.find_where(p => p.name == name) else fail Refusal.unknown_precinct
 }

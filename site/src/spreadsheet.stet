@@ -4,7 +4,7 @@ import csv
 import unicode
 import ./ballots { Count }
 import ./contest { Contest }
-import ./precinct { Sheet, Source }
+import ./precinct { Precinct, Sheet, Source }
 import ./totals
 
 const precinct_column = "Precinct"
@@ -49,12 +49,16 @@ fn write_line(edit out: csv.Writer, labels: [Text], by_candidate: [Text]) {
 pub fn read(race: Contest, source: Source, text: Str) -> List<Row> {
   lines = csv.rows(text, csv.guess_separator(text)) catch error { fail refusal("{error}") }
   columns = find_columns(lines.first() else return [], race.candidates)
+  places = Map.of(race.precincts, place => (unicode.name_key(place.name), place))
 
   var rows = List<Row>(), seen = Set<Text>()
   for cells in lines[1..] {
-    row = read_row(race, source, columns, cells) else continue
+    if columns.votes.all(at => cells.get(at)?.is_blank() else true) { continue }
+    typed_name = cells.get(columns.name) else ""
+    place =
+      places.get(key_of(typed_name)) else fail refusal("There's no precinct called “{typed_name}”.")
+    row = read_row(place, source, columns, cells)
     if not seen.add(row.name) { fail refusal("{row.name} is listed twice.") }
-    place = race.find(row.name) else panic("the row was read for that precinct")
     if place.figures.after(row.sheet) == place.figures { continue }
     if place.is_settled() {
       fail refusal("{row.name} is settled. Reopen it, or leave its row out.")
@@ -85,17 +89,13 @@ fn column_for(header: [Text], name: Str) -> Size {
   header.find_where(cell => is_named(cell, name)) else fail refusal("No column is headed “{name}”.")
 }
 
-// Returns none for a row with no votes filled in.
-fn read_row(race: Contest, source: Source, columns: Columns, cells: [Text]) -> Row? {
-  if columns.votes.all(at => cells.get(at)?.is_blank() else true) { return none }
+fn read_row(place: Precinct, source: Source, columns: Columns, cells: [Text]) -> Row {
   if cells.size != columns.count {
     fail refusal(
       "The row that starts “{cells[0]}” has {cells.size} cells, and not {columns.count}."
     )
   }
 
-  place = race.precincts.first_where(p => is_named(cells[columns.name], p.name))
-    else fail refusal("There's no precinct called “{cells[columns.name]}”.")
   votes = columns.votes.map(at => read_count(cells[at], place.name))
   var sheet = Sheet { source, votes, batches: place.figures.batches }
   if columns.ballots_cast is some(at) and not cells[at].is_blank() {
@@ -116,8 +116,8 @@ fn read_count(cell: Str, name: Str) -> Count {
   fail refusal("{name} has “{typed}”, which isn't a count.")
 }
 
-fn is_named(cell: Str, name: Str) -> Bool {
-  unicode.name_key(csv.unescape_formula(cell)) == unicode.name_key(name)
-}
+fn is_named(cell: Str, name: Str) -> Bool { key_of(cell) == unicode.name_key(name) }
+
+fn key_of(cell: Str) -> Text { unicode.name_key(csv.unescape_formula(cell)) }
 
 fn refusal(message: Str) -> Unreadable { Unreadable { message } }
