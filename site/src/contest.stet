@@ -31,6 +31,10 @@ pub type Contest {
   claim every method {
     @log.size >= old @log.size and @log[..old @log.size] == old @log
   }
+  // Only these five acts of the staff can touch a precinct.
+  claim every method except [enter, settle, reopen, add_precinct, remove_precinct] {
+    @precincts == old @precincts
+  }
 
 pub Contest is Json
 
@@ -57,6 +61,11 @@ pub fn Contest.enter(edit self, name: Str, sheet: Sheet, stamp: Stamp) {
         and @log.size == old @log.size + 1)
   }
 
+  // A count that was entered is never replaced without a reason.
+  claim every at, was in old @precincts {
+    if stamp.reason.is_blank() { keeps_counts(was.figures, @precincts[at].figures) }
+  }
+
   // A tally that arrives never moves the count away from the phoned figures.
   claim every at, was in old @precincts {
     if sheet.source == :tally and was.figures.phoned is not none {
@@ -78,8 +87,23 @@ pub fn Contest.enter(edit self, name: Str, sheet: Sheet, stamp: Stamp) {
   @precincts[place].figures = after
 }
 
+spec fn keeps_counts(was: Figures, now: Figures) -> Bool {
+  (was.phoned is none or now.phoned == was.phoned)
+    and (was.tally is none or now.tally == was.tally)
+    and (was.ballots_cast is none or now.ballots_cast == was.ballots_cast)
+}
+
 // Says what stops a precinct with these figures from being settled on a choice, if anything does.
 pub fn Contest.obstacle(self, figures: Figures, choice: Choice) -> Refusal? {
+  // Figures that the ballots allow are never turned away, once the tally is in.
+  claim (result is none)
+    == (figures.tally is not none
+      and figures.ballots_cast is some(known)
+      and figures.chosen(choice) is some(picked)
+      and picked.size == @candidates.size
+      and picked.sum() <= known * @seats
+      and every count in picked { count <= known })
+
   if figures.tally is none { return :needs_tally }
   cast = figures.ballots_cast else return :needs_ballots
   votes = figures.chosen(choice) else return :needs_figures
