@@ -22,6 +22,8 @@ test "the drawings are to scale" {
   // The line runs from -113 to 105, which is 218 votes.
   expect tab.attribute(css(".mark.tie"), "style") == "left: 51.8%;"
   expect tab.attribute(css(".mark.now"), "style") == "left: 79.3%;"
+  expect tab.attribute(css(".behind"), "style") == "width: 51.8%;"
+  expect tab.attribute(css(".ahead"), "style") == "width: 48.1%;"
 
   // The runner-up has 882 settled votes and 2,050 unsettled, against the leader's 2,992.
   expect tab.attribute(css(".bars li:nth-child(2) .firm"), "style") == "width: 29.4%;"

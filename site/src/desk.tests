@@ -66,6 +66,7 @@ test "each mismatch is explained, and reading about it changes no count" {
     == ["Tom Lindqvist has 226 by phone and 262 on the tally."]
 
   tab.click("Open Riverside")
+  expect tab.texts(css(".paper .over dd")) == ["864"]
   expect tab.texts(css(".checks .detail")) == [
     "The 110 extra in the phoned figures match the batch “Mail” in every row.",
     "761 ballots can hold up to 761 votes. That leaves 103 too many in the phoned figures.",

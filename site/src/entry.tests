@@ -21,6 +21,16 @@ test "a tally that arrives is diagnosed and ranked, and changes no count" {
   expect totals_shown(tab) == sample_totals
 }
 
+test "a batch that no subtotal confirms is only called possible" {
+  tab = open_tab("/?precinct=North+Ridge")
+  tab.click("Enter the signed tally")
+  type_votes(tab, "Votes", [110, 125, 18, 4])
+  tab.click("Save")
+  expect tab.texts(css(".check-possible .detail")) == [
+    "The 50 extra in the phoned figures split as the precinct does, but no batch subtotal confirms it.",
+  ]
+}
+
 test "a blank or mistyped figure is never saved" {
   tab = open_tab("/?precinct=North+Ridge")
   tab.click("Enter the signed tally")

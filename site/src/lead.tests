@@ -34,3 +34,15 @@ test "votes beyond the ballots are at risk, even when both sets agree" {
   report(edit race, "Mill", [100, 90, 20], [100, 90, 20], cast: 200)
   expect closest(race).most_lost == 10 and closest(race).is_in_doubt()
 }
+
+test "when the ballots allow neither set, the excess comes on top of the difference" {
+  var race = three_way()
+  report(edit race, "Mill", [100, 90, 20], [100, 95, 20], cast: 200)
+  expect closest(race).most_lost == 5 + 15
+}
+
+test "nobody can lose more votes in a precinct than they have there" {
+  var race = three_way()
+  report(edit race, "Mill", [100, 90, 20], none, cast: 10)
+  expect (closest(race).most_lost, closest(race).most_gained) == (100, 90)
+}

@@ -28,6 +28,13 @@ test "any difference that would break a tie is decisive" {
   expect order(race) == ["C decisive", "B decisive", "A minor"]
 }
 
+test "differences that don't touch the lead are ranked by their size" {
+  var race = Contest("Mayor", ["Ann", "Bo", "Cy"], 1, ["A", "B"])
+  report(edit race, "A", [90, 80, 1], [90, 80, 3])
+  report(edit race, "B", [90, 80, 9], [90, 80, 1])
+  expect order(race) == ["B minor", "A minor"]
+}
+
 // Small counts make for many ties and near ties.
 type Few = Int where 0 <= it <= 6
 type Pair { phoned: [Few; 4], tally: [Few; 4] }

@@ -47,3 +47,10 @@ test "a bad row refuses the whole text" {
   said = "{read(race, :tally, text).size} rows" catch problem { problem.message }
   expect said == message
 }
+
+test "importing a tally keeps the batch subtotals that were typed in" {
+  var race = county()
+  batches: List<precinct.Batch> = [precinct.Batch { name: "Mail", votes: [1, 2] }]
+  race.enter("Dam", Sheet { source: :tally, votes: [5, 7], batches }, because(""))
+  expect read(race, :tally, "Precinct;Ann;Bo, Jr.\nDam;5;8")[0].sheet.batches == batches
+}
