@@ -19,6 +19,8 @@ dialog::backdrop { backdrop-filter: blur(6px) }
 form footer { flex-wrap: wrap }
 dialog textarea { max-height: 12rem }
 
+.report :is(td, thead *) { white-space: normal }
+
 @media screen {
   body { background: var(--desk) }
 
@@ -34,7 +36,7 @@ dialog textarea { max-height: 12rem }
 
 @media print {
   :root { --font-size: 12px }
-  .report thead * { white-space: normal; overflow-wrap: anywhere }
+  .report thead * { overflow-wrap: anywhere }
   .report .badge { height: auto; white-space: normal }
   .screen-only, .toasts { display: none !important }
 }
