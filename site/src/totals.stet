@@ -26,6 +26,9 @@ pub fn county(race: Contest) -> List<Total> {
 }
 
 fn total_for(precincts: [Precinct], row: Size) -> Total {
+  claim result.row == row and result.votes == precincts.sum(p => counted_for(p, row))
+  claim result.unsettled == precincts.filter(p => p.choice is none).sum(p => counted_for(p, row))
+
   var votes = 0, unsettled = 0
   for place in precincts {
     votes += counted_for(place, row)
