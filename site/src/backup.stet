@@ -1,5 +1,6 @@
 // A whole contest, with its log, as a file.
 import json
+import unicode
 import ./contest { Contest }
 import ./log { Event }
 import ./setup
@@ -9,6 +10,8 @@ pub fn write(race: Contest) -> Text { json.encode(race) }
 // Decoding tests the contest's own claims, so a file can't bring in a settlement that's over its
 // ballots. The names and the log are tested here.
 pub fn read(text: Str) -> Contest? {
+  claim if result is some(opened) { opened.precincts.all_distinct(p => unicode.name_key(p.name)) }
+
   race = try json.try_decode<Contest>(text)
   setup.check_names(race.candidates, race.precincts.map(place => place.name)) catch _ {
     return none

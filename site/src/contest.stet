@@ -16,6 +16,11 @@ pub type Contest {
 }
   claim 1 <= @seats < @candidates.size
   claim every p in @precincts { p.figures.has_rows(@candidates.size) }
+  // Every change finds its precinct by name, so a name can't mean two of them.
+  // allow(slow-guard): A county has a few thousand precincts at most.
+  claim every later in 0..@precincts.size {
+    every earlier in 0..later { @precincts[earlier].name != @precincts[later].name }
+  }
   // No settled precinct shows more votes than its ballots allow. This is written from the spec, and
   // shares no code with the check that `settle` makes.
   claim every p in @precincts {
@@ -31,6 +36,13 @@ pub type Contest {
   claim every method {
     @log.size >= old @log.size and @log[..old @log.size] == old @log
   }
+  // An import ignores case and outer spaces, so no change may add a name that differs only in
+  // those.
+  claim every method {
+    if (old @precincts).all_distinct(p => unicode.name_key(p.name)) {
+      @precincts.all_distinct(p => unicode.name_key(p.name))
+    }
+  }
   // Only these five acts of the staff can touch a precinct.
   claim every method except [enter, settle, reopen, add_precinct, remove_precinct] {
     @precincts == old @precincts
@@ -40,6 +52,9 @@ pub Contest is Json
 
 pub fn Contest.new(title: Str, candidates: [Text], seats: Size, precincts: [Text]) -> Contest {
   require 1 <= seats < candidates.size
+  proved require precincts.all_distinct(name => name)
+  claim result.title == title and result.candidates == candidates and result.seats == seats
+  claim result.precincts == precincts.map(name => Precinct { name }) and result.log.is_empty()
 
   Contest { title, candidates, seats, precincts: precincts.map(name => Precinct { name }) }
 }

@@ -56,3 +56,9 @@ test "a saved contest that was edited to break the ballots rule can't be read" {
   expect json.try_decode<Contest>(saved) == race
   expect json.try_decode<Contest>(saved.replace("777", "8")) is none
 }
+
+test "a saved contest that was edited to repeat a precinct's name can't be read" {
+  saved = json.encode(Contest("Mayor", ["Ann", "Bo"], 1, ["Mill", "Dam", "Ford"]))
+  expect json.try_decode<Contest>(saved.replace("Ford", "Weir")) is not none
+  expect json.try_decode<Contest>(saved.replace("Ford", "Mill")) is none
+}

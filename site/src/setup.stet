@@ -6,6 +6,8 @@ pub data Problem { message: Text }
 
 // The candidates and the precincts each have one name to a line.
 pub fn build(title: Str, candidate_lines: Str, seats: Int, precinct_lines: Str) -> Contest {
+  claim if succeeds { result.precincts.all_distinct(p => unicode.name_key(p.name)) }
+
   (candidates, precincts) = (names_in(candidate_lines), names_in(precinct_lines))
   if title.is_blank() { fail Problem { message: "Give the contest a name." } }
   check_names(candidates, precincts)
@@ -24,6 +26,8 @@ pub fn check_names(candidates: [Text], precincts: [Text]) {
 }
 
 fn check_distinct(names: [Text]) {
+  claim succeeds == names.all_distinct(name => unicode.name_key(name))
+
   var seen = Set<Text>()
   for name in names {
     if not seen.add(unicode.name_key(name)) {
