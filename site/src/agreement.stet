@@ -13,6 +13,13 @@ pub fn ready(race: Contest) -> List<Text> {
 
 // A precinct is passed over if it has stopped agreeing since staff were shown its name.
 pub fn settle(edit race: Contest, confirmed: [Text], stamp: Stamp) {
+  // The dialog promises that no count will change, and names the precincts that will be settled.
+  claim race.precincts.size == old race.precincts.size
+  claim every at, was in old race.precincts {
+    now = race.precincts[at]
+    now.counted() == was.counted() and (now == was or confirmed.has(was.name))
+  }
+
   for name in ready(race) {
     if confirmed.has(name) { race.settle(name, :tally, stamp) }
   }

@@ -47,6 +47,9 @@ pub type Contest {
   claim every method except [enter, settle, reopen, add_precinct, remove_precinct] {
     @precincts == old @precincts
   }
+  // Votes are kept by row, so they'd go to someone else if the candidates changed unnoticed.
+  claim every method except [rename_candidate] { @candidates == old @candidates }
+  claim every method { @title == old @title and @seats == old @seats }
 
 pub Contest is Json
 
@@ -67,13 +70,22 @@ fn Contest.place_of(self, name: Str) -> Size {
 pub fn Contest.enter(edit self, name: Str, sheet: Sheet, stamp: Stamp) {
   claim if fails { identical(self, old self) }
   claim @precincts.size == old @precincts.size
+  claim succeeds == any was in old @precincts {
+    now = was.figures.after(sheet)
+    was.name == name
+      and was.choice is none
+      and now.has_rows(old @candidates.size)
+      and (keeps_counts(was.figures, now) or not stamp.reason.is_blank())
+  }
+
+  // The sheet goes into that precinct alone, and into the log unless it says nothing new.
   claim every at, was in old @precincts {
-    now = @precincts[at]
-    now == was
-      or (was.name == name
-        and not was.is_settled()
-        and now == Precinct { ..was, figures: was.figures.after(sheet) }
-        and @log.size == old @log.size + 1)
+    if succeeds and was.name == name {
+      now = was.figures.after(sheet)
+      entry = Entry { stamp, subject: name, event: event_for(was.figures, now) }
+      @precincts == (old @precincts).with_item_at(at, Precinct { ..was, figures: now })
+        and if now == was.figures { @log == old @log } else { @log == old @log + [entry] }
+    }
   }
 
   // A count that was entered is never replaced without a reason.
@@ -108,16 +120,24 @@ spec fn keeps_counts(was: Figures, now: Figures) -> Bool {
     and (was.ballots_cast is none or now.ballots_cast == was.ballots_cast)
 }
 
+spec fn event_for(was: Figures, now: Figures) -> log.Event {
+  if keeps_counts(was, now) { :entered(was, now) } else { :amended(was, now) }
+}
+
+// The tally and the ballots cast are in, and the ballots allow the chosen figures.
+spec fn Contest.is_fair(self, figures: Figures, choice: Choice) -> Bool {
+  figures.tally is not none
+    and figures.ballots_cast is some(known)
+    and figures.chosen(choice) is some(picked)
+    and picked.size == @candidates.size
+    and picked.sum() <= known * @seats
+    and every count in picked { count <= known }
+}
+
 // Says what stops a precinct with these figures from being settled on a choice, if anything does.
 pub fn Contest.obstacle(self, figures: Figures, choice: Choice) -> Refusal? {
   // Figures that the ballots allow are never turned away, once the tally is in.
-  claim (result is none)
-    == (figures.tally is not none
-      and figures.ballots_cast is some(known)
-      and figures.chosen(choice) is some(picked)
-      and picked.size == @candidates.size
-      and picked.sum() <= known * @seats
-      and every count in picked { count <= known })
+  claim (result is none) == @is_fair(figures, choice)
 
   if figures.tally is none { return :needs_tally }
   cast = figures.ballots_cast else return :needs_ballots
@@ -129,18 +149,18 @@ pub fn Contest.obstacle(self, figures: Figures, choice: Choice) -> Refusal? {
 
 pub fn Contest.settle(edit self, name: Str, choice: Choice, stamp: Stamp) {
   claim if fails { identical(self, old self) }
-  claim @precincts.size == old @precincts.size
-  claim every at, was in old @precincts {
-    if was.name != name { @precincts[at] == was }
+  claim succeeds == any was in old @precincts {
+    was.name == name
+      and was.choice is none
+      and (old self).is_fair(was.figures, choice)
+      and not stamp.reason.is_blank()
   }
 
-  claim if succeeds { not stamp.reason.is_blank() }
-  claim if succeeds {
-    any at, was in old @precincts {
-      was.name == name
-        and @precincts[at] == Precinct { ..was, choice }
-        and @log
-          == old @log + [Entry { stamp, subject: name, event: :settled(was.figures, choice) }]
+  claim every at, was in old @precincts {
+    if succeeds and was.name == name {
+      entry = Entry { stamp, subject: name, event: :settled(was.figures, choice) }
+      @precincts == (old @precincts).with_item_at(at, Precinct { ..was, choice })
+        and @log == old @log + [entry]
     }
   }
 
@@ -156,15 +176,16 @@ pub fn Contest.settle(edit self, name: Str, choice: Choice, stamp: Stamp) {
 
 pub fn Contest.reopen(edit self, name: Str, stamp: Stamp) {
   claim if fails { identical(self, old self) }
-  claim @precincts.size == old @precincts.size
-  claim every at, was in old @precincts {
-    @precincts[at] == was
-      or (was.name == name and @precincts[at] == Precinct { ..was, choice: none })
+  claim succeeds == any was in old @precincts {
+    was.name == name and was.choice is not none and not stamp.reason.is_blank()
   }
 
-  claim if succeeds { not stamp.reason.is_blank() }
-  claim if succeeds {
-    @log.size == old @log.size + 1 and @log.last()?.stamp == stamp
+  claim every at, was in old @precincts {
+    if succeeds and was.name == name and was.choice is some(undone) {
+      entry = Entry { stamp, subject: name, event: :reopened(was.figures, undone) }
+      @precincts == (old @precincts).with_item_at(at, Precinct { ..was, choice: none })
+        and @log == old @log + [entry]
+    }
   }
 
   place = @place_of(name)
@@ -177,7 +198,11 @@ pub fn Contest.reopen(edit self, name: Str, stamp: Stamp) {
 
 pub fn Contest.add_precinct(edit self, name: Str, stamp: Stamp) {
   claim if fails { identical(self, old self) }
+  claim succeeds == is_new_name(name, (old @precincts).map(p => p.name))
   claim if succeeds { @precincts == old @precincts + [Precinct { name }] }
+  claim if succeeds {
+    @log == old @log + [Entry { stamp, subject: name, event: :added }]
+  }
 
   check_name(name, @precincts.map(p => p.name))
   @log.push(Entry { stamp, subject: name, event: :added })
@@ -186,6 +211,16 @@ pub fn Contest.add_precinct(edit self, name: Str, stamp: Stamp) {
 
 pub fn Contest.remove_precinct(edit self, name: Str, stamp: Stamp) {
   claim if fails { identical(self, old self) }
+  claim succeeds == any was in old @precincts {
+    was.name == name and was.counted() is none and old @precincts.size > 1
+  }
+
+  claim every at, was in old @precincts {
+    if succeeds and was.name == name {
+      @precincts == (old @precincts).without(at)
+        and @log == old @log + [Entry { stamp, subject: name, event: :removed }]
+    }
+  }
 
   // No vote can leave the count this way.
   claim every was in old @precincts {
@@ -203,6 +238,15 @@ pub fn Contest.remove_precinct(edit self, name: Str, stamp: Stamp) {
 pub fn Contest.rename_candidate(edit self, row: Size, name: Str, stamp: Stamp) {
   claim if fails { identical(self, old self) }
   claim @precincts == old @precincts
+  claim if row < old @candidates.size and is_new_name(name, old @candidates) { succeeds }
+  claim if succeeds {
+    row < old @candidates.size and @candidates == (old @candidates).with_item_at(row, name)
+  }
+
+  claim if succeeds and (old @candidates).get(row) is some(former) {
+    entry = Entry { stamp, subject: "All precincts", event: :renamed(former, name) }
+    if name == former { @log == old @log } else { @log == old @log + [entry] }
+  }
 
   if row >= @candidates.size { fail Refusal.wrong_rows }
   was = copy @candidates[row]
@@ -212,7 +256,13 @@ pub fn Contest.rename_candidate(edit self, row: Size, name: Str, stamp: Stamp) {
   @candidates[row] = name
 }
 
+spec fn is_new_name(name: Str, taken: [Text]) -> Bool {
+  not name.is_blank() and every other in taken { unicode.name_key(other) != unicode.name_key(name) }
+}
+
 fn check_name(name: Str, taken: [Text]) {
+  claim succeeds == is_new_name(name, taken)
+
   if name.is_blank() { fail Refusal.needs_name }
   key = unicode.name_key(name)
   if taken.any(other => unicode.name_key(other) == key) { fail Refusal.name_taken }

@@ -75,6 +75,15 @@ pub fn Figures.chosen(self, choice: Choice) -> Votes? {
 
 // A sheet that leaves the ballots cast blank keeps the number that's already known.
 pub fn Figures.after(self, sheet: Sheet) -> Figures {
+  claim if sheet.source == :phoned {
+    result.phoned == sheet.votes and result.tally == @tally and result.batches == @batches
+  } else {
+    result.phoned == @phoned and result.tally == sheet.votes and result.batches == sheet.batches
+  }
+
+  claim if sheet.ballots_cast is none { result.ballots_cast == @ballots_cast }
+  claim if sheet.ballots_cast is some(cast) { result.ballots_cast == cast }
+
   ballots_cast = if sheet.ballots_cast is none { @ballots_cast } else { sheet.ballots_cast }
   match sheet.source {
     :phoned => Figures { ..self, phoned: sheet.votes, ballots_cast }
@@ -91,6 +100,11 @@ pub fn Figures.is_amended_by(self, sheet: Sheet) -> Bool {
 }
 
 pub fn Figures.has_rows(self, rows: Size) -> Bool {
+  claim result
+    == (if @phoned is some(votes) { votes.size == rows }
+      and if @tally is some(signed) { signed.size == rows }
+      and every batch in @batches { batch.votes.size == rows })
+
   (@phoned?.size else rows) == rows
     and (@tally?.size else rows) == rows
     and @batches.all(batch => batch.votes.size == rows)
