@@ -6,6 +6,11 @@ pub type Count = Int where 0 <= it <= 9_999_999, "Enter a whole number from 0 to
 // There's one count for each candidate, in the order of the tally sheet.
 pub type Votes = List<Count>
 
+// One candidate's votes in a set of figures that may not have been entered.
+pub spec fn votes_in(votes: Votes?, row: Int) -> Int {
+  if votes is some(counts) and 0 <= row < counts.size { counts[row] } else { 0 }
+}
+
 // A ballot can mark as many candidates as there are seats, but none of them twice.
 pub fn allow(votes: [Count], cast: Count, seats: Size) -> Bool {
   total(votes) <= cast * seats and votes.all(count => count <= cast)

@@ -2,7 +2,7 @@
 // claims here hold whatever the page does.
 import json { Json }
 import unicode
-import ./ballots
+import ./ballots { votes_in }
 import ./log { Entry, Stamp }
 import ./precinct { Choice, Figures, Precinct, Sheet }
 import ./refusal { Refusal }
@@ -31,6 +31,11 @@ pub type Contest {
         and votes.sum() <= cast * @seats
         and every count in votes { count <= cast }
     }
+  }
+  // The log accounts for the totals: each is the sum of what the entries say that they changed.
+  // allow(slow-guard): It takes one step for each figure in the contest.
+  claim every row in 0..@candidates.size {
+    @precincts.sum(p => votes_in(p.counted(), row)) == @log.sum(entry => entry.event.change_in(row))
   }
   // Nothing is ever taken out of the log, or changed in it.
   claim every method {

@@ -62,3 +62,10 @@ test "a saved contest that was edited to repeat a precinct's name can't be read"
   expect json.try_decode<Contest>(saved.replace("Ford", "Weir")) is not none
   expect json.try_decode<Contest>(saved.replace("Ford", "Mill")) is none
 }
+
+test "a saved contest whose count was edited, and no longer matches its log, can't be read" {
+  saved = json.encode(mill([61, 30], [16, 30], 100))
+  (figures, some(entries)) = saved.cut_text(`"log"`) else panic("the log is saved")
+  expect json.try_decode<Contest>(saved.replace("61", "62")) is not none
+  expect json.try_decode<Contest>(figures.replace("61", "62") + `"log"` + entries) is none
+}

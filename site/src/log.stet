@@ -1,6 +1,7 @@
 // The entries of the correction log. Each holds its own copy of the figures, so that it reads the
 // same whatever happens to the precinct later.
 import json { Json }
+import ./ballots { votes_in }
 import ./precinct { Choice, Figures }
 
 // When a change was made, by whom and why.
@@ -14,6 +15,19 @@ pub type Event =
   | added
   | removed
   | renamed(from: Text, to: Text)
+
+// What an event says that it added to one candidate's county total.
+pub spec fn Event.change_in(self, row: Int) -> Int {
+  match self {
+    :entered(before, after) | :amended(before, after) =>
+      votes_in(after.provisional(), row) - votes_in(before.provisional(), row)
+    :settled(figures, choice) =>
+      votes_in(figures.chosen(choice), row) - votes_in(figures.provisional(), row)
+    :reopened(figures, choice) =>
+      votes_in(figures.provisional(), row) - votes_in(figures.chosen(choice), row)
+    :added | :removed | :renamed(_, _) => 0
+  }
+}
 
 pub data Entry { stamp: Stamp, subject: Text, event: Event }
 pub Entry is Json

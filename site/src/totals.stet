@@ -22,6 +22,10 @@ pub fn county(race: Contest) -> List<Total> {
         == race.precincts.filter(p => p.choice is none).sum(p => counted_for(p, row))
   }
 
+  claim every row, total in result {
+    total.votes == race.log.sum(entry => entry.event.change_in(row))
+  }
+
   List.filled_by(race.candidates.size, row => total_for(race.precincts, row))
 }
 
