@@ -1,7 +1,7 @@
 // Looks for a batch of ballots that one source counted twice. That can be either source, since a
 // signed tally is added up by hand too.
 import ./ballots { Count, Votes }
-import ./precinct { Figures, Source }
+import ./precinct { Batch, Figures, Source }
 
 // With no subtotal to match, fewer extra votes than this are more likely a miscount.
 const smallest_batch = 10
@@ -19,13 +19,56 @@ pub type Evidence =
 // `source` is the one that has the `extra` votes.
 pub data Doubling { source: Source, extra: Votes, evidence: Evidence }
 
-pub fn Doubling.is_exact(self) -> Bool { @evidence is :listed_batch(_) | :whole_precinct }
+pub fn Doubling.is_exact(self) -> Bool {
+  claim result == (@evidence != :ballots_exceeded and @evidence != :similar_shares)
+
+  @evidence is :listed_batch(_) | :whole_precinct
+}
+
+// The other source holds the batch once, and adding it again gives this source's every figure.
+pub spec fn Doubling.gives(self, figures: Figures) -> Bool {
+  (twice, once) = if @source == :phoned {
+    (figures.phoned, figures.tally)
+  } else {
+    (figures.tally, figures.phoned)
+  }
+
+  twice is some(larger)
+    and once is some(smaller)
+    and larger != smaller
+    and larger.size == @extra.size
+    and smaller.size == @extra.size
+    and every row, count in @extra {
+      count <= smaller[row] and smaller[row] + count == larger[row]
+    }
+    and match @evidence {
+      :listed_batch(name) => figures.batches.has(Batch { name, votes: @extra })
+      :whole_precinct => @extra == smaller
+      :ballots_exceeded | :similar_shares => true
+    }
+}
 
 pub fn find(figures: Figures, seats: Size) -> Doubling? {
+  claim if result is some(found) { found.gives(figures) }
+
+  // A listed batch or a whole precinct that was counted twice is never missed.
+  claim every actual: Doubling {
+    if actual.gives(figures) and actual.is_exact() {
+      result is some(found) and found.is_exact() and found.source == actual.source
+    }
+  }
+
   Source.all.filter_map(source => find_in(source, figures, seats)).first()
 }
 
 fn find_in(source: Source, figures: Figures, seats: Size) -> Doubling? {
+  claim if result is some(found) { found.source == source and found.gives(figures) }
+  claim every actual: Doubling {
+    if actual.source == source and actual.gives(figures) and actual.is_exact() {
+      result is some(found) and found.is_exact()
+    }
+  }
+
   smaller = try figures.votes(source.other())
   extra = try surplus(try figures.votes(source), smaller)
   if ballots.total(extra) == 0 { return none }
@@ -47,10 +90,20 @@ fn find_in(source: Source, figures: Figures, seats: Size) -> Doubling? {
   Doubling { source, extra, evidence }
 }
 
-// Returns none if any row is lower, since counting a batch again can't take votes away.
+// Returns none if any row is lower or has more than doubled, which counting a batch again can't do.
 fn surplus(larger: [Count], smaller: [Count]) -> Votes? {
+  require larger.size == smaller.size
+  claim (result is not none)
+    == every row, count in larger { smaller[row] <= count <= 2 * smaller[row] }
+  claim if result is some(found) {
+    found.size == larger.size and every row, count in found { count == larger[row] - smaller[row] }
+  }
+
   var extra = List<Count>()
-  for row, count in larger { extra.push(try Count.of(count - smaller[row])) }
+  for row, count in larger {
+    if not (smaller[row] <= count <= 2 * smaller[row]) { return none }
+    extra.push(count - smaller[row])
+  }
 
   extra
 }

@@ -1,5 +1,3 @@
-import ./precinct { Batch }
-
 const batches: List<Batch> = [
   Batch { name: "Early", votes: [50, 20, 1] },
   Batch { name: "Mail", votes: [10, 60, 2] },
@@ -31,4 +29,25 @@ test "other differences aren't blamed on a batch" {
   expect evidence_for([202, 101, 10]) is none
   expect evidence_for([290, 100, 10], cast: 320) is none
   expect evidence_for([240, 122, 9]) is none
+}
+
+test "a batch that's larger than the other source can't have been counted twice" {
+  // The caller left out the mail ballots, and the tally is right.
+  expect find(Figures { phoned: [30, 25, 2], tally: [40, 85, 4], batches }, 1) is none
+  expect evidence_for([401, 200, 20]) is none
+  expect evidence_for([2000, 1000, 100], cast: 320) is none
+}
+
+test "a guess takes ten votes, whose shares are within 15 points of the precinct's" {
+  expect evidence_for([207, 103, 10]) == Evidence.similar_shares
+  expect evidence_for([206, 103, 10]) is none
+
+  // The first candidate has 64.5% of the tally.
+  expect evidence_for([279, 121, 10]) == Evidence.similar_shares
+  expect evidence_for([280, 120, 10]) is none
+}
+
+test "the ballots point to a batch only if they allow the other source" {
+  expect evidence_for([205, 160, 10], cast: 310) == Evidence.ballots_exceeded
+  expect evidence_for([205, 160, 10], cast: 309) is none
 }

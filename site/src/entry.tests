@@ -7,15 +7,15 @@ test "a tally that arrives is diagnosed and ranked, and changes no count" {
   tab = open_tab("/?precinct=North+Ridge")
   tab.click("Enter the signed tally")
   expect tab.value("Votes: Maya Okafor") == ""
-  type_votes(tab, "Votes", [43, 129, 20, 4])
+  type_votes(tab, "Votes", [67, 144, 20, 4])
   tab.click("Add a batch subtotal")
   tab.type("Name of batch 1", "Drop box")
-  type_votes(tab, "Batch 1", [90, 20, 1, 0])
-  expect tab.texts(css(".running")) == ["196 votes in all"]
+  type_votes(tab, "Batch 1", [66, 5, 1, 0])
+  expect tab.texts(css(".running")) == ["235 votes in all"]
   tab.click("Save")
 
   expect tab.is_visible(
-    "The 111 extra in the phoned figures match the batch “Drop box” in every row."
+    "The 72 extra in the phoned figures match the batch “Drop box” in every row."
   )
   expect tab.texts(css(".priority-decisive strong")) == ["Millbrook", "North Ridge"]
   expect totals_shown(tab) == sample_totals
