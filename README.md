@@ -42,6 +42,7 @@ The proofs are about calls that return, and don't rule out a panic. Whether a di
 - A difference's possible effect is what taking the tally would do. If the ballots allow neither set, the excess could also come off any candidate. Corrected figures can go further than that, and so can a precinct that has no tally yet.
 - A batch counted twice "fits" when the extra votes equal a subtotal that was entered with the tally, or the whole precinct. Otherwise it's at most "possible". It's ruled out if a figure has more than doubled, since the other source has to hold the batch once.
 - Reversed digits are looked for only between numbers of the same length, so 10 for 100 is left unexplained.
+- Two findings may be rival readings of the same rows, but they can't each take part of the other's. Then the first stands, and the rows left over are unexplained.
 - Counts go up to 9,999,999. The title, the seats and the number of candidates are fixed once a contest is created.
 
 ## The code

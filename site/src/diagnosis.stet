@@ -28,7 +28,8 @@ pub fn diagnose(figures: Figures, seats: Size) -> Diagnosis {
   tally = figures.tally else return Diagnosis {}
 
   differing = differing_rows(phoned, tally)
-  findings = reversals(phoned, tally) + swaps(phoned, tally) + shifts(phoned, tally)
+  matches = reversals(phoned, tally) + swaps(phoned, tally) + shifts(phoned, tally)
+  findings = without_clashes(matches, phoned, tally)
   unexplained = differing.filter(row => not findings.any(f => f.explains(row, phoned, tally)))
   if doubling.find(figures, seats) is some(batch) {
     // A guess at a batch isn't worth making when every row has an exact explanation.
@@ -73,6 +74,23 @@ fn Finding.explains(self, row: Size, phoned: [Count], tally: [Count]) -> Bool {
     }
     :doubled(batch) => batch.extra[row] > 0
   }
+}
+
+// A figure can't have moved to two places, so a finding is dropped if it needs part of an earlier
+// one's rows. One that lies wholly inside another is only a second reading of them, and stays.
+fn without_clashes(matches: [Finding], phoned: [Count], tally: [Count]) -> List<Finding> {
+  var kept = List<Finding>()
+  for finding in matches {
+    if not kept.any(other => clash(finding, other, phoned, tally)) { kept.push(finding) }
+  }
+
+  kept
+}
+
+fn clash(one: Finding, other: Finding, phoned: [Count], tally: [Count]) -> Bool {
+  explained = differing_rows(phoned, tally)
+    .map(row => (one.explains(row, phoned, tally), other.explains(row, phoned, tally)))
+  explained.has((true, true)) and explained.has((true, false)) and explained.has((false, true))
 }
 
 fn differing_rows(phoned: [Count], tally: [Count]) -> List<Size> {

@@ -46,6 +46,19 @@ test "one precinct can have several mistakes" {
     == Diagnosis { findings: [:reversed(2), :swapped(0, 1)], unexplained: [3] }
 }
 
+test "one figure can't explain two rows" {
+  // Two votes are missing, which no swap can do.
+  expect compare([300, 5, 5, 7], [300, 7, 7, 5])
+    == Diagnosis { findings: [:swapped(1, 3)], unexplained: [2] }
+  expect compare([300, 0, 0, 40], [300, 40, 40, 0])
+    == Diagnosis { findings: [:swapped(1, 3)], unexplained: [2] }
+}
+
+test "two readings of the same rows are both given" {
+  expect compare([12, 21], [21, 12])
+    == Diagnosis { findings: [:reversed(0), :reversed(1), :swapped(0, 1)] }
+}
+
 test "a batch is only guessed at when nothing else explains the rows" {
   expect compare([240, 122], [200, 100]).findings.map(f => f.mistake()) == [Mistake.doubled]
   expect compare([231, 121], [213, 112]) == Diagnosis { findings: [:reversed(0), :reversed(1)] }
