@@ -23,7 +23,89 @@ pub table Mistake | label: Str {
 // `unexplained` has the rows that differ, and that no finding accounts for.
 pub data Diagnosis { findings: List<Finding> = [], unexplained: List<Size> = [] }
 
+// Making this mistake with one source gives just what the other has, in the rows that it's about.
+pub spec fn Finding.gives(self, figures: Figures) -> Bool {
+  if self is :doubled(batch) { return batch.gives(figures) }
+  figures.phoned is some(phoned) and figures.tally is some(tally) and @miscopies(phoned, tally)
+}
+
+spec fn Finding.miscopies(self, phoned: [Count], tally: [Count]) -> Bool {
+  phoned.size == tally.size and match self {
+    :reversed(row) => row < tally.size
+      and phoned[row] != tally[row]
+      and is_reversal("{phoned[row]}".bytes, "{tally[row]}".bytes)
+    :swapped(upper, lower) => upper < lower < tally.size
+      and tally[upper] != tally[lower]
+      and (phoned[upper], phoned[lower]) == (tally[lower], tally[upper])
+    :shifted(shift) => shift.step.abs() == 1
+      and shift.first <= shift.last < tally.size
+      and every row in shift.first..=shift.last { phoned.get(row + shift.step) == tally[row] }
+    :doubled(_) => false
+  }
+}
+
+spec fn is_reversal(heard: [u8], signed: [u8]) -> Bool {
+  heard == signed.reversed() or any i in 0..signed.size {
+    any j in 0..signed.size {
+      heard == signed.with_item_at(i, signed[j]).with_item_at(j, signed[i])
+    }
+  }
+}
+
+// The row differs, and this mistake accounts for its phoned figure.
+spec fn Finding.covers(self, row: Int, phoned: [Count], tally: [Count]) -> Bool {
+  if phoned.get(row) == tally.get(row) { return false }
+  match self {
+    :reversed(at) => row == at
+    :swapped(upper, lower) => row == upper or row == lower
+    :shifted(shift) => {
+      (emptied, pushed_out) = if shift.step > 0 {
+        (shift.first, shift.last + 1)
+      } else {
+        (shift.last, shift.first - 1)
+      }
+
+      shift.first + shift.step <= row <= shift.last + shift.step
+        or (row == emptied and (phoned.get(row) == 0 or phoned.get(row) == tally.get(pushed_out)))
+    }
+    :doubled(batch) => batch.extra.get(row) is some(extra) and extra > 0
+  }
+}
+
+// Two findings have no differing row in common, or else one has all of the other's.
+spec fn are_compatible(one: Finding, other: Finding, phoned: [Count], tally: [Count]) -> Bool {
+  shares_a_row = any row: Size {
+    one.covers(row, phoned, tally) and other.covers(row, phoned, tally)
+  }
+
+  not shares_a_row or one.is_within(other, phoned, tally) or other.is_within(one, phoned, tally)
+}
+
+spec fn Finding.is_within(self, wider: Finding, phoned: [Count], tally: [Count]) -> Bool {
+  every row: Size {
+    wider.covers(row, phoned, tally) or not @covers(row, phoned, tally)
+  }
+}
+
 pub fn diagnose(figures: Figures, seats: Size) -> Diagnosis {
+  claim every finding in result.findings { finding.gives(figures) }
+
+  // No difference goes unmentioned.
+  claim if figures.phoned is some(heard) and figures.tally is some(signed) {
+    every row: Size {
+      result.unexplained.has(row)
+        == (heard.get(row) != signed.get(row)
+          and not any finding in result.findings { finding.covers(row, heard, signed) })
+    }
+  }
+
+  // Nor is one explained away by findings that can't both be true.
+  claim if figures.phoned is some(heard) and figures.tally is some(signed) {
+    every one in result.findings {
+      every other in result.findings { are_compatible(one, other, heard, signed) }
+    }
+  }
+
   phoned = figures.phoned else return Diagnosis {}
   tally = figures.tally else return Diagnosis {}
 
@@ -64,6 +146,8 @@ pub fn Finding.is_exact(self) -> Bool {
 }
 
 fn Finding.explains(self, row: Size, phoned: [Count], tally: [Count]) -> Bool {
+  claim if phoned.get(row) != tally.get(row) { result == @covers(row, phoned, tally) }
+
   match self {
     :reversed(at) => row == at
     :swapped(upper, lower) => row == upper or row == lower
@@ -79,6 +163,11 @@ fn Finding.explains(self, row: Size, phoned: [Count], tally: [Count]) -> Bool {
 // A figure can't have moved to two places, so a finding is dropped if it needs part of an earlier
 // one's rows. One that lies wholly inside another is only a second reading of them, and stays.
 fn without_clashes(matches: [Finding], phoned: [Count], tally: [Count]) -> List<Finding> {
+  claim every one in result { matches.has(one) }
+  claim every one in result {
+    every other in result { are_compatible(one, other, phoned, tally) }
+  }
+
   var kept = List<Finding>()
   for finding in matches {
     if not kept.any(other => clash(finding, other, phoned, tally)) { kept.push(finding) }
@@ -88,16 +177,24 @@ fn without_clashes(matches: [Finding], phoned: [Count], tally: [Count]) -> List<
 }
 
 fn clash(one: Finding, other: Finding, phoned: [Count], tally: [Count]) -> Bool {
+  claim result != are_compatible(one, other, phoned, tally)
+
   explained = differing_rows(phoned, tally)
     .map(row => (one.explains(row, phoned, tally), other.explains(row, phoned, tally)))
   explained.has((true, true)) and explained.has((true, false)) and explained.has((false, true))
 }
 
 fn differing_rows(phoned: [Count], tally: [Count]) -> List<Size> {
+  require phoned.size == tally.size
+  claim every row: Size { result.has(row) == (phoned.get(row) != tally.get(row)) }
+
   List.filled_by(tally.size, row => Size(row)).filter(row => phoned[row] != tally[row])
 }
 
 fn reversals(phoned: [Count], tally: [Count]) -> List<Finding> {
+  require phoned.size == tally.size
+  claim every finding in result { finding.miscopies(phoned, tally) }
+
   differing_rows(phoned, tally)
     .filter(row => are_digits_reversed("{phoned[row]}".bytes, "{tally[row]}".bytes))
     .map(row => Finding.reversed(row))
@@ -105,17 +202,30 @@ fn reversals(phoned: [Count], tally: [Count]) -> List<Finding> {
 
 // Whether two digits have changed places, or the whole number is backward.
 fn are_digits_reversed(a: [u8], b: [u8]) -> Bool {
-  if a.sorted() != b.sorted() { return false }
-  misplaced = List.filled_by(a.size, at => a[at] != b[at]).count(differs => differs)
-  misplaced == 2 or a.reversed() == b
+  claim if result { is_reversal(a, b) }
+
+  if a.size != b.size { return false }
+  if a == b.reversed() { return true }
+  misplaced = List.filled_by(a.size, at => Size(at)).filter(at => a[at] != b[at])
+  [one, other] = misplaced else return false
+  var swapped: List<u8> = copy b
+  swapped.swap(one, other)
+  a == swapped
 }
 
 fn swaps(phoned: [Count], tally: [Count]) -> List<Finding> {
+  require phoned.size == tally.size
+  claim every finding in result { finding.miscopies(phoned, tally) }
+
   differing = differing_rows(phoned, tally)
   var found = List<Finding>()
-  for at, upper in differing {
-    for lower in differing[at + 1..] {
-      if phoned[upper] == tally[lower] and phoned[lower] == tally[upper] {
+  for upper in differing {
+    invariant every finding in found { finding.miscopies(phoned, tally) }
+
+    for lower in differing {
+      invariant every finding in found { finding.miscopies(phoned, tally) }
+
+      if upper < lower and phoned[upper] == tally[lower] and phoned[lower] == tally[upper] {
         found.push(:swapped(upper, lower))
       }
     }
@@ -125,6 +235,9 @@ fn swaps(phoned: [Count], tally: [Count]) -> List<Finding> {
 }
 
 fn shifts(phoned: [Count], tally: [Count]) -> List<Finding> {
+  require phoned.size == tally.size
+  claim every finding in result { finding.miscopies(phoned, tally) }
+
   (matching_runs(phoned, tally, 1) + matching_runs(phoned, tally, -1))
     .filter(shift => shift.is_convincing(phoned, tally))
     .map(shift => Finding.shifted(shift))
@@ -133,8 +246,15 @@ fn shifts(phoned: [Count], tally: [Count]) -> List<Finding> {
 // Returns each longest run of the tally's rows that shows up `step` rows away in the phoned
 // figures.
 fn matching_runs(phoned: [Count], tally: [Count], step: Int) -> List<Shift> {
+  require phoned.size == tally.size and step.abs() == 1
+  claim every run in result { Finding.shifted(run).miscopies(phoned, tally) }
+
   var runs = List<Shift>()
   for row, count in tally {
+    invariant every run in runs {
+      run.step == step and Finding.shifted(run).miscopies(phoned, tally)
+    }
+
     if phoned.get(row + step) != count { continue }
     if runs.last()?.last == row - 1 {
       runs[runs.size - 1].last = row

@@ -1,4 +1,5 @@
 import ./ballots { Votes }
+import ./precinct { Batch, Source }
 
 fn compare(phoned: Votes, tally: Votes) -> Diagnosis { diagnose(Figures { phoned, tally }, 1) }
 
@@ -82,5 +83,57 @@ test "a planted shift is always found" (head: Votes, first: Count, rest: Votes, 
 
   found = compare(phoned, tally)
   expect found.findings.any(finding => finding.mistake() == :shifted)
+  expect found.unexplained.is_empty()
+}
+
+type Digit = Int where 0 <= it <= 9
+type Digits = List<Digit> where 2 <= it.size <= 7
+
+fn number(digits: [Digit]) -> Count {
+  var value = 0
+  for digit in digits { value = value * 10 + digit }
+
+  value
+}
+
+test "planted reversed digits are always found" (above: Votes, digits: Digits, a: u8, b: u8) {
+  var heard: List<Digit> = copy digits
+  if each(true, false) {
+    heard.swap(Int(a) % digits.size, Int(b) % digits.size)
+  } else {
+    heard.reverse()
+  }
+
+  // A leading zero would make one number shorter, which README.md leaves unexplained.
+  if heard == digits or heard[0] == 0 or digits[0] == 0 { return }
+  expect compare(above + [number(heard), 5], above + [number(digits), 5])
+    == only(:reversed(above.size))
+}
+
+test "no other number is taken for a reversal" {
+  var found = List<Int>()
+  for heard in 0..=9999 {
+    if compare([heard], [1204]).findings.has(:reversed(0)) { found.push(heard) }
+  }
+
+  expect found == [1024, 1240, 1402, 2104, 4021, 4201]
+}
+
+// A candidate's votes in the batch, and in the rest of the precinct. Twice one and the other fit a
+// Count.
+type Third = Int where 0 <= it <= 3_333_333
+
+test "a planted batch is always found, in either source" (
+  rows: List<(Third, Third)>,
+  source: Source,
+) {
+  extra: Votes = rows.map(((batch, _)) => batch)
+  right: Votes = rows.map(((batch, rest)) => batch + rest)
+  wrong: Votes = rows.map(((batch, rest)) => batch + batch + rest)
+  if wrong == right { return }
+
+  (phoned, tally) = if source == :phoned { (wrong, right) } else { (right, wrong) }
+  found = diagnose(Figures { phoned, tally, batches: [Batch { name: "Mail", votes: extra }] }, 1)
+  expect found.findings.has(:doubled(Doubling { source, extra, evidence: :listed_batch("Mail") }))
   expect found.unexplained.is_empty()
 }
