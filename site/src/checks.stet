@@ -2,7 +2,7 @@
 import ./agreement
 import ./ballots
 import ./contest { Contest }
-import ./diagnosis { Finding, Mistake, Shift }
+import ./diagnosis { Diagnosis, Finding, Mistake, Shift }
 import ./doubling { Doubling }
 import ./precinct { Figures, Precinct, Source }
 
@@ -20,7 +20,22 @@ pub data Check { title: Text, outcome: Outcome, detail: Text = "" }
 
 // The tests for mistakes are left out unless there's a mismatch to explain.
 pub fn run(race: Contest, place: Precinct) -> List<Check> {
+  claim if diagnosis.diagnose(place.figures, race.seats) returns diagnosed {
+    reports(result, diagnosed, place.figures)
+  }
+
   mismatch_checks(race, place.figures) + [ballots_check(place, race.seats)]
+}
+
+// A check says "Fits" only of a mistake that gives the figures exactly, and one says "Unexplained"
+// just when a row is left over.
+spec fn reports(checks: [Check], found: Diagnosis, figures: Figures) -> Bool {
+  checks.any(check => check.outcome == :unexplained) == (found.unexplained.size > 0)
+    and every check in checks {
+      check.outcome != :fits or any finding in found.findings {
+        check.title == finding.mistake().label and finding.is_exact() and finding.gives(figures)
+      }
+    }
 }
 
 // What the checks found, as sentences that staff may put in a reason.
@@ -31,6 +46,10 @@ pub fn quote(race: Contest, figures: Figures) -> Text {
 }
 
 fn mismatch_checks(race: Contest, figures: Figures) -> List<Check> {
+  claim if diagnosis.diagnose(figures, race.seats) returns diagnosed {
+    reports(result, diagnosed, figures)
+  }
+
   (some(phoned), some(tally)) = (figures.phoned, figures.tally) else return []
   if phoned == tally { return [] }
   found = diagnosis.diagnose(figures, race.seats)
@@ -38,12 +57,16 @@ fn mismatch_checks(race: Contest, figures: Figures) -> List<Check> {
 
   var checks = List<Check>()
   for mistake in Mistake.all {
+    invariant reports(checks, Diagnosis { findings: found.findings }, figures)
+
     findings = found.findings.filter(finding => finding.mistake() == mistake)
     if findings.is_empty() {
       checks.push(Check { title: mistake.label, outcome: :no_sign })
     }
 
     for finding in findings {
+      invariant reports(checks, Diagnosis { findings: found.findings }, figures)
+
       outcome: Outcome = if finding.is_exact() { :fits } else { :possible }
       checks.push(Check { title: mistake.label, outcome, detail: rows.describe(finding) })
     }
@@ -95,6 +118,8 @@ fn describe_doubling(batch: Doubling) -> Text {
 }
 
 fn ballots_check(place: Precinct, seats: Size) -> Check {
+  claim result.outcome is :unknown | :within | :exceeded
+
   title = "Ballots cast"
   cast = place.figures.ballots_cast else return Check {
     title,

@@ -89,6 +89,7 @@ spec fn Finding.is_within(self, wider: Finding, phoned: [Count], tally: [Count])
 
 pub fn diagnose(figures: Figures, seats: Size) -> Diagnosis {
   claim every finding in result.findings { finding.gives(figures) }
+  claim if figures.phoned is none or figures.tally is none { result == Diagnosis {} }
 
   // No difference goes unmentioned.
   claim if figures.phoned is some(heard) and figures.tally is some(signed) {
@@ -142,6 +143,8 @@ pub fn Finding.mistake(self) -> Mistake {
 
 // Whether the mistake would give exactly these figures, and doesn't just look likely.
 pub fn Finding.is_exact(self) -> Bool {
+  claim if self is :doubled(guess) { result == guess.is_exact() }
+
   if self is :doubled(batch) { batch.is_exact() } else { true }
 }
 
