@@ -1,6 +1,7 @@
 // Puts the state of the lead into words.
 import ./contest { Contest }
 import ./lead { Gap }
+import ./outlook
 import ./ranking { Item }
 import ./precinct { Choice }
 import ./log
@@ -15,6 +16,26 @@ pub table Verdict | label: Str              | tone: Literal {
 }
 
 pub fn judge(race: Contest, gap: Gap) -> Verdict {
+  spec is_checked = every p in race.precincts {
+    p.figures.tally is not none and p.figures.ballots_cast is not none
+  }
+
+  spec worst = outlook.worst_cut(race.precincts, gap.leader, gap.challenger)
+
+  // Each verdict is true, for the gap that `lead.closest` gives.
+  claim if gap.is_closest_in(race) {
+    match result {
+      :no_figures => every p in race.precincts { p.counted() is none }
+      :all_settled => every p in race.precincts { p.choice is not none }
+      :holds => is_checked and outlook.is_safe(race) and outlook.is_led_by(race, 1)
+      :tied => is_checked and outlook.is_safe(race) and not outlook.is_led_by(race, 1)
+      :incomplete => not is_checked and outlook.is_safe(race)
+      // There's no false alarm, unless a precinct has votes that have to go.
+      :in_doubt => worst >= max(gap.margin, 1)
+        or any p in race.precincts { outlook.needs_correcting(p, race.seats) }
+    }
+  }
+
   if race.precincts.all(place => place.counted() is none) { return :no_figures }
   if race.precincts.all(place => place.is_settled()) { return :all_settled }
   if gap.is_in_doubt() { return :in_doubt }
