@@ -2,14 +2,55 @@ import browser
 import icons { Icon }
 import widgets/dialog
 import widgets/toasts
+import ./contest { Contest }
+import ./sample
 import ./spreadsheet
 import ./store
+import ./verdict
 import ./views/corrections { Corrections }
 import ./views/county { County }
 import ./views/desk { Desk }
+import ./views/entry { EntryDialog }
 import ./views/importing { ImportDialog }
 import ./views/new_contest { NewContestDialog }
 import ./views/settings { Settings }
+import ./views/settling { ReopenForm, SettleForm }
+
+// Only an act of the staff changes a count. These claims cover every handler, action and task.
+// First, nothing is saved but by these functions of the store.
+claim never uses Storage.set except [
+  store.enter,
+  store.enter_all,
+  store.settle,
+  store.settle_agreeing,
+  store.reopen,
+  store.add_precinct,
+  store.remove_precinct,
+  store.rename_candidate,
+  store.offer_to_open,
+  store.set_clerk,
+]
+
+// Second, none of those does another's job, so entering a tally can't settle it. The sample and the
+// preview work on contests of their own.
+claim never uses Contest.enter except [store.enter, store.enter_all, sample.night]
+
+claim never uses Contest.settle except [
+  store.settle,
+  store.settle_agreeing,
+  sample.night,
+  verdict.preview,
+]
+
+claim never uses Contest.reopen except [store.reopen]
+
+// Third, each act that can move a count comes from its own form, which claims where it does so.
+claim never uses store.enter except [EntryDialog]
+claim never uses store.enter_all except [ImportDialog]
+claim never uses store.settle except [SettleForm]
+claim never uses store.reopen except [ReopenForm]
+claim never uses store.offer_to_open except [NewContestDialog, Settings]
+claim before store.settle_agreeing(_) { dialog.confirm returned true }
 
 table Screen | label: Str {
   desk       | "Desk"

@@ -12,6 +12,8 @@ import ./inputs { Draft, InitialsField, Problem, VoteFields }
 data BatchDraft { name: Text, counts: Draft }
 
 pub view EntryDialog(race: Contest, place: Precinct, source: Source, on.close) {
+  claim never uses store.enter except [save]
+
   var counts = inputs.draft_of(place.figures.votes(source), race.candidates.size)
   var cast = place.figures.ballots_cast
   var batches = if source == :tally {

@@ -12,6 +12,8 @@ import ./inputs { InitialsField, Problem }
 data Reading { rows: List<Row> = [], problem: Text = "" }
 
 pub view ImportDialog(race: Contest, on.close) {
+  claim never uses store.enter_all except [submit]
+
   var source: Source? = none
   var text = ""
   var reason = ""

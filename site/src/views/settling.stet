@@ -22,6 +22,8 @@ fn reason_for(name: Text) -> Text { @reasons.get((store.edition, name)) else "" 
 fn set_reason(name: Text, reason: Str) { @reasons[(store.edition, name)] = reason }
 
 pub view SettleForm(race: Contest, place: Precinct, on.settled) {
+  claim never uses store.settle except [submit]
+
   var basis: Basis? = none
   var counts = inputs.draft_of(place.figures.tally, race.candidates.size)
   var problem = ""
@@ -141,6 +143,8 @@ fn hint(race: Contest, place: Precinct, basis: Basis) -> Text {
 }
 
 pub view ReopenForm(place: Precinct, choice: Choice) {
+  claim never uses store.reopen except [submit]
+
   var is_open = false
   var reason = ""
   var problem = ""

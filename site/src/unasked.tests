@@ -1,0 +1,82 @@
+// No claim can say that a form's own function runs only when staff submit it, so these tests do.
+import test_tabs { BrowserTab, css, open_tab, wait }
+import ./steps { settle, type_votes }
+
+with test_tabs
+
+fn saved(tab: BrowserTab) -> Text {
+  tab.stored(:unsent, "contest") else panic("a change was saved")
+}
+
+type Form = entry | spreadsheet | settlement | agreeing | reopening | new_contest
+
+// Fills in a form, and returns the label of the button that would submit it.
+fn fill_in(tab: BrowserTab, form: Form) -> Text {
+  match form {
+    :entry => {
+      tab.click("Open North Ridge")
+      tab.click("Enter the signed tally")
+      type_votes(tab, "Votes", [133, 149, 12, 4])
+      "Save"
+    }
+    :spreadsheet => {
+      tab.click("Import figures")
+      tab.type("Where they came from", "Signed tally")
+      tab.type(
+        "Rows",
+        "Precinct,Maya Okafor,Tom Lindqvist,Ruth Delgado,Sam Whitlock\nNorth Ridge,1,2,3,4",
+      )
+      "Enter 1 row"
+    }
+    :settlement => {
+      tab.click("Open Millbrook")
+      tab.click("Tally figures")
+      tab.click("Add the findings to the reason")
+      "Settle Millbrook"
+    }
+    :agreeing => {
+      tab.click("Settle the 2 that agree")
+      tab.click("Cancel")
+      tab.click("Settle the 2 that agree")
+      "Settle"
+    }
+    :reopening => {
+      tab.click("Open Fire Station")
+      tab.click("Reopen")
+      tab.type("Reason for reopening", "The judge called again.")
+      "Reopen Fire Station"
+    }
+    :new_contest => {
+      tab.click("Start a new contest")
+      tab.type("Name of the contest", "Council")
+      tab.type("Candidates", "Ann\nBo")
+      tab.type("Precincts", "Mill")
+      "Create the contest"
+    }
+  }
+}
+
+test "a form that's filled in saves nothing until it's submitted" {
+  tab = open_tab("/")
+  settle(tab, "Lakeview", "Tally figures")
+  before = saved(tab)
+  button = fill_in(tab, Form.all[each(0..Form.all.size)])
+  wait(1h)
+  expect saved(tab) == before
+  tab.click(button)
+  expect saved(tab) != before
+}
+
+test "reading every diagnosis and every screen saves nothing" {
+  tab = open_tab("/")
+  settle(tab, "Lakeview", "Tally figures")
+  before = saved(tab)
+  tab.reload()
+  precincts = tab.texts(css(".worklist strong")).map(name => "Open {name}")
+  expect precincts.size == 12
+  for target in precincts + ["County totals", "Correction log", "Contest"] {
+    tab.click(target)
+    wait(1h)
+    expect saved(tab) == before
+  }
+}
