@@ -2,8 +2,27 @@
 import ./ballots { Count, Votes }
 import ./contest { Contest }
 import ./diagnosis
-import ./log { Event }
+import ./log { Entry, Event }
 import ./precinct { Figures, Source }
+
+// The log without the first entry of each call and tally. Figures that take the place of withdrawn
+// ones aren't the first, and are half of that correction.
+pub fn corrections(entries: [Entry]) -> List<Entry> {
+  claim result.filter(entry => entry.event is not :entered(_, _))
+    == entries.filter(entry => entry.event is not :entered(_, _))
+
+  var kept = List<Entry>(), seen = Set<(Text, Source)>()
+  for entry in entries {
+    if entry.event is :entered(before, after) {
+      source = source_changed(before, after) else continue
+      if seen.add((entry.subject, source)) { continue }
+    }
+
+    kept.push(entry)
+  }
+
+  kept
+}
 
 pub fn summary(event: Event) -> Text {
   match event {
@@ -17,11 +36,12 @@ pub fn summary(event: Event) -> Text {
   }
 }
 
-fn parts_changed(before: Figures, after: Figures) -> Text {
-  for source in Source.all {
-    if before.votes(source) != after.votes(source) { return source.noun }
-  }
+fn source_changed(before: Figures, after: Figures) -> Source? {
+  Source.all.first_where(source => before.votes(source) != after.votes(source))
+}
 
+fn parts_changed(before: Figures, after: Figures) -> Text {
+  if source_changed(before, after) is some(source) { return source.noun }
   if before.ballots_cast != after.ballots_cast { "ballots cast" } else { "batch subtotals" }
 }
 

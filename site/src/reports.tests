@@ -1,5 +1,5 @@
 import test_tabs { css, open_tab }
-import ./steps { settle, start_contest }
+import ./steps { settle, start_contest, type_votes }
 
 with test_tabs
 
@@ -81,6 +81,24 @@ test "a reopening and an amendment are added to the history, and nothing is take
     == ["Ruth Delgado: 74 → 47", "Ruth Delgado: 47 → 74", "Ballots cast: 580 → 608"]
   tab.click("Include the first entry of each call and tally")
   expect tab.texts(css(".log .change"))[..2] == ["Maya Okafor: 231", "Tom Lindqvist: 226"]
+}
+
+test "figures that replace withdrawn ones are in the correction log" {
+  tab = open_tab("/?precinct=North+Ridge")
+  tab.click("Amend the phoned figures")
+  tab.type("Reason for the change", "This was another precinct's call.")
+  tab.click("Wrong precinct? Withdraw these figures")
+  for source in ["phoned figures", "signed tally"] {
+    tab.click("Enter the {source}")
+    type_votes(tab, "Votes", [200, 90, 8, 7])
+    tab.click("Save")
+  }
+
+  tab.click("Correction log")
+  expect tab.texts(css(".log .summary"))[3..]
+    == ["Amended the phoned figures", "Entered the phoned figures"]
+  expect tab.texts(css(".log .change")).filter(line => line.starts_with("Maya"))
+    == ["Maya Okafor: 133 → withdrawn", "Maya Okafor: 200"]
 }
 
 test "the printouts keep their totals and signatures, and lose the controls" {

@@ -23,7 +23,7 @@ pub Line is fields.Fields
 pub view Corrections(race: Contest) {
   var has_first_entries = false
 
-  live entries = race.log.filter(entry => @has_first_entries or entry.event is not :entered(_, _))
+  live entries = if @has_first_entries { race.log } else { narration.corrections(race.log) }
   live lines = lines_for(race, @entries)
   live columns = [
     data_table.column("subject", "Precinct", sortable: false, cell_class: "wrap"),
