@@ -73,10 +73,11 @@ pub fn read(race: Contest, source: Source, text: Str) -> List<Row> {
 type Columns { count: Size, name: Size, ballots_cast: Size?, votes: List<Size> }
 
 fn find_columns(header: [Text], candidates: [Text]) -> Columns {
+  has_ballots = header.any(cell => is_named(cell, ballots_column))
   Columns {
     count: header.size,
     name: column_for(header, precinct_column),
-    ballots_cast: header.find_where(cell => is_named(cell, ballots_column)),
+    ballots_cast: if has_ballots { column_for(header, ballots_column) } else { none },
     votes: candidates.map(name => column_for(header, name)),
   }
 }

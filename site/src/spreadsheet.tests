@@ -54,3 +54,26 @@ test "importing a tally keeps the batch subtotals that were typed in" {
   race.enter("Dam", Sheet { source: :tally, votes: [5, 7], batches }, because(""))
   expect read(race, :tally, "Precinct;Ann;Bo, Jr.\nDam;5;8")[0].sheet.batches == batches
 }
+
+test "a heading that's repeated is refused, since either column could be meant" {
+  heading = each("Precinct", "Ann", "Ballots cast")
+  text = "Precinct;Ballots cast;Ann;Bo, Jr.;{heading}\n007;900;50;40;80"
+  expect read(county(), :tally, text) fails Unreadable {
+    message: "Two columns are headed “{heading}”.",
+  }
+}
+
+test "each figure goes to its own candidate, however the columns are ordered" (
+  counts: [Count; 4],
+  order: [u8; 5],
+  source: Source,
+) {
+  race = Contest("Mayor", ["Ann", "Bo", "Cy"], 1, ["Mill", "Dam"])
+  headings: List<Text> = ["Ann", "Bo", "Cy", "Ballots cast", "Precinct"]
+  cells = counts.map(count => count.with_commas()) + ["Dam"]
+  columns = [0, 1, 2, 3, 4].sorted_by(at => order[at])
+  text = [headings, cells].map(line => columns.map(at => line[at]).join("\t")).join("\n")
+
+  sheet = Sheet { source, votes: counts[..3].map(count => count), ballots_cast: counts[3] }
+  expect read(race, source, text) == [Row { name: "Dam", sheet, is_amendment: false }]
+}
