@@ -21,6 +21,13 @@ test "a shift says which way it went" {
     == ["Fits: The tally's figure for Cy is one row higher in the phoned figures."]
 }
 
+test "a batch fits only if a subtotal or the whole precinct confirms it" {
+  expect checklist([50, 30, 2], [100, 60, 4])
+    == ["Fits: The 82 extra in the signed tally are the whole precinct over again."]
+  expect checklist([51, 55, 2], [50, 30, 2], cast: 90)[0]
+    == "Possible: The 26 extra in the phoned figures overrun the ballots, but no batch subtotal confirms it."
+}
+
 test "one vote too many exceeds the ballots, in either source" {
   expect checklist([5, 4, 1], [5, 4, 1], cast: 10).is_empty()
   expect checklist([5, 4, 1], none, cast: 9)

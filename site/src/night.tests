@@ -1,0 +1,105 @@
+// Plays generated nights, and checks what leaves the page against a plain model. The proofs stop
+// short of the CSV, the backup and the wording.
+import ./backup
+import ./ballots { Votes }
+import ./checks
+import ./contest { Contest }
+import ./fixtures { because }
+import ./narration
+import ./precinct { Choice, Sheet }
+import ./ranking
+import ./spreadsheet
+import ./verdict
+
+type Place = mill | dam
+type Few = Int where 0 <= it <= 4
+type Cast = Int where 3 <= it <= 9
+
+type Act =
+  | call([Few; 3]?)
+  | sign([Few; 3], Cast)
+  | take_call
+  | take_tally
+  | correct([Few; 3])
+  | reopen
+
+type Night = List<(Place, Act)> where it.size <= 30
+
+data Model { phoned: Votes? = none, tally: Votes? = none, cast: Int = 0, settled: Votes? = none }
+
+fn votes_of(counts: [Few]) -> Votes { counts.map(count => count) }
+
+fn Model.settle(edit self, choice: Votes?, seats: Size) {
+  votes = choice else return
+  fits = votes[0] + votes[1] + votes[2] <= @cast * seats and votes.all(count => count <= @cast)
+  if @tally is not none and fits { @settled = votes }
+}
+
+fn Model.act(edit self, act: Act, seats: Size) {
+  if @settled is not none and act != :reopen { return }
+  match act {
+    :call(counts) => @phoned = counts.map(it => votes_of(it))
+    :sign(counts, cast) => (@tally, @cast) = (votes_of(counts), cast)
+    :take_call => @settle(copy @phoned, seats)
+    :take_tally => @settle(copy @tally, seats)
+    :correct(counts) => @settle(votes_of(counts), seats)
+    :reopen => @settled = none
+  }
+}
+
+fn play(edit race: Contest, name: Str, act: Act) {
+  stamp = because("Checked")
+  match act {
+    :call(counts) =>
+      race.enter(name, Sheet { source: :phoned, votes: counts.map(it => votes_of(it)) }, stamp)
+    :sign(counts, cast) =>
+      race.enter(name, Sheet { source: :tally, votes: votes_of(counts), ballots_cast: cast }, stamp)
+    :take_call => race.settle(name, :phoned, stamp)
+    :take_tally => race.settle(name, :tally, stamp)
+    :correct(counts) => race.settle(name, Choice.corrected(votes_of(counts)), stamp)
+    :reopen => race.reopen(name, stamp)
+  }
+}
+
+fn expect_csv(race: Contest, models: [Model]) {
+  lines = spreadsheet.write_totals(race).lines()
+  var sums = [0; 3]
+  for at, model in models {
+    label = if model.settled is none { "Unsettled" } else { "Settled" }
+    expect lines[at + 1].starts_with("{Place.all[at].name},{label},")
+    if [model.settled, model.phoned, model.tally].filter_map(it => it).first() is some(votes) {
+      expect lines[at + 1].ends_with(",{votes[0]},{votes[1]},{votes[2]}")
+      for row, count in votes { sums[row] += count }
+    } else {
+      expect lines[at + 1].ends_with("nothing yet,,,")
+    }
+  }
+
+  expect lines[3].ends_with(",{sums[0]},{sums[1]},{sums[2]}")
+  expect lines[3].contains("provisional") == models.any(model => model.settled is none)
+}
+
+test "the CSV and the backup are right after any night" (night: Night, has_two_seats: Bool) {
+  seats = if has_two_seats { 2 } else { 1 }
+  var race = Contest("Council", ["Ann", "Bo", "Cy"], seats, ["mill", "dam"])
+  var models = [Model {}, Model {}]
+  for (place, act) in night {
+    // The model ignores the same acts, or else the CSV differs.
+    play(edit race, place.name, act) catch _ {}
+    models[Int(place)].act(act, seats)
+    expect_csv(race, models)
+  }
+
+  expect backup.read(backup.write(race)) == race
+  for item in ranking.worklist(race) {
+    expect (verdict.stakes(race, item) is not none) == (item.status is :differs | :over_ballots)
+    expect checks.run(race, item.place).any(check => check.outcome == :exceeded)
+      == (item.status == :over_ballots)
+  }
+
+  for entry in race.log {
+    if entry.event is :entered(_, _) | :amended(_, _) {
+      expect not narration.changes(race, entry.event).is_empty()
+    }
+  }
+}
