@@ -14,4 +14,5 @@ test "only the confirmed precincts that agree, and fit their ballots, are settle
 
   settle(edit race, names.filter(name => name != "Late"), because(reason))
   expect race.precincts.filter(p => p.is_settled()).map(p => p.name) == ["Agrees"]
+  expect race.precincts[0].choice is some(:tally)
 }

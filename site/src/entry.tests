@@ -110,6 +110,9 @@ test "an import that replaces figures takes a reason, and enters nothing without
   tab.click("Enter 2 rows")
   expect tab.texts(css(".paper-tally dd")) == ["131", "149", "21", "4", "305"]
   expect totals_shown(tab) == sample_totals
+  tab.click("Correction log")
+  expect tab.texts(css(".log .change")).last() == "Sam Whitlock: 50 → 15"
+  expect tab.texts(css(".log .reason")).last() == "Retyped from the sheet."
 }
 
 test "an import with a missing column can't be entered" {

@@ -31,6 +31,32 @@ test "the county's table lists the chosen figures, labels the unsettled, and add
   expect tab.texts(css("#precinct-name")) == ["Riverside"]
 }
 
+test "every kind of unsettled precinct is labeled as that" {
+  tab = open_tab("/?screen=contest")
+  for name in ["Airport", "Zoo"] {
+    tab.type("New precinct", name)
+    tab.click("Add")
+  }
+
+  tab.visit("/?precinct=Airport")
+  tab.click("Enter the signed tally")
+  type_votes(tab, "Votes", [4, 3, 2, 1])
+  tab.click("Save")
+  tab.click("County totals")
+  expect tab.texts(css("tbody .badge"))[4..] == [
+    "Settled",
+    "Unsettled: differs",
+    "Unsettled: differs",
+    "Unsettled: awaiting tally",
+    "Unsettled: over ballots",
+    "Unsettled: differs",
+    "Unsettled: over ballots",
+    "Unsettled: agrees",
+    "Unsettled: not phoned",
+    "Unsettled: no figures",
+  ]
+}
+
 test "the log gives each correction's change, findings, reason and clerk" {
   tab = open_tab("/")
   tab.type("Your initials", "KT")
@@ -79,6 +105,8 @@ test "a reopening and an amendment are added to the history, and nothing is take
   tab.click("Correction log")
   expect tab.texts(css(".log .change"))
     == ["Ruth Delgado: 74 → 47", "Ruth Delgado: 47 → 74", "Ballots cast: 580 → 608"]
+  expect tab.texts(css(".log .reason"))[3..]
+    == ["Second thoughts.", "A page of the poll book was missed."]
   tab.click("Include the first entry of each call and tally")
   expect tab.texts(css(".log .change"))[..2] == ["Maya Okafor: 231", "Tom Lindqvist: 226"]
 }

@@ -70,6 +70,11 @@ test "a backup carries the work to another browser, unless it breaks the rules" 
   expect totals_shown(other) == ["2,985", "2,939", "525", "124"]
   other.click("Correction log")
   expect other.texts(css(".log .reason")).last() == "Read back."
+
+  // What was opened is real work, so it isn't replaced without a question.
+  other.click("Contest")
+  other.click("Start the sample afresh")
+  expect other.is_visible("Replace it")
 }
 
 test "staff are told if what the browser saved can't be read" {
