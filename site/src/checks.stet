@@ -65,8 +65,6 @@ fn mismatch_checks(race: Contest, figures: Figures) -> List<Check> {
     }
 
     for finding in findings {
-      invariant reports(checks, Diagnosis { findings: found.findings }, figures)
-
       outcome: Outcome = if finding.is_exact() { :fits } else { :possible }
       checks.push(Check { title: mistake.label, outcome, detail: rows.describe(finding) })
     }

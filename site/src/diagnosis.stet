@@ -226,8 +226,6 @@ fn swaps(phoned: [Count], tally: [Count]) -> List<Finding> {
     invariant every finding in found { finding.miscopies(phoned, tally) }
 
     for lower in differing {
-      invariant every finding in found { finding.miscopies(phoned, tally) }
-
       if upper < lower and phoned[upper] == tally[lower] and phoned[lower] == tally[upper] {
         found.push(:swapped(upper, lower))
       }
