@@ -18,20 +18,27 @@ It opens on an invented contest that has one of each mistake. **Start a new cont
 
 ## The rules that it keeps
 
-**A diagnosis never changes a vote count by itself.** It's proved that a contest's precincts change only by entering, settling, reopening, adding or removing one, that entering a tally never moves the count away from the phoned figures, and that settling puts in just the choice that it was given. The diagnosis is a function that can only read the figures. That the page makes those changes only when staff ask is tested.
+**A diagnosis never changes a vote count by itself.** It's proved that a contest's precincts change only by entering, settling, reopening, adding or removing one, and that entering a tally never moves the count away from the phoned figures. Of every handler and task, the compiler checks that nothing is saved but by the store's listed functions, that figures are entered, settled or reopened only through the form or button for that, and that only the four modules that word or draw a diagnosis can call for one. Settling the precincts that agree is proved to follow a yes, and to change no count. That a form saves only when it's submitted, and saves what was typed, is only tested, and so is the question before a contest is replaced.
 
-**County totals always equal the sum of the chosen precinct figures, with unsettled precincts labeled.** The sum is proved, and so is the part of it that's unsettled. The labels, and what the screens and the CSV show, are only tested.
+**County totals always equal the sum of the chosen precinct figures, with unsettled precincts labeled.** The sum is proved, and so is the part of it that's unsettled. The labels, and what the screens and the CSV show, are only tested. The CSV is compared with a plain model over generated nights.
 
-**A precinct showing more votes than its ballots allow can't be marked as settled.** It's proved that a settled precinct's figures come to no more than its ballots times the seats, and give no candidate more votes than ballots. It's also proved that the check passes any full set of figures within those limits, once the tally is in. A saved contest or a backup is checked against the rule each time that it's read.
+**A precinct showing more votes than its ballots allow can't be marked as settled.** It's proved that a settled precinct's figures come to no more than its ballots times the seats, and give no candidate more votes than ballots. It's also proved that an open precinct can be settled on any full set of figures within those limits, given its tally and a reason.
 
-These are proved too:
+These are proved too, each as far as the second column says.
 
-- Settling and reopening each take a reason, and so does replacing a phoned figure, a tally figure or the ballots cast. Each adds an entry to the log, and no change to a contest alters an earlier entry. How the entries are worded is only tested.
-- A precinct can't be removed while it has votes in the count.
-- If one candidate's lead over another is reckoned safe, it survives any mix of open precincts going over to their tallies. Picking which candidates to compare is only tested.
-- The worklist has every precinct once, in order of priority. Giving each its priority is only tested, by trying every way to settle small contests.
+| Proved | Where the proof stops |
+|-|-|
+| Entering, settling, reopening, adding and removing each succeed just when they're allowed, make just the change that was asked for, and log it with its figures, time, clerk and reason. A refusal changes nothing, and a sheet that says nothing new isn't logged. | That an import goes in whole or not at all is only tested. |
+| Settling and reopening each take a reason, and so does replacing a phoned figure, a tally figure or the ballots cast. | Batch subtotals need none, and nor do figures that follow withdrawn ones. |
+| Each county total is the sum of the changes in the log, and no change to a contest alters an earlier entry. Hiding the first entries hides no amendment, settlement or reopening. | How entries are worded, and which count as first, are only tested. |
+| No two precincts have the same name, and one can't be removed while it has votes in the count. | That candidates' names differ is only tested. |
+| A mistake that "Fits" gives exactly the figures in the rows that it names. Every other differing row belongs to a "Possible" batch or is listed as unexplained, and no two findings each take part of the other's rows. | A shift accounts for the row that it left if that has 0 or the figure that it pushed out. That mistakes are found is only tested, by planting each kind in generated figures. So are the guess at a "Possible" batch, the sentences and the checklist's line on ballots. |
+| The verdict is "The lead holds" only if every tally and count of ballots is in, and each winner stays ahead of each loser whichever open precincts go over to their tallies. It's "The lead could change" only if some tallies would change it, or a precinct has no set that its ballots allow. The margin is the difference of two county totals, and no mix of tallies takes it outside its range. | Corrected figures aren't covered. The allowance for votes over the ballots is only tested. So are the sentences, and that the screen gives the verdict the closest gap to judge. |
+| The worklist has every precinct once, in order of priority. One whose tally would alter the lead alone is in the first group, and one whose tally would help to is in the first or second. | That no precinct is ranked too high, and the order within a group, are only tested. |
 
-The proofs are about calls that return, and don't rule out a panic. Whether a diagnosis is right, the import, the drawings, the print styles and the rest of the page are only tested. The log is a working record and not a secure one: anyone at the computer can edit what the browser has saved, or replace the contest.
+A saved contest or a backup is checked each time that it's read. It's refused if a settlement is over its ballots, two precincts have the same name, or the totals don't match the log.
+
+The proofs are about calls that return, and don't rule out a panic. The import, the drawings, the print styles and the rest of the page are only tested. The log is a working record and not a secure one: anyone at the computer can edit what the browser has saved, or replace the contest.
 
 ## Where the brief was silent
 
@@ -47,7 +54,7 @@ The proofs are about calls that return, and don't rule out a panic. Whether a di
 
 ## The code
 
-The files in site/src have the rules, with no vars or views, apart from store.stet, which holds the open contest, and app.stet, which is the frame. Start at contest.stet, and then read diagnosis.stet, lead.stet and ranking.stet. The screens are in site/src/views.
+The files in site/src have the rules, with no vars or views, apart from store.stet, which holds the open contest, and app.stet, which is the frame. Start at contest.stet, and then read diagnosis.stet, lead.stet and ranking.stet. outlook.stet defines the terms that the claims about the lead use, and the claims about the whole page are at the top of app.stet. The screens are in site/src/views.
 
 The page uses Stet's look, data table, dialogs, toasts, file button and icons. It leaves these parts that might have fitted:
 
