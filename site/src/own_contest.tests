@@ -1,15 +1,7 @@
 import test_tabs { BrowserTab, css, open_tab }
-import ./steps { problems, settle, start_contest, totals_shown, type_votes }
+import ./steps { enter, problems, settle, start_contest, totals_shown }
 
 with test_tabs
-
-fn enter(tab: BrowserTab, name: Str, source: Str, votes: [Int], cast: Str? = none) {
-  tab.click("Open {name}")
-  tab.click("Enter the {source}")
-  type_votes(tab, "Votes", votes, names: ["Ann", "Bo", "Cy"])
-  if cast is some(typed) { tab.type("Ballots cast", typed) }
-  tab.click("Save")
-}
 
 fn verdict_shown(tab: BrowserTab) -> Text { tab.texts(css(".verdict :is(.badge, h2)")).join(": ") }
 

@@ -1,5 +1,6 @@
 // Steps that several page tests take.
 import test_tabs { BrowserTab, css }
+import ./precinct { Batch }
 
 pub const sample_totals: List<Text> = ["2,992", "2,932", "525", "124"]
 
@@ -27,4 +28,20 @@ pub fn start_contest(tab: BrowserTab, candidates: Str, precincts: Str, seats: In
   tab.type("Seats", "{seats}")
   tab.type("Precincts", precincts)
   tab.click("Create the contest")
+}
+
+// Enters a sheet in a contest whose candidates are Ann, Bo and perhaps Cy.
+pub fn enter(tab: BrowserTab, name: Str, source: Str, votes: [Int], cast: Str? = none, batches: [Batch] = []) {
+  names: List<Text> = ["Ann", "Bo", "Cy"]
+  tab.click("Open {name}")
+  tab.click("Enter the {source}")
+  type_votes(tab, "Votes", votes, names)
+  if cast is some(typed) { tab.type("Ballots cast", typed) }
+  for at, batch in batches {
+    tab.click("Add a batch subtotal")
+    tab.type("Name of batch {at + 1}", batch.name)
+    type_votes(tab, "Batch {at + 1}", batch.votes.map(count => Int(count)), names)
+  }
+
+  tab.click("Save")
 }

@@ -1,0 +1,64 @@
+// What the page says when a call and a tally differ by a batch.
+import test_tabs { BrowserTab, css, open_tab }
+import ./precinct { Batch }
+import ./steps { enter, start_contest, totals_shown }
+
+with test_tabs
+
+const in_person = Batch { name: "In person", votes: [200, 180, 10] }
+const mail = Batch { name: "Mail", votes: [30, 40, 2] }
+
+const all_rows = "Ann has 200 by phone and 230 on the tally. Bo has 180 by phone and 220 on the tally. Cy has 10 by phone and 12 on the tally."
+
+fn open_mill(
+  call: [Int] = [200, 180, 10],
+  tally: [Int] = [230, 220, 12],
+  cast: Str = "465",
+  batches: [Batch] = [in_person, mail],
+) -> BrowserTab {
+  tab = open_tab("/")
+  start_contest(tab, "Ann\nBo\nCy", "Mill")
+  enter(tab, "Mill", "phoned figures", call)
+  enter(tab, "Mill", "signed tally", tally, cast, batches)
+  tab
+}
+
+// The outcome of the check for a batch counted twice, and then any sentence under it.
+fn counted_twice(tab: BrowserTab) -> List<Text> {
+  expect tab.texts(css(".checks li:nth-child(4) strong")) == ["Batch counted twice"]
+  tab.texts(css(".checks li:nth-child(4) :is(.outcome, .detail)"))
+}
+
+fn unexplained(tab: BrowserTab) -> List<Text> { tab.texts(css(".check-unexplained .detail")) }
+
+test "a tally that adds up isn't blamed on the desk or in the log" {
+  tab = open_mill()
+  expect counted_twice(tab) == ["No sign"]
+  expect unexplained(tab) == [all_rows]
+  expect tab.texts(css(".worklist small")) == ["Unexplained"]
+  expect totals_shown(tab) == ["200", "180", "10"]
+
+  tab.click("Tally figures")
+  tab.click("Add the findings to the reason")
+  tab.click("Settle Mill")
+  tab.click("Correction log")
+  expect tab.texts(css(".log .finding")) == ["Unexplained"]
+  expect not tab.screen().contains("Batch counted twice")
+}
+
+test "nor is it suspected when the call left out two batches" {
+  tab = open_mill(batches: [
+    in_person,
+    Batch { name: "Mail", votes: [20, 25, 1] },
+    Batch { name: "Drop box", votes: [10, 15, 1] },
+  ])
+  expect counted_twice(tab) == ["No sign"]
+  expect unexplained(tab) == [all_rows]
+}
+
+test "a call can still have counted a batch twice" {
+  tab = open_mill(call: [260, 260, 14])
+  expect counted_twice(tab)
+    == ["Fits", "The 72 extra in the phoned figures match the batch “Mail” in every row."]
+  expect unexplained(tab).is_empty()
+}
