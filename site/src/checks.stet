@@ -1,6 +1,6 @@
 // The five checks on a precinct, in the words that staff read.
 import ./agreement
-import ./ballots
+import ./ballots { votes_in }
 import ./contest { Contest }
 import ./diagnosis { Diagnosis, Finding, Mistake, Shift }
 import ./doubling { Doubling }
@@ -22,6 +22,15 @@ pub data Check { title: Text, outcome: Outcome, detail: Text = "" }
 pub fn run(race: Contest, place: Precinct) -> List<Check> {
   claim if diagnosis.diagnose(place.figures, race.seats) returns diagnosed {
     reports(result, diagnosed, place.figures)
+  }
+
+  // If the tally adds up, staff read of votes counted twice only where the call has more than it.
+  claim every check in result {
+    if check.title == Mistake.doubled.label and place.figures.tally_adds_up(race.seats) {
+      check.outcome == :no_sign or any row: Size {
+        votes_in(place.figures.phoned, row) > votes_in(place.figures.tally, row)
+      }
+    }
   }
 
   mismatch_checks(race, place.figures) + [ballots_check(place, race.seats)]

@@ -91,6 +91,11 @@ pub fn diagnose(figures: Figures, seats: Size) -> Diagnosis {
   claim every finding in result.findings { finding.gives(figures) }
   claim if figures.phoned is none or figures.tally is none { result == Diagnosis {} }
 
+  // A tally that adds up is never blamed for counting anything twice.
+  claim every finding in result.findings {
+    if finding is :doubled(blamed) and figures.tally_adds_up(seats) { blamed.source == :phoned }
+  }
+
   // No difference goes unmentioned.
   claim if figures.phoned is some(heard) and figures.tally is some(signed) {
     every row: Size {

@@ -116,6 +116,18 @@ pub fn Figures.excess(self, source: Source, seats: Size) -> Int {
   ballots.excess(votes, @ballots_cast else return 0, seats)
 }
 
+// Whether the tally's own subtotals account for each of its votes once, within its ballots.
+pub fn Figures.tally_adds_up(self, seats: Size) -> Bool {
+  tally = @tally else return false
+  subtotals = @batches.map(batch => batch.votes).filter(votes => ballots.total(votes) > 0)
+  sums = List.filled_by(tally.size, row => subtotals.sum(votes => Int(votes[row])))
+
+  subtotals.size >= 2
+    and Set.of(subtotals).size == subtotals.size
+    and sums == tally.map(count => Int(count))
+    and @excess(:tally, seats) == 0
+}
+
 // The figures that go into the county's totals.
 pub fn Precinct.counted(self) -> Votes? {
   claim if @choice is none and @figures.phoned is not none { result == @figures.phoned }

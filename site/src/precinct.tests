@@ -30,3 +30,29 @@ test "only a sheet that replaces a count is an amendment" {
   expect both.is_amended_by(Sheet { source: :tally, votes: none })
   expect both.is_amended_by(Sheet { source: :tally, votes: [16, 30], ballots_cast: 101 })
 }
+
+fn adds_up(subtotals: [Votes], cast: Count? = none, seats: Size = 1) -> Bool {
+  batches = subtotals.map(votes => Batch { name: "Box", votes })
+  Figures { tally: [6, 4, 2], ballots_cast: cast, batches }.tally_adds_up(seats)
+}
+
+test "a tally adds up if two or more different subtotals sum to it in every row" {
+  expect adds_up([[5, 3, 2], [1, 1, 0]])
+  expect adds_up([[4, 0, 0], [0, 4, 0], [2, 0, 2]])
+  expect not adds_up([]) and not adds_up([[6, 4, 2]])
+  expect not adds_up([[1, 1, 0], [4, 2, 2], [1, 1, 0]])
+  expect not adds_up([[5, 3, 1], [1, 1, 0]]) and not adds_up([[5, 3, 3], [1, 1, 0]])
+  expect not adds_up([[3, 5, 2], [1, 1, 0]])
+  expect not Figures {}.tally_adds_up(1)
+}
+
+test "subtotals with no votes neither help a tally to add up, nor stop it" {
+  expect not adds_up([[6, 4, 2], [0, 0, 0]])
+  expect adds_up([[0, 0, 0], [5, 3, 2], [0, 0, 0], [1, 1, 0]])
+}
+
+test "a tally that's over its ballots doesn't add up" {
+  subtotals: List<Votes> = [[5, 3, 2], [1, 1, 0]]
+  expect adds_up(subtotals, cast: 12) and not adds_up(subtotals, cast: 11)
+  expect adds_up(subtotals, cast: 6, seats: 2) and not adds_up(subtotals, cast: 5, seats: 2)
+}
