@@ -48,12 +48,18 @@ pub spec fn Doubling.gives(self, figures: Figures) -> Bool {
     }
 }
 
+// A batch left out of the call gives the same figures as one that the tally counted twice. Only a
+// tally that adds up tells them apart.
+spec fn Doubling.is_credible(self, figures: Figures, seats: Size) -> Bool {
+  @gives(figures) and (@source == :phoned or not figures.tally_adds_up(seats))
+}
+
 pub fn find(figures: Figures, seats: Size) -> Doubling? {
-  claim if result is some(found) { found.gives(figures) }
+  claim if result is some(found) { found.is_credible(figures, seats) }
 
   // A listed batch or a whole precinct that was counted twice is never missed.
   claim every actual: Doubling {
-    if actual.gives(figures) and actual.is_exact() {
+    if actual.is_credible(figures, seats) and actual.is_exact() {
       result is some(found) and found.is_exact() and found.source == actual.source
     }
   }
@@ -62,9 +68,9 @@ pub fn find(figures: Figures, seats: Size) -> Doubling? {
 }
 
 fn find_in(source: Source, figures: Figures, seats: Size) -> Doubling? {
-  claim if result is some(found) { found.source == source and found.gives(figures) }
+  claim if result is some(found) { found.source == source and found.is_credible(figures, seats) }
   claim every actual: Doubling {
-    if actual.source == source and actual.gives(figures) and actual.is_exact() {
+    if actual.source == source and actual.is_credible(figures, seats) and actual.is_exact() {
       result is some(found) and found.is_exact()
     }
   }
@@ -72,6 +78,7 @@ fn find_in(source: Source, figures: Figures, seats: Size) -> Doubling? {
   smaller = try figures.votes(source.other())
   extra = try surplus(try figures.votes(source), smaller)
   if ballots.total(extra) == 0 { return none }
+  if source == :tally and figures.tally_adds_up(seats) { return none }
 
   evidence: Evidence = if figures.batches.first_where(b => b.votes == extra) is some(batch) {
     :listed_batch(batch.name)
