@@ -80,7 +80,11 @@ fn mismatch_checks(race: Contest, figures: Figures) -> List<Check> {
   }
 
   if not found.unexplained.is_empty() {
-    detail = found.unexplained.map(row => rows.contrast(row)).join(" ")
+    var detail = found.unexplained.map(row => rows.contrast(row)).join(" ")
+    if diagnosis.left_out_batch(figures, race.seats) is some(batch) {
+      detail.add(" The call may have left out the batch “{batch.name}”.")
+    }
+
     checks.push(Check { title: "Other differences", outcome: :unexplained, detail })
   }
 

@@ -1,5 +1,6 @@
 import ./ballots { Count, Votes }
 import ./fixtures { report }
+import ./precinct { Batch }
 
 fn checklist(phoned: Votes?, tally: Votes?, cast: Count? = 1000) -> List<Text> {
   var race = Contest("Mayor", ["Ann", "Bo", "Cy"], 1, ["Mill"])
@@ -36,4 +37,50 @@ test "one vote too many exceeds the ballots, in either source" {
     == ["Exceeded: 9 ballots can hold up to 9 votes. That leaves 1 too many in the signed tally."]
   expect checklist([5, 4, 1], none, cast: none)
     == ["Not entered: Use Amend to add the poll book's count."]
+}
+
+// The findings on a call, against a tally that's the sum of these two batches.
+fn against_both(
+  phoned: Votes,
+  in_person: Votes,
+  mail: Votes,
+  cast: Count? = none,
+  seats: Size = 1,
+) -> Text {
+  tally: Votes = List.filled_by(3, row => in_person[row] + mail[row])
+  batches: List<Batch> = [
+    Batch { name: "In person", votes: in_person },
+    Batch { name: "Late", votes: [0, 0, 0] },
+    Batch { name: "Mail", votes: mail },
+  ]
+  race = Contest("Mayor", ["Ann", "Bo", "Cy"], seats, ["Mill"])
+  quote(race, Figures { phoned, tally, ballots_cast: cast, batches })
+}
+
+const mail_left_out = "The call may have left out the batch “Mail”."
+
+test "a batch that's left out is named even if it's most of the precinct" {
+  expect against_both([30, 25, 2], [30, 25, 2], [10, 60, 2]).ends_with(mail_left_out)
+}
+
+test "no batch is named unless the call is short by just that one" {
+  phoned: Votes = each([200, 180, 11], [199, 181, 10], [260, 180, 10], [0, 0, 0])
+  expect not against_both(phoned, [200, 180, 10], [30, 40, 2]).contains("batch")
+}
+
+test "with two seats, a tally can add up to more votes than ballots" {
+  found = against_both([200, 180, 10], [200, 180, 10], [30, 40, 2], cast: 231, seats: 2)
+  expect found.starts_with("Other differences") and found.ends_with(mail_left_out)
+}
+
+test "a tally that adds up isn't the whole precinct over again" {
+  expect against_both([50, 30, 0], [70, 40, 0], [30, 20, 0])
+    == "Other differences: Ann has 50 by phone and 100 on the tally. Bo has 30 by phone and 60 on the tally."
+}
+
+test "other mistakes still explain their rows of a tally that adds up" {
+  reversed = "Reversed digits: Ann has 12 by phone and 21 on the tally."
+  expect against_both([12, 50, 3], [12, 50, 3], [9, 0, 0]) == reversed
+  expect against_both([12, 50, 3], [12, 50, 3], [9, 7, 0])
+    == "{reversed} Other differences: Bo has 50 by phone and 57 on the tally. {mail_left_out}"
 }

@@ -1,8 +1,8 @@
 // Tests a mismatch for the copying mistakes that would explain it. A finding is only advice: this
 // file is given a copy of the figures, and can't reach the contest.
-import ./ballots { Count }
+import ./ballots { Count, votes_in }
 import ./doubling { Doubling }
-import ./precinct { Figures }
+import ./precinct { Batch, Figures }
 
 // The tally's rows from `first` to `last` were each phoned in `step` rows further down.
 pub data Shift { first: Size, last: Size, step: Int }
@@ -127,6 +127,29 @@ pub fn diagnose(figures: Figures, seats: Size) -> Diagnosis {
   }
 
   Diagnosis { findings, unexplained }
+}
+
+// The one subtotal that the call falls short by, if the tally adds up.
+pub fn left_out_batch(figures: Figures, seats: Size) -> Batch? {
+  claim if result is some(batch) { is_left_out(batch, figures, seats) }
+  claim if result is none {
+    not any batch in figures.batches { is_left_out(batch, figures, seats) }
+  }
+
+  (some(phoned), some(tally)) = (figures.phoned, figures.tally) else return none
+  if phoned == tally or not figures.tally_adds_up(seats) { return none }
+  shortfall = List.filled_by(tally.size, row => tally[row] - phoned[row])
+  figures.batches.first_where(batch => batch.votes.map(count => Int(count)) == shortfall)
+}
+
+spec fn is_left_out(batch: Batch, figures: Figures, seats: Size) -> Bool {
+  figures.tally_adds_up(seats)
+    and figures.batches.has(batch)
+    and figures.phoned is some(heard)
+    and figures.tally is some(signed)
+    and heard != signed
+    and batch.votes.size == signed.size
+    and every row, count in batch.votes { votes_in(figures.phoned, row) + count == signed[row] }
 }
 
 // Names each kind of mistake that was found. It's empty if there's no mismatch.

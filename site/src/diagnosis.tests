@@ -1,5 +1,5 @@
 import ./ballots { Votes }
-import ./precinct { Batch, Source }
+import ./precinct { Source }
 
 fn compare(phoned: Votes, tally: Votes) -> Diagnosis { diagnose(Figures { phoned, tally }, 1) }
 

@@ -34,7 +34,8 @@ fn unexplained(tab: BrowserTab) -> List<Text> { tab.texts(css(".check-unexplaine
 test "a tally that adds up isn't blamed on the desk or in the log" {
   tab = open_mill()
   expect counted_twice(tab) == ["No sign"]
-  expect unexplained(tab) == [all_rows]
+  line = "{all_rows} The call may have left out the batch “Mail”."
+  expect unexplained(tab) == [line]
   expect tab.texts(css(".worklist small")) == ["Unexplained"]
   expect totals_shown(tab) == ["200", "180", "10"]
 
@@ -43,6 +44,7 @@ test "a tally that adds up isn't blamed on the desk or in the log" {
   tab.click("Settle Mill")
   tab.click("Correction log")
   expect tab.texts(css(".log .finding")) == ["Unexplained"]
+  expect tab.texts(css(".log .reason")) == ["Other differences: {line}"]
   expect not tab.screen().contains("Batch counted twice")
 }
 
