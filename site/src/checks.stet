@@ -120,12 +120,14 @@ fn Rows.describe_shift(self, shift: Shift) -> Text {
 
 fn describe_doubling(batch: Doubling) -> Text {
   extra = "The {ballots.total(batch.extra).with_commas()} extra in the {batch.source.noun}"
-  match batch.evidence {
+  finding = match batch.evidence {
     :listed_batch(name) => "{extra} match the batch “{name}” in every row."
     :whole_precinct => "{extra} are the whole precinct over again."
     :ballots_exceeded => "{extra} overrun the ballots, but no batch subtotal confirms it."
     :similar_shares => "{extra} split as the precinct does, but no batch subtotal confirms it."
   }
+
+  if batch.source == :tally { "{finding} Or the call left those votes out." } else { finding }
 }
 
 fn ballots_check(place: Precinct, seats: Size) -> Check {

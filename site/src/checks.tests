@@ -23,10 +23,19 @@ test "a shift says which way it went" {
 }
 
 test "a batch fits only if a subtotal or the whole precinct confirms it" {
-  expect checklist([50, 30, 2], [100, 60, 4])
-    == ["Fits: The 82 extra in the signed tally are the whole precinct over again."]
+  expect checklist([50, 30, 2], [100, 60, 4]) == [
+    "Fits: The 82 extra in the signed tally are the whole precinct over again. Or the call left those votes out.",
+  ]
   expect checklist([51, 55, 2], [50, 30, 2], cast: 90)[0]
     == "Possible: The 26 extra in the phoned figures overrun the ballots, but no batch subtotal confirms it."
+}
+
+test "a guess against the tally says that the call may be the one at fault" {
+  expect checklist([50, 30, 2], [51, 55, 2], cast: 90)[0]
+    == "Possible: The 26 extra in the signed tally overrun the ballots, but no batch subtotal confirms it. Or the call left those votes out."
+  expect checklist([200, 180, 10], [230, 220, 12]) == [
+    "Possible: The 72 extra in the signed tally split as the precinct does, but no batch subtotal confirms it. Or the call left those votes out.",
+  ]
 }
 
 test "one vote too many exceeds the ballots, in either source" {

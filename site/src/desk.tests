@@ -74,7 +74,7 @@ test "each mismatch is explained, and reading about it changes no count" {
 
   tab.click("Open Orchard Park")
   expect tab.texts(css(".checks .detail")) == [
-    "The 92 extra in the signed tally match the batch “Early voting” in every row.",
+    "The 92 extra in the signed tally match the batch “Early voting” in every row. Or the call left those votes out.",
     "478 ballots can hold up to 478 votes. That leaves 86 too many in the signed tally.",
   ]
 

@@ -10,6 +10,8 @@ const mail = Batch { name: "Mail", votes: [30, 40, 2] }
 
 const all_rows = "Ann has 200 by phone and 230 on the tally. Bo has 180 by phone and 220 on the tally. Cy has 10 by phone and 12 on the tally."
 
+const undecided = "The 72 extra in the signed tally match the batch “Mail” in every row. Or the call left those votes out."
+
 fn open_mill(
   call: [Int] = [200, 180, 10],
   tally: [Int] = [230, 220, 12],
@@ -63,4 +65,21 @@ test "a call can still have counted a batch twice" {
   expect counted_twice(tab)
     == ["Fits", "The 72 extra in the phoned figures match the batch “Mail” in every row."]
   expect unexplained(tab).is_empty()
+}
+
+test "the figures can't decide if the tally is over its ballots" {
+  tab = open_mill(cast: "395")
+  expect counted_twice(tab) == ["Fits", undecided]
+  expect tab.texts(css(".check-exceeded .detail"))
+    == ["395 ballots can hold up to 395 votes. That leaves 67 too many in the signed tally."]
+}
+
+test "the figures can't decide if there's only one subtotal" {
+  expect counted_twice(open_mill(batches: [mail])) == ["Fits", undecided]
+}
+
+test "the figures can't decide if two subtotals are the same" {
+  batches = [in_person, mail, Batch { ..mail, name: "Mail again" }]
+  tab = open_mill(call: [230, 220, 12], tally: [260, 260, 14], cast: "540", batches: batches)
+  expect counted_twice(tab) == ["Fits", undecided]
 }
