@@ -1,0 +1,90 @@
+// What the default log prints when a first call or tally moves a count that was already in.
+import test_tabs { BrowserTab, css, open_tab }
+import ./steps { enter, start_contest, totals_shown, type_votes }
+
+with test_tabs
+
+fn open_mill() -> BrowserTab {
+  tab = open_tab("/")
+  start_contest(tab, "Ann\nBo\nCy", "Mill")
+  tab
+}
+
+fn withdraw(tab: BrowserTab, source: Str) {
+  tab.click("Amend the {source}")
+  tab.type("Reason for the change", "This was another precinct's.")
+  tab.click("Wrong precinct? Withdraw these figures")
+}
+
+// Each entry's action, followed by its changes.
+fn printed(tab: BrowserTab) -> List<Text> {
+  tab.click("Correction log")
+  tab.texts(css(".log :is(.summary, .change)"))
+}
+
+test "a late call that displaces a tally is printed, and needs no reason" {
+  tab = open_mill()
+  enter(tab, "Mill", "signed tally", [20, 19, 5], cast: "45")
+  enter(tab, "Mill", "phoned figures", [2, 19, 5])
+  expect totals_shown(tab) == ["19", "5", "2"]
+  expect printed(tab) == ["Entered the phoned figures", "Ann: 20 → 2"]
+  expect tab.texts(css(".closing dd")) == ["2", "19", "5"]
+}
+
+test "a late call that matches the tally is an ordinary first entry" {
+  tab = open_mill()
+  enter(tab, "Mill", "signed tally", [20, 19, 5], cast: "45")
+  enter(tab, "Mill", "phoned figures", [20, 19, 5])
+  expect printed(tab).is_empty() and tab.is_visible("Nothing has been settled or amended yet.")
+  tab.click("Include the first entry of each call and tally")
+  expect tab.texts(css(".log .change"))[4..] == ["Ann: 20", "Bo: 19", "Cy: 5"]
+}
+
+test "a first call or tally is printed if it takes the place of withdrawn figures" {
+  (first, second) = each(("phoned figures", "signed tally"), ("signed tally", "phoned figures"))
+  tab = open_mill()
+  enter(tab, "Mill", first, [2, 19, 5])
+  withdraw(tab, first)
+  enter(tab, "Mill", second, [20, 19, 5])
+  expect printed(tab)[4..] == ["Entered the {second}", "Ann: 20", "Bo: 19", "Cy: 5"]
+}
+
+test "withdrawing a call prints how the count falls back to the tally" {
+  tab = open_mill()
+  enter(tab, "Mill", "phoned figures", [2, 19, 5])
+  enter(tab, "Mill", "signed tally", [20, 19, 5])
+  withdraw(tab, "phoned figures")
+  expect printed(tab) == [
+    "Amended the phoned figures",
+    "Ann: 2 → withdrawn",
+    "Bo: 19 → withdrawn",
+    "Cy: 5 → withdrawn",
+    "The tally now counts:",
+    "Ann: 2 → 20",
+  ]
+}
+
+test "a late call that amends the ballots cast gives the count's change too" {
+  tab = open_mill()
+  enter(tab, "Mill", "signed tally", [20, 19, 5], cast: "45")
+  tab.click("Enter the phoned figures")
+  type_votes(tab, "Votes", [2, 19, 6], names: ["Ann", "Bo", "Cy"])
+  tab.type("Ballots cast", "46")
+  tab.type("Reason for the change", "The judge read out 46.")
+  tab.click("Save")
+  expect printed(tab)
+    == ["Amended the phoned figures", "Ann: 20 → 2", "Cy: 5 → 6", "Ballots cast: 45 → 46"]
+}
+
+test "a withdrawn tally's replacement is printed, even if that tally came in as an amendment" {
+  tab = open_mill()
+  enter(tab, "Mill", "phoned figures", [20, 19, 5], cast: "45")
+  tab.click("Enter the signed tally")
+  type_votes(tab, "Votes", [7, 8, 9], names: ["Ann", "Bo", "Cy"])
+  tab.type("Ballots cast", "46")
+  tab.type("Reason for the change", "The sheet says 46.")
+  tab.click("Save")
+  withdraw(tab, "signed tally")
+  enter(tab, "Mill", "signed tally", [20, 19, 5])
+  expect printed(tab)[9..] == ["Entered the signed tally", "Ann: 20", "Bo: 19", "Cy: 5"]
+}
