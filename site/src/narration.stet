@@ -11,6 +11,13 @@ pub fn corrections(entries: [Entry]) -> List<Entry> {
   claim result.filter(entry => entry.event is not :entered(_, _))
     == entries.filter(entry => entry.event is not :entered(_, _))
 
+  // Only the sheet that first puts a precinct's votes in the count may change them unprinted.
+  claim every name: Text {
+    moves = entries.filter(entry => is_sheet_that_moves(entry, name))
+    printed = result.filter(entry => is_sheet_that_moves(entry, name))
+    printed == moves or (moves.size > 0 and printed == moves[1..])
+  }
+
   var kept = List<Entry>(), seen = Set<(Text, Source)>()
   for entry in entries {
     if entry.event is :entered(before, after) {
@@ -22,6 +29,12 @@ pub fn corrections(entries: [Entry]) -> List<Entry> {
   }
 
   kept
+}
+
+spec fn is_sheet_that_moves(entry: Entry, name: Text) -> Bool {
+  entry.subject == name
+    and entry.event is :entered(before, after) | :amended(before, after)
+    and before.provisional() != after.provisional()
 }
 
 pub fn summary(event: Event) -> Text {

@@ -18,6 +18,7 @@ type Cast = Int where 3 <= it <= 9
 type Act =
   | call([Few; 3]?)
   | sign([Few; 3], Cast)
+  | withdraw_tally
   | take_call
   | take_tally
   | correct([Few; 3])
@@ -28,6 +29,8 @@ type Night = List<(Place, Act)> where it.size <= 30
 data Model { phoned: Votes? = none, tally: Votes? = none, cast: Int = 0, settled: Votes? = none }
 
 fn votes_of(counts: [Few]) -> Votes { counts.map(count => count) }
+
+fn Model.counted(self) -> Votes? { [@settled, @phoned, @tally].filter_map(it => it).first() }
 
 fn Model.settle(edit self, choice: Votes?, seats: Size) {
   votes = choice else return
@@ -40,6 +43,7 @@ fn Model.act(edit self, act: Act, seats: Size) {
   match act {
     :call(counts) => @phoned = counts.map(it => votes_of(it))
     :sign(counts, cast) => (@tally, @cast) = (votes_of(counts), cast)
+    :withdraw_tally => @tally = none
     :take_call => @settle(copy @phoned, seats)
     :take_tally => @settle(copy @tally, seats)
     :correct(counts) => @settle(votes_of(counts), seats)
@@ -54,6 +58,7 @@ fn play(edit race: Contest, name: Str, act: Act) {
       race.enter(name, Sheet { source: :phoned, votes: counts.map(it => votes_of(it)) }, stamp)
     :sign(counts, cast) =>
       race.enter(name, Sheet { source: :tally, votes: votes_of(counts), ballots_cast: cast }, stamp)
+    :withdraw_tally => race.enter(name, Sheet { source: :tally, votes: none }, stamp)
     :take_call => race.settle(name, :phoned, stamp)
     :take_tally => race.settle(name, :tally, stamp)
     :correct(counts) => race.settle(name, Choice.corrected(votes_of(counts)), stamp)
@@ -67,7 +72,7 @@ fn expect_csv(race: Contest, models: [Model]) {
   for at, model in models {
     label = if model.settled is none { "Unsettled" } else { "Settled" }
     expect lines[at + 1].starts_with("{Place.all[at].name},{label},")
-    if [model.settled, model.phoned, model.tally].filter_map(it => it).first() is some(votes) {
+    if model.counted() is some(votes) {
       expect lines[at + 1].ends_with(",{votes[0]},{votes[1]},{votes[2]}")
       for row, count in votes { sums[row] += count }
     } else {
@@ -101,5 +106,41 @@ test "the CSV and the backup are right after any night" (night: Night, has_two_s
     if entry.event is :entered(_, _) | :amended(_, _) {
       expect not narration.changes(race, entry.event).is_empty()
     }
+  }
+}
+
+fn lines_for_move(was: Votes?, now: Votes?) -> List<Text> {
+  var lines = List<Text>()
+  for row, name in ["Ann", "Bo", "Cy"] {
+    match (was?.get(row), now?.get(row)) {
+      (some(from), some(to)) if from != to => lines.push("{name}: {from} → {to}")
+      (some(from), none) => lines.push("{name}: {from} → withdrawn")
+      (none, some(to)) => lines.push("{name}: {to}")
+      else => {}
+    }
+  }
+
+  lines
+}
+
+test "once a precinct is in the count, the default log prints every change to it" (night: Night) {
+  var race = Contest("Council", ["Ann", "Bo", "Cy"], 1, ["mill", "dam"])
+  var models = [Model {}, Model {}], reported = Set<Place>()
+  for (place, act) in night {
+    was = models[Int(place)].counted()
+    printed_before = narration.corrections(race.log).size
+    play(edit race, place.name, act) catch _ {}
+    models[Int(place)].act(act, 1)
+    now = models[Int(place)].counted()
+
+    printed = narration.corrections(race.log)
+    lines = printed[printed_before..].flat_map(entry => narration.changes(race, entry.event))
+    if reported.has(place) {
+      for line in lines_for_move(was, now) { expect lines.has(line) }
+    } else {
+      expect printed.size == printed_before
+    }
+
+    if now is not none { _ = reported.add(place) }
   }
 }

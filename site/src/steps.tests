@@ -31,7 +31,14 @@ pub fn start_contest(tab: BrowserTab, candidates: Str, precincts: Str, seats: In
 }
 
 // Enters a sheet in a contest whose candidates are Ann, Bo and perhaps Cy.
-pub fn enter(tab: BrowserTab, name: Str, source: Str, votes: [Int], cast: Str? = none, batches: [Batch] = []) {
+pub fn enter(
+  tab: BrowserTab,
+  name: Str,
+  source: Str,
+  votes: [Int],
+  cast: Str? = none,
+  batches: [Batch] = [],
+) {
   names: List<Text> = ["Ann", "Bo", "Cy"]
   tab.click("Open {name}")
   tab.click("Enter the {source}")
