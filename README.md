@@ -43,6 +43,7 @@ The proofs are about calls that return, and don't rule out a panic. The import, 
 ## Where the brief was silent
 
 - An unsettled precinct counts its phoned figures, even if they're over its ballots. It counts its tally only while it has no phoned figures.
+- A late call that changes the count, by displacing a tally, is a correction. The default log prints it with each count's change, and it needs no reason. The log also prints any figures that enter the count after others were withdrawn, and how the count falls back to the tally when a call is withdrawn.
 - A precinct has one number of ballots cast, from the poll book. It can't be settled without that number and its signed tally.
 - Only the figures that are chosen have to fit the ballots. So a tally that's over them can be overruled, and the log points that out.
 - Falling to a tie alters the lead, and so does breaking one. With several seats, the lead is the line between winning a seat and not.

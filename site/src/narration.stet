@@ -5,8 +5,8 @@ import ./diagnosis
 import ./log { Entry, Event }
 import ./precinct { Figures, Source }
 
-// The log without the first entry of each call and tally. Figures that take the place of withdrawn
-// ones aren't the first, and are half of that correction.
+// The log without the first entry of each call and tally, unless that changes a count that was
+// already in. Figures that take the place of withdrawn ones are half of that correction, and stay.
 pub fn corrections(entries: [Entry]) -> List<Entry> {
   claim result.filter(entry => entry.event is not :entered(_, _))
     == entries.filter(entry => entry.event is not :entered(_, _))
@@ -18,11 +18,20 @@ pub fn corrections(entries: [Entry]) -> List<Entry> {
     printed == moves or (moves.size > 0 and printed == moves[1..])
   }
 
-  var kept = List<Entry>(), seen = Set<(Text, Source)>()
-  for entry in entries {
-    if entry.event is :entered(before, after) {
-      source = source_changed(before, after) else continue
-      if seen.add((entry.subject, source)) { continue }
+  var kept = List<Entry>(), seen = Set<(Text, Source)>(), counted = Set<Text>()
+  for at, entry in entries {
+    invariant every name: Text {
+      moves = entries[..at].filter(other => is_sheet_that_moves(other, name))
+      printed = kept.filter(other => is_sheet_that_moves(other, name))
+      counted.has(name) == (moves.size > 0)
+        and (printed == moves or (moves.size > 0 and printed == moves[1..]))
+    }
+
+    if entry.event is :entered(before, after) | :amended(before, after) {
+      is_repeat =
+        source_changed(before, after) is some(source) and not seen.add((entry.subject, source))
+      moves_count = before.provisional() != after.provisional() and not counted.add(entry.subject)
+      if entry.event is :entered(_, _) and not is_repeat and not moves_count { continue }
     }
 
     kept.push(entry)
@@ -63,7 +72,7 @@ pub fn changes(race: Contest, event: Event) -> List<Text> {
   names = race.candidates
   match event {
     :entered(before, after) | :amended(before, after) => {
-      vote_changes(names, before.phoned, after.phoned)
+      call_changes(names, before, after)
         + vote_changes(names, before.tally, after.tally)
         + change("Ballots cast", before.ballots_cast, after.ballots_cast)
     }
@@ -71,6 +80,16 @@ pub fn changes(race: Contest, event: Event) -> List<Text> {
     :reopened(figures, choice) => vote_changes(names, figures.chosen(choice), figures.provisional())
     :added | :removed | :renamed(_, _) => []
   }
+}
+
+// The tally counts while there's no call. So a late call moves the count away from it, and
+// withdrawing a call moves the count to it.
+fn call_changes(names: [Text], before: Figures, after: Figures) -> List<Text> {
+  in_call = vote_changes(names, before.phoned, after.phoned)
+  if in_call.is_empty() or before.provisional() == after.provisional() { return in_call }
+  in_count = vote_changes(names, before.provisional(), after.provisional())
+  falls_back = after.phoned is none and after.tally is not none
+  if falls_back { in_call + ["The tally now counts:"] + in_count } else { in_count }
 }
 
 fn vote_changes(names: [Text], before: Votes?, after: Votes?) -> List<Text> {
