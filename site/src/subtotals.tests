@@ -1,7 +1,7 @@
 // What the page says when a call and a tally differ by a batch.
 import test_tabs { BrowserTab, css, open_tab }
 import ./precinct { Batch }
-import ./steps { enter, start_contest, totals_shown }
+import ./steps { enter, start_contest, totals_shown, type_votes }
 
 with test_tabs
 
@@ -82,4 +82,19 @@ test "the figures can't decide if two subtotals are the same" {
   batches = [in_person, mail, Batch { ..mail, name: "Mail again" }]
   tab = open_mill(call: [230, 220, 12], tally: [260, 260, 14], cast: "540", batches: batches)
   expect counted_twice(tab) == ["Fits", undecided]
+}
+
+test "a charge that was quoted in a reason isn't logged once the tally adds up" {
+  tab = open_mill(batches: [mail])
+  tab.type("Reason", "Called the judge.")
+  tab.click("Add the findings to the reason")
+  tab.click("Amend the signed tally")
+  tab.click("Add a batch subtotal")
+  type_votes(tab, "Batch 2", [200, 180, 10], names: ["Ann", "Bo", "Cy"])
+  tab.click("Save")
+
+  tab.click("Tally figures")
+  tab.click("Settle Mill")
+  tab.click("Correction log")
+  expect tab.texts(css(".log .reason")) == ["Called the judge."]
 }
