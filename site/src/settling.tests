@@ -119,3 +119,25 @@ test "a double click settles one precinct, once" {
   tab.click("Correction log")
   expect tab.texts(css(".log strong"))[3..] == ["Millbrook"]
 }
+
+test "a reason quotes the findings for just as long as the checks give them" {
+  name = each("Millbrook", "Cedar Flats", "Orchard Park", "Lakeview", "Depot Street")
+  (field, outlasts) = each(("Votes: Tom Lindqvist", false), ("Ballots cast", true))
+  tab = open_tab("/")
+  tab.click("Open {name}")
+  tab.click("Add the findings to the reason")
+  written = "{tab.value("Reason")} Called the judge."
+  tab.type("Reason", written)
+  tab.click("Open Riverside")
+
+  other = open_tab("/")
+  other.click("Open {name}")
+  other.click("Amend the signed tally")
+  other.type(field, "999")
+  other.type("Reason for the change", "Misread.")
+  other.click("Save")
+
+  tab.click("Open {name}")
+  expect tab.value("Reason") == if outlasts { written } else { "Called the judge." }
+  expect tab.is_visible("Add the findings to the reason") == not outlasts
+}
