@@ -51,6 +51,7 @@ The proofs are about calls that return, and don't rule out a panic. The import, 
 - A batch counted twice "fits" when the extra votes equal a subtotal that was entered with the tally, or the whole precinct. Otherwise it's at most "possible". It's ruled out if a figure has more than doubled, since the other source has to hold the batch once.
 - A tally **adds up** if, ignoring subtotals with no votes, it has two or more, no two have the same figures, they sum to its figure in every row, and it isn't over any ballots that were entered. Such a tally is never said to have counted anything twice, and the rows that no other mistake explains are unexplained. If the call falls short by exactly one subtotal, that line names the batch that it may have left out. The call can still be blamed for counting one twice.
 - For any other tally, the figures can't tell a batch that it counted twice from one that the call left out. So a finding against it adds "Or the call left those votes out.", and staff have to ask the precinct. The list and the log give just the name of the mistake, which doesn't say whose it is.
+- Findings that were added to a half-written reason are taken out of it if an amendment changes them, unless staff have reworded them. A reason that's already in the log is never changed, whatever it quotes.
 - Reversed digits are looked for only between numbers of the same length, so 10 for 100 is left unexplained.
 - Two findings may be rival readings of the same rows, but they can't each take part of the other's. Then the first stands, and the rows left over are unexplained.
 - Counts go up to 9,999,999. The title, the seats and the number of candidates are fixed once a contest is created.

@@ -14,12 +14,22 @@ table Basis | label: Str {
   corrected | "Corrected figures"
 }
 
+// `findings` is what the checks said when the text was last changed.
+data Draft { text: Text, findings: Text }
+
 // A half-written reason is kept while staff turn to another precinct, as when the phone rings.
-var reasons = Map<(Int, Text), Text>()
+var reasons = Map<(Int, Text), Draft>()
 
-fn reason_for(name: Text) -> Text { @reasons.get((store.edition, name)) else "" }
+// Quoted findings go once the checks say something else, or the log would print a stale charge.
+fn reason_for(name: Text, findings: Str) -> Text {
+  draft = @reasons.get((store.edition, name)) else return ""
+  if draft.findings == findings or draft.findings == "" { return draft.text }
+  draft.text.replace(draft.findings, "").trim()
+}
 
-fn set_reason(name: Text, reason: Str) { @reasons[(store.edition, name)] = reason }
+fn set_reason(name: Text, text: Str, findings: Str) {
+  @reasons[(store.edition, name)] = Draft { text, findings }
+}
 
 pub view SettleForm(race: Contest, place: Precinct, on.settled) {
   claim never uses store.settle except [submit]
@@ -31,6 +41,7 @@ pub view SettleForm(race: Contest, place: Precinct, on.settled) {
   live choice = if @basis is some(picked) { choice_for(picked, @counts) } else { none }
   live obstacle = if @choice is some(made) { race.obstacle(place.figures, made) } else { none }
   live figures = place.figures
+  live findings = checks.quote(race, place.figures)
 
   // A choice was made about particular figures, so it doesn't outlast an amendment to them.
   task forget_choice {
@@ -46,12 +57,12 @@ pub view SettleForm(race: Contest, place: Precinct, on.settled) {
       return
     })
 
-    store.settle(place.name, made, reason_for(place.name)) catch refusal {
+    store.settle(place.name, made, reason_for(place.name, @findings)) catch refusal {
       @problem = refusal.message
       return
     }
 
-    set_reason(place.name, "")
+    set_reason(place.name, "", @findings)
     toasts.show("{place.name} is settled on the {made.noun()}.", kind: :success)
     on.settled()
   }
@@ -68,7 +79,7 @@ pub view SettleForm(race: Contest, place: Precinct, on.settled) {
     }
     <ReasonField
       name={place.name}
-      findings={checks.quote(race, place.figures)}
+      findings={@findings}
       on.quote={@problem = ""}
     />
     <Problem message={@problem}/>
@@ -98,10 +109,10 @@ view Options(race: Contest, place: Precinct, edit basis: Basis?) {
 }
 
 view ReasonField(name: Text, findings: Str, on.quote) {
-  live reason = reason_for(name)
+  live reason = reason_for(name, findings)
 
   fn quote() {
-    set_reason(name, "{@reason} {findings}".trim())
+    set_reason(name, "{@reason} {findings}".trim(), findings)
     on.quote()
     Window.focus("reason")
   }
@@ -112,7 +123,7 @@ view ReasonField(name: Text, findings: Str, on.quote) {
       id="reason"
       placeholder="What you checked, and who confirmed it"
       value={@reason}
-      on.input={set_reason(name, value)}
+      on.input={set_reason(name, value, findings)}
     ></textarea>
   </label>
   if not @reason.contains(findings) {
