@@ -24,15 +24,20 @@ It opens on an invented contest that has one of each mistake. **Start a new cont
 
 **A precinct showing more votes than its ballots allow can't be marked as settled.** It's proved that a settled precinct's figures come to no more than its ballots times the seats, and give no candidate more votes than ballots. It's also proved that an open precinct can be settled on any full set of figures within those limits, given its tally and a reason.
 
+**A tally that adds up is never blamed for counting anything twice.** That's proved of the diagnosis, which the list and the log take their labels from, and of the checklist. Deciding which tallies add up, as defined below, is only tested, and so are those labels and the findings that a reason quotes.
+
+**Once a precinct has votes in the count, every change to them is in the default printed log.** It's proved that the default log keeps every amendment, settlement and reopening, and every sheet that moves a precinct's count after the one that first put it in. The lines that give each change are only tested, against a plain model over generated nights.
+
 These are proved too, each as far as the second column says.
 
 | Proved | Where the proof stops |
 |-|-|
 | Entering, settling, reopening, adding and removing each succeed just when they're allowed, make just the change that was asked for, and log it with its figures, time, clerk and reason. A refusal changes nothing, and a sheet that says nothing new isn't logged. | That an import goes in whole or not at all is only tested. |
 | Settling and reopening each take a reason, and so does replacing a phoned figure, a tally figure or the ballots cast. | Batch subtotals need none, and nor do figures that follow withdrawn ones. |
-| Each county total is the sum of the changes in the log, and no change to a contest alters an earlier entry. Hiding the first entries hides no amendment, settlement or reopening. | How entries are worded, and which count as first, are only tested. |
+| Each county total is the sum of the changes in the log, and no change to a contest alters an earlier entry. | How entries are worded, and that the default log hides first entries, are only tested. |
 | No two precincts have the same name, and one can't be removed while it has votes in the count. | That candidates' names differ is only tested. |
 | A mistake that "Fits" gives exactly the figures in the rows that it names. Every other differing row belongs to a "Possible" batch or is listed as unexplained, and no two findings each take part of the other's rows. | A shift accounts for the row that it left if that has 0 or the figure that it pushed out. That mistakes are found is only tested, by planting each kind in generated figures. So are the guess at a "Possible" batch, the sentences and the checklist's line on ballots. |
+| A batch is taken to be left out of the call just when the tally adds up, and the call is short by that subtotal in every row. | The sentence that names it is only tested. |
 | The verdict is "The lead holds" only if every tally and count of ballots is in, and each winner stays ahead of each loser whichever open precincts go over to their tallies. It's "The lead could change" only if some tallies would change it, or a precinct has no set that its ballots allow. The margin is the difference of two county totals, and no mix of tallies takes it outside its range. | Corrected figures aren't covered. The allowance for votes over the ballots is only tested. So are the sentences, and that the screen gives the verdict the closest gap to judge. |
 | The worklist has every precinct once, in order of priority. One whose tally would alter the lead alone is in the first group, and one whose tally would help to is in the first or second. | That no precinct is ranked too high, and the order within a group, are only tested. |
 
@@ -49,7 +54,7 @@ The proofs are about calls that return, and don't rule out a panic. The import, 
 - Falling to a tie alters the lead, and so does breaking one. With several seats, the lead is the line between winning a seat and not.
 - A difference's possible effect is what taking the tally would do. If the ballots allow neither set, the excess could also come off any candidate. Corrected figures can go further than that, and so can a precinct that has no tally yet.
 - A batch counted twice "fits" when the extra votes equal a subtotal that was entered with the tally, or the whole precinct. Otherwise it's at most "possible". It's ruled out if a figure has more than doubled, since the other source has to hold the batch once.
-- A tally **adds up** if, ignoring subtotals with no votes, it has two or more, no two have the same figures, they sum to its figure in every row, and it isn't over any ballots that were entered. Such a tally is never said to have counted anything twice, and the rows that no other mistake explains are unexplained. If the call falls short by exactly one subtotal, that line names the batch that it may have left out. The call can still be blamed for counting one twice.
+- A tally **adds up** if, ignoring subtotals with no votes, it has two or more, no two have the same figures, they sum to its figure in every row, and it isn't over any ballots that were entered. Such a tally is never said to have counted anything twice, and the rows that no other mistake explains are unexplained. If the call falls short by exactly one subtotal, the line for those rows names the batch that it may have left out. The call can still be blamed for counting one twice.
 - For any other tally, the figures can't tell a batch that it counted twice from one that the call left out. So a finding against it adds "Or the call left those votes out.", and staff have to ask the precinct. The list and the log give just the name of the mistake, which doesn't say whose it is.
 - Findings that were added to a half-written reason are taken out of it if an amendment changes them, unless staff have reworded them. A reason that's already in the log is never changed, whatever it quotes.
 - Reversed digits are looked for only between numbers of the same length, so 10 for 100 is left unexplained.
