@@ -59,7 +59,7 @@ test "withdrawing a call prints how the count falls back to the tally" {
     "Ann: 2 → withdrawn",
     "Bo: 19 → withdrawn",
     "Cy: 5 → withdrawn",
-    "The tally now counts:",
+    "The tally now counts",
     "Ann: 2 → 20",
   ]
 }

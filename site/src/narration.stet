@@ -89,7 +89,7 @@ fn call_changes(names: [Text], before: Figures, after: Figures) -> List<Text> {
   if in_call.is_empty() or before.provisional() == after.provisional() { return in_call }
   in_count = vote_changes(names, before.provisional(), after.provisional())
   falls_back = after.phoned is none and after.tally is not none
-  if falls_back { in_call + ["The tally now counts:"] + in_count } else { in_count }
+  if falls_back { in_call + ["The tally now counts"] + in_count } else { in_count }
 }
 
 fn vote_changes(names: [Text], before: Votes?, after: Votes?) -> List<Text> {
