@@ -77,11 +77,7 @@ pub view SettleForm(race: Contest, place: Precinct, on.settled) {
     } else if @choice is some(made) and verdict.preview(race, place.name, made) is some(headline) {
       <p class="preview" role="status">"Once this is settled, {headline}."</p>
     }
-    <ReasonField
-      name={place.name}
-      findings={@findings}
-      on.quote={@problem = ""}
-    />
+    <ReasonField name={place.name} findings={@findings} on.quote={@problem = ""}/>
     <Problem message={@problem}/>
     <footer>
       <InitialsField/>
