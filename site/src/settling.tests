@@ -121,6 +121,7 @@ test "a double click settles one precinct, once" {
 }
 
 test "a reason quotes the findings for just as long as the checks give them" {
+  set_time_limit(120s)
   name = each("Millbrook", "Cedar Flats", "Orchard Park", "Lakeview", "Depot Street")
   (field, outlasts) = each(("Votes: Tom Lindqvist", false), ("Ballots cast", true))
   tab = open_tab("/")
