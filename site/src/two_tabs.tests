@@ -4,6 +4,9 @@ import ./steps { problems, totals_shown }
 
 with test_tabs
 
+const out_of_date =
+  "Another tab has changed these figures since this form was opened. Cancel, and open it again."
+
 fn save(tab: BrowserTab) {
   tab.type("Reason for the change", "Misread.")
   tab.click("Save")
@@ -19,7 +22,30 @@ test "a form that was left open doesn't put back a figure that another tab has m
   slow.type("Votes: Sam Whitlock", "8")
   save(slow)
   expect totals_shown(quick) == ["2,992", "2,968", "525", "124"]
-  expect problems(slow) == [
-    "Another tab has changed these figures since this form was opened. Cancel, and open it again.",
-  ]
+  expect problems(slow) == [out_of_date]
+}
+
+test "a form is refused just when it would replace something that it hasn't seen" {
+  (source, field, clashes_with_save, clashes_with_withdrawal) = each(
+    ("signed tally", "Votes: Tom Lindqvist", true, true),
+    ("signed tally", "Batch 2: Tom Lindqvist", true, true),
+    ("phoned figures", "Ballots cast", true, false),
+    ("phoned figures", "Votes: Tom Lindqvist", false, false),
+  )
+  withdraws = each(false, true)
+  (slow, quick) = (open_tab("/?precinct=Riverside"), open_tab("/?precinct=Riverside"))
+  slow.click("Amend the signed tally")
+  quick.click("Amend the {source}")
+  quick.type(field, "999")
+  save(quick)
+
+  slow.type("Votes: Sam Whitlock", "16")
+  slow.type("Reason for the change", "Misread.")
+  slow.click(if withdraws { "Wrong precinct? Withdraw these figures" } else { "Save" })
+
+  quick.click("Amend the {source}")
+  expect quick.value(field) == "999"
+  clashes = if withdraws { clashes_with_withdrawal } else { clashes_with_save }
+  expect problems(slow).has(out_of_date) == clashes
+  expect slow.is_visible("Save") == clashes
 }
