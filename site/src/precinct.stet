@@ -99,6 +99,15 @@ pub fn Figures.is_amended_by(self, sheet: Sheet) -> Bool {
   changes_votes or changes_ballots
 }
 
+// Whether a sheet that was filled in when the figures were `seen` would undo a change made since.
+pub fn Figures.is_undone_by(self, sheet: Sheet, seen: Figures) -> Bool {
+  after = @after(sheet)
+  (@phoned != seen.phoned and @phoned != after.phoned)
+    or (@tally != seen.tally and @tally != after.tally)
+    or (@ballots_cast != seen.ballots_cast and @ballots_cast != after.ballots_cast)
+    or (@batches != seen.batches and @batches != after.batches)
+}
+
 pub fn Figures.has_rows(self, rows: Size) -> Bool {
   claim result
     == (if @phoned is some(votes) { votes.size == rows }

@@ -3,6 +3,7 @@ pub table Refusal  | message: Str {
   unknown_precinct | "That precinct is no longer in the contest."
   already_settled  | "That precinct is settled. Reopen it before changing it."
   not_settled      | "That precinct is already open."
+  out_of_date      | "Another tab has changed these figures since this form was opened. Cancel, and open it again."
   wrong_rows       | "There has to be one figure for each candidate."
   needs_reason     | "Give a reason. It goes in the correction log."
   needs_tally      | "A precinct can't be settled until its signed tally is entered."

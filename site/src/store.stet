@@ -7,7 +7,8 @@ import widgets/dialog
 import ./agreement
 import ./contest { Contest }
 import ./log { Stamp }
-import ./precinct { Choice, Sheet }
+import ./precinct { Choice, Figures, Sheet }
+import ./refusal { Refusal }
 import ./sample
 import ./spreadsheet
 
@@ -28,9 +29,16 @@ pub live clerk = @initials.value
 
 pub fn set_clerk(name: Str) { @initials.set(name) }
 
-pub fn enter(name: Str, sheet: Sheet, reason: Str) {
+// `seen` is what the precinct had when the sheet's form was opened.
+pub fn enter(name: Str, sheet: Sheet, seen: Figures, reason: Str) {
   stamp = stamp_now(reason)
-  @saved.change(it => it.race.enter(name, sheet, stamp))
+  @saved.change(it => {
+    if it.race.precincts.any(p => p.name == name and p.figures.is_undone_by(sheet, seen)) {
+      fail Refusal.out_of_date
+    }
+
+    it.race.enter(name, sheet, stamp)
+  })
 }
 
 // If any row is refused, none is entered.

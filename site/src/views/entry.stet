@@ -14,6 +14,8 @@ data BatchDraft { name: Text, counts: Draft }
 pub view EntryDialog(race: Contest, place: Precinct, source: Source, on.close) {
   claim never uses store.enter except [save]
 
+  // The fields start from these, and don't follow what another tab does to the precinct.
+  var seen = place.figures
   var counts = inputs.draft_of(place.figures.votes(source), race.candidates.size)
   var cast = place.figures.ballots_cast
   var batches = if source == :tally {
@@ -36,7 +38,7 @@ pub view EntryDialog(race: Contest, place: Precinct, source: Source, on.close) {
       return
     }
 
-    store.enter(place.name, whole, if @needs_reason { @reason } else { "" }) catch refusal {
+    store.enter(place.name, whole, @seen, if @needs_reason { @reason } else { "" }) catch refusal {
       @problem = refusal.message
       return
     }
