@@ -1,5 +1,5 @@
 // Opening another contest erases this one, so it takes a yes about the work that would go.
-import test_tabs { open_tab }
+import test_tabs { BrowserTab, css, open_tab }
 import ./steps { settle, start_contest, totals_shown }
 
 with test_tabs
@@ -24,4 +24,37 @@ test "a yes about one contest doesn't erase another that has taken its place" {
   slow.click("Replace it")
   expect quick.is_visible("Open Dam")
   expect slow.is_visible("Another tab has changed the contest, so it wasn't replaced.")
+}
+
+type Way = new_contest | sample | backup
+
+fn ask_to_replace(tab: BrowserTab, way: Way) {
+  match way {
+    :new_contest => start_contest(tab, "Ann\nBo", "Mill")
+    :sample => tab.click("Start the sample afresh")
+    :backup => {
+      tab.add_file("old.json", "application/json", tab.downloads()[0].text().bytes)
+      tab.type(css("input[type=file]"), "old.json")
+    }
+  }
+}
+
+fn add_precinct(tab: BrowserTab, name: Str) {
+  tab.type("New precinct", name)
+  tab.click("Add")
+}
+
+test "however a contest is replaced, only work that was there at the question is erased" {
+  way = Way.all[each(0..Way.all.size)]
+  is_changed_meanwhile = each(false, true)
+  (tab, other) = (open_tab("/?screen=contest"), open_tab("/?screen=contest"))
+  tab.click("Save a backup")
+  add_precinct(other, "Airport")
+  ask_to_replace(tab, way)
+  expect other.is_visible("Remove Airport")
+
+  if is_changed_meanwhile { add_precinct(other, "Zoo") }
+  tab.click("Replace it")
+  expect other.is_visible("Remove Airport") == is_changed_meanwhile
+  expect other.is_visible("Remove Zoo") == is_changed_meanwhile
 }
