@@ -4,6 +4,7 @@ import router
 import storage
 import unicode
 import widgets/dialog
+import widgets/toasts
 import ./agreement
 import ./contest { Contest }
 import ./log { Stamp }
@@ -84,13 +85,19 @@ pub action open_sample() {
 }
 
 // Puts another contest in place of this one, and returns whether it did. It asks first, unless
-// only the sample would be lost.
+// only the untouched sample would be lost.
 pub fn offer_to_open(other: Contest, as_sample: Bool = false) -> Bool {
+  asked_about = copy @race
   question = "Replace “{@race.title}”?"
   detail =
     "Its figures and its log will be erased from this browser. Save a backup first to keep them."
-  if not @is_sample
+  if asked_about != sample.night()
       and not await dialog.confirm(question, detail, accept: "Replace it", is_destructive: true) {
+    return false
+  }
+
+  if @race != asked_about {
+    toasts.show("Another tab has changed the contest, so it wasn't replaced.", kind: :warning)
     return false
   }
 

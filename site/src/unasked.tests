@@ -60,10 +60,12 @@ test "a form that's filled in saves nothing until it's submitted" {
   tab = open_tab("/")
   settle(tab, "Lakeview", "Tally figures")
   before = saved(tab)
-  button = fill_in(tab, Form.all[each(0..Form.all.size)])
+  form = Form.all[each(0..Form.all.size)]
+  button = fill_in(tab, form)
   wait(1h)
   expect saved(tab) == before
   tab.click(button)
+  if form == :new_contest { tab.click("Replace it") }
   expect saved(tab) != before
 }
 
