@@ -77,3 +77,20 @@ test "each figure goes to its own candidate, however the columns are ordered" (
   sheet = Sheet { source, votes: counts[..3].map(count => count), ballots_cast: counts[3] }
   expect read(race, source, text) == [Row { name: "Dam", sheet, is_amendment: false }]
 }
+
+test "a row that gives only the ballots cast is entered, and keeps the precinct's votes" {
+  text = "Precinct;Ballots cast;Ann;Bo, Jr.\n007;9;3;4\nDam;10;;"
+  expect read(county(), :phoned, text)[1..] == [
+    Row {
+      name: "Dam",
+      sheet: Sheet { source: :phoned, votes: [5, 7], ballots_cast: 10 },
+      is_amendment: true,
+    },
+  ]
+}
+
+test "a row whose figures stop short of the candidates' columns isn't passed over" {
+  line = each("Dam;9", "Dam\t20\t5\t9")
+  text = "Precinct;Ballots cast;Ann;Bo, Jr.\n007;9;3;4\n{line}"
+  expect read(county(), :phoned, text) fails Unreadable { .. }
+}
