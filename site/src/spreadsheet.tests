@@ -94,3 +94,34 @@ test "a row whose figures stop short of the candidates' columns isn't passed ove
   text = "Precinct;Ballots cast;Ann;Bo, Jr.\n007;9;3;4\n{line}"
   expect read(county(), :phoned, text) fails Unreadable { .. }
 }
+
+type Digit = Int where 0 <= it <= 9
+type Cells = List<Digit?> where it.size <= 4
+
+test "every figure in an import is entered, or else the import is refused" (cells: Cells) {
+  source = each(Source.phoned, Source.tally)
+  separator = each(";", "\t")
+  typed = cells.map(cell => cell.map(digit => "{digit}") else "")
+  line = (["Dam"] + typed).join(separator)
+  var race = county()
+  rows = read(race, source, "Precinct;Ballots cast;Ann;Bo, Jr.\n007;9;3;4\n{line}") catch _ {
+    is_blank = cells.all(cell => cell is none)
+    is_well_formed = separator == ";" and cells is [_, some(_), some(_)] | [_, none, none]
+    expect not is_blank and not is_well_formed
+    return
+  }
+
+  before = copy race.precincts[1].figures
+  for row in rows { race.enter(row.name, row.sheet, because("Imported")) }
+
+  wanted: List<Count?> = [before.ballots_cast] + [0, 1].map(row => before.votes(source)?.get(row))
+  after = race.precincts[1].figures
+  entered: List<Count?> = [after.ballots_cast] + [0, 1].map(row => after.votes(source)?.get(row))
+  for at in 0..4 {
+    if cells.get(at) is some(some(digit)) {
+      expect entered.get(at) == some(some(digit))
+    } else {
+      expect entered.get(at) == wanted.get(at)
+    }
+  }
+}
