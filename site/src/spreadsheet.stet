@@ -53,7 +53,7 @@ pub fn read(race: Contest, source: Source, text: Str) -> List<Row> {
 
   var rows = List<Row>(), seen = Set<Text>()
   for cells in lines[1..] {
-    if columns.votes.all(at => cells.get(at)?.is_blank() else true) { continue }
+    if has_no_figures(cells, columns, places) { continue }
     typed_name = cells.get(columns.name) else ""
     place =
       places.get(key_of(typed_name)) else fail refusal("There's no precinct called “{typed_name}”.")
@@ -90,6 +90,23 @@ fn column_for(header: [Text], name: Str) -> Size {
   header.find_where(cell => is_named(cell, name)) else fail refusal("No column is headed “{name}”.")
 }
 
+// A row of the wrong length could have figures in any cell, so it may hold only a precinct's name.
+fn has_no_figures(cells: [Text], columns: Columns, places: Map<Text, Precinct>) -> Bool {
+  for at, cell in cells {
+    is_figure = if cells.size == columns.count {
+      at == columns.ballots_cast or columns.votes.has(at)
+    } else {
+      at != columns.name or not places.has(key_of(cell))
+    }
+
+    if is_figure and not cell.is_blank() { return false }
+  }
+
+  true
+}
+
+// A row that leaves every candidate blank gives just the ballots cast, and the votes stay as they
+// are.
 fn read_row(place: Precinct, source: Source, columns: Columns, cells: [Text]) -> Row {
   if cells.size != columns.count {
     fail refusal(
@@ -97,8 +114,11 @@ fn read_row(place: Precinct, source: Source, columns: Columns, cells: [Text]) ->
     )
   }
 
-  votes = columns.votes.map(at => read_count(cells[at], place.name))
-  var sheet = Sheet { source, votes, batches: place.figures.batches }
+  var sheet = Sheet { source, votes: place.figures.votes(source), batches: place.figures.batches }
+  if columns.votes.any(at => not cells[at].is_blank()) {
+    sheet.votes = columns.votes.map(at => read_count(cells[at], place.name))
+  }
+
   if columns.ballots_cast is some(at) and not cells[at].is_blank() {
     sheet.ballots_cast = read_count(cells[at], place.name)
   }
