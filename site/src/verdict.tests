@@ -56,3 +56,20 @@ test "a lead is never called safe without a word on the precincts that can't be 
   expect explanation(waiting, lead.closest(waiting))
     == "{safe} 1 precinct can't be checked yet, and could move it by any amount."
 }
+
+fn headline_for(phoned: Votes, tally: Votes, seats: Size = 1) -> Text {
+  var race = Contest("Council", ["Ann", "Bo", "Cy", "Di"], seats, ["Mill"])
+  report(edit race, "Mill", phoned, tally)
+  headline(race, lead.closest(race))
+}
+
+test "the headline names everyone in a tie" {
+  expect headline_for([50, 50, 50, 1], [50, 50, 50, 1]) == "Ann, Bo and Cy are tied"
+  expect headline_for([9, 60, 9, 9], [9, 60, 9, 9], seats: 2)
+    == "Ann, Cy and Di are tied for a seat"
+}
+
+test "a threat from third place doesn't hide a tie for first" {
+  expect headline_for([50, 50, 19, 1], [50, 50, 91, 1])
+    == "Ann and Bo are tied, and Ann leads Cy by 31"
+}
