@@ -73,3 +73,20 @@ test "a threat from third place doesn't hide a tie for first" {
   expect headline_for([50, 50, 19, 1], [50, 50, 91, 1])
     == "Ann and Bo are tied, and Ann leads Cy by 31"
 }
+
+// Counts this small make for many ties.
+type Tiny = Int where 0 <= it <= 3
+
+test "the headline calls tied just those whose seat would take a draw" (
+  phoned: [Tiny; 4],
+  tally: [Tiny; 4],
+) {
+  seats = each(1, 2, 3)
+  said = headline_for(phoned.map(count => count), tally.map(count => count), seats)
+  (before, rest) = said.cut_text(" are tied")
+  for row, name in ["Ann", "Bo", "Cy", "Di"] {
+    could_win = phoned.count(votes => votes > phoned[row]) < seats
+    could_lose = phoned.count(votes => votes >= phoned[row]) > seats
+    expect (rest is not none and before.contains(name)) == (could_win and could_lose)
+  }
+}
