@@ -5,6 +5,7 @@ import ./outlook
 import ./ranking { Item }
 import ./precinct { Choice }
 import ./log
+import ./totals
 
 pub table Verdict | label: Str              | tone: Literal {
   no_figures      | "No figures yet"        | "neutral"
@@ -52,8 +53,21 @@ pub fn headline(race: Contest, gap: Gap) -> Text {
   if judge(race, gap) == :no_figures { return "Waiting for the first call" }
   (leader, challenger) = (race.candidates[gap.leader], race.candidates[gap.challenger])
   prize = if race.seats > 1 { " for a seat" } else { "" }
-  if gap.margin == 0 { return "{leader} and {challenger} are tied{prize}" }
-  "{leader} leads {challenger} by {gap.margin.with_commas()}{prize}"
+  advantage = "{leader} leads {challenger} by {gap.margin.with_commas()}"
+  tied = tied_for_a_seat(race)
+  last = tied.last() else return "{advantage}{prize}"
+  tie = "{tied[..tied.size - 1].join(", ")} and {last} are tied{prize}"
+
+  // The gap to watch isn't the tie if only someone further back can alter the lead.
+  if gap.margin == 0 { tie } else { "{tie}, and {advantage}" }
+}
+
+// The candidates who are level, if there aren't enough seats left for them all.
+fn tied_for_a_seat(race: Contest) -> List<Text> {
+  county = totals.county(race).sorted_by(total => -total.votes)
+  first_out = county[race.seats].votes
+  if county[race.seats - 1].votes != first_out { return [] }
+  county.filter(total => total.votes == first_out).map(total => race.candidates[total.row])
 }
 
 pub fn explanation(race: Contest, gap: Gap) -> Text {
