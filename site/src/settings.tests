@@ -83,3 +83,19 @@ test "staff are told if what the browser saved can't be read" {
   tab.reload()
   expect problems(tab)[0].starts_with("The contest saved in this browser can't be read")
 }
+
+test "renaming a candidate doesn't reword the entries that were made before it" {
+  tab = open_tab("/?screen=contest")
+  tab.type("Candidate 3", "Ruth Ortiz")
+  tab.click("Rename Ruth Delgado")
+  tab.type("Candidate 1", "Ruth Delgado")
+  tab.click("Rename Maya Okafor")
+  tab.click("Desk")
+  settle(tab, "Millbrook", "Tally figures")
+
+  tab.click("Open Fire Station")
+  expect tab.texts(css(".history li > small"))[0] == "Ruth Delgado: 74 → 47"
+  tab.click("Correction log")
+  expect tab.texts(css(".log .change"))
+    == ["Ruth Delgado: 74 → 47", "Ruth Delgado: 342 → 289", "Tom Lindqvist: 289 → 342"]
+}
