@@ -67,9 +67,14 @@ fn parts_changed(before: Figures, after: Figures) -> Text {
   if before.ballots_cast != after.ballots_cast { "ballots cast" } else { "batch subtotals" }
 }
 
+// The candidates' names as they were before an event, given what they were after it.
+pub fn names_before(names: [Text], event: Event) -> List<Text> {
+  :renamed(from, to) = event else return copy names
+  names.map(name => if name == to { from } else { name })
+}
+
 // Returns a line for each number that changed, such as "Ann: 74 → 47".
-pub fn changes(race: Contest, event: Event) -> List<Text> {
-  names = race.candidates
+pub fn changes(names: [Text], event: Event) -> List<Text> {
   match event {
     :entered(before, after) | :amended(before, after) => {
       call_changes(names, before, after)

@@ -104,7 +104,7 @@ test "the CSV and the backup are right after any night" (night: Night, has_two_s
 
   for entry in race.log {
     if entry.event is :entered(_, _) | :amended(_, _) {
-      expect not narration.changes(race, entry.event).is_empty()
+      expect not narration.changes(race.candidates, entry.event).is_empty()
     }
   }
 }
@@ -134,7 +134,8 @@ test "once a precinct is in the count, the default log prints every change to it
     now = models[Int(place)].counted()
 
     printed = narration.corrections(race.log)
-    lines = printed[printed_before..].flat_map(entry => narration.changes(race, entry.event))
+    lines =
+      printed[printed_before..].flat_map(entry => narration.changes(race.candidates, entry.event))
     if reported.has(place) {
       for line in lines_for_move(was, now) { expect lines.has(line) }
     } else {

@@ -90,7 +90,8 @@ view Closing(race: Contest) {
 }
 
 pub view History(race: Contest, name: Str) {
-  lines = lines_for(race, race.log.filter(entry => entry.subject == name))
+  entries = race.log.filter(entry => entry.subject == name or entry.event is :renamed(_, _))
+  lines = lines_for(race, entries).filter(line => line.subject == name)
 
   if lines.is_empty() { return }
 
@@ -109,18 +110,23 @@ fn when_and_who(line: Line) -> Text {
   if line.by == "" { locale.date_time(line.at) } else { "{locale.date_time(line.at)} · {line.by}" }
 }
 
+// Each entry is worded with the names of its own time, so `entries` has to have every renaming.
 fn lines_for(race: Contest, entries: [Entry]) -> List<Line> {
-  List.filled_by(entries.size, number => {
-    entry = entries[number]
-    Line {
+  var lines = List<Line>(), names = copy race.candidates
+  for number, entry in reverse entries {
+    lines.push(Line {
       number,
       at: entry.stamp.at,
       by: entry.stamp.by,
       subject: entry.subject,
       summary: narration.summary(entry.event),
       findings: narration.findings(race, entry.event),
-      changes: narration.changes(race, entry.event),
+      changes: narration.changes(names, entry.event),
       reason: entry.stamp.reason,
-    }
-  })
+    })
+
+    names = narration.names_before(names, entry.event)
+  }
+
+  lines.reversed()
 }
