@@ -89,6 +89,16 @@ test "an amendment is refused if another tab has settled the precinct meanwhile"
   expect problems(first) == ["That precinct is settled. Reopen it before changing it."]
 }
 
+test "clearing the ballots cast is refused, and not quietly ignored" {
+  tab = open_tab("/")
+  tab.click("Amend the signed tally")
+  tab.type("Ballots cast", "")
+  tab.type("Reason for the change", "That was another precinct's poll book.")
+  tab.click("Save")
+  expect problems(tab)
+    == ["The ballots cast are already in as 693. They can be amended, but not left blank."]
+}
+
 const headings = "Precinct,Sam Whitlock,Ruth Delgado,Tom Lindqvist,Maya Okafor"
 
 test "an import that replaces figures takes a reason, and enters nothing without one" {
