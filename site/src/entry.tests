@@ -99,6 +99,18 @@ test "clearing the ballots cast is refused, and not quietly ignored" {
     == ["The ballots cast are already in as 693. They can be amended, but not left blank."]
 }
 
+test "whatever a field held when its form was saved, it holds when the form is opened again" {
+  field = each("Votes: Ruth Delgado", "Ballots cast", "Batch 2: Ruth Delgado")
+  typed = each("", "0", "7")
+  tab = open_tab("/?precinct=Riverside")
+  tab.click("Amend the signed tally")
+  tab.type(field, typed)
+  tab.type("Reason for the change", "Misread.")
+  tab.click("Save")
+  if problems(tab).is_empty() { tab.click("Amend the signed tally") } else { expect typed == "" }
+  expect tab.value(field) == typed
+}
+
 const headings = "Precinct,Sam Whitlock,Ruth Delgado,Tom Lindqvist,Maya Okafor"
 
 test "an import that replaces figures takes a reason, and enters nothing without one" {
