@@ -38,6 +38,11 @@ pub view EntryDialog(race: Contest, place: Precinct, source: Source, on.close) {
       return
     }
 
+    if whole.votes is not none and @cast is none and @seen.ballots_cast is some(known) {
+      @problem = "The ballots cast are already in as {known.with_commas()}. They can be amended, but not left blank."
+      return
+    }
+
     store.enter(place.name, whole, @seen, if @needs_reason { @reason } else { "" }) catch refusal {
       @problem = refusal.message
       return
