@@ -111,6 +111,18 @@ test "a half-written reason waits while staff look at another precinct" {
   expect tab.value("Reason") == "The judge says"
 }
 
+test "corrected figures wait with their reason, and don't turn back into the tally's" {
+  tab = open_tab("/")
+  tab.click("Corrected figures")
+  tab.type("Corrected: Ruth Delgado", "40")
+  tab.type("Reason", "The recount gave Delgado 40.")
+  tab.click("Open Lakeview")
+  tab.click("Open Millbrook")
+  tab.click("Corrected figures")
+  tab.click("Settle Millbrook")
+  expect totals_shown(tab) == ["2,985", "2,939", "521", "124"]
+}
+
 test "a double click settles one precinct, once" {
   tab = open_tab("/")
   tab.click("Tally figures")
