@@ -123,6 +123,54 @@ test "corrected figures wait with their reason, and don't turn back into the tal
   expect totals_shown(tab) == ["2,985", "2,939", "521", "124"]
 }
 
+test "all that's typed in a precinct's panel waits there, and shows in no other's" {
+  (name, neighbor, opener, field) = each(
+    ("Millbrook", "Lakeview", "Tally figures", "Reason"),
+    ("Millbrook", "Lakeview", "Corrected figures", "Corrected: Sam Whitlock"),
+    ("Courthouse", "Grange Hall", "Reopen", "Reason for reopening"),
+  )
+  tab = open_tab("/?precinct={name}")
+  tab.click(opener)
+  tab.type(field, "3")
+  tab.click("Open {neighbor}")
+  tab.click(opener)
+  expect tab.value(field) != "3"
+
+  tab.click("County totals")
+  tab.click(name)
+  tab.click(opener)
+  expect tab.value(field) == "3"
+}
+
+test "what was typed for a settlement or a reopening isn't offered for the next one" {
+  tab = open_tab("/")
+  for _ in 0..2 {
+    tab.click("Corrected figures")
+    expect tab.value("Corrected: Sam Whitlock") == "12"
+    tab.type("Corrected: Sam Whitlock", "3")
+    tab.type("Reason", "Recounted.")
+    tab.click("Settle Millbrook")
+
+    tab.click("Open Millbrook")
+    tab.click("Reopen")
+    expect tab.value("Reason for reopening") == ""
+    tab.type("Reason for reopening", "The judge called again.")
+    tab.click("Reopen Millbrook")
+  }
+}
+
+test "corrected figures don't outlast an amendment to the figures that they correct" {
+  tab = open_tab("/")
+  tab.click("Corrected figures")
+  tab.type("Corrected: Sam Whitlock", "3")
+  tab.click("Amend the signed tally")
+  tab.type("Votes: Sam Whitlock", "11")
+  tab.type("Reason for the change", "Misread.")
+  tab.click("Save")
+  tab.click("Corrected figures")
+  expect tab.value("Corrected: Sam Whitlock") == "11"
+}
+
 test "a double click settles one precinct, once" {
   tab = open_tab("/")
   tab.click("Tally figures")
