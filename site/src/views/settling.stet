@@ -2,7 +2,7 @@
 import widgets/toasts
 import ../checks
 import ../contest { Contest }
-import ../precinct { Choice, Precinct }
+import ../precinct { Choice, Figures, Precinct }
 import ../refusal { Refusal }
 import ../store
 import ../verdict
@@ -17,8 +17,13 @@ table Basis | label: Str {
 // `findings` is what the checks said when the text was last changed.
 data Draft { text: Text, findings: Text }
 
-// A half-written reason is kept while staff turn to another precinct, as when the phone rings.
+// `figures` is what the precinct had when the counts were typed.
+data Correction { counts: inputs.Draft, figures: Figures }
+
+// What's half written is kept while staff turn to another precinct, as when the phone rings.
 var reasons = Map<(Int, Text), Draft>()
+var corrections = Map<(Int, Text), Correction>()
+var reasons_to_reopen = Map<(Int, Text), Text>()
 
 // Quoted findings go once the checks say something else, or the log would print a stale charge.
 fn reason_for(name: Text, findings: Str) -> Text {
@@ -31,11 +36,19 @@ fn set_reason(name: Text, text: Str, findings: Str) {
   @reasons[(store.edition, name)] = Draft { text, findings }
 }
 
+fn counts_for(name: Text, figures: Figures, rows: Size) -> inputs.Draft {
+  if @corrections.get((store.edition, name)) is some(kept) and kept.figures == figures {
+    return kept.counts
+  }
+
+  inputs.draft_of(figures.tally, rows)
+}
+
 pub view SettleForm(race: Contest, place: Precinct, on.settled) {
   claim never uses store.settle except [submit]
 
   var basis: Basis? = none
-  var counts = inputs.draft_of(place.figures.tally, race.candidates.size)
+  var counts = counts_for(place.name, place.figures, race.candidates.size)
   var problem = ""
 
   live choice = if @basis is some(picked) { choice_for(picked, @counts) } else { none }
@@ -48,7 +61,12 @@ pub view SettleForm(race: Contest, place: Precinct, on.settled) {
     restart on @figures
 
     @basis = none
-    @counts = inputs.draft_of(@figures.tally, race.candidates.size)
+    @counts = counts_for(place.name, @figures, race.candidates.size)
+  }
+
+  fn note_typing() {
+    @problem = ""
+    @corrections[(store.edition, place.name)] = Correction { counts: @counts, figures: @figures }
   }
 
   fn submit() {
@@ -63,11 +81,12 @@ pub view SettleForm(race: Contest, place: Precinct, on.settled) {
     }
 
     set_reason(place.name, "", @findings)
+    _ = @corrections.swap_remove((store.edition, place.name))
     toasts.show("{place.name} is settled on the {made.noun()}.", kind: :success)
     on.settled()
   }
 
-  <form aria-label="Settlement" on.submit={submit()} on.input={@problem = ""}>
+  <form aria-label="Settlement" on.submit={submit()} on.input={note_typing()}>
     <Options race={race} place={place} basis={edit @basis}/>
     if @basis == :corrected {
       <VoteFields legend="Corrected" candidates={race.candidates} counts={edit @counts}/>
@@ -153,11 +172,19 @@ pub view ReopenForm(place: Precinct, choice: Choice) {
   claim never uses store.reopen except [submit]
 
   var is_open = false
-  var reason = ""
   var problem = ""
 
+  live reason = @reasons_to_reopen.get((store.edition, place.name)) else ""
+
+  fn keep_reason(text: Str) { @reasons_to_reopen[(store.edition, place.name)] = text }
+
   fn submit() {
-    store.reopen(place.name, @reason) catch refusal { @problem = refusal.message }
+    store.reopen(place.name, @reason) catch refusal {
+      @problem = refusal.message
+      return
+    }
+
+    keep_reason("")
   }
 
   <div class="settled">
@@ -166,7 +193,10 @@ pub view ReopenForm(place: Precinct, choice: Choice) {
   </div>
   if @is_open {
     <form aria-label="Reopening" on.submit={submit()}>
-      <label>"Reason for reopening" <textarea autofocus value={edit @reason}></textarea></label>
+      <label>
+        "Reason for reopening"
+        <textarea autofocus value={@reason} on.input={keep_reason(value)}></textarea>
+      </label>
       <p class="muted">
         "The totals go back to the figures that were counted before it was settled."
       </p>
