@@ -31,6 +31,23 @@ test "the county's table lists the chosen figures, labels the unsettled, and add
   expect tab.texts(css("#precinct-name")) == ["Riverside"]
 }
 
+test "each heading that offers to sort the county's table does, and the sums stay below" {
+  (heading, first) = each(
+    ("Precinct", "Union School"),
+    ("Status", "Courthouse"),
+    ("Counted from", "Courthouse"),
+    ("Ballots cast", "Courthouse"),
+  )
+  tab = open_tab("/?screen=totals")
+  expect tab.count(css("thead button")) == 4
+
+  // The second click sorts downward.
+  for _ in 0..2 { tab.click(css("thead button", text: heading)) }
+
+  expect tab.texts(css("tbody a"))[0] == first and tab.count(css("tbody a")) == 12
+  expect tab.texts(css("tbody tr:last-child td"))[..4] == ["2,992", "2,932", "525", "124"]
+}
+
 test "every kind of unsettled precinct is labeled as that" {
   tab = open_tab("/?screen=contest")
   for name in ["Airport", "Zoo"] {
