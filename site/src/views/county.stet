@@ -11,12 +11,14 @@ pub data Line { name: Text, status: Status, basis: Text, votes: List<Int>, ballo
 pub Line is fields.Fields
 
 pub view County(race: Contest) {
+  var sort = ""
+
   live lines = race.precincts.map(place => line_for(place, race.seats))
   live columns = columns_for(race.candidates)
 
   // Every row goes on one page, to be printed.
-  live query = data_table.Query { page_size: max(@lines.size, 1) }
-  live table = data_table.table(@lines, line => line.name, @columns, @query)
+  live query = data_table.Query { sort: @sort, page_size: max(@lines.size, 1) }
+  live table = data_table.table(@lines, line => line.name, @columns, @query, on.query: @sort = value.sort)
 
   <p>{totals.caveat(race)}</p>
 
