@@ -18,7 +18,8 @@ pub view County(race: Contest) {
 
   // Every row goes on one page, to be printed.
   live query = data_table.Query { sort: @sort, page_size: max(@lines.size, 1) }
-  live table = data_table.table(@lines, line => line.name, @columns, @query, on.query: @sort = value.sort)
+  live table =
+    data_table.table(@lines, line => line.name, @columns, @query, on.query: @sort = value.sort)
 
   <p>{totals.caveat(race)}</p>
 
