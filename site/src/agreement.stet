@@ -20,6 +20,11 @@ pub fn settle(edit race: Contest, confirmed: [Text], stamp: Stamp) {
     now.counted() == was.counted() and (now == was or confirmed.has(was.name))
   }
 
+  // The reason that's logged says that the two sets match.
+  claim every at, was in old race.precincts {
+    race.precincts[at] == was or was.figures.phoned == was.figures.tally
+  }
+
   for name in ready(race) {
     if confirmed.has(name) { race.settle(name, :tally, stamp) }
   }
