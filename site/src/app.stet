@@ -43,12 +43,14 @@ claim never uses Contest.settle except [
 ]
 
 claim never uses Contest.reopen except [store.reopen]
+claim never uses Contest.rename_candidate except [store.rename_candidate]
 
 // Third, each act that can move a count comes from its own form, which claims where it does so.
 claim never uses store.enter except [EntryDialog]
 claim never uses store.enter_all except [ImportDialog]
 claim never uses store.settle except [SettleForm]
 claim never uses store.reopen except [ReopenForm]
+claim never uses store.rename_candidate except [Settings]
 claim never uses store.offer_to_open except [NewContestDialog, Settings]
 claim before store.settle_agreeing(_) { dialog.confirm returned true }
 
