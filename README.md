@@ -7,6 +7,14 @@ A page for the county desk on election night. It compares the figures that preci
     stet prove      # proves the claims
     stet release    # writes the site to site/dist
 
+## Open questions for the owner
+
+1. **Should withdrawing a sheet take its ballots cast too?** Today they stay. So another precinct's number is offered in the next form, and an import with no ballots column keeps it unseen. A precinct that's over its true ballots could then be settled.
+2. **Should renaming a candidate take a reason, or be barred once a precinct is settled?** Today it's logged and needs none. Three renamings can exchange two names, and so the winner, with every precinct settled.
+3. **Should a change to batch subtotals take a reason, and be in the default log?** They decide whether a tally adds up. If they're added after a settlement is reopened, that settlement's entry still prints "Batch counted twice", and nothing printed takes it back.
+4. **Should an import refuse a column of figures that isn't a candidate's?** Today it's ignored, as notes are. So votes under "Write-in" are neither counted nor checked against the ballots, unless the contest lists that name.
+5. **Should more mistakes be looked for?** A shift of two rows or more, a reversal that makes a leading zero (21 for 120), and a doubled batch together with a second mistake get no finding that fits. They're still listed and ranked.
+
 ## Using it
 
 It opens on an invented contest that has one of each mistake. **Start a new contest** sets up your own, for one seat or several.
@@ -18,13 +26,13 @@ It opens on an invented contest that has one of each mistake. **Start a new cont
 
 ## The rules that it keeps
 
-**A diagnosis never changes a vote count by itself.** It's proved that a contest's precincts change only by entering, settling, reopening, adding or removing one, and that entering a tally never moves the count away from the phoned figures. Of every handler and task, the compiler checks that nothing is saved but by the store's listed functions, that figures are entered, settled or reopened only through the form or button for that, and that only the four modules that word or draw a diagnosis can call for one. Settling the precincts that agree is proved to follow a yes, and to change no count. That a form saves only when it's submitted, and saves what was typed, is only tested, and so is the question before a contest is replaced.
+**A diagnosis never changes a vote count by itself.** It's proved that a contest's precincts change only by entering, settling, reopening, adding or removing one, and that entering a tally never moves the count away from the phoned figures. Of every handler and task, the compiler checks that nothing is saved but by the store's listed functions, that figures are entered, settled or reopened only through the form or button for that, that a candidate is renamed only on the Contest screen, and that only the four modules that word or draw a diagnosis can call for one. Settling the precincts that agree is proved to follow a yes, to touch only precincts whose two sets match, and to change no count. That a form saves only when it's submitted, saves what was typed and doesn't undo another tab's work is only tested, and so is the question before a contest is replaced.
 
 **County totals always equal the sum of the chosen precinct figures, with unsettled precincts labeled.** The sum is proved, and so is the part of it that's unsettled. The labels, and what the screens and the CSV show, are only tested. The CSV is compared with a plain model over generated nights.
 
 **A precinct showing more votes than its ballots allow can't be marked as settled.** It's proved that a settled precinct's figures come to no more than its ballots times the seats, and give no candidate more votes than ballots. It's also proved that an open precinct can be settled on any full set of figures within those limits, given its tally and a reason.
 
-**A tally that adds up is never blamed for counting anything twice.** That's proved of the diagnosis, which the list and the log take their labels from, and of the checklist. Deciding which tallies add up, as defined below, is only tested, and so are those labels and the findings that a reason quotes.
+**A tally that adds up is never blamed for counting anything twice.** That's proved of the diagnosis, which the list and the log take their labels from. For such a tally, the checklist is proved to say "No sign" unless the call has more votes in some row. Deciding which tallies add up, as defined below, is only tested, and so are those labels, the source that a sentence blames and the findings that a reason quotes.
 
 **Once a precinct has votes in the count, every change to them is in the default printed log.** It's proved that the default log keeps every amendment, settlement and reopening, and every sheet that moves a precinct's count after the one that first put it in. The lines that give each change are only tested, against a plain model over generated nights.
 
@@ -32,13 +40,13 @@ These are proved too, each as far as the second column says.
 
 | Proved | Where the proof stops |
 |-|-|
-| Entering, settling, reopening, adding and removing each succeed just when they're allowed, make just the change that was asked for, and log it with its figures, time, clerk and reason. A refusal changes nothing, and a sheet that says nothing new isn't logged. | That an import goes in whole or not at all is only tested. |
+| Entering, settling, reopening, adding and removing each succeed just when they're allowed, make just the change that was asked for, and log it with its figures, time, clerk and reason. A refusal changes nothing, and a sheet that says nothing new isn't logged. | That an import goes in whole or not at all, and drops no figure, is only tested. |
 | Settling and reopening each take a reason, and so does replacing a phoned figure, a tally figure or the ballots cast. | Batch subtotals need none, and nor do figures that follow withdrawn ones. |
-| Each county total is the sum of the changes in the log, and no change to a contest alters an earlier entry. | How entries are worded, and that the default log hides first entries, are only tested. |
+| Each county total is the sum of the changes in the log, and no change to a contest alters an earlier entry. | How entries are worded, that their wording never changes, and that the default log hides first entries are only tested. |
 | No two precincts have the same name, and one can't be removed while it has votes in the count. | That candidates' names differ is only tested. |
 | A mistake that "Fits" gives exactly the figures in the rows that it names. Every other differing row belongs to a "Possible" batch or is listed as unexplained, and no two findings each take part of the other's rows. | A shift accounts for the row that it left if that has 0 or the figure that it pushed out. That mistakes are found is only tested, by planting each kind in generated figures. So are the guess at a "Possible" batch, the sentences and the checklist's line on ballots. |
 | A batch is taken to be left out of the call just when the tally adds up, and the call is short by that subtotal in every row. | The sentence that names it is only tested. |
-| The verdict is "The lead holds" only if every tally and count of ballots is in, and each winner stays ahead of each loser whichever open precincts go over to their tallies. It's "The lead could change" only if some tallies would change it, or a precinct has no set that its ballots allow. The margin is the difference of two county totals, and no mix of tallies takes it outside its range. | Corrected figures aren't covered. The allowance for votes over the ballots is only tested. So are the sentences, and that the screen gives the verdict the closest gap to judge. |
+| The verdict is "The lead holds" only if every tally and count of ballots is in, and each winner stays ahead of each loser whichever open precincts go over to their tallies. It's "The lead could change" only if some tallies would change it, or a precinct has no set that its ballots allow. The margin is the difference of two county totals, and no mix of tallies takes it outside its range. | Corrected figures aren't covered. The allowance for votes over the ballots is only tested. So are the sentences, who is named in a tie, and that the screen gives the verdict the closest gap to judge. |
 | The worklist has every precinct once, in order of priority. One whose tally would alter the lead alone is in the first group, and one whose tally would help to is in the first or second. | That no precinct is ranked too high, and the order within a group, are only tested. |
 
 A saved contest or a backup is checked each time that it's read. It's refused if a settlement is over its ballots, two precincts have the same name, or the totals don't match the log.
@@ -49,17 +57,23 @@ The proofs are about calls that return, and don't rule out a panic. The import, 
 
 - An unsettled precinct counts its phoned figures, even if they're over its ballots. It counts its tally only while it has no phoned figures.
 - A late call that changes the count, by displacing a tally, is a correction. The default log prints it with each count's change, and it needs no reason. The log also prints any figures that enter the count after others were withdrawn, and how the count falls back to the tally when a call is withdrawn.
-- A precinct has one number of ballots cast, from the poll book. It can't be settled without that number and its signed tally.
+- A precinct has one number of ballots cast, from the poll book. It can't be settled without that number and its signed tally. Once it's in, the number can be amended but not cleared.
+- An imported row may give just the ballots cast. A row with no figures is passed over, and any other that can't be read refuses the whole import.
+- A sheet is refused if it would undo what another tab entered while its form was open.
+- Any contest but the untouched sample is replaced only after a yes, and not if another tab has changed it since the question.
+- Each entry in the log has the names that the candidates had when it was made.
 - Only the figures that are chosen have to fit the ballots. So a tally that's over them can be overruled, and the log points that out.
-- Falling to a tie alters the lead, and so does breaking one. With several seats, the lead is the line between winning a seat and not.
+- Falling to a tie alters the lead, and so does breaking one. With several seats, the lead is the line between winning a seat and not. The headline names everyone who is tied at that line.
 - A difference's possible effect is what taking the tally would do. If the ballots allow neither set, the excess could also come off any candidate. Corrected figures can go further than that, and so can a precinct that has no tally yet.
 - A batch counted twice "fits" when the extra votes equal a subtotal that was entered with the tally, or the whole precinct. Otherwise it's at most "possible". It's ruled out if a figure has more than doubled, since the other source has to hold the batch once.
 - A tally **adds up** if, ignoring subtotals with no votes, it has two or more, no two have the same figures, they sum to its figure in every row, and it isn't over any ballots that were entered. Such a tally is never said to have counted anything twice, and the rows that no other mistake explains are unexplained. If the call falls short by exactly one subtotal, the line for those rows names the batch that it may have left out. The call can still be blamed for counting one twice.
 - For any other tally, the figures can't tell a batch that it counted twice from one that the call left out. So a finding against it adds "Or the call left those votes out.", and staff have to ask the precinct. The list and the log give just the name of the mistake, which doesn't say whose it is.
+- A half-written reason or correction waits while staff look at another precinct, but not through a reload. An amendment clears the corrected figures.
 - Findings that were added to a half-written reason are taken out of it if an amendment changes them, unless staff have reworded them. A reason that's already in the log is never changed, whatever it quotes.
-- Reversed digits are looked for only between numbers of the same length, so 10 for 100 is left unexplained.
+- Reversed digits are looked for only between numbers of the same length, so 10 for 100 is left unexplained. Shifts are looked for only one row up or down.
 - Two findings may be rival readings of the same rows, but they can't each take part of the other's. Then the first stands, and the rows left over are unexplained.
 - Counts go up to 9,999,999. The title, the seats and the number of candidates are fixed once a contest is created.
+- A browser keeps about 5 MB, and a settled night of 2,500 precincts and 8 candidates takes 2.3 MB. If a save fails, the page says so, and the work lasts only until that tab is reloaded, so save a backup. The printed county table fits about 14 candidates across.
 
 ## The code
 
