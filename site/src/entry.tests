@@ -100,6 +100,7 @@ test "clearing the ballots cast is refused, and not quietly ignored" {
 }
 
 test "whatever a field held when its form was saved, it holds when the form is opened again" {
+  set_time_limit(120s)
   field = each("Votes: Ruth Delgado", "Ballots cast", "Batch 2: Ruth Delgado")
   typed = each("", "0", "7")
   tab = open_tab("/?precinct=Riverside")

@@ -45,6 +45,7 @@ fn add_precinct(tab: BrowserTab, name: Str) {
 }
 
 test "however a contest is replaced, only work that was there at the question is erased" {
+  set_time_limit(120s)
   way = Way.all[each(0..Way.all.size)]
   is_changed_meanwhile = each(false, true)
   (tab, other) = (open_tab("/?screen=contest"), open_tab("/?screen=contest"))

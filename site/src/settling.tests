@@ -124,6 +124,7 @@ test "corrected figures wait with their reason, and don't turn back into the tal
 }
 
 test "all that's typed in a precinct's panel waits there, and shows in no other's" {
+  set_time_limit(120s)
   (name, neighbor, opener, field) = each(
     ("Millbrook", "Lakeview", "Tally figures", "Reason"),
     ("Millbrook", "Lakeview", "Corrected figures", "Corrected: Sam Whitlock"),

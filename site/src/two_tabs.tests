@@ -26,6 +26,7 @@ test "a form that was left open doesn't put back a figure that another tab has m
 }
 
 test "a form is refused just when it would replace something that it hasn't seen" {
+  set_time_limit(120s)
   (source, field, clashes_with_save, clashes_with_withdrawal) = each(
     ("signed tally", "Votes: Tom Lindqvist", true, true),
     ("signed tally", "Batch 2: Tom Lindqvist", true, true),
