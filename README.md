@@ -14,6 +14,7 @@ A page for the county desk on election night. It compares the figures that preci
 3. **Should a change to batch subtotals take a reason, and be in the default log?** They decide whether a tally adds up. If they're added after a settlement is reopened, that settlement's entry still prints "Batch counted twice", and nothing printed takes it back.
 4. **Should an import refuse a column of figures that isn't a candidate's?** Today it's ignored, as notes are. So votes under "Write-in" are neither counted nor checked against the ballots, unless the contest lists that name.
 5. **Should more mistakes be looked for?** A shift of two rows or more, a reversal that makes a leading zero (21 for 120), and a doubled batch together with a second mistake get no finding that fits. They're still listed and ranked.
+6. **Should staff be warned when a reason still has part of a finding that no longer holds?** A quote that they've trimmed counts as their own words, so it can go on blaming a tally that now adds up.
 
 ## Using it
 
