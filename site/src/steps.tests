@@ -52,3 +52,10 @@ pub fn enter(
 
   tab.click("Save")
 }
+
+// Opens the import's dialog and fills it in, but doesn't submit it.
+pub fn paste_tallies(tab: BrowserTab, rows: Str) {
+  tab.click("Import figures")
+  tab.type("Where they came from", "Signed tally")
+  tab.type("Rows", rows)
+}
