@@ -125,3 +125,52 @@ test "every figure in an import is entered, or else the import is refused" (cell
     }
   }
 }
+
+type Other = blank | words | count(Count)
+type Rest = new_figures | same_figures | no_figures | no_precinct
+type Position = Int where 0 <= it <= 4
+
+table Heading | text: Text {
+  write_in    | "Write-in"
+  ballots     | "Ballots"
+  untitled    | ""
+}
+
+test "an import enters every count in it, whatever its column and row, or is refused" (
+  heading: Heading,
+  position: Position,
+  others: [Other; 2],
+  rest: Rest,
+) {
+  var lines: List<List<Text>> = [
+    ["Precinct", "Ballots cast", "Ann", "Bo, Jr."],
+    ["007", "9", "3", "4"],
+    match rest {
+      :new_figures => ["Dam", "20", "8", "7"]
+      :same_figures => ["Mill", "1,000", "16", "30"]
+      :no_figures => ["Dam", "", "", ""]
+      :no_precinct => ["Total", "", "", ""]
+    },
+  ]
+
+  race = county()
+  usual = read(race, :tally, lines.map(cells => cells.join("\t")).join("\n"))
+  lines[0].insert(position, heading.text)
+  for at, other in others {
+    lines[at + 1].insert(position, match other {
+      :blank => ""
+      :words => "Box 2 was late"
+      :count(count) => " {count.with_commas()}"
+    })
+  }
+
+  has_count = others.any(other => other is :count(_))
+  rows = read(race, :tally, lines.map(cells => cells.join("\t")).join("\n")) catch problem {
+    name = if heading == :untitled { "Column {position + 1} " } else { "“{heading.text}”" }
+    expect has_count and problem.message.contains(name)
+    return
+  }
+
+  expect not has_count
+  expect rows == usual
+}
