@@ -12,9 +12,8 @@ A page for the county desk on election night. It compares the figures that preci
 1. **Should withdrawing a sheet take its ballots cast too?** Today they stay. So another precinct's number is offered in the next form, and an import with no ballots column keeps it unseen. A precinct that's over its true ballots could then be settled.
 2. **Should renaming a candidate take a reason, or be barred once a precinct is settled?** Today it's logged and needs none. Three renamings can exchange two names, and so the winner, with every precinct settled.
 3. **Should a change to batch subtotals take a reason, and be in the default log?** They decide whether a tally adds up. If they're added after a settlement is reopened, that settlement's entry still prints "Batch counted twice", and nothing printed takes it back.
-4. **Should an import refuse a column of figures that isn't a candidate's?** Today it's ignored, as notes are. So votes under "Write-in" are neither counted nor checked against the ballots, unless the contest lists that name.
-5. **Should more mistakes be looked for?** A shift of two rows or more, a reversal that makes a leading zero (21 for 120), and a doubled batch together with a second mistake get no finding that fits. They're still listed and ranked.
-6. **Should staff be warned when a reason still has part of a finding that no longer holds?** A quote that they've trimmed counts as their own words, so it can go on blaming a tally that now adds up.
+4. **Should more mistakes be looked for?** A shift of two rows or more, a reversal that makes a leading zero (21 for 120), and a doubled batch together with a second mistake get no finding that fits. They're still listed and ranked.
+5. **Should staff be warned when a reason still has part of a finding that no longer holds?** A quote that they've trimmed counts as their own words, so it can go on blaming a tally that now adds up.
 
 ## Using it
 
@@ -37,11 +36,13 @@ It opens on an invented contest that has one of each mistake. **Start a new cont
 
 **Once a precinct has votes in the count, every change to them is in the default printed log.** It's proved that the default log keeps every amendment, settlement and reopening, and every sheet that moves a precinct's count after the one that first put it in. The lines that give each change are only tested, against a plain model over generated nights.
 
+**An import enters every count in it, or is refused whole.** A count, even 0, in any column but Precinct, Ballots cast and the candidates' refuses the import, and the message names that column. This is only tested, over generated rows and columns.
+
 These are proved too, each as far as the second column says.
 
 | Proved | Where the proof stops |
 |-|-|
-| Entering, settling, reopening, adding and removing each succeed just when they're allowed, make just the change that was asked for, and log it with its figures, time, clerk and reason. A refusal changes nothing, and a sheet that says nothing new isn't logged. | That an import goes in whole or not at all, and drops no figure, is only tested. |
+| Entering, settling, reopening, adding and removing each succeed just when they're allowed, make just the change that was asked for, and log it with its figures, time, clerk and reason. A refusal changes nothing, and a sheet that says nothing new isn't logged. | That an import goes in whole or not at all is only tested. |
 | Settling and reopening each take a reason, and so does replacing a phoned figure, a tally figure or the ballots cast. | Batch subtotals need none, and nor do figures that follow withdrawn ones. |
 | Each county total is the sum of the changes in the log, and no change to a contest alters an earlier entry. | How entries are worded, that their wording never changes, and that the default log hides first entries are only tested. |
 | No two precincts have the same name, and one can't be removed while it has votes in the count. | That candidates' names differ is only tested. |
@@ -60,6 +61,7 @@ The proofs are about calls that return, and don't rule out a panic. The import, 
 - A late call that changes the count, by displacing a tally, is a correction. The default log prints it with each count's change, and it needs no reason. The log also prints any figures that enter the count after others were withdrawn, and how the count falls back to the tally when a call is withdrawn.
 - A precinct has one number of ballots cast, from the poll book. It can't be settled without that number and its signed tally. Once it's in, the number can be amended but not cleared.
 - An imported row may give just the ballots cast. A row with no figures is passed over, and any other that can't be read refuses the whole import.
+- A cell reads as a count if a candidate's column would accept it. So an extra column of notes, times or percentages is ignored, and one of precinct numbers has to be taken out.
 - A sheet is refused if it would undo what another tab entered while its form was open.
 - Any contest but the untouched sample is replaced only after a yes, and not if another tab has changed it since the question.
 - Each entry in the log has the names that the candidates had when it was made.

@@ -53,6 +53,7 @@ pub fn read(race: Contest, source: Source, text: Str) -> List<Row> {
 
   var rows = List<Row>(), seen = Set<Text>()
   for cells in lines[1..] {
+    if cells.size == columns.count { check_other_columns(lines[0], columns, cells) }
     if has_no_figures(cells, columns, places) { continue }
     typed_name = cells.get(columns.name) else ""
     place =
@@ -90,11 +91,25 @@ fn column_for(header: [Text], name: Str) -> Size {
   header.find_where(cell => is_named(cell, name)) else fail refusal("No column is headed “{name}”.")
 }
 
+fn Columns.holds_figures(self, at: Size) -> Bool { at == @ballots_cast or @votes.has(at) }
+
+// Any other column is ignored, so a count in it would be lost.
+fn check_other_columns(header: [Text], columns: Columns, cells: [Text]) {
+  for at, cell in cells {
+    if at == columns.name or columns.holds_figures(at) or count_in(cell) is none { continue }
+    heading = unicode.trim(header[at])
+    column = if heading.is_empty() { "Column {at + 1}" } else { "The column “{heading}”" }
+    fail refusal(
+      "{column} has counts that wouldn't be entered. Correct its heading or take it out."
+    )
+  }
+}
+
 // A row of the wrong length could have figures in any cell, so it may hold only a precinct's name.
 fn has_no_figures(cells: [Text], columns: Columns, places: Map<Text, Precinct>) -> Bool {
   for at, cell in cells {
     is_figure = if cells.size == columns.count {
-      at == columns.ballots_cast or columns.votes.has(at)
+      columns.holds_figures(at)
     } else {
       at != columns.name or not places.has(key_of(cell))
     }
@@ -126,15 +141,17 @@ fn read_row(place: Precinct, source: Source, columns: Columns, cells: [Text]) ->
   Row { name: place.name, is_amendment: place.figures.is_amended_by(sheet), sheet }
 }
 
-// A comma is accepted only where it separates thousands.
 fn read_count(cell: Str, name: Str) -> Count {
   typed = unicode.trim(cell)
   if typed.is_empty() { fail refusal("{name} has a blank. Enter 0 for no votes.") }
-  if typed.replace(",", "").to_int() is some(number) and Count.of(number) is some(count) {
-    if not typed.has(',') or typed == count.with_commas() { return count }
-  }
+  count_in(typed) else fail refusal("{name} has “{typed}”, which isn't a count.")
+}
 
-  fail refusal("{name} has “{typed}”, which isn't a count.")
+// A comma is accepted only where it separates thousands.
+fn count_in(cell: Str) -> Count? {
+  typed = unicode.trim(cell)
+  count = try Count.of(try typed.replace(",", "").to_int())
+  if not typed.has(',') or typed == count.with_commas() { count } else { none }
 }
 
 fn is_named(cell: Str, name: Str) -> Bool { key_of(cell) == unicode.name_key(name) }
