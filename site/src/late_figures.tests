@@ -1,6 +1,6 @@
 // What the default log prints when a first call or tally moves a count that was already in.
 import test_tabs { BrowserTab, css, open_tab }
-import ./steps { enter, start_contest, totals_shown, type_votes }
+import ./steps { enter, printed, start_contest, totals_shown, type_votes, withdraw }
 
 with test_tabs
 
@@ -8,18 +8,6 @@ fn open_mill() -> BrowserTab {
   tab = open_tab("/")
   start_contest(tab, "Ann\nBo\nCy", "Mill")
   tab
-}
-
-fn withdraw(tab: BrowserTab, source: Str) {
-  tab.click("Amend the {source}")
-  tab.type("Reason for the change", "This was another precinct's.")
-  tab.click("Wrong precinct? Withdraw these figures")
-}
-
-// Each entry's action, followed by its changes.
-fn printed(tab: BrowserTab) -> List<Text> {
-  tab.click("Correction log")
-  tab.texts(css(".log :is(.summary, .change)"))
 }
 
 test "a late call that displaces a tally is printed, and needs no reason" {

@@ -59,3 +59,15 @@ pub fn paste_tallies(tab: BrowserTab, rows: Str) {
   tab.type("Where they came from", "Signed tally")
   tab.type("Rows", rows)
 }
+
+pub fn withdraw(tab: BrowserTab, source: Str) {
+  tab.click("Amend the {source}")
+  tab.type("Reason for the change", "This was another precinct's.")
+  tab.click("Wrong precinct? Withdraw these figures")
+}
+
+// Turns to the default log, and returns each entry's action, followed by its changes.
+pub fn printed(tab: BrowserTab) -> List<Text> {
+  tab.click("Correction log")
+  tab.texts(css(".log :is(.summary, .change)"))
+}
