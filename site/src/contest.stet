@@ -48,6 +48,16 @@ pub type Contest {
       @precincts.all_distinct(p => unicode.name_key(p.name))
     }
   }
+  // A sheet that's withdrawn may have been another precinct's, and so may the ballots cast.
+  claim every method {
+    every was in old @precincts {
+      every now in @precincts {
+        if now.name == was.name and loses_a_sheet(was.figures, now.figures) {
+          now.figures.ballots_cast is none
+        }
+      }
+    }
+  }
   // Only these five acts of the staff can touch a precinct.
   claim every method except [enter, settle, reopen, add_precinct, remove_precinct] {
     @precincts == old @precincts
@@ -123,6 +133,10 @@ spec fn keeps_counts(was: Figures, now: Figures) -> Bool {
   (was.phoned is none or now.phoned == was.phoned)
     and (was.tally is none or now.tally == was.tally)
     and (was.ballots_cast is none or now.ballots_cast == was.ballots_cast)
+}
+
+spec fn loses_a_sheet(was: Figures, now: Figures) -> Bool {
+  (was.phoned is not none and now.phoned is none) or (was.tally is not none and now.tally is none)
 }
 
 spec fn event_for(was: Figures, now: Figures) -> log.Event {

@@ -1,12 +1,12 @@
 // Plays generated nights, and checks what leaves the page against a plain model. The proofs stop
 // short of the CSV, the backup and the wording.
 import ./backup
-import ./ballots { Votes }
+import ./ballots { Count, Votes }
 import ./checks
 import ./contest { Contest }
 import ./fixtures { because }
 import ./narration
-import ./precinct { Choice, Sheet }
+import ./precinct { Choice, Sheet, Source }
 import ./ranking
 import ./spreadsheet
 import ./verdict
@@ -26,24 +26,30 @@ type Act =
 
 type Night = List<(Place, Act)> where it.size <= 30
 
-data Model { phoned: Votes? = none, tally: Votes? = none, cast: Int = 0, settled: Votes? = none }
+data Model {
+  phoned: Votes? = none,
+  tally: Votes? = none,
+  cast: Int? = none,
+  settled: Votes? = none,
+}
 
 fn votes_of(counts: [Few]) -> Votes { counts.map(count => count) }
 
 fn Model.counted(self) -> Votes? { [@settled, @phoned, @tally].filter_map(it => it).first() }
 
 fn Model.settle(edit self, choice: Votes?, seats: Size) {
-  votes = choice else return
-  fits = votes[0] + votes[1] + votes[2] <= @cast * seats and votes.all(count => count <= @cast)
+  (some(votes), some(cast)) = (choice, @cast) else return
+  fits = votes[0] + votes[1] + votes[2] <= cast * seats and votes.all(count => count <= cast)
   if @tally is not none and fits { @settled = votes }
 }
 
 fn Model.act(edit self, act: Act, seats: Size) {
   if @settled is not none and act != :reopen { return }
   match act {
-    :call(counts) => @phoned = counts.map(it => votes_of(it))
+    :call(some(counts)) => @phoned = votes_of(counts)
+    :call(none) => if @phoned is not none { (@phoned, @cast) = (none, none) }
     :sign(counts, cast) => (@tally, @cast) = (votes_of(counts), cast)
-    :withdraw_tally => @tally = none
+    :withdraw_tally => if @tally is not none { (@tally, @cast) = (none, none) }
     :take_call => @settle(copy @phoned, seats)
     :take_tally => @settle(copy @tally, seats)
     :correct(counts) => @settle(votes_of(counts), seats)
@@ -143,5 +149,50 @@ test "once a precinct is in the count, the default log prints every change to it
     }
 
     if now is not none { _ = reported.add(place) }
+  }
+}
+
+// These are the sheets of one precinct, and none of them changes a figure that's already in.
+type Paper = votes(Source, has_ballots: Bool) | ballots_alone(Source) | withdrawal(Source)
+type Papers = List<Paper> where it.size <= 12
+
+test "ballots cast go with any sheet, and the default log prints them going and coming back" (
+  papers: Papers,
+) {
+  var race = Contest("Council", ["Ann", "Bo", "Cy"], 1, ["mill"])
+  var sheets = Set<Source>(), has_ballots = false, were_withdrawn = false
+  for paper in papers {
+    had_ballots = has_ballots
+    printed_before = narration.corrections(race.log).size
+    match paper {
+      :votes(source, gives_ballots) => {
+        ballots_cast: Count? = if gives_ballots { 9 } else { none }
+        race.enter("mill", Sheet { source, votes: [3, 2, 1], ballots_cast }, because(""))
+        _ = sheets.add(source)
+        has_ballots = has_ballots or gives_ballots
+      }
+      :ballots_alone(source) => {
+        votes = copy race.precincts[0].figures.votes(source)
+        race.enter("mill", Sheet { source, votes, ballots_cast: 9 }, because(""))
+        has_ballots = true
+      }
+      :withdrawal(source) => {
+        race.enter("mill", Sheet { source, votes: none }, because("Wrong precinct"))
+        if sheets.has(source) { has_ballots = false }
+        _ = sheets.swap_remove(source)
+      }
+    }
+
+    expect (race.precincts[0].figures.ballots_cast is not none) == has_ballots
+    lines = narration.corrections(race.log)[printed_before..]
+      .flat_map(entry => narration.changes(race.candidates, entry.event))
+    if had_ballots and not has_ballots {
+      expect lines.has("Ballots cast: 9 → withdrawn")
+      were_withdrawn = true
+    } else if has_ballots and not had_ballots and were_withdrawn {
+      expect lines.has("Ballots cast: 9")
+    } else if paper is :ballots_alone(_) {
+      expect lines.is_empty()
+    }
   }
 }
