@@ -9,11 +9,10 @@ A page for the county desk on election night. It compares the figures that preci
 
 ## Open questions for the owner
 
-1. **Should withdrawing a sheet take its ballots cast too?** Today they stay. So another precinct's number is offered in the next form, and an import with no ballots column keeps it unseen. A precinct that's over its true ballots could then be settled.
-2. **Should renaming a candidate take a reason, or be barred once a precinct is settled?** Today it's logged and needs none. Three renamings can exchange two names, and so the winner, with every precinct settled.
-3. **Should a change to batch subtotals take a reason, and be in the default log?** They decide whether a tally adds up. If they're added after a settlement is reopened, that settlement's entry still prints "Batch counted twice", and nothing printed takes it back.
-4. **Should more mistakes be looked for?** A shift of two rows or more, a reversal that makes a leading zero (21 for 120), and a doubled batch together with a second mistake get no finding that fits. They're still listed and ranked.
-5. **Should staff be warned when a reason still has part of a finding that no longer holds?** A quote that they've trimmed counts as their own words, so it can go on blaming a tally that now adds up.
+1. **Should renaming a candidate take a reason, or be barred once a precinct is settled?** Today it's logged and needs none. Three renamings can exchange two names, and so the winner, with every precinct settled.
+2. **Should a change to batch subtotals take a reason, and be in the default log?** They decide whether a tally adds up. If they're added after a settlement is reopened, that settlement's entry still prints "Batch counted twice", and nothing printed takes it back.
+3. **Should more mistakes be looked for?** A shift of two rows or more, a reversal that makes a leading zero (21 for 120), and a doubled batch together with a second mistake get no finding that fits. They're still listed and ranked.
+4. **Should staff be warned when a reason still has part of a finding that no longer holds?** A quote that they've trimmed counts as their own words, so it can go on blaming a tally that now adds up.
 
 ## Using it
 
@@ -38,6 +37,8 @@ It opens on an invented contest that has one of each mistake. **Start a new cont
 
 **An import enters every count in it, or is refused whole.** A count, even 0, in any column but Precinct, Ballots cast and the candidates' refuses the import, and the message names that column. This is only tested, over generated rows and columns.
 
+**A precinct is never settled against ballots cast that were entered before one of its sheets was withdrawn.** It's proved that withdrawing a call or a tally withdraws the ballots cast too, whichever sheet gave them, and leaves the other sheet's votes. Entering them again needs no reason. That the default log prints that, and that a form left open in another tab can't bring them back, is only tested.
+
 These are proved too, each as far as the second column says.
 
 | Proved | Where the proof stops |
@@ -59,7 +60,7 @@ The proofs are about calls that return, and don't rule out a panic. The import, 
 
 - An unsettled precinct counts its phoned figures, even if they're over its ballots. It counts its tally only while it has no phoned figures.
 - A late call that changes the count, by displacing a tally, is a correction. The default log prints it with each count's change, and it needs no reason. The log also prints any figures that enter the count after others were withdrawn, and how the count falls back to the tally when a call is withdrawn.
-- A precinct has one number of ballots cast, from the poll book. It can't be settled without that number and its signed tally. Once it's in, the number can be amended but not cleared.
+- A precinct has one number of ballots cast, from the poll book. It can't be settled without that number and its signed tally. Once it's in, the number can be amended, and is cleared only by withdrawing a call or a tally.
 - An imported row may give just the ballots cast. A row with no figures is passed over, and any other that can't be read refuses the whole import.
 - A cell reads as a count if a candidate's column would accept it. So an extra column of notes, times or percentages is ignored, and one of precinct numbers has to be taken out.
 - A sheet is refused if it would undo what another tab entered while its form was open.

@@ -74,5 +74,6 @@ test "a withdrawn tally's replacement is printed, even if that tally came in as 
   tab.click("Save")
   withdraw(tab, "signed tally")
   enter(tab, "Mill", "signed tally", [20, 19, 5])
-  expect printed(tab)[9..] == ["Entered the signed tally", "Ann: 20", "Bo: 19", "Cy: 5"]
+  expect printed(tab)[9..]
+    == ["Ballots cast: 46 → withdrawn", "Entered the signed tally", "Ann: 20", "Bo: 19", "Cy: 5"]
 }

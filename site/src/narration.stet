@@ -19,6 +19,7 @@ pub fn corrections(entries: [Entry]) -> List<Entry> {
   }
 
   var kept = List<Entry>(), seen = Set<(Text, Source)>(), counted = Set<Text>()
+  var lost_ballots = Set<Text>()
   for at, entry in entries {
     invariant every name: Text {
       moves = entries[..at].filter(other => is_sheet_that_moves(other, name))
@@ -31,7 +32,14 @@ pub fn corrections(entries: [Entry]) -> List<Entry> {
       is_repeat =
         source_changed(before, after) is some(source) and not seen.add((entry.subject, source))
       moves_count = before.provisional() != after.provisional() and not counted.add(entry.subject)
-      if entry.event is :entered(_, _) and not is_repeat and not moves_count { continue }
+      if before.ballots_cast is not none and after.ballots_cast is none {
+        _ = lost_ballots.add(entry.subject)
+      }
+
+      restores_ballots = after.ballots_cast is not none and lost_ballots.swap_remove(entry.subject)
+      if entry.event is :entered(_, _) and not (is_repeat or moves_count or restores_ballots) {
+        continue
+      }
     }
 
     kept.push(entry)

@@ -73,7 +73,8 @@ pub fn Figures.chosen(self, choice: Choice) -> Votes? {
   }
 }
 
-// A sheet that leaves the ballots cast blank keeps the number that's already known.
+// A sheet that leaves the ballots cast blank keeps the number that's already known. One that
+// withdraws its source takes that number too, since it may be another precinct's as well.
 pub fn Figures.after(self, sheet: Sheet) -> Figures {
   claim if sheet.source == :phoned {
     result.phoned == sheet.votes and result.tally == @tally and result.batches == @batches
@@ -81,10 +82,17 @@ pub fn Figures.after(self, sheet: Sheet) -> Figures {
     result.phoned == @phoned and result.tally == sheet.votes and result.batches == sheet.batches
   }
 
-  claim if sheet.ballots_cast is none { result.ballots_cast == @ballots_cast }
-  claim if sheet.ballots_cast is some(cast) { result.ballots_cast == cast }
+  claim if @votes(sheet.source) is not none and sheet.votes is none {
+    result.ballots_cast is none
+  } else if sheet.ballots_cast is some(cast) {
+    result.ballots_cast == cast
+  } else {
+    result.ballots_cast == @ballots_cast
+  }
 
-  ballots_cast = if sheet.ballots_cast is none { @ballots_cast } else { sheet.ballots_cast }
+  is_withdrawal = @votes(sheet.source) is not none and sheet.votes is none
+  latest = if sheet.ballots_cast is none { @ballots_cast } else { sheet.ballots_cast }
+  ballots_cast = if is_withdrawal { none } else { latest }
   match sheet.source {
     :phoned => Figures { ..self, phoned: sheet.votes, ballots_cast }
     :tally => Figures { ..self, tally: sheet.votes, ballots_cast, batches: sheet.batches }

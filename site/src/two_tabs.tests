@@ -27,11 +27,11 @@ test "a form that was left open doesn't put back a figure that another tab has m
 
 test "a form is refused just when it would replace something that it hasn't seen" {
   set_time_limit(120s)
-  (source, field, clashes_with_save, clashes_with_withdrawal) = each(
-    ("signed tally", "Votes: Tom Lindqvist", true, true),
-    ("signed tally", "Batch 2: Tom Lindqvist", true, true),
-    ("phoned figures", "Ballots cast", true, false),
-    ("phoned figures", "Votes: Tom Lindqvist", false, false),
+  (source, field, clashes) = each(
+    ("signed tally", "Votes: Tom Lindqvist", true),
+    ("signed tally", "Batch 2: Tom Lindqvist", true),
+    ("phoned figures", "Ballots cast", true),
+    ("phoned figures", "Votes: Tom Lindqvist", false),
   )
   withdraws = each(false, true)
   (slow, quick) = (open_tab("/?precinct=Riverside"), open_tab("/?precinct=Riverside"))
@@ -46,7 +46,6 @@ test "a form is refused just when it would replace something that it hasn't seen
 
   quick.click("Amend the {source}")
   expect quick.value(field) == "999"
-  clashes = if withdraws { clashes_with_withdrawal } else { clashes_with_save }
   expect problems(slow).has(out_of_date) == clashes
   expect slow.is_visible("Save") == clashes
 }

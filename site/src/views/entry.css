@@ -9,4 +9,4 @@ small { display: block; font-weight: 400; color: var(--muted-foreground) }
 
 .batch { display: grid; gap: 0.5rem; padding: 0.75rem; border-radius: var(--radius); background: var(--muted) }
 .batch .row { flex-wrap: nowrap; justify-content: space-between }
-.add-batch { display: grid; gap: 0.3rem; justify-items: start }
+.add-batch, .withdraw { display: grid; gap: 0.3rem; justify-items: start }

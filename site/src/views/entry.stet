@@ -73,9 +73,12 @@ pub view EntryDialog(race: Contest, place: Precinct, source: Source, on.close) {
         <button class="primary">"Save"</button>
       </footer>
       if @was_entered {
-        <button type="button" class="link" on.click={save(Sheet { source, votes: none })}>
-          "Wrong precinct? Withdraw these figures"
-        </button>
+        <div class="withdraw">
+          <button type="button" class="link" on.click={save(Sheet { source, votes: none })}>
+            "Wrong precinct? Withdraw these figures"
+          </button>
+          <small>"This withdraws the ballots cast too, whichever sheet gave them."</small>
+        </div>
       }
     </form>
   </dialog.AlertDialog>
