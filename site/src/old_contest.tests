@@ -1,7 +1,7 @@
 // A contest that was saved under earlier rules. In its log, both precincts' calls are withdrawn and
 // leave their ballots cast, Dam gains a subtotal with no reason, and Ann and Bo exchange names.
 import test_tabs { BrowserTab, css, open_tab }
-import ./steps { problems, totals_shown }
+import ./steps { enter, problems, settle, totals_shown, withdraw }
 
 with test_tabs
 
@@ -42,4 +42,47 @@ test "it opens with the same counts and the same log, from the browser or from a
     "Renamed Bo to Ann",
     "Renamed X to Bo",
   ]
+}
+
+test "ballots cast that outlasted a withdrawn sheet hold their precinct until they're entered afresh" {
+  are_right = each(false, true)
+  tab = open_saved()
+  tab.click("Open Mill")
+  expect not tab.is_visible("Tally figures")
+  expect tab.is_visible(
+    "These ballots cast were entered before a sheet was withdrawn, so they may be another precinct's. Amend them or, if they're right, withdraw the tally and enter both again."
+  )
+
+  if are_right {
+    withdraw(tab, "signed tally")
+    enter(tab, "Mill", "signed tally", [200, 19, 5], cast: "570")
+  } else {
+    tab.click("Amend the signed tally")
+    tab.type("Ballots cast", "230")
+    tab.type("Reason for the change", "From the poll book.")
+    tab.click("Save")
+  }
+
+  settle(tab, "Mill", "Tally figures")
+  expect tab.is_visible("All precincts settled")
+}
+
+test "nor is such a precinct settled along with the others that agree" {
+  tab = open_saved()
+  tab.click("Contest")
+  for name in ["Ford", "Weir"] {
+    tab.type("New precinct", name)
+    tab.click("Add")
+  }
+
+  tab.click("Desk")
+  for name in ["Ford", "Weir"] {
+    enter(tab, name, "phoned figures", [3, 2, 1], cast: "6")
+    enter(tab, name, "signed tally", [3, 2, 1])
+  }
+
+  tab.click("Settle the 2 that agree")
+  tab.click("Settle")
+  tab.click("County totals")
+  expect tab.texts(css("tbody .badge")) == ["Unsettled: agrees", "Settled", "Settled", "Settled"]
 }
