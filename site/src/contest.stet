@@ -52,7 +52,7 @@ pub type Contest {
   claim every method {
     every was in old @precincts {
       every now in @precincts {
-        if now.name == was.name and loses_a_sheet(was.figures, now.figures) {
+        if now.name == was.name and now.figures.lacks_a_sheet_of(was.figures) {
           now.figures.ballots_cast is none
         }
       }
@@ -135,10 +135,6 @@ spec fn keeps_counts(was: Figures, now: Figures) -> Bool {
     and (was.ballots_cast is none or now.ballots_cast == was.ballots_cast)
 }
 
-spec fn loses_a_sheet(was: Figures, now: Figures) -> Bool {
-  (was.phoned is not none and now.phoned is none) or (was.tally is not none and now.tally is none)
-}
-
 spec fn event_for(was: Figures, now: Figures) -> log.Event {
   if keeps_counts(was, now) { :entered(was, now) } else { :amended(was, now) }
 }
@@ -180,6 +176,15 @@ pub fn Contest.settle(edit self, name: Str, choice: Choice, stamp: Stamp) {
       entry = Entry { stamp, subject: name, event: :settled(was.figures, choice) }
       @precincts == (old @precincts).with_item_at(at, Precinct { ..was, choice })
         and @log == old @log + [entry]
+    }
+  }
+
+  // Whatever the log holds, ballots cast have been entered since each sheet that was withdrawn.
+  claim every at, entry in old @log {
+    if succeeds and entry.subject == name and entry.event.withdraws_sheet() {
+      any later in at + 1..old @log.size {
+        (old @log)[later].subject == name and (old @log)[later].event.enters_ballots()
+      }
     }
   }
 

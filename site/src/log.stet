@@ -29,5 +29,15 @@ pub spec fn Event.change_in(self, row: Int) -> Int {
   }
 }
 
+pub fn Event.withdraws_sheet(self) -> Bool {
+  self is :amended(before, after) and after.lacks_a_sheet_of(before)
+}
+
+pub fn Event.enters_ballots(self) -> Bool {
+  self is :entered(before, after) | :amended(before, after)
+    and after.ballots_cast is not none
+    and after.ballots_cast != before.ballots_cast
+}
+
 pub data Entry { stamp: Stamp, subject: Text, event: Event }
 pub Entry is Json

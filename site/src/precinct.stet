@@ -107,6 +107,10 @@ pub fn Figures.is_amended_by(self, sheet: Sheet) -> Bool {
   changes_votes or changes_ballots
 }
 
+pub fn Figures.lacks_a_sheet_of(self, earlier: Figures) -> Bool {
+  (earlier.phoned is not none and @phoned is none) or (earlier.tally is not none and @tally is none)
+}
+
 // Whether a sheet that was filled in when the figures were `seen` would undo a change made since.
 pub fn Figures.is_undone_by(self, sheet: Sheet, seen: Figures) -> Bool {
   after = @after(sheet)
