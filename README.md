@@ -9,10 +9,11 @@ A page for the county desk on election night. It compares the figures that preci
 
 ## Open questions for the owner
 
-1. **Should renaming a candidate take a reason, or be barred once a precinct is settled?** Today it's logged and needs none. Three renamings can exchange two names, and so the winner, with every precinct settled.
-2. **Should a change to batch subtotals take a reason, and be in the default log?** They decide whether a tally adds up. If they're added after a settlement is reopened, that settlement's entry still prints "Batch counted twice", and nothing printed takes it back.
-3. **Should more mistakes be looked for?** A shift of two rows or more, a reversal that makes a leading zero (21 for 120), and a doubled batch together with a second mistake get no finding that fits. They're still listed and ranked.
-4. **Should staff be warned when a reason still has part of a finding that no longer holds?** A quote that they've trimmed counts as their own words, so it can go on blaming a tally that now adds up.
+1. **Should a withdrawal that was made under the earlier rules hold its precinct?** Such a contest opens with its ballots cast and its settlements as they were. But an open precinct can't be settled against that number until it's amended or, if it's right, until a sheet is withdrawn and it's entered again. The other choice is to trust it, though it may be another precinct's.
+2. **Should renaming a candidate take a reason, or be barred once a precinct is settled?** Today it's logged and needs none. Three renamings can exchange two names, and so the winner, with every precinct settled.
+3. **Should a change to batch subtotals take a reason, and be in the default log?** They decide whether a tally adds up. If they're added after a settlement is reopened, that settlement's entry still prints "Batch counted twice", and nothing printed takes it back.
+4. **Should more mistakes be looked for?** A shift of two rows or more, a reversal that makes a leading zero (21 for 120), and a doubled batch together with a second mistake get no finding that fits. They're still listed and ranked.
+5. **Should staff be warned when a reason still has part of a finding that no longer holds?** A quote that they've trimmed counts as their own words, so it can go on blaming a tally that now adds up.
 
 ## Using it
 
@@ -29,7 +30,7 @@ It opens on an invented contest that has one of each mistake. **Start a new cont
 
 **County totals always equal the sum of the chosen precinct figures, with unsettled precincts labeled.** The sum is proved, and so is the part of it that's unsettled. The labels, and what the screens and the CSV show, are only tested. The CSV is compared with a plain model over generated nights.
 
-**A precinct showing more votes than its ballots allow can't be marked as settled.** It's proved that a settled precinct's figures come to no more than its ballots times the seats, and give no candidate more votes than ballots. It's also proved that an open precinct can be settled on any full set of figures within those limits, given its tally and a reason.
+**A precinct showing more votes than its ballots allow can't be marked as settled.** It's proved that a settled precinct's figures come to no more than its ballots times the seats, and give no candidate more votes than ballots. It's also proved that an open precinct can be settled on any full set of figures within those limits, given its tally, a reason, and ballots cast that were entered since any withdrawal.
 
 **A tally that adds up is never blamed for counting anything twice.** That's proved of the diagnosis, which the list and the log take their labels from. For such a tally, the checklist is proved to say "No sign" unless the call has more votes in some row. Deciding which tallies add up, as defined below, is only tested, and so are those labels, the source that a sentence blames and the findings that a reason quotes.
 
@@ -37,7 +38,7 @@ It opens on an invented contest that has one of each mistake. **Start a new cont
 
 **An import enters every count in it, or is refused whole.** A count, even 0, in any column but Precinct, Ballots cast and the candidates' refuses the import, and the message names that column. This is only tested, over generated rows and columns.
 
-**A precinct is never settled against ballots cast that were entered before one of its sheets was withdrawn.** It's proved that withdrawing a call or a tally withdraws the ballots cast too, whichever sheet gave them, and leaves the other sheet's votes. Entering them again needs no reason. That the default log prints that, and that a form left open in another tab can't bring them back, is only tested.
+**A precinct is never settled against ballots cast that were entered before one of its sheets was withdrawn.** It's proved that withdrawing a call or a tally withdraws the ballots cast too, whichever sheet gave them, and leaves the other sheet's votes. It's also proved that no precinct is settled while its log has a withdrawal with no entry of ballots cast after it, which covers contests that were saved earlier. Entering them again needs no reason. That the default log prints that, and that a form left open in another tab can't bring them back, is only tested.
 
 These are proved too, each as far as the second column says.
 

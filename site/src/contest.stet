@@ -115,6 +115,14 @@ pub fn Contest.enter(edit self, name: Str, sheet: Sheet, stamp: Stamp) {
     }
   }
 
+  // Ballots cast that are entered now can always be settled against.
+  claim every at, was in old @precincts {
+    now = @precincts[at].figures
+    if now.ballots_cast is not none and now.ballots_cast != was.figures.ballots_cast {
+      not @awaits_new_ballots(was.name)
+    }
+  }
+
   place = @place_of(name)
   if @precincts[place].is_settled() { fail Refusal.already_settled }
   before = @precincts[place].figures
@@ -162,12 +170,23 @@ pub fn Contest.obstacle(self, figures: Figures, choice: Choice) -> Refusal? {
   none
 }
 
+// Whether a sheet has been withdrawn since the precinct's ballots cast were last entered. Only in a
+// contest that was saved under earlier rules can the number still be there.
+pub fn Contest.awaits_new_ballots(self, name: Str) -> Bool {
+  latest = @log.find_last_where(
+    entry => entry.subject == name
+      and (entry.event.withdraws_sheet() or entry.event.enters_ballots())
+  )
+  latest is some(at) and @log[at].event.withdraws_sheet()
+}
+
 pub fn Contest.settle(edit self, name: Str, choice: Choice, stamp: Stamp) {
   claim if fails { identical(self, old self) }
   claim succeeds == any was in old @precincts {
     was.name == name
       and was.choice is none
       and (old self).is_fair(was.figures, choice)
+      and not (old self).awaits_new_ballots(name)
       and not stamp.reason.is_blank()
   }
 
@@ -192,6 +211,7 @@ pub fn Contest.settle(edit self, name: Str, choice: Choice, stamp: Stamp) {
   if @precincts[place].is_settled() { fail Refusal.already_settled }
   figures = @precincts[place].figures
   if @obstacle(figures, choice) is some(obstacle) { fail obstacle }
+  if @awaits_new_ballots(name) { fail Refusal.stale_ballots }
   if stamp.reason.is_blank() { fail Refusal.needs_reason }
 
   @log.push(Entry { stamp, subject: name, event: :settled(figures, choice) })

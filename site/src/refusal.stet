@@ -8,6 +8,7 @@ pub table Refusal  | message: Str {
   needs_reason     | "Give a reason. It goes in the correction log."
   needs_tally      | "A precinct can't be settled until its signed tally is entered."
   needs_ballots    | "A precinct can't be settled until its ballots cast are entered."
+  stale_ballots    | "These ballots cast were entered before a sheet was withdrawn, so they may be another precinct's. Amend them or, if they're right, withdraw the tally and enter both again."
   needs_figures    | "Choose the figures that should stand."
   over_ballots     | "These figures show more votes than the ballots allow, so they can't be settled."
   needs_name       | "Enter a name."
