@@ -71,3 +71,10 @@ pub fn printed(tab: BrowserTab) -> List<Text> {
   tab.click("Correction log")
   tab.texts(css(".log :is(.summary, .change)"))
 }
+
+// `number` is the candidate's place in the list, from 1.
+pub fn rename(tab: BrowserTab, number: Int, from: Str, to: Str, reason: Str? = none) {
+  tab.type("Candidate {number}", to)
+  if reason is some(typed) { tab.type("Reason for renaming {from}", typed) }
+  tab.click("Rename {from}")
+}
