@@ -64,6 +64,16 @@ pub type Contest {
   }
   // Votes are kept by row, so they'd go to someone else if the candidates changed unnoticed.
   claim every method except [rename_candidate] { @candidates == old @candidates }
+  // Once votes are in, a name belongs to one row for good, even while that row is called otherwise.
+  claim every method {
+    if (old @candidates).all_distinct(name => unicode.name_key(name)) {
+      @candidates.all_distinct(name => unicode.name_key(name)) and every key: Text {
+        every row in 0..old @candidates.size {
+          if (old self).owns_name(row, key) { @owns_name(row, key) }
+        }
+      }
+    }
+  }
   claim every method { @title == old @title and @seats == old @seats }
 
 pub Contest is Json
@@ -75,6 +85,18 @@ pub fn Contest.new(title: Str, candidates: [Text], seats: Size, precincts: [Text
   claim result.precincts == precincts.map(name => Precinct { name }) and result.log.is_empty()
 
   Contest { title, candidates, seats, precincts: precincts.map(name => Precinct { name }) }
+}
+
+// Votes that were later withdrawn count too.
+pub fn Contest.has_had_votes(self) -> Bool { @log.any(entry => entry.event.enters_votes()) }
+
+// Votes are in, and the row has the name now or else was the last to have it.
+spec fn Contest.owns_name(self, row: Int, key: Text) -> Bool {
+  @has_had_votes()
+    and @candidates.get(row) is some(name)
+    and (unicode.name_key(name) == key
+      or (log.last_owner(key, @log) == name
+        and @candidates.all(other => unicode.name_key(other) != key)))
 }
 
 fn Contest.place_of(self, name: Str) -> Size {
@@ -114,6 +136,8 @@ pub fn Contest.enter(edit self, name: Str, sheet: Sheet, stamp: Stamp) {
       @precincts[at].counted() == was.counted()
     }
   }
+
+  claim if sheet.votes is not none and @log != old @log { @has_had_votes() }
 
   // Ballots cast that are entered now can always be settled against.
   claim every at, was in old @precincts {
@@ -282,6 +306,7 @@ pub fn Contest.remove_precinct(edit self, name: Str, stamp: Stamp) {
 pub fn Contest.rename_candidate(edit self, row: Size, name: Str, stamp: Stamp) {
   claim if fails { identical(self, old self) }
   claim @precincts == old @precincts
+  claim if old @has_had_votes() and stamp.reason.is_blank() { @candidates == old @candidates }
   claim if row < old @candidates.size and is_new_name(name, old @candidates) { succeeds }
   claim if succeeds {
     row < old @candidates.size and @candidates == (old @candidates).with_item_at(row, name)

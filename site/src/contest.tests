@@ -69,3 +69,51 @@ test "a saved contest whose count was edited, and no longer matches its log, can
   expect json.try_decode<Contest>(saved.replace("61", "62")) is not none
   expect json.try_decode<Contest>(figures.replace("61", "62") + `"log"` + entries) is none
 }
+
+table Name | text: Text | person: Int {
+  ann      | "Ann"      | 0
+  shouted  | " ANN"     | 0
+  bo       | "Bo"       | 1
+  cy       | "Cy"       | 2
+  di       | "Di"       | 3
+}
+
+type Row = Int where 0 <= it <= 1
+type Step = rename(Row, Name, has_reason: Bool) | ballots_alone | call | withdraw
+type Steps = List<Step> where it.size <= 20
+
+test "a renaming is refused just when it lacks a reason or takes a rival's name" (steps: Steps) {
+  var race = Contest("Mayor", ["Ann", "Bo"], 1, ["Mill"])
+  var names = [Name.ann, Name.bo], has_votes = false, have_had = Set<(Int, Int)>()
+  for step in steps {
+    match step {
+      :rename(row, name, has_reason) => {
+        rival = 1 - row
+        is_rivals = names[rival].person == name.person or have_had.has((rival, name.person))
+        if name == names[row] or (not is_rivals and (has_reason or not has_votes)) {
+          names[row] = name
+        }
+
+        race.rename_candidate(
+          row,
+          name.text,
+          because(if has_reason { "Spelling" } else { " " }),
+        ) catch _ {}
+      }
+      :ballots_alone => {
+        votes = copy race.precincts[0].figures.phoned
+        race.enter("Mill", Sheet { source: :phoned, votes, ballots_cast: 9 }, because(""))
+      }
+      :call => {
+        race.enter("Mill", Sheet { source: :phoned, votes: [2, 1] }, because(""))
+        has_votes = true
+      }
+      :withdraw => race.enter("Mill", Sheet { source: :phoned, votes: none }, because("Wrong"))
+    }
+
+    expect race.candidates == names.map(name => name.text)
+    if has_votes {
+      for row, name in names { _ = have_had.add((row, name.person)) }
+    }
+  }
+}

@@ -1,6 +1,7 @@
 // The entries of the correction log. Each holds its own copy of the figures, so that it reads the
 // same whatever happens to the precinct later.
 import json { Json }
+import unicode
 import ./ballots { votes_in }
 import ./precinct { Choice, Figures }
 
@@ -29,6 +30,10 @@ pub spec fn Event.change_in(self, row: Int) -> Int {
   }
 }
 
+pub fn Event.enters_votes(self) -> Bool {
+  self is :entered(_, after) | :amended(_, after) and after.provisional() is not none
+}
+
 pub fn Event.withdraws_sheet(self) -> Bool {
   self is :amended(before, after) and after.lacks_a_sheet_of(before)
 }
@@ -41,3 +46,12 @@ pub fn Event.enters_ballots(self) -> Bool {
 
 pub data Entry { stamp: Stamp, subject: Text, event: Event }
 pub Entry is Json
+
+// What the last candidate to give up a name is called after these entries. A name that was given up
+// before the first votes was nobody's.
+pub spec fn last_owner(key: Text, entries: [Entry]) -> Text? {
+  if not entries.any(entry => entry.event.enters_votes()) { return none }
+  earlier = last_owner(key, entries[..entries.size - 1])
+  :renamed(from, to) = entries[entries.size - 1].event else return earlier
+  if unicode.name_key(from) == key or earlier == from { to } else { earlier }
+}
