@@ -10,10 +10,10 @@ A page for the county desk on election night. It compares the figures that preci
 ## Open questions for the owner
 
 1. **Should a withdrawal that was made under the earlier rules hold its precinct?** Such a contest opens with its ballots cast and its settlements as they were. But an open precinct can't be settled against that number until it's amended or, if it's right, until a sheet is withdrawn and it's entered again. The other choice is to trust it, though it may be another precinct's.
-2. **Should renaming a candidate take a reason, or be barred once a precinct is settled?** Today it's logged and needs none. Three renamings can exchange two names, and so the winner, with every precinct settled.
-3. **Should a change to batch subtotals take a reason, and be in the default log?** They decide whether a tally adds up. If they're added after a settlement is reopened, that settlement's entry still prints "Batch counted twice", and nothing printed takes it back.
-4. **Should more mistakes be looked for?** A shift of two rows or more, a reversal that makes a leading zero (21 for 120), and a doubled batch together with a second mistake get no finding that fits. They're still listed and ranked.
-5. **Should staff be warned when a reason still has part of a finding that no longer holds?** A quote that they've trimmed counts as their own words, so it can go on blaming a tally that now adds up.
+2. **Should a change to batch subtotals take a reason, and be in the default log?** They decide whether a tally adds up. If they're added after a settlement is reopened, that settlement's entry still prints "Batch counted twice", and nothing printed takes it back.
+3. **Should more mistakes be looked for?** A shift of two rows or more, a reversal that makes a leading zero (21 for 120), and a doubled batch together with a second mistake get no finding that fits. They're still listed and ranked.
+4. **Should staff be warned when a reason still has part of a finding that no longer holds?** A quote that they've trimmed counts as their own words, so it can go on blaming a tally that now adds up.
+5. **How should names that were exchanged under the earlier rules be put right?** Both candidates have had both names, so "refused a name that another has had" and "may take back a name of their own" disagree. A name stays with the last candidate who had it, since it may never pass again. So the exchange can't be undone, except by giving each a new spelling.
 
 ## Using it
 
@@ -40,6 +40,8 @@ It opens on an invented contest that has one of each mistake. **Start a new cont
 
 **A precinct is never settled against ballots cast that were entered before one of its sheets was withdrawn.** It's proved that withdrawing a call or a tally withdraws the ballots cast too, whichever sheet gave them, and leaves the other sheet's votes. It's also proved that no precinct is settled while its log has a withdrawal with no entry of ballots cast after it, which covers contests that were saved earlier. Entering them again needs no reason. That the default log prints that, and that a form left open in another tab can't bring them back, is only tested.
 
+**Once votes are in, no candidate's name ever passes to another candidate.** It's proved that from the first votes on, even if they're withdrawn, every name that a candidate has stays theirs, ignoring case and outer spaces, and that a renaming takes a reason. It's also proved that a candidate can take an unused name, or take back their own, and that before any votes this needs no reason. The first proof takes the names to differ when the contest is opened.
+
 These are proved too, each as far as the second column says.
 
 | Proved | Where the proof stops |
@@ -47,7 +49,7 @@ These are proved too, each as far as the second column says.
 | Entering, settling, reopening, adding and removing each succeed just when they're allowed, make just the change that was asked for, and log it with its figures, time, clerk and reason. A refusal changes nothing, and a sheet that says nothing new isn't logged. | That an import goes in whole or not at all is only tested. |
 | Settling and reopening each take a reason, and so does replacing a phoned figure, a tally figure or the ballots cast. | Batch subtotals need none, and nor do figures that follow withdrawn ones. |
 | Each county total is the sum of the changes in the log, and no change to a contest alters an earlier entry. | How entries are worded, that their wording never changes, and that the default log hides first entries are only tested. |
-| No two precincts have the same name, and one can't be removed while it has votes in the count. | That candidates' names differ is only tested. |
+| No two precincts have the same name, and one can't be removed while it has votes in the count. | That a contest starts with candidates whose names differ is only tested. |
 | A mistake that "Fits" gives exactly the figures in the rows that it names. Every other differing row belongs to a "Possible" batch or is listed as unexplained, and no two findings each take part of the other's rows. | A shift accounts for the row that it left if that has 0 or the figure that it pushed out. That mistakes are found is only tested, by planting each kind in generated figures. So are the guess at a "Possible" batch, the sentences and the checklist's line on ballots. |
 | A batch is taken to be left out of the call just when the tally adds up, and the call is short by that subtotal in every row. | The sentence that names it is only tested. |
 | The verdict is "The lead holds" only if every tally and count of ballots is in, and each winner stays ahead of each loser whichever open precincts go over to their tallies. It's "The lead could change" only if some tallies would change it, or a precinct has no set that its ballots allow. The margin is the difference of two county totals, and no mix of tallies takes it outside its range. | Corrected figures aren't covered. The allowance for votes over the ballots is only tested. So are the sentences, who is named in a tie, and that the screen gives the verdict the closest gap to judge. |

@@ -307,7 +307,11 @@ pub fn Contest.rename_candidate(edit self, row: Size, name: Str, stamp: Stamp) {
   claim if fails { identical(self, old self) }
   claim @precincts == old @precincts
   claim if old @has_had_votes() and stamp.reason.is_blank() { @candidates == old @candidates }
-  claim if row < old @candidates.size and is_new_name(name, old @candidates) { succeeds }
+  claim if (old @candidates).get(row) is some(former) and is_new_name(name, old @candidates) {
+    is_own = (log.last_owner(unicode.name_key(name), old @log) else former) == former
+    if not old @has_had_votes() or (is_own and not stamp.reason.is_blank()) { succeeds }
+  }
+
   claim if succeeds {
     row < old @candidates.size and @candidates == (old @candidates).with_item_at(row, name)
   }
@@ -321,6 +325,14 @@ pub fn Contest.rename_candidate(edit self, row: Size, name: Str, stamp: Stamp) {
   was = copy @candidates[row]
   if name == was { return }
   check_name(name, @candidates.filter(other => other != was))
+  key = unicode.name_key(name)
+  if key != unicode.name_key(was)
+      and log.find_last_owner(key, @log) is some(owner)
+      and owner != was {
+    fail Refusal.name_was_taken
+  }
+
+  if @has_had_votes() and stamp.reason.is_blank() { fail Refusal.needs_reason }
   @log.push(Entry { stamp, subject: "All precincts", event: :renamed(was, name) })
   @candidates[row] = name
 }

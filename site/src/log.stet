@@ -55,3 +55,21 @@ pub spec fn last_owner(key: Text, entries: [Entry]) -> Text? {
   :renamed(from, to) = entries[entries.size - 1].event else return earlier
   if unicode.name_key(from) == key or earlier == from { to } else { earlier }
 }
+
+pub fn find_last_owner(key: Text, entries: [Entry]) -> Text? {
+  claim result == last_owner(key, entries)
+
+  var has_votes = false
+  var owner: Text? = none
+  for at, entry in entries {
+    invariant has_votes == entries[..at].any(earlier => earlier.event.enters_votes())
+    invariant owner == last_owner(key, entries[..at])
+
+    if entry.event.enters_votes() { has_votes = true }
+    if has_votes and entry.event is :renamed(from, to) {
+      if unicode.name_key(from) == key or owner == from { owner = to }
+    }
+  }
+
+  owner
+}

@@ -1,7 +1,7 @@
 // A contest that was saved under earlier rules. In its log, both precincts' calls are withdrawn and
 // leave their ballots cast, Dam gains a subtotal with no reason, and Ann and Bo exchange names.
 import test_tabs { BrowserTab, css, open_tab }
-import ./steps { enter, problems, settle, totals_shown, withdraw }
+import ./steps { enter, problems, rename, settle, totals_shown, withdraw }
 
 with test_tabs
 
@@ -85,4 +85,29 @@ test "nor is such a precinct settled along with the others that agree" {
   tab.click("Settle")
   tab.click("County totals")
   expect tab.texts(css("tbody .badge")) == ["Unsettled: agrees", "Settled", "Settled", "Settled"]
+}
+
+test "the names that were exchanged don't reword its earlier entries" {
+  tab = open_saved()
+  tab.click("Correction log")
+  expect tab.texts(css(".log .change"))[..2] == ["Ann: 310 → withdrawn", "Bo: 250 → withdrawn"]
+  expect tab.texts(css(".closing dt")) == ["Bo", "Ann", "Cy"]
+}
+
+test "a name that two candidates have had stays with the last of them" {
+  set_time_limit(120s)
+  tab = open_saved()
+  tab.click("Contest")
+  rename(tab, 2, "Ann", "ANN", reason: "As on the ballot")
+  rename(tab, 2, "ANN", "Ann Lee", reason: "As on the ballot")
+  for (number, from, to) in [(1, "Bo", "Ann"), (3, "Cy", "X")] {
+    rename(tab, number, from, to, reason: "Spelling")
+    expect problems(tab).last()
+      == "Another candidate has had that name since the first votes were entered."
+    expect tab.is_visible("Rename {from}")
+  }
+
+  rename(tab, 2, "Ann Lee", "Ann", reason: "It was right before")
+  tab.click("Desk")
+  expect tab.is_visible("Bo leads Ann by 182")
 }

@@ -13,6 +13,7 @@ pub table Refusal  | message: Str {
   over_ballots     | "These figures show more votes than the ballots allow, so they can't be settled."
   needs_name       | "Enter a name."
   name_taken       | "That name is already in the list."
+  name_was_taken   | "Another candidate has had that name since the first votes were entered."
   has_figures      | "That precinct has figures, so it can't be removed."
   last_precinct    | "A contest needs at least one precinct."
 }

@@ -1,5 +1,5 @@
 import test_tabs { css, open_tab }
-import ./steps { problems, sample_totals, settle, start_contest, totals_shown }
+import ./steps { problems, rename, sample_totals, settle, start_contest, totals_shown }
 
 with test_tabs
 
@@ -8,8 +8,7 @@ test "changes to the lists of candidates and precincts are logged" {
   tab.type("Candidate 2", "maya okafor")
   tab.click("Rename Tom Lindqvist")
   expect problems(tab) == ["That name is already in the list."]
-  tab.type("Candidate 2", "Tom Lindquist")
-  tab.click("Rename Tom Lindqvist")
+  rename(tab, 2, "Tom Lindqvist", "Tom Lindquist", reason: "Spelling")
 
   for name in ["Airport", "Zoo", " zoo "] {
     tab.type("New precinct", name)
@@ -86,10 +85,8 @@ test "staff are told if what the browser saved can't be read" {
 
 test "renaming a candidate doesn't reword the entries that were made before it" {
   tab = open_tab("/?screen=contest")
-  tab.type("Candidate 3", "Ruth Ortiz")
-  tab.click("Rename Ruth Delgado")
-  tab.type("Candidate 1", "Ruth Delgado")
-  tab.click("Rename Maya Okafor")
+  rename(tab, 3, "Ruth Delgado", "Ruth Ortiz", reason: "As on the ballot")
+  rename(tab, 1, "Maya Okafor", "Maya Obi", reason: "As on the ballot")
   tab.click("Desk")
   settle(tab, "Millbrook", "Tally figures")
 
@@ -97,5 +94,5 @@ test "renaming a candidate doesn't reword the entries that were made before it" 
   expect tab.texts(css(".history li > small"))[0] == "Ruth Delgado: 74 → 47"
   tab.click("Correction log")
   expect tab.texts(css(".log .change"))
-    == ["Ruth Delgado: 74 → 47", "Ruth Delgado: 342 → 289", "Tom Lindqvist: 289 → 342"]
+    == ["Ruth Delgado: 74 → 47", "Maya Obi: 342 → 289", "Tom Lindqvist: 289 → 342"]
 }

@@ -73,8 +73,8 @@ pub fn remove_precinct(name: Str) {
   @saved.change(it => it.race.remove_precinct(name, stamp))
 }
 
-pub fn rename_candidate(row: Size, name: Str) {
-  stamp = stamp_now("")
+pub fn rename_candidate(row: Size, name: Str, reason: Str) {
+  stamp = stamp_now(reason)
   @saved.change(it => it.race.rename_candidate(row, unicode.trim(name), stamp))
 }
 

@@ -12,7 +12,9 @@ pub view Settings(race: Contest, on.create) {
       <p class="muted">
         "These are in the tally sheet's order. A change of spelling goes in the log."
       </p>
-      for row, name in race.candidates key name { <Candidate row={row} name={name}/> }
+      for row, name in race.candidates key name {
+        <Candidate row={row} name={name} needs_reason={race.has_had_votes()}/>
+      }
     </div>
     <Precincts race={race}/>
     <div class="card stack">
@@ -35,16 +37,20 @@ pub view Settings(race: Contest, on.create) {
   </div>
 }
 
-view Candidate(row: Size, name: Str) {
+view Candidate(row: Size, name: Str, needs_reason: Bool) {
   var typed: Text = name
+  var reason = ""
   var problem = ""
 
   fn rename() {
-    store.rename_candidate(row, @typed) catch refusal { @problem = refusal.message }
+    store.rename_candidate(row, @typed, @reason) catch refusal { @problem = refusal.message }
   }
 
   <form on.submit={rename()} on.input={@problem = ""}>
     <input aria-label="Candidate {row + 1}" value={edit @typed}/>
+    if needs_reason and @typed != name {
+      <label>"Reason for renaming {name}" <input autocomplete="off" value={edit @reason}/></label>
+    }
     <button aria-label="Rename {name}" disabled={@typed == name}>"Rename"</button>
   </form>
   <Problem message={@problem}/>
