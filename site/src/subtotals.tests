@@ -1,7 +1,7 @@
 // What the page says when a call and a tally differ by a batch.
 import test_tabs { BrowserTab, css, open_tab }
 import ./precinct { Batch }
-import ./steps { enter, start_contest, totals_shown, type_votes }
+import ./steps { enter, printed, problems, settle, start_contest, totals_shown, type_votes }
 
 with test_tabs
 
@@ -97,4 +97,68 @@ test "a charge that was quoted in a reason isn't logged once the tally adds up" 
   tab.click("Settle Mill")
   tab.click("Correction log")
   expect tab.texts(css(".log .reason")) == ["Called the judge."]
+}
+
+fn add_in_person(tab: BrowserTab) {
+  tab.click("Amend the signed tally")
+  tab.click("Add a batch subtotal")
+  tab.type("Name of batch 2", "In person")
+  type_votes(tab, "Batch 2", [200, 180, 10], names: ["Ann", "Bo", "Cy"])
+}
+
+// Tries the open form without a reason, and then with one.
+fn save_because(tab: BrowserTab, reason: Str) {
+  tab.click("Save")
+  expect problems(tab) == ["Give a reason. It goes in the correction log."]
+  tab.type("Reason for the change", reason)
+  tab.click("Save")
+}
+
+test "a subtotal that's added to a tally takes a reason, and is printed as a correction" {
+  tab = open_mill(batches: [mail])
+  expect printed(tab).is_empty()
+  tab.click("Desk")
+  add_in_person(tab)
+  save_because(tab, "Second page of the sheet")
+  expect counted_twice(tab) == ["No sign"] and totals_shown(tab) == ["200", "180", "10"]
+  expect printed(tab) == [
+    "Amended the batch subtotals",
+    "Subtotal “In person” added",
+    "Ann: 200",
+    "Bo: 180",
+    "Cy: 10",
+  ]
+  expect tab.texts(css(".log .reason")) == ["Second page of the sheet"]
+}
+
+test "so is one that's changed, renamed or removed, with its figures before and after" {
+  set_time_limit(120s)
+  tab = open_mill(batches: [mail, in_person])
+  for (field, typed) in [("Batch 1: Ann", "31"), ("Name of batch 2", "At the polls")] {
+    tab.click("Amend the signed tally")
+    tab.type(field, typed)
+    save_because(tab, "Misread")
+  }
+
+  tab.click("Amend the signed tally")
+  tab.click("Remove batch 1")
+  save_because(tab, "Another precinct's")
+  expect printed(tab).chunks(5).map(lines => lines[1..].join(" · ")) == [
+    "Subtotal “Mail” changed · Ann: 30 → 31 · Bo: 40, unchanged · Cy: 2, unchanged",
+    "Subtotal “In person” renamed “At the polls” · Ann: 200, unchanged · Bo: 180, unchanged · Cy: 10, unchanged",
+    "Subtotal “Mail” withdrawn · Ann: 31 → withdrawn · Bo: 40 → withdrawn · Cy: 2 → withdrawn",
+  ]
+}
+
+test "an earlier settlement's entry stays as it was when the subtotals change" {
+  tab = open_mill(batches: [mail])
+  settle(tab, "Mill", "Phoned figures")
+  tab.click("Reopen")
+  tab.type("Reason for reopening", "There's a second page.")
+  tab.click("Reopen Mill")
+  add_in_person(tab)
+  save_because(tab, "Second page of the sheet")
+  expect printed(tab)[..3]
+    == ["Settled on the phoned figures", "Reopened", "Amended the batch subtotals"]
+  expect tab.texts(css(".log .finding"))[0] == "Batch counted twice"
 }
