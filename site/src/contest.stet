@@ -125,7 +125,7 @@ pub fn Contest.enter(edit self, name: Str, sheet: Sheet, stamp: Stamp) {
     }
   }
 
-  // A count that was entered is never replaced without a reason.
+  // A count that was entered is never replaced without a reason, and nor are a tally's subtotals.
   claim every at, was in old @precincts {
     if stamp.reason.is_blank() { keeps_counts(was.figures, @precincts[at].figures) }
   }
@@ -163,7 +163,7 @@ pub fn Contest.enter(edit self, name: Str, sheet: Sheet, stamp: Stamp) {
 
 spec fn keeps_counts(was: Figures, now: Figures) -> Bool {
   (was.phoned is none or now.phoned == was.phoned)
-    and (was.tally is none or now.tally == was.tally)
+    and (was.tally is none or (now.tally == was.tally and now.batches == was.batches))
     and (was.ballots_cast is none or now.ballots_cast == was.ballots_cast)
 }
 
