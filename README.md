@@ -10,10 +10,9 @@ A page for the county desk on election night. It compares the figures that preci
 ## Open questions for the owner
 
 1. **Should a withdrawal that was made under the earlier rules hold its precinct?** Such a contest opens with its ballots cast and its settlements as they were. But an open precinct can't be settled against that number until it's amended or, if it's right, until a sheet is withdrawn and it's entered again. The other choice is to trust it, though it may be another precinct's.
-2. **Should a change to batch subtotals take a reason, and be in the default log?** They decide whether a tally adds up. If they're added after a settlement is reopened, that settlement's entry still prints "Batch counted twice", and nothing printed takes it back.
-3. **Should more mistakes be looked for?** A shift of two rows or more, a reversal that makes a leading zero (21 for 120), and a doubled batch together with a second mistake get no finding that fits. They're still listed and ranked.
-4. **Should staff be warned when a reason still has part of a finding that no longer holds?** A quote that they've trimmed counts as their own words, so it can go on blaming a tally that now adds up.
-5. **How should names that were exchanged under the earlier rules be put right?** Both candidates have had both names, so "refused a name that another has had" and "may take back a name of their own" disagree. A name stays with the last candidate who had it, since it may never pass again. So the exchange can't be undone, except by giving each a new spelling.
+2. **Should more mistakes be looked for?** A shift of two rows or more, a reversal that makes a leading zero (21 for 120), and a doubled batch together with a second mistake get no finding that fits. They're still listed and ranked.
+3. **Should staff be warned when a reason still has part of a finding that no longer holds?** A quote that they've trimmed counts as their own words, so it can go on blaming a tally that now adds up.
+4. **How should names that were exchanged under the earlier rules be put right?** Both candidates have had both names, so "refused a name that another has had" and "may take back a name of their own" disagree. A name stays with the last candidate who had it, since it may never pass again. So the exchange can't be undone, except by giving each a new spelling.
 
 ## Using it
 
@@ -47,7 +46,7 @@ These are proved too, each as far as the second column says.
 | Proved | Where the proof stops |
 |-|-|
 | Entering, settling, reopening, adding and removing each succeed just when they're allowed, make just the change that was asked for, and log it with its figures, time, clerk and reason. A refusal changes nothing, and a sheet that says nothing new isn't logged. | That an import goes in whole or not at all is only tested. |
-| Settling and reopening each take a reason, and so does replacing a phoned figure, a tally figure or the ballots cast. | Batch subtotals need none, and nor do figures that follow withdrawn ones. |
+| Settling and reopening each take a reason, and so does replacing a phoned figure, a tally figure or the ballots cast, or changing the subtotals of a tally that's in. The default log keeps all of those. | Subtotals that come in with their tally need none, and nor do figures that follow withdrawn ones. That the log gives each changed subtotal's name and figures, before and after, is only tested. |
 | Each county total is the sum of the changes in the log, and no change to a contest alters an earlier entry. | How entries are worded, that their wording never changes, and that the default log hides first entries are only tested. |
 | No two precincts have the same name, and one can't be removed while it has votes in the count. | That a contest starts with candidates whose names differ is only tested. |
 | A mistake that "Fits" gives exactly the figures in the rows that it names. Every other differing row belongs to a "Possible" batch or is listed as unexplained, and no two findings each take part of the other's rows. | A shift accounts for the row that it left if that has 0 or the figure that it pushed out. That mistakes are found is only tested, by planting each kind in generated figures. So are the guess at a "Possible" batch, the sentences and the checklist's line on ballots. |
@@ -68,6 +67,7 @@ The proofs are about calls that return, and don't rule out a panic. The import, 
 - A cell reads as a count if a candidate's column would accept it. So an extra column of notes, times or percentages is ignored, and one of precinct numbers has to be taken out.
 - A sheet is refused if it would undo what another tab entered while its form was open.
 - Any contest but the untouched sample is replaced only after a yes, and not if another tab has changed it since the question.
+- The log prints a changed subtotal in full, and so it does those of a withdrawn tally. One that gets both a new name and new figures is printed as withdrawn and added. Subtotals that were changed with no reason, under the earlier rules, stay out of the default log.
 - Each entry in the log has the names that the candidates had when it was made.
 - Only the figures that are chosen have to fit the ballots. So a tally that's over them can be overruled, and the log points that out.
 - Falling to a tie alters the lead, and so does breaking one. With several seats, the lead is the line between winning a seat and not. The headline names everyone who is tied at that line.

@@ -3,7 +3,7 @@ import ./ballots { Count, Votes }
 import ./contest { Contest }
 import ./diagnosis
 import ./log { Entry, Event }
-import ./precinct { Figures, Source }
+import ./precinct { Batch, Figures, Source }
 
 // The log without the first entry of each call and tally, unless that changes a count that was
 // already in. Figures that take the place of withdrawn ones are half of that correction, and stay.
@@ -88,6 +88,7 @@ pub fn changes(names: [Text], event: Event) -> List<Text> {
       call_changes(names, before, after)
         + vote_changes(names, before.tally, after.tally)
         + change("Ballots cast", before.ballots_cast, after.ballots_cast)
+        + subtotal_changes(names, event)
     }
     :settled(figures, choice) => vote_changes(names, figures.provisional(), figures.chosen(choice))
     :reopened(figures, choice) => vote_changes(names, figures.chosen(choice), figures.provisional())
@@ -103,6 +104,49 @@ fn call_changes(names: [Text], before: Figures, after: Figures) -> List<Text> {
   in_count = vote_changes(names, before.provisional(), after.provisional())
   falls_back = after.phoned is none and after.tally is not none
   if falls_back { in_call + ["The tally now counts"] + in_count } else { in_count }
+}
+
+// Subtotals that come in with their tally aren't a correction. They have no ids, so an old one is
+// taken to have become a new one that has its name or, failing that, its figures.
+fn subtotal_changes(names: [Text], event: Event) -> List<Text> {
+  :amended(before, after) = event else return []
+  if before.tally is none { return [] }
+
+  var gone = List<Batch>(), added = copy after.batches
+  for batch in before.batches {
+    if added.find(batch) is some(at) { _ = added.remove(at) } else { gone.push(batch) }
+  }
+
+  var lines = List<Text>()
+  for was in gone {
+    if added.find_where(batch => batch.name == was.name) is some(at) {
+      lines += subtotal_lines(names, "“{was.name}” changed", was.votes, added.remove(at).votes)
+    } else if added.find_where(batch => batch.votes == was.votes) is some(at) {
+      now = added.remove(at)
+      lines += subtotal_lines(names, "“{was.name}” renamed “{now.name}”", was.votes, now.votes)
+    } else {
+      lines += subtotal_lines(names, "“{was.name}” withdrawn", was.votes, none)
+    }
+  }
+
+  lines + added.flat_map(now => subtotal_lines(names, "“{now.name}” added", none, now.votes))
+}
+
+// A subtotal is printed in full, since no earlier entry may have its figures.
+fn subtotal_lines(
+  names: [Text],
+  heading: Str,
+  before: read Votes?,
+  after: read Votes?,
+) -> List<Text> {
+  var lines: List<Text> = ["Subtotal {heading}"]
+  for row, name in names {
+    (was, now) = (before?.get(row), after?.get(row))
+    lines += change(name, was, now)
+    if was is some(count) and was == now { lines.push("{name}: {count.with_commas()}, unchanged") }
+  }
+
+  lines
 }
 
 fn vote_changes(names: [Text], before: Votes?, after: Votes?) -> List<Text> {

@@ -99,12 +99,14 @@ pub fn Figures.after(self, sheet: Sheet) -> Figures {
   }
 }
 
-// Whether the sheet would replace a count that was entered before, which takes a reason.
+// Whether the sheet would replace a count that was entered before, or change the subtotals of a
+// tally that's already in. Either takes a reason.
 pub fn Figures.is_amended_by(self, sheet: Sheet) -> Bool {
   earlier = @votes(sheet.source)
   changes_votes = earlier is not none and earlier != sheet.votes
   changes_ballots = @ballots_cast is not none and @ballots_cast != @after(sheet).ballots_cast
-  changes_votes or changes_ballots
+  changes_subtotals = @tally is not none and @batches != @after(sheet).batches
+  changes_votes or changes_ballots or changes_subtotals
 }
 
 pub fn Figures.lacks_a_sheet_of(self, earlier: Figures) -> Bool {

@@ -170,3 +170,19 @@ test "ten candidates fit across a printed sheet" {
   tab.set_printing(true)
   expect not tab.overflows_horizontally(css("html"))
 }
+
+test "a subtotal's long name doesn't push the printed log off the sheet" {
+  tab = open_tab("/?precinct=Riverside")
+  tab.resize(700, 950)
+  tab.click("Amend the signed tally")
+  tab.type(
+    "Name of batch 1",
+    "Early voting at the courthouse annex, including the curbside ballots",
+  )
+  tab.type("Reason for the change", "As on the sheet.")
+  tab.click("Save")
+  tab.click("Correction log")
+  tab.set_printing(true)
+  expect tab.is_visible("Maya Okafor: 78, unchanged")
+    and not tab.overflows_horizontally(css("html"))
+}

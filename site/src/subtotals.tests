@@ -91,12 +91,13 @@ test "a charge that was quoted in a reason isn't logged once the tally adds up" 
   tab.click("Amend the signed tally")
   tab.click("Add a batch subtotal")
   type_votes(tab, "Batch 2", [200, 180, 10], names: ["Ann", "Bo", "Cy"])
+  tab.type("Reason for the change", "Second page of the sheet")
   tab.click("Save")
 
   tab.click("Tally figures")
   tab.click("Settle Mill")
   tab.click("Correction log")
-  expect tab.texts(css(".log .reason")) == ["Called the judge."]
+  expect tab.texts(css(".log .reason")) == ["Second page of the sheet", "Called the judge."]
 }
 
 fn add_in_person(tab: BrowserTab) {

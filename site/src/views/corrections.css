@@ -15,5 +15,6 @@ small { color: var(--muted-foreground); font-weight: 400 }
 .history strong { margin-inline-end: 0.3rem; font-weight: 600 }
 
 @media print, (width > 48rem) {
-  .change { white-space: nowrap }
+  /* A figure's line stays whole, and a subtotal's long name wraps. */
+  .change { width: max-content; max-width: 19em }
 }
