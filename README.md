@@ -10,9 +10,7 @@ A page for the county desk on election night. It compares the figures that preci
 ## Open questions for the owner
 
 1. **Should a withdrawal that was made under the earlier rules hold its precinct?** Such a contest opens with its ballots cast and its settlements as they were. But an open precinct can't be settled against that number until it's amended or, if it's right, until a sheet is withdrawn and it's entered again. The other choice is to trust it, though it may be another precinct's.
-2. **Should more mistakes be looked for?** A shift of two rows or more, a reversal that makes a leading zero (21 for 120), and a doubled batch together with a second mistake get no finding that fits. They're still listed and ranked.
-3. **Should staff be warned when a reason still has part of a finding that no longer holds?** A quote that they've trimmed counts as their own words, so it can go on blaming a tally that now adds up.
-4. **How should names that were exchanged under the earlier rules be put right?** Both candidates have had both names, so "refused a name that another has had" and "may take back a name of their own" disagree. A name stays with the last candidate who had it, since it may never pass again. So the exchange can't be undone, except by giving each a new spelling.
+2. **How should names that were exchanged under the earlier rules be put right?** Both candidates have had both names, so "refused a name that another has had" and "may take back a name of their own" disagree. A name stays with the last candidate who had it, since it may never pass again. So the exchange can't be undone, except by giving each a new spelling.
 
 ## Using it
 
@@ -54,7 +52,7 @@ These are proved too, each as far as the second column says.
 | The verdict is "The lead holds" only if every tally and count of ballots is in, and each winner stays ahead of each loser whichever open precincts go over to their tallies. It's "The lead could change" only if some tallies would change it, or a precinct has no set that its ballots allow. The margin is the difference of two county totals, and no mix of tallies takes it outside its range. | Corrected figures aren't covered. The allowance for votes over the ballots is only tested. So are the sentences, who is named in a tie, and that the screen gives the verdict the closest gap to judge. |
 | The worklist has every precinct once, in order of priority. One whose tally would alter the lead alone is in the first group, and one whose tally would help to is in the first or second. | That no precinct is ranked too high, and the order within a group, are only tested. |
 
-A saved contest or a backup is checked each time that it's read. It's refused if a settlement is over its ballots, two precincts have the same name, or the totals don't match the log.
+A saved contest or a backup is checked each time that it's read. It's refused if a settlement is over its ballots, two precincts have the same name, or the totals don't match the log. The rules on withdrawals, names and subtotals apply to changes, so one that was saved under earlier rules opens as it was.
 
 The proofs are about calls that return, and don't rule out a panic. The import, the drawings, the print styles and the rest of the page are only tested. The log is a working record and not a secure one: anyone at the computer can edit what the browser has saved, or replace the contest.
 
@@ -76,8 +74,8 @@ The proofs are about calls that return, and don't rule out a panic. The import, 
 - A tally **adds up** if, ignoring subtotals with no votes, it has two or more, no two have the same figures, they sum to its figure in every row, and it isn't over any ballots that were entered. Such a tally is never said to have counted anything twice, and the rows that no other mistake explains are unexplained. If the call falls short by exactly one subtotal, the line for those rows names the batch that it may have left out. The call can still be blamed for counting one twice.
 - For any other tally, the figures can't tell a batch that it counted twice from one that the call left out. So a finding against it adds "Or the call left those votes out.", and staff have to ask the precinct. The list and the log give just the name of the mistake, which doesn't say whose it is.
 - A half-written reason or correction waits while staff look at another precinct, but not through a reload. An amendment clears the corrected figures.
-- Findings that were added to a half-written reason are taken out of it if an amendment changes them, unless staff have reworded them. A reason that's already in the log is never changed, whatever it quotes.
-- Reversed digits are looked for only between numbers of the same length, so 10 for 100 is left unexplained. Shifts are looked for only one row up or down.
+- Findings that were added to a half-written reason are taken out of it if an amendment changes them, unless staff have reworded or trimmed them, which makes them their own words. A reason that's already in the log is never changed, whatever it quotes.
+- Reversed digits are looked for only between numbers of the same length, so 10 for 100 is left unexplained. Shifts are looked for only one row up or down, and a doubled batch together with a second mistake gets no finding that fits. Such precincts are still listed and ranked.
 - Two findings may be rival readings of the same rows, but they can't each take part of the other's. Then the first stands, and the rows left over are unexplained.
 - Counts go up to 9,999,999. The title, the seats and the number of candidates are fixed once a contest is created.
 - A browser keeps about 5 MB, and a settled night of 2,500 precincts and 8 candidates takes 2.3 MB. If a save fails, the page says so, and the work lasts only until that tab is reloaded, so save a backup. The printed county table fits about 14 candidates across.
