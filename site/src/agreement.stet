@@ -6,6 +6,12 @@ pub const reason = "The phoned figures match the signed tally."
 
 // The open precincts whose two sets agree, and are known to be within their ballots.
 pub fn ready(race: Contest) -> List<Text> {
+  claim every name in result {
+    every p in race.precincts {
+      if p.name == name { p.choice is none and p.figures.phoned == p.figures.tally }
+    }
+  }
+
   // Few precincts have had a withdrawal, and this saves searching the log for each of the rest.
   withdrawn = Set.of(race.log.filter(entry => entry.event.withdraws_sheet()).map(it => it.subject))
   race.precincts
