@@ -35,9 +35,9 @@ It opens on an invented contest that has one of each mistake. **Start a new cont
 
 **An import enters every count in it, or is refused whole.** A count, even 0, in any column but Precinct, Ballots cast and the candidates' refuses the import, and the message names that column. This is only tested, over generated rows and columns.
 
-**A precinct is never settled against ballots cast that were entered before one of its sheets was withdrawn.** It's proved that withdrawing a call or a tally withdraws the ballots cast too, whichever sheet gave them, and leaves the other sheet's votes. It's also proved that no precinct is settled while its log has a withdrawal with no entry of ballots cast after it, which covers contests that were saved earlier. Entering them again needs no reason. That the default log prints that, and that a form left open in another tab can't bring them back, is only tested.
+**A precinct is never settled against ballots cast that were entered before one of its sheets was withdrawn.** It's proved that withdrawing a call or a tally withdraws the ballots cast too, whichever sheet gave them, and leaves the other sheet's votes. It's also proved that no precinct is settled while its log has a withdrawal with no entry of ballots cast after it, which covers contests that were saved earlier. Entering them again needs no reason. That the default log prints their return, and that a form left open in another tab can't bring them back, is only tested.
 
-**Once votes are in, no candidate's name ever passes to another candidate.** It's proved that from the first votes on, even if they're withdrawn, every name that a candidate has stays theirs, ignoring case and outer spaces, and that a renaming takes a reason. It's also proved that a candidate can take an unused name, or take back their own, and that before any votes this needs no reason. The first proof takes the names to differ when the contest is opened.
+**Once votes are in, no candidate's name ever passes to another candidate.** It's proved that from the first votes on, even if they're withdrawn, every name that a candidate has stays theirs, ignoring case and outer spaces, and that a renaming takes a reason. It's also proved that a candidate can take a name that the log shows to be unused or last their own, and that before any votes this needs no reason. The first proof takes the names to differ when the contest is opened. That the log prints the reason is only tested.
 
 These are proved too, each as far as the second column says.
 
@@ -65,7 +65,7 @@ The proofs are about calls that return, and don't rule out a panic. The import, 
 - A cell reads as a count if a candidate's column would accept it. So an extra column of notes, times or percentages is ignored, and one of precinct numbers has to be taken out.
 - A sheet is refused if it would undo what another tab entered while its form was open.
 - Any contest but the untouched sample is replaced only after a yes, and not if another tab has changed it since the question.
-- The log prints a changed subtotal in full, and so it does those of a withdrawn tally. One that gets both a new name and new figures is printed as withdrawn and added. Subtotals that were changed with no reason, under the earlier rules, stay out of the default log.
+- The log prints a changed subtotal in full, and so it does those of a withdrawn tally. One that gets both a new name and new figures is printed as withdrawn and added. Under the earlier rules, a change to subtotals alone had no reason, and it stays out of the default log. One that was part of an amendment is printed with it.
 - Each entry in the log has the names that the candidates had when it was made.
 - Only the figures that are chosen have to fit the ballots. So a tally that's over them can be overruled, and the log points that out.
 - Falling to a tie alters the lead, and so does breaking one. With several seats, the lead is the line between winning a seat and not. The headline names everyone who is tied at that line.
