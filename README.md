@@ -7,11 +7,6 @@ A page for the county desk on election night. It compares the figures that preci
     stet prove      # proves the claims
     stet release    # writes the site to site/dist
 
-## Open questions for the owner
-
-1. **Should a withdrawal that was made under the earlier rules hold its precinct?** Such a contest opens with its ballots cast and its settlements as they were. But an open precinct can't be settled against that number until it's amended or, if it's right, until a sheet is withdrawn and it's entered again. The other choice is to trust it, though it may be another precinct's.
-2. **How should names that were exchanged under the earlier rules be put right?** Both candidates have had both names, so "refused a name that another has had" and "may take back a name of their own" disagree. A name stays with the last candidate who had it, since it may never pass again. So the exchange can't be undone, except by giving each a new spelling.
-
 ## Using it
 
 It opens on an invented contest that has one of each mistake. **Start a new contest** sets up your own, for one seat or several.
@@ -21,7 +16,24 @@ It opens on an invented contest that has one of each mistake. **Start a new cont
 3. Settle each precinct on the phoned figures, the tally or figures that you correct, and give a reason. A settled precinct can be reopened.
 4. Print the **Correction log** and the **County totals**. **Contest** saves a backup, and mends the lists of names.
 
+## Several contests
+
+- **Contests.** Titles differ, ignoring case and outer spaces, and the same name in two lists of precincts is the same precinct. A contest can be removed after a yes, unless it has ever had votes or is the only one. Each tab has its own open contest.
+- **One poll book.** A precinct has one number of ballots cast, in all of its contests and in any that it joins later. Amending it takes one reason, which each of their default logs prints. **Where only some of a precinct's voters have a contest, its whole ballots cast are still the limit,** so the check is looser there.
+- **One sheet.** A call or a tally covers every contest that the precinct votes in. A contest that doesn't have that sheet yet may be left wholly blank, and one that's partly filled refuses the sheet. One where the precinct is settled is locked. A reason is logged only in the contests that are amended.
+- **Withdrawing** a call or a tally takes it from every contest, along with the ballots cast. That, and amending the ballots cast, is refused while the precinct is settled in any contest.
+- **An import** has headings such as "Sheriff: Ann", and a bare name means a candidate in the open contest. A contest needs all of its columns or none, and is passed over in a row that leaves them blank. A heading that could mean two things refuses the import, and so does a count for a contest that the precinct doesn't vote in.
+- **The Overview** puts first the contests whose lead could change. It lists each precinct once, in the most urgent group that it has in any contest.
+- **Paper and backups.** The totals and the log print for the open contest or for all. A backup holds the whole election, and an earlier save or backup opens as an election of one contest.
+- Diagnosis, ranking, settling, renaming and the totals' CSV stay within one contest.
+
 ## The rules that it keeps
+
+**A precinct has the same ballots cast in all of its contests, and is never settled in any with more votes than they allow.**
+
+**A sheet or an import goes into all of its contests, or none.**
+
+**Settling, reopening or renaming in one contest never changes another.**
 
 **A diagnosis never changes a vote count by itself.** It's proved that a contest's precincts change only by entering, settling, reopening, adding or removing one, and that entering a tally never moves the count away from the phoned figures. Of every handler and task, the compiler checks that nothing is saved but by the store's listed functions, that figures are entered, settled or reopened only through the form or button for that, that a candidate is renamed only on the Contest screen, and that only the four modules that word or draw a diagnosis can call for one. Settling the precincts that agree is proved to follow a yes, to touch only precincts whose two sets match, and to change no count. That a form saves only when it's submitted, saves what was typed and doesn't undo another tab's work is only tested, and so is the question before a contest is replaced.
 
@@ -61,6 +73,8 @@ The proofs are about calls that return, and don't rule out a panic. The import, 
 - An unsettled precinct counts its phoned figures, even if they're over its ballots. It counts its tally only while it has no phoned figures.
 - A late call that changes the count, by displacing a tally, is a correction. The default log prints it with each count's change, and it needs no reason. The log also prints any figures that enter the count after others were withdrawn, and how the count falls back to the tally when a call is withdrawn.
 - A precinct has one number of ballots cast, from the poll book. It can't be settled without that number and its signed tally. Once it's in, the number can be amended, and is cleared only by withdrawing a call or a tally.
+- A withdrawal that was made under earlier rules left its ballots cast behind. Settlements stand, but an open precinct can't be settled against that number, in any contest, until it's amended or, if it's right, until a sheet is withdrawn and it's entered again.
+- If two candidates exchanged names under earlier rules, a name stays with the last who had it. So the exchange can be undone only by giving each a new spelling.
 - An imported row may give just the ballots cast. A row with no figures is passed over, and any other that can't be read refuses the whole import.
 - A cell reads as a count if a candidate's column would accept it. So an extra column of notes, times or percentages is ignored, and one of precinct numbers has to be taken out.
 - A sheet is refused if it would undo what another tab entered while its form was open.
