@@ -25,6 +25,6 @@ fn has_rows(event: Event, rows: Size) -> Bool {
     :entered(before, after) | :amended(before, after) =>
       before.has_rows(rows) and after.has_rows(rows)
     :settled(figures, _) | :reopened(figures, _) => figures.has_rows(rows)
-    :added | :removed | :renamed(_, _) => true
+    :added | :removed | :renamed(_, _) | :held => true
   }
 }

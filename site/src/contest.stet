@@ -99,6 +99,10 @@ spec fn Contest.owns_name(self, row: Int, key: Text) -> Bool {
         and @candidates.all(other => unicode.name_key(other) != key)))
 }
 
+pub fn Contest.find(self, name: Str) -> read Precinct? {
+  @precincts.first_where(p => p.name == name)
+}
+
 fn Contest.place_of(self, name: Str) -> Size {
   @precincts.find_where(p => p.name == name) else fail Refusal.unknown_precinct
 }
@@ -194,14 +198,21 @@ pub fn Contest.obstacle(self, figures: Figures, choice: Choice) -> Refusal? {
   none
 }
 
-// Whether a sheet has been withdrawn since the precinct's ballots cast were last entered. Only in a
-// contest that was saved under earlier rules can the number still be there.
+// Whether a sheet has been withdrawn since the precinct's ballots cast were last entered. Only if
+// that was under earlier rules can the number still be there.
 pub fn Contest.awaits_new_ballots(self, name: Str) -> Bool {
   latest = @log.find_last_where(
     entry => entry.subject == name
       and (entry.event.withdraws_sheet() or entry.event.enters_ballots())
   )
   latest is some(at) and @log[at].event.withdraws_sheet()
+}
+
+// Carries such a withdrawal over from another contest, whose ballots cast the precinct has brought.
+pub fn Contest.hold(edit self, name: Str, stamp: Stamp) {
+  claim @awaits_new_ballots(name)
+
+  @log.push(Entry { stamp, subject: name, event: :held })
 }
 
 pub fn Contest.settle(edit self, name: Str, choice: Choice, stamp: Stamp) {

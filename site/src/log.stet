@@ -16,6 +16,8 @@ pub type Event =
   | added
   | removed
   | renamed(from: Text, to: Text)
+  // The precinct joined with ballots cast that a withdrawal in another contest had left behind.
+  | held
 
 // What an event says that it added to one candidate's county total.
 pub spec fn Event.change_in(self, row: Int) -> Int {
@@ -26,7 +28,7 @@ pub spec fn Event.change_in(self, row: Int) -> Int {
       votes_in(figures.chosen(choice), row) - votes_in(figures.provisional(), row)
     :reopened(figures, choice) =>
       votes_in(figures.provisional(), row) - votes_in(figures.chosen(choice), row)
-    :added | :removed | :renamed(_, _) => 0
+    :added | :removed | :renamed(_, _) | :held => 0
   }
 }
 
@@ -35,7 +37,7 @@ pub fn Event.enters_votes(self) -> Bool {
 }
 
 pub fn Event.withdraws_sheet(self) -> Bool {
-  self is :amended(before, after) and after.lacks_a_sheet_of(before)
+  self is :held or (self is :amended(before, after) and after.lacks_a_sheet_of(before))
 }
 
 pub fn Event.enters_ballots(self) -> Bool {

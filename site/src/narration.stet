@@ -63,6 +63,7 @@ pub fn summary(event: Event) -> Text {
     :added => "Added to the contest"
     :removed => "Removed from the contest"
     :renamed(from, to) => "Renamed {from} to {to}"
+    :held => "Joined with ballots cast that were entered before a sheet was withdrawn"
   }
 }
 
@@ -92,7 +93,7 @@ pub fn changes(names: [Text], event: Event) -> List<Text> {
     }
     :settled(figures, choice) => vote_changes(names, figures.provisional(), figures.chosen(choice))
     :reopened(figures, choice) => vote_changes(names, figures.chosen(choice), figures.provisional())
-    :added | :removed | :renamed(_, _) => []
+    :added | :removed | :renamed(_, _) | :held => []
   }
 }
 

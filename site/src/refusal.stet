@@ -1,4 +1,4 @@
-// Why a change to the contest was turned down.
+// Why a change to the election was turned down.
 pub table Refusal  | message: Str {
   unknown_precinct | "That precinct is no longer in the contest."
   already_settled  | "That precinct is settled. Reopen it before changing it."
@@ -15,5 +15,9 @@ pub table Refusal  | message: Str {
   name_taken       | "That name is already in the list."
   name_was_taken   | "Another candidate has had that name since the first votes were entered."
   has_figures      | "That precinct has figures, so it can't be removed."
+  unknown_contest  | "That contest is no longer in the election."
+  title_taken      | "Another contest already has that name."
+  has_had_votes    | "This contest has had votes, so it can't be removed."
+  only_contest     | "An election needs at least one contest."
   last_precinct    | "A contest needs at least one precinct."
 }

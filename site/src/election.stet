@@ -1,0 +1,161 @@
+// Every contest on the ballot, and the poll book that they share. Other files can only read its
+// fields, so the claims here hold whatever the page does.
+import json { Json }
+import unicode
+import ./agreement
+import ./ballots { Count }
+import ./contest { Contest }
+import ./log { Stamp }
+import ./precinct { Choice, Sheet }
+import ./refusal { Refusal }
+
+// Each precinct's ballots cast, in the order that the precincts were first listed. A precinct is
+// spelled the same here and in every contest.
+pub type PollBook = Map<Text, Count?>
+
+pub type Election { pub readonly contests: List<Contest>, pub readonly poll_book: PollBook }
+  claim @contests.size >= 1
+  // allow(slow-guard): A ballot has a few dozen contests at most.
+  claim every later in 0..@contests.size {
+    every earlier in 0..later {
+      unicode.name_key(@contests[earlier].title) != unicode.name_key(@contests[later].title)
+    }
+  }
+  // A precinct has the same ballots cast in all of its contests.
+  // allow(slow-guard): It takes one step for each precinct of each contest.
+  claim every race in @contests {
+    every p in race.precincts { @poll_book.get(p.name) == some(p.figures.ballots_cast) }
+  }
+
+pub Election is Json
+
+pub fn Election.new(race: Contest) -> Election {
+  claim result.contests == [race]
+
+  poll_book = Map.of(race.precincts, p => (p.name, p.figures.ballots_cast))
+  Election { contests: [race], poll_book }
+}
+
+pub fn Election.find(self, title: Str) -> read Contest? {
+  @contests.first_where(race => race.title == title)
+}
+
+fn Election.place_of(self, title: Str) -> Size {
+  @contests.find_where(race => race.title == title) else fail Refusal.unknown_contest
+}
+
+// How each precinct is spelled, by the key that ignores case and outer spaces.
+pub fn Election.spellings(self) -> Map<Text, Text> {
+  Map.of(@poll_book.keys(), name => (unicode.name_key(name), name))
+}
+
+// Adds a contest that has the title, the seats and the lists of `plan`, and no votes.
+pub fn Election.add_contest(edit self, plan: Contest, stamp: Stamp) {
+  claim if fails { identical(self, old self) }
+  claim if succeeds {
+    @contests.size == old @contests.size + 1 and @contests[..old @contests.size] == old @contests
+  }
+
+  key = unicode.name_key(plan.title)
+  if @contests.any(race => unicode.name_key(race.title) == key) { fail Refusal.title_taken }
+  known = @spellings()
+  names = plan.precincts.map(p => known.get(unicode.name_key(p.name)) else p.name)
+  if Set.of(names).size != names.size { fail Refusal.name_taken }
+
+  var race = Contest(plan.title, plan.candidates, plan.seats, names)
+  for name in names { @share_ballots(edit race, name, stamp) }
+  for name in names { _ = @poll_book.get_or_insert(name, none) }
+
+  @contests.push(race)
+}
+
+// Gives a precinct that has just joined a contest the ballots cast that it has in its others.
+fn Election.share_ballots(self, edit race: Contest, name: Str, stamp: Stamp) {
+  some(some(cast)) = @poll_book.get(name) else return
+  race.enter(name, Sheet { source: :phoned, votes: none, ballots_cast: cast }, stamp)
+  if @contests.any(other => other.find(name) is not none and other.awaits_new_ballots(name)) {
+    race.hold(name, stamp)
+  }
+}
+
+// Says what stops a contest from being removed, if anything does.
+pub fn Election.obstacle_to_removing(self, race: Contest) -> Refusal? {
+  if race.has_had_votes() { return :has_had_votes }
+  if @contests.size == 1 { :only_contest } else { none }
+}
+
+pub fn Election.remove_contest(edit self, title: Str) {
+  claim if fails { identical(self, old self) }
+  claim succeeds == any race in old @contests {
+    race.title == title and not race.has_had_votes() and old @contests.size > 1
+  }
+
+  claim every at, race in old @contests {
+    if succeeds and race.title == title { @contests == (old @contests).without(at) }
+  }
+
+  place = @place_of(title)
+  if @obstacle_to_removing(@contests[place]) is some(obstacle) { fail obstacle }
+  _ = @contests.remove(place)
+  @poll_book = still_listed(@poll_book, @contests)
+}
+
+pub fn Election.add_precinct(edit self, title: Str, typed: Str, stamp: Stamp) {
+  claim if fails { identical(self, old self) }
+  claim keeps_all_but(title, old @contests, @contests)
+
+  place = @place_of(title)
+  name: Text = @spellings().get(unicode.name_key(typed)) else typed
+  var race = copy @contests[place]
+  race.add_precinct(name, stamp)
+  @share_ballots(edit race, name, stamp)
+  _ = @poll_book.get_or_insert(name, none)
+  @contests[place] = race
+}
+
+pub fn Election.remove_precinct(edit self, title: Str, name: Str, stamp: Stamp) {
+  claim if fails { identical(self, old self) }
+  claim keeps_all_but(title, old @contests, @contests)
+
+  place = @place_of(title)
+  @contests[place].remove_precinct(name, stamp)
+  @poll_book = still_listed(@poll_book, @contests)
+}
+
+// A precinct that's in no contest has left the election.
+fn still_listed(poll_book: PollBook, contests: [Contest]) -> PollBook {
+  listed = Set.of(contests.flat_map(race => race.precincts.map(p => p.name)))
+  poll_book.filter((name, _) => listed.has(name))
+}
+
+spec fn keeps_all_but(title: Str, was: [Contest], now: [Contest]) -> Bool {
+  now.size == was.size and every at, race in was { race.title == title or now[at] == race }
+}
+
+pub fn Election.settle(edit self, title: Str, name: Str, choice: Choice, stamp: Stamp) {
+  claim keeps_all_but(title, old @contests, @contests)
+
+  place = @place_of(title)
+  @contests[place].settle(name, choice, stamp)
+}
+
+pub fn Election.settle_agreeing(edit self, title: Str, confirmed: [Text], stamp: Stamp) {
+  claim keeps_all_but(title, old @contests, @contests)
+
+  place = @place_of(title)
+  agreement.settle(edit @contests[place], confirmed, stamp)
+}
+
+pub fn Election.reopen(edit self, title: Str, name: Str, stamp: Stamp) {
+  claim keeps_all_but(title, old @contests, @contests)
+
+  place = @place_of(title)
+  @contests[place].reopen(name, stamp)
+}
+
+pub fn Election.rename_candidate(edit self, title: Str, row: Size, name: Str, stamp: Stamp) {
+  claim keeps_all_but(title, old @contests, @contests)
+
+  place = @place_of(title)
+  @contests[place].rename_candidate(row, name, stamp)
+}
