@@ -8,6 +8,7 @@ import ./contest { Contest }
 import ./log { Stamp }
 import ./precinct { Choice, Sheet }
 import ./refusal { Refusal }
+import ./submission { Submission }
 
 // Each precinct's ballots cast, in the order that the precincts were first listed. A precinct is
 // spelled the same here and in every contest.
@@ -130,6 +131,33 @@ fn still_listed(poll_book: PollBook, contests: [Contest]) -> PollBook {
 
 spec fn keeps_all_but(title: Str, was: [Contest], now: [Contest]) -> Bool {
   now.size == was.size and every at, race in was { race.title == title or now[at] == race }
+}
+
+// Records calls or tallies in all of their contests. If any part is refused, none is entered.
+pub fn Election.enter(edit self, submissions: [Submission], stamp: Stamp) {
+  claim if fails { identical(self, old self) }
+
+  changes = submissions.flat_map(given => given.changes(@contests))
+  amended = Set.of(changes.filter(it => it.is_amendment()).map(it => it.title))
+  var contests = copy @contests, poll_book = copy @poll_book
+  for given in submissions {
+    known = copy (poll_book.get(given.name) else fail Refusal.unknown_precinct)
+    given.check(contests)
+    for edit race in contests {
+      // A reason is for the amendments, so the contests that have none don't log it.
+      is_explained = amended.is_empty() or amended.has(race.title)
+      enter_part(edit race, given, if is_explained { stamp } else { Stamp { ..stamp, reason: "" } })
+    }
+
+    poll_book[given.name] = given.ballots_after(known)
+  }
+
+  self = Election { contests, poll_book }
+}
+
+fn enter_part(edit race: Contest, given: Submission, stamp: Stamp) {
+  change = given.change_in(race) else return
+  race.enter(given.name, change.sheet, stamp)
 }
 
 pub fn Election.settle(edit self, title: Str, name: Str, choice: Choice, stamp: Stamp) {

@@ -1,6 +1,7 @@
 // Small contests for the tests of the rules.
 import ./ballots { Count, Votes }
 import ./contest { Contest }
+import ./election { Election }
 import ./log { Stamp }
 import ./precinct { Sheet }
 
@@ -10,4 +11,12 @@ pub fn because(reason: Str) -> Stamp { Stamp { at: Moment.from_ms(0), reason } }
 pub fn report(edit race: Contest, name: Str, phoned: Votes?, tally: Votes?, cast: Count? = 1000) {
   race.enter(name, Sheet { source: :phoned, votes: phoned, ballots_cast: cast }, because(""))
   race.enter(name, Sheet { source: :tally, votes: tally }, because(""))
+}
+
+// Sheriff, Council and Levy, with no figures. South doesn't vote for the council.
+pub fn three_contests() -> Election {
+  var night = Election(Contest("Sheriff", ["Ann", "Bo"], 1, ["North", "South"]))
+  night.add_contest(Contest("Council", ["Cy", "Di", "Ed"], 2, ["North"]), because(""))
+  night.add_contest(Contest("Levy", ["Yes", "No"], 1, ["North", "South"]), because(""))
+  night
 }

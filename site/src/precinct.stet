@@ -22,11 +22,13 @@ pub data Figures {
 }
 
 // What staff copy from one call or one tally sheet. A sheet with no votes withdraws that source.
+// `withdraws_ballots` takes the ballots cast even if only other contests had votes from it.
 pub data Sheet {
   source: Source,
   votes: Votes?,
   ballots_cast: Count? = none,
   batches: List<Batch> = [],
+  withdraws_ballots: Bool = false,
 }
 
 // The figures that staff settled on.
@@ -82,7 +84,7 @@ pub fn Figures.after(self, sheet: Sheet) -> Figures {
     result.phoned == @phoned and result.tally == sheet.votes and result.batches == sheet.batches
   }
 
-  claim if @votes(sheet.source) is not none and sheet.votes is none {
+  claim if sheet.withdraws_ballots or (@votes(sheet.source) is not none and sheet.votes is none) {
     result.ballots_cast is none
   } else if sheet.ballots_cast is some(cast) {
     result.ballots_cast == cast
@@ -92,7 +94,7 @@ pub fn Figures.after(self, sheet: Sheet) -> Figures {
 
   is_withdrawal = @votes(sheet.source) is not none and sheet.votes is none
   latest = if sheet.ballots_cast is none { @ballots_cast } else { sheet.ballots_cast }
-  ballots_cast = if is_withdrawal { none } else { latest }
+  ballots_cast = if is_withdrawal or sheet.withdraws_ballots { none } else { latest }
   match sheet.source {
     :phoned => Figures { ..self, phoned: sheet.votes, ballots_cast }
     :tally => Figures { ..self, tally: sheet.votes, ballots_cast, batches: sheet.batches }

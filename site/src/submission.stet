@@ -1,0 +1,71 @@
+// One precinct's call or signed tally, for every contest on its ballot.
+import ./ballots { Count, Votes }
+import ./contest { Contest }
+import ./precinct { Batch, Figures, Precinct, Sheet, Source }
+import ./refusal { Refusal }
+
+pub data Part { votes: Votes, batches: List<Batch> = [] }
+
+// `parts` is by the contests' titles. A contest that has no part keeps its votes.
+pub data Submission {
+  name: Text,
+  source: Source,
+  ballots_cast: Count? = none,
+  parts: Map<Text, Part> = Map(),
+  is_withdrawal: Bool = false,
+}
+
+// What a submission would do to the precinct in one contest.
+pub data Change { title: Text, place: Precinct, sheet: Sheet }
+
+// A submission would change the precinct in these contests, where it's settled.
+pub data Locked { name: Text, titles: List<Text> }
+
+pub fn Locked.message(self) -> Text {
+  "{@name} is settled in {@titles.join("; ")}. Reopen it there before making this change."
+}
+
+pub fn Change.is_amendment(self) -> Bool { @place.figures.is_amended_by(@sheet) }
+
+pub fn Submission.ballots_after(self, known: Count?) -> Count? {
+  if @is_withdrawal { return none }
+  if @ballots_cast is none { known } else { @ballots_cast }
+}
+
+// The share of one contest, where the precinct has these figures so far.
+pub fn Submission.sheet_for(self, title: Str, figures: Figures) -> Sheet {
+  (source, ballots_cast) = (@source, @ballots_cast)
+  if @is_withdrawal {
+    return Sheet { source, votes: none, withdraws_ballots: true }
+  }
+
+  if @parts.get(title) is some(part) {
+    return Sheet { source, votes: part.votes, ballots_cast, batches: part.batches }
+  }
+
+  Sheet { source, votes: figures.votes(source), ballots_cast, batches: figures.batches }
+}
+
+// Returns none if the precinct doesn't vote in the contest, or would stay as it is there.
+pub fn Submission.change_in(self, race: Contest) -> Change? {
+  place = try race.find(@name)
+  sheet = @sheet_for(race.title, place.figures)
+  if place.figures.after(sheet) == place.figures { return none }
+  Change { title: race.title, place, sheet }
+}
+
+pub fn Submission.changes(self, contests: [Contest]) -> List<Change> {
+  contests.filter_map(race => @change_in(race))
+}
+
+// Refuses a submission that has votes with nowhere to go, or that would change a settled precinct.
+pub fn Submission.check(self, contests: [Contest]) {
+  for title, _ in @parts {
+    if not contests.any(race => race.title == title and race.find(@name) is not none) {
+      fail Refusal.unknown_precinct
+    }
+  }
+
+  titles = @changes(contests).filter(it => it.place.is_settled()).map(it => it.title)
+  if not titles.is_empty() { fail Locked { name: @name, titles } }
+}

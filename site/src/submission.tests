@@ -1,0 +1,154 @@
+// Plays generated nights of three contests, and compares them with a plain model of the rules.
+import json
+import ./election { Election }
+import ./fixtures { because, three_contests }
+import ./narration
+
+table Office | title: Text | rows: Size | seats: Int {
+  sheriff    | "Sheriff"   | 2          | 1
+  council    | "Council"   | 3          | 2
+  levy       | "Levy"      | 2          | 1
+}
+
+type Few = Int where 1 <= it <= 3
+type Cast = Int where 4 <= it <= 6
+
+// In a sheet, a contest's candidates all get the same count.
+type Act =
+  | sheet(Source, Cast?, [Few?; 3], has_reason: Bool)
+  | withdraw(Source)
+  | settle(Office)
+  | reopen(Office)
+  | join
+
+type Acts = List<Act> where it.size <= 25
+
+// This is South, which votes for the council only once it has joined.
+data Model {
+  cast: Int? = none,
+  votes: Map<(Office, Source), Int> = Map(),
+  settled: Set<Office> = Set(),
+  has_joined: Bool = false,
+}
+
+fn Model.offices(self) -> List<Office> { Office.all.filter(it => it != :council or @has_joined) }
+
+// Returns the contests that log a reason, or none if the act is refused.
+fn Model.act(edit self, act: Act) -> List<Office>? {
+  match act {
+    :sheet(source, cast, counts, has_reason) => {
+      given = Office.all.filter(it => counts[Int(it)] is not none)
+      changed = given.filter(it => @votes.get((it, source)) != counts[Int(it)])
+      moves_ballots = cast is not none and cast != @cast
+      touched = if moves_ballots { @offices() } else { changed }
+      amends_ballots = moves_ballots and @cast is not none
+      amended =
+        touched.filter(it => amends_ballots or (changed.has(it) and @votes.has((it, source))))
+      if given.any(it => not @offices().has(it)) { return none }
+      if touched.any(it => @settled.has(it)) { return none }
+      if not amended.is_empty() and not has_reason { return none }
+
+      for office in given {
+        @votes[(office, source)] = counts[Int(office)] else panic("it's given")
+      }
+
+      if cast is not none { @cast = cast }
+      if amended.is_empty() and has_reason { touched } else { amended }
+    }
+    :withdraw(source) => {
+      losers = @offices().filter(it => @cast is not none or @votes.has((it, source)))
+      if not @settled.is_empty() { return none }
+      @votes.retain(((_, from), _) => from != source)
+      @cast = none
+      losers
+    }
+    :settle(office) => {
+      (count, cast) = (try @votes.get((office, Source.tally)), try @cast)
+      if count * office.rows > cast * office.seats or not @settled.add(office) { return none }
+      [office]
+    }
+    :reopen(office) => if @settled.swap_remove(office) { [office] } else { none }
+    :join => if replace(edit @has_joined, true) { none } else { [] }
+  }
+}
+
+fn play(edit night: Election, act: Act) {
+  stamp = because("Checked")
+  match act {
+    :sheet(source, cast, counts, has_reason) => {
+      var given = Submission { name: "South", source, ballots_cast: cast }
+      for office in Office.all {
+        count = counts[Int(office)] else continue
+        given.parts[office.title] = Part { votes: List.filled(office.rows, count) }
+      }
+
+      night.enter([given], if has_reason { stamp } else { because("") })
+    }
+    :withdraw(source) =>
+      night.enter([Submission { name: "South", source, is_withdrawal: true }], stamp)
+    :settle(office) => night.settle(office.title, "South", :tally, stamp)
+    :reopen(office) => night.reopen(office.title, "South", stamp)
+    :join => night.add_precinct("Council", "south", because(""))
+  }
+}
+
+test "a precinct's contests have the figures, locks and reasons that the model has" (acts: Acts) {
+  var night = three_contests(), model = Model {}
+  for act in acts {
+    before = copy night
+    explained = model.act(act)
+    play(edit night, act) catch _ {
+      expect explained is none and night == before
+      continue
+    }
+
+    expect explained is not none
+    for office in model.offices() {
+      race = night.contests[Int(office)]
+      place = race.find("South") else panic("South votes in it")
+      expect place.figures.ballots_cast == model.cast
+      expect place.is_settled() == model.settled.has(office)
+      for source in Source.all {
+        expect place.figures.votes(source)?.get(0) == model.votes.get((office, source))
+      }
+
+      entries = race.log[before.contests[Int(office)].log.size..]
+      expect entries.any(entry => entry.stamp.reason != "") == (explained else []).has(office)
+    }
+
+    if before.poll_book["South"] is some(was) and was != model.cast {
+      line = "Ballots cast: {was} → {model.cast.map(now => "{now}") else "withdrawn"}"
+      for office in model.offices() {
+        race = night.contests[Int(office)]
+        last = narration.corrections(race.log).last() else panic("it's printed")
+        expect narration.changes(race.candidates, last.event).has(line)
+      }
+    }
+  }
+
+  expect json.decode<Election>(json.encode(night)) == night
+}
+
+fn tally(name: Str, title: Str, votes: Votes) -> Submission {
+  parts = Map.of_pairs([(Text(title), Part { votes })])
+  Submission { name, source: :tally, ballots_cast: 50, parts }
+}
+
+test "if the last of several submissions is refused, none of them is entered" {
+  var night = three_contests()
+  good = tally("North", "Council", [3, 2, 1])
+  expect night.enter([good, tally("South", "Levy", [3])], because("")) fails Refusal.wrong_rows
+  expect night == three_contests()
+}
+
+test "a refusal names each contest where the precinct is settled" {
+  var night = three_contests()
+  night.enter([tally("North", "Sheriff", [3, 2]), tally("North", "Levy", [4, 1])], because(""))
+  for title in ["Levy", "Sheriff"] { night.settle(title, "North", :tally, because("Agrees")) }
+
+  recount = Submission { name: "North", source: :phoned, ballots_cast: 51 }
+  expect night.enter([recount], because("Recounted")) fails Locked {
+    name: "North",
+    titles: ["Sheriff", "Levy"],
+  }
+}
