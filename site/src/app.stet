@@ -3,6 +3,7 @@ import icons { Icon }
 import widgets/dialog
 import widgets/toasts
 import ./contest { Contest }
+import ./election { Election }
 import ./sample
 import ./spreadsheet
 import ./store
@@ -32,8 +33,13 @@ claim never uses Storage.set except [
 ]
 
 // Second, none of those does another's job, so entering a tally can't settle it. The sample and the
-// preview work on contests of their own.
-claim never uses Contest.enter except [store.enter, store.enter_all, sample.night]
+// preview work on contests of their own. A precinct that joins a contest brings no votes with it.
+claim never uses Contest.enter except [
+  store.enter,
+  store.enter_all,
+  sample.night,
+  Election.share_ballots,
+]
 
 claim never uses Contest.settle except [
   store.settle,
@@ -52,7 +58,7 @@ claim never uses store.settle except [SettleForm]
 claim never uses store.reopen except [ReopenForm]
 claim never uses store.rename_candidate except [Settings]
 claim never uses store.offer_to_open except [NewContestDialog, Settings]
-claim before store.settle_agreeing(_) { dialog.confirm returned true }
+claim before store.settle_agreeing(_, _) { dialog.confirm returned true }
 
 table Screen | label: Str {
   desk       | "Desk"
@@ -65,22 +71,24 @@ var is_creating = false
 
 // The place in the page is kept in the query string, so that any static host can serve it.
 view Page(screen: Screen = :desk, edit precinct: Text = "") at "/" {
-  <title>"{screen.label} · {store.race.title}"</title>
+  race = store.night.contests[0]
+
+  <title>"{screen.label} · {race.title}"</title>
   <div class="shell">
     <TopBar current={screen}/>
-    // The key drops any half-filled form when another contest is opened, even by another tab.
+    // The key drops any half-filled form when another election is opened, even by another tab.
     <main class="flow" key={store.edition}>
-      <Heading screen={screen}/>
+      <Heading race={race} screen={screen}/>
       if store.is_unreadable {
         <p class="alert danger" role="alert">
           "The contest saved in this browser can't be read, so this is the sample. You can open a backup under Contest."
         </p>
       }
       match screen {
-        :desk => <Desk race={store.race} selected={edit @precinct}/>
-        :totals => <County race={store.race}/>
-        :log => <Corrections race={store.race}/>
-        :contest => <Settings race={store.race} on.create={@is_creating = true}/>
+        :desk => <Desk race={race} selected={edit @precinct}/>
+        :totals => <County race={race}/>
+        :log => <Corrections race={race}/>
+        :contest => <Settings race={race} on.create={@is_creating = true}/>
       }
     </main>
     if @is_creating { <NewContestDialog on.close={@is_creating = false}/> }
@@ -110,17 +118,17 @@ view TopBar(current: Screen) {
   </header>
 }
 
-view Heading(screen: Screen) {
+view Heading(race: Contest, screen: Screen) {
   var is_importing = false
 
   <header>
     <hgroup>
       <h1>
-        {store.race.title} if screen is :totals | :log { ": {screen.label.lower_ascii()}" }
+        {race.title} if screen is :totals | :log { ": {screen.label.lower_ascii()}" }
       </h1>
       <p>
         if store.is_sample { "An invented contest to practice on · " }
-        "Vote for {store.race.seats} · {store.race.precincts.size.with_noun("precinct", "precincts")}"
+        "Vote for {race.seats} · {race.precincts.size.with_noun("precinct", "precincts")}"
       </p>
     </hgroup>
     <div class="row screen-only">
@@ -133,7 +141,9 @@ view Heading(screen: Screen) {
         <button on.click={@is_importing = true}><Icon name={icons.sheet}/>"Import figures"</button>
       }
       if screen == :totals {
-        <button on.click={download_totals()}><Icon name={icons.download}/>"Download CSV"</button>
+        <button on.click={download_totals(race)}>
+          <Icon name={icons.download}/>"Download CSV"
+        </button>
       }
       if screen is :totals | :log {
         <button class="primary" on.click={Window.print()}>
@@ -143,10 +153,10 @@ view Heading(screen: Screen) {
     </div>
   </header>
   if @is_importing {
-    <ImportDialog race={store.race} on.close={@is_importing = false}/>
+    <ImportDialog race={race} on.close={@is_importing = false}/>
   }
 }
 
-fn download_totals() {
-  Files.download(File([spreadsheet.write_totals(store.race)], "{store.race.title} totals.csv"))
+fn download_totals(race: Contest) {
+  Files.download(File([spreadsheet.write_totals(race)], "{race.title} totals.csv"))
 }

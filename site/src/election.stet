@@ -6,7 +6,7 @@ import ./agreement
 import ./ballots { Count }
 import ./contest { Contest }
 import ./log { Stamp }
-import ./precinct { Choice, Sheet }
+import ./precinct { Choice, Figures, Precinct, Sheet }
 import ./refusal { Refusal }
 import ./submission { Submission }
 
@@ -50,6 +50,11 @@ pub fn Election.spellings(self) -> Map<Text, Text> {
   Map.of(@poll_book.keys(), name => (unicode.name_key(name), name))
 }
 
+// Whether the poll book has just the contests' precincts, each under one spelling.
+pub fn Election.lists_each_precinct_once(self) -> Bool {
+  @spellings().size == @poll_book.size and still_listed(@poll_book, @contests) == @poll_book
+}
+
 // Adds a contest that has the title, the seats and the lists of `plan`, and no votes.
 pub fn Election.add_contest(edit self, plan: Contest, stamp: Stamp) {
   claim if fails { identical(self, old self) }
@@ -71,7 +76,19 @@ pub fn Election.add_contest(edit self, plan: Contest, stamp: Stamp) {
 }
 
 // Gives a precinct that has just joined a contest the ballots cast that it has in its others.
-fn Election.share_ballots(self, edit race: Contest, name: Str, stamp: Stamp) {
+pub fn Election.share_ballots(self, edit race: Contest, name: Str, stamp: Stamp) {
+  proved require every p in race.precincts { p.name != name or p == Precinct { name } }
+  claim race.precincts.size == old race.precincts.size
+  claim every at, was in old race.precincts {
+    cast = if succeeds and was.name == name {
+      @poll_book.get(name) else none
+    } else {
+      was.figures.ballots_cast
+    }
+
+    race.precincts[at] == Precinct { ..was, figures: Figures { ..was.figures, ballots_cast: cast } }
+  }
+
   some(some(cast)) = @poll_book.get(name) else return
   race.enter(name, Sheet { source: :phoned, votes: none, ballots_cast: cast }, stamp)
   if @contests.any(other => other.find(name) is not none and other.awaits_new_ballots(name)) {

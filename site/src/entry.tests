@@ -86,7 +86,8 @@ test "an amendment is refused if another tab has settled the precinct meanwhile"
   first.type("Reason for the change", "Poll book")
   settle(second, "Millbrook", "Tally figures")
   first.click("Save")
-  expect problems(first) == ["That precinct is settled. Reopen it before changing it."]
+  expect problems(first)
+    == ["Millbrook is settled in Alder County Sheriff. Reopen it there before making this change."]
 }
 
 test "clearing the ballots cast is refused, and not quietly ignored" {

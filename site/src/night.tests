@@ -4,6 +4,7 @@ import ./backup
 import ./ballots { Count, Votes }
 import ./checks
 import ./contest { Contest }
+import ./election { Election }
 import ./fixtures { because }
 import ./narration
 import ./precinct { Choice, Sheet, Source }
@@ -101,7 +102,7 @@ test "the CSV and the backup are right after any night" (night: Night, has_two_s
     expect_csv(race, models)
   }
 
-  expect backup.read(backup.write(race)) == race
+  expect backup.read(backup.write(Election(race))) == Election(race)
   for item in ranking.worklist(race) {
     expect (verdict.stakes(race, item) is not none) == (item.status is :differs | :over_ballots)
     expect checks.run(race, item.place).any(check => check.outcome == :exceeded)

@@ -23,7 +23,7 @@ test "a yes about one contest doesn't erase another that has taken its place" {
   quick.click("Replace it")
   slow.click("Replace it")
   expect quick.is_visible("Open Dam")
-  expect slow.is_visible("Another tab has changed the contest, so it wasn't replaced.")
+  expect slow.is_visible("Another tab has changed the election, so it wasn't replaced.")
 }
 
 type Way = new_contest | sample | backup

@@ -1,4 +1,4 @@
-// The contest that's open, which is saved in this browser and is the same in all of its tabs.
+// The election, which is saved in this browser and is the same in all of its tabs.
 import json { Json }
 import router
 import storage
@@ -7,20 +7,33 @@ import widgets/dialog
 import widgets/toasts
 import ./agreement
 import ./contest { Contest }
+import ./election { Election }
 import ./log { Stamp }
-import ./precinct { Choice, Figures, Sheet }
+import ./precinct { Choice, Figures }
 import ./refusal { Refusal }
 import ./sample
-import ./spreadsheet
+import ./submission { Submission }
 
-// `edition` goes up each time that another contest is opened.
-data Saved { race: Contest, is_sample: Bool = false, edition: Int = 0 }
-Saved is Json
+// `edition` goes up each time that another election is opened.
+data Saved { night: Election, is_sample: Bool = false, edition: Int = 0 }
+
+Saved is Json {
+  is_saved = true
+  version = 2
+  fn upgrade(take old: SavedV1) -> Saved {
+    Saved { night: Election(old.race), is_sample: old.is_sample, edition: old.edition }
+  }
+}
+
+// This is what the page saved while it held one contest.
+data SavedV1 { race: Contest, is_sample: Bool = false, edition: Int = 0 }
+SavedV1 is Json
 
 // A save in the area :unsent survives a browser that's killed.
-live saved = storage.slot("contest", Saved { race: sample.night(), is_sample: true }, area: :unsent)
+live saved =
+  storage.slot("contest", Saved { night: sample_election(), is_sample: true }, area: :unsent)
 
-pub live race = @saved.value.race
+pub live night = @saved.value.night
 pub live is_sample = @saved.value.is_sample
 pub live is_unreadable = @saved.is_unreadable
 pub live edition = @saved.value.edition
@@ -30,78 +43,79 @@ pub live clerk = @initials.value
 
 pub fn set_clerk(name: Str) { @initials.set(name) }
 
-// `seen` is what the precinct had when the sheet's form was opened.
-pub fn enter(name: Str, sheet: Sheet, seen: Figures, reason: Str) {
+// `seen` is what the precinct had in each contest when the sheet's form was opened.
+pub fn enter(given: Submission, seen: Map<Text, Figures>, reason: Str) {
   stamp = stamp_now(reason)
   @saved.change(it => {
-    if it.race.precincts.any(p => p.name == name and p.figures.is_undone_by(sheet, seen)) {
+    if given.changes(it.night.contests).any(change => change.undoes_work_since(seen)) {
       fail Refusal.out_of_date
     }
 
-    it.race.enter(name, sheet, stamp)
+    it.night.enter([given], stamp)
   })
 }
 
-// If any row is refused, none is entered.
-pub fn enter_all(rows: [spreadsheet.Row], reason: Str) {
+pub fn enter_all(rows: [Submission], reason: Str) {
   stamp = stamp_now(reason)
-  @saved.change(it => for row in rows { it.race.enter(row.name, row.sheet, stamp) })
+  @saved.change(it => it.night.enter(rows, stamp))
 }
 
-pub fn settle(name: Str, choice: Choice, reason: Str) {
+pub fn settle(title: Str, name: Str, choice: Choice, reason: Str) {
   stamp = stamp_now(reason)
-  @saved.change(it => it.race.settle(name, choice, stamp))
+  @saved.change(it => it.night.settle(title, name, choice, stamp))
 }
 
-pub fn settle_agreeing(names: [Text]) {
+pub fn settle_agreeing(title: Str, names: [Text]) {
   stamp = stamp_now(agreement.reason)
-  @saved.change(it => agreement.settle(edit it.race, names, stamp))
+  @saved.change(it => it.night.settle_agreeing(title, names, stamp))
 }
 
-pub fn reopen(name: Str, reason: Str) {
+pub fn reopen(title: Str, name: Str, reason: Str) {
   stamp = stamp_now(reason)
-  @saved.change(it => it.race.reopen(name, stamp))
+  @saved.change(it => it.night.reopen(title, name, stamp))
 }
 
-pub fn add_precinct(name: Str) {
+pub fn add_precinct(title: Str, name: Str) {
   stamp = stamp_now("")
-  @saved.change(it => it.race.add_precinct(unicode.trim(name), stamp))
+  @saved.change(it => it.night.add_precinct(title, unicode.trim(name), stamp))
 }
 
-pub fn remove_precinct(name: Str) {
+pub fn remove_precinct(title: Str, name: Str) {
   stamp = stamp_now("")
-  @saved.change(it => it.race.remove_precinct(name, stamp))
+  @saved.change(it => it.night.remove_precinct(title, name, stamp))
 }
 
-pub fn rename_candidate(row: Size, name: Str, reason: Str) {
+pub fn rename_candidate(title: Str, row: Size, name: Str, reason: Str) {
   stamp = stamp_now(reason)
-  @saved.change(it => it.race.rename_candidate(row, unicode.trim(name), stamp))
+  @saved.change(it => it.night.rename_candidate(title, row, unicode.trim(name), stamp))
 }
+
+fn sample_election() -> Election { Election(sample.night()) }
 
 pub action open_sample() {
   skip if running
 
-  _ = await offer_to_open(sample.night(), as_sample: true)
+  _ = await offer_to_open(sample_election(), as_sample: true)
 }
 
-// Puts another contest in place of this one, and returns whether it did. It asks first, unless
+// Puts another election in place of this one, and returns whether it did. It asks first, unless
 // only the untouched sample would be lost.
-pub fn offer_to_open(other: Contest, as_sample: Bool = false) -> Bool {
-  asked_about = copy @race
-  question = "Replace “{@race.title}”?"
-  detail =
-    "Its figures and its log will be erased from this browser. Save a backup first to keep them."
-  if asked_about != sample.night()
+pub fn offer_to_open(other: Election, as_sample: Bool = false) -> Bool {
+  asked_about = copy @night
+  question = "Replace the whole election?"
+  titles = @night.contests.map(race => race.title).join("; ")
+  detail = "The figures and the logs of {titles} will be erased from this browser. Save a backup first to keep them."
+  if asked_about != sample_election()
       and not await dialog.confirm(question, detail, accept: "Replace it", is_destructive: true) {
     return false
   }
 
-  if @race != asked_about {
-    toasts.show("Another tab has changed the contest, so it wasn't replaced.", kind: :warning)
+  if @night != asked_about {
+    toasts.show("Another tab has changed the election, so it wasn't replaced.", kind: :warning)
     return false
   }
 
-  @saved.set(Saved { race: other, is_sample: as_sample, edition: @edition + 1 })
+  @saved.set(Saved { night: other, is_sample: as_sample, edition: @edition + 1 })
   router.push("/")
   true
 }

@@ -27,9 +27,23 @@ pub fn Locked.message(self) -> Text {
 
 pub fn Change.is_amendment(self) -> Bool { @place.figures.is_amended_by(@sheet) }
 
+// `seen` is what the precinct had in each contest when the sheet was filled in. A withdrawal that
+// another tab has already made would take the ballots cast that were entered after it.
+pub fn Change.undoes_work_since(self, seen: Map<Text, Figures>) -> Bool {
+  (now, then) = (@place.figures, seen.get(@title) else Figures {})
+  now.is_undone_by(@sheet, then) or (@sheet.withdraws_ballots and now.lacks_a_sheet_of(then))
+}
+
 pub fn Submission.ballots_after(self, known: Count?) -> Count? {
   if @is_withdrawal { return none }
   if @ballots_cast is none { known } else { @ballots_cast }
+}
+
+// A sheet of one contest, as the form and the import still give them.
+pub fn of_sheet(title: Text, name: Text, sheet: Sheet) -> Submission {
+  var given = Submission { name, source: sheet.source, ballots_cast: sheet.ballots_cast }
+  if sheet.votes is some(votes) { given.parts[title] = Part { votes, batches: sheet.batches } }
+  given
 }
 
 // The share of one contest, where the precinct has these figures so far.

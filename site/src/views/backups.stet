@@ -1,12 +1,11 @@
-// Saves the contest to a file, and opens one again.
+// Saves the election to a file, and opens one again.
 import browser
 import uploads
 import ../backup
-import ../contest { Contest }
 import ../store
 import ./inputs { Problem }
 
-pub view Backups(race: Contest) {
+pub view Backups() {
   var problem = ""
 
   action open(file: File) {
@@ -20,10 +19,14 @@ pub view Backups(race: Contest) {
     }
   }
 
+  fn save() {
+    first = store.night.contests[0].title
+    name: Text = if store.night.contests.size == 1 { first } else { "{first} and others" }
+    Files.download(File([backup.write(store.night)], "{name}.json"))
+  }
+
   <div class="row">
-    <button on.click={Files.download(File([backup.write(race)], "{race.title}.json"))}>
-      "Save a backup"
-    </button>
+    <button on.click={save()}>"Save a backup"</button>
     <uploads.FileButton accept=".json" multiple={false} on.files={for file in value { open(file) }}>
       "Open a backup"
     </uploads.FileButton>

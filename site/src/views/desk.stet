@@ -41,11 +41,11 @@ view SettleAgreeing(race: Contest) {
   action ask() {
     skip if running
 
-    names = copy @ready
+    (title, names) = (copy race.title, copy @ready)
     detail =
       "{names.join("; ")}. No count will change. The reason for each will be “{agreement.reason}”"
     if await dialog.confirm("Settle {names.size} precincts?", detail, accept: "Settle") {
-      store.settle_agreeing(names)
+      store.settle_agreeing(title, names)
     }
   }
 

@@ -6,7 +6,9 @@ import widgets/dialog
 import ../ballots { Count }
 import ../contest { Contest }
 import ../precinct { Batch, Precinct, Sheet, Source }
+import ../refusal { Refusal }
 import ../store
+import ../submission { Locked, Submission }
 import ./inputs { Draft, InitialsField, Problem, VoteFields }
 
 data BatchDraft { name: Text, counts: Draft }
@@ -43,8 +45,15 @@ pub view EntryDialog(race: Contest, place: Precinct, source: Source, on.close) {
       return
     }
 
-    store.enter(place.name, whole, @seen, if @needs_reason { @reason } else { "" }) catch refusal {
-      @problem = refusal.message
+    sent = submission.of_sheet(race.title, place.name, whole)
+    given = Submission { ..sent, is_withdrawal: whole.votes is none }
+    seen_in = Map.of_pairs([(race.title, @seen)])
+    store.enter(given, seen_in, if @needs_reason { @reason } else { "" }) catch refusal {
+      @problem = match refusal {
+        Refusal(it) => it.message
+        Locked(it) => it.message()
+      }
+
       return
     }
 

@@ -5,8 +5,10 @@ import widgets/dialog
 import widgets/toasts
 import ../contest { Contest }
 import ../precinct { Source }
+import ../refusal { Refusal }
 import ../spreadsheet { Row }
 import ../store
+import ../submission { Locked }
 import ./inputs { InitialsField, Problem }
 
 data Reading { rows: List<Row> = [], problem: Text = "" }
@@ -30,9 +32,13 @@ pub view ImportDialog(race: Contest, on.close) {
   }
 
   fn submit() {
-    rows = copy @reading.rows
+    rows = @reading.rows.map(row => submission.of_sheet(race.title, row.name, row.sheet))
     store.enter_all(rows, @reason) catch refusal {
-      @problem = refusal.message
+      @problem = match refusal {
+        Refusal(it) => it.message
+        Locked(it) => it.message()
+      }
+
       return
     }
 

@@ -1,5 +1,6 @@
 // The dialog that sets up a contest of one's own.
 import widgets/dialog
+import ../election { Election }
 import ../setup
 import ../store
 import ./inputs { Problem }
@@ -19,7 +20,7 @@ pub view NewContestDialog(on.close) {
       return
     }
 
-    if await store.offer_to_open(race) { await on.close() }
+    if await store.offer_to_open(Election(race)) { await on.close() }
   }
 
   <dialog.AlertDialog aria-label="New contest" on.close={on.close()}>

@@ -45,7 +45,7 @@ pub view Panel(race: Contest, item: Item, on.settled) {
 view Decision(race: Contest, place: Precinct, on.settled) {
   if place.choice is some(choice) {
     <Counted candidates={race.candidates} votes={place.counted() else []}/>
-    <ReopenForm place={place} choice={choice}/>
+    <ReopenForm title={race.title} place={place} choice={choice}/>
   } else if place.figures.tally is none {
     <p class="muted">{Refusal.needs_tally.message}</p>
   } else if place.figures.ballots_cast is none {

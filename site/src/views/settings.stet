@@ -13,7 +13,7 @@ pub view Settings(race: Contest, on.create) {
         "These are in the tally sheet's order. A change of spelling goes in the log."
       </p>
       for row, name in race.candidates key name {
-        <Candidate row={row} name={name} needs_reason={race.has_had_votes()}/>
+        <Candidate title={race.title} row={row} name={name} needs_reason={race.has_had_votes()}/>
       }
     </div>
     <Precincts race={race}/>
@@ -22,7 +22,7 @@ pub view Settings(race: Contest, on.create) {
       <p class="muted">
         "Your work is kept in this browser alone. A backup has every figure and the log."
       </p>
-      <Backups race={race}/>
+      <Backups/>
     </div>
     <div class="card stack">
       <h2>"Another contest"</h2>
@@ -37,13 +37,13 @@ pub view Settings(race: Contest, on.create) {
   </div>
 }
 
-view Candidate(row: Size, name: Str, needs_reason: Bool) {
+view Candidate(title: Str, row: Size, name: Str, needs_reason: Bool) {
   var typed: Text = name
   var reason = ""
   var problem = ""
 
   fn rename() {
-    store.rename_candidate(row, @typed, @reason) catch refusal { @problem = refusal.message }
+    store.rename_candidate(title, row, @typed, @reason) catch refusal { @problem = refusal.message }
   }
 
   <form on.submit={rename()} on.input={@problem = ""}>
@@ -61,7 +61,7 @@ view Precincts(race: Contest) {
   var problem = ""
 
   fn add() {
-    store.add_precinct(@typed) catch refusal {
+    store.add_precinct(race.title, @typed) catch refusal {
       @problem = refusal.message
       return
     }
@@ -71,7 +71,7 @@ view Precincts(race: Contest) {
   }
 
   fn remove(name: Str) {
-    store.remove_precinct(name) catch refusal { @problem = refusal.message }
+    store.remove_precinct(race.title, name) catch refusal { @problem = refusal.message }
   }
 
   <div class="card stack">

@@ -75,7 +75,7 @@ pub view SettleForm(race: Contest, place: Precinct, on.settled) {
       return
     })
 
-    store.settle(place.name, made, reason_for(place.name, @findings)) catch refusal {
+    store.settle(race.title, place.name, made, reason_for(place.name, @findings)) catch refusal {
       @problem = refusal.message
       return
     }
@@ -168,7 +168,7 @@ fn hint(race: Contest, place: Precinct, basis: Basis) -> Text {
   if place.figures.votes(source) == place.counted() { "Counted now" } else { "Changes the totals" }
 }
 
-pub view ReopenForm(place: Precinct, choice: Choice) {
+pub view ReopenForm(title: Str, place: Precinct, choice: Choice) {
   claim never uses store.reopen except [submit]
 
   var is_open = false
@@ -179,7 +179,7 @@ pub view ReopenForm(place: Precinct, choice: Choice) {
   fn keep_reason(text: Str) { @reasons_to_reopen[(store.edition, place.name)] = text }
 
   fn submit() {
-    store.reopen(place.name, @reason) catch refusal {
+    store.reopen(title, place.name, @reason) catch refusal {
       @problem = refusal.message
       return
     }
