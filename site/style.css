@@ -18,6 +18,7 @@
 dialog::backdrop { backdrop-filter: blur(6px) }
 form footer { flex-wrap: wrap }
 dialog textarea { max-height: 12rem }
+.switcher { max-width: min(18rem, 40vw); text-overflow: ellipsis }
 
 .report :is(td, thead *) { white-space: normal }
 

@@ -13,7 +13,7 @@ import ./views/county { County }
 import ./views/desk { Desk }
 import ./views/entry { EntryDialog }
 import ./views/importing { ImportDialog }
-import ./views/new_contest { NewContestDialog }
+import ./views/new_contest { NewElectionDialog }
 import ./views/settings { Settings }
 import ./views/settling { ReopenForm, SettleForm }
 
@@ -25,6 +25,8 @@ claim never uses Storage.set except [
   store.settle,
   store.settle_agreeing,
   store.reopen,
+  store.add_contest,
+  store.remove_contest,
   store.add_precinct,
   store.remove_precinct,
   store.rename_candidate,
@@ -57,8 +59,9 @@ claim never uses store.enter_all except [ImportDialog]
 claim never uses store.settle except [SettleForm]
 claim never uses store.reopen except [ReopenForm]
 claim never uses store.rename_candidate except [Settings]
-claim never uses store.offer_to_open except [NewContestDialog, Settings]
+claim never uses store.offer_to_open except [NewElectionDialog, Settings]
 claim before store.settle_agreeing(_, _) { dialog.confirm returned true }
+claim before store.remove_contest(_, _) { dialog.confirm returned true }
 
 table Screen | label: Str {
   desk       | "Desk"
@@ -69,42 +72,51 @@ table Screen | label: Str {
 
 var is_creating = false
 
-// The place in the page is kept in the query string, so that any static host can serve it.
-view Page(screen: Screen = :desk, edit precinct: Text = "") at "/" {
-  race = store.night.contests[0]
+// The place in the page is kept in the query string, so that any static host can serve it, and each
+// tab has its own open contest.
+view Page(screen: Screen = :desk, edit contest: Text = "", edit precinct: Text = "") at "/" {
+  live race = store.night.find(@contest) else store.night.contests[0]
+  live is_gone = @contest != "" and @contest != @race.title
 
-  <title>"{screen.label} · {race.title}"</title>
+  // Otherwise this tab would switch if another were to add a contest with that title.
+  task forget_removed_contest {
+    run while @is_gone
+
+    @contest = ""
+  }
+
+  <title>"{screen.label} · {@race.title}"</title>
   <div class="shell">
-    <TopBar current={screen}/>
-    // The key drops any half-filled form when another election is opened, even by another tab.
-    <main class="flow" key={store.edition}>
-      <Heading race={race} screen={screen}/>
+    <TopBar current={screen} title={@race.title} on.switch={@contest = value}/>
+    // The key drops any half-filled form when another contest or election takes this one's place.
+    <main class="flow" key={(store.edition, @race.title)}>
+      <Heading race={@race} screen={screen}/>
       if store.is_unreadable {
         <p class="alert danger" role="alert">
           "The contest saved in this browser can't be read, so this is the sample. You can open a backup under Contest."
         </p>
       }
       match screen {
-        :desk => <Desk race={race} selected={edit @precinct}/>
-        :totals => <County race={race}/>
-        :log => <Corrections race={race}/>
-        :contest => <Settings race={race} on.create={@is_creating = true}/>
+        :desk => <Desk race={@race} selected={edit @precinct}/>
+        :totals => <County race={@race}/>
+        :log => <Corrections race={@race}/>
+        :contest => <Settings race={@race} on.create={@is_creating = true} on.added={@contest = value}/>
       }
     </main>
-    if @is_creating { <NewContestDialog on.close={@is_creating = false}/> }
+    if @is_creating { <NewElectionDialog on.close={@is_creating = false}/> }
     <dialog.ConfirmDialog/>
     <toasts.ToastList/>
   </div>
 }
 
-view TopBar(current: Screen) {
+view TopBar(current: Screen, title: Text, on.switch: Text) {
   <header>
-    <a class="brand" href="/">
+    <a class="brand" href="/?contest={title}">
       <Icon name={icons.phone_incoming}/>"Phoned Results Against Tallies"
     </a>
     <nav>
       for screen in Screen.all {
-        <a href="/?screen={screen.name}" aria-current={if screen == current { "page" }}>
+        <a href="/?screen={screen.name}&contest={title}" aria-current={if screen == current { "page" }}>
           match screen {
             :desk => <Icon name={icons.list_checks}/>
             :totals => <Icon name={icons.sigma}/>
@@ -115,6 +127,13 @@ view TopBar(current: Screen) {
         </a>
       }
     </nav>
+    if store.night.contests.size > 1 {
+      <select class="switcher screen-only" aria-label="Open contest" value={title} on.change={on.switch(value)}>
+        for race in store.night.contests key race.title {
+          <option value={race.title}>{race.title}</option>
+        }
+      </select>
+    }
   </header>
 }
 
@@ -127,14 +146,14 @@ view Heading(race: Contest, screen: Screen) {
         {race.title} if screen is :totals | :log { ": {screen.label.lower_ascii()}" }
       </h1>
       <p>
-        if store.is_sample { "An invented contest to practice on · " }
+        if store.is_sample { "An invented election to practice on · " }
         "Vote for {race.seats} · {race.precincts.size.with_noun("precinct", "precincts")}"
       </p>
     </hgroup>
     <div class="row screen-only">
       if screen == :desk and store.is_sample {
         <button on.click={@is_creating = true}>
-          <Icon name={icons.plus}/>"Start a new contest"
+          <Icon name={icons.plus}/>"Start a new election"
         </button>
       }
       if screen == :desk {

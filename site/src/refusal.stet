@@ -17,7 +17,7 @@ pub table Refusal  | message: Str {
   has_figures      | "That precinct has figures, so it can't be removed."
   unknown_contest  | "That contest is no longer in the election."
   title_taken      | "Another contest already has that name."
-  has_had_votes    | "This contest has had votes, so it can't be removed."
+  has_had_votes    | "That contest has had votes, so it can't be removed."
   only_contest     | "An election needs at least one contest."
   last_precinct    | "A contest needs at least one precinct."
 }

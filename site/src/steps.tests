@@ -21,14 +21,27 @@ pub fn type_votes(tab: BrowserTab, legend: Str, votes: [Int], names: [Text] = sa
   for row, count in votes { tab.type("{legend}: {names[row]}", "{count}") }
 }
 
-pub fn start_contest(tab: BrowserTab, candidates: Str, precincts: Str, seats: Int = 1) {
-  tab.click("Start a new contest")
-  tab.type("Name of the contest", "Council")
+pub fn start_contest(tab: BrowserTab, candidates: Str, precincts: Str, seats: Int = 1, title: Str = "Council") {
+  tab.click("Start a new election")
+  create_contest(tab, title, candidates, precincts, seats)
+}
+
+// The new contest has all of the election's precincts, unless some are given.
+pub fn add_contest(tab: BrowserTab, title: Str, candidates: Str, precincts: Str? = none, seats: Int = 1) {
+  tab.click("Contest")
+  tab.click("Add a contest")
+  create_contest(tab, title, candidates, precincts, seats)
+}
+
+fn create_contest(tab: BrowserTab, title: Str, candidates: Str, precincts: Str?, seats: Int) {
+  tab.type("Name of the contest", title)
   tab.type("Candidates", candidates)
   tab.type("Seats", "{seats}")
-  tab.type("Precincts", precincts)
+  if precincts is some(lines) { tab.type("Precincts", lines) }
   tab.click("Create the contest")
 }
+
+pub fn switch_to(tab: BrowserTab, title: Str) { tab.type("Open contest", title) }
 
 // Enters a sheet in a contest whose candidates are Ann, Bo and perhaps Cy.
 pub fn enter(

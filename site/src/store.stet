@@ -75,6 +75,19 @@ pub fn reopen(title: Str, name: Str, reason: Str) {
   @saved.change(it => it.night.reopen(title, name, stamp))
 }
 
+pub fn add_contest(plan: Contest) {
+  stamp = stamp_now("")
+  @saved.change(it => it.night.add_contest(plan, stamp))
+}
+
+// `seen_edition` is the election that staff were asked about, which another tab may have replaced.
+pub fn remove_contest(title: Str, seen_edition: Int) {
+  @saved.change(it => {
+    if it.edition != seen_edition { fail Refusal.unknown_contest }
+    it.night.remove_contest(title)
+  })
+}
+
 pub fn add_precinct(title: Str, name: Str) {
   stamp = stamp_now("")
   @saved.change(it => it.night.add_precinct(title, unicode.trim(name), stamp))

@@ -47,7 +47,7 @@ fn fill_in(tab: BrowserTab, form: Form) -> Text {
       "Reopen Fire Station"
     }
     :new_contest => {
-      tab.click("Start a new contest")
+      tab.click("Start a new election")
       tab.type("Name of the contest", "Council")
       tab.type("Candidates", "Ann\nBo")
       tab.type("Precincts", "Mill")

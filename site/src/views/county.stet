@@ -7,13 +7,13 @@ import ../totals
 import ./standing { Bars }
 import ./worklist { StatusBadge }
 
-pub data Line { name: Text, status: Status, basis: Text, votes: List<Int>, ballots_cast: Int? }
+pub data Line { contest: Text, name: Text, status: Status, basis: Text, votes: List<Int>, ballots_cast: Int? }
 pub Line is fields.Fields
 
 pub view County(race: Contest) {
   var sort = ""
 
-  live lines = race.precincts.map(place => line_for(place, race.seats))
+  live lines = race.precincts.map(place => line_for(race, place))
   live columns = columns_for(race.candidates)
 
   // Every row goes on one page, to be printed.
@@ -39,7 +39,7 @@ pub view County(race: Contest) {
 
 view Cell(line: Line, field: Text) {
   match field {
-    "name" => <a href="/?precinct={line.name}">{line.name}</a>
+    "name" => <a href="/?contest={line.contest}&precinct={line.name}">{line.name}</a>
     "status" => <StatusBadge status={line.status}/>
     "basis" => "{line.basis}"
     "ballots_cast" => "{figure(line.ballots_cast)}"
@@ -68,10 +68,11 @@ view Sum(label: Str, votes: List<Int>) {
 
 fn figure(count: Int?) -> Text { count?.with_commas() else "–" }
 
-fn line_for(place: Precinct, seats: Size) -> Line {
+fn line_for(race: Contest, place: Precinct) -> Line {
   Line {
+    contest: race.title,
     name: place.name,
-    status: place.status(seats),
+    status: place.status(race.seats),
     basis: place.basis(),
     votes: (place.counted() else []).map(count => Int(count)),
     ballots_cast: place.figures.ballots_cast,

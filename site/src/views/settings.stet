@@ -1,11 +1,13 @@
-// The screen for mending a contest's lists, and for putting another contest in its place.
+// The screen for mending a contest's lists, adding and removing contests, and starting afresh.
+import widgets/dialog
 import widgets/toasts
 import ../contest { Contest }
 import ../store
 import ./backups { Backups }
 import ./inputs { Problem }
+import ./new_contest { AddContestDialog }
 
-pub view Settings(race: Contest, on.create) {
+pub view Settings(race: Contest, on.create, on.added: Text) {
   <div class="settings">
     <div class="card stack">
       <h2>"Candidates"</h2>
@@ -17,20 +19,21 @@ pub view Settings(race: Contest, on.create) {
       }
     </div>
     <Precincts race={race}/>
+    <Contests on.added={on.added(value)}/>
     <div class="card stack">
       <h2>"Backup"</h2>
       <p class="muted">
-        "Your work is kept in this browser alone. A backup has every figure and the log."
+        "Your work is kept in this browser alone. A backup has every contest, with its figures and its log."
       </p>
       <Backups/>
     </div>
     <div class="card stack">
-      <h2>"Another contest"</h2>
+      <h2>"Start afresh"</h2>
       <p class="muted">
-        "The page holds one contest at a time, so these replace the one that's open."
+        "These replace the whole election, with all of its contests."
       </p>
       <div class="row">
-        <button on.click={on.create()}>"Start a new contest"</button>
+        <button on.click={on.create()}>"Start a new election"</button>
         <button on.click={store.open_sample()}>"Start the sample afresh"</button>
       </div>
     </div>
@@ -76,7 +79,7 @@ view Precincts(race: Contest) {
 
   <div class="card stack">
     <h2>"Precincts"</h2>
-    <p class="muted">"A precinct can be removed only while it has no figures."</p>
+    <p class="muted">"A precinct can be removed only while it has no votes in this contest."</p>
     <ul class="precincts" tabindex="-1">
       for place in race.precincts {
         <li>
@@ -95,4 +98,42 @@ view Precincts(race: Contest) {
     </form>
     <Problem message={@problem}/>
   </div>
+}
+
+view Contests(on.added: Text) {
+  var is_adding = false
+  var problem = ""
+
+  action remove(race: Contest) {
+    skip if running
+
+    @problem = store.night.obstacle_to_removing(race)?.message else ""
+    if @problem != "" { return }
+
+    edition = store.edition
+    detail = "Its lists and its log will be erased. The other contests are kept."
+    if await dialog.confirm("Remove “{race.title}”?", detail, accept: "Remove it", is_destructive: true) {
+      store.remove_contest(race.title, edition) catch refusal { @problem = refusal.message }
+    }
+  }
+
+  <div class="card stack">
+    <h2>"Contests"</h2>
+    <p class="muted">"A contest can be removed only if it has never had votes."</p>
+    <ul class="list contests">
+      for race in store.night.contests key race.title {
+        <li>
+          <div>{race.title}</div>
+          <button class="link" aria-label="Remove the contest {race.title}" on.click={remove(race)}>
+            "Remove"
+          </button>
+        </li>
+      }
+    </ul>
+    <Problem message={@problem}/>
+    <div class="row"><button on.click={@is_adding = true}>"Add a contest"</button></div>
+  </div>
+  if @is_adding {
+    <AddContestDialog on.added={on.added(value)} on.close={@is_adding = false}/>
+  }
 }

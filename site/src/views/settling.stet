@@ -20,24 +20,29 @@ data Draft { text: Text, findings: Text }
 // `figures` is what the precinct had when the counts were typed.
 data Correction { counts: inputs.Draft, figures: Figures }
 
+// A precinct in one contest of one election.
+data Spot { edition: Int, title: Text, name: Text }
+
+fn spot_of(title: Str, name: Str) -> Spot { Spot { edition: store.edition, title, name } }
+
 // What's half written is kept while staff turn to another precinct, as when the phone rings.
-var reasons = Map<(Int, Text), Draft>()
-var corrections = Map<(Int, Text), Correction>()
-var reasons_to_reopen = Map<(Int, Text), Text>()
+var reasons = Map<Spot, Draft>()
+var corrections = Map<Spot, Correction>()
+var reasons_to_reopen = Map<Spot, Text>()
 
 // Quoted findings go once the checks say something else, or the log would print a stale charge.
-fn reason_for(name: Text, findings: Str) -> Text {
-  draft = @reasons.get((store.edition, name)) else return ""
+fn reason_for(spot: Spot, findings: Str) -> Text {
+  draft = @reasons.get(spot) else return ""
   if draft.findings == findings or draft.findings == "" { return draft.text }
   draft.text.replace(draft.findings, "").trim()
 }
 
-fn set_reason(name: Text, text: Str, findings: Str) {
-  @reasons[(store.edition, name)] = Draft { text, findings }
+fn set_reason(spot: Spot, text: Str, findings: Str) {
+  @reasons[spot] = Draft { text, findings }
 }
 
-fn counts_for(name: Text, figures: Figures, rows: Size) -> inputs.Draft {
-  if @corrections.get((store.edition, name)) is some(kept) and kept.figures == figures {
+fn counts_for(spot: Spot, figures: Figures, rows: Size) -> inputs.Draft {
+  if @corrections.get(spot) is some(kept) and kept.figures == figures {
     return kept.counts
   }
 
@@ -48,9 +53,10 @@ pub view SettleForm(race: Contest, place: Precinct, on.settled) {
   claim never uses store.settle except [submit]
 
   var basis: Basis? = none
-  var counts = counts_for(place.name, place.figures, race.candidates.size)
+  var counts = counts_for(spot_of(race.title, place.name), place.figures, race.candidates.size)
   var problem = ""
 
+  live spot = spot_of(race.title, place.name)
   live choice = if @basis is some(picked) { choice_for(picked, @counts) } else { none }
   live obstacle = if @choice is some(made) { race.obstacle(place.figures, made) } else { none }
   live figures = place.figures
@@ -61,12 +67,12 @@ pub view SettleForm(race: Contest, place: Precinct, on.settled) {
     restart on @figures
 
     @basis = none
-    @counts = counts_for(place.name, @figures, race.candidates.size)
+    @counts = counts_for(@spot, @figures, race.candidates.size)
   }
 
   fn note_typing() {
     @problem = ""
-    @corrections[(store.edition, place.name)] = Correction { counts: @counts, figures: @figures }
+    @corrections[@spot] = Correction { counts: @counts, figures: @figures }
   }
 
   fn submit() {
@@ -75,13 +81,13 @@ pub view SettleForm(race: Contest, place: Precinct, on.settled) {
       return
     })
 
-    store.settle(race.title, place.name, made, reason_for(place.name, @findings)) catch refusal {
+    store.settle(race.title, place.name, made, reason_for(@spot, @findings)) catch refusal {
       @problem = refusal.message
       return
     }
 
-    set_reason(place.name, "", @findings)
-    _ = @corrections.swap_remove((store.edition, place.name))
+    set_reason(@spot, "", @findings)
+    _ = @corrections.swap_remove(@spot)
     toasts.show("{place.name} is settled on the {made.noun()}.", kind: :success)
     on.settled()
   }
@@ -96,7 +102,7 @@ pub view SettleForm(race: Contest, place: Precinct, on.settled) {
     } else if @choice is some(made) and verdict.preview(race, place.name, made) is some(headline) {
       <p class="preview" role="status">"Once this is settled, {headline}."</p>
     }
-    <ReasonField name={place.name} findings={@findings} on.quote={@problem = ""}/>
+    <ReasonField spot={@spot} findings={@findings} on.quote={@problem = ""}/>
     <Problem message={@problem}/>
     <footer>
       <InitialsField/>
@@ -123,11 +129,11 @@ view Options(race: Contest, place: Precinct, edit basis: Basis?) {
   </fieldset>
 }
 
-view ReasonField(name: Text, findings: Str, on.quote) {
-  live reason = reason_for(name, findings)
+view ReasonField(spot: Spot, findings: Str, on.quote) {
+  live reason = reason_for(spot, findings)
 
   fn quote() {
-    set_reason(name, "{@reason} {findings}".trim(), findings)
+    set_reason(spot, "{@reason} {findings}".trim(), findings)
     on.quote()
     Window.focus("reason")
   }
@@ -138,7 +144,7 @@ view ReasonField(name: Text, findings: Str, on.quote) {
       id="reason"
       placeholder="What you checked, and who confirmed it"
       value={@reason}
-      on.input={set_reason(name, value, findings)}
+      on.input={set_reason(spot, value, findings)}
     ></textarea>
   </label>
   if not @reason.contains(findings) {
@@ -174,9 +180,10 @@ pub view ReopenForm(title: Str, place: Precinct, choice: Choice) {
   var is_open = false
   var problem = ""
 
-  live reason = @reasons_to_reopen.get((store.edition, place.name)) else ""
+  live spot = spot_of(title, place.name)
+  live reason = @reasons_to_reopen.get(@spot) else ""
 
-  fn keep_reason(text: Str) { @reasons_to_reopen[(store.edition, place.name)] = text }
+  fn keep_reason(text: Str) { @reasons_to_reopen[@spot] = text }
 
   fn submit() {
     store.reopen(title, place.name, @reason) catch refusal {
