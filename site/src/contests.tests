@@ -1,6 +1,6 @@
 // Adding, removing and switching contests.
 import test_tabs { BrowserTab, css, open_tab }
-import ./steps { add_contest, enter, problems, start_contest, switch_to, totals_shown }
+import ./steps { add_contest, enter, problems, start_contest, switch_to, totals_shown, type_votes }
 
 with test_tabs
 
@@ -64,7 +64,9 @@ test "a yes doesn't remove a contest that another tab has given votes, or has re
     quick.click("Replace it")
     add_contest(quick, "Levy", "Yes\nNo")
   } else {
-    enter(quick, "Mill", "phoned figures", [3, 2])
+    quick.click("Enter the phoned figures")
+    type_votes(quick, "Council", [3, 2], names: ["Ann", "Bo"])
+    quick.click("Save")
   }
 
   slow.click("Remove it")

@@ -41,6 +41,11 @@ pub fn Election.find(self, title: Str) -> read Contest? {
   @contests.first_where(race => race.title == title)
 }
 
+// A precinct as it is in each of its contests.
+pub fn Election.places(self, name: Str) -> List<Precinct> {
+  @contests.filter_map(race => race.find(name))
+}
+
 fn Election.place_of(self, title: Str) -> Size {
   @contests.find_where(race => race.title == title) else fail Refusal.unknown_contest
 }

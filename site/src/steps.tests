@@ -91,3 +91,30 @@ pub fn rename(tab: BrowserTab, number: Int, from: Str, to: Str, reason: Str? = n
   if reason is some(typed) { tab.type("Reason for renaming {from}", typed) }
   tab.click("Rename {from}")
 }
+
+// Starts an election of Sheriff, Council and Levy, with no figures, and opens Sheriff's desk. South
+// doesn't vote for the council.
+pub fn start_three_contests(tab: BrowserTab) {
+  start_contest(tab, "Ann\nBo", "North\nSouth", title: "Sheriff")
+  add_contest(tab, "Council", "Cy\nDi\nEd", precincts: "North", seats: 2)
+  add_contest(tab, "Levy", "Yes\nNo")
+  switch_to(tab, "Sheriff")
+  tab.click("Desk")
+}
+
+// Fills in North's call for Sheriff and Council, and leaves the form open.
+pub fn type_north_call(tab: BrowserTab) {
+  tab.click("Open North")
+  tab.click("Enter the phoned figures")
+  tab.type("Ballots cast", "570")
+  type_votes(tab, "Sheriff", [310, 250], names: ["Ann", "Bo"])
+  type_votes(tab, "Council", [400, 380, 350], names: ["Cy", "Di", "Ed"])
+}
+
+// Visits Sheriff, Council and Levy on the screen that's open, and returns what each shows there.
+pub fn in_each(tab: BrowserTab, selector: Str) -> List<Text> {
+  ["Sheriff", "Council", "Levy"].map(title => {
+    switch_to(tab, title)
+    tab.texts(css(selector)).join(" / ")
+  })
+}

@@ -5,15 +5,15 @@ import ../contest { Contest }
 import ../diagnosis { Finding }
 import ../precinct { Figures, Precinct, Source }
 
-pub view Comparison(race: Contest, place: Precinct, on.enter: Source) {
+pub view Comparison(race: Contest, place: Precinct, is_locked: Bool, on.enter: Source) {
   <div class="comparison">
-    <Paper race={race} place={place} source={:phoned} on.enter={on.enter(:phoned)}/>
+    <Paper race={race} place={place} is_locked={is_locked} source={:phoned} on.enter={on.enter(:phoned)}/>
     <Threads figures={place.figures} rows={race.candidates.size} seats={race.seats}/>
-    <Paper race={race} place={place} source={:tally} on.enter={on.enter(:tally)}/>
+    <Paper race={race} place={place} is_locked={is_locked} source={:tally} on.enter={on.enter(:tally)}/>
   </div>
 }
 
-view Paper(race: Contest, place: Precinct, source: Source, on.enter) {
+view Paper(race: Contest, place: Precinct, is_locked: Bool, source: Source, on.enter) {
   figures = place.figures
   verb = if figures.votes(source) is none { "Enter" } else { "Amend" }
 
@@ -21,7 +21,7 @@ view Paper(race: Contest, place: Precinct, source: Source, on.enter) {
     <header>
       <Icon name={if source == :phoned { icons.phone } else { icons.signature }}/>
       <h3>{source.title}</h3>
-      if not place.is_settled() {
+      if not is_locked {
         <button
           class="small"
           class.ghost={verb == "Amend"}

@@ -1,54 +1,55 @@
-// The dialog for copying in one call or one tally sheet. It doesn't show the other source's
-// figures, so that a clerk types what's in front of them and not what they expect.
+// The dialog for copying in one call or one tally sheet, for all of a precinct's contests. It
+// doesn't show the other source's figures, so that a clerk types what's in front of them and not
+// what they expect.
 import icons { Icon }
 import unicode
 import widgets/dialog
 import ../ballots { Count }
 import ../contest { Contest }
-import ../precinct { Batch, Precinct, Sheet, Source }
+import ../precinct { Batch, Precinct, Source }
 import ../refusal { Refusal }
 import ../store
-import ../submission { Locked, Submission }
+import ../submission { Locked, Part, Submission }
 import ./inputs { Draft, InitialsField, Problem, VoteFields }
 
 data BatchDraft { name: Text, counts: Draft }
 
-pub view EntryDialog(race: Contest, place: Precinct, source: Source, on.close) {
+// One contest's fields. `seen` is the precinct as it was there when the form was opened.
+data Section { title: Text, seen: Precinct, counts: Draft, batches: List<BatchDraft> }
+
+pub view EntryDialog(place: Precinct, source: Source, on.close) {
   claim never uses store.enter except [save]
 
   // The fields start from these, and don't follow what another tab does to the precinct.
-  var seen = place.figures
-  var counts = inputs.draft_of(place.figures.votes(source), race.candidates.size)
+  var sections = store.night.contests.filter_map(race => section_of(race, place.name, source))
+  var seen_cast = place.figures.ballots_cast
   var cast = place.figures.ballots_cast
-  var batches = if source == :tally {
-    place.figures.batches.map(batch_draft)
-  } else {
-    List<BatchDraft>()
-  }
-
   var reason = ""
   var problem = ""
 
-  live sheet = sheet_of(source, @counts, @cast, @batches)
-  live was_entered = place.figures.votes(source) is not none
-  live needs_reason = @was_entered or (@sheet is some(typed) and place.figures.is_amended_by(typed))
+  live typed = Submission { name: place.name, source, ballots_cast: @cast, parts: parts_of(@sections) }
+  live was_entered = store.night.places(place.name).any(p => p.figures.votes(source) is not none)
+  live needs_reason = @was_entered or @typed.changes(store.night.contests).any(it => it.is_amendment())
+  live has_several = store.night.contests.size > 1
   live title = "{place.name}: {source.noun}"
 
-  fn save(typed: Sheet?) {
-    whole = typed else {
-      @problem = inputs.fill_every_row
-      return
-    }
-
-    if whole.votes is not none and @cast is none and @seen.ballots_cast is some(known) {
+  fn submit() {
+    if @sections.first_where(it => it.is_unfinished(source)) is some(section) {
+      @problem = "{if @has_several { "{section.title}: " } else { "" }}{inputs.fill_every_row}"
+    } else if @cast is none and @seen_cast is some(known) {
       @problem = "The ballots cast are already in as {known.with_commas()}. They can be amended, but not left blank."
-      return
+    } else if @typed.parts.is_empty() and @cast == @seen_cast {
+      @problem = inputs.fill_every_row
+    } else {
+      save(copy @typed)
     }
+  }
 
-    sent = submission.of_sheet(race.title, place.name, whole)
-    given = Submission { ..sent, is_withdrawal: whole.votes is none }
-    seen_in = Map.of_pairs([(race.title, @seen)])
-    store.enter(given, seen_in, if @needs_reason { @reason } else { "" }) catch refusal {
+  fn withdraw() { save(Submission { name: place.name, source, is_withdrawal: true }) }
+
+  fn save(given: Submission) {
+    seen = Map.of(@sections, section => (section.title, section.seen.figures))
+    store.enter(given, seen, if @needs_reason { @reason } else { "" }) catch refusal {
       @problem = match refusal {
         Refusal(it) => it.message
         Locked(it) => it.message()
@@ -61,16 +62,19 @@ pub view EntryDialog(race: Contest, place: Precinct, source: Source, on.close) {
   }
 
   <dialog.AlertDialog aria-label={@title} on.close={on.close()}>
-    <form on.submit={save(@sheet)} on.input={@problem = ""}>
+    <form on.submit={submit()} on.input={@problem = ""}>
       <h2>{@title}</h2>
-      <VoteFields legend="Votes" candidates={race.candidates} counts={edit @counts}/>
       <label class="cast">
         <span>"Ballots cast" <small>"From the poll book"</small></span>
         <input inputmode="numeric" autocomplete="off" aria-label="Ballots cast" value={edit @cast}/>
       </label>
-      <RunningTotal counts={@counts} cast={@cast} seats={race.seats}/>
+      for at, _ in @sections key at {
+        <ContestFields section={edit @sections[at]} source={source} cast={@cast} is_named={@has_several}/>
+      }
       if source == :tally {
-        <Batches candidates={race.candidates} drafts={edit @batches}/>
+        <small>
+          "Subtotals are optional. They help to spot a batch counted twice, and are never added to the votes."
+        </small>
       }
       if @needs_reason {
         <label>"Reason for the change" <input autocomplete="off" value={edit @reason}/></label>
@@ -83,14 +87,35 @@ pub view EntryDialog(race: Contest, place: Precinct, source: Source, on.close) {
       </footer>
       if @was_entered {
         <div class="withdraw">
-          <button type="button" class="link" on.click={save(Sheet { source, votes: none })}>
+          <button type="button" class="link" on.click={withdraw()}>
             "Wrong precinct? Withdraw these figures"
           </button>
           <small>"This withdraws the ballots cast too, whichever sheet gave them."</small>
+          if @sections.size > 1 { <small>"It applies to every contest above."</small> }
         </div>
       }
     </form>
   </dialog.AlertDialog>
+}
+
+// With several contests, each field's label has the title, since two may have the same candidates.
+view ContestFields(edit section: Section, source: Source, cast: Count?, is_named: Bool) {
+  title = @section.title
+
+  <div class="contest">
+    if @section.seen.is_settled() {
+      <h3>{title}</h3>
+      <p class="muted">"Locked, since {@section.seen.name} is settled in {title}."</p>
+    } else if store.night.find(title) is some(race) and race.candidates.size == @section.counts.size {
+      <VoteFields legend={if is_named { title } else { "Votes" }} candidates={race.candidates} counts={edit @section.counts}/>
+      <RunningTotal counts={@section.counts} cast={cast} seats={race.seats}/>
+      if source == :tally {
+        <Batches of={if is_named { " for {title}" } else { "" }} candidates={race.candidates} drafts={edit @section.batches}/>
+      }
+    } else {
+      <p class="muted">"{title} has been removed in another tab."</p>
+    }
+  </div>
 }
 
 // Figures that can't be right may still be saved, since they're what was reported.
@@ -106,7 +131,8 @@ view RunningTotal(counts: Draft, cast: Count?, seats: Size) {
   </p>
 }
 
-view Batches(candidates: List<Text>, edit drafts: List<BatchDraft>) {
+// `of` ends each label.
+view Batches(of: Str, candidates: List<Text>, edit drafts: List<BatchDraft>) {
   fn add() {
     @drafts.push(BatchDraft { name: "", counts: inputs.draft_of(none, candidates.size) })
   }
@@ -115,27 +141,24 @@ view Batches(candidates: List<Text>, edit drafts: List<BatchDraft>) {
     <div class="batch">
       <div class="row">
         <input
-          aria-label="Name of batch {at + 1}"
+          aria-label="Name of batch {at + 1}{of}"
           placeholder="Name, such as Mail"
           value={edit @drafts[at].name}
         />
         <button
           type="button"
           class="ghost icon"
-          aria-label="Remove batch {at + 1}"
+          aria-label="Remove batch {at + 1}{of}"
           on.click={_ = @drafts.remove(at)}
         >
           <Icon name={icons.x}/>
         </button>
       </div>
-      <VoteFields legend="Batch {at + 1}" candidates={candidates} counts={edit @drafts[at].counts}/>
+      <VoteFields legend="Batch {at + 1}{of}" candidates={candidates} counts={edit @drafts[at].counts}/>
     </div>
   }
   <div class="add-batch">
-    <button type="button" class="small" on.click={add()}>"Add a batch subtotal"</button>
-    <small>
-      "Subtotals are optional. They help to spot a batch counted twice, and are never added to the votes."
-    </small>
+    <button type="button" class="small" on.click={add()}>"Add a batch subtotal{of}"</button>
   </div>
 }
 
@@ -143,13 +166,31 @@ fn batch_draft(batch: Batch) -> BatchDraft {
   BatchDraft { name: batch.name, counts: batch.votes.map(count => some(count)) }
 }
 
+fn section_of(race: Contest, name: Str, source: Source) -> Section? {
+  seen = try race.find(name)
+  counts = inputs.draft_of(seen.figures.votes(source), race.candidates.size)
+  batches: List<BatchDraft> = if source == :tally { seen.figures.batches.map(batch_draft) } else { [] }
+  Section { title: race.title, seen, counts, batches }
+}
+
 // Returns none while any count is blank.
-fn sheet_of(source: Source, counts: Draft, cast: Count?, drafts: [BatchDraft]) -> Sheet? {
+fn Section.part(self) -> Part? {
   var batches = List<Batch>()
-  for at, draft in drafts {
+  for at, draft in @batches {
     name: Text = if draft.name.is_blank() { "Batch {at + 1}" } else { unicode.trim(draft.name) }
     batches.push(Batch { name, votes: try inputs.complete(draft.counts) })
   }
 
-  Sheet { source, votes: try inputs.complete(counts), ballots_cast: cast, batches }
+  Part { votes: try inputs.complete(@counts), batches }
+}
+
+// Only a contest that doesn't have this sheet yet may be left wholly blank.
+fn Section.is_unfinished(self, source: Source) -> Bool {
+  is_blank = @counts.all(count => count is none) and @batches.is_empty()
+  @part() is none and not (is_blank and @seen.figures.votes(source) is none)
+}
+
+fn parts_of(sections: [Section]) -> Map<Text, Part> {
+  open = sections.filter(section => not section.seen.is_settled())
+  Map.of_pairs(open.filter_map(section => (section.title, try section.part())))
 }

@@ -5,6 +5,7 @@ import ../contest { Contest }
 import ../precinct { Precinct, Source }
 import ../ranking { Item }
 import ../refusal { Refusal }
+import ../store
 import ../verdict
 import ./checklist { Checklist }
 import ./comparison { Comparison }
@@ -16,6 +17,9 @@ import ./worklist { StatusBadge }
 pub view Panel(race: Contest, item: Item, on.settled) {
   var entering: Source? = none
 
+  // A sheet can be entered while any of the precinct's contests is open.
+  live is_locked = store.night.places(item.name).all(place => place.is_settled())
+
   <article class="panel card">
     <header>
       <div class="row">
@@ -24,7 +28,7 @@ pub view Panel(race: Contest, item: Item, on.settled) {
       </div>
       if verdict.stakes(race, item) is some(stakes) { <p class="stakes">{stakes}</p> }
     </header>
-    <Comparison race={race} place={item.place} on.enter={@entering = value}/>
+    <Comparison race={race} place={item.place} is_locked={@is_locked} on.enter={@entering = value}/>
     if item.status != :unreported {
       <Checklist results={checks.run(race, item.place)}/>
     }
@@ -34,7 +38,6 @@ pub view Panel(race: Contest, item: Item, on.settled) {
   if @entering is some(source) {
     <EntryDialog
       key="{item.name} {source.name}"
-      race={race}
       place={item.place}
       source={source}
       on.close={@entering = none}

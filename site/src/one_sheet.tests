@@ -1,0 +1,142 @@
+// The form that takes a call or a tally for all of a precinct's contests.
+import test_tabs { BrowserTab, css, open_tab }
+import ./steps {
+  in_each, problems, settle, start_three_contests, switch_to, type_north_call, type_votes,
+}
+
+with test_tabs
+
+const fill_every_row = "Enter a figure for every candidate, with 0 for no votes."
+
+fn open_call() -> BrowserTab {
+  tab = open_tab("/")
+  start_three_contests(tab)
+  type_north_call(tab)
+  tab
+}
+
+fn statuses(tab: BrowserTab) -> List<Text> { in_each(tab, ".panel header .badge") }
+
+test "a contest that's partly filled refuses the sheet, and one that's blank is passed over" {
+  tab = open_call()
+  expect tab.texts(css("dialog :is(.cast small, legend)"))
+    == ["From the poll book", "Sheriff", "Council", "Levy"]
+  tab.type("Council: Ed", "")
+  tab.click("Save")
+  expect problems(tab) == ["Council: {fill_every_row}"]
+  expect statuses(open_tab("/?precinct=North")).all(status => status == "Unsettled: no figures")
+
+  tab.type("Council: Ed", "350")
+  tab.click("Save")
+  expect statuses(tab)
+    == ["Unsettled: awaiting tally", "Unsettled: awaiting tally", "Unsettled: no figures"]
+  tab.click("Open South")
+  tab.click("Enter the phoned figures")
+  expect tab.texts(css("dialog legend")) == ["Sheriff", "Levy"]
+  tab.click("Save")
+  expect problems(tab) == [fill_every_row]
+}
+
+test "a contest whose figures are all mistyped isn't taken for a blank one" {
+  tab = open_call()
+  for name in ["Yes", "No"] { tab.type("Levy: {name}", "29o") }
+
+  tab.click("Save")
+  expect tab.is_visible("Save")
+  expect open_tab("/?precinct=North").is_visible("Unsettled: no figures")
+}
+
+test "a contest can't be left blank if it has the sheet already, or has a subtotal" {
+  tab = open_call()
+  tab.click("Save")
+  tab.click("Amend the phoned figures")
+  for name in ["Ann", "Bo"] { tab.type("Sheriff: {name}", "") }
+
+  tab.click("Save")
+  expect problems(tab) == ["Sheriff: {fill_every_row}"]
+  tab.click("Cancel")
+
+  tab.click("Enter the signed tally")
+  type_votes(tab, "Sheriff", [310, 250], names: ["Ann", "Bo"])
+  tab.click("Add a batch subtotal for Levy")
+  type_votes(tab, "Batch 1 for Levy", [20, 10], names: ["Yes", "No"])
+  tab.click("Save")
+  expect problems(tab) == ["Levy: {fill_every_row}"]
+  type_votes(tab, "Levy", [290, 260], names: ["Yes", "No"])
+  tab.click("Save")
+  tab.click("Amend the signed tally")
+  expect tab.value("Batch 1 for Levy: No") == "10" and tab.count(css(".batch")) == 1
+}
+
+test "a reason is logged in the contest that's amended, and not beside another's first entry" {
+  tab = open_call()
+  tab.click("Save")
+  tab.click("Amend the phoned figures")
+  tab.type("Council: Di", "308")
+  type_votes(tab, "Levy", [290, 260], names: ["Yes", "No"])
+  tab.type("Reason for the change", "Misheard.")
+  tab.click("Save")
+  expect in_each(tab, ".history .reason") == ["", "Misheard.", ""]
+  expect tab.is_visible("Unsettled: awaiting tally")
+}
+
+test "a contest where the precinct is settled is locked, and the rest can be entered from its desk" {
+  tab = open_call()
+  tab.click("Save")
+  tab.click("Enter the signed tally")
+  type_votes(tab, "Sheriff", [310, 250], names: ["Ann", "Bo"])
+  tab.click("Save")
+  settle(tab, "North", "Tally figures")
+
+  tab.click("Open North")
+  tab.click("Amend the signed tally")
+  expect tab.is_visible("Locked, since North is settled in Sheriff.")
+  expect tab.texts(css("dialog legend")) == ["Council", "Levy"]
+  type_votes(tab, "Levy", [290, 260], names: ["Yes", "No"])
+  tab.click("Save")
+  expect statuses(tab) == ["Settled", "Unsettled: awaiting tally", "Unsettled: not phoned"]
+}
+
+test "two tabs can each enter their own contests, but neither withdraws what it hasn't seen" {
+  slow = open_call()
+  quick = open_tab("/?precinct=North")
+  quick.click("Enter the phoned figures")
+  type_votes(quick, "Levy", [290, 260], names: ["Yes", "No"])
+  quick.click("Save")
+
+  withdraws = each(false, true)
+  slow.type("Reason for the change", "Wrong precinct.")
+  slow.click(if withdraws { "Wrong precinct? Withdraw these figures" } else { "Save" })
+  expect problems(slow).any(said => said.starts_with("Another tab has changed")) == withdraws
+  expect in_each(quick, ".bars strong")
+    == if withdraws {
+      ["0 / 0", "0 / 0 / 0", "290 / 260"]
+    } else {
+      ["310 / 250", "400 / 380 / 350", "290 / 260"]
+    }
+}
+
+test "a sheet is refused whole if another tab has removed one of its contests" {
+  slow = open_call()
+  quick = open_tab("/?screen=contest")
+  quick.click("Remove the contest Council")
+  quick.click("Remove it")
+  expect slow.is_visible("Council has been removed in another tab.")
+  slow.click("Save")
+  expect problems(slow).size == 1 and slow.texts(css(".bars strong")) == ["0", "0"]
+}
+
+test "a half-written reason waits in its own contest" {
+  tab = open_call()
+  tab.click("Save")
+  tab.click("Enter the signed tally")
+  type_votes(tab, "Sheriff", [310, 250], names: ["Ann", "Bo"])
+  type_votes(tab, "Levy", [290, 260], names: ["Yes", "No"])
+  tab.click("Save")
+  tab.type("Reason", "The judge says")
+  tab.click("Corrected figures")
+  switch_to(tab, "Levy")
+  expect tab.value("Reason") == "" and not tab.is_checked("Corrected figures")
+  switch_to(tab, "Sheriff")
+  expect tab.value("Reason") == "The judge says"
+}
