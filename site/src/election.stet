@@ -37,6 +37,11 @@ pub fn Election.new(race: Contest) -> Election {
   Election { contests: [race], poll_book }
 }
 
+// What the election's files are called.
+pub fn Election.name(self) -> Text {
+  if @contests.size == 1 { @contests[0].title } else { "{@contests[0].title} and others" }
+}
+
 pub fn Election.find(self, title: Str) -> read Contest? {
   @contests.first_where(race => race.title == title)
 }

@@ -4,7 +4,9 @@ import csv
 import unicode
 import ./ballots { Count }
 import ./contest { Contest }
-import ./precinct { Precinct, Sheet, Source }
+import ./election { Election }
+import ./precinct { Source }
+import ./submission { Part, Submission }
 import ./totals
 
 const precinct_column = "Precinct"
@@ -13,7 +15,7 @@ const ballots_column = "Ballots cast"
 // Excel needs this mark to read a file as UTF-8.
 const byte_order_mark = "\u{feff}"
 
-pub data Row { name: Text, sheet: Sheet, is_amendment: Bool }
+pub data Row { given: Submission, is_amendment: Bool }
 pub data Unreadable { message: Text }
 
 pub fn write_totals(race: Contest) -> Text {
@@ -31,67 +33,127 @@ pub fn write_totals(race: Contest) -> Text {
   "{byte_order_mark}{out.take_text()}"
 }
 
-pub fn write_blank(race: Contest) -> Text {
+pub fn write_blank(night: Election) -> Text {
   var out = csv.Writer.for_people(',', [:words])
-  write_line(edit out, [precinct_column, ballots_column], race.candidates)
-  for place in race.precincts {
-    write_line(edit out, [place.name, ""], race.candidates.map(_ => ""))
-  }
+  headings =
+    night.contests.flat_map(race => race.candidates.map(name => heading_for(night, race, name)))
+  write_line(edit out, [precinct_column, ballots_column], headings)
+  for name, _ in night.poll_book { write_line(edit out, [name, ""], headings.map(_ => "")) }
 
   "{byte_order_mark}{out.take_text()}"
+}
+
+fn heading_for(night: Election, race: Contest, candidate: Str) -> Text {
+  if night.contests.size == 1 { candidate } else { "{race.title}: {candidate}" }
 }
 
 fn write_line(edit out: csv.Writer, labels: [Text], by_candidate: [Text]) {
   out.write_row(labels + by_candidate)
 }
 
-// Returns the rows that would change something. One bad cell refuses the whole text.
-pub fn read(race: Contest, source: Source, text: Str) -> List<Row> {
+// Returns the rows that would change something. One bad cell refuses the whole text. A heading with
+// no contest's title means a candidate in the contest called `open`.
+pub fn read(night: Election, open: Str, source: Source, text: Str) -> List<Row> {
   lines = csv.rows(text, csv.guess_separator(text)) catch error { fail refusal("{error}") }
-  columns = find_columns(lines.first() else return [], race.candidates)
-  places = Map.of(race.precincts, place => (unicode.name_key(place.name), place))
+  columns = find_columns(lines.first() else return [], night, open)
+  places = night.spellings()
 
   var rows = List<Row>(), seen = Set<Text>()
   for cells in lines[1..] {
     if cells.size == columns.count { check_other_columns(lines[0], columns, cells) }
     if has_no_figures(cells, columns, places) { continue }
     typed_name = cells.get(columns.name) else ""
-    place =
+    name =
       places.get(key_of(typed_name)) else fail refusal("There's no precinct called “{typed_name}”.")
-    row = read_row(place, source, columns, cells)
-    if not seen.add(row.name) { fail refusal("{row.name} is listed twice.") }
-    if place.figures.after(row.sheet) == place.figures { continue }
-    if place.is_settled() {
-      fail refusal("{row.name} is settled. Reopen it, or leave its row out.")
+    given = read_row(night, name, source, columns, cells)
+    if not seen.add(name) { fail refusal("{name} is listed twice.") }
+    changes = given.changes(night.contests)
+    if changes.is_empty() { continue }
+    locked = changes.filter(it => it.place.is_settled()).map(it => it.title)
+    if not locked.is_empty() {
+      fail refusal("{name} is settled in {locked.join("; ")}. Reopen it, or leave its row out.")
     }
 
-    rows.push(row)
+    rows.push(Row { given, is_amendment: changes.any(it => it.is_amendment()) })
   }
 
   rows
 }
 
-type Columns { count: Size, name: Size, ballots_cast: Size?, votes: List<Size> }
+// `votes` has the candidates' columns for each contest that has any, by its place in the election.
+type Columns { count: Size, name: Size, ballots_cast: Size?, votes: Map<Size, List<Size>> }
 
-fn find_columns(header: [Text], candidates: [Text]) -> Columns {
-  has_ballots = header.any(cell => is_named(cell, ballots_column))
-  Columns {
-    count: header.size,
-    name: column_for(header, precinct_column),
-    ballots_cast: if has_ballots { column_for(header, ballots_column) } else { none },
-    votes: candidates.map(name => column_for(header, name)),
+type Meaning = precinct | ballots_cast | candidate(contest: Size, row: Size)
+
+fn find_columns(header: [Text], night: Election, open: Str) -> Columns {
+  var found = Map<Meaning, Size>()
+  for at, cell in header {
+    meanings = meanings_of(cell, night, open)
+    if meanings.size > 1 {
+      fail refusal("The heading “{unicode.trim(cell)}” could mean two things.")
+    }
+
+    meaning = meanings.first() else continue
+    if found.put(meaning, at) is not none {
+      fail refusal("Two columns are headed “{meaning.heading(night)}”.")
+    }
+  }
+
+  name = column_for(found, :precinct, night)
+  var votes = Map<Size, List<Size>>()
+  for at, race in night.contests {
+    wanted = List.filled_by(race.candidates.size, row => Meaning.candidate(at, row))
+    if wanted.any(it => found.has(it)) {
+      votes[at] = wanted.map(it => column_for(found, it, night))
+    }
+  }
+
+  Columns { count: header.size, name, ballots_cast: found.get(:ballots_cast), votes }
+}
+
+fn meanings_of(cell: Str, night: Election, open: Str) -> List<Meaning> {
+  var meanings = List<Meaning>()
+  if is_named(cell, precinct_column) { meanings.push(:precinct) }
+  if is_named(cell, ballots_column) { meanings.push(:ballots_cast) }
+
+  (whole, halves) = (key_of(cell), halves_of(csv.unescape_formula(cell)))
+  for at, race in night.contests {
+    title = unicode.name_key(race.title)
+    for row, candidate in race.candidates {
+      name = unicode.name_key(candidate)
+      if (race.title == open and name == whole) or halves.has((title, name)) {
+        meanings.push(:candidate(at, row))
+      }
+    }
+  }
+
+  meanings
+}
+
+// Each way to read a heading as a title and a name, either of which may have a colon of its own.
+fn halves_of(heading: Str) -> List<(Text, Text)> {
+  pieces = heading.split(':').list()
+  List.filled_by(pieces.size - 1, last => {
+    (unicode.name_key(pieces[..last + 1].join(":")), unicode.name_key(pieces[last + 1..].join(":")))
+  })
+}
+
+fn Meaning.heading(self, night: Election) -> Text {
+  match self {
+    :precinct => precinct_column
+    :ballots_cast => ballots_column
+    :candidate(at, row) =>
+      heading_for(night, night.contests[at], night.contests[at].candidates[row])
   }
 }
 
-fn column_for(header: [Text], name: Str) -> Size {
-  if header.count(cell => is_named(cell, name)) > 1 {
-    fail refusal("Two columns are headed “{name}”.")
-  }
-
-  header.find_where(cell => is_named(cell, name)) else fail refusal("No column is headed “{name}”.")
+fn column_for(found: Map<Meaning, Size>, meaning: Meaning, night: Election) -> Size {
+  found.get(meaning) else fail refusal("No column is headed “{meaning.heading(night)}”.")
 }
 
-fn Columns.holds_figures(self, at: Size) -> Bool { at == @ballots_cast or @votes.has(at) }
+fn Columns.holds_figures(self, at: Size) -> Bool {
+  at == @ballots_cast or @votes.any((_, columns) => columns.has(at))
+}
 
 // Any other column is ignored, so a count in it would be lost.
 fn check_other_columns(header: [Text], columns: Columns, cells: [Text]) {
@@ -106,7 +168,7 @@ fn check_other_columns(header: [Text], columns: Columns, cells: [Text]) {
 }
 
 // A row of the wrong length could have figures in any cell, so it may hold only a precinct's name.
-fn has_no_figures(cells: [Text], columns: Columns, places: Map<Text, Precinct>) -> Bool {
+fn has_no_figures(cells: [Text], columns: Columns, places: Map<Text, Text>) -> Bool {
   for at, cell in cells {
     is_figure = if cells.size == columns.count {
       columns.holds_figures(at)
@@ -120,25 +182,37 @@ fn has_no_figures(cells: [Text], columns: Columns, places: Map<Text, Precinct>) 
   true
 }
 
-// A row that leaves every candidate blank gives just the ballots cast, and the votes stay as they
-// are.
-fn read_row(place: Precinct, source: Source, columns: Columns, cells: [Text]) -> Row {
+// A contest whose candidates are all blank keeps its votes, so a row may give just the ballots
+// cast.
+fn read_row(
+  night: Election,
+  name: Text,
+  source: Source,
+  columns: Columns,
+  cells: [Text],
+) -> Submission {
   if cells.size != columns.count {
     fail refusal(
       "The row that starts “{cells[0]}” has {cells.size} cells, and not {columns.count}."
     )
   }
 
-  var sheet = Sheet { source, votes: place.figures.votes(source), batches: place.figures.batches }
-  if columns.votes.any(at => not cells[at].is_blank()) {
-    sheet.votes = columns.votes.map(at => read_count(cells[at], place.name))
+  var given = Submission { name, source }
+  for contest, candidates in columns.votes {
+    if candidates.all(at => cells[at].is_blank()) { continue }
+    race = night.contests[contest]
+    place = race.find(name)
+      else fail refusal("{name} doesn't vote in {race.title}. Leave those cells blank.")
+    whose: Text = if night.contests.size == 1 { name } else { "In {race.title}, {name}" }
+    votes = candidates.map(at => read_count(cells[at], whose))
+    given.parts[race.title] = Part { votes, batches: place.figures.batches }
   }
 
   if columns.ballots_cast is some(at) and not cells[at].is_blank() {
-    sheet.ballots_cast = read_count(cells[at], place.name)
+    given.ballots_cast = read_count(cells[at], name)
   }
 
-  Row { name: place.name, is_amendment: place.figures.is_amended_by(sheet), sheet }
+  given
 }
 
 fn read_count(cell: Str, name: Str) -> Count {

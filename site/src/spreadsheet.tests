@@ -1,4 +1,15 @@
 import ./fixtures { because, report }
+import ./precinct { Sheet }
+
+data Entered { name: Text, sheet: Sheet, is_amendment: Bool }
+
+// Reads rows for an election of just this contest, and returns what each has for it.
+fn read_alone(race: Contest, source: Source, text: Str) -> List<Entered> {
+  read(Election(race), race.title, source, text).map(row => {
+    change = row.given.change_in(race) else panic("each row changes something")
+    Entered { name: row.given.name, sheet: change.sheet, is_amendment: row.is_amendment }
+  })
+}
 
 fn county() -> Contest {
   var race = Contest("Mayor", ["Ann", "Bo, Jr."], 1, ["Mill", "Dam", "007"])
@@ -21,14 +32,16 @@ test "the totals are written with the unsettled precincts labeled" {
 
 test "columns are found by name, in any order" {
   pasted = "bo, jr.\tPRECINCT\tAnn\tNotes\n1,204\t dam\t9\tlate\n30\tMill\t16\t"
-  expect read(county(), :tally, pasted)
-    == [Row { name: "Dam", sheet: Sheet { source: :tally, votes: [9, 1204] }, is_amendment: false }]
+  expect read_alone(county(), :tally, pasted) == [
+    Entered { name: "Dam", sheet: Sheet { source: :tally, votes: [9, 1204] }, is_amendment: false },
+  ]
 }
 
 test "the blank sheet reads back, with only the rows that were filled in" {
-  blank = write_blank(county())
-  expect read(county(), :phoned, blank).is_empty()
-  expect read(county(), :phoned, blank.replace(`007","","",""`, `007",9,3,4`)).map(row => row.sheet)
+  blank = write_blank(Election(county()))
+  expect read_alone(county(), :phoned, blank).is_empty()
+  expect read_alone(county(), :phoned, blank.replace(`007","","",""`, `007",9,3,4`))
+      .map(row => row.sheet)
     == [Sheet { source: :phoned, votes: [3, 4], ballots_cast: 9 }]
 }
 
@@ -36,7 +49,7 @@ test "a bad row refuses the whole text" {
   (line, message) = each(
     ("Weir;1;2", "There's no precinct called “Weir”."),
     ("007;1;2", "007 is listed twice."),
-    ("Mill;1;2", "Mill is settled. Reopen it, or leave its row out."),
+    ("Mill;1;2", "Mill is settled in Mayor. Reopen it, or leave its row out."),
     ("Dam;1;", "Dam has a blank. Enter 0 for no votes."),
     ("Dam;1;-2", "Dam has “-2”, which isn't a count."),
     ("Dam;1;2,5", "Dam has “2,5”, which isn't a count."),
@@ -44,7 +57,7 @@ test "a bad row refuses the whole text" {
   )
   text = "Precinct;Ann;Bo, Jr.\n007;1;2\n{line}"
   race = county()
-  said = "{read(race, :tally, text).size} rows" catch problem { problem.message }
+  said = "{read_alone(race, :tally, text).size} rows" catch problem { problem.message }
   expect said == message
 }
 
@@ -52,13 +65,13 @@ test "importing a tally keeps the batch subtotals that were typed in" {
   var race = county()
   batches: List<precinct.Batch> = [precinct.Batch { name: "Mail", votes: [1, 2] }]
   race.enter("Dam", Sheet { source: :tally, votes: [5, 7], batches }, because(""))
-  expect read(race, :tally, "Precinct;Ann;Bo, Jr.\nDam;5;8")[0].sheet.batches == batches
+  expect read_alone(race, :tally, "Precinct;Ann;Bo, Jr.\nDam;5;8")[0].sheet.batches == batches
 }
 
 test "a heading that's repeated is refused, since either column could be meant" {
   heading = each("Precinct", "Ann", "Ballots cast")
   text = "Precinct;Ballots cast;Ann;Bo, Jr.;{heading}\n007;900;50;40;80"
-  expect read(county(), :tally, text) fails Unreadable {
+  expect read_alone(county(), :tally, text) fails Unreadable {
     message: "Two columns are headed “{heading}”.",
   }
 }
@@ -75,13 +88,13 @@ test "each figure goes to its own candidate, however the columns are ordered" (
   text = [headings, cells].map(line => columns.map(at => line[at]).join("\t")).join("\n")
 
   sheet = Sheet { source, votes: counts[..3].map(count => count), ballots_cast: counts[3] }
-  expect read(race, source, text) == [Row { name: "Dam", sheet, is_amendment: false }]
+  expect read_alone(race, source, text) == [Entered { name: "Dam", sheet, is_amendment: false }]
 }
 
 test "a row that gives only the ballots cast is entered, and keeps the precinct's votes" {
   text = "Precinct;Ballots cast;Ann;Bo, Jr.\n007;9;3;4\nDam;10;;"
-  expect read(county(), :phoned, text)[1..] == [
-    Row {
+  expect read_alone(county(), :phoned, text)[1..] == [
+    Entered {
       name: "Dam",
       sheet: Sheet { source: :phoned, votes: [5, 7], ballots_cast: 10 },
       is_amendment: true,
@@ -92,7 +105,7 @@ test "a row that gives only the ballots cast is entered, and keeps the precinct'
 test "a row whose figures stop short of the candidates' columns isn't passed over" {
   line = each("Dam;9", "Dam\t20\t5\t9")
   text = "Precinct;Ballots cast;Ann;Bo, Jr.\n007;9;3;4\n{line}"
-  expect read(county(), :phoned, text) fails Unreadable { .. }
+  expect read_alone(county(), :phoned, text) fails Unreadable { .. }
 }
 
 type Digit = Int where 0 <= it <= 9
@@ -104,7 +117,7 @@ test "every figure in an import is entered, or else the import is refused" (cell
   typed = cells.map(cell => cell.map(digit => "{digit}") else "")
   line = (["Dam"] + typed).join(separator)
   var race = county()
-  rows = read(race, source, "Precinct;Ballots cast;Ann;Bo, Jr.\n007;9;3;4\n{line}") catch _ {
+  rows = read_alone(race, source, "Precinct;Ballots cast;Ann;Bo, Jr.\n007;9;3;4\n{line}") catch _ {
     is_blank = cells.all(cell => cell is none)
     is_well_formed = separator == ";" and cells is [_, some(_), some(_)] | [_, none, none]
     expect not is_blank and not is_well_formed
@@ -154,7 +167,7 @@ test "an import enters every count in it, whatever its column and row, or is ref
   ]
 
   race = county()
-  usual = read(race, :tally, lines.map(cells => cells.join("\t")).join("\n"))
+  usual = read_alone(race, :tally, lines.map(cells => cells.join("\t")).join("\n"))
   lines[0].insert(position, heading.text)
   for at, other in others {
     lines[at + 1].insert(position, match other {
@@ -165,7 +178,7 @@ test "an import enters every count in it, whatever its column and row, or is ref
   }
 
   has_count = others.any(other => other is :count(_))
-  rows = read(race, :tally, lines.map(cells => cells.join("\t")).join("\n")) catch problem {
+  rows = read_alone(race, :tally, lines.map(cells => cells.join("\t")).join("\n")) catch problem {
     name = if heading == :untitled { "Column {position + 1} " } else { "“{heading.text}”" }
     expect has_count and problem.message.contains(name)
     return

@@ -39,13 +39,6 @@ pub fn Submission.ballots_after(self, known: Count?) -> Count? {
   if @ballots_cast is none { known } else { @ballots_cast }
 }
 
-// A sheet of one contest, as the form and the import still give them.
-pub fn of_sheet(title: Text, name: Text, sheet: Sheet) -> Submission {
-  var given = Submission { name, source: sheet.source, ballots_cast: sheet.ballots_cast }
-  if sheet.votes is some(votes) { given.parts[title] = Part { votes, batches: sheet.batches } }
-  given
-}
-
 // The share of one contest, where the precinct has these figures so far.
 pub fn Submission.sheet_for(self, title: Str, figures: Figures) -> Sheet {
   (source, ballots_cast) = (@source, @ballots_cast)

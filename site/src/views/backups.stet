@@ -19,11 +19,7 @@ pub view Backups() {
     }
   }
 
-  fn save() {
-    first = store.night.contests[0].title
-    name: Text = if store.night.contests.size == 1 { first } else { "{first} and others" }
-    Files.download(File([backup.write(store.night)], "{name}.json"))
-  }
+  fn save() { Files.download(File([backup.write(store.night)], "{store.night.name()}.json")) }
 
   <div class="row">
     <button on.click={save()}>"Save a backup"</button>

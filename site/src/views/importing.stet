@@ -4,6 +4,7 @@ import uploads
 import widgets/dialog
 import widgets/toasts
 import ../contest { Contest }
+import ../election { Election }
 import ../precinct { Source }
 import ../refusal { Refusal }
 import ../spreadsheet { Row }
@@ -21,8 +22,8 @@ pub view ImportDialog(race: Contest, on.close) {
   var reason = ""
   var problem = ""
 
-  live reading = read_rows(race, @source, @text)
-  live amended = @reading.rows.filter(row => row.is_amendment).map(row => row.name)
+  live reading = read_rows(store.night, race.title, @source, @text)
+  live amended = @reading.rows.filter(row => row.is_amendment).map(row => row.given.name)
 
   action open(file: File) {
     restart if running
@@ -32,7 +33,7 @@ pub view ImportDialog(race: Contest, on.close) {
   }
 
   fn submit() {
-    rows = @reading.rows.map(row => submission.of_sheet(race.title, row.name, row.sheet))
+    rows = @reading.rows.map(row => row.given)
     store.enter_all(rows, @reason) catch refusal {
       @problem = match refusal {
         Refusal(it) => it.message
@@ -68,6 +69,9 @@ pub view ImportDialog(race: Contest, on.close) {
         ></textarea>
         <small>
           "The headings are Precinct, each candidate's name and, if you have it, Ballots cast."
+          if store.night.contests.size > 1 {
+            " A name alone means a candidate in {race.title}. For any contest, write its title first, as in “{race.title}: {race.candidates[0]}”."
+          }
         </small>
       </label>
       <div class="row">
@@ -78,7 +82,7 @@ pub view ImportDialog(race: Contest, on.close) {
         >
           "Open a CSV file"
         </uploads.FileButton>
-        <button type="button" class="link" on.click={download_blank(race)}>
+        <button type="button" class="link" on.click={download_blank()}>
           "Download a blank sheet"
         </button>
       </div>
@@ -99,14 +103,14 @@ pub view ImportDialog(race: Contest, on.close) {
   </dialog.AlertDialog>
 }
 
-fn download_blank(race: Contest) {
-  Files.download(File([spreadsheet.write_blank(race)], "{race.title} blank.csv"))
+fn download_blank() {
+  Files.download(File([spreadsheet.write_blank(store.night)], "{store.night.name()} blank.csv"))
 }
 
-fn read_rows(race: Contest, source: Source?, text: Str) -> Reading {
+fn read_rows(night: Election, open: Str, source: Source?, text: Str) -> Reading {
   if text.is_blank() { return Reading {} }
   chosen = source else return Reading { problem: "Choose where these figures came from." }
-  rows = spreadsheet.read(race, chosen, text) catch refusal {
+  rows = spreadsheet.read(night, open, chosen, text) catch refusal {
     return Reading { problem: refusal.message }
   }
 
