@@ -14,6 +14,7 @@ import ./views/desk { Desk }
 import ./views/entry { EntryDialog }
 import ./views/importing { ImportDialog }
 import ./views/new_contest { NewElectionDialog }
+import ./views/overview_screen { Overview }
 import ./views/settings { Settings }
 import ./views/settling { ReopenForm, SettleForm }
 
@@ -64,6 +65,7 @@ claim before store.settle_agreeing(_, _) { dialog.confirm returned true }
 claim before store.remove_contest(_, _) { dialog.confirm returned true }
 
 table Screen | label: Str {
+  overview | "Overview"
   desk       | "Desk"
   totals     | "County totals"
   log        | "Correction log"
@@ -97,6 +99,7 @@ view Page(screen: Screen = :desk, edit contest: Text = "", edit precinct: Text =
         </p>
       }
       match screen {
+        :overview => <Overview night={store.night}/>
         :desk => <Desk race={@race} selected={edit @precinct}/>
         :totals => <County race={@race}/>
         :log => <Corrections race={@race}/>
@@ -118,6 +121,7 @@ view TopBar(current: Screen, title: Text, on.switch: Text) {
       for screen in Screen.all {
         <a href="/?screen={screen.name}&contest={title}" aria-current={if screen == current { "page" }}>
           match screen {
+            :overview => <Icon name={icons.layout_dashboard}/>
             :desk => <Icon name={icons.list_checks}/>
             :totals => <Icon name={icons.sigma}/>
             :log => <Icon name={icons.scroll_text}/>
@@ -141,15 +145,11 @@ view Heading(race: Contest, screen: Screen) {
   var is_importing = false
 
   <header>
-    <hgroup>
-      <h1>
-        {race.title} if screen is :totals | :log { ": {screen.label.lower_ascii()}" }
-      </h1>
-      <p>
-        if store.is_sample { "An invented election to practice on · " }
-        "Vote for {race.seats} · {race.precincts.size.with_noun("precinct", "precincts")}"
-      </p>
-    </hgroup>
+    if screen == :overview {
+      <ElectionTitle screen={screen}/>
+    } else {
+      <ContestTitle race={race} screen={screen}/>
+    }
     <div class="row screen-only">
       if screen == :desk and store.is_sample {
         <button on.click={@is_creating = true}>
@@ -174,6 +174,28 @@ view Heading(race: Contest, screen: Screen) {
   if @is_importing {
     <ImportDialog race={race} on.close={@is_importing = false}/>
   }
+}
+
+view ContestTitle(race: Contest, screen: Screen) {
+  <hgroup>
+    <h1>{race.title} if screen is :totals | :log { ": {screen.label.lower_ascii()}" }</h1>
+    <p>
+      if store.is_sample { "An invented election to practice on · " }
+      "Vote for {race.seats} · {race.precincts.size.with_noun("precinct", "precincts")}"
+    </p>
+  </hgroup>
+}
+
+view ElectionTitle(screen: Screen) {
+  contests = store.night.contests.size.with_noun("contest", "contests")
+
+  <hgroup>
+    <h1>{screen.label}</h1>
+    <p>
+      if store.is_sample { "An invented election to practice on · " }
+      "{contests} · {store.night.poll_book.size.with_noun("precinct", "precincts")}"
+    </p>
+  </hgroup>
 }
 
 fn download_totals(race: Contest) {

@@ -33,7 +33,7 @@ test "the drawings are to scale" {
 test "every screen fits a phone" {
   tab = open_tab("/")
   tab.resize(360, 740)
-  for screen in ["County totals", "Correction log", "Contest", "Desk"] {
+  for screen in ["Overview", "County totals", "Correction log", "Contest", "Desk"] {
     tab.click(screen)
     expect not tab.overflows_horizontally(css("html"))
   }

@@ -77,7 +77,7 @@ test "every screen switches contests, in its own tab alone, and the choice lasts
   set_time_limit(120s)
   tab = open_three()
   other = open_tab("/?contest=Levy")
-  for screen in ["Desk", "County totals", "Correction log", "Contest"] {
+  for screen in ["Overview", "Desk", "County totals", "Correction log", "Contest"] {
     tab.click(screen)
     expect tab.title() == "{screen} · Levy"
     switch_to(tab, "Council")

@@ -76,7 +76,7 @@ test "reading every diagnosis and every screen saves nothing" {
   tab.reload()
   precincts = tab.texts(css(".worklist strong")).map(name => "Open {name}")
   expect precincts.size == 12
-  for target in precincts + ["County totals", "Correction log", "Contest"] {
+  for target in precincts + ["Overview", "County totals", "Correction log", "Contest"] {
     tab.click(target)
     wait(1h)
     expect saved(tab) == before

@@ -1,0 +1,154 @@
+// A night of three contests. North has called for Sheriff and Council, and the tallies are
+// imported.
+import test_tabs { BrowserTab, css, open_tab }
+import ./steps {
+  in_each, paste_tallies, problems, settle, start_three_contests, switch_to, type_north_call,
+  withdraw,
+}
+
+with test_tabs
+
+const north_tally = "Precinct,Ballots cast,Sheriff: Ann,Sheriff: Bo,Council: Cy,Council: Di,Council: Ed,Levy: Yes,Levy: No\nNorth,570,310,250,400,308,350,290,260"
+
+fn open_called() -> BrowserTab {
+  tab = open_tab("/")
+  start_three_contests(tab)
+  type_north_call(tab)
+  tab.click("Save")
+  tab
+}
+
+fn open_tallied() -> BrowserTab {
+  tab = open_called()
+  paste_tallies(tab, "{north_tally}\nSouth,45,20,19,,,,25,15")
+  tab.click("Enter 2 rows")
+  tab
+}
+
+// Each of these looks in another tab, and returns what Sheriff, Council and Levy show.
+fn totals() -> List<Text> { in_each(open_tab("/?screen=log"), ".closing dd") }
+
+fn logs() -> List<Text> {
+  in_each(open_tab("/?screen=log"), ".log :is(.change, .reason:not(:empty))")
+}
+
+fn north() -> List<Text> {
+  in_each(open_tab("/?precinct=North"), ".panel header .badge")
+}
+
+fn amend_call(tab: BrowserTab, field: Str, typed: Str, reason: Str) {
+  tab.click("Amend the phoned figures")
+  tab.type(field, typed)
+  tab.type("Reason for the change", reason)
+  tab.click("Save")
+}
+
+test "a count for a contest that a precinct doesn't vote in refuses the whole import" {
+  tab = open_called()
+  paste_tallies(tab, "{north_tally}\nSouth,45,20,19,0,0,0,25,15")
+  expect problems(tab) == ["South doesn't vote in Council. Leave those cells blank."]
+  expect tab.is_disabled("Enter 0 rows")
+  expect north()
+    == ["Unsettled: awaiting tally", "Unsettled: awaiting tally", "Unsettled: no figures"]
+
+  tab.type("Rows", "{north_tally}\nSouth,45,20,19,,,,25,15")
+  tab.click("Enter 2 rows")
+  expect totals() == ["330 / 269", "400 / 380 / 350", "315 / 275"]
+}
+
+test "the overview has the contest in doubt first, and each precinct once" {
+  tab = open_tallied()
+  tab.click("Overview")
+  expect tab.texts(css("tbody tr > *")).chunks(4).map(cells => cells.join(" | ")) == [
+    "Council | The lead could change | Di leads Ed by 30 for a seat | 1",
+    "Sheriff | The lead holds | Ann leads Bo by 61 | 2",
+    "Levy | The lead holds | Yes leads No by 40 | 2",
+  ]
+  expect tab.texts(css(".group :is(h2, strong, a)")) == [
+    "Could alter the lead alone",
+    "North",
+    "Council",
+    "Nothing in dispute",
+    "South",
+    "Sheriff",
+    "Levy",
+  ]
+
+  tab.click("South in Levy")
+  expect tab.texts(css("h1, #precinct-name")) == ["Levy", "South"]
+  tab.back()
+  tab.click("North in Council")
+  expect tab.texts(css(".check-fits strong")) == ["Reversed digits"]
+}
+
+test "settling in one contest locks the ballots cast and the sheets, and leaves the others open" {
+  set_time_limit(120s)
+  tab = open_tallied()
+  settle(tab, "North", "Tally figures", "Agrees.")
+  expect north() == ["Settled", "Unsettled: differs", "Unsettled: not phoned"]
+
+  switch_to(tab, "Council")
+  locked = "North is settled in Sheriff. Reopen it there before making this change."
+  amend_call(tab, "Ballots cast", "555", "Poll book recounted")
+  expect problems(tab) == [locked]
+  tab.click("Cancel")
+  withdraw(tab, "phoned figures")
+  expect problems(tab) == [locked]
+  tab.click("Cancel")
+
+  amend_call(tab, "Council: Di", "308", "Misheard.")
+  expect logs() == ["Agrees.", "Di: 380 → 308 / Misheard.", ""]
+  expect tab.is_visible("Ed leads Di by 42 for a seat")
+
+  // A backup brings all of that back.
+  tab.click("Contest")
+  tab.click("Save a backup")
+  tab.click("Start the sample afresh")
+  tab.click("Replace it")
+  tab.click("Contest")
+  expect tab.texts(css(".contests li > div")) == ["Alder County Sheriff"]
+  tab.add_file("night.json", "application/json", tab.downloads()[0].text().bytes)
+  tab.type(css("input[type=file]"), "night.json")
+  expect logs() == ["Agrees.", "Di: 380 → 308 / Misheard.", ""]
+  expect north() == ["Settled", "Unsettled: agrees", "Unsettled: not phoned"]
+}
+
+test "amended ballots cast are printed in every contest, and limit each of them" {
+  set_time_limit(120s)
+  tab = open_tallied()
+  amend_call(tab, "Ballots cast", "555", "Poll book recounted")
+  expect logs() == List.filled(3, Text("Ballots cast: 570 → 555 / Poll book recounted"))
+  expect north() == ["Unsettled: over ballots", "Unsettled: over ballots", "Unsettled: not phoned"]
+
+  tab.click("Tally figures")
+  expect tab.is_disabled("Settle North")
+  for title in ["Council", "Levy"] {
+    switch_to(tab, title)
+    settle(tab, "North", "Tally figures")
+  }
+
+  expect north() == ["Unsettled: over ballots", "Settled", "Settled"]
+}
+
+test "a withdrawn call takes the ballots cast from every contest, until they're entered once" {
+  set_time_limit(120s)
+  tab = open_tallied()
+  withdraw(tab, "phoned figures")
+  expect totals() == ["330 / 269", "400 / 308 / 350", "315 / 275"]
+  expect logs()
+    .all(log => log.ends_with("Ballots cast: 570 → withdrawn / This was another precinct's."))
+  expect logs()[1].starts_with("Cy: 400 → withdrawn / Di: 380 → withdrawn / Ed: 350 → withdrawn")
+  expect in_each(tab, ".panel > p")
+    == List.filled(3, Text("A precinct can't be settled until its ballots cast are entered."))
+
+  tab.click(each("Enter the phoned figures", "Amend the signed tally"))
+  tab.type("Ballots cast", "570")
+  tab.click("Save")
+  expect logs().all(log => log.ends_with("Ballots cast: 570"))
+  for title in ["Sheriff", "Council", "Levy"] {
+    switch_to(tab, title)
+    settle(tab, "North", "Tally figures")
+  }
+
+  expect north() == ["Settled", "Settled", "Settled"]
+}
