@@ -18,12 +18,27 @@
 dialog::backdrop { backdrop-filter: blur(6px) }
 form footer { flex-wrap: wrap }
 dialog textarea { max-height: 12rem }
-.switcher { max-width: min(18rem, 40vw); text-overflow: ellipsis }
+.switcher { max-width: min(16rem, 70vw); text-overflow: ellipsis }
+
+/* The bar has no room for both the page's name and the contest's. */
+@media (width < 72rem) {
+  header:has(.switcher) .brand span { display: none }
+}
+
+@media (48rem < width < 60rem) {
+  .switcher { max-width: 12rem }
+  header:has(.switcher) nav svg { display: none }
+}
+
+.printout > * { margin-block: 0 1.5rem }
+.printout > :last-child { margin-bottom: 0 }
+.printout + .printout { break-before: page }
 
 .report :is(td, thead *) { white-space: normal }
 
 @media screen {
   body { background: var(--desk) }
+  .printout + .printout { padding-top: 2rem; border-top: 1px solid var(--border) }
 
   .report {
     --row-background: var(--card);

@@ -65,7 +65,7 @@ claim before store.settle_agreeing(_, _) { dialog.confirm returned true }
 claim before store.remove_contest(_, _) { dialog.confirm returned true }
 
 table Screen | label: Str {
-  overview | "Overview"
+  overview   | "Overview"
   desk       | "Desk"
   totals     | "County totals"
   log        | "Correction log"
@@ -77,7 +77,10 @@ var is_creating = false
 // The place in the page is kept in the query string, so that any static host can serve it, and each
 // tab has its own open contest.
 view Page(screen: Screen = :desk, edit contest: Text = "", edit precinct: Text = "") at "/" {
+  var is_all_chosen = false
+
   live race = store.night.find(@contest) else store.night.contests[0]
+  live shows_all = @is_all_chosen and screen is :totals | :log and store.night.contests.size > 1
   live is_gone = @contest != "" and @contest != @race.title
 
   // Otherwise this tab would switch if another were to add a contest with that title.
@@ -87,12 +90,21 @@ view Page(screen: Screen = :desk, edit contest: Text = "", edit precinct: Text =
     @contest = ""
   }
 
-  <title>"{screen.label} · {@race.title}"</title>
+  <title>"{screen.label} · {if @shows_all { "All contests" } else { @race.title }}"</title>
   <div class="shell">
-    <TopBar current={screen} title={@race.title} on.switch={@contest = value}/>
+    <TopBar
+      current={screen}
+      title={@race.title}
+      on.switch={(@contest, @is_all_chosen) = (value, false)}
+    />
     // The key drops any half-filled form when another contest or election takes this one's place.
     <main class="flow" key={(store.edition, @race.title)}>
-      <Heading race={@race} screen={screen}/>
+      <Heading
+        race={@race}
+        screen={screen}
+        shows_all={@shows_all}
+        on.show_all={@is_all_chosen = value}
+      />
       if store.is_unreadable {
         <p class="alert danger" role="alert">
           "The contest saved in this browser can't be read, so this is the sample. You can open a backup under Contest."
@@ -101,9 +113,17 @@ view Page(screen: Screen = :desk, edit contest: Text = "", edit precinct: Text =
       match screen {
         :overview => <Overview night={store.night}/>
         :desk => <Desk race={@race} selected={edit @precinct}/>
-        :totals => <County race={@race}/>
-        :log => <Corrections race={@race}/>
-        :contest => <Settings race={@race} on.create={@is_creating = true} on.added={@contest = value}/>
+        :totals | :log => <Reports
+          key={screen}
+          open={@race}
+          screen={screen}
+          shows_all={@shows_all}
+        />
+        :contest => <Settings
+          race={@race}
+          on.create={@is_creating = true}
+          on.added={@contest = value}
+        />
       }
     </main>
     if @is_creating { <NewElectionDialog on.close={@is_creating = false}/> }
@@ -114,12 +134,15 @@ view Page(screen: Screen = :desk, edit contest: Text = "", edit precinct: Text =
 
 view TopBar(current: Screen, title: Text, on.switch: Text) {
   <header>
-    <a class="brand" href="/?contest={title}">
-      <Icon name={icons.phone_incoming}/>"Phoned Results Against Tallies"
+    <a class="brand" href="/?contest={title}" aria-label="Phoned Results Against Tallies">
+      <Icon name={icons.phone_incoming}/><span>"Phoned Results Against Tallies"</span>
     </a>
     <nav>
       for screen in Screen.all {
-        <a href="/?screen={screen.name}&contest={title}" aria-current={if screen == current { "page" }}>
+        <a
+          href="/?screen={screen.name}&contest={title}"
+          aria-current={if screen == current { "page" }}
+        >
           match screen {
             :overview => <Icon name={icons.layout_dashboard}/>
             :desk => <Icon name={icons.list_checks}/>
@@ -132,7 +155,12 @@ view TopBar(current: Screen, title: Text, on.switch: Text) {
       }
     </nav>
     if store.night.contests.size > 1 {
-      <select class="switcher screen-only" aria-label="Open contest" value={title} on.change={on.switch(value)}>
+      <select
+        class="switcher screen-only"
+        aria-label="Open contest"
+        value={title}
+        on.change={on.switch(value)}
+      >
         for race in store.night.contests key race.title {
           <option value={race.title}>{race.title}</option>
         }
@@ -141,11 +169,11 @@ view TopBar(current: Screen, title: Text, on.switch: Text) {
   </header>
 }
 
-view Heading(race: Contest, screen: Screen) {
+view Heading(race: Contest, screen: Screen, shows_all: Bool, on.show_all: Bool) {
   var is_importing = false
 
-  <header>
-    if screen == :overview {
+  <header class.screen-only={shows_all}>
+    if screen == :overview or shows_all {
       <ElectionTitle screen={screen}/>
     } else {
       <ContestTitle race={race} screen={screen}/>
@@ -159,7 +187,13 @@ view Heading(race: Contest, screen: Screen) {
       if screen == :desk {
         <button on.click={@is_importing = true}><Icon name={icons.sheet}/>"Import figures"</button>
       }
-      if screen == :totals {
+      if screen is :totals | :log and store.night.contests.size > 1 {
+        <label>
+          <input type="checkbox" checked={shows_all} on.change={on.show_all(checked)}/>
+          "All contests"
+        </label>
+      }
+      if screen == :totals and not shows_all {
         <button on.click={download_totals(race)}>
           <Icon name={icons.download}/>"Download CSV"
         </button>
@@ -176,9 +210,34 @@ view Heading(race: Contest, screen: Screen) {
   }
 }
 
+// The county totals or the correction log, which print as they're shown.
+view Reports(open: Contest, screen: Screen, shows_all: Bool) {
+  var has_first_entries = false
+
+  if screen == :log {
+    <label class="screen-only">
+      <input type="checkbox" checked={edit @has_first_entries}/>
+      "Include the first entry of each call and tally"
+    </label>
+  }
+  for race in store.night.contests key race.title {
+    if not shows_all and race.title != open.title { continue }
+    <div class="printout">
+      if shows_all { <ContestTitle race={race} screen={screen}/> }
+      if screen == :log {
+        <Corrections race={race} has_first_entries={@has_first_entries}/>
+      } else {
+        <County race={race}/>
+      }
+    </div>
+  }
+}
+
 view ContestTitle(race: Contest, screen: Screen) {
   <hgroup>
-    <h1>{race.title} if screen is :totals | :log { ": {screen.label.lower_ascii()}" }</h1>
+    <h1>
+      {race.title} if screen is :totals | :log { ": {screen.label.lower_ascii()}" }
+    </h1>
     <p>
       if store.is_sample { "An invented election to practice on · " }
       "Vote for {race.seats} · {race.precincts.size.with_noun("precinct", "precincts")}"

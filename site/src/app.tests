@@ -1,4 +1,5 @@
 import test_tabs { css, open_tab }
+import ./steps { add_contest }
 
 with test_tabs
 
@@ -32,10 +33,23 @@ test "the drawings are to scale" {
 
 test "every screen fits a phone" {
   tab = open_tab("/")
+  if each(false, true) {
+    add_contest(tab, "Alder County Consolidated School District Bond Issue", "Yes\nNo")
+  }
+
   tab.resize(360, 740)
   for screen in ["Overview", "County totals", "Correction log", "Contest", "Desk"] {
     tab.click(screen)
     expect not tab.overflows_horizontally(css("html"))
+  }
+}
+
+test "the switch between contests doesn't cover the links beside it" {
+  tab = open_tab("/")
+  add_contest(tab, "Alder County Consolidated School District Bond Issue", "Yes\nNo")
+  for width in [770, 960, 1152] {
+    tab.resize(width, 740)
+    expect not tab.bounding_box("Open contest").overlaps(tab.bounding_box("Contest"))
   }
 }
 

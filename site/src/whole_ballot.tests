@@ -81,6 +81,33 @@ test "the overview has the contest in doubt first, and each precinct once" {
   expect tab.texts(css(".check-fits strong")) == ["Reversed digits"]
 }
 
+test "the totals and the log print for the open contest, or for all under their titles" {
+  set_time_limit(120s)
+  tab = open_tallied()
+  amend_call(tab, "Council: Di", "308", "Misheard.")
+  for screen in ["County totals", "Correction log"] {
+    tab.click(screen)
+    tab.set_printing(true)
+    expect tab.texts(css("h1")) == ["Sheriff: {screen.lower_ascii()}"]
+    tab.set_printing(false)
+
+    tab.click("All contests")
+    tab.set_printing(true)
+    expect tab.texts(css("h1"))
+      == ["Sheriff", "Council", "Levy"].map(title => "{title}: {screen.lower_ascii()}")
+    expect tab.texts(css(".printout p")).filter(line => line.contains("provisional")) == [
+      "These totals are provisional, with 2 of 2 precincts unsettled.",
+      "These totals are provisional, with 1 of 1 precinct unsettled.",
+      "These totals are provisional, with 2 of 2 precincts unsettled.",
+    ]
+    expect tab.texts(css(".closing dd, .sum:last-child td:not(:last-child)"))
+      == ["330", "269", "400", "308", "350", "315", "275"]
+    expect not tab.is_visible("Open contest") and not tab.is_visible("All contests")
+    tab.set_printing(false)
+    tab.click("All contests")
+  }
+}
+
 test "settling in one contest locks the ballots cast and the sheets, and leaves the others open" {
   set_time_limit(120s)
   tab = open_tallied()

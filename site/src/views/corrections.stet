@@ -20,10 +20,8 @@ pub data Line {
 
 pub Line is fields.Fields
 
-pub view Corrections(race: Contest) {
-  var has_first_entries = false
-
-  live entries = if @has_first_entries { race.log } else { narration.corrections(race.log) }
+pub view Corrections(race: Contest, has_first_entries: Bool) {
+  live entries = if has_first_entries { race.log } else { narration.corrections(race.log) }
   live lines = lines_for(race, @entries)
   live columns = [
     data_table.column("subject", "Precinct", sortable: false, cell_class: "wrap"),
@@ -36,10 +34,6 @@ pub view Corrections(race: Contest) {
   live query = data_table.Query { page_size: max(@lines.size, 1) }
   live table = data_table.table(@lines, line => "{line.number}", @columns, @query)
 
-  <label class="screen-only">
-    <input type="checkbox" checked={edit @has_first_entries}/>
-    "Include the first entry of each call and tally"
-  </label>
   <data_table.Table
     table={@table}
     label="Correction log"
