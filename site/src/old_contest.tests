@@ -1,7 +1,9 @@
 // A contest that was saved under earlier rules. In its log, both precincts' calls are withdrawn and
 // leave their ballots cast, Dam gains a subtotal with no reason, and Ann and Bo exchange names.
 import test_tabs { BrowserTab, css, open_tab }
-import ./steps { enter, problems, rename, settle, totals_shown, withdraw }
+import ./steps {
+  add_contest, enter, problems, rename, settle, switch_to, totals_shown, type_votes, withdraw,
+}
 
 with test_tabs
 
@@ -42,6 +44,30 @@ test "it opens with the same counts and the same log, from the browser or from a
     "Renamed Bo to Ann",
     "Renamed X to Bo",
   ]
+}
+
+test "a second contest can be added to it, where the same ballots cast are held" {
+  set_time_limit(120s)
+  tab = if each(false, true) { open_backup() } else { open_saved() }
+  add_contest(tab, "Levy", "Yes\nNo")
+  tab.reload()
+  tab.click("Desk")
+  tab.click("Open Mill")
+  tab.click("Enter the signed tally")
+  expect tab.value("Ballots cast") == "570"
+  type_votes(tab, "Levy", [120, 100], names: ["Yes", "No"])
+  tab.click("Save")
+  expect not tab.is_visible("Tally figures")
+  expect tab.is_visible("Joined with ballots cast that were entered before a sheet was withdrawn")
+
+  tab.click("Amend the signed tally")
+  tab.type("Ballots cast", "230")
+  tab.type("Reason for the change", "From the poll book.")
+  tab.click("Save")
+  settle(tab, "Mill", "Tally figures")
+  switch_to(tab, "Council")
+  settle(tab, "Mill", "Tally figures")
+  expect tab.is_visible("All precincts settled") and totals_shown(tab) == ["220", "38", "10"]
 }
 
 test "ballots cast that outlasted a withdrawn sheet hold their precinct until they're entered afresh" {
