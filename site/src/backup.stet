@@ -17,6 +17,7 @@ pub fn read(text: Str) -> Election? {
 
   // An earlier backup has just one contest.
   night = json.try_decode<Election>(text) else Election(try json.try_decode<Contest>(text))
+  setup.check_distinct(night.contests.map(race => race.title)) catch _ { return none }
   if night.contests.all(is_sound) and night.lists_each_precinct_once() { night } else { none }
 }
 

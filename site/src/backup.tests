@@ -12,9 +12,10 @@ test "a backup is refused if its names can't be told apart, or its log has the w
   expect read(figures + `"log"` + entries.replace("[16,30]", "[16]")) is none
 }
 
-test "a backup is refused if its poll book has a precinct twice, or one that's in no contest" {
+test "a backup is refused if it has a title or a precinct twice, or a precinct in no contest" {
   saved = write(three_contests())
   expect read(saved) == three_contests()
+  expect read(saved.replace("Levy", "SHERIFF")) is none
   with_stray = saved.replace(`"poll_book":{`, `"poll_book":{"East":5,`)
   expect json.try_decode<Election>(with_stray) is not none and read(with_stray) is none
 

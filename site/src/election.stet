@@ -8,6 +8,7 @@ import ./contest { Contest }
 import ./log { Stamp }
 import ./precinct { Choice, Figures, Precinct, Sheet }
 import ./refusal { Refusal }
+import ./setup
 import ./submission { Submission }
 
 // Each precinct's ballots cast, in the order that the precincts were first listed. A precinct is
@@ -16,19 +17,58 @@ pub type PollBook = Map<Text, Count?>
 
 pub type Election { pub readonly contests: List<Contest>, pub readonly poll_book: PollBook }
   claim @contests.size >= 1
+  // Every change finds its contest by title, so a title can't mean two of them.
   // allow(slow-guard): A ballot has a few dozen contests at most.
   claim every later in 0..@contests.size {
-    every earlier in 0..later {
-      unicode.name_key(@contests[earlier].title) != unicode.name_key(@contests[later].title)
-    }
+    every earlier in 0..later { @contests[earlier].title != @contests[later].title }
   }
   // A precinct has the same ballots cast in all of its contests.
   // allow(slow-guard): It takes one step for each precinct of each contest.
   claim every race in @contests {
     every p in race.precincts { @poll_book.get(p.name) == some(p.figures.ballots_cast) }
   }
+  // Only a sheet changes the ballots cast, so a precinct keeps them when it joins a contest.
+  claim every method except [enter] {
+    every name, cast in old @poll_book {
+      if @poll_book.has(name) { @poll_book[name] == cast }
+    }
+  }
+  // No change adds a title that differs from another only in case or outer spaces.
+  claim every method {
+    if (old @contests).all_distinct(race => unicode.name_key(race.title)) {
+      @contests.all_distinct(race => unicode.name_key(race.title))
+    }
+  }
+  // Names that differ only in case or outer spaces are one precinct, so no change may add a second.
+  claim every method {
+    if is_one_spelling_each(old @poll_book) { is_one_spelling_each(@poll_book) }
+  }
 
 pub Election is Json
+
+spec fn is_one_spelling_each(poll_book: PollBook) -> Bool {
+  every one, _ in poll_book {
+    every other, _ in poll_book {
+      one == other or unicode.name_key(one) != unicode.name_key(other)
+    }
+  }
+}
+
+// The harm would be a settlement that another contest's count of the same ballots shows to be
+// wrong.
+pub proof fn settlements_fit_every_count(night: Election, race: Contest, other: Contest) {
+  require night.contests.has(race) and night.contests.has(other)
+  claim every settled in race.precincts {
+    every same in other.precincts {
+      if settled.choice is not none and same.name == settled.name {
+        settled.counted() is some(votes)
+          and same.figures.ballots_cast is some(cast)
+          and votes.sum() <= cast * race.seats
+          and every count in votes { count <= cast }
+      }
+    }
+  }
+}
 
 pub fn Election.new(race: Contest) -> Election {
   claim result.contests == [race]
@@ -57,6 +97,9 @@ fn Election.place_of(self, title: Str) -> Size {
 
 // How each precinct is spelled, by the key that ignores case and outer spaces.
 pub fn Election.spellings(self) -> Map<Text, Text> {
+  claim every name, _ in @poll_book { result.has(unicode.name_key(name)) }
+  claim every key, name in result { @poll_book.has(name) and unicode.name_key(name) == key }
+
   Map.of(@poll_book.keys(), name => (unicode.name_key(name), name))
 }
 
@@ -76,19 +119,58 @@ pub fn Election.add_contest(edit self, plan: Contest, stamp: Stamp) {
   if @contests.any(race => unicode.name_key(race.title) == key) { fail Refusal.title_taken }
   known = @spellings()
   names = plan.precincts.map(p => known.get(unicode.name_key(p.name)) else p.name)
-  if Set.of(names).size != names.size { fail Refusal.name_taken }
+  setup.check_distinct(names) catch _ { fail Refusal.name_taken }
 
   var race = Contest(plan.title, plan.candidates, plan.seats, names)
-  for name in names { @share_ballots(edit race, name, stamp) }
-  for name in names { _ = @poll_book.get_or_insert(name, none) }
+  for done, name in names {
+    invariant race.title == plan.title and race.precincts.size == names.size
+    invariant every at, p in race.precincts {
+      cast = if at < done { @poll_book.get(names[at]) else none } else { none }
+      p == Precinct { name: names[at], figures: Figures { ballots_cast: cast } }
+    }
 
+    @share_ballots(edit race, name, stamp)
+  }
+
+  @poll_book = with_names(@poll_book, names)
   @contests.push(race)
+}
+
+fn with_names(poll_book: PollBook, names: [Text]) -> PollBook {
+  claim every name: Text {
+    result.get(name)
+      == if names.has(name) { some(poll_book.get(name) else none) } else { poll_book.get(name) }
+  }
+
+  var longer = copy poll_book
+  for done, name in names {
+    invariant every other: Text {
+      longer.get(other)
+        == if names[..done].has(other) {
+          some(poll_book.get(other) else none)
+        } else {
+          poll_book.get(other)
+        }
+    }
+
+    _ = longer.get_or_insert(name, none)
+  }
+
+  longer
 }
 
 // Gives a precinct that has just joined a contest the ballots cast that it has in its others.
 pub fn Election.share_ballots(self, edit race: Contest, name: Str, stamp: Stamp) {
   proved require every p in race.precincts { p.name != name or p == Precinct { name } }
-  claim race.precincts.size == old race.precincts.size
+  claim if succeeds and @poll_book.get(name) is some(some(_)) {
+    every other in @contests {
+      if other.find(name) is not none and other.awaits_new_ballots(name) {
+        race.awaits_new_ballots(name)
+      }
+    }
+  }
+
+  claim race.title == old race.title and race.precincts.size == old race.precincts.size
   claim every at, was in old race.precincts {
     cast = if succeeds and was.name == name {
       @poll_book.get(name) else none
@@ -152,6 +234,12 @@ pub fn Election.remove_precinct(edit self, title: Str, name: Str, stamp: Stamp) 
 
 // A precinct that's in no contest has left the election.
 fn still_listed(poll_book: PollBook, contests: [Contest]) -> PollBook {
+  claim every race in contests {
+    every p in race.precincts { result.get(p.name) == poll_book.get(p.name) }
+  }
+
+  claim every name, _ in result { poll_book.has(name) }
+
   listed = Set.of(contests.flat_map(race => race.precincts.map(p => p.name)))
   poll_book.filter((name, _) => listed.has(name))
 }
@@ -163,17 +251,49 @@ spec fn keeps_all_but(title: Str, was: [Contest], now: [Contest]) -> Bool {
 // Records calls or tallies in all of their contests. If any part is refused, none is entered.
 pub fn Election.enter(edit self, submissions: [Submission], stamp: Stamp) {
   claim if fails { identical(self, old self) }
+  claim @contests.size == old @contests.size
+
+  // A settled precinct stays as it is, and so the ballots cast do too, in all of its contests.
+  claim every at, was in old @contests { keeps_settled(was, @contests[at]) }
+  claim if succeeds and submissions.all_distinct(given => given.name) {
+    every given in submissions {
+      every race in @contests { is_entered(given, race) }
+    }
+  }
 
   changes = submissions.flat_map(given => given.changes(@contests))
   amended = Set.of(changes.filter(it => it.is_amendment()).map(it => it.title))
   var contests = copy @contests, poll_book = copy @poll_book
-  for given in submissions {
+  for done, given in submissions {
+    invariant contests.size == @contests.size and poll_book.keys() == @poll_book.keys()
+    invariant every at, race in contests { race.title == @contests[at].title }
+    invariant every at, was in @contests { keeps_settled(was, contests[at]) }
+    invariant every race in contests {
+      every p in race.precincts { poll_book.get(p.name) == some(p.figures.ballots_cast) }
+    }
+
+    invariant if submissions.all_distinct(it => it.name) {
+      every earlier in submissions[..done] {
+        every race in contests { is_entered(earlier, race) }
+      }
+    }
+
     known = copy (poll_book.get(given.name) else fail Refusal.unknown_precinct)
     given.check(contests)
-    for edit race in contests {
+    spec before = contests
+    for at in 0..contests.size {
+      invariant contests.size == before.size
+      invariant every other, was in before {
+        if other < at { has_taken(given, was, contests[other]) } else { contests[other] == was }
+      }
+
       // A reason is for the amendments, so the contests that have none don't log it.
-      is_explained = amended.is_empty() or amended.has(race.title)
-      enter_part(edit race, given, if is_explained { stamp } else { Stamp { ..stamp, reason: "" } })
+      is_explained = amended.is_empty() or amended.has(contests[at].title)
+      enter_part(
+        edit contests[at],
+        given,
+        if is_explained { stamp } else { Stamp { ..stamp, reason: "" } },
+      )
     }
 
     poll_book[given.name] = given.ballots_after(known)
@@ -182,7 +302,42 @@ pub fn Election.enter(edit self, submissions: [Submission], stamp: Stamp) {
   self = Election { contests, poll_book }
 }
 
+// The contest has its part and the ballots cast, or after a withdrawal, has neither.
+spec fn is_entered(given: Submission, race: Contest) -> Bool {
+  every p in race.precincts {
+    if p.name == given.name and given.is_withdrawal {
+      p.figures.votes(given.source) is none and p.figures.ballots_cast is none
+    } else if p.name == given.name {
+      if given.parts.get(race.title) is some(part) { p.figures.votes(given.source) == part.votes }
+        and if given.ballots_cast is some(cast) { p.figures.ballots_cast == cast }
+    }
+  }
+}
+
+spec fn keeps_settled(was: Contest, now: Contest) -> Bool {
+  now.precincts.size == was.precincts.size
+    and every at, p in was.precincts { p.choice is none or now.precincts[at] == p }
+}
+
+// The submission is entered, and has touched no other precinct.
+spec fn has_taken(given: Submission, was: Contest, now: Contest) -> Bool {
+  now.title == was.title
+    and is_entered(given, now)
+    and keeps_settled(was, now)
+    and every at, p in now.precincts {
+      former = was.precincts[at]
+      p.name == former.name
+        and if p.name == given.name {
+          p.figures.ballots_cast == given.ballots_after(former.figures.ballots_cast)
+        } else {
+          p == former
+        }
+    }
+}
+
 fn enter_part(edit race: Contest, given: Submission, stamp: Stamp) {
+  claim if succeeds { has_taken(given, old race, race) }
+
   change = given.change_in(race) else return
   race.enter(given.name, change.sheet, stamp)
 }

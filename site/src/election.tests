@@ -66,7 +66,7 @@ test "a saved election can't be read if a precinct's contests disagree on its ba
   (first, some(rest)) = json.encode(night).cut_text("Levy") else panic("Levy is saved")
   expect json.try_decode<Election>(first + "Levy" + rest) == night
   expect json.try_decode<Election>(first.replace("570", "571") + "Levy" + rest) is none
-  expect json.try_decode<Election>(first + "SHERIFF" + rest) is none
+  expect json.try_decode<Election>(first + "Sheriff" + rest) is none
 }
 
 const old_contest: Str = embed "old_contest.json"

@@ -25,7 +25,7 @@ pub fn check_names(candidates: [Text], precincts: [Text]) {
   check_distinct(precincts)
 }
 
-fn check_distinct(names: [Text]) {
+pub fn check_distinct(names: [Text]) {
   claim succeeds == names.all_distinct(name => unicode.name_key(name))
 
   var seen = Set<Text>()

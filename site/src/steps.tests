@@ -21,13 +21,25 @@ pub fn type_votes(tab: BrowserTab, legend: Str, votes: [Int], names: [Text] = sa
   for row, count in votes { tab.type("{legend}: {names[row]}", "{count}") }
 }
 
-pub fn start_contest(tab: BrowserTab, candidates: Str, precincts: Str, seats: Int = 1, title: Str = "Council") {
+pub fn start_contest(
+  tab: BrowserTab,
+  candidates: Str,
+  precincts: Str,
+  seats: Int = 1,
+  title: Str = "Council",
+) {
   tab.click("Start a new election")
   create_contest(tab, title, candidates, precincts, seats)
 }
 
 // The new contest has all of the election's precincts, unless some are given.
-pub fn add_contest(tab: BrowserTab, title: Str, candidates: Str, precincts: Str? = none, seats: Int = 1) {
+pub fn add_contest(
+  tab: BrowserTab,
+  title: Str,
+  candidates: Str,
+  precincts: Str? = none,
+  seats: Int = 1,
+) {
   tab.click("Contest")
   tab.click("Add a contest")
   create_contest(tab, title, candidates, precincts, seats)

@@ -67,6 +67,14 @@ pub fn Submission.changes(self, contests: [Contest]) -> List<Change> {
 
 // Refuses a submission that has votes with nowhere to go, or that would change a settled precinct.
 pub fn Submission.check(self, contests: [Contest]) {
+  claim if succeeds {
+    every title, _ in @parts {
+      any race in contests {
+        race.title == title and race.precincts.any(p => p.name == @name)
+      }
+    }
+  }
+
   for title, _ in @parts {
     if not contests.any(race => race.title == title and race.find(@name) is not none) {
       fail Refusal.unknown_precinct

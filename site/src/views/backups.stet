@@ -19,7 +19,9 @@ pub view Backups() {
     }
   }
 
-  fn save() { Files.download(File([backup.write(store.night)], "{store.night.name()}.json")) }
+  fn save() {
+    Files.download(File([backup.write(store.night)], "{store.night.name()}.json"))
+  }
 
   <div class="row">
     <button on.click={save()}>"Save a backup"</button>

@@ -7,9 +7,21 @@ import ../precinct { Figures, Precinct, Source }
 
 pub view Comparison(race: Contest, place: Precinct, is_locked: Bool, on.enter: Source) {
   <div class="comparison">
-    <Paper race={race} place={place} is_locked={is_locked} source={:phoned} on.enter={on.enter(:phoned)}/>
+    <Paper
+      race={race}
+      place={place}
+      is_locked={is_locked}
+      source={:phoned}
+      on.enter={on.enter(:phoned)}
+    />
     <Threads figures={place.figures} rows={race.candidates.size} seats={race.seats}/>
-    <Paper race={race} place={place} is_locked={is_locked} source={:tally} on.enter={on.enter(:tally)}/>
+    <Paper
+      race={race}
+      place={place}
+      is_locked={is_locked}
+      source={:tally}
+      on.enter={on.enter(:tally)}
+    />
   </div>
 }
 

@@ -7,7 +7,15 @@ import ../totals
 import ./standing { Bars }
 import ./worklist { StatusBadge }
 
-pub data Line { contest: Text, name: Text, status: Status, basis: Text, votes: List<Int>, ballots_cast: Int? }
+pub data Line {
+  contest: Text,
+  name: Text,
+  status: Status,
+  basis: Text,
+  votes: List<Int>,
+  ballots_cast: Int?,
+}
+
 pub Line is fields.Fields
 
 pub view County(race: Contest) {

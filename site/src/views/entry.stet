@@ -27,9 +27,16 @@ pub view EntryDialog(place: Precinct, source: Source, on.close) {
   var reason = ""
   var problem = ""
 
-  live typed = Submission { name: place.name, source, ballots_cast: @cast, parts: parts_of(@sections) }
+  live typed = Submission {
+    name: place.name,
+    source,
+    ballots_cast: @cast,
+    parts: parts_of(@sections),
+  }
+
   live was_entered = store.night.places(place.name).any(p => p.figures.votes(source) is not none)
-  live needs_reason = @was_entered or @typed.changes(store.night.contests).any(it => it.is_amendment())
+  live needs_reason =
+    @was_entered or @typed.changes(store.night.contests).any(it => it.is_amendment())
   live has_several = store.night.contests.size > 1
   live title = "{place.name}: {source.noun}"
 
@@ -45,7 +52,9 @@ pub view EntryDialog(place: Precinct, source: Source, on.close) {
     }
   }
 
-  fn withdraw() { save(Submission { name: place.name, source, is_withdrawal: true }) }
+  fn withdraw() {
+    save(Submission { name: place.name, source, is_withdrawal: true })
+  }
 
   fn save(given: Submission) {
     seen = Map.of(@sections, section => (section.title, section.seen.figures))
@@ -69,7 +78,12 @@ pub view EntryDialog(place: Precinct, source: Source, on.close) {
         <input inputmode="numeric" autocomplete="off" aria-label="Ballots cast" value={edit @cast}/>
       </label>
       for at, _ in @sections key at {
-        <ContestFields section={edit @sections[at]} source={source} cast={@cast} is_named={@has_several}/>
+        <ContestFields
+          section={edit @sections[at]}
+          source={source}
+          cast={@cast}
+          is_named={@has_several}
+        />
       }
       if source == :tally {
         <small>
@@ -106,11 +120,20 @@ view ContestFields(edit section: Section, source: Source, cast: Count?, is_named
     if @section.seen.is_settled() {
       <h3>{title}</h3>
       <p class="muted">"Locked, since {@section.seen.name} is settled in {title}."</p>
-    } else if store.night.find(title) is some(race) and race.candidates.size == @section.counts.size {
-      <VoteFields legend={if is_named { title } else { "Votes" }} candidates={race.candidates} counts={edit @section.counts}/>
+    } else if store.night.find(title) is some(race)
+        and race.candidates.size == @section.counts.size {
+      <VoteFields
+        legend={if is_named { title } else { "Votes" }}
+        candidates={race.candidates}
+        counts={edit @section.counts}
+      />
       <RunningTotal counts={@section.counts} cast={cast} seats={race.seats}/>
       if source == :tally {
-        <Batches of={if is_named { " for {title}" } else { "" }} candidates={race.candidates} drafts={edit @section.batches}/>
+        <Batches
+          of={if is_named { " for {title}" } else { "" }}
+          candidates={race.candidates}
+          drafts={edit @section.batches}
+        />
       }
     } else {
       <p class="muted">"{title} has been removed in another tab."</p>
@@ -154,7 +177,11 @@ view Batches(of: Str, candidates: List<Text>, edit drafts: List<BatchDraft>) {
           <Icon name={icons.x}/>
         </button>
       </div>
-      <VoteFields legend="Batch {at + 1}{of}" candidates={candidates} counts={edit @drafts[at].counts}/>
+      <VoteFields
+        legend="Batch {at + 1}{of}"
+        candidates={candidates}
+        counts={edit @drafts[at].counts}
+      />
     </div>
   }
   <div class="add-batch">
@@ -169,7 +196,12 @@ fn batch_draft(batch: Batch) -> BatchDraft {
 fn section_of(race: Contest, name: Str, source: Source) -> Section? {
   seen = try race.find(name)
   counts = inputs.draft_of(seen.figures.votes(source), race.candidates.size)
-  batches: List<BatchDraft> = if source == :tally { seen.figures.batches.map(batch_draft) } else { [] }
+  batches: List<BatchDraft> = if source == :tally {
+    seen.figures.batches.map(batch_draft)
+  } else {
+    []
+  }
+
   Section { title: race.title, seen, counts, batches }
 }
 

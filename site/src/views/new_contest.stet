@@ -15,7 +15,13 @@ pub view NewElectionDialog(on.close) {
     if await store.offer_to_open(Election(race)) { await on.close() }
   }
 
-  <ContestDialog heading="New election" listed={[]} problem={edit @problem} on.create={start(value)} on.close={on.close()}/>
+  <ContestDialog
+    heading="New election"
+    listed={[]}
+    problem={edit @problem}
+    on.create={start(value)}
+    on.close={on.close()}
+  />
 }
 
 pub view AddContestDialog(on.added: Text, on.close) {
@@ -30,11 +36,23 @@ pub view AddContestDialog(on.added: Text, on.close) {
     on.added(plan.title)
   }
 
-  <ContestDialog heading="Add a contest" listed={store.night.poll_book.keys()} problem={edit @problem} on.create={add(value)} on.close={on.close()}/>
+  <ContestDialog
+    heading="Add a contest"
+    listed={store.night.poll_book.keys()}
+    problem={edit @problem}
+    on.create={add(value)}
+    on.close={on.close()}
+  />
 }
 
 // The list of precincts starts as `listed`.
-view ContestDialog(heading: Str, listed: List<Text>, edit problem: Text, on.create: Contest, on.close) {
+view ContestDialog(
+  heading: Str,
+  listed: List<Text>,
+  edit problem: Text,
+  on.create: Contest,
+  on.close,
+) {
   var title = ""
   var candidates = ""
   var seats: Int? = 1

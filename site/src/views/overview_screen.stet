@@ -27,7 +27,9 @@ pub view Overview(night: Election) {
           <li>
             <strong>{job.name}</strong>
             for title in job.titles {
-              <a href="/?contest={title}&precinct={job.name}" aria-label="{job.name} in {title}">{title}</a>
+              <a href="/?contest={title}&precinct={job.name}" aria-label="{job.name} in {title}">
+                {title}
+              </a>
             }
           </li>
         }

@@ -29,9 +29,7 @@ pub view Settings(race: Contest, on.create, on.added: Text) {
     </div>
     <div class="card stack">
       <h2>"Start afresh"</h2>
-      <p class="muted">
-        "These replace the whole election, with all of its contests."
-      </p>
+      <p class="muted">"These replace the whole election, with all of its contests."</p>
       <div class="row">
         <button on.click={on.create()}>"Start a new election"</button>
         <button on.click={store.open_sample()}>"Start the sample afresh"</button>
@@ -112,7 +110,12 @@ view Contests(on.added: Text) {
 
     edition = store.edition
     detail = "Its lists and its log will be erased. The other contests are kept."
-    if await dialog.confirm("Remove “{race.title}”?", detail, accept: "Remove it", is_destructive: true) {
+    if await dialog.confirm(
+      "Remove “{race.title}”?",
+      detail,
+      accept: "Remove it",
+      is_destructive: true,
+    ) {
       store.remove_contest(race.title, edition) catch refusal { @problem = refusal.message }
     }
   }

@@ -37,14 +37,10 @@ fn reason_for(spot: Spot, findings: Str) -> Text {
   draft.text.replace(draft.findings, "").trim()
 }
 
-fn set_reason(spot: Spot, text: Str, findings: Str) {
-  @reasons[spot] = Draft { text, findings }
-}
+fn set_reason(spot: Spot, text: Str, findings: Str) { @reasons[spot] = Draft { text, findings } }
 
 fn counts_for(spot: Spot, figures: Figures, rows: Size) -> inputs.Draft {
-  if @corrections.get(spot) is some(kept) and kept.figures == figures {
-    return kept.counts
-  }
+  if @corrections.get(spot) is some(kept) and kept.figures == figures { return kept.counts }
 
   inputs.draft_of(figures.tally, rows)
 }
