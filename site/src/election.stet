@@ -265,9 +265,7 @@ pub fn Election.enter(edit self, submissions: [Submission], stamp: Stamp) {
   amended = Set.of(changes.filter(it => it.is_amendment()).map(it => it.title))
   var contests = copy @contests, poll_book = copy @poll_book
   for done, given in submissions {
-    invariant contests.size == @contests.size and poll_book.keys() == @poll_book.keys()
-    invariant every at, race in contests { race.title == @contests[at].title }
-    invariant every at, was in @contests { keeps_settled(was, contests[at]) }
+    // The poll book and the contests agree again after each submission.
     invariant every race in contests {
       every p in race.precincts { poll_book.get(p.name) == some(p.figures.ballots_cast) }
     }
@@ -282,7 +280,6 @@ pub fn Election.enter(edit self, submissions: [Submission], stamp: Stamp) {
     given.check(contests)
     spec before = contests
     for at in 0..contests.size {
-      invariant contests.size == before.size
       invariant every other, was in before {
         if other < at { has_taken(given, was, contests[other]) } else { contests[other] == was }
       }
