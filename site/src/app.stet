@@ -107,7 +107,7 @@ view Page(screen: Screen = :desk, edit contest: Text = "", edit precinct: Text =
       />
       if store.is_unreadable {
         <p class="alert danger" role="alert">
-          "The contest saved in this browser can't be read, so this is the sample. You can open a backup under Contest."
+          "The election saved in this browser can't be read, so this is the sample. You can open a backup under Contest."
         </p>
       }
       match screen {

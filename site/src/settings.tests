@@ -80,7 +80,7 @@ test "staff are told if what the browser saved can't be read" {
   tab = open_tab("/")
   tab.store(:unsent, "contest", "nonsense")
   tab.reload()
-  expect problems(tab)[0].starts_with("The contest saved in this browser can't be read")
+  expect problems(tab)[0].starts_with("The election saved in this browser can't be read")
 }
 
 test "renaming a candidate doesn't reword the entries that were made before it" {
