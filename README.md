@@ -7,21 +7,26 @@ A page for the county desk on election night. It compares the figures that preci
     stet prove      # proves the claims
     stet release    # writes the site to site/dist
 
+## A question for the owner
+
+**Should a recount that's too low for a settlement be refused?** The ticket says that staff needn't reopen anything to amend the ballots cast, and the brief says that a precinct with more votes than its ballots allow can't be marked as settled. Where the two clash, the brief's rule is kept. The amendment is refused whole, and the message names the contests to reopen first.
+
 ## Using it
 
 It opens on an invented contest that has one of each mistake. **Start a new election** sets up your first contest, for one seat or several. **Add a contest**, under **Contest**, adds the rest, and the list in the top bar then switches between them.
 
 1. On the **Desk**, choose a precinct and enter its phoned figures, and later its signed tally. **Import figures** takes many at once from a spreadsheet.
 2. Work from the top of the list, or of the **Overview**. Each mismatch is tested for reversed digits, swapped candidates, shifted rows and a batch counted twice, and checked against the ballots cast.
-3. Settle each precinct on the phoned figures, the tally or figures that you correct, and give a reason. A settled precinct can be reopened.
+3. Settle each precinct on the phoned figures, the tally or figures that you correct, and give a reason. A settled precinct can be reopened. If its poll book is recounted, use **Amend the ballots cast**, which needs no reopening.
 4. Print the **Correction log** and the **County totals**, and tick **All contests** to have each start a new page. **Contest** saves a backup, and mends the lists of names.
 
 ## Several contests
 
 - **Contests.** Titles differ, ignoring case and outer spaces, and the same name in two lists of precincts is the same precinct. A contest can be removed after a yes, unless it has ever had votes or is the only one. Each tab has its own open contest.
 - **One poll book.** A precinct has one number of ballots cast, in all of its contests and in any that it joins later. Amending it takes one reason, which each of their default logs prints. **Where only some of a precinct's voters have a contest, its whole ballots cast are still the limit,** so the check is looser there.
-- **One sheet.** A call or a tally covers every contest that the precinct votes in. A contest that doesn't have that sheet yet may be left wholly blank, and one that's partly filled refuses the sheet. One where the precinct is settled is locked. A reason is logged only in the contests that are amended.
-- **Withdrawing** a call or a tally takes it from every contest, along with the ballots cast. That, and amending the ballots cast, is refused while the precinct is settled in any contest.
+- **Amending the ballots cast** works whether the precinct is settled in none, some or all of its contests, so long as the new number allows the figures that it's settled on. Settlements keep their figures and reasons. It's done by **Amend the ballots cast** on the Desk, on the form for a call or a tally, or by an import, whose rows may repeat a settled contest's votes unchanged. The same number changes nothing and isn't logged, and one that would undo another tab's work is refused.
+- **One sheet.** A call or a tally covers every contest that the precinct votes in. A contest that doesn't have that sheet yet may be left wholly blank, and one that's partly filled refuses the sheet. Where the precinct is settled, its votes and subtotals are locked. A reason is logged only in the contests that are amended.
+- **Withdrawing** a call or a tally takes it from every contest, along with the ballots cast. That's refused while the precinct is settled in any contest.
 - **An import** has headings such as "Sheriff: Ann", and a bare name means a candidate in the open contest. A contest needs all of its columns or none, and is passed over in a row that leaves them blank. A heading that could mean two things refuses the import, and so does a count for a contest that the precinct doesn't vote in.
 - **The Overview** puts first the contests whose lead could change. It lists each precinct once, in the most urgent group that it has in any contest.
 - **Paper and backups.** The totals and the log print for the open contest or for all. A backup holds the whole election, and an earlier save or backup opens as an election of one contest.
