@@ -114,7 +114,7 @@ pub fn Contest.enter(edit self, name: Str, sheet: Sheet, stamp: Stamp) {
   claim succeeds == any was in old @precincts {
     now = was.figures.after(sheet)
     was.name == name
-      and was.choice is none
+      and (was.choice is none or keeps_settlement(was, now, old @seats))
       and now.has_rows(old @candidates.size)
       and (keeps_counts(was.figures, now) or not stamp.reason.is_blank())
   }
@@ -152,7 +152,7 @@ pub fn Contest.enter(edit self, name: Str, sheet: Sheet, stamp: Stamp) {
   }
 
   place = @place_of(name)
-  if @precincts[place].is_settled() { fail Refusal.already_settled }
+  if @precincts[place].obstacle_to(sheet, @seats) is some(obstacle) { fail obstacle }
   before = @precincts[place].figures
   after = before.after(sheet)
   if not after.has_rows(@candidates.size) { fail Refusal.wrong_rows }
@@ -169,6 +169,15 @@ spec fn keeps_counts(was: Figures, now: Figures) -> Bool {
   (was.phoned is none or now.phoned == was.phoned)
     and (was.tally is none or (now.tally == was.tally and now.batches == was.batches))
     and (was.ballots_cast is none or now.ballots_cast == was.ballots_cast)
+}
+
+// Only the ballots cast may differ, and they still allow the figures that were settled on.
+spec fn keeps_settlement(was: Precinct, now: Figures, seats: Size) -> Bool {
+  now.has_the_votes_of(was.figures)
+    and now.ballots_cast is some(cast)
+    and was.counted() is some(votes)
+    and votes.sum() <= cast * seats
+    and every count in votes { count <= cast }
 }
 
 spec fn event_for(was: Figures, now: Figures) -> log.Event {

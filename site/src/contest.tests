@@ -27,13 +27,22 @@ test "settling takes the tally, the ballots cast and a reason" {
   expect no_call.settle("Dam", :tally, because("Sure")) fails Refusal.unknown_precinct
 }
 
-test "a settled precinct is locked until it's reopened" {
+test "a settled precinct's votes, and the ballots that they need, are locked until it's reopened" {
   var race = mill([61, 30], [16, 30], 100)
   fewer_ballots = Sheet { source: :tally, votes: [16, 30], ballots_cast: 10 }
   expect race.reopen("Mill", because("Again")) fails Refusal.not_settled
   race.settle("Mill", :tally, because("Reversed"))
   expect race.settle("Mill", :phoned, because("Twice")) fails Refusal.already_settled
-  expect race.enter("Mill", fewer_ballots, because("Poll book")) fails Refusal.already_settled
+  expect race.enter("Mill", fewer_ballots, because("Poll book")) fails Refusal.over_ballots
+  for sheet in [
+    Sheet { ..fewer_ballots, votes: [17, 30], ballots_cast: 101 },
+    Sheet { ..fewer_ballots, batches: [precinct.Batch { name: "Mail", votes: [1, 2] }] },
+    Sheet { source: :phoned, votes: [16, 30] },
+    Sheet { source: :phoned, votes: none },
+  ] {
+    expect race.enter("Mill", sheet, because("Misread")) fails Refusal.already_settled
+  }
+
   expect race.reopen("Mill", because("")) fails Refusal.needs_reason
 
   race.reopen("Mill", because("Poll book"))
@@ -41,6 +50,21 @@ test "a settled precinct is locked until it's reopened" {
   expect race.enter("Mill", fewer_ballots, because("")) fails Refusal.needs_reason
   race.enter("Mill", fewer_ballots, because("Poll book"))
   expect race.log.map(entry => entry.stamp.reason) == ["", "", "Reversed", "Poll book", "Poll book"]
+}
+
+test "a settled precinct's ballots cast can fall as far as the settled figures allow" {
+  // With two seats, the limit may be the sum or one candidate's votes. The call and the tally are
+  // over it, but weren't chosen.
+  (votes, least) = each(([30, 30, 21], 41), ([45, 10, 5], 45))
+  var race = Contest("Council", ["Ann", "Bo", "Cy"], 2, ["Mill"])
+  report(edit race, "Mill", [90, 80, 7], [90, 8, 70], 100)
+  race.settle("Mill", :corrected(votes.map(count => count)), because("Recount"))
+  fewest = Sheet { source: :tally, votes: [90, 8, 70], ballots_cast: least }
+  too_few = Sheet { ..fewest, ballots_cast: least - 1 }
+  expect race.enter("Mill", too_few, because("Poll book")) fails Refusal.over_ballots
+  expect race.enter("Mill", fewest, because(" ")) fails Refusal.needs_reason
+  race.enter("Mill", fewest, because("Poll book"))
+  expect race.precincts[0].is_settled() and race.precincts[0].figures.ballots_cast == least
 }
 
 test "entering the same sheet twice logs it once" {

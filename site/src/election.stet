@@ -253,7 +253,7 @@ pub fn Election.enter(edit self, submissions: [Submission], stamp: Stamp) {
   claim if fails { identical(self, old self) }
   claim @contests.size == old @contests.size
 
-  // A settled precinct stays as it is, and so the ballots cast do too, in all of its contests.
+  // A settled precinct keeps its choice, its votes and its subtotals.
   claim every at, was in old @contests { keeps_settled(was, @contests[at]) }
   claim if succeeds and submissions.all_distinct(given => given.name) {
     every given in submissions {
@@ -313,7 +313,12 @@ spec fn is_entered(given: Submission, race: Contest) -> Bool {
 
 spec fn keeps_settled(was: Contest, now: Contest) -> Bool {
   now.precincts.size == was.precincts.size
-    and every at, p in was.precincts { p.choice is none or now.precincts[at] == p }
+    and every at, p in was.precincts { p.choice is none or keeps_votes(p, now.precincts[at]) }
+}
+
+// Nothing differs, unless it's the ballots cast.
+spec fn keeps_votes(was: Precinct, now: Precinct) -> Bool {
+  now.name == was.name and now.choice == was.choice and now.figures.has_the_votes_of(was.figures)
 }
 
 // The submission is entered, and has touched no other precinct.

@@ -82,12 +82,17 @@ test "removing one batch keeps the other's figures" {
 test "an amendment is refused if another tab has settled the precinct meanwhile" {
   (first, second) = (open_tab("/"), open_tab("/"))
   first.click("Amend the signed tally")
-  first.type("Ballots cast", "100")
+  (field, why) = each(
+    ("Ballots cast", ", with more votes than 100 ballots can hold"),
+    ("Votes: Sam Whitlock", ""),
+  )
+  first.type(field, "100")
   first.type("Reason for the change", "Poll book")
   settle(second, "Millbrook", "Tally figures")
   first.click("Save")
-  expect problems(first)
-    == ["Millbrook is settled in Alder County Sheriff. Reopen it there before making this change."]
+  expect problems(first) == [
+    "Millbrook is settled in Alder County Sheriff{why}. Reopen it there before making this change.",
+  ]
 }
 
 test "clearing the ballots cast is refused, and not quietly ignored" {

@@ -38,14 +38,23 @@ fn votes_of(counts: [Few]) -> Votes { counts.map(count => count) }
 
 fn Model.counted(self) -> Votes? { [@settled, @phoned, @tally].filter_map(it => it).first() }
 
+fn fit(votes: Votes, cast: Int, seats: Size) -> Bool {
+  votes[0] + votes[1] + votes[2] <= cast * seats and votes.all(count => count <= cast)
+}
+
 fn Model.settle(edit self, choice: Votes?, seats: Size) {
   (some(votes), some(cast)) = (choice, @cast) else return
-  fits = votes[0] + votes[1] + votes[2] <= cast * seats and votes.all(count => count <= cast)
-  if @tally is not none and fits { @settled = votes }
+  if @tally is not none and fit(votes, cast, seats) { @settled = votes }
 }
 
 fn Model.act(edit self, act: Act, seats: Size) {
-  if @settled is not none and act != :reopen { return }
+  if @settled is some(votes) and act != :reopen {
+    // The same tally may bring other ballots cast, if they allow the settled figures.
+    :sign(counts, cast) = act else return
+    if @tally == votes_of(counts) and fit(votes, cast, seats) { @cast = cast }
+    return
+  }
+
   match act {
     :call(some(counts)) => @phoned = votes_of(counts)
     :call(none) => if @phoned is not none { (@phoned, @cast) = (none, none) }

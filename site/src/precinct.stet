@@ -1,6 +1,7 @@
 // One precinct: what has been entered for it, and which figures the county counts.
 import json { Json }
 import ./ballots { Count, Votes }
+import ./refusal { Refusal }
 
 pub table Source | title: Str     | noun: Str {
   phoned         | "Phoned in"    | "phoned figures"
@@ -111,6 +112,10 @@ pub fn Figures.is_amended_by(self, sheet: Sheet) -> Bool {
   changes_votes or changes_ballots or changes_subtotals
 }
 
+pub spec fn Figures.has_the_votes_of(self, other: Figures) -> Bool {
+  @phoned == other.phoned and @tally == other.tally and @batches == other.batches
+}
+
 pub fn Figures.lacks_a_sheet_of(self, earlier: Figures) -> Bool {
   (earlier.phoned is not none and @phoned is none) or (earlier.tally is not none and @tally is none)
 }
@@ -177,6 +182,15 @@ pub fn Precinct.excess(self, seats: Size) -> Int {
 }
 
 pub fn Precinct.is_settled(self) -> Bool { @choice is not none }
+
+// A settlement locks all but the number of ballots cast, which has to go on allowing its figures.
+pub fn Precinct.obstacle_to(self, sheet: Sheet, seats: Size) -> Refusal? {
+  if not @is_settled() { return none }
+  after = @figures.after(sheet)
+  cast = after.ballots_cast else return :already_settled
+  if after != Figures { ..@figures, ballots_cast: cast } { return :already_settled }
+  if ballots.allow(@counted() else [], cast, seats) { none } else { :over_ballots }
+}
 
 pub fn Precinct.status(self, seats: Size) -> Status {
   claim (result == :settled) == (@choice is not none)

@@ -66,7 +66,7 @@ test "the blank sheet covers every contest and precinct, and reads back whicheve
   }
 }
 
-test "a row may repeat a settled contest's figures, but not change them or its ballots cast" {
+test "a row may repeat a settled contest's votes and amend its ballots cast, but not change its votes" {
   var night = three_contests()
   header = "Precinct,Ballots cast,Ann,Bo,Levy: Yes,Levy: No"
   rows = spreadsheet.read(night, "Sheriff", :tally, "{header}\nSouth,45,20,19,,")
@@ -75,7 +75,11 @@ test "a row may repeat a settled contest's figures, but not change them or its b
 
   expect outcome(night, "Sheriff", "{header}\nSouth,45,20,19,25,15")
     == "South Sheriff 20/19 Levy 25/15"
-  expect outcome(night, "Sheriff", "{header}\nSouth,{each("46,,", "45,21,19")},25,15")
+  expect outcome(night, "Sheriff", "{header}\nSouth,46,,,25,15") == "South Levy 25/15"
+  expect outcome(night, "Sheriff", "{header}\nSouth,39,20,19,,") == "South Sheriff 20/19"
+  expect outcome(night, "Sheriff", "{header}\nSouth,38,20,19,,")
+    == "South is settled in Sheriff, with more votes than 38 ballots can hold. Reopen it, or leave its row out."
+  expect outcome(night, "Sheriff", "{header}\nSouth,{each(45, 46)},21,19,25,15")
     == "South is settled in Sheriff. Reopen it, or leave its row out."
 }
 

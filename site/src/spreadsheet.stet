@@ -69,9 +69,8 @@ pub fn read(night: Election, open: Str, source: Source, text: Str) -> List<Row> 
     if not seen.add(name) { fail refusal("{name} is listed twice.") }
     changes = given.changes(night.contests)
     if changes.is_empty() { continue }
-    locked = changes.filter(it => it.place.is_settled()).map(it => it.title)
-    if not locked.is_empty() {
-      fail refusal("{name} is settled in {locked.join("; ")}. Reopen it, or leave its row out.")
+    if given.lock_on(changes) is some(locked) {
+      fail refusal("{locked.cause()}. Reopen it, or leave its row out.")
     }
 
     rows.push(Row { given, is_amendment: changes.any(it => it.is_amendment()) })

@@ -15,15 +15,20 @@ pub data Submission {
   is_withdrawal: Bool = false,
 }
 
-// What a submission would do to the precinct in one contest.
-pub data Change { title: Text, place: Precinct, sheet: Sheet }
+// What a submission would do to the precinct in one contest, and what stops it there.
+pub data Change { title: Text, place: Precinct, sheet: Sheet, obstacle: Refusal? }
 
-// A submission would change the precinct in these contests, where it's settled.
-pub data Locked { name: Text, titles: List<Text> }
+// A submission would upset the precinct's settlement in these contests. It would change a sheet
+// there, or else leave `too_few` ballots for the figures that were settled on.
+pub data Locked { name: Text, titles: List<Text>, too_few: Count? = none }
 
-pub fn Locked.message(self) -> Text {
-  "{@name} is settled in {@titles.join("; ")}. Reopen it there before making this change."
+pub fn Locked.cause(self) -> Text {
+  settled = "{@name} is settled in {@titles.join("; ")}"
+  cast = @too_few else return settled
+  "{settled}, with more votes than {cast.with_noun("ballot", "ballots")} can hold"
 }
+
+pub fn Locked.message(self) -> Text { "{@cause()}. Reopen it there before making this change." }
 
 pub fn Change.is_amendment(self) -> Bool { @place.figures.is_amended_by(@sheet) }
 
@@ -58,14 +63,22 @@ pub fn Submission.change_in(self, race: Contest) -> Change? {
   place = try race.find(@name)
   sheet = @sheet_for(race.title, place.figures)
   if place.figures.after(sheet) == place.figures { return none }
-  Change { title: race.title, place, sheet }
+  Change { title: race.title, place, sheet, obstacle: place.obstacle_to(sheet, race.seats) }
 }
 
 pub fn Submission.changes(self, contests: [Contest]) -> List<Change> {
   contests.filter_map(race => @change_in(race))
 }
 
-// Refuses a submission that has votes with nowhere to go, or that would change a settled precinct.
+// Says which settlements stand in the way of the submission's changes, if any do.
+pub fn Submission.lock_on(self, changes: [Change]) -> Locked? {
+  titles = changes.filter(it => it.obstacle is not none).map(it => it.title)
+  if titles.is_empty() { return none }
+  is_too_few = changes.all(it => it.obstacle != Refusal.already_settled)
+  Locked { name: @name, titles, too_few: if is_too_few { @ballots_cast } else { none } }
+}
+
+// Refuses a submission that has votes with nowhere to go, or that would upset a settlement.
 pub fn Submission.check(self, contests: [Contest]) {
   claim if succeeds {
     every title, _ in @parts {
@@ -81,6 +94,5 @@ pub fn Submission.check(self, contests: [Contest]) {
     }
   }
 
-  titles = @changes(contests).filter(it => it.place.is_settled()).map(it => it.title)
-  if not titles.is_empty() { fail Locked { name: @name, titles } }
+  if @lock_on(@changes(contests)) is some(locked) { fail locked }
 }

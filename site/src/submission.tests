@@ -33,6 +33,10 @@ data Model {
 
 fn Model.offices(self) -> List<Office> { Office.all.filter(it => it != :council or @has_joined) }
 
+fn Model.fits(self, office: Office, cast: Int) -> Bool {
+  @votes.get((office, Source.tally)) is some(count) and count * office.rows <= cast * office.seats
+}
+
 // Returns the contests that log a reason, or none if the act is refused.
 fn Model.act(edit self, act: Act) -> List<Office>? {
   match act {
@@ -45,7 +49,11 @@ fn Model.act(edit self, act: Act) -> List<Office>? {
       amended =
         touched.filter(it => amends_ballots or (changed.has(it) and @votes.has((it, source))))
       if given.any(it => not @offices().has(it)) { return none }
-      if touched.any(it => @settled.has(it)) { return none }
+      if changed.any(it => @settled.has(it)) { return none }
+      if cast is some(new) and @offices().any(it => @settled.has(it) and not @fits(it, new)) {
+        return none
+      }
+
       if not amended.is_empty() and not has_reason { return none }
 
       for office in given {
@@ -63,8 +71,7 @@ fn Model.act(edit self, act: Act) -> List<Office>? {
       losers
     }
     :settle(office) => {
-      (count, cast) = (try @votes.get((office, Source.tally)), try @cast)
-      if count * office.rows > cast * office.seats or not @settled.add(office) { return none }
+      if not @fits(office, try @cast) or not @settled.add(office) { return none }
       [office]
     }
     :reopen(office) => if @settled.swap_remove(office) { [office] } else { none }
@@ -92,9 +99,20 @@ fn play(edit night: Election, act: Act) {
   }
 }
 
-test "a precinct's contests have the figures, locks and reasons that the model has" (acts: Acts) {
+// Few generated nights get as far as a settlement by themselves.
+const head_start: List<Act> = [
+  :join,
+  :sheet(:tally, 5, [2, 3, 1], false),
+  :settle(:council),
+  :settle(:levy),
+]
+
+test "a precinct's contests have the figures, locks and reasons that the model has" (
+  acts: Acts,
+  has_head_start: Bool,
+) {
   var night = three_contests(), model = Model {}
-  for act in acts {
+  for act in if has_head_start { head_start + acts } else { acts } {
     before = copy night
     explained = model.act(act)
     play(edit night, act) catch _ {
@@ -122,6 +140,8 @@ test "a precinct's contests have the figures, locks and reasons that the model h
         race = night.contests[Int(office)]
         last = narration.corrections(race.log).last() else panic("it's printed")
         expect narration.changes(race.candidates, last.event).has(line)
+        expect last.stamp.reason == "Checked"
+          and race.log.size == before.contests[Int(office)].log.size + 1
       }
     }
   }
@@ -141,14 +161,26 @@ test "if the last of several submissions is refused, none of them is entered" {
   expect night == three_contests()
 }
 
-test "a refusal names each contest where the precinct is settled" {
+test "a refusal names each contest whose settlement is in the way" {
   var night = three_contests()
-  night.enter([tally("North", "Sheriff", [3, 2]), tally("North", "Levy", [4, 1])], because(""))
+  night.enter([tally("North", "Sheriff", [3, 2]), tally("North", "Levy", [4, 2])], because(""))
   for title in ["Levy", "Sheriff"] { night.settle(title, "North", :tally, because("Agrees")) }
 
-  recount = Submission { name: "North", source: :phoned, ballots_cast: 51 }
-  expect night.enter([recount], because("Recounted")) fails Locked {
-    name: "North",
-    titles: ["Sheriff", "Levy"],
+  sheet = Submission { name: "North", source: :phoned }
+  (given, said) = each(
+    (Submission { ..sheet, is_withdrawal: true }, "Sheriff; Levy"),
+    (Submission { ..tally("North", "Levy", [4, 1]), ballots_cast: 51 }, "Levy"),
+    (Submission { ..tally("North", "Levy", [2, 1]), ballots_cast: 4 }, "Sheriff; Levy"),
+    (Submission { ..sheet, ballots_cast: 5 }, "Levy, with more votes than 5 ballots can hold"),
+    (
+      Submission { ..sheet, ballots_cast: 1 },
+      "Sheriff; Levy, with more votes than 1 ballot can hold",
+    ),
+  )
+  night.enter([given], because("Recounted")) catch Locked(locked) {
+    expect locked.cause() == "North is settled in {said}"
+    return
   }
+
+  panic("it should be refused")
 }

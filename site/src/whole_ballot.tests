@@ -18,7 +18,7 @@ fn open_called() -> BrowserTab {
   tab
 }
 
-fn open_tallied() -> BrowserTab {
+pub fn open_tallied() -> BrowserTab {
   tab = open_called()
   paste_tallies(tab, "{north_tally}\nSouth,45,20,19,,,,25,15")
   tab.click("Enter 2 rows")
@@ -26,13 +26,13 @@ fn open_tallied() -> BrowserTab {
 }
 
 // Each of these looks in another tab, and returns what Sheriff, Council and Levy show.
-fn totals() -> List<Text> { in_each(open_tab("/?screen=log"), ".closing dd") }
+pub fn totals() -> List<Text> { in_each(open_tab("/?screen=log"), ".closing dd") }
 
-fn logs() -> List<Text> {
+pub fn logs() -> List<Text> {
   in_each(open_tab("/?screen=log"), ".log :is(.change, .reason:not(:empty))")
 }
 
-fn north() -> List<Text> {
+pub fn north() -> List<Text> {
   in_each(open_tab("/?precinct=North"), ".panel header .badge")
 }
 
@@ -108,7 +108,7 @@ test "the totals and the log print for the open contest, or for all under their 
   }
 }
 
-test "settling in one contest locks the ballots cast and the sheets, and leaves the others open" {
+test "settling in one contest locks its sheets and the ballots that it needs, and leaves the others open" {
   set_time_limit(120s)
   tab = open_tallied()
   settle(tab, "North", "Tally figures", "Agrees.")
@@ -117,7 +117,9 @@ test "settling in one contest locks the ballots cast and the sheets, and leaves 
   switch_to(tab, "Council")
   locked = "North is settled in Sheriff. Reopen it there before making this change."
   amend_call(tab, "Ballots cast", "555", "Poll book recounted")
-  expect problems(tab) == [locked]
+  expect problems(tab) == [
+    "North is settled in Sheriff, with more votes than 555 ballots can hold. Reopen it there before making this change.",
+  ]
   tab.click("Cancel")
   withdraw(tab, "phoned figures")
   expect problems(tab) == [locked]
