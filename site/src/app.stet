@@ -15,6 +15,7 @@ import ./views/entry { EntryDialog }
 import ./views/importing { ImportDialog }
 import ./views/new_contest { NewElectionDialog }
 import ./views/overview_screen { Overview }
+import ./views/recount { RecountDialog }
 import ./views/settings { Settings }
 import ./views/settling { ReopenForm, SettleForm }
 
@@ -23,6 +24,7 @@ import ./views/settling { ReopenForm, SettleForm }
 claim never uses Storage.set except [
   store.enter,
   store.enter_all,
+  store.amend_ballots,
   store.settle,
   store.settle_agreeing,
   store.reopen,
@@ -40,6 +42,7 @@ claim never uses Storage.set except [
 claim never uses Contest.enter except [
   store.enter,
   store.enter_all,
+  store.amend_ballots,
   sample.night,
   Election.share_ballots,
 ]
@@ -57,6 +60,7 @@ claim never uses Contest.rename_candidate except [store.rename_candidate]
 // Third, each act that can move a count comes from its own form, which claims where it does so.
 claim never uses store.enter except [EntryDialog]
 claim never uses store.enter_all except [ImportDialog]
+claim never uses store.amend_ballots except [RecountDialog]
 claim never uses store.settle except [SettleForm]
 claim never uses store.reopen except [ReopenForm]
 claim never uses store.rename_candidate except [Settings]

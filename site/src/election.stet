@@ -27,8 +27,8 @@ pub type Election { pub readonly contests: List<Contest>, pub readonly poll_book
   claim every race in @contests {
     every p in race.precincts { @poll_book.get(p.name) == some(p.figures.ballots_cast) }
   }
-  // Only a sheet changes the ballots cast, so a precinct keeps them when it joins a contest.
-  claim every method except [enter] {
+  // Only these two change the ballots cast, so a precinct keeps them when it joins a contest.
+  claim every method except [enter, amend_ballots] {
     every name, cast in old @poll_book {
       if @poll_book.has(name) { @poll_book[name] == cast }
     }
@@ -342,6 +342,20 @@ fn enter_part(edit race: Contest, given: Submission, stamp: Stamp) {
 
   change = given.change_in(race) else return
   race.enter(given.name, change.sheet, stamp)
+}
+
+// Records a recount of the poll book in all of the precinct's contests, settled or not.
+pub fn Election.amend_ballots(edit self, name: Str, cast: Count, stamp: Stamp) {
+  if stamp.reason.is_blank() { fail Refusal.needs_reason }
+
+  // With no votes, it makes no difference which source the sheet has.
+  @enter([Submission { name, source: :tally, ballots_cast: cast }], stamp)
+}
+
+// Whether these ballots cast would replace what the precinct has been given since it had `seen`.
+pub fn Election.is_undone_by(self, name: Str, cast: Count, seen: Count?) -> Bool {
+  now = @poll_book.get(name) else return false
+  now != seen and now != cast
 }
 
 pub fn Election.settle(edit self, title: Str, name: Str, choice: Choice, stamp: Stamp) {

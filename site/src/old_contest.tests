@@ -113,6 +113,21 @@ test "nor is such a precinct settled along with the others that agree" {
   expect tab.texts(css("tbody .badge")) == ["Unsettled: agrees", "Settled", "Settled", "Settled"]
 }
 
+test "a recount frees such a precinct, but saving the same number doesn't" {
+  tab = open_saved()
+  tab.click("Open Mill")
+  for cast in ["570", "230"] {
+    expect not tab.is_visible("Tally figures")
+    tab.click("Amend the ballots cast")
+    tab.type("Ballots cast", cast)
+    tab.type("Reason for the change", "From the poll book.")
+    tab.click("Save")
+  }
+
+  settle(tab, "Mill", "Tally figures")
+  expect tab.is_visible("All precincts settled")
+}
+
 test "the names that were exchanged don't reword its earlier entries" {
   tab = open_saved()
   tab.click("Correction log")

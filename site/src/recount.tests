@@ -1,9 +1,16 @@
 // Amending the ballots cast of a precinct that's settled in some or all of its contests.
 import test_tabs { BrowserTab, css, open_tab }
-import ./steps { in_each, paste_tallies, problems, settle, switch_to }
+import ./steps {
+  add_contest, in_each, paste_tallies, problems, settle, start_three_contests, switch_to, withdraw,
+}
 import ./whole_ballot { logs, north, open_tallied, totals }
 
 with test_tabs
+
+const first_recount = "Signed. / Ballots cast: 570 → 575 / Poll book recounted"
+
+const out_of_date =
+  "Another tab has changed these figures since this form was opened. Cancel, and open it again."
 
 fn settle_in(tab: BrowserTab, name: Str, titles: [Text]) {
   for title in titles {
@@ -24,6 +31,142 @@ fn save_ballots(tab: BrowserTab, cast: Str, reason: Str) {
   tab.type("Ballots cast", cast)
   tab.type("Reason for the change", reason)
   tab.click("Save")
+}
+
+fn amend(tab: BrowserTab, cast: Str, reason: Str) {
+  tab.click("Amend the ballots cast")
+  save_ballots(tab, cast, reason)
+}
+
+// North is settled in all three contests, and then its 570 ballots are amended to 575.
+fn open_recounted() -> BrowserTab {
+  tab = open_tallied()
+  settle_in(tab, "North", ["Sheriff", "Council", "Levy"])
+  tab.click("Amend the ballots cast")
+  tab.type("Your initials", "JK")
+  save_ballots(tab, "575", "Poll book recounted")
+  tab
+}
+
+fn expect_settled(cast: Text, log: Text) {
+  expect north() == ["Settled", "Settled", "Settled"]
+  expect ballots_in_row(1) == [cast, cast, cast]
+  expect totals() == ["330 / 269", "400 / 308 / 350", "315 / 275"]
+  expect logs() == [log, "Di: 380 → 308 / {log}", log]
+}
+
+test "a settled precinct takes the new number everywhere, and keeps it in a reload or a backup" {
+  set_time_limit(120s)
+  tab = open_recounted()
+  expect tab.texts(css(".poll-book span")) == ["575 ballots cast"] and not tab.is_visible("Save")
+  expect_settled("575", first_recount)
+  tab.click("Correction log")
+  expect in_each(tab, ".log .summary")
+    == List.filled(3, Text("Settled on the signed tally / Amended the ballots cast"))
+  expect in_each(tab, ".log .when").all(times => times.ends_with(" · JK"))
+
+  tab.reload()
+  expect_settled("575", first_recount)
+
+  tab.click("Contest")
+  tab.click("Save a backup")
+  tab.click("Start the sample afresh")
+  tab.click("Replace it")
+  tab.click("Contest")
+  tab.add_file("night.json", "application/json", tab.downloads()[0].text().bytes)
+  tab.type(css("input[type=file]"), "night.json")
+  expect_settled("575", first_recount)
+}
+
+test "the number can fall, but not below the votes that were settled on" {
+  set_time_limit(120s)
+  tab = open_recounted()
+  amend(tab, "565", "Ten were spoiled")
+  both = "{first_recount} / Ballots cast: 575 → 565 / Ten were spoiled"
+  expect_settled("565", both)
+
+  // Sheriff needs 560 ballots, Levy 550 and Council 529.
+  amend(tab, "549", "More were spoiled")
+  expect problems(tab) == [
+    "North is settled in Sheriff; Levy, with more votes than 549 ballots can hold. Reopen it there before making this change.",
+  ]
+  expect_settled("565", both)
+}
+
+test "a blank number or reason is refused, and the same number isn't logged" {
+  set_time_limit(120s)
+  tab = open_recounted()
+  amend(tab, "", "Recounted")
+  expect problems(tab) == ["Enter the number of ballots cast."]
+  save_ballots(tab, "580", " ")
+  expect problems(tab) == ["Give a reason. It goes in the correction log."]
+  save_ballots(tab, "575", "Recounted")
+  expect not tab.is_visible("Save")
+  expect_settled("575", first_recount)
+}
+
+test "it's offered once the ballots cast are in, and shows no votes" {
+  tab = open_tab("/")
+  start_three_contests(tab)
+  tab.click("Open South")
+  expect not tab.is_visible("Amend the ballots cast")
+  paste_tallies(tab, "Precinct,Ballots cast,Ann,Bo\nSouth,45,,\nNorth,570,310,250")
+  tab.click("Enter 2 rows")
+  amend(tab, "54", "Reversed")
+  expect logs() == ["Ballots cast: 45 → 54 / Reversed", "", "Ballots cast: 45 → 54 / Reversed"]
+
+  tab.click("Open North")
+  tab.click("Amend the ballots cast")
+  expect tab.value("Ballots cast") == "570" and tab.count(css("dialog input")) == 3
+  expect not tab.texts(css("dialog form"))[0].bytes.any(byte => byte.is_digit())
+}
+
+test "reopening keeps the new number, and the other settlements still stop a withdrawal" {
+  set_time_limit(120s)
+  tab = open_recounted()
+  switch_to(tab, "Council")
+  tab.click("Reopen")
+  tab.type("Reason for reopening", "The judge called.")
+  tab.click("Reopen North")
+  expect totals()[1] == "400 / 380 / 350" and ballots_in_row(1) == ["575", "575", "575"]
+  withdraw(tab, "phoned figures")
+  expect problems(tab)
+    == ["North is settled in Sheriff; Levy. Reopen it there before making this change."]
+}
+
+test "a form that was left open doesn't undo another tab's recount" {
+  set_time_limit(120s)
+  slow = open_recounted()
+  slow.click("Amend the ballots cast")
+  amend(open_tab("/?precinct=North"), "580", "Five were found")
+  for cast in ["590", "575"] {
+    save_ballots(slow, cast, "Recounted")
+    expect problems(slow) == [out_of_date]
+  }
+
+  save_ballots(slow, "580", "Recounted")
+  expect not slow.is_visible("Save")
+  expect_settled("580", "{first_recount} / Ballots cast: 575 → 580 / Five were found")
+}
+
+test "nor does it bring back ballots cast that another tab has withdrawn" {
+  slow = open_tallied()
+  slow.click("Amend the ballots cast")
+  withdraw(open_tab("/?precinct=North"), "phoned figures")
+  save_ballots(slow, "575", "Recounted")
+  expect problems(slow) == [out_of_date] and ballots_in_row(1) == ["–", "–", "–"]
+}
+
+test "but another tab's settlement or new contest doesn't stop it" {
+  set_time_limit(120s)
+  slow = open_tallied()
+  slow.click("Amend the ballots cast")
+  quick = open_tab("/")
+  settle_in(quick, "North", ["Sheriff"])
+  add_contest(quick, "Bond", "Yes\nNo")
+  save_ballots(slow, "575", "Poll book recounted")
+  expect logs()[0] == first_recount and north()[0] == "Settled"
+  expect steps.printed(quick) == ["Amended the ballots cast", "Ballots cast: 570 → 575"]
 }
 
 test "a tally's form amends them, and the open contests follow the new number" {

@@ -6,6 +6,7 @@ import unicode
 import widgets/dialog
 import widgets/toasts
 import ./agreement
+import ./ballots { Count }
 import ./contest { Contest }
 import ./election { Election }
 import ./log { Stamp }
@@ -58,6 +59,15 @@ pub fn enter(given: Submission, seen: Map<Text, Figures>, reason: Str) {
 pub fn enter_all(rows: [Submission], reason: Str) {
   stamp = stamp_now(reason)
   @saved.change(it => it.night.enter(rows, stamp))
+}
+
+// `seen` is the number that the precinct had when the form was opened.
+pub fn amend_ballots(name: Str, cast: Count, seen: Count?, reason: Str) {
+  stamp = stamp_now(reason)
+  @saved.change(it => {
+    if it.night.is_undone_by(name, cast, seen) { fail Refusal.out_of_date }
+    it.night.amend_ballots(name, cast, stamp)
+  })
 }
 
 pub fn settle(title: Str, name: Str, choice: Choice, reason: Str) {

@@ -16,6 +16,7 @@ type Cast = Int where 4 <= it <= 6
 // In a sheet, a contest's candidates all get the same count.
 type Act =
   | sheet(Source, Cast?, [Few?; 3], has_reason: Bool)
+  | recount(Cast, has_reason: Bool)
   | withdraw(Source)
   | settle(Office)
   | reopen(Office)
@@ -37,6 +38,15 @@ fn Model.fits(self, office: Office, cast: Int) -> Bool {
   @votes.get((office, Source.tally)) is some(count) and count * office.rows <= cast * office.seats
 }
 
+fn Model.can_have(self, cast: Int) -> Bool {
+  @offices().all(it => not @settled.has(it) or @fits(it, cast))
+}
+
+fn Model.recount(edit self, cast: Int) -> List<Office>? {
+  if not @can_have(cast) { return none }
+  if replace(edit @cast, cast) == cast { [] } else { @offices() }
+}
+
 // Returns the contests that log a reason, or none if the act is refused.
 fn Model.act(edit self, act: Act) -> List<Office>? {
   match act {
@@ -50,10 +60,7 @@ fn Model.act(edit self, act: Act) -> List<Office>? {
         touched.filter(it => amends_ballots or (changed.has(it) and @votes.has((it, source))))
       if given.any(it => not @offices().has(it)) { return none }
       if changed.any(it => @settled.has(it)) { return none }
-      if cast is some(new) and @offices().any(it => @settled.has(it) and not @fits(it, new)) {
-        return none
-      }
-
+      if cast is some(new) and not @can_have(new) { return none }
       if not amended.is_empty() and not has_reason { return none }
 
       for office in given {
@@ -63,6 +70,7 @@ fn Model.act(edit self, act: Act) -> List<Office>? {
       if cast is not none { @cast = cast }
       if amended.is_empty() and has_reason { touched } else { amended }
     }
+    :recount(cast, has_reason) => if has_reason { @recount(cast) } else { none }
     :withdraw(source) => {
       losers = @offices().filter(it => @cast is not none or @votes.has((it, source)))
       if not @settled.is_empty() { return none }
@@ -91,6 +99,8 @@ fn play(edit night: Election, act: Act) {
 
       night.enter([given], if has_reason { stamp } else { because("") })
     }
+    :recount(cast, has_reason) =>
+      night.amend_ballots("South", cast, if has_reason { stamp } else { because(" ") })
     :withdraw(source) =>
       night.enter([Submission { name: "South", source, is_withdrawal: true }], stamp)
     :settle(office) => night.settle(office.title, "South", :tally, stamp)

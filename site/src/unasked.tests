@@ -8,7 +8,7 @@ fn saved(tab: BrowserTab) -> Text {
   tab.stored(:unsent, "contest") else panic("a change was saved")
 }
 
-type Form = entry | spreadsheet | settlement | agreeing | reopening | new_contest
+type Form = entry | recount | spreadsheet | settlement | agreeing | reopening | new_contest
 
 // Fills in a form, and returns the label of the button that would submit it.
 fn fill_in(tab: BrowserTab, form: Form) -> Text {
@@ -17,6 +17,13 @@ fn fill_in(tab: BrowserTab, form: Form) -> Text {
       tab.click("Open North Ridge")
       tab.click("Enter the signed tally")
       type_votes(tab, "Votes", [133, 149, 12, 4])
+      "Save"
+    }
+    :recount => {
+      tab.click("Open Fire Station")
+      tab.click("Amend the ballots cast")
+      tab.type("Ballots cast", "999")
+      tab.type("Reason for the change", "Poll book recounted.")
       "Save"
     }
     :spreadsheet => {

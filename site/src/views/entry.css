@@ -4,8 +4,6 @@ small { display: block; font-weight: 400; color: var(--muted-foreground) }
 
 .contest { display: grid; gap: 0.6rem; padding-top: 0.9rem; border-top: 1px solid var(--border) }
 .contest > :global(fieldset > legend) { font-weight: 600; overflow-wrap: anywhere }
-.cast { display: flex; align-items: center; justify-content: space-between }
-.cast input { width: 7rem; font-family: var(--font-figures); text-align: end }
 .running { color: var(--muted-foreground); text-align: end }
 .over { color: var(--pencil); font-weight: 600 }
 

@@ -10,7 +10,7 @@ import ../precinct { Batch, Precinct, Source }
 import ../refusal { Refusal }
 import ../store
 import ../submission { Locked, Part, Submission }
-import ./inputs { Draft, InitialsField, Problem, VoteFields }
+import ./inputs { BallotsField, Draft, InitialsField, Problem, VoteFields }
 
 data BatchDraft { name: Text, counts: Draft }
 
@@ -73,10 +73,7 @@ pub view EntryDialog(place: Precinct, source: Source, on.close) {
   <dialog.AlertDialog aria-label={@title} on.close={on.close()}>
     <form on.submit={submit()} on.input={@problem = ""}>
       <h2>{@title}</h2>
-      <label class="cast">
-        <span>"Ballots cast" <small>"From the poll book"</small></span>
-        <input inputmode="numeric" autocomplete="off" aria-label="Ballots cast" value={edit @cast}/>
-      </label>
+      <BallotsField cast={edit @cast}/>
       for at, _ in @sections key at {
         <ContestFields
           section={edit @sections[at]}

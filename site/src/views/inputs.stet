@@ -34,6 +34,13 @@ pub view VoteFields(legend: Str, candidates: List<Text>, edit counts: Draft) {
   </fieldset>
 }
 
+pub view BallotsField(edit cast: Count?) {
+  <label class="cast">
+    <span>"Ballots cast" <small>"From the poll book"</small></span>
+    <input inputmode="numeric" autocomplete="off" aria-label="Ballots cast" value={edit @cast}/>
+  </label>
+}
+
 pub view InitialsField() {
   <label class="initials">
     "Your initials"

@@ -11,11 +11,13 @@ import ./checklist { Checklist }
 import ./comparison { Comparison }
 import ./corrections { History }
 import ./entry { EntryDialog }
+import ./recount { RecountDialog }
 import ./settling { ReopenForm, SettleForm }
 import ./worklist { StatusBadge }
 
 pub view Panel(race: Contest, item: Item, on.settled) {
   var entering: Source? = none
+  var is_recounting = false
 
   // A sheet can be entered while any of the precinct's contests is open.
   live is_locked = store.night.places(item.name).all(place => place.is_settled())
@@ -29,6 +31,12 @@ pub view Panel(race: Contest, item: Item, on.settled) {
       if verdict.stakes(race, item) is some(stakes) { <p class="stakes">{stakes}</p> }
     </header>
     <Comparison race={race} place={item.place} is_locked={@is_locked} on.enter={@entering = value}/>
+    if item.place.figures.ballots_cast is some(cast) {
+      <div class="poll-book row">
+        <span>"{cast.with_noun("ballot", "ballots")} cast"</span>
+        <button class="small" on.click={@is_recounting = true}>"Amend the ballots cast"</button>
+      </div>
+    }
     if item.status != :unreported {
       <Checklist results={checks.run(race, item.place)}/>
     }
@@ -43,6 +51,7 @@ pub view Panel(race: Contest, item: Item, on.settled) {
       on.close={@entering = none}
     />
   }
+  if @is_recounting { <RecountDialog key={item.name} place={item.place} on.close={@is_recounting = false}/> }
 }
 
 view Decision(race: Contest, place: Precinct, on.settled) {

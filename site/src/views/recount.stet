@@ -1,0 +1,53 @@
+// The dialog for a poll book that has been recounted. It shows no votes, so that a clerk types the
+// book's number and not one that would fit them.
+import widgets/dialog
+import ../precinct { Precinct }
+import ../refusal { Refusal }
+import ../store
+import ../submission { Locked }
+import ./inputs { BallotsField, InitialsField, Problem }
+
+pub view RecountDialog(place: Precinct, on.close) {
+  claim never uses store.amend_ballots except [submit]
+
+  // The field starts from this, and doesn't follow what another tab does to the precinct.
+  var seen = place.figures.ballots_cast
+  var cast = place.figures.ballots_cast
+  var reason = ""
+  var problem = ""
+
+  live title = "{place.name}: ballots cast"
+
+  fn submit() {
+    typed = copy (@cast else {
+      @problem = "Enter the number of ballots cast."
+      return
+    })
+
+    store.amend_ballots(place.name, typed, @seen, @reason) catch refusal {
+      @problem = match refusal {
+        Refusal(it) => it.message
+        Locked(it) => it.message()
+      }
+
+      return
+    }
+
+    on.close()
+  }
+
+  <dialog.AlertDialog aria-label={@title} on.close={on.close()}>
+    <form on.submit={submit()} on.input={@problem = ""}>
+      <h2>{@title}</h2>
+      <BallotsField cast={edit @cast}/>
+      <label>"Reason for the change" <input autocomplete="off" value={edit @reason}/></label>
+      <p class="muted">"This applies to every contest in {place.name}. No votes will change."</p>
+      <Problem message={@problem}/>
+      <footer>
+        <InitialsField/>
+        <button type="button" on.click={on.close()}>"Cancel"</button>
+        <button class="primary">"Save"</button>
+      </footer>
+    </form>
+  </dialog.AlertDialog>
+}
