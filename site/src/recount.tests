@@ -206,3 +206,18 @@ test "an import amends them, and may repeat the settled votes but not change the
     == ["Settled", "", "Settled"]
   expect totals() == ["330 / 269", "400 / 380 / 350", "315 / 275"]
 }
+
+test "an import that was left open doesn't undo another tab's recount" {
+  set_time_limit(120s)
+  slow = open_tallied()
+  settle_in(slow, "North", ["Sheriff"])
+  paste_tallies(slow, "Precinct,Ballots cast\nSouth,54\nNorth,570")
+  slow.type("Reason for the change", "Reversed")
+  amend(open_tab("/?precinct=North"), "575", "Poll book recounted")
+  slow.click("Enter 2 rows")
+  expect problems(slow) == [out_of_date] and logs()[0] == first_recount
+
+  slow.type("Rows", "Precinct,Ballots cast\nSouth,54\nNorth,575")
+  slow.click("Enter 1 row")
+  expect logs()[0] == "{first_recount} / Ballots cast: 45 → 54 / Reversed"
+}

@@ -8,7 +8,7 @@ import widgets/toasts
 import ./agreement
 import ./ballots { Count }
 import ./contest { Contest }
-import ./election { Election }
+import ./election { Election, PollBook }
 import ./log { Stamp }
 import ./precinct { Choice, Figures }
 import ./refusal { Refusal }
@@ -56,9 +56,19 @@ pub fn enter(given: Submission, seen: Map<Text, Figures>, reason: Str) {
   })
 }
 
-pub fn enter_all(rows: [Submission], reason: Str) {
+// `seen` is the poll book as it was when the import's form was opened.
+pub fn enter_all(rows: [Submission], seen: PollBook, reason: Str) {
   stamp = stamp_now(reason)
-  @saved.change(it => it.night.enter(rows, stamp))
+  @saved.change(it => {
+    for row in rows {
+      cast = row.ballots_cast else continue
+      if it.night.is_undone_by(row.name, cast, seen.get(row.name) else none) {
+        fail Refusal.out_of_date
+      }
+    }
+
+    it.night.enter(rows, stamp)
+  })
 }
 
 // `seen` is the number that the precinct had when the form was opened.

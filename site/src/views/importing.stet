@@ -17,6 +17,7 @@ data Reading { rows: List<Row> = [], problem: Text = "" }
 pub view ImportDialog(race: Contest, on.close) {
   claim never uses store.enter_all except [submit]
 
+  var seen = store.night.poll_book
   var source: Source? = none
   var text = ""
   var reason = ""
@@ -34,7 +35,7 @@ pub view ImportDialog(race: Contest, on.close) {
 
   fn submit() {
     rows = @reading.rows.map(row => row.given)
-    store.enter_all(rows, @reason) catch refusal {
+    store.enter_all(rows, @seen, @reason) catch refusal {
       @problem = match refusal {
         Refusal(it) => it.message
         Locked(it) => it.message()
