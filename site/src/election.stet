@@ -5,11 +5,12 @@ import unicode
 import ./agreement
 import ./ballots { Count }
 import ./contest { Contest }
-import ./log { Stamp }
+import ./log { Entry, Stamp }
 import ./precinct { Choice, Figures, Precinct, Sheet }
 import ./refusal { Refusal }
 import ./setup
 import ./submission { Submission }
+import ./totals
 
 // Each precinct's ballots cast, in the order that the precincts were first listed. A precinct is
 // spelled the same here and in every contest.
@@ -261,6 +262,12 @@ pub fn Election.enter(edit self, submissions: [Submission], stamp: Stamp) {
     }
   }
 
+  // Whatever becomes of the ballots cast, votes change only where a submission has other ones.
+  claim every at, was in old @contests { keeps_repeated(submissions, was, @contests[at]) }
+  claim if submissions.all_distinct(given => given.name) {
+    every at, was in old @contests { logs_recounts(stamp, was, @contests[at]) }
+  }
+
   changes = submissions.flat_map(given => given.changes(@contests))
   amended = Set.of(changes.filter(it => it.is_amendment()).map(it => it.title))
   var contests = copy @contests, poll_book = copy @poll_book
@@ -276,12 +283,25 @@ pub fn Election.enter(edit self, submissions: [Submission], stamp: Stamp) {
       }
     }
 
+    invariant every at, was in @contests { keeps_repeated(submissions, was, contests[at]) }
+    invariant if submissions.all_distinct(it => it.name) {
+      every at, was in @contests {
+        logs_recounts(stamp, was, contests[at]) and every row, p in was.precincts {
+          contests[at].precincts[row] == p or submissions[..done].any(it => it.name == p.name)
+        }
+      }
+    }
+
     known = copy (poll_book.get(given.name) else fail Refusal.unknown_precinct)
     given.check(contests)
     spec before = contests
     for at in 0..contests.size {
       invariant every other, was in before {
-        if other < at { has_taken(given, was, contests[other]) } else { contests[other] == was }
+        if other < at {
+          has_taken(given, was, contests[other]) and logs_recounts(stamp, was, contests[other])
+        } else {
+          contests[other] == was
+        }
       }
 
       // A reason is for the amendments, so the contests that have none don't log it.
@@ -321,6 +341,34 @@ spec fn keeps_votes(was: Precinct, now: Precinct) -> Bool {
   now.name == was.name and now.choice == was.choice and now.figures.has_the_votes_of(was.figures)
 }
 
+spec fn keeps_repeated(submissions: [Submission], was: Contest, now: Contest) -> Bool {
+  now.title == was.title
+    and now.precincts.size == was.precincts.size
+    and every at, p in was.precincts {
+      now.precincts[at].name == p.name
+        and if submissions.all(given => given.has_no_new_votes(was.title, p)) {
+          keeps_votes(p, now.precincts[at])
+        }
+    }
+}
+
+// Ballots cast that were replaced or withdrawn have a new amendment in the log, with this reason.
+spec fn logs_recounts(stamp: Stamp, was: Contest, now: Contest) -> Bool {
+  now.precincts.size == was.precincts.size
+    and now.log.size >= was.log.size
+    and now.log[..was.log.size] == was.log
+    and every at, p in was.precincts {
+      (before, after) = (p.figures, now.precincts[at].figures)
+      if before.ballots_cast is not none and after.ballots_cast != before.ballots_cast {
+        not stamp.reason.is_blank() and now.log[was.log.size..].has(Entry {
+          stamp,
+          subject: p.name,
+          event: :amended(before, after),
+        })
+      }
+    }
+}
+
 // The submission is entered, and has touched no other precinct.
 spec fn has_taken(given: Submission, was: Contest, now: Contest) -> Bool {
   now.title == was.title
@@ -331,6 +379,7 @@ spec fn has_taken(given: Submission, was: Contest, now: Contest) -> Bool {
       p.name == former.name
         and if p.name == given.name {
           p.figures.ballots_cast == given.ballots_after(former.figures.ballots_cast)
+            and if given.has_no_new_votes(was.title, former) { keeps_votes(former, p) }
         } else {
           p == former
         }
@@ -338,7 +387,9 @@ spec fn has_taken(given: Submission, was: Contest, now: Contest) -> Bool {
 }
 
 fn enter_part(edit race: Contest, given: Submission, stamp: Stamp) {
-  claim if succeeds { has_taken(given, old race, race) }
+  claim if succeeds {
+    has_taken(given, old race, race) and logs_recounts(stamp, old race, race)
+  }
 
   change = given.change_in(race) else return
   race.enter(given.name, change.sheet, stamp)
@@ -346,6 +397,25 @@ fn enter_part(edit race: Contest, given: Submission, stamp: Stamp) {
 
 // Records a recount of the poll book in all of the precinct's contests, settled or not.
 pub fn Election.amend_ballots(edit self, name: Str, cast: Count, stamp: Stamp) {
+  claim if fails { identical(self, old self) }
+  claim @contests.size == old @contests.size
+  claim every at, was in old @contests {
+    every row, p in was.precincts {
+      now = @contests[at].precincts[row]
+      keeps_votes(p, now) and if succeeds and p.name == name { now.figures.ballots_cast == cast }
+    }
+  }
+
+  claim every at, was in old @contests { logs_recounts(stamp, was, @contests[at]) }
+
+  // The harm would be a recount of the poll book that moved a county total.
+  claim every at, was in old @contests {
+    every row: Size {
+      @contests[at].precincts.sum(p => totals.counted_for(p, row))
+        == was.precincts.sum(p => totals.counted_for(p, row))
+    }
+  }
+
   if stamp.reason.is_blank() { fail Refusal.needs_reason }
 
   // With no votes, it makes no difference which source the sheet has.

@@ -44,6 +44,16 @@ pub fn Submission.ballots_after(self, known: Count?) -> Count? {
   if @ballots_cast is none { known } else { @ballots_cast }
 }
 
+// It isn't for this precinct, has no part for the contest, or repeats the sheet that's there.
+pub spec fn Submission.has_no_new_votes(self, title: Text, place: Precinct) -> Bool {
+  if place.name != @name { return true }
+  not @is_withdrawal
+    and if @parts.get(title) is some(part) {
+      place.figures.votes(@source) == part.votes
+        and (@source == :phoned or place.figures.batches == part.batches)
+    }
+}
+
 // The share of one contest, where the precinct has these figures so far.
 pub fn Submission.sheet_for(self, title: Str, figures: Figures) -> Sheet {
   (source, ballots_cast) = (@source, @ballots_cast)

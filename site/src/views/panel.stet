@@ -51,7 +51,9 @@ pub view Panel(race: Contest, item: Item, on.settled) {
       on.close={@entering = none}
     />
   }
-  if @is_recounting { <RecountDialog key={item.name} place={item.place} on.close={@is_recounting = false}/> }
+  if @is_recounting {
+    <RecountDialog key={item.name} place={item.place} on.close={@is_recounting = false}/>
+  }
 }
 
 view Decision(race: Contest, place: Precinct, on.settled) {
