@@ -6,7 +6,7 @@ import ./contest { Contest }
 import ./election { Election }
 import ./fixtures { because }
 import ./precinct { Source }
-import ./steps { problems, settle }
+import ./steps { paste_tallies, problems, settle }
 import ./submission { Part, Submission }
 
 const reason = "Called the precinct judge, who read the signed tally back to us."
@@ -37,7 +37,8 @@ fn nearly_settled() -> Election {
   night
 }
 
-test "200 precincts and 12 contests, all settled, are there after a reload" with test_tabs {
+test "200 precincts and 12 contests, all settled and recounted, are there after a reload"
+    with test_tabs {
   set_time_limit(180s)
   tab = open_tab("/?screen=contest")
 
@@ -47,7 +48,19 @@ test "200 precincts and 12 contests, all settled, are there after a reload" with
   tab.type(css("input[type=file]"), "night.json")
   settle(tab, "Township Precinct 200", "Tally figures", reason)
 
+  rows = List.filled_by(200, n => "Township Precinct {n + 1},5005")
+  paste_tallies(tab, "")
+  tab.paste("Rows", "Precinct,Ballots cast\n{rows.join("\n")}")
+  tab.type("Reason for the change", "Poll books recounted")
+  tab.click("Enter 200 rows")
+  tab.click("Amend the ballots cast")
+  tab.type("Ballots cast", "9999999")
+  tab.type("Reason for the change", "Poll book recounted again")
+  tab.click("Save")
+
   tab.reload()
+  expect tab.is_visible("9,999,999 ballots cast")
+  expect tab.is_visible("Ballots cast: 5,005 → 9,999,999")
   tab.click("Overview")
   expect problems(tab).is_empty() and tab.count(css(".group-done a")) == 2400
   expect tab.texts(css("tbody .badge")) == List.filled(12, Text("All precincts settled"))
