@@ -34,7 +34,11 @@ It opens on an invented contest that has one of each mistake. **Start a new elec
 
 ## The rules that it keeps
 
-**A precinct has the same ballots cast in all of its contests, and is never settled in any with more votes than they allow.** Both are proved of every election that the page can hold. It's also proved that only a sheet changes the number, so a precinct keeps it on joining a contest, and that no sheet or withdrawal changes a settled precinct, in any contest. That the refusal names those contests, and that each default log prints an amendment to the number, is only tested.
+**A precinct has the same ballots cast in all of its contests, and is never settled in any with more votes than they allow.** Both are proved of every election that the page can hold. It's also proved that only a sheet or **Amend the ballots cast** changes the number, so a precinct keeps it on joining a contest, and that neither those nor a withdrawal changes a settled precinct's votes, subtotals or choice of figures, in any contest. That a refusal names the contests that are in the way is only tested.
+
+**Amending the ballots cast never changes a vote or a county total.** That's proved of **Amend the ballots cast**, and so is that every one of the precinct's contests gets the new number, or none does. Of a form or an import, it's proved that a precinct's votes stay as they are in each contest where it gives none or repeats them. Each contest is proved to accept any number that allows its settled figures, given a reason. That the whole election then does is only tested, against a plain model.
+
+**Every amendment to the ballots cast is printed, with its reason, in the default log of each of the precinct's contests.** It's proved that each contest that has the precinct at the time logs an amendment with both numbers, the time, the initials and a reason that isn't blank, and that the default log keeps every amendment. The first proof takes an import to list each precinct once. That it's refused otherwise, that there's just one entry in each log, and the line that's printed are only tested.
 
 **A sheet or an import goes into all of its contests, or none.** It's proved that a refusal changes nothing, and that otherwise every contest that has the precinct gets its votes and the ballots cast. Reading the form and the spreadsheet is only tested. So are, against a plain model, which sheets are accepted, the refusal of votes for a contest that the precinct isn't in, and which contests log the reason.
 
@@ -84,9 +88,10 @@ The proofs are about calls that return, and don't rule out a panic. The import, 
 - If two candidates exchanged names under earlier rules, a name stays with the last who had it. So the exchange can be undone only by giving each a new spelling.
 - An imported row may give just the ballots cast. A row with no figures is passed over, and any other that can't be read refuses the whole import.
 - A cell reads as a count if a candidate's column would accept it. So an extra column of notes, times or percentages is ignored, and one of precinct numbers has to be taken out.
-- A sheet is refused if it would undo what another tab entered while its form was open.
+- A sheet is refused if it would undo what another tab entered while its form was open. An import is refused if it would undo ballots cast that another tab entered, amended or withdrew while its form was open.
+- **Amend the ballots cast** asks for a reason even if the number is the same. Only the figures that were settled on limit the new number, and not a call or a tally that was overruled. A contest that the precinct joins later starts from the latest number, and doesn't print the amendments before that.
 - A precinct keeps the spelling that it was first listed with. Once it's in no contest, it has left the election, along with its ballots cast and its place in the order.
-- The form may give just the ballots cast, if every contest can be left blank. A precinct that's settled in the open contest still has its form, while it's open in any other.
+- The form may give just the ballots cast, if every contest can be left blank. A precinct that's settled in the open contest still has its form, while it's open in any other. Once it's settled in all, it has just **Amend the ballots cast**.
 - A reason that's typed for a sheet that amends nothing is logged wherever the sheet changes something. An import's reason goes on all of its entries in each contest that it amends.
 - Anything but a blank, for a contest that the precinct doesn't vote in, refuses an import. With one contest, the blank sheet's headings are bare names.
 - Any election but the untouched sample is replaced only after a yes, and not if another tab has changed it since the question.
@@ -103,7 +108,7 @@ The proofs are about calls that return, and don't rule out a panic. The import, 
 - Reversed digits are looked for only between numbers of the same length, so 10 for 100 is left unexplained. Shifts are looked for only one row up or down, and a doubled batch together with a second mistake gets no finding that fits. Such precincts are still listed and ranked.
 - Two findings may be rival readings of the same rows, but they can't each take part of the other's. Then the first stands, and the rows left over are unexplained.
 - Counts go up to 9,999,999. The title, the seats and the number of candidates are fixed once a contest is created.
-- A browser keeps about 5 MB, and a settled night of 2,500 precincts and 8 candidates takes 2.4 MB. One of 200 precincts and 12 contests of 4 candidates takes 2.0 MB. If a save fails, the page says so, and the work lasts only until that tab is reloaded, so save a backup. The printed county table fits about 14 candidates across.
+- A browser keeps about 5 MB, and a settled night of 2,500 precincts and 8 candidates takes 2.4 MB. One of 200 precincts and 12 contests of 4 candidates takes 2.0 MB, and 3.0 MB once every precinct's ballots cast have been amended. If a save fails, the page says so, and the work lasts only until that tab is reloaded, so save a backup. The printed county table fits about 14 candidates across.
 
 ## The code
 
