@@ -34,50 +34,88 @@ It opens on an invented contest that has one of each mistake. **Start a new elec
 
 ## The rules that it keeps
 
-**A precinct has the same ballots cast in all of its contests, and is never settled in any with more votes than they allow.** Both are proved of every election that the page can hold. It's also proved that only a sheet or **Amend the ballots cast** changes the number, so a precinct keeps it on joining a contest, and that neither those nor a withdrawal changes a settled precinct's votes, subtotals or choice of figures, in any contest. That a refusal names the contests that are in the way is only tested.
+A **sheet** is a precinct's call or its signed tally. The **default log** is the correction log as it prints unless you ask for first entries too.
 
-**Amending the ballots cast never changes a vote or a county total.** That's proved of **Amend the ballots cast**, and so is that every one of the precinct's contests gets the new number, or none does. Of a form or an import, it's proved that a precinct's votes stay as they are in each contest where it gives none or repeats them. Each contest is proved to accept any number that allows its settled figures, given a reason. That the whole election then does is only tested, against a plain model.
+The proofs are about the rules that change the election and work out its figures. They share these limits:
 
-**Every amendment to the ballots cast is printed, with its reason, in the default log of each of the precinct's contests.** It's proved that each contest that has the precinct at the time logs an amendment with both numbers, the time, the initials and a reason that isn't blank, and that the default log keeps every amendment. The first proof takes an import to list each precinct once. That it's refused otherwise, that there's just one entry in each log, and the line that's printed are only tested.
+- **The page around them is only tested.** That means reading a form or a spreadsheet, acting on the open contest, and all that's worded, drawn, printed or downloaded. A form has to save what was typed, for example, but no proof says that it does.
+- **Saving, and work in several tabs, are only tested.** A form is refused if it would undo another tab's work, but an import can replace votes that another tab has just entered. If two tabs save at the same moment, one change can be lost.
+- **What's proved of an import takes it to list each precinct once.** That it's refused otherwise is only tested.
+- **They don't rule out a panic,** which is an error that stops an action partway.
 
-**A sheet or an import goes into all of its contests, or none.** It's proved that a refusal changes nothing, and that otherwise every contest that has the precinct gets its votes and the ballots cast. Reading the form and the spreadsheet is only tested. So are, against a plain model, which sheets are accepted, the refusal of votes for a contest that the precinct isn't in, and which contests log the reason.
+### Counts and totals
 
-**Settling, reopening or renaming in one contest never changes another.** That's proved, and so it is of adding or removing a precinct. That each screen acts on the open contest is only tested.
+**A diagnosis never changes a vote count by itself.**
+- Proved: A precinct changes only by being entered, settled, reopened, added or removed, and it brings no votes to a contest that it joins. Entering a tally never moves the count away from the phoned figures. Settling the precincts that agree follows a yes, touches only those whose two sets match, and changes no count.
+- Checked by the compiler: Figures are entered, settled or reopened only through the form or button for that, and a candidate is renamed only on the Contest screen. Nothing else saves the election but the acts listed in app.stet. Only the code that words or draws a diagnosis can ask for one.
+- Only tested: A form saves only when it's submitted, and the page asks before it replaces the election.
 
-**A diagnosis never changes a vote count by itself.** It's proved that a contest's precincts change only by entering, settling, reopening, adding or removing one, that a precinct that joins a contest is given only its ballots cast, and that entering a tally never moves the count away from the phoned figures. Of every handler and task, the compiler checks that nothing is saved but by the store's listed functions, that figures are otherwise entered, settled or reopened only through the form or button for that, that a candidate is renamed only on the Contest screen, and that only the four modules that word or draw a diagnosis can call for one. Settling the precincts that agree is proved to follow a yes, to touch only precincts whose two sets match, and to change no count. That a form saves only when it's submitted, saves what was typed and doesn't undo another tab's work is only tested, and so is the question before the election is replaced.
+**County totals always equal the sum of the chosen precinct figures, with unsettled precincts labeled.**
+- Proved: The sum, and the part of it that's unsettled.
+- Only tested: The labels.
 
-**County totals always equal the sum of the chosen precinct figures, with unsettled precincts labeled.** The sum is proved, and so is the part of it that's unsettled. The labels, and what the screens and the CSV show, are only tested. The CSV is compared with a plain model over generated nights.
+**A sheet or an import goes into all of its contests, or none.**
+- Proved: A refusal changes nothing. Otherwise each of the precinct's contests gets its votes and the ballots cast.
+- Only tested: Which sheets are accepted, that votes are refused for a contest that the precinct isn't in, and which contests log the reason.
 
-**A precinct showing more votes than its ballots allow can't be marked as settled.** It's proved that a settled precinct's figures come to no more than its ballots times the seats, and give no candidate more votes than ballots. It's also proved that an open precinct can be settled on any full set of figures within those limits, given its tally, a reason, and ballots cast that were entered since any withdrawal.
+**An import enters every count in it, or is refused whole.** A count, even 0, in any column but Precinct, Ballots cast and the candidates' refuses the import, and the message names that column. This is only tested.
 
-**A tally that adds up is never blamed for counting anything twice.** That's proved of the diagnosis, which the list and the log take their labels from. For such a tally, the checklist is proved to say "No sign" unless the call has more votes in some row. Deciding which tallies add up, as defined below, is only tested, and so are those labels, the source that a sentence blames and the findings that a reason quotes.
+**Settling, reopening or renaming in one contest never changes another.** That's proved, and so it is of adding or removing a precinct.
 
-**Once a precinct has votes in the count, every change to them is in the default printed log.** It's proved that the default log keeps every amendment, settlement and reopening, and every sheet that moves a precinct's count after the one that first put it in. The lines that give each change are only tested, against a plain model over generated nights.
+### Ballots cast
 
-**An import enters every count in it, or is refused whole.** A count, even 0, in any column but Precinct, Ballots cast and the candidates' refuses the import, and the message names that column. This is only tested, over generated rows and columns.
+**A precinct showing more votes than its ballots allow can't be marked as settled.**
+- Proved: A settled precinct's figures come to no more than its ballots times the seats, and give no candidate more votes than ballots. An open precinct can be settled on any full set of figures within those limits, given its tally and a reason, unless it's waiting for new ballots cast after a withdrawal.
+- Only tested: Telling from the log whether it's still waiting.
 
-**A precinct is never settled against ballots cast that were entered before one of its sheets was withdrawn.** It's proved that withdrawing a call or a tally withdraws the ballots cast too, in every contest and whichever sheet gave them, and leaves the other sheet's votes. It's also proved that no precinct is settled while its log has a withdrawal with no entry of ballots cast after it, which covers contests that were saved earlier. The step that gives a joining precinct such ballots cast is proved to hold it in its new contest too. Entering them again needs no reason. That the default log prints their return, and that a form left open in another tab can't bring them back, is only tested.
+**A precinct has the same ballots cast in all of its contests.**
+- Proved: That holds in every election that the page can hold. Only a sheet, a withdrawal or **Amend the ballots cast** changes the number, so a precinct keeps it on joining a contest. None of those changes a settled precinct's votes, subtotals or choice of figures.
 
-**Once votes are in, no candidate's name ever passes to another candidate.** It's proved that from the first votes on, even if they're withdrawn, every name that a candidate has stays theirs, ignoring case and outer spaces, and that a renaming takes a reason. It's also proved that a candidate can take a name that the log shows to be unused or last their own, and that before any votes this needs no reason. The first proof takes the names to differ when the contest is opened. That the log prints the reason is only tested.
+**Amending the ballots cast never changes a vote or a county total.**
+- Proved: **Amend the ballots cast** changes neither, and gives the new number to all of the precinct's contests or to none. A form or an import leaves a precinct's votes as they are wherever it repeats them or gives none. A single contest accepts any number that allows its settled figures, given a reason.
+- Only tested: The election accepts a number when all of its contests would, and a refusal names those that wouldn't.
 
-These are proved too, each as far as the second column says.
+**Every amendment to the ballots cast is printed, with its reason, in the default log of each of the precinct's contests.**
+- Proved: Each contest that has the precinct at the time logs both numbers, the time, the initials and a reason that isn't blank. The default log keeps every amendment.
+- Only tested: Each log gains just one entry.
 
-| Proved | Where the proof stops |
+**A precinct is never settled against ballots cast that were entered before one of its sheets was withdrawn.**
+- Proved: Withdrawing a sheet withdraws the ballots cast in every contest, whichever sheet gave them, and leaves the other sheet's votes. Entering them again needs no reason.
+- Only tested: The default log prints their return, and a form left open in another tab can't bring them back.
+- In an election saved under earlier rules, a withdrawal may have left its ballots cast behind. It's proved that once such a withdrawal is recognized in the log, the precinct can't be settled until its ballots cast are entered afresh. Recognizing it is only tested, and so is that the wait follows the precinct into a contest that it joins.
+
+### The log, names and diagnoses
+
+**Once a precinct has votes in the count, every change to them is in the default log.**
+- Proved: The default log keeps every amendment, settlement and reopening. It also keeps every sheet that moves a precinct's count, after the one that first put it in.
+- Only tested: The lines that give each change, and that first entries are hidden.
+
+**Once votes are in, no candidate's name ever passes to another candidate.**
+- Proved: From the first votes on, even if they're withdrawn, every name that a candidate has had stays theirs, ignoring case and outer spaces, and renaming takes a reason. A candidate can take a name that's unused, or that was last their own. Before any votes, that needs no reason.
+- Only tested: A contest starts with candidates whose names differ, which the proof relies on.
+
+**A tally that adds up is never blamed for counting anything twice.** "Adds up" is defined in the next section.
+- Proved: The diagnosis never blames such a tally. The checklist says "No sign" of a batch counted twice, unless the call has more votes in some row.
+- Only tested: Deciding which tallies add up, and which sheet a sentence blames.
+
+### Other rules
+
+| Proved | Not proved |
 |-|-|
-| Entering, settling, reopening, adding and removing each succeed just when they're allowed, make just the change that was asked for, and log it with its figures, time, clerk and reason. A refusal changes nothing, and a sheet that says nothing new isn't logged. | This is about one contest's part of a change. |
-| Settling and reopening each take a reason, and so does replacing a phoned figure, a tally figure or the ballots cast, or changing the subtotals of a tally that's in. The default log keeps all of those. | Subtotals that come in with their tally need none, and nor do figures that follow withdrawn ones. That the log gives each changed subtotal's name and figures, before and after, is only tested. |
-| Each county total is the sum of the changes in the log, and no change to a contest alters an earlier entry. | How entries are worded, that their wording never changes, and that the default log hides first entries are only tested. |
-| No two precincts in a contest have the same name, and one can't be removed while it has votes in the count. | That a contest starts with candidates whose names differ is only tested. |
-| Adding a contest leaves the others as they were. One is removed only after a yes, and just when it has never had votes and isn't the last. No change adds a title, or a second spelling of a precinct, that differs from another only in case or outer spaces. | That a new contest is accepted, and has the lists that were typed, is only tested. |
-| The overview has every contest once, and those whose lead could change come first. Given a precinct's group in each contest, it's put in none that's less urgent, and linked to each contest that has it in that group. | Gathering those groups, that each precinct appears once with no other links, and the rest of the order are only tested. |
-| A mistake that "Fits" gives exactly the figures in the rows that it names. Every other differing row belongs to a "Possible" batch or is listed as unexplained, and no two findings each take part of the other's rows. | A shift accounts for the row that it left if that has 0 or the figure that it pushed out. That mistakes are found is only tested, by planting each kind in generated figures. So are the guess at a "Possible" batch, the sentences and the checklist's line on ballots. |
-| A batch is taken to be left out of the call just when the tally adds up, and the call is short by that subtotal in every row. | The sentence that names it is only tested. |
-| The verdict is "The lead holds" only if every tally and count of ballots is in, and each winner stays ahead of each loser whichever open precincts go over to their tallies. It's "The lead could change" only if some tallies would change it, or a precinct has no set that its ballots allow. The margin is the difference of two county totals, and no mix of tallies takes it outside its range. | Corrected figures aren't covered. The allowance for votes over the ballots is only tested. So are the sentences, who is named in a tie, and that the screen gives the verdict the closest gap to judge. |
-| The worklist has every precinct once, in order of priority. One whose tally would alter the lead alone is in the first group, and one whose tally would help to is in the first or second. | That no precinct is ranked too high, and the order within a group, are only tested. |
+| Within one contest, entering, settling, reopening, and adding or removing a precinct each succeed just when they're allowed. Each makes just the change that was asked for, and logs it with its figures, time, clerk and reason. A refusal changes nothing, and a sheet that says nothing new isn't logged. | Passing the right change to each contest is only tested, except as the rules above say. |
+| Settling and reopening each take a reason. So does replacing a phoned figure, a tally figure or the ballots cast, or changing the subtotals of a tally that's in. The default log keeps all of those. | No reason is needed for subtotals that come in with their tally, or for figures that follow withdrawn ones. |
+| Each county total is the sum of the changes in the log, and no change to a contest alters an earlier entry. | That an entry's wording never changes is only tested. |
+| No two precincts in a contest have the same name, and one can't be removed while it has votes in the count. No change adds a title or a precinct's name that differs from another only in case or outer spaces. | |
+| Adding a contest leaves the others as they were. One is removed only after a yes, and just when it has never had votes and isn't the last. | That a new contest is accepted, and has the lists that were typed, is only tested. |
+| The overview has every contest once, and those that it marks "The lead could change" come first. It never shows a precinct as less urgent than any of its contests does, and links it to each contest that has it in that group. | Collecting the verdicts and the groups from the contests is only tested. So are the rest of the order, and that a precinct is listed once. |
+| A mistake that "Fits" gives exactly the figures in the rows that it names. Every other differing row belongs to a "Possible" batch or is unexplained. Two findings share a row only if one has all of the other's rows. | That mistakes are found is only tested, by planting each kind in generated figures. So are the guess at a "Possible" batch and the checklist's line on ballots. A shift is also taken to explain the row that it left, if that has 0 or the figure that it pushed out. |
+| A batch is taken to be left out of the call just when the tally adds up, and the call is short by that subtotal in every row. | |
+| The verdict is "The lead holds" only if every tally and count of ballots is in, and each winner stays ahead of each loser whichever open precincts go over to their tallies. It's "The lead could change" only if some tallies would change it, or a precinct has no set that its ballots allow. The margin is the difference of two county totals, and no mix of tallies takes it outside the range that's given. | **Corrected figures can overturn a lead that "holds",** even if they only take one row from the call and another from the tally. The allowance for votes over the ballots is only tested. So are who is named in a tie, and that the screen judges the closest pair of candidates. |
+| The Desk's list has every precinct once, in order of priority. One whose tally would alter the lead alone is in the first group, and one whose tally would help to is in the first or second. | That no precinct is ranked too high, and the order within a group, are only tested. |
 
 A saved election or a backup is checked each time that it's read. It's refused if a settlement is over its ballots, a precinct's contests disagree on its ballots cast, two contests or two of a contest's precincts have the same name, or the totals don't match the log. The rules on withdrawals, names and subtotals apply to changes, so one that was saved under earlier rules opens as it was.
 
-The proofs are about calls that return, and don't rule out a panic. The import, the drawings, the print styles and the rest of the page are only tested. The log is a working record and not a secure one: anyone at the computer can edit what the browser has saved, or replace the election.
+The log is a working record and not a secure one: anyone at the computer can edit what the browser has saved, or replace the election.
 
 ## Where the brief was silent
 
