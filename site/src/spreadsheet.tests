@@ -187,3 +187,52 @@ test "an import enters every count in it, whatever its column and row, or is ref
   expect not has_count
   expect rows == usual
 }
+
+// A note is whole if it ends on its own line, and runs on if it leaves a quote open there.
+type Shape = whole | runs_on | malformed
+
+table Note  | text: Text            | shape: Shape {
+  blank     | ""                    | :whole
+  words     | "Box 2 was late"      | :whole
+  quoted    | `"Late, and ""wet"""` | :whole
+  ditto     | `"`                   | :runs_on
+  opened    | `"Late`               | :runs_on
+  with_lf   | "\"Late\nand wet\""   | :runs_on
+  with_crlf | "\"Late\r\nand wet\"" | :runs_on
+  with_cr   | "\"Late\rand wet\""   | :runs_on
+  inches    | `Tape is torn at 3"`  | :malformed
+}
+
+type Noted = List<(Note, Bool)> where 1 <= it.size <= 5
+
+test "whatever its notes hold, an import enters every row or names the first line at fault" (
+  notes: Noted,
+  position: Position,
+) {
+  (separator, ending) = (each("\t", ",", ";"), each("\n", "\r\n"))
+  names = List.filled_by(notes.size, at => "Ward {at}")
+  var header: List<Text> = ["Precinct", "Ballots cast", "Ann", "Bo"]
+  header.insert(position, "Notes")
+  var lines: List<Text> = [header.join(separator)]
+  var wanted = List<Entered>(), faults = List<(Int, Shape)>()
+  for at, (note, follows_a_gap) in notes {
+    if follows_a_gap { lines.push("") }
+    var cells: List<Text> = [names[at], "9", "{at}", "3"]
+    cells.insert(position, note.text)
+    lines.push(cells.join(separator))
+    sheet = Sheet { source: :tally, votes: [at, 3], ballots_cast: 9 }
+    wanted.push(Entered { name: names[at], sheet, is_amendment: false })
+    if note.shape != :whole { faults.push((lines.size, note.shape)) }
+  }
+
+  race = Contest("Mayor", ["Ann", "Bo"], 1, names)
+  rows = read_alone(race, :tally, lines.join(ending)) catch problem {
+    (line, shape) = faults.first() else panic("it was refused for nothing: {problem.message}")
+    expect problem.message.contains("on line {line} ")
+    expect problem.message.ends_with("Check its quotes.") == (shape == :runs_on)
+    return
+  }
+
+  expect rows == wanted
+  expect faults.is_empty()
+}
