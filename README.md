@@ -58,7 +58,7 @@ The proofs are about the rules that change the election and work out its figures
 - Proved: A refusal changes nothing. Otherwise each of the precinct's contests gets its votes and the ballots cast.
 - Only tested: Which sheets are accepted, that votes are refused for a contest that the precinct isn't in, and which contests log the reason.
 
-**An import enters every count in it, or is refused whole.** A count, even 0, in any column but Precinct, Ballots cast and the candidates' refuses the import, and the message names that column. This is only tested.
+**An import enters every count in it, or is refused whole.** A count, even 0, in any column but Precinct, Ballots cast and the candidates' refuses the import, and the message names that column. **No cell may run over more than one line,** whether it's pasted or in a file, since two ditto marks (") would read as one cell that hides a row. The message gives the line where that cell starts. All of this is only tested.
 
 **Settling, reopening or renaming in one contest never changes another.** That's proved, and so it is of adding or removing a precinct.
 

@@ -54,7 +54,7 @@ fn write_line(edit out: csv.Writer, labels: [Text], by_candidate: [Text]) {
 // Returns the rows that would change something. One bad cell refuses the whole text. A heading with
 // no contest's title means a candidate in the contest called `open`.
 pub fn read(night: Election, open: Str, source: Source, text: Str) -> List<Row> {
-  lines = csv.rows(text, csv.guess_separator(text)) catch error { fail refusal("{error}") }
+  lines = split_rows(text)
   columns = find_columns(lines.first() else return [], night, open)
   places = night.spellings()
 
@@ -77,6 +77,34 @@ pub fn read(night: Election, open: Str, source: Source, text: Str) -> List<Row> 
   }
 
   rows
+}
+
+// Each line is read by itself. Otherwise two stray quotes, such as ditto marks, would make one cell
+// of all the rows between them.
+fn split_rows(text: Str) -> List<List<Text>> {
+  lines = text.lines()
+
+  // A stray quote would mislead the guess in the same way.
+  paired = lines.filter(line => line.bytes.count(byte => byte == '"') % 2 == 0)
+  separator = csv.guess_separator(paired.join("\n"))
+
+  var rows = List<List<Text>>()
+  for at, line in lines {
+    found = csv.rows(line, separator) catch error {
+      if error.kind == :unclosed_quote { fail runs_on(at + 1) }
+      fail refusal("{csv.ParseError { ..error, line: at + 1 }}")
+    }
+
+    // A lone CR ends a line too, in some files.
+    if found.any(cells => cells.any(cell => cell.has('\r'))) { fail runs_on(at + 1) }
+    rows += found
+  }
+
+  rows
+}
+
+fn runs_on(line: Size) -> Unreadable {
+  refusal("A cell that starts on line {line} runs past the end of that line. Check its quotes.")
 }
 
 // `votes` has the candidates' columns for each contest that has any, by its place in the election.

@@ -236,3 +236,11 @@ test "whatever its notes hold, an import enters every row or names the first lin
   expect rows == wanted
   expect faults.is_empty()
 }
+
+test "a ditto mark above quoted notes doesn't make commas look like the separator" {
+  note = Note.quoted.text
+  text = "Precinct\tNotes\tAnn\tBo, Jr.\nMill\t\"\t1\t2\nDam\t{note}\t1\t2\n007\t{note}\t1\t2"
+  expect read_alone(county(), :tally, text) fails Unreadable {
+    message: "A cell that starts on line 2 runs past the end of that line. Check its quotes.",
+  }
+}
