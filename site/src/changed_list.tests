@@ -1,0 +1,61 @@
+// What becomes of a half-typed sheet when another tab changes a contest's list of candidates.
+import test_tabs { BrowserTab, css, open_tab }
+import ./steps { add_contest, problems, rename, start_contest, switch_to, type_votes }
+
+with test_tabs
+
+const out_of_date =
+  "Another tab has changed these figures since this form was opened. Cancel, and open it again."
+
+// Opens North's form from Sheriff's desk, and fills in all but Mayor's votes.
+fn open_form(source: Str, candidates: Str) -> BrowserTab {
+  tab = open_tab("/")
+  start_contest(tab, "Ann\nBo", "North", title: "Sheriff")
+  add_contest(tab, "Mayor", candidates)
+  switch_to(tab, "Sheriff")
+  tab.click("Desk")
+  tab.click("Enter the {source}")
+  tab.type("Ballots cast", "45")
+  type_votes(tab, "Sheriff", [20, 19], names: ["Ann", "Bo"])
+  tab
+}
+
+fn open_lists() -> BrowserTab { open_tab("/?screen=contest&contest=Mayor") }
+
+fn replace_mayor(tab: BrowserTab, candidates: Str) {
+  tab.click("Remove the contest Mayor")
+  tab.click("Remove it")
+  add_contest(tab, "Mayor", candidates)
+}
+
+fn status_in(title: Str) -> List<Text> {
+  open_tab("/?contest={title}").texts(css(".panel header .badge"))
+}
+
+test "a call is refused whole if another tab has put its candidates in another order" {
+  set_time_limit(120s)
+  tab = open_form("phoned figures", "Fay\nGus")
+  type_votes(tab, "Mayor", [30, 10], names: ["Fay", "Gus"])
+
+  other = open_lists()
+  if each(false, true) {
+    rename(other, 1, "Fay", "Z")
+    rename(other, 2, "Gus", "Fay")
+    rename(other, 1, "Z", "Gus")
+  } else {
+    replace_mayor(other, "Gus\nFay")
+  }
+
+  expect tab.value("Mayor: Fay") == "30" and tab.value("Mayor: Gus") == "10"
+  tab.click("Save")
+  expect problems(tab) == [out_of_date]
+  for title in ["Sheriff", "Mayor"] { expect status_in(title) == ["Unsettled: no figures"] }
+}
+
+test "a contest that's left blank doesn't hold up the others, whatever became of its list" {
+  tab = open_form("phoned figures", "Fay\nGus")
+  replace_mayor(open_lists(), "Gus\nFay")
+  tab.click("Save")
+  expect status_in("Sheriff") == ["Unsettled: awaiting tally"]
+  expect status_in("Mayor") == ["Unsettled: no figures"]
+}
