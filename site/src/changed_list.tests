@@ -59,3 +59,49 @@ test "a contest that's left blank doesn't hold up the others, whatever became of
   expect status_in("Sheriff") == ["Unsettled: awaiting tally"]
   expect status_in("Mayor") == ["Unsettled: no figures"]
 }
+
+table Lineup | names: Text {
+  same       | "Fay\nGus"
+  reversed   | "Gus\nFay"
+  replaced   | "Hal\nGus"
+  longer     | "Hal\nFay\nGus"
+}
+
+table figure_for(name: Str) -> Int {
+  "Fay" => 30
+  "Gus" => 10
+  else  => 4
+}
+
+// The open form's fields under this legend, each with the number that belongs beside its name.
+fn fields_of(tab: BrowserTab, legend: Str) -> List<(Text, Text)> {
+  share = if legend == "Mayor" { 1 } else { 2 }
+  names = tab.texts(css("dialog label:has([aria-label^='{legend}:']) span"))
+  names.map(name => ("{legend}: {name}", "{figure_for(name) / share}"))
+}
+
+test "each number is saved for the name that it was typed beside, or nothing is saved" {
+  set_time_limit(120s)
+  (while_typing, when_saved) = (each(Lineup.all), each(Lineup.all))
+  tab = open_form("signed tally", Lineup.same.names)
+  tab.click("Add a batch subtotal for Mayor")
+  other = open_lists()
+  legends: List<Text> = ["Mayor", "Batch 1 for Mayor"]
+
+  replace_mayor(other, while_typing.names)
+  for (field, number) in legends.flat_map(it => fields_of(tab, it)) { tab.type(field, number) }
+
+  replace_mayor(other, when_saved.names)
+  tab.click("Save")
+  if tab.is_visible("Save") {
+    expect problems(tab) == [out_of_date] and when_saved != :same
+    for title in ["Sheriff", "Mayor"] { expect status_in(title) == ["Unsettled: no figures"] }
+
+    return
+  }
+
+  tab.click("Amend the signed tally")
+  saved = legends.flat_map(it => fields_of(tab, it))
+  expect saved.size == 2 * when_saved.names.lines().size
+  for (field, number) in saved { expect tab.value(field) == number }
+}

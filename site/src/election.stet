@@ -262,6 +262,13 @@ pub fn Election.enter(edit self, submissions: [Submission], stamp: Stamp) {
     }
   }
 
+  // A number that was given for one candidate is never saved for another.
+  claim if succeeds {
+    every given in submissions {
+      every race in @contests { given.names_the_rows_of(race) }
+    }
+  }
+
   // Whatever becomes of the ballots cast, votes change only where a submission has other ones.
   claim every at, was in old @contests { keeps_repeated(submissions, was, @contests[at]) }
   claim if submissions.all_distinct(given => given.name) {

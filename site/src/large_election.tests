@@ -20,7 +20,7 @@ fn nearly_settled() -> Election {
   for plan in plans[1..] { night.add_contest(plan, because("")) }
 
   votes: Votes = [1400, 1300, 1200, 1100]
-  parts = Map.of(plans, plan => (plan.title, Part { votes }))
+  parts = Map.of(plans, plan => (plan.title, Part { candidates, votes }))
   for source in Source.all {
     night.enter(
       names.map(name => Submission { name, source, ballots_cast: 5000, parts }),

@@ -17,7 +17,7 @@ test "the overview agrees with each contest's own desk" (sheets: Sheets) {
   for (title, place, source, counts, settles) in sheets {
     var given = Submission { name: place.name, source, ballots_cast: 10 }
     votes: Votes = counts.map(count => count)
-    given.parts[title.name] = Part { votes }
+    given.parts[title.name] = Part { candidates: night.contests[Int(title)].candidates, votes }
     night.enter([given], because("Misread")) catch _ { continue }
     if settles {
       night.settle(title.name, place.name, :tally, because("Signed")) catch _ {}

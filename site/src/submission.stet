@@ -4,7 +4,8 @@ import ./contest { Contest }
 import ./precinct { Batch, Figures, Precinct, Sheet, Source }
 import ./refusal { Refusal }
 
-pub data Part { votes: Votes, batches: List<Batch> = [] }
+// `candidates` has the name that each row of the votes and the subtotals was given for.
+pub data Part { candidates: List<Text>, votes: Votes, batches: List<Batch> = [] }
 
 // `parts` is by the contests' titles. A contest that has no part keeps its votes.
 pub data Submission {
@@ -52,6 +53,11 @@ pub spec fn Submission.has_no_new_votes(self, title: Text, place: Precinct) -> B
       place.figures.votes(@source) == part.votes
         and (@source == :phoned or place.figures.batches == part.batches)
     }
+}
+
+// Each number that it has for the contest is in the row of the candidate that it was given for.
+pub spec fn Submission.names_the_rows_of(self, race: Contest) -> Bool {
+  if @parts.get(race.title) is some(part) { part.candidates == race.candidates }
 }
 
 // The share of one contest, where the precinct has these figures so far.

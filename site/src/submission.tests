@@ -94,7 +94,8 @@ fn play(edit night: Election, act: Act) {
       var given = Submission { name: "South", source, ballots_cast: cast }
       for office in Office.all {
         count = counts[Int(office)] else continue
-        given.parts[office.title] = Part { votes: List.filled(office.rows, count) }
+        candidates = night.contests[Int(office)].candidates
+        given.parts[office.title] = Part { candidates, votes: List.filled(office.rows, count) }
       }
 
       night.enter([given], if has_reason { stamp } else { because("") })
@@ -160,7 +161,9 @@ test "a precinct's contests have the figures, locks and reasons that the model h
 }
 
 fn tally(name: Str, title: Str, votes: Votes) -> Submission {
-  parts = Map.of_pairs([(Text(title), Part { votes })])
+  night = three_contests()
+  race = night.find(title) else panic("it's one of the three")
+  parts = Map.of_pairs([(Text(title), Part { candidates: race.candidates, votes })])
   Submission { name, source: :tally, ballots_cast: 50, parts }
 }
 

@@ -14,8 +14,9 @@ import ./inputs { BallotsField, Draft, InitialsField, Problem, VoteFields }
 
 data BatchDraft { name: Text, counts: Draft }
 
-// One contest's fields. `seen` is the precinct as it was there when the form was opened.
-data Section { title: Text, seen: Precinct, counts: Draft, batches: List<BatchDraft> }
+// One contest's fields. `candidates` and `seen` are its list and the precinct, as they were when the
+// form was opened.
+data Section { title: Text, candidates: List<Text>, seen: Precinct, counts: Draft, batches: List<BatchDraft> }
 
 pub view EntryDialog(place: Precinct, source: Source, on.close) {
   claim never uses store.enter except [save]
@@ -199,7 +200,7 @@ fn section_of(race: Contest, name: Str, source: Source) -> Section? {
     []
   }
 
-  Section { title: race.title, seen, counts, batches }
+  Section { title: race.title, candidates: race.candidates, seen, counts, batches }
 }
 
 // Returns none while any count is blank.
@@ -210,7 +211,7 @@ fn Section.part(self) -> Part? {
     batches.push(Batch { name, votes: try inputs.complete(draft.counts) })
   }
 
-  Part { votes: try inputs.complete(@counts), batches }
+  Part { candidates: @candidates, votes: try inputs.complete(@counts), batches }
 }
 
 // Only a contest that doesn't have this sheet yet may be left wholly blank.
