@@ -58,6 +58,10 @@ The proofs are about the rules that change the election and work out its figures
 - Proved: A refusal changes nothing. Otherwise each of the precinct's contests gets its votes and the ballots cast.
 - Only tested: Which sheets are accepted, that votes are refused for a contest that the precinct isn't in, and which contests log the reason.
 
+**A number typed for one candidate is never saved for another.**
+- Proved: A call, a tally or an import is entered only if the names that its votes and subtotals were given for are still that contest's candidates, in the same order.
+- Only tested: A form goes on showing the names that it was opened with, and passes those on with its numbers. Corrected figures rely on the rule that no name passes to another candidate once votes are in.
+
 **An import enters every count in it, or is refused whole.** A count, even 0, in any column but Precinct, Ballots cast and the candidates' refuses the import, and the message names that column. **No cell may run over more than one line,** whether it's pasted or in a file, since two ditto marks (") would read as one cell that hides a row. The message gives the line where that cell starts. All of this is only tested.
 
 **Settling, reopening or renaming in one contest never changes another.** That's proved, and so it is of adding or removing a precinct.
@@ -126,7 +130,7 @@ The log is a working record and not a secure one: anyone at the computer can edi
 - If two candidates exchanged names under earlier rules, a name stays with the last who had it. So the exchange can be undone only by giving each a new spelling.
 - An imported row may give just the ballots cast. A row with no figures is passed over, and any other that can't be read refuses the whole import.
 - A cell reads as a count if a candidate's column would accept it. So an extra column of notes, times or percentages is ignored, and one of precinct numbers has to be taken out.
-- A sheet is refused if it would undo what another tab entered while its form was open. An import is refused if it would undo ballots cast that another tab entered, amended or withdrew while its form was open.
+- A sheet is refused if it would undo what another tab entered while its form was open. It's refused too if another tab has changed the candidates of a contest that it has votes for, even by a spelling. An import is refused if it would undo ballots cast that another tab entered, amended or withdrew while its form was open.
 - **Amend the ballots cast** asks for a reason even if the number is the same. Only the figures that were settled on limit the new number, and not a call or a tally that was overruled. A contest that the precinct joins later starts from the latest number, and doesn't print the amendments before that.
 - A precinct keeps the spelling that it was first listed with. Once it's in no contest, it has left the election, along with its ballots cast and its place in the order.
 - The form may give just the ballots cast, if every contest can be left blank. A precinct that's settled in the open contest still has its form, while it's open in any other. Once it's settled in all, it has just **Amend the ballots cast**.

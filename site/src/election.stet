@@ -290,6 +290,11 @@ pub fn Election.enter(edit self, submissions: [Submission], stamp: Stamp) {
       }
     }
 
+    invariant every at, was in @contests {
+      contests[at].candidates == was.candidates
+        and every earlier in submissions[..done] { earlier.names_the_rows_of(was) }
+    }
+
     invariant every at, was in @contests { keeps_repeated(submissions, was, contests[at]) }
     invariant if submissions.all_distinct(it => it.name) {
       every at, was in @contests {
@@ -379,6 +384,7 @@ spec fn logs_recounts(stamp: Stamp, was: Contest, now: Contest) -> Bool {
 // The submission is entered, and has touched no other precinct.
 spec fn has_taken(given: Submission, was: Contest, now: Contest) -> Bool {
   now.title == was.title
+    and now.candidates == was.candidates
     and is_entered(given, now)
     and keeps_settled(was, now)
     and every at, p in now.precincts {

@@ -232,7 +232,11 @@ fn read_row(
       else fail refusal("{name} doesn't vote in {race.title}. Leave those cells blank.")
     whose: Text = if night.contests.size == 1 { name } else { "In {race.title}, {name}" }
     votes = candidates.map(at => read_count(cells[at], whose))
-    given.parts[race.title] = Part { candidates: race.candidates, votes, batches: place.figures.batches }
+    given.parts[race.title] = Part {
+      candidates: race.candidates,
+      votes,
+      batches: place.figures.batches,
+    }
   }
 
   if columns.ballots_cast is some(at) and not cells[at].is_blank() {

@@ -94,7 +94,8 @@ pub fn Submission.lock_on(self, changes: [Change]) -> Locked? {
   Locked { name: @name, titles, too_few: if is_too_few { @ballots_cast } else { none } }
 }
 
-// Refuses a submission that has votes with nowhere to go, or that would upset a settlement.
+// Refuses a submission that has votes with nowhere to go, that was made for another list of
+// candidates, or that would upset a settlement.
 pub fn Submission.check(self, contests: [Contest]) {
   claim if succeeds {
     every title, _ in @parts {
@@ -104,10 +105,19 @@ pub fn Submission.check(self, contests: [Contest]) {
     }
   }
 
+  claim if succeeds {
+    every race in contests { @names_the_rows_of(race) }
+  }
+
   for title, _ in @parts {
     if not contests.any(race => race.title == title and race.find(@name) is not none) {
       fail Refusal.unknown_precinct
     }
+  }
+
+  for race in contests {
+    part = @parts.get(race.title) else continue
+    if part.candidates != race.candidates { fail Refusal.out_of_date }
   }
 
   if @lock_on(@changes(contests)) is some(locked) { fail locked }

@@ -14,9 +14,15 @@ import ./inputs { BallotsField, Draft, InitialsField, Problem, VoteFields }
 
 data BatchDraft { name: Text, counts: Draft }
 
-// One contest's fields. `candidates` and `seen` are its list and the precinct, as they were when the
-// form was opened.
-data Section { title: Text, candidates: List<Text>, seen: Precinct, counts: Draft, batches: List<BatchDraft> }
+// One contest's fields. `candidates` and `seen` are its list and the precinct, as they were when
+// the form was opened.
+data Section {
+  title: Text,
+  candidates: List<Text>,
+  seen: Precinct,
+  counts: Draft,
+  batches: List<BatchDraft>,
+}
 
 pub view EntryDialog(place: Precinct, source: Source, on.close) {
   claim never uses store.enter except [save]
@@ -118,18 +124,17 @@ view ContestFields(edit section: Section, source: Source, cast: Count?, is_named
     if @section.seen.is_settled() {
       <h3>{title}</h3>
       <p class="muted">"Locked, since {@section.seen.name} is settled in {title}."</p>
-    } else if store.night.find(title) is some(race)
-        and race.candidates.size == @section.counts.size {
+    } else if store.night.find(title) is some(race) {
       <VoteFields
         legend={if is_named { title } else { "Votes" }}
-        candidates={race.candidates}
+        candidates={@section.candidates}
         counts={edit @section.counts}
       />
       <RunningTotal counts={@section.counts} cast={cast} seats={race.seats}/>
       if source == :tally {
         <Batches
           of={if is_named { " for {title}" } else { "" }}
-          candidates={race.candidates}
+          candidates={@section.candidates}
           drafts={edit @section.batches}
         />
       }
