@@ -1,5 +1,5 @@
 // Steps that several page tests take.
-import test_tabs { BrowserTab, css }
+import test_tabs { BrowserTab, css, open_tab }
 import ./precinct { Batch }
 
 pub const sample_totals: List<Text> = ["2,992", "2,932", "525", "124"]
@@ -129,4 +129,15 @@ pub fn in_each(tab: BrowserTab, selector: Str) -> List<Text> {
     switch_to(tab, title)
     tab.texts(css(selector)).join(" / ")
   })
+}
+
+// An earlier version of the page saved this. North's first tally amends its ballots cast, and South
+// is settled on a tally that has ten votes more than its call.
+const earlier_backup: Str = embed "earlier_backup.json"
+
+pub fn open_earlier_backup() -> BrowserTab {
+  tab = open_tab("/?screen=contest")
+  tab.add_file("earlier.json", "application/json", earlier_backup.bytes)
+  tab.type(css("input[type=file]"), "earlier.json")
+  tab
 }
