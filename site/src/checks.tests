@@ -1,5 +1,6 @@
 import ./ballots { Count, Votes }
 import ./fixtures { report }
+import ./narration
 import ./precinct { Batch }
 
 fn checklist(phoned: Votes?, tally: Votes?, cast: Count? = 1000) -> List<Text> {
@@ -92,4 +93,53 @@ test "other mistakes still explain their rows of a tally that adds up" {
   expect against_both([12, 50, 3], [12, 50, 3], [9, 0, 0]) == reversed
   expect against_both([12, 50, 3], [12, 50, 3], [9, 7, 0])
     == "{reversed} Other differences: Bo has 50 by phone and 57 on the tally. {mail_left_out}"
+}
+
+type Heard = Int where 10 <= it <= 60
+type Extra = Int where 0 <= it <= 12
+type Surplus = some_votes([Extra; 2]) | whole_precinct | reversed_digits
+type Subtotals = unlisted | listed | adding_up
+
+// The name that a line of the checklist warrants, on a page that doesn't have the line's outcome.
+fn warranted_by(check: Check) -> Text {
+  if check.outcome == :unexplained { return "Unexplained" }
+  is_doubt =
+    check.outcome == :possible or check.detail.contains("Or the call left those votes out.")
+  if is_doubt { "Possibly a {check.title.lower_ascii()}" } else { check.title }
+}
+
+test "the log names just the mistakes that the checklist found, and is no surer of them" (
+  counts: [Heard; 2],
+  surplus: Surplus,
+  subtotals: Subtotals,
+  is_tally_larger: Bool,
+  is_over_ballots: Bool,
+) {
+  smaller: Votes = counts.map(count => count)
+  extra: Votes = match surplus {
+    :some_votes(votes) => votes.map(count => count)
+    :whole_precinct => smaller
+    :reversed_digits => smaller.map(count => max(count % 10 * 10 + count / 10 - count, 0))
+  }
+
+  larger: Votes = List.filled_by(2, row => smaller[row] + extra[row])
+  (phoned, tally) = if is_tally_larger { (smaller, larger) } else { (larger, smaller) }
+  batches = [Batch { name: "Mail", votes: extra }, Batch { name: "Polls", votes: smaller }]
+  figures = Figures {
+    phoned,
+    tally,
+    ballots_cast: ballots.total(if is_over_ballots { smaller } else { larger }),
+    batches: copy batches[..Int(subtotals)],
+  }
+
+  race = Contest("Mayor", ["Ann", "Bo"], 1, ["Mill"])
+  found = run(race, Precinct { name: "Mill", figures })
+    .filter(check => check.outcome is :fits | :possible | :unexplained)
+  logged = narration.findings(race, :settled(figures, :tally))
+  expect Set.of(logged.flat_map(note => note.split_text(" · ").list().map(name => "{name}")))
+    == Set.of(found.map(warranted_by))
+
+  for check in found.filter(it => it.outcome != :unexplained) {
+    expect quote(race, figures).contains("{warranted_by(check)}: {check.detail}")
+  }
 }
