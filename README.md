@@ -94,6 +94,8 @@ The proofs are about the rules that change the election and work out its figures
 - Proved: The default log keeps every amendment, settlement and reopening. It also keeps every sheet that moves a precinct's count, after the one that first put it in.
 - Only tested: The lines that give each change, and that first entries are hidden.
 
+**The log never states more than the checklist found.** Wherever the checklist says "Possible", or adds "Or the call left those votes out.", the Desk's list and the log say "Possibly a batch counted twice". So does **Add the findings to the reason**, but a reason that's already in the log stays as it was written. This is only tested.
+
 **Once votes are in, no candidate's name ever passes to another candidate.**
 - Proved: From the first votes on, even if they're withdrawn, every name that a candidate has had stays theirs, ignoring case and outer spaces, and renaming takes a reason. A candidate can take a name that's unused, or that was last their own. Before any votes, that needs no reason.
 - Only tested: A contest starts with candidates whose names differ, which the proof relies on.
@@ -144,7 +146,7 @@ The log is a working record and not a secure one: anyone at the computer can edi
 - A difference's possible effect is what taking the tally would do. If the ballots allow neither set, the excess could also come off any candidate. Corrected figures can go further than that, and so can a precinct that has no tally yet.
 - A batch counted twice "fits" when the extra votes equal a subtotal that was entered with the tally, or the whole precinct. Otherwise it's at most "possible". It's ruled out if a figure has more than doubled, since the other source has to hold the batch once.
 - A tally **adds up** if, ignoring subtotals with no votes, it has two or more, no two have the same figures, they sum to its figure in every row, and it isn't over any ballots that were entered. Such a tally is never said to have counted anything twice, and the rows that no other mistake explains are unexplained. If the call falls short by exactly one subtotal, the line for those rows names the batch that it may have left out. The call can still be blamed for counting one twice.
-- For any other tally, the figures can't tell a batch that it counted twice from one that the call left out. So a finding against it adds "Or the call left those votes out.", and staff have to ask the precinct. The list and the log give just the name of the mistake, which doesn't say whose it is.
+- For any other tally, the figures can't tell a batch that it counted twice from one that the call left out. So a finding against it adds "Or the call left those votes out.", and staff have to ask the precinct.
 - A half-written reason or correction waits while staff look at another precinct, but not through a reload. An amendment clears the corrected figures.
 - Findings that were added to a half-written reason are taken out of it if an amendment changes them, unless staff have reworded or trimmed them, which makes them their own words. A reason that's already in the log is never changed, whatever it quotes.
 - Reversed digits are looked for only between numbers of the same length, so 10 for 100 is left unexplained. Shifts are looked for only one row up or down, and a doubled batch together with a second mistake gets no finding that fits. Such precincts are still listed and ranked.

@@ -16,7 +16,8 @@ pub table Outcome | label: Str {
   unknown         | "Not entered"
 }
 
-pub data Check { title: Text, outcome: Outcome, detail: Text = "" }
+// `label` takes the title's place in a reason, which doesn't give the outcome.
+pub data Check { title: Text, outcome: Outcome, detail: Text = "", label: Text? = none }
 
 // The tests for mistakes are left out unless there's a mismatch to explain.
 pub fn run(race: Contest, place: Precinct) -> List<Check> {
@@ -51,7 +52,7 @@ spec fn reports(checks: [Check], found: Diagnosis, figures: Figures) -> Bool {
 pub fn quote(race: Contest, figures: Figures) -> Text {
   if figures.phoned == figures.tally { return agreement.reason }
   found = mismatch_checks(race, figures).filter(check => check.outcome != :no_sign)
-  found.map(check => "{check.title}: {check.detail}").join(" ")
+  found.map(check => "{check.label else check.title}: {check.detail}").join(" ")
 }
 
 fn mismatch_checks(race: Contest, figures: Figures) -> List<Check> {
@@ -75,7 +76,8 @@ fn mismatch_checks(race: Contest, figures: Figures) -> List<Check> {
 
     for finding in findings {
       outcome: Outcome = if finding.is_exact() { :fits } else { :possible }
-      checks.push(Check { title: mistake.label, outcome, detail: rows.describe(finding) })
+      detail = rows.describe(finding)
+      checks.push(Check { title: mistake.label, outcome, detail, label: finding.label() })
     }
   }
 

@@ -17,7 +17,7 @@ test "the precincts are listed by what they could do to the lead" {
     "Swapped candidates",
     "Reversed digits",
     "Batch counted twice · Over ballots",
-    "Batch counted twice · Over ballots",
+    "Possibly a batch counted twice · Over ballots",
     "Shifted rows",
     "Unexplained",
   ]

@@ -154,10 +154,17 @@ spec fn is_left_out(batch: Batch, figures: Figures, seats: Size) -> Bool {
 
 // Names each kind of mistake that was found. It's empty if there's no mismatch.
 pub fn Diagnosis.summary(self) -> Text {
-  found = Mistake.all.filter(mistake => @findings.any(finding => finding.mistake() == mistake))
-  var labels: List<Text> = found.map(mistake => "{mistake.label}")
+  found = Mistake.all.filter_map(mistake => @findings.first_where(it => it.mistake() == mistake))
+  var labels = found.map(finding => finding.label())
   if not @unexplained.is_empty() { labels.push("Unexplained") }
   labels.join(" · ")
+}
+
+// What a finding is called away from the checklist, which has its own words for any doubt. Extra
+// votes in the tally may always be ones that the call left out.
+pub fn Finding.label(self) -> Text {
+  is_in_doubt = self is :doubled(batch) and (not batch.is_exact() or batch.source == :tally)
+  if is_in_doubt { "Possibly a batch counted twice" } else { @mistake().label }
 }
 
 pub fn Finding.mistake(self) -> Mistake {

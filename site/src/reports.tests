@@ -90,7 +90,7 @@ test "the log gives each correction's change, findings, reason and clerk" {
   expect tab.texts(css(".log .finding")) == [
     "Reversed digits",
     "Swapped candidates",
-    "Batch counted twice",
+    "Possibly a batch counted twice",
     "Overrules the tally's 262 / 252 / 41 / 9",
   ]
   expect tab.texts(css(".log .reason"))[3..]

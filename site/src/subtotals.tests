@@ -47,7 +47,7 @@ test "a tally that adds up isn't blamed on the desk or in the log" {
   tab.click("Correction log")
   expect tab.texts(css(".log .finding")) == ["Unexplained"]
   expect tab.texts(css(".log .reason")) == ["Other differences: {line}"]
-  expect not tab.screen().contains("Batch counted twice")
+  expect not tab.screen().lower_ascii().contains("batch counted twice")
 }
 
 test "nor is it suspected when the call left out two batches" {
@@ -161,5 +161,5 @@ test "an earlier settlement's entry stays as it was when the subtotals change" {
   save_because(tab, "Second page of the sheet")
   expect printed(tab)[..3]
     == ["Settled on the phoned figures", "Reopened", "Amended the batch subtotals"]
-  expect tab.texts(css(".log .finding"))[0] == "Batch counted twice"
+  expect tab.texts(css(".log .finding"))[0] == "Possibly a batch counted twice"
 }
