@@ -2,7 +2,8 @@
 import ./ballots { Count, Votes }
 import ./contest { Contest }
 import ./election { Election }
-import ./log { Stamp }
+import ./log { Entry, Stamp }
+import ./narration
 import ./precinct { Sheet }
 
 pub fn because(reason: Str) -> Stamp { Stamp { at: Moment.from_ms(0), reason } }
@@ -19,4 +20,9 @@ pub fn three_contests() -> Election {
   night.add_contest(Contest("Council", ["Cy", "Di", "Ed"], 2, ["North"]), because(""))
   night.add_contest(Contest("Levy", ["Yes", "No"], 1, ["North", "South"]), because(""))
   night
+}
+
+// The lines that the log has for an entry's changes, as they read.
+pub fn changes_in(race: Contest, entry: Entry) -> List<Text> {
+  narration.changes(race.candidates, entry.event).map(pieces => pieces.join(""))
 }

@@ -82,8 +82,12 @@ pub fn names_before(names: [Text], event: Event) -> List<Text> {
   names.map(name => if name == to { from } else { name })
 }
 
+// A line in pieces, which are to be drawn from left to right. A name that staff typed may be
+// written the other way, so it's always a piece of its own.
+pub type Phrase = List<Text>
+
 // Returns a line for each number that changed, such as "Ann: 74 → 47".
-pub fn changes(names: [Text], event: Event) -> List<Text> {
+pub fn changes(names: [Text], event: Event) -> List<Phrase> {
   match event {
     :entered(before, after) | :amended(before, after) => {
       call_changes(names, before, after)
@@ -99,17 +103,17 @@ pub fn changes(names: [Text], event: Event) -> List<Text> {
 
 // The tally counts while there's no call. So a late call moves the count away from it, and
 // withdrawing a call moves the count to it.
-fn call_changes(names: [Text], before: Figures, after: Figures) -> List<Text> {
+fn call_changes(names: [Text], before: Figures, after: Figures) -> List<Phrase> {
   in_call = vote_changes(names, before.phoned, after.phoned)
   if in_call.is_empty() or before.provisional() == after.provisional() { return in_call }
   in_count = vote_changes(names, before.provisional(), after.provisional())
   falls_back = after.phoned is none and after.tally is not none
-  if falls_back { in_call + ["The tally now counts"] + in_count } else { in_count }
+  if falls_back { in_call + [["The tally now counts"]] + in_count } else { in_count }
 }
 
 // Subtotals that come in with their tally aren't a correction. They have no ids, so an old one is
 // taken to have become a new one that has its name or, failing that, its figures.
-fn subtotal_changes(names: [Text], event: Event) -> List<Text> {
+fn subtotal_changes(names: [Text], event: Event) -> List<Phrase> {
   :amended(before, after) = event else return []
   if before.tally is none { return [] }
 
@@ -118,49 +122,52 @@ fn subtotal_changes(names: [Text], event: Event) -> List<Text> {
     if added.find(batch) is some(at) { _ = added.remove(at) } else { gone.push(batch) }
   }
 
-  var lines = List<Text>()
+  var lines = List<Phrase>()
   for was in gone {
     if added.find_where(batch => batch.name == was.name) is some(at) {
-      lines += subtotal_lines(names, "“{was.name}” changed", was.votes, added.remove(at).votes)
+      lines += subtotal_lines(names, [was.name, "” changed"], was.votes, added.remove(at).votes)
     } else if added.find_where(batch => batch.votes == was.votes) is some(at) {
       now = added.remove(at)
-      lines += subtotal_lines(names, "“{was.name}” renamed “{now.name}”", was.votes, now.votes)
+      lines += subtotal_lines(names, [was.name, "” renamed “", now.name, "”"], was.votes, now.votes)
     } else {
-      lines += subtotal_lines(names, "“{was.name}” withdrawn", was.votes, none)
+      lines += subtotal_lines(names, [was.name, "” withdrawn"], was.votes, none)
     }
   }
 
-  lines + added.flat_map(now => subtotal_lines(names, "“{now.name}” added", none, now.votes))
+  lines + added.flat_map(now => subtotal_lines(names, [now.name, "” added"], none, now.votes))
 }
 
 // A subtotal is printed in full, since no earlier entry may have its figures.
 fn subtotal_lines(
   names: [Text],
-  heading: Str,
+  heading: Phrase,
   before: read Votes?,
   after: read Votes?,
-) -> List<Text> {
-  var lines: List<Text> = ["Subtotal {heading}"]
+) -> List<Phrase> {
+  var lines: List<Phrase> = [["Subtotal “"] + heading]
   for row, name in names {
     (was, now) = (before?.get(row), after?.get(row))
     lines += change(name, was, now)
-    if was is some(count) and was == now { lines.push("{name}: {count.with_commas()}, unchanged") }
+    if was is some(count) and was == now {
+      lines.push([name, ": {count.with_commas()}, unchanged"])
+    }
   }
 
   lines
 }
 
-fn vote_changes(names: [Text], before: Votes?, after: Votes?) -> List<Text> {
-  var lines = List<Text>()
+fn vote_changes(names: [Text], before: Votes?, after: Votes?) -> List<Phrase> {
+  var lines = List<Phrase>()
   for row, name in names { lines += change(name, before?.get(row), after?.get(row)) }
 
   lines
 }
 
-fn change(label: Str, before: Count?, after: Count?) -> List<Text> {
+fn change(label: Str, before: Count?, after: Count?) -> List<Phrase> {
   if before == after { return [] }
   now = after?.with_commas() else "withdrawn"
-  if before is some(was) { ["{label}: {was.with_commas()} → {now}"] } else { ["{label}: {now}"] }
+  was = before else return [[label, ": {now}"]]
+  [[label, ": {was.with_commas()}", " → {now}"]]
 }
 
 // What the checks made of the figures that a settlement was about. Going against a signed sheet is

@@ -1,4 +1,4 @@
-import ./fixtures { because }
+import ./fixtures { because, changes_in }
 import ./precinct { Batch, Sheet }
 
 type Few = Int where 0 <= it <= 1
@@ -38,7 +38,7 @@ test "the default log gives just the subtotals that changed, in full, before and
   race.enter("Mill", after, because("Misread"))
   expect corrections(race.log).size == if before == after { 0 } else { 1 }
 
-  lines = corrections(race.log).flat_map(entry => changes(race.candidates, entry.event))
+  lines = corrections(race.log).flat_map(entry => changes_in(race, entry))
   printed = lines[if withdraws { 2 } else { 0 }..].chunks(3).map(read_back)
   (gone, come) = (printed.filter_map(pair => pair.0), printed.filter_map(pair => pair.1))
   expect (before.batches.map(spelled) + come).sorted()

@@ -5,7 +5,7 @@ import ./ballots { Count, Votes }
 import ./checks
 import ./contest { Contest }
 import ./election { Election }
-import ./fixtures { because }
+import ./fixtures { because, changes_in }
 import ./narration
 import ./precinct { Choice, Sheet, Source }
 import ./ranking
@@ -150,8 +150,7 @@ test "once a precinct is in the count, the default log prints every change to it
     now = models[Int(place)].counted()
 
     printed = narration.corrections(race.log)
-    lines =
-      printed[printed_before..].flat_map(entry => narration.changes(race.candidates, entry.event))
+    lines = printed[printed_before..].flat_map(entry => changes_in(race, entry))
     if reported.has(place) {
       for line in lines_for_move(was, now) { expect lines.has(line) }
     } else {
@@ -194,8 +193,8 @@ test "ballots cast go with any sheet, and the default log prints them going and 
     }
 
     expect (race.precincts[0].figures.ballots_cast is not none) == has_ballots
-    lines = narration.corrections(race.log)[printed_before..]
-      .flat_map(entry => narration.changes(race.candidates, entry.event))
+    lines =
+      narration.corrections(race.log)[printed_before..].flat_map(entry => changes_in(race, entry))
     if had_ballots and not has_ballots {
       expect lines.has("Ballots cast: 9 → withdrawn")
       were_withdrawn = true

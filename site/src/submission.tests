@@ -1,7 +1,7 @@
 // Plays generated nights of three contests, and compares them with a plain model of the rules.
 import json
 import ./election { Election }
-import ./fixtures { because, three_contests }
+import ./fixtures { because, changes_in, three_contests }
 import ./narration
 
 table Office | title: Text | rows: Size | seats: Int {
@@ -150,7 +150,7 @@ test "a precinct's contests have the figures, locks and reasons that the model h
       for office in model.offices() {
         race = night.contests[Int(office)]
         last = narration.corrections(race.log).last() else panic("it's printed")
-        expect narration.changes(race.candidates, last.event).has(line)
+        expect changes_in(race, last).has(line)
         expect last.stamp.reason == "Checked"
           and race.log.size == before.contests[Int(office)].log.size + 1
       }

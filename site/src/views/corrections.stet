@@ -4,7 +4,7 @@ import locale
 import extra/data_table
 import ../contest { Contest }
 import ../log { Entry }
-import ../narration
+import ../narration { Phrase }
 import ../totals
 
 pub data Line {
@@ -14,7 +14,7 @@ pub data Line {
   subject: Text,
   summary: Text,
   findings: List<Text>,
-  changes: List<Text>,
+  changes: List<Phrase>,
   reason: Text,
 }
 
@@ -56,12 +56,16 @@ view Cell(line: Line, field: Text) {
         for finding in line.findings { <small class="finding">{finding}</small> }
       }
       "changes" => {
-        for change in line.changes { <span class="change">{change}</span> }
+        for at, change in line.changes key at { <span class="change"><Pieces phrase={change}/></span> }
         if line.changes.is_empty() { <span class="muted">"No count changed"</span> }
       }
       else => <span class="reason">{line.reason}</span>
     }
   </div>
+}
+
+view Pieces(phrase: Phrase) {
+  for at, piece in phrase key at { <span>{piece}</span> }
 }
 
 // What someone needs to know before they sign the log.
@@ -93,7 +97,14 @@ pub view History(race: Contest, name: Str) {
     for line in lines.reversed() {
       <li class="cell">
         <span><strong>{line.summary}</strong>" "<small>{when_and_who(line)}</small></span>
-        if not line.changes.is_empty() { <small>{line.changes.join(" · ")}</small> }
+        if not line.changes.is_empty() {
+          <small>
+            for at, change in line.changes key at {
+              if at > 0 { " · " }
+              <Pieces phrase={change}/>
+            }
+          </small>
+        }
         if line.reason != "" { <q class="reason">{line.reason}</q> }
       </li>
     }
