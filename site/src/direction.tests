@@ -1,11 +1,16 @@
 // Where a change is drawn when a name is written from right to left. The page's text can't show
 // this.
 import test_tabs { BrowserTab, css, open_tab }
+import ./backup
+import ./contest { Contest }
+import ./election { Election }
+import ./fixtures { because }
+import ./precinct { Batch, Sheet }
 import ./steps { printed, settle, start_contest, type_votes }
 
 with test_tabs
 
-const in_history = ".history li:first-child > small > *"
+const in_history = ".history li > small :not(:has(*))"
 const in_log = ".log .change > *"
 
 // Each match is wholly to the left of the next, or on an earlier line.
@@ -20,6 +25,7 @@ fn expect_in_order(tab: BrowserTab, selector: Str) {
 }
 
 test "a change reads from left to right for a name in Arabic or Hebrew" {
+  set_time_limit(120s)
   names: List<Text> = ["محمد علي", "דוד לוי", "Ann"]
   tab = open_tab("/")
   start_contest(tab, names.join("\n"), "North", title: "Sheriff")
@@ -50,4 +56,55 @@ test "a change reads from left to right for a name in Arabic or Hebrew" {
   tab.click("Save a backup")
   expect tab.downloads()[0].text().contains("Counted from,{names.join(",")}\r\n")
   expect tab.downloads()[1].text().contains("\"candidates\":[\"{names.join(`","`)}\"]")
+}
+
+table Script | name: Text        | is_right_to_left: Bool {
+  latin      | "Ann"             | false
+  arabic     | "محمد علي"        | true
+  hebrew     | "דוד לוי (ב)"     | true
+  numbered   | "2 דואר"          | true
+  marked     | "Ann\u{200f}"     | false
+  overriding | "Ann \u{202e}eeL" | false
+}
+
+// Its log has every kind of line, and the candidates and the subtotals all have such a name.
+fn contest_in(script: Script) -> Contest {
+  (one, other) = (script.name, "{script.name}.")
+  var race = Contest("Sheriff", [one, other], 1, ["North"])
+  call = Sheet { source: :phoned, votes: [74, 226], ballots_cast: 600 }
+  tally = Sheet { source: :tally, votes: [47, 262] }
+  sheets = [
+    call,
+    tally,
+    Sheet { ..tally, batches: [Batch { name: one, votes: [3, 4] }] },
+    Sheet { ..tally, batches: [Batch { name: other, votes: [3, 4] }] },
+    Sheet { ..tally, batches: [Batch { name: other, votes: [3, 5] }] },
+    Sheet { ..tally, ballots_cast: 601 },
+  ]
+  for sheet in sheets { race.enter("North", sheet, because("Misread")) }
+
+  race.settle("North", :tally, because("Signed"))
+  race.reopen("North", because("Queried"))
+  race.enter("North", Sheet { source: :phoned, votes: none }, because("Another precinct's"))
+  race
+}
+
+test "every kind of line reads from left to right, and each name keeps its own direction" {
+  set_time_limit(120s)
+  script = each(Script.all)
+  tab = open_tab("/?screen=contest")
+  saved = backup.write(Election(contest_in(script)))
+  tab.add_file("night.json", "application/json", saved.bytes)
+  tab.type(css("input[type=file]"), "night.json")
+  expect_in_order(tab, in_history)
+
+  tab.click("Correction log")
+  tab.click("Include the first entry of each call and tally")
+  for entry in 1..=9 {
+    expect_in_order(tab, ".log tr:nth-child({entry}) .change > *")
+  }
+
+  names = tab.texts(css(in_log)).filter(piece => piece.starts_with(script.name))
+  expect names.size == 25
+  expect tab.texts(css("{in_log}:dir(rtl)")) == if script.is_right_to_left { names } else { [] }
 }
