@@ -141,6 +141,7 @@ The log is a working record and not a secure one: anyone at the computer can edi
 - Any election but the untouched sample is replaced only after a yes, and not if another tab has changed it since the question.
 - The log prints a changed subtotal in full, and so it does those of a withdrawn tally. One that gets both a new name and new figures is printed as withdrawn and added. Under the earlier rules, a change to subtotals alone had no reason, and it stays out of the default log. One that was part of an amendment is printed with it.
 - Each entry in the log has the names that the candidates had when it was made.
+- In the log and a precinct's history, each change reads from left to right: the name, the old number, the arrow and the new number. A name in Arabic or Hebrew keeps its own direction, and is saved and exported as it was typed.
 - Only the figures that are chosen have to fit the ballots. So a tally that's over them can be overruled, and the log points that out.
 - Falling to a tie alters the lead, and so does breaking one. With several seats, the lead is the line between winning a seat and not. The headline names everyone who is tied at that line.
 - A difference's possible effect is what taking the tally would do. If the ballots allow neither set, the excess could also come off any candidate. Corrected figures can go further than that, and so can a precinct that has no tally yet.

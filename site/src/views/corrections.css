@@ -12,6 +12,8 @@ small { color: var(--muted-foreground); font-weight: 400 }
 
 .history { display: grid; gap: 0.75rem; padding: 1rem 0 0; border-top: 1px solid var(--border) }
 .history li { margin: 0; padding-inline-start: 0.75rem; border-inline-start: 2px solid var(--border) }
+/* Each change stays on one line if it can, so that a name is never parted from its figures. */
+.history small > span { display: inline-block; max-width: 100% }
 .history strong { margin-inline-end: 0.3rem; font-weight: 600 }
 
 @media print, (width > 48rem) {

@@ -56,7 +56,9 @@ view Cell(line: Line, field: Text) {
         for finding in line.findings { <small class="finding">{finding}</small> }
       }
       "changes" => {
-        for at, change in line.changes key at { <span class="change"><Pieces phrase={change}/></span> }
+        for at, change in line.changes key at {
+          <span class="change"><Pieces phrase={change}/></span>
+        }
         if line.changes.is_empty() { <span class="muted">"No count changed"</span> }
       }
       else => <span class="reason">{line.reason}</span>
@@ -64,8 +66,10 @@ view Cell(line: Line, field: Text) {
   </div>
 }
 
+// Each piece has its own direction. Otherwise a name in Arabic or Hebrew would turn the figures
+// after it around, and 74 to 47 would be drawn as "47 → 74".
 view Pieces(phrase: Phrase) {
-  for at, piece in phrase key at { <span>{piece}</span> }
+  for at, piece in phrase key at { <bdi>{piece}</bdi> }
 }
 
 // What someone needs to know before they sign the log.
@@ -101,7 +105,7 @@ pub view History(race: Contest, name: Str) {
           <small>
             for at, change in line.changes key at {
               if at > 0 { " · " }
-              <Pieces phrase={change}/>
+              <span><Pieces phrase={change}/></span>
             }
           </small>
         }
