@@ -60,8 +60,12 @@ test "a late call that amends the ballots cast gives the count's change too" {
   tab.type("Ballots cast", "46")
   tab.type("Reason for the change", "The judge read out 46.")
   tab.click("Save")
-  expect printed(tab)
-    == ["Amended the phoned figures", "Ann: 20 → 2", "Cy: 5 → 6", "Ballots cast: 45 → 46"]
+  expect printed(tab) == [
+    "Entered the phoned figures, and amended the ballots cast",
+    "Ann: 20 → 2",
+    "Cy: 5 → 6",
+    "Ballots cast: 45 → 46",
+  ]
 }
 
 test "a withdrawn tally's replacement is printed, even if that tally came in as an amendment" {
