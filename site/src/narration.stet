@@ -55,6 +55,15 @@ spec fn is_sheet_that_moves(entry: Entry, name: Text) -> Bool {
 }
 
 pub fn summary(event: Event) -> Text {
+  // A sheet is said to be amended only if it was already in, and has changed.
+  claim every source: Source {
+    if result.starts_with("Amended the {source.noun}") {
+      event is :amended(before, after)
+        and before.votes(source) is not none
+        and after.votes(source) != before.votes(source)
+    }
+  }
+
   match event {
     :entered(before, after) => "Entered the {parts_changed(before, after)}"
     :amended(before, after) => "Amended the {parts_changed(before, after)}"

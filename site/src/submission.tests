@@ -87,6 +87,20 @@ fn Model.act(edit self, act: Act) -> List<Office>? {
   }
 }
 
+// What a contest's log says of a sheet that took the model from `earlier` to this.
+fn Model.actions_since(self, earlier: Model, office: Office, source: Source) -> List<Text> {
+  (was, now) = (earlier.votes.get((office, source)), @votes.get((office, source)))
+  is_recount = earlier.cast is not none and @cast != earlier.cast
+  if was != now and was is not none { return ["Amended the {source.noun}"] }
+  if was != now and is_recount {
+    return ["Entered the {source.noun}, and amended the ballots cast"]
+  }
+
+  if was != now { return ["Entered the {source.noun}"] }
+  if is_recount { return ["Amended the ballots cast"] }
+  if @cast != earlier.cast { ["Entered the ballots cast"] } else { [] }
+}
+
 fn play(edit night: Election, act: Act) {
   stamp = because("Checked")
   match act {
@@ -125,6 +139,7 @@ test "a precinct's contests have the figures, locks and reasons that the model h
   var night = three_contests(), model = Model {}
   for act in if has_head_start { head_start + acts } else { acts } {
     before = copy night
+    earlier = copy model
     explained = model.act(act)
     play(edit night, act) catch _ {
       expect explained is none and night == before
@@ -143,6 +158,10 @@ test "a precinct's contests have the figures, locks and reasons that the model h
 
       entries = race.log[before.contests[Int(office)].log.size..]
       expect entries.any(entry => entry.stamp.reason != "") == (explained else []).has(office)
+      if act is :sheet(source, _, _, _) {
+        expect entries.map(entry => narration.summary(entry.event))
+          == model.actions_since(earlier, office, source)
+      }
     }
 
     if before.poll_book["South"] is some(was) and was != model.cast {
