@@ -94,6 +94,10 @@ The proofs are about the rules that change the election and work out its figures
 - Proved: The default log keeps every amendment, settlement and reopening. It also keeps every sheet that moves a precinct's count, after the one that first put it in.
 - Only tested: The lines that give each change, and that first entries are hidden.
 
+**The log never calls a sheet amended when it was only entered.**
+- Proved: An entry's action starts "Amended the signed tally" or "Amended the phoned figures" only if that sheet was already in, and its votes changed.
+- Only tested: A first sheet that replaces the ballots cast is one entry in the default log, such as "Entered the signed tally, and amended the ballots cast".
+
 **The log never states more than the checklist found.** Wherever the checklist says "Possible", or adds "Or the call left those votes out.", the Desk's list and the log say "Possibly a batch counted twice". So does **Add the findings to the reason**, but a reason that's already in the log stays as it was written. This is only tested.
 
 **Once votes are in, no candidate's name ever passes to another candidate.**

@@ -66,6 +66,9 @@ pub fn summary(event: Event) -> Text {
 
   match event {
     :entered(before, after) => "Entered the {parts_changed(before, after)}"
+    // A first sheet is an amendment only when it replaces the ballots cast.
+    :amended(before, after) if brings_first_sheet(before, after) =>
+      "Entered the {parts_changed(before, after)}, and amended the ballots cast"
     :amended(before, after) => "Amended the {parts_changed(before, after)}"
     :settled(_, choice) => "Settled on the {choice.noun()}"
     :reopened(_, _) => "Reopened"
@@ -78,6 +81,10 @@ pub fn summary(event: Event) -> Text {
 
 fn source_changed(before: Figures, after: Figures) -> Source? {
   Source.all.first_where(source => before.votes(source) != after.votes(source))
+}
+
+fn brings_first_sheet(before: Figures, after: Figures) -> Bool {
+  source_changed(before, after) is some(source) and before.votes(source) is none
 }
 
 fn parts_changed(before: Figures, after: Figures) -> Text {
