@@ -7,10 +7,6 @@ A page for the county desk on election night. It compares the figures that preci
     stet prove      # proves the claims
     stet release    # writes the site to site/dist
 
-## A question for the owner
-
-**Should a recount that's too low for a settlement be refused?** The ticket says that staff needn't reopen anything to amend the ballots cast, and the brief says that a precinct with more votes than its ballots allow can't be marked as settled. Where the two clash, the brief's rule is kept. The amendment is refused whole, and the message names the contests to reopen first.
-
 ## Using it
 
 It opens on an invented contest that has one of each mistake. **Start a new election** sets up your first contest, for one seat or several. **Add a contest**, under **Contest**, adds the rest, and the list in the top bar then switches between them.
@@ -24,7 +20,7 @@ It opens on an invented contest that has one of each mistake. **Start a new elec
 
 - **Contests.** Titles differ, ignoring case and outer spaces, and the same name in two lists of precincts is the same precinct. A contest can be removed after a yes, unless it has ever had votes or is the only one. Each tab has its own open contest.
 - **One poll book.** A precinct has one number of ballots cast, in all of its contests and in any that it joins later. Amending it takes one reason, which each of their default logs prints. **Where only some of a precinct's voters have a contest, its whole ballots cast are still the limit,** so the check is looser there.
-- **Amending the ballots cast** works whether the precinct is settled in none, some or all of its contests, so long as the new number allows the figures that it's settled on. Settlements keep their figures and reasons. It's done by **Amend the ballots cast** on the Desk, on the form for a call or a tally, or by an import, whose rows may repeat a settled contest's votes unchanged. The same number changes nothing and isn't logged, and one that would undo another tab's work is refused.
+- **Amending the ballots cast** works whether the precinct is settled in none, some or all of its contests, so long as the new number allows the figures that it's settled on. One that's too low is refused whole, and the message names the contests to reopen first. Settlements keep their figures and reasons. It's done by **Amend the ballots cast** on the Desk, on the form for a call or a tally, or by an import, whose rows may repeat a settled contest's votes unchanged. The same number changes nothing and isn't logged, and one that would undo another tab's work is refused.
 - **One sheet.** A call or a tally covers every contest that the precinct votes in. A contest that doesn't have that sheet yet may be left wholly blank, and one that's partly filled refuses the sheet. Where the precinct is settled, its votes and subtotals are locked. A reason is logged only in the contests that are amended.
 - **Withdrawing** a call or a tally takes it from every contest, along with the ballots cast. That's refused while the precinct is settled in any contest.
 - **An import** has headings such as "Sheriff: Ann", and a bare name means a candidate in the open contest. A contest needs all of its columns or none, and is passed over in a row that leaves them blank. A heading that could mean two things refuses the import, and so does a count for a contest that the precinct doesn't vote in.
@@ -114,7 +110,7 @@ The proofs are about the rules that change the election and work out its figures
 |-|-|
 | Within one contest, entering, settling, reopening, and adding or removing a precinct each succeed just when they're allowed. Each makes just the change that was asked for, and logs it with its figures, time, clerk and reason. A refusal changes nothing, and a sheet that says nothing new isn't logged. | Passing the right change to each contest is only tested, except as the rules above say. |
 | Settling and reopening each take a reason. So does replacing a phoned figure, a tally figure or the ballots cast, or changing the subtotals of a tally that's in. The default log keeps all of those. | No reason is needed for subtotals that come in with their tally, or for figures that follow withdrawn ones. |
-| Each county total is the sum of the changes in the log, and no change to a contest alters an earlier entry. | That an entry's wording never changes is only tested. |
+| Each county total is the sum of the changes in the log, and no change to a contest alters an earlier entry. | That later work never rewords an entry is only tested. |
 | No two precincts in a contest have the same name, and one can't be removed while it has votes in the count. No change adds a title or a precinct's name that differs from another only in case or outer spaces. | |
 | Adding a contest leaves the others as they were. One is removed only after a yes, and just when it has never had votes and isn't the last. | That a new contest is accepted, and has the lists that were typed, is only tested. |
 | The overview has every contest once, and those that it marks "The lead could change" come first. It never shows a precinct as less urgent than any of its contests does, and links it to each contest that has it in that group. | Collecting the verdicts and the groups from the contests is only tested. So are the rest of the order, and that a precinct is listed once. |
@@ -144,7 +140,7 @@ The log is a working record and not a secure one: anyone at the computer can edi
 - Anything but a blank, for a contest that the precinct doesn't vote in, refuses an import. With one contest, the blank sheet's headings are bare names.
 - Any election but the untouched sample is replaced only after a yes, and not if another tab has changed it since the question.
 - The log prints a changed subtotal in full, and so it does those of a withdrawn tally. One that gets both a new name and new figures is printed as withdrawn and added. Under the earlier rules, a change to subtotals alone had no reason, and it stays out of the default log. One that was part of an amendment is printed with it.
-- Each entry in the log has the names that the candidates had when it was made.
+- Each entry in the log has the names that the candidates had when it was made. One in an earlier save or backup is shown in today's wording, with the same figures, time, initials and reason.
 - In the log and a precinct's history, each change reads from left to right: the name, the old number, the arrow and the new number. A name in Arabic or Hebrew keeps its own direction, and is saved and exported as it was typed.
 - Only the figures that are chosen have to fit the ballots. So a tally that's over them can be overruled, and the log points that out.
 - Falling to a tie alters the lead, and so does breaking one. With several seats, the lead is the line between winning a seat and not. The headline names everyone who is tied at that line.
