@@ -1,16 +1,12 @@
 // What becomes of a half-typed sheet when another tab changes a contest's list of candidates.
 import test_tabs { BrowserTab, css, open_tab }
-import ./steps { add_contest, problems, rename, start_contest, switch_to, type_votes }
+import ./steps { add_contest, open_election, out_of_date, problems, rename, switch_to, type_votes }
 
 with test_tabs
 
-const out_of_date =
-  "Another tab has changed these figures since this form was opened. Cancel, and open it again."
-
 // Opens North's form from Sheriff's desk, and fills in all but Mayor's votes.
 fn open_form(source: Str, candidates: Str) -> BrowserTab {
-  tab = open_tab("/")
-  start_contest(tab, "Ann\nBo", "North", title: "Sheriff")
+  tab = open_election(precincts: "North")
   add_contest(tab, "Mayor", candidates)
   switch_to(tab, "Sheriff")
   tab.click("Desk")

@@ -1,13 +1,14 @@
 // Adding, removing and switching contests.
 import test_tabs { BrowserTab, css, open_tab }
-import ./steps { add_contest, enter, problems, start_contest, switch_to, totals_shown, type_votes }
+import ./steps {
+  add_contest, enter, open_election, problems, start_contest, switch_to, totals_shown, type_votes,
+}
 
 with test_tabs
 
 // North calls while there's only Sheriff, and then Council and Levy are added.
 fn open_three() -> BrowserTab {
-  tab = open_tab("/")
-  start_contest(tab, "Ann\nBo", "North\nSouth", title: "Sheriff")
+  tab = open_election()
   enter(tab, "North", "phoned figures", [310, 250], cast: "570")
   add_contest(tab, "Council", "Cy\nDi\nEd", precincts: "North", seats: 2)
   add_contest(tab, "Levy", "Yes\nNo")

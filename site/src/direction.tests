@@ -1,12 +1,12 @@
 // Where a change is drawn when a name is written from right to left. The page's text can't show
 // this.
-import test_tabs { BrowserTab, css, open_tab }
+import test_tabs { BrowserTab, css }
 import ./backup
 import ./contest { Contest }
 import ./election { Election }
 import ./fixtures { because }
 import ./precinct { Batch, Sheet }
-import ./steps { printed, settle, start_contest, type_votes }
+import ./steps { open_backup, open_election, printed, settle, type_votes }
 
 with test_tabs
 
@@ -27,8 +27,7 @@ fn expect_in_order(tab: BrowserTab, selector: Str) {
 test "a change reads from left to right for a name in Arabic or Hebrew" {
   set_time_limit(120s)
   names: List<Text> = ["محمد علي", "דוד לוי", "Ann"]
-  tab = open_tab("/")
-  start_contest(tab, names.join("\n"), "North", title: "Sheriff")
+  tab = open_election(names.join("\n"), "North")
   for (source, votes) in [("phoned figures", [74, 226, 15]), ("signed tally", [47, 262, 51])] {
     tab.click("Enter the {source}")
     tab.type("Ballots cast", "600")
@@ -92,10 +91,7 @@ fn contest_in(script: Script) -> Contest {
 test "every kind of line reads from left to right, and each name keeps its own direction" {
   set_time_limit(120s)
   script = each(Script.all)
-  tab = open_tab("/?screen=contest")
-  saved = backup.write(Election(contest_in(script)))
-  tab.add_file("night.json", "application/json", saved.bytes)
-  tab.type(css("input[type=file]"), "night.json")
+  tab = open_backup(backup.write(Election(contest_in(script))))
   expect_in_order(tab, in_history)
 
   tab.click("Correction log")

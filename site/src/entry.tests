@@ -1,5 +1,8 @@
 import test_tabs { css, open_tab }
-import ./steps { problems, sample_totals, settle, totals_shown, type_votes }
+import ./steps {
+  amend, needs_reason, open_file, paste_rows, problems, sample_totals, save_with_reason, settle,
+  totals_shown, type_votes, withdraw,
+}
 
 with test_tabs
 
@@ -56,18 +59,15 @@ test "amending takes a reason, and clears a choice that was made before it" {
   tab.click("Amend the phoned figures")
   tab.type("Votes: Maya Okafor", "343")
   tab.click("Save")
-  expect problems(tab) == ["Give a reason. It goes in the correction log."]
-  tab.type("Reason for the change", "The slip says 343.")
-  tab.click("Save")
+  expect problems(tab) == [needs_reason]
+  save_with_reason(tab, "The slip says 343.")
   expect totals_shown(tab) == ["2,993", "2,932", "525", "124"]
   expect not tab.is_checked("Phoned figures")
 }
 
 test "figures can be withdrawn, and the precinct stays open as its rank changes" {
   tab = open_tab("/")
-  tab.click("Amend the signed tally")
-  tab.type("Reason for the change", "This was another precinct's sheet.")
-  tab.click("Wrong precinct? Withdraw these figures")
+  withdraw(tab, "signed tally", "This was another precinct's sheet.")
   expect tab.texts(css("#precinct-name")) == ["Millbrook"]
   expect tab.is_visible("Unsettled: awaiting tally")
 }
@@ -97,10 +97,7 @@ test "an amendment is refused if another tab has settled the precinct meanwhile"
 
 test "clearing the ballots cast is refused, and not quietly ignored" {
   tab = open_tab("/")
-  tab.click("Amend the signed tally")
-  tab.type("Ballots cast", "")
-  tab.type("Reason for the change", "That was another precinct's poll book.")
-  tab.click("Save")
+  amend(tab, "signed tally", "Ballots cast", "", "That was another precinct's poll book.")
   expect problems(tab)
     == ["The ballots cast are already in as 693. They can be amended, but not left blank."]
 }
@@ -110,10 +107,7 @@ test "whatever a field held when its form was saved, it holds when the form is o
   field = each("Votes: Ruth Delgado", "Ballots cast", "Batch 2: Ruth Delgado")
   typed = each("", "0", "7")
   tab = open_tab("/?precinct=Riverside")
-  tab.click("Amend the signed tally")
-  tab.type(field, typed)
-  tab.type("Reason for the change", "Misread.")
-  tab.click("Save")
+  amend(tab, "signed tally", field, typed)
   if problems(tab).is_empty() { tab.click("Amend the signed tally") } else { expect typed == "" }
   expect tab.value(field) == typed
 }
@@ -122,17 +116,15 @@ const headings = "Precinct,Sam Whitlock,Ruth Delgado,Tom Lindqvist,Maya Okafor"
 
 test "an import that replaces figures takes a reason, and enters nothing without one" {
   tab = open_tab("/?precinct=North+Ridge")
-  tab.click("Import figures")
-  tab.type("Where they came from", "Signed tally")
-  tab.add_file(
+  paste_rows(tab, "")
+  open_file(
+    tab,
     "tallies.csv",
-    "text/csv",
     "{headings}\nNorth Ridge,4,21,149,131\nLakeview,15,49,298,305".bytes,
   )
-  tab.type(css("input[type=file]"), "tallies.csv")
   expect tab.is_visible("This replaces what was entered for Lakeview.")
   tab.click("Enter 2 rows")
-  expect problems(tab) == ["Give a reason. It goes in the correction log."]
+  expect problems(tab) == [needs_reason]
   expect open_tab("/").texts(css(".priority-waiting strong")) == ["North Ridge"]
 
   tab.type("Reason for the change", "Retyped from the sheet.")
@@ -146,9 +138,7 @@ test "an import that replaces figures takes a reason, and enters nothing without
 
 test "an import with a missing column can't be entered" {
   tab = open_tab("/")
-  tab.click("Import figures")
-  tab.type("Where they came from", "Phoned in")
-  tab.type("Rows", "Precinct,Maya Okafor\nLakeview,1")
+  paste_rows(tab, "Precinct,Maya Okafor\nLakeview,1", source: "Phoned in")
   expect problems(tab) == ["No column is headed “Tom Lindqvist”."]
     and tab.is_disabled("Enter 0 rows")
 }

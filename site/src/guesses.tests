@@ -1,22 +1,16 @@
 // What the list and the log call a batch that may not have been counted twice.
-import test_tabs { BrowserTab, css, open_tab }
+import test_tabs { css }
 import ./precinct { Batch }
-import ./steps { enter, open_earlier_backup, printed, settle, start_contest }
+import ./steps { earlier_backup, enter, open_backup, open_election, printed, settle }
 
 with test_tabs
 
 const possibly = "Possibly a batch counted twice"
 
-fn open_north(call: [Int], tally: [Int], cast: Str, batches: [Batch] = []) -> BrowserTab {
-  tab = open_tab("/")
-  start_contest(tab, "Ann\nBo", "North", title: "Sheriff")
-  enter(tab, "North", "phoned figures", call, cast)
-  enter(tab, "North", "signed tally", tally, batches: batches)
-  tab
-}
-
 test "a batch that's only possible is called that in the list and the log" {
-  tab = open_north([300, 250], [306, 254], "570")
+  tab = open_election(precincts: "North")
+  enter(tab, "North", "phoned figures", [300, 250], cast: "570")
+  enter(tab, "North", "signed tally", [306, 254])
   expect tab.texts(css(".check-possible :is(strong, .outcome)"))
     == ["Batch counted twice", "Possible"]
   expect tab.texts(css(".worklist small")) == [possibly]
@@ -29,7 +23,9 @@ test "a batch that's only possible is called that in the list and the log" {
 test "so is one that fits, unless it's the call that has the extra votes" {
   (call, tally, said) =
     each(([300, 250], [330, 290], possibly), ([330, 290], [300, 250], "Batch counted twice"))
-  tab = open_north(call, tally, "650", batches: [Batch { name: "Mail", votes: [30, 40] }])
+  tab = open_election(precincts: "North")
+  enter(tab, "North", "phoned figures", call, cast: "650")
+  enter(tab, "North", "signed tally", tally, batches: [Batch { name: "Mail", votes: [30, 40] }])
   expect tab.texts(css(".check-fits :is(strong, .outcome)")) == ["Batch counted twice", "Fits"]
   expect tab.has_text(css(".checks"), "Or the call left those votes out.") == (said == possibly)
   expect tab.texts(css(".worklist small")) == [said]
@@ -43,7 +39,7 @@ test "so is one that fits, unless it's the call that has the extra votes" {
 }
 
 test "a settlement in an earlier backup is worded the same way" {
-  tab = open_earlier_backup()
+  tab = open_backup(earlier_backup)
   expect printed(tab)[4..] == ["Settled on the signed tally", "Ann: 300 → 306", "Bo: 250 → 254"]
   expect tab.texts(css(".log .finding")) == [possibly]
   expect tab.texts(css(".log .reason"))[1] == "Ten provisional ballots were counted after the call"

@@ -1,12 +1,12 @@
 // A large county's whole night has to fit in what a real browser will keep.
 import test_tabs { css, open_tab }
-import ./ballots { Votes }
 import ./backup
+import ./ballots { Votes }
 import ./contest { Contest }
 import ./election { Election }
 import ./fixtures { because }
 import ./precinct { Source }
-import ./steps { paste_tallies, problems, settle }
+import ./steps { amend, open_file, paste_rows, problems, settle }
 import ./submission { Part, Submission }
 
 const reason = "Called the precinct judge, who read the signed tally back to us."
@@ -44,19 +44,15 @@ test "200 precincts and 12 contests, all settled and recounted, are there after 
 
   // Asking about the layout moves the test to Chromium, whose storage has a limit.
   expect not tab.overflows_horizontally(css("html"))
-  tab.add_file("night.json", "application/json", backup.write(nearly_settled()).bytes)
-  tab.type(css("input[type=file]"), "night.json")
+  open_file(tab, "night.json", backup.write(nearly_settled()).bytes)
   settle(tab, "Township Precinct 200", "Tally figures", reason)
 
   rows = List.filled_by(200, n => "Township Precinct {n + 1},5005")
-  paste_tallies(tab, "")
+  paste_rows(tab, "")
   tab.paste("Rows", "Precinct,Ballots cast\n{rows.join("\n")}")
   tab.type("Reason for the change", "Poll books recounted")
   tab.click("Enter 200 rows")
-  tab.click("Amend the ballots cast")
-  tab.type("Ballots cast", "9999999")
-  tab.type("Reason for the change", "Poll book recounted again")
-  tab.click("Save")
+  amend(tab, "ballots cast", "Ballots cast", "9999999", "Poll book recounted again")
 
   tab.reload()
   expect tab.is_visible("9,999,999 ballots cast")

@@ -1,17 +1,11 @@
 // What the default log prints when a first call or tally moves a count that was already in.
-import test_tabs { BrowserTab, css, open_tab }
-import ./steps { enter, printed, start_contest, totals_shown, type_votes, withdraw }
+import test_tabs { css }
+import ./steps { enter, open_election, printed, totals_shown, withdraw }
 
 with test_tabs
 
-fn open_mill() -> BrowserTab {
-  tab = open_tab("/")
-  start_contest(tab, "Ann\nBo\nCy", "Mill")
-  tab
-}
-
 test "a late call that displaces a tally is printed, and needs no reason" {
-  tab = open_mill()
+  tab = open_election("Ann\nBo\nCy", "Mill")
   enter(tab, "Mill", "signed tally", [20, 19, 5], cast: "45")
   enter(tab, "Mill", "phoned figures", [2, 19, 5])
   expect totals_shown(tab) == ["19", "5", "2"]
@@ -20,7 +14,7 @@ test "a late call that displaces a tally is printed, and needs no reason" {
 }
 
 test "a late call that matches the tally is an ordinary first entry" {
-  tab = open_mill()
+  tab = open_election("Ann\nBo\nCy", "Mill")
   enter(tab, "Mill", "signed tally", [20, 19, 5], cast: "45")
   enter(tab, "Mill", "phoned figures", [20, 19, 5])
   expect printed(tab).is_empty() and tab.is_visible("Nothing has been settled or amended yet.")
@@ -30,7 +24,7 @@ test "a late call that matches the tally is an ordinary first entry" {
 
 test "a first call or tally is printed if it takes the place of withdrawn figures" {
   (first, second) = each(("phoned figures", "signed tally"), ("signed tally", "phoned figures"))
-  tab = open_mill()
+  tab = open_election("Ann\nBo\nCy", "Mill")
   enter(tab, "Mill", first, [2, 19, 5])
   withdraw(tab, first)
   enter(tab, "Mill", second, [20, 19, 5])
@@ -38,7 +32,7 @@ test "a first call or tally is printed if it takes the place of withdrawn figure
 }
 
 test "withdrawing a call prints how the count falls back to the tally" {
-  tab = open_mill()
+  tab = open_election("Ann\nBo\nCy", "Mill")
   enter(tab, "Mill", "phoned figures", [2, 19, 5])
   enter(tab, "Mill", "signed tally", [20, 19, 5])
   withdraw(tab, "phoned figures")
@@ -53,13 +47,9 @@ test "withdrawing a call prints how the count falls back to the tally" {
 }
 
 test "a late call that amends the ballots cast gives the count's change too" {
-  tab = open_mill()
+  tab = open_election("Ann\nBo\nCy", "Mill")
   enter(tab, "Mill", "signed tally", [20, 19, 5], cast: "45")
-  tab.click("Enter the phoned figures")
-  type_votes(tab, "Votes", [2, 19, 6], names: ["Ann", "Bo", "Cy"])
-  tab.type("Ballots cast", "46")
-  tab.type("Reason for the change", "The judge read out 46.")
-  tab.click("Save")
+  enter(tab, "Mill", "phoned figures", [2, 19, 6], cast: "46", reason: "The judge read out 46.")
   expect printed(tab) == [
     "Entered the phoned figures, and amended the ballots cast",
     "Ann: 20 → 2",
@@ -69,13 +59,9 @@ test "a late call that amends the ballots cast gives the count's change too" {
 }
 
 test "a withdrawn tally's replacement is printed, even if that tally came in as an amendment" {
-  tab = open_mill()
+  tab = open_election("Ann\nBo\nCy", "Mill")
   enter(tab, "Mill", "phoned figures", [20, 19, 5], cast: "45")
-  tab.click("Enter the signed tally")
-  type_votes(tab, "Votes", [7, 8, 9], names: ["Ann", "Bo", "Cy"])
-  tab.type("Ballots cast", "46")
-  tab.type("Reason for the change", "The sheet says 46.")
-  tab.click("Save")
+  enter(tab, "Mill", "signed tally", [7, 8, 9], cast: "46", reason: "The sheet says 46.")
   withdraw(tab, "signed tally")
   enter(tab, "Mill", "signed tally", [20, 19, 5])
   expect printed(tab)[9..]

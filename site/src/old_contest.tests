@@ -2,7 +2,8 @@
 // leave their ballots cast, Dam gains a subtotal with no reason, and Ann and Bo exchange names.
 import test_tabs { BrowserTab, css, open_tab }
 import ./steps {
-  add_contest, enter, problems, rename, settle, switch_to, totals_shown, type_votes, withdraw,
+  add_contest, add_precinct, amend, enter, open_backup, problems, rename, settle, switch_to,
+  totals_shown, type_votes, withdraw,
 }
 
 with test_tabs
@@ -16,15 +17,8 @@ fn open_saved() -> BrowserTab {
   tab
 }
 
-fn open_backup() -> BrowserTab {
-  tab = open_tab("/?screen=contest")
-  tab.add_file("old.json", "application/json", saved.bytes)
-  tab.type(css("input[type=file]"), "old.json")
-  tab
-}
-
 test "it opens with the same counts and the same log, from the browser or from a backup" {
-  tab = if each(false, true) { open_backup() } else { open_saved() }
+  tab = if each(false, true) { open_backup(saved) } else { open_saved() }
   expect problems(tab).is_empty() and totals_shown(tab) == ["220", "38", "10"]
   expect tab.is_visible("Bo leads Ann by 182")
   tab.click("County totals")
@@ -48,7 +42,7 @@ test "it opens with the same counts and the same log, from the browser or from a
 
 test "a second contest can be added to it, where the same ballots cast are held" {
   set_time_limit(120s)
-  tab = if each(false, true) { open_backup() } else { open_saved() }
+  tab = if each(false, true) { open_backup(saved) } else { open_saved() }
   add_contest(tab, "Levy", "Yes\nNo")
   tab.reload()
   tab.click("Desk")
@@ -60,10 +54,7 @@ test "a second contest can be added to it, where the same ballots cast are held"
   expect not tab.is_visible("Tally figures")
   expect tab.is_visible("Joined with ballots cast that were entered before a sheet was withdrawn")
 
-  tab.click("Amend the signed tally")
-  tab.type("Ballots cast", "230")
-  tab.type("Reason for the change", "From the poll book.")
-  tab.click("Save")
+  amend(tab, "signed tally", "Ballots cast", "230", "From the poll book.")
   settle(tab, "Mill", "Tally figures")
   switch_to(tab, "Council")
   settle(tab, "Mill", "Tally figures")
@@ -83,10 +74,7 @@ test "ballots cast that outlasted a withdrawn sheet hold their precinct until th
     withdraw(tab, "signed tally")
     enter(tab, "Mill", "signed tally", [200, 19, 5], cast: "570")
   } else {
-    tab.click("Amend the signed tally")
-    tab.type("Ballots cast", "230")
-    tab.type("Reason for the change", "From the poll book.")
-    tab.click("Save")
+    amend(tab, "signed tally", "Ballots cast", "230", "From the poll book.")
   }
 
   settle(tab, "Mill", "Tally figures")
@@ -96,10 +84,7 @@ test "ballots cast that outlasted a withdrawn sheet hold their precinct until th
 test "nor is such a precinct settled along with the others that agree" {
   tab = open_saved()
   tab.click("Contest")
-  for name in ["Ford", "Weir"] {
-    tab.type("New precinct", name)
-    tab.click("Add")
-  }
+  for name in ["Ford", "Weir"] { add_precinct(tab, name) }
 
   tab.click("Desk")
   for name in ["Ford", "Weir"] {
@@ -118,10 +103,7 @@ test "a recount frees such a precinct, but saving the same number doesn't" {
   tab.click("Open Mill")
   for cast in ["570", "230"] {
     expect not tab.is_visible("Tally figures")
-    tab.click("Amend the ballots cast")
-    tab.type("Ballots cast", cast)
-    tab.type("Reason for the change", "From the poll book.")
-    tab.click("Save")
+    amend(tab, "ballots cast", "Ballots cast", cast, "From the poll book.")
   }
 
   settle(tab, "Mill", "Tally figures")

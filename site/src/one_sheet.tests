@@ -1,30 +1,20 @@
 // The form that takes a call or a tally for all of a precinct's contests.
 import test_tabs { BrowserTab, css, open_tab }
-import ./steps {
-  in_each, problems, settle, start_three_contests, switch_to, type_north_call, type_votes,
-}
+import ./steps { fill_every_row, problems, save_with_reason, settle, switch_to, type_votes }
+import ./three_contest_steps { in_each, north_statuses, open_called, open_typed_call }
 
 with test_tabs
-
-const fill_every_row = "Enter a figure for every candidate, with 0 for no votes."
-
-fn open_call() -> BrowserTab {
-  tab = open_tab("/")
-  start_three_contests(tab)
-  type_north_call(tab)
-  tab
-}
 
 fn statuses(tab: BrowserTab) -> List<Text> { in_each(tab, ".panel header .badge") }
 
 test "a contest that's partly filled refuses the sheet, and one that's blank is passed over" {
-  tab = open_call()
+  tab = open_typed_call()
   expect tab.texts(css("dialog :is(.cast small, legend)"))
     == ["From the poll book", "Sheriff", "Council", "Levy"]
   tab.type("Council: Ed", "")
   tab.click("Save")
   expect problems(tab) == ["Council: {fill_every_row}"]
-  expect statuses(open_tab("/?precinct=North")).all(status => status == "Unsettled: no figures")
+  expect north_statuses().all(status => status == "Unsettled: no figures")
 
   tab.type("Council: Ed", "350")
   tab.click("Save")
@@ -38,7 +28,7 @@ test "a contest that's partly filled refuses the sheet, and one that's blank is 
 }
 
 test "a contest whose figures are all mistyped isn't taken for a blank one" {
-  tab = open_call()
+  tab = open_typed_call()
   for name in ["Yes", "No"] { tab.type("Levy: {name}", "29o") }
 
   tab.click("Save")
@@ -47,8 +37,7 @@ test "a contest whose figures are all mistyped isn't taken for a blank one" {
 }
 
 test "a contest can't be left blank if it has the sheet already, or has a subtotal" {
-  tab = open_call()
-  tab.click("Save")
+  tab = open_called()
   tab.click("Amend the phoned figures")
   for name in ["Ann", "Bo"] { tab.type("Sheriff: {name}", "") }
 
@@ -69,20 +58,17 @@ test "a contest can't be left blank if it has the sheet already, or has a subtot
 }
 
 test "a reason is logged in the contest that's amended, and not beside another's first entry" {
-  tab = open_call()
-  tab.click("Save")
+  tab = open_called()
   tab.click("Amend the phoned figures")
   tab.type("Council: Di", "308")
   type_votes(tab, "Levy", [290, 260], names: ["Yes", "No"])
-  tab.type("Reason for the change", "Misheard.")
-  tab.click("Save")
+  save_with_reason(tab, "Misheard.")
   expect in_each(tab, ".history .reason") == ["", "Misheard.", ""]
   expect tab.is_visible("Unsettled: awaiting tally")
 }
 
 test "a contest where the precinct is settled is locked, and the rest can be entered from its desk" {
-  tab = open_call()
-  tab.click("Save")
+  tab = open_called()
   tab.click("Enter the signed tally")
   type_votes(tab, "Sheriff", [310, 250], names: ["Ann", "Bo"])
   tab.click("Save")
@@ -98,7 +84,7 @@ test "a contest where the precinct is settled is locked, and the rest can be ent
 }
 
 test "two tabs can each enter their own contests, but neither withdraws what it hasn't seen" {
-  slow = open_call()
+  slow = open_typed_call()
   quick = open_tab("/?precinct=North")
   quick.click("Enter the phoned figures")
   type_votes(quick, "Levy", [290, 260], names: ["Yes", "No"])
@@ -117,7 +103,7 @@ test "two tabs can each enter their own contests, but neither withdraws what it 
 }
 
 test "a sheet is refused whole if another tab has removed one of its contests" {
-  slow = open_call()
+  slow = open_typed_call()
   quick = open_tab("/?screen=contest")
   quick.click("Remove the contest Council")
   quick.click("Remove it")
@@ -127,8 +113,7 @@ test "a sheet is refused whole if another tab has removed one of its contests" {
 }
 
 test "a half-written reason waits in its own contest" {
-  tab = open_call()
-  tab.click("Save")
+  tab = open_called()
   tab.click("Enter the signed tally")
   type_votes(tab, "Sheriff", [310, 250], names: ["Ann", "Bo"])
   type_votes(tab, "Levy", [290, 260], names: ["Yes", "No"])

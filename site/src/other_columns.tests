@@ -1,15 +1,8 @@
 // What an import does with a column that isn't the precinct's, the ballots' or a candidate's.
-import test_tabs { BrowserTab, css, open_tab }
-import ./steps { paste_tallies, problems, start_contest }
+import test_tabs { css }
+import ./steps { open_election, paste_rows, problems }
 
 with test_tabs
-
-fn open_with(rows: Str) -> BrowserTab {
-  tab = open_tab("/")
-  start_contest(tab, "Ann\nBo\nCy", "P")
-  paste_tallies(tab, rows)
-  tab
-}
 
 test "an import is refused if it has counts that would be left out" {
   (rows, column) = each(
@@ -17,7 +10,8 @@ test "an import is refused if it has counts that would be left out" {
     ("Precinct,Ballots,Ann,Bo,Cy\nP,10,4,3,2", "The column “Ballots”"),
     ("Precinct,Ann,Bo,Cy, \nP,4,3,2,0", "Column 5"),
   )
-  tab = open_with(rows)
+  tab = open_election("Ann\nBo\nCy", "P")
+  paste_rows(tab, rows)
   expect problems(tab)
     == ["{column} has counts that wouldn't be entered. Correct its heading or take it out."]
   expect tab.is_disabled("Enter 0 rows")
@@ -26,7 +20,8 @@ test "an import is refused if it has counts that would be left out" {
 }
 
 test "columns that have only words or blanks are ignored" {
-  tab = open_with("Precinct,Ballots cast,Ann,Bo,Cy,Notes,Write-in\nP,10,4,3,2,Box 2 was late,")
+  tab = open_election("Ann\nBo\nCy", "P")
+  paste_rows(tab, "Precinct,Ballots cast,Ann,Bo,Cy,Notes,Write-in\nP,10,4,3,2,Box 2 was late,")
   tab.click("Enter 1 row")
   expect tab.texts(css(".paper-tally dd")) == ["4", "3", "2", "9"]
   expect tab.is_visible("10 ballots can hold up to 10 votes.")

@@ -1,16 +1,14 @@
 // What an import does with quotes in a column of notes.
-import test_tabs { BrowserTab, css, open_tab }
-import ./steps { paste_tallies, problems, start_contest }
+import test_tabs { BrowserTab, css }
+import ./steps { open_election, open_file, paste_rows, problems }
 
 with test_tabs
 
 const runs_on = "A cell that starts on line 3 runs past the end of that line. Check its quotes."
 
-fn open_called() -> BrowserTab {
-  tab = open_tab("/")
-  start_contest(tab, "Ann\nBo", "North\nSouth\nEast", title: "Sheriff")
-  paste_tallies(tab, "")
-  tab.type("Where they came from", "Phoned in")
+fn open_three_calls() -> BrowserTab {
+  tab = open_election(precincts: "North\nSouth\nEast")
+  paste_rows(tab, "", source: "Phoned in")
   tab.paste(
     "Rows",
     "Precinct,Ballots cast,Ann,Bo\nNorth,570,310,250\nSouth,45,20,19\nEast,300,190,100",
@@ -36,28 +34,27 @@ fn expect_refusal(tab: BrowserTab) {
 }
 
 test "ditto marks refuse pasted rows, and the message gives the first one's line" {
-  tab = open_called()
-  paste_tallies(tab, tallies(`"`, `"`, separator: each("\t", ",")).join("\n"))
+  tab = open_three_calls()
+  paste_rows(tab, tallies(`"`, `"`, separator: each("\t", ",")).join("\n"))
   expect_refusal(tab)
 }
 
 test "they refuse a file too" {
-  tab = open_called()
-  paste_tallies(tab, "")
-  tab.add_file("tallies.csv", "text/csv", tallies(`"`, `"`, separator: ",").join("\r\n").bytes)
-  tab.type(css("input[type=file]"), "tallies.csv")
+  tab = open_three_calls()
+  paste_rows(tab, "")
+  open_file(tab, "tallies.csv", tallies(`"`, `"`, separator: ",").join("\r\n").bytes)
   expect_refusal(tab)
 }
 
 test "so does a note that's properly quoted, if it has a line break" {
-  tab = open_called()
-  paste_tallies(tab, tallies("\"Late\nand wet\"", "").join("\n"))
+  tab = open_three_calls()
+  paste_rows(tab, tallies("\"Late\nand wet\"", "").join("\n"))
   expect_refusal(tab)
 }
 
 test "a quoted note within one line is passed over, and every row is entered" {
-  tab = open_called()
-  paste_tallies(tab, tallies(`"Late, and ""wet"""`, "").join("\n"))
+  tab = open_three_calls()
+  paste_rows(tab, tallies(`"Late, and ""wet"""`, "").join("\n"))
   tab.click("Enter 3 rows")
   expect tab.is_visible("The lead could change") and tab.is_visible("Ann leads Bo by 151")
   expect tab.texts(css(".worklist strong"))[0] == "East"

@@ -1,118 +1,69 @@
 // Amending the ballots cast of a precinct that's settled in some or all of its contests.
-import test_tabs { BrowserTab, css, open_tab }
+import test_tabs { css, open_tab }
 import ./steps {
-  add_contest, in_each, paste_tallies, problems, settle, start_three_contests, switch_to, withdraw,
+  add_contest, amend, needs_reason, out_of_date, paste_rows, printed, problems, reopen,
+  restore_from_backup, save_with_reason, switch_to, withdraw,
 }
-import ./whole_ballot { logs, north, open_tallied, totals }
+import ./three_contest_steps {
+  ballots_in_row, expect_still_settled, first_recount, in_each, logs, north_statuses,
+  open_recounted, open_tallied, open_three_contests, settle_in, totals,
+}
 
 with test_tabs
-
-const first_recount = "Signed. / Ballots cast: 570 → 575 / Poll book recounted"
-
-const out_of_date =
-  "Another tab has changed these figures since this form was opened. Cancel, and open it again."
-
-fn settle_in(tab: BrowserTab, name: Str, titles: [Text]) {
-  for title in titles {
-    switch_to(tab, title)
-    settle(tab, name, "Tally figures", "Signed.")
-  }
-
-  switch_to(tab, "Sheriff")
-  tab.click("Open {name}")
-}
-
-// What the county's table shows for the precinct in its first or second row.
-fn ballots_in_row(row: Int) -> List<Text> {
-  in_each(open_tab("/?screen=totals"), "tbody tr:nth-child({row}):not(.sum) > :last-child")
-}
-
-fn save_ballots(tab: BrowserTab, cast: Str, reason: Str) {
-  tab.type("Ballots cast", cast)
-  tab.type("Reason for the change", reason)
-  tab.click("Save")
-}
-
-fn amend(tab: BrowserTab, cast: Str, reason: Str) {
-  tab.click("Amend the ballots cast")
-  save_ballots(tab, cast, reason)
-}
-
-// North is settled in all three contests, and then its 570 ballots are amended to 575.
-fn open_recounted() -> BrowserTab {
-  tab = open_tallied()
-  settle_in(tab, "North", ["Sheriff", "Council", "Levy"])
-  tab.click("Amend the ballots cast")
-  tab.type("Your initials", "JK")
-  save_ballots(tab, "575", "Poll book recounted")
-  tab
-}
-
-fn expect_settled(cast: Text, log: Text) {
-  expect north() == ["Settled", "Settled", "Settled"]
-  expect ballots_in_row(1) == [cast, cast, cast]
-  expect totals() == ["330 / 269", "400 / 308 / 350", "315 / 275"]
-  expect logs() == [log, "Di: 380 → 308 / {log}", log]
-}
 
 test "a settled precinct takes the new number everywhere, and keeps it in a reload or a backup" {
   set_time_limit(120s)
   tab = open_recounted()
   expect tab.texts(css(".poll-book span")) == ["575 ballots cast"] and not tab.is_visible("Save")
-  expect_settled("575", first_recount)
+  expect_still_settled("575", first_recount)
   tab.click("Correction log")
   expect in_each(tab, ".log .summary")
     == List.filled(3, Text("Settled on the signed tally / Amended the ballots cast"))
   expect in_each(tab, ".log .when").all(times => times.ends_with(" · JK"))
 
   tab.reload()
-  expect_settled("575", first_recount)
+  expect_still_settled("575", first_recount)
 
-  tab.click("Contest")
-  tab.click("Save a backup")
-  tab.click("Start the sample afresh")
-  tab.click("Replace it")
-  tab.click("Contest")
-  tab.add_file("night.json", "application/json", tab.downloads()[0].text().bytes)
-  tab.type(css("input[type=file]"), "night.json")
-  expect_settled("575", first_recount)
+  restore_from_backup(tab)
+  expect_still_settled("575", first_recount)
 }
 
 test "the number can fall, but not below the votes that were settled on" {
   set_time_limit(120s)
   tab = open_recounted()
-  amend(tab, "565", "Ten were spoiled")
+  amend(tab, "ballots cast", "Ballots cast", "565", "Ten were spoiled")
   both = "{first_recount} / Ballots cast: 575 → 565 / Ten were spoiled"
-  expect_settled("565", both)
+  expect_still_settled("565", both)
 
   // Sheriff needs 560 ballots, Levy 550 and Council 529.
-  amend(tab, "549", "More were spoiled")
+  amend(tab, "ballots cast", "Ballots cast", "549", "More were spoiled")
   expect problems(tab) == [
     "North is settled in Sheriff; Levy, with more votes than 549 ballots can hold. Reopen it there before making this change.",
   ]
-  expect_settled("565", both)
+  expect_still_settled("565", both)
 }
 
 test "a blank number or reason is refused, and the same number isn't logged" {
   set_time_limit(120s)
   tab = open_recounted()
-  amend(tab, "", "Recounted")
+  amend(tab, "ballots cast", "Ballots cast", "", "Recounted")
   expect problems(tab) == ["Enter the number of ballots cast."]
-  save_ballots(tab, "580", " ")
-  expect problems(tab) == ["Give a reason. It goes in the correction log."]
-  save_ballots(tab, "575", "Recounted")
+  tab.type("Ballots cast", "580")
+  save_with_reason(tab, " ")
+  expect problems(tab) == [needs_reason]
+  tab.type("Ballots cast", "575")
+  save_with_reason(tab, "Recounted")
   expect not tab.is_visible("Save")
-  expect_settled("575", first_recount)
+  expect_still_settled("575", first_recount)
 }
 
 test "it's offered once the ballots cast are in, and shows no votes" {
-  tab = open_tab("/")
-  start_three_contests(tab)
+  tab = open_three_contests()
   tab.click("Open South")
   expect not tab.is_visible("Amend the ballots cast")
-  paste_tallies(tab, "Precinct,Ballots cast,Ann,Bo\nSouth,45,,\nNorth,570,310,250")
+  paste_rows(tab, "Precinct,Ballots cast,Ann,Bo\nSouth,45,,\nNorth,570,310,250")
   tab.click("Enter 2 rows")
-  amend(tab, "54", "Reversed")
+  amend(tab, "ballots cast", "Ballots cast", "54", "Reversed")
   expect logs() == ["Ballots cast: 45 → 54 / Reversed", "", "Ballots cast: 45 → 54 / Reversed"]
 
   tab.click("Open North")
@@ -125,9 +76,7 @@ test "reopening keeps the new number, and the other settlements still stop a wit
   set_time_limit(120s)
   tab = open_recounted()
   switch_to(tab, "Council")
-  tab.click("Reopen")
-  tab.type("Reason for reopening", "The judge called.")
-  tab.click("Reopen North")
+  reopen(tab, "North", "The judge called.")
   expect totals()[1] == "400 / 380 / 350" and ballots_in_row(1) == ["575", "575", "575"]
   withdraw(tab, "phoned figures")
   expect problems(tab)
@@ -138,22 +87,25 @@ test "a form that was left open doesn't undo another tab's recount" {
   set_time_limit(120s)
   slow = open_recounted()
   slow.click("Amend the ballots cast")
-  amend(open_tab("/?precinct=North"), "580", "Five were found")
+  amend(open_tab("/?precinct=North"), "ballots cast", "Ballots cast", "580", "Five were found")
   for cast in ["590", "575"] {
-    save_ballots(slow, cast, "Recounted")
+    slow.type("Ballots cast", cast)
+    save_with_reason(slow, "Recounted")
     expect problems(slow) == [out_of_date]
   }
 
-  save_ballots(slow, "580", "Recounted")
+  slow.type("Ballots cast", "580")
+  save_with_reason(slow, "Recounted")
   expect not slow.is_visible("Save")
-  expect_settled("580", "{first_recount} / Ballots cast: 575 → 580 / Five were found")
+  expect_still_settled("580", "{first_recount} / Ballots cast: 575 → 580 / Five were found")
 }
 
 test "nor does it bring back ballots cast that another tab has withdrawn" {
   slow = open_tallied()
   slow.click("Amend the ballots cast")
   withdraw(open_tab("/?precinct=North"), "phoned figures")
-  save_ballots(slow, "575", "Recounted")
+  slow.type("Ballots cast", "575")
+  save_with_reason(slow, "Recounted")
   expect problems(slow) == [out_of_date] and ballots_in_row(1) == ["–", "–", "–"]
 }
 
@@ -164,24 +116,23 @@ test "but another tab's settlement or new contest doesn't stop it" {
   quick = open_tab("/")
   settle_in(quick, "North", ["Sheriff"])
   add_contest(quick, "Bond", "Yes\nNo")
-  save_ballots(slow, "575", "Poll book recounted")
-  expect logs()[0] == first_recount and north()[0] == "Settled"
-  expect steps.printed(quick) == ["Amended the ballots cast", "Ballots cast: 570 → 575"]
+  slow.type("Ballots cast", "575")
+  save_with_reason(slow, "Poll book recounted")
+  expect logs()[0] == first_recount and north_statuses()[0] == "Settled"
+  expect printed(quick) == ["Amended the ballots cast", "Ballots cast: 570 → 575"]
 }
 
 test "a tally's form amends them, and the open contests follow the new number" {
   set_time_limit(120s)
   tab = open_tallied()
   settle_in(tab, "North", ["Levy"])
-  tab.click("Amend the signed tally")
-  save_ballots(tab, "555", "Recounted")
-  expect north() == ["Unsettled: over ballots", "Unsettled: over ballots", "Settled"]
+  amend(tab, "signed tally", "Ballots cast", "555", "Recounted")
+  expect north_statuses() == ["Unsettled: over ballots", "Unsettled: over ballots", "Settled"]
   expect tab.texts(css(".check-exceeded .detail"))[0].starts_with("555 ballots can hold")
   expect tab.texts(css(".priority-minor strong, .priority-ready strong")) == ["North", "South"]
 
-  tab.click("Amend the signed tally")
-  save_ballots(tab, "570", "Recounted again")
-  expect north() == ["Unsettled: agrees", "Unsettled: differs", "Settled"]
+  amend(tab, "signed tally", "Ballots cast", "570", "Recounted again")
+  expect north_statuses() == ["Unsettled: agrees", "Unsettled: differs", "Settled"]
   both = "Ballots cast: 570 → 555 / Recounted / Ballots cast: 555 → 570 / Recounted again"
   expect logs() == [both, both, "Signed. / {both}"]
 }
@@ -191,15 +142,15 @@ test "an import amends them, and may repeat the settled votes but not change the
   tab = open_tallied()
   settle_in(tab, "South", ["Sheriff", "Levy"])
   headings = "Precinct,Ballots cast,Sheriff: Ann,Sheriff: Bo"
-  paste_tallies(tab, "{headings}\nSouth,54,20,19")
+  paste_rows(tab, "{headings}\nSouth,54,20,19")
   tab.click("Enter 1 row")
-  expect problems(tab) == ["Give a reason. It goes in the correction log."]
+  expect problems(tab) == [needs_reason]
   tab.type("Reason for the change", "Reversed")
   tab.click("Enter 1 row")
   amended = "Signed. / Ballots cast: 45 → 54 / Reversed"
   expect logs() == [amended, "", amended]
 
-  paste_tallies(tab, "{headings}\nSouth,60,21,19")
+  paste_rows(tab, "{headings}\nSouth,60,21,19")
   expect problems(tab) == ["South is settled in Sheriff. Reopen it, or leave its row out."]
   expect tab.is_disabled("Enter 0 rows") and ballots_in_row(2) == ["54", "", "54"]
   expect in_each(open_tab("/?screen=totals"), "tbody tr:nth-child(2) .badge")
@@ -211,9 +162,9 @@ test "an import that was left open doesn't undo another tab's recount" {
   set_time_limit(120s)
   slow = open_tallied()
   settle_in(slow, "North", ["Sheriff"])
-  paste_tallies(slow, "Precinct,Ballots cast\nSouth,54\nNorth,570")
+  paste_rows(slow, "Precinct,Ballots cast\nSouth,54\nNorth,570")
   slow.type("Reason for the change", "Reversed")
-  amend(open_tab("/?precinct=North"), "575", "Poll book recounted")
+  amend(open_tab("/?precinct=North"), "ballots cast", "Ballots cast", "575", "Poll book recounted")
   slow.click("Enter 2 rows")
   expect problems(slow) == [out_of_date] and logs()[0] == first_recount
 

@@ -1,20 +1,13 @@
 // A row keeps its votes whatever it's called, so its name decides who has won them.
 import test_tabs { BrowserTab, css, open_tab }
-import ./steps { enter, printed, problems, rename, settle, start_contest, withdraw }
+import ./steps { enter, needs_reason, open_election, printed, problems, rename, settle, withdraw }
 
 with test_tabs
 
-const needs_reason = "Give a reason. It goes in the correction log."
 const was_anothers = "Another candidate has had that name since the first votes were entered."
 
-fn open_precinct() -> BrowserTab {
-  tab = open_tab("/")
-  start_contest(tab, "Ann\nBo\nCy", "P")
-  tab
-}
-
 fn open_settled() -> BrowserTab {
-  tab = open_precinct()
+  tab = open_election("Ann\nBo\nCy", "P")
   enter(tab, "P", "signed tally", [20, 19, 5], cast: "45")
   settle(tab, "P", "Tally figures")
   tab.click("Contest")
@@ -45,7 +38,7 @@ test "a name can't pass to a rival, but its own candidate may take it back" {
 }
 
 test "before any votes, names can be exchanged with no reason, and aren't held against anyone" {
-  tab = open_precinct()
+  tab = open_election("Ann\nBo\nCy", "P")
   tab.click("Contest")
   rename(tab, 1, "Ann", "X")
   rename(tab, 2, "Bo", "Ann")
@@ -59,7 +52,7 @@ test "before any votes, names can be exchanged with no reason, and aren't held a
 }
 
 test "votes count even if they're withdrawn, or arrive in another tab while a name is being typed" {
-  tab = open_precinct()
+  tab = open_election("Ann\nBo\nCy", "P")
   tab.click("Contest")
   tab.type("Candidate 1", "X")
   expect not tab.is_visible("Reason for renaming Ann")

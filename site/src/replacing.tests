@@ -1,6 +1,6 @@
 // Opening another contest erases this one, so it takes a yes about the work that would go.
-import test_tabs { BrowserTab, css, open_tab }
-import ./steps { settle, start_contest, totals_shown }
+import test_tabs { BrowserTab, open_tab }
+import ./steps { add_precinct, open_file, settle, start_contest, totals_shown }
 
 with test_tabs
 
@@ -32,16 +32,8 @@ fn ask_to_replace(tab: BrowserTab, way: Way) {
   match way {
     :new_contest => start_contest(tab, "Ann\nBo", "Mill")
     :sample => tab.click("Start the sample afresh")
-    :backup => {
-      tab.add_file("old.json", "application/json", tab.downloads()[0].text().bytes)
-      tab.type(css("input[type=file]"), "old.json")
-    }
+    :backup => open_file(tab, "old.json", tab.downloads()[0].text().bytes)
   }
-}
-
-fn add_precinct(tab: BrowserTab, name: Str) {
-  tab.type("New precinct", name)
-  tab.click("Add")
 }
 
 test "however a contest is replaced, only work that was there at the question is erased" {

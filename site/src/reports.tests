@@ -1,5 +1,7 @@
 import test_tabs { css, open_tab }
-import ./steps { settle, start_contest, type_votes }
+import ./steps {
+  add_precinct, amend, reopen, save_with_reason, settle, start_contest, type_votes, withdraw,
+}
 
 with test_tabs
 
@@ -50,10 +52,7 @@ test "each heading that offers to sort the county's table does, and the sums sta
 
 test "every kind of unsettled precinct is labeled as that" {
   tab = open_tab("/?screen=contest")
-  for name in ["Airport", "Zoo"] {
-    tab.type("New precinct", name)
-    tab.click("Add")
-  }
+  for name in ["Airport", "Zoo"] { add_precinct(tab, name) }
 
   tab.visit("/?precinct=Airport")
   tab.click("Enter the signed tally")
@@ -104,13 +103,8 @@ test "the log gives each correction's change, findings, reason and clerk" {
 
 test "a reopening and an amendment are added to the history, and nothing is taken out" {
   tab = open_tab("/?precinct=Fire+Station")
-  tab.click("Reopen")
-  tab.type("Reason for reopening", "Second thoughts.")
-  tab.click("Reopen Fire Station")
-  tab.click("Amend the signed tally")
-  tab.type("Ballots cast", "608")
-  tab.type("Reason for the change", "A page of the poll book was missed.")
-  tab.click("Save")
+  reopen(tab, "Fire Station", "Second thoughts.")
+  amend(tab, "signed tally", "Ballots cast", "608", "A page of the poll book was missed.")
   expect tab.texts(css(".history strong")) == [
     "Amended the ballots cast",
     "Reopened",
@@ -130,9 +124,7 @@ test "a reopening and an amendment are added to the history, and nothing is take
 
 test "figures that replace withdrawn ones are in the correction log" {
   tab = open_tab("/?precinct=North+Ridge")
-  tab.click("Amend the phoned figures")
-  tab.type("Reason for the change", "This was another precinct's call.")
-  tab.click("Wrong precinct? Withdraw these figures")
+  withdraw(tab, "phoned figures", "This was another precinct's call.")
   for source in ["phoned figures", "signed tally"] {
     tab.click("Enter the {source}")
     type_votes(tab, "Votes", [200, 90, 8, 7])
@@ -179,8 +171,7 @@ test "a subtotal's long name doesn't push the printed log off the sheet" {
     "Name of batch 1",
     "Early voting at the courthouse annex, including the curbside ballots",
   )
-  tab.type("Reason for the change", "As on the sheet.")
-  tab.click("Save")
+  save_with_reason(tab, "As on the sheet.")
   tab.click("Correction log")
   tab.set_printing(true)
   expect tab.is_visible("Maya Okafor: 78, unchanged")

@@ -1,5 +1,7 @@
 import test_tabs { css, open_tab }
-import ./steps { problems, rename, sample_totals, settle, start_contest, totals_shown }
+import ./steps {
+  add_precinct, open_file, problems, rename, sample_totals, settle, start_contest, totals_shown,
+}
 
 with test_tabs
 
@@ -10,10 +12,7 @@ test "changes to the lists of candidates and precincts are logged" {
   expect problems(tab) == ["That name is already in the list."]
   rename(tab, 2, "Tom Lindqvist", "Tom Lindquist", reason: "Spelling")
 
-  for name in ["Airport", "Zoo", " zoo "] {
-    tab.type("New precinct", name)
-    tab.click("Add")
-  }
+  for name in ["Airport", "Zoo", " zoo "] { add_precinct(tab, name) }
 
   expect problems(tab) == ["That name is already in the list."]
   expect tab.count(css(".precincts button")) == 2
@@ -59,13 +58,11 @@ test "a backup carries the work to another browser, unless it breaks the rules" 
 
   other = open_tab("/?screen=contest", browser: "laptop")
   for at, damaged in ["", saved.replace(":693", ":600"), saved.replace("Lakeview", "Millbrook")] {
-    other.add_file("{at}.json", "application/json", damaged.bytes)
-    other.type(css("input[type=file]"), "{at}.json")
+    open_file(other, "{at}.json", damaged.bytes)
     expect problems(other) == ["That file isn't a backup from this page, or it has been damaged."]
   }
 
-  other.add_file("good.json", "application/json", saved.bytes)
-  other.type(css("input[type=file]"), "good.json")
+  open_file(other, "good.json", saved.bytes)
   expect totals_shown(other) == ["2,985", "2,939", "525", "124"]
   other.click("Correction log")
   expect other.texts(css(".log .reason")).last() == "Read back."

@@ -1,5 +1,7 @@
 import test_tabs { css, open_tab }
-import ./steps { problems, sample_totals, settle, totals_shown }
+import ./steps {
+  amend, fill_every_row, needs_reason, problems, sample_totals, settle, totals_shown,
+}
 
 with test_tabs
 
@@ -12,7 +14,7 @@ test "the count moves only once staff have chosen, given a reason and settled" {
   tab.click("Tally figures")
   expect tab.is_visible("Once this is settled, Tom Lindqvist leads Maya Okafor by 46.")
   tab.click("Settle Millbrook")
-  expect problems(tab) == ["Give a reason. It goes in the correction log."]
+  expect problems(tab) == [needs_reason]
   tab.click("Add the findings to the reason")
   expect tab.value("Reason")
     == "Swapped candidates: Maya Okafor and Tom Lindqvist have each other's figures."
@@ -47,7 +49,7 @@ test "figures beyond the ballots can't be settled, even if they're signed" {
   expect problems(tab) == [too_many] and totals_shown(tab) == sample_totals
   tab.type("Corrected: Maya Okafor", "")
   tab.click("Settle Orchard Park")
-  expect problems(tab) == ["Enter a figure for every candidate, with 0 for no votes."]
+  expect problems(tab) == [fill_every_row]
   tab.type("Corrected: Maya Okafor", "176")
   tab.click("Settle Orchard Park")
   expect totals_shown(tab) == ["2,976", "2,947", "531", "125"]
@@ -89,10 +91,7 @@ test "two tabs work on one contest without losing each other's changes" {
 test "the precincts that agree can be settled together, unless one changes meanwhile" {
   (tab, other) = (open_tab("/"), open_tab("/?precinct=Union+School"))
   tab.click("Settle the 2 that agree")
-  other.click("Amend the signed tally")
-  other.type("Votes: Maya Okafor", "178")
-  other.type("Reason for the change", "Misread.")
-  other.click("Save")
+  amend(other, "signed tally", "Votes: Maya Okafor", "178")
   tab.click("Settle")
 
   expect tab.texts(css(".priority-done strong"))
@@ -164,10 +163,7 @@ test "corrected figures don't outlast an amendment to the figures that they corr
   tab = open_tab("/")
   tab.click("Corrected figures")
   tab.type("Corrected: Sam Whitlock", "3")
-  tab.click("Amend the signed tally")
-  tab.type("Votes: Sam Whitlock", "11")
-  tab.type("Reason for the change", "Misread.")
-  tab.click("Save")
+  amend(tab, "signed tally", "Votes: Sam Whitlock", "11")
   tab.click("Corrected figures")
   expect tab.value("Corrected: Sam Whitlock") == "11"
 }
@@ -194,10 +190,7 @@ test "a reason quotes the findings for just as long as the checks give them" {
 
   other = open_tab("/")
   other.click("Open {name}")
-  other.click("Amend the signed tally")
-  other.type(field, "999")
-  other.type("Reason for the change", "Misread.")
-  other.click("Save")
+  amend(other, "signed tally", field, "999")
 
   tab.click("Open {name}")
   expect tab.value("Reason") == if outlasts { written } else { "Called the judge." }

@@ -4,6 +4,12 @@ import ./precinct { Batch }
 
 pub const sample_totals: List<Text> = ["2,992", "2,932", "525", "124"]
 
+pub const needs_reason = "Give a reason. It goes in the correction log."
+pub const fill_every_row = "Enter a figure for every candidate, with 0 for no votes."
+
+pub const out_of_date =
+  "Another tab has changed these figures since this form was opened. Cancel, and open it again."
+
 pub fn totals_shown(tab: BrowserTab) -> List<Text> { tab.texts(css(".bars strong")) }
 
 pub fn problems(tab: BrowserTab) -> List<Text> { tab.texts(css(".alert.danger")) }
@@ -15,10 +21,23 @@ pub fn settle(tab: BrowserTab, name: Str, basis: Str, reason: Str = "Checked wit
   tab.click("Settle {name}")
 }
 
+pub fn reopen(tab: BrowserTab, name: Str, reason: Str) {
+  tab.click("Reopen")
+  tab.type("Reason for reopening", reason)
+  tab.click("Reopen {name}")
+}
+
 const sample_names: List<Text> = ["Maya Okafor", "Tom Lindqvist", "Ruth Delgado", "Sam Whitlock"]
 
 pub fn type_votes(tab: BrowserTab, legend: Str, votes: [Int], names: [Text] = sample_names) {
   for row, count in votes { tab.type("{legend}: {names[row]}", "{count}") }
+}
+
+// Opens a tab on a new election that has just Sheriff, for one seat, and no figures.
+pub fn open_election(candidates: Str = "Ann\nBo", precincts: Str = "North\nSouth") -> BrowserTab {
+  tab = open_tab("/")
+  start_contest(tab, candidates, precincts, title: "Sheriff")
+  tab
 }
 
 pub fn start_contest(
@@ -53,6 +72,11 @@ fn create_contest(tab: BrowserTab, title: Str, candidates: Str, precincts: Str?,
   tab.click("Create the contest")
 }
 
+pub fn add_precinct(tab: BrowserTab, name: Str) {
+  tab.type("New precinct", name)
+  tab.click("Add")
+}
+
 pub fn switch_to(tab: BrowserTab, title: Str) { tab.type("Open contest", title) }
 
 // Enters a sheet in a contest whose candidates are Ann, Bo and perhaps Cy.
@@ -63,6 +87,7 @@ pub fn enter(
   votes: [Int],
   cast: Str? = none,
   batches: [Batch] = [],
+  reason: Str? = none,
 ) {
   names: List<Text> = ["Ann", "Bo", "Cy"]
   tab.click("Open {name}")
@@ -75,19 +100,31 @@ pub fn enter(
     type_votes(tab, "Batch {at + 1}", batch.votes.map(count => Int(count)), names)
   }
 
+  if reason is some(typed) { save_with_reason(tab, typed) } else { tab.click("Save") }
+}
+
+pub fn save_with_reason(tab: BrowserTab, reason: Str) {
+  tab.type("Reason for the change", reason)
   tab.click("Save")
 }
 
+// Changes one field of the open precinct's "phoned figures", "signed tally" or "ballots cast".
+pub fn amend(tab: BrowserTab, form: Str, field: Str, typed: Str, reason: Str = "Misread.") {
+  tab.click("Amend the {form}")
+  tab.type(field, typed)
+  save_with_reason(tab, reason)
+}
+
 // Opens the import's dialog and fills it in, but doesn't submit it.
-pub fn paste_tallies(tab: BrowserTab, rows: Str) {
+pub fn paste_rows(tab: BrowserTab, rows: Str, source: Str = "Signed tally") {
   tab.click("Import figures")
-  tab.type("Where they came from", "Signed tally")
+  tab.type("Where they came from", source)
   tab.type("Rows", rows)
 }
 
-pub fn withdraw(tab: BrowserTab, source: Str) {
+pub fn withdraw(tab: BrowserTab, source: Str, reason: Str = "This was another precinct's.") {
   tab.click("Amend the {source}")
-  tab.type("Reason for the change", "This was another precinct's.")
+  tab.type("Reason for the change", reason)
   tab.click("Wrong precinct? Withdraw these figures")
 }
 
@@ -104,40 +141,29 @@ pub fn rename(tab: BrowserTab, number: Int, from: Str, to: Str, reason: Str? = n
   tab.click("Rename {from}")
 }
 
-// Starts an election of Sheriff, Council and Levy, with no figures, and opens Sheriff's desk. South
-// doesn't vote for the council.
-pub fn start_three_contests(tab: BrowserTab) {
-  start_contest(tab, "Ann\nBo", "North\nSouth", title: "Sheriff")
-  add_contest(tab, "Council", "Cy\nDi\nEd", precincts: "North", seats: 2)
-  add_contest(tab, "Levy", "Yes\nNo")
-  switch_to(tab, "Sheriff")
-  tab.click("Desk")
+// Gives a file to the import's dialog or to the Contest screen, whichever is open.
+pub fn open_file(tab: BrowserTab, name: Str, content: [u8]) {
+  tab.add_file(name, if name.ends_with(".csv") { "text/csv" } else { "application/json" }, content)
+  tab.type(css("input[type=file]"), name)
 }
 
-// Fills in North's call for Sheriff and Council, and leaves the form open.
-pub fn type_north_call(tab: BrowserTab) {
-  tab.click("Open North")
-  tab.click("Enter the phoned figures")
-  tab.type("Ballots cast", "570")
-  type_votes(tab, "Sheriff", [310, 250], names: ["Ann", "Bo"])
-  type_votes(tab, "Council", [400, 380, 350], names: ["Cy", "Di", "Ed"])
+pub fn open_backup(text: Str) -> BrowserTab {
+  tab = open_tab("/?screen=contest")
+  open_file(tab, "backup.json", text.bytes)
+  tab
 }
 
-// Visits Sheriff, Council and Levy on the screen that's open, and returns what each shows there.
-pub fn in_each(tab: BrowserTab, selector: Str) -> List<Text> {
-  ["Sheriff", "Council", "Levy"].map(title => {
-    switch_to(tab, title)
-    tab.texts(css(selector)).join(" / ")
-  })
+// Saves a backup, replaces the election with the sample, and then opens the backup.
+pub fn restore_from_backup(tab: BrowserTab) {
+  tab.click("Contest")
+  tab.click("Save a backup")
+  tab.click("Start the sample afresh")
+  tab.click("Replace it")
+  tab.click("Contest")
+  expect tab.texts(css(".contests li > div")) == ["Alder County Sheriff"]
+  open_file(tab, "backup.json", tab.downloads()[0].text().bytes)
 }
 
 // An earlier version of the page saved this. North's first tally amends its ballots cast, and South
 // is settled on a tally that has ten votes more than its call.
-const earlier_backup: Str = embed "earlier_backup.json"
-
-pub fn open_earlier_backup() -> BrowserTab {
-  tab = open_tab("/?screen=contest")
-  tab.add_file("earlier.json", "application/json", earlier_backup.bytes)
-  tab.type(css("input[type=file]"), "earlier.json")
-  tab
-}
+pub const earlier_backup: Str = embed "earlier_backup.json"

@@ -1,7 +1,10 @@
 // What the page says when a call and a tally differ by a batch.
-import test_tabs { BrowserTab, css, open_tab }
+import test_tabs { BrowserTab, css }
 import ./precinct { Batch }
-import ./steps { enter, printed, problems, settle, start_contest, totals_shown, type_votes }
+import ./steps {
+  enter, needs_reason, open_election, printed, problems, reopen, save_with_reason, settle,
+  totals_shown, type_votes,
+}
 
 with test_tabs
 
@@ -12,14 +15,13 @@ const all_rows = "Ann has 200 by phone and 230 on the tally. Bo has 180 by phone
 
 const undecided = "The 72 extra in the signed tally match the batch “Mail” in every row. Or the call left those votes out."
 
-fn open_mill(
+fn open_with_subtotals(
   call: [Int] = [200, 180, 10],
   tally: [Int] = [230, 220, 12],
   cast: Str = "465",
   batches: [Batch] = [in_person, mail],
 ) -> BrowserTab {
-  tab = open_tab("/")
-  start_contest(tab, "Ann\nBo\nCy", "Mill")
+  tab = open_election("Ann\nBo\nCy", "Mill")
   enter(tab, "Mill", "phoned figures", call)
   enter(tab, "Mill", "signed tally", tally, cast, batches)
   tab
@@ -34,7 +36,7 @@ fn counted_twice(tab: BrowserTab) -> List<Text> {
 fn unexplained(tab: BrowserTab) -> List<Text> { tab.texts(css(".check-unexplained .detail")) }
 
 test "a tally that adds up isn't blamed on the desk or in the log" {
-  tab = open_mill()
+  tab = open_with_subtotals()
   expect counted_twice(tab) == ["No sign"]
   line = "{all_rows} The call may have left out the batch “Mail”."
   expect unexplained(tab) == [line]
@@ -51,7 +53,7 @@ test "a tally that adds up isn't blamed on the desk or in the log" {
 }
 
 test "nor is it suspected when the call left out two batches" {
-  tab = open_mill(batches: [
+  tab = open_with_subtotals(batches: [
     in_person,
     Batch { name: "Mail", votes: [20, 25, 1] },
     Batch { name: "Drop box", votes: [10, 15, 1] },
@@ -61,38 +63,42 @@ test "nor is it suspected when the call left out two batches" {
 }
 
 test "a call can still have counted a batch twice" {
-  tab = open_mill(call: [260, 260, 14])
+  tab = open_with_subtotals(call: [260, 260, 14])
   expect counted_twice(tab)
     == ["Fits", "The 72 extra in the phoned figures match the batch “Mail” in every row."]
   expect unexplained(tab).is_empty()
 }
 
 test "the figures can't decide if the tally is over its ballots" {
-  tab = open_mill(cast: "395")
+  tab = open_with_subtotals(cast: "395")
   expect counted_twice(tab) == ["Fits", undecided]
   expect tab.texts(css(".check-exceeded .detail"))
     == ["395 ballots can hold up to 395 votes. That leaves 67 too many in the signed tally."]
 }
 
 test "the figures can't decide if there's only one subtotal" {
-  expect counted_twice(open_mill(batches: [mail])) == ["Fits", undecided]
+  expect counted_twice(open_with_subtotals(batches: [mail])) == ["Fits", undecided]
 }
 
 test "the figures can't decide if two subtotals are the same" {
   batches = [in_person, mail, Batch { ..mail, name: "Mail again" }]
-  tab = open_mill(call: [230, 220, 12], tally: [260, 260, 14], cast: "540", batches: batches)
+  tab = open_with_subtotals(
+    call: [230, 220, 12],
+    tally: [260, 260, 14],
+    cast: "540",
+    batches: batches,
+  )
   expect counted_twice(tab) == ["Fits", undecided]
 }
 
 test "a charge that was quoted in a reason isn't logged once the tally adds up" {
-  tab = open_mill(batches: [mail])
+  tab = open_with_subtotals(batches: [mail])
   tab.type("Reason", "Called the judge.")
   tab.click("Add the findings to the reason")
   tab.click("Amend the signed tally")
   tab.click("Add a batch subtotal")
   type_votes(tab, "Batch 2", [200, 180, 10], names: ["Ann", "Bo", "Cy"])
-  tab.type("Reason for the change", "Second page of the sheet")
-  tab.click("Save")
+  save_with_reason(tab, "Second page of the sheet")
 
   tab.click("Tally figures")
   tab.click("Settle Mill")
@@ -107,20 +113,18 @@ fn add_in_person(tab: BrowserTab) {
   type_votes(tab, "Batch 2", [200, 180, 10], names: ["Ann", "Bo", "Cy"])
 }
 
-// Tries the open form without a reason, and then with one.
-fn save_because(tab: BrowserTab, reason: Str) {
+fn expect_to_need_a_reason(tab: BrowserTab) {
   tab.click("Save")
-  expect problems(tab) == ["Give a reason. It goes in the correction log."]
-  tab.type("Reason for the change", reason)
-  tab.click("Save")
+  expect problems(tab) == [needs_reason]
 }
 
 test "a subtotal that's added to a tally takes a reason, and is printed as a correction" {
-  tab = open_mill(batches: [mail])
+  tab = open_with_subtotals(batches: [mail])
   expect printed(tab).is_empty()
   tab.click("Desk")
   add_in_person(tab)
-  save_because(tab, "Second page of the sheet")
+  expect_to_need_a_reason(tab)
+  save_with_reason(tab, "Second page of the sheet")
   expect counted_twice(tab) == ["No sign"] and totals_shown(tab) == ["200", "180", "10"]
   expect printed(tab) == [
     "Amended the batch subtotals",
@@ -134,16 +138,18 @@ test "a subtotal that's added to a tally takes a reason, and is printed as a cor
 
 test "so is one that's changed, renamed or removed, with its figures before and after" {
   set_time_limit(120s)
-  tab = open_mill(batches: [mail, in_person])
+  tab = open_with_subtotals(batches: [mail, in_person])
   for (field, typed) in [("Batch 1: Ann", "31"), ("Name of batch 2", "At the polls")] {
     tab.click("Amend the signed tally")
     tab.type(field, typed)
-    save_because(tab, "Misread")
+    expect_to_need_a_reason(tab)
+    save_with_reason(tab, "Misread")
   }
 
   tab.click("Amend the signed tally")
   tab.click("Remove batch 1")
-  save_because(tab, "Another precinct's")
+  expect_to_need_a_reason(tab)
+  save_with_reason(tab, "Another precinct's")
   expect printed(tab).chunks(5).map(lines => lines[1..].join(" · ")) == [
     "Subtotal “Mail” changed · Ann: 30 → 31 · Bo: 40, unchanged · Cy: 2, unchanged",
     "Subtotal “In person” renamed “At the polls” · Ann: 200, unchanged · Bo: 180, unchanged · Cy: 10, unchanged",
@@ -152,13 +158,12 @@ test "so is one that's changed, renamed or removed, with its figures before and 
 }
 
 test "an earlier settlement's entry stays as it was when the subtotals change" {
-  tab = open_mill(batches: [mail])
+  tab = open_with_subtotals(batches: [mail])
   settle(tab, "Mill", "Phoned figures")
-  tab.click("Reopen")
-  tab.type("Reason for reopening", "There's a second page.")
-  tab.click("Reopen Mill")
+  reopen(tab, "Mill", "There's a second page.")
   add_in_person(tab)
-  save_because(tab, "Second page of the sheet")
+  expect_to_need_a_reason(tab)
+  save_with_reason(tab, "Second page of the sheet")
   expect printed(tab)[..3]
     == ["Settled on the phoned figures", "Reopened", "Amended the batch subtotals"]
   expect tab.texts(css(".log .finding"))[0] == "Possibly a batch counted twice"

@@ -1,26 +1,16 @@
 // What becomes of one tab's work when another has a form open on the same precinct.
-import test_tabs { BrowserTab, open_tab }
-import ./steps { problems, totals_shown }
+import test_tabs { open_tab }
+import ./steps { amend, out_of_date, problems, save_with_reason, totals_shown }
 
 with test_tabs
-
-const out_of_date =
-  "Another tab has changed these figures since this form was opened. Cancel, and open it again."
-
-fn save(tab: BrowserTab) {
-  tab.type("Reason for the change", "Misread.")
-  tab.click("Save")
-}
 
 test "a form that was left open doesn't put back a figure that another tab has mended" {
   (slow, quick) = (open_tab("/?precinct=Cedar+Flats"), open_tab("/?precinct=Cedar+Flats"))
   slow.click("Amend the phoned figures")
-  quick.click("Amend the phoned figures")
-  quick.type("Votes: Tom Lindqvist", "262")
-  save(quick)
+  amend(quick, "phoned figures", "Votes: Tom Lindqvist", "262")
 
   slow.type("Votes: Sam Whitlock", "8")
-  save(slow)
+  save_with_reason(slow, "Misread.")
   expect totals_shown(quick) == ["2,992", "2,968", "525", "124"]
   expect problems(slow) == [out_of_date]
 }
@@ -36,9 +26,7 @@ test "a form is refused just when it would replace something that it hasn't seen
   withdraws = each(false, true)
   (slow, quick) = (open_tab("/?precinct=Riverside"), open_tab("/?precinct=Riverside"))
   slow.click("Amend the signed tally")
-  quick.click("Amend the {source}")
-  quick.type(field, "999")
-  save(quick)
+  amend(quick, source, field, "999")
 
   slow.type("Votes: Sam Whitlock", "16")
   slow.type("Reason for the change", "Misread.")

@@ -1,6 +1,6 @@
 // No claim can say that a form's own function runs only when staff submit it, so these tests do.
 import test_tabs { BrowserTab, css, open_tab, wait }
-import ./steps { settle, type_votes }
+import ./steps { paste_rows, settle, type_votes }
 
 with test_tabs
 
@@ -27,10 +27,8 @@ fn fill_in(tab: BrowserTab, form: Form) -> Text {
       "Save"
     }
     :spreadsheet => {
-      tab.click("Import figures")
-      tab.type("Where they came from", "Signed tally")
-      tab.type(
-        "Rows",
+      paste_rows(
+        tab,
         "Precinct,Maya Okafor,Tom Lindqvist,Ruth Delgado,Sam Whitlock\nNorth Ridge,1,2,3,4",
       )
       "Enter 1 row"

@@ -1,54 +1,19 @@
 // A night of three contests. North has called for Sheriff and Council, and the tallies are
 // imported.
-import test_tabs { BrowserTab, css, open_tab }
-import ./steps {
-  in_each, paste_tallies, problems, settle, start_three_contests, switch_to, type_north_call,
-  withdraw,
+import test_tabs { css }
+import ./steps { amend, paste_rows, problems, restore_from_backup, settle, switch_to, withdraw }
+import ./three_contest_steps {
+  in_each, logs, north_statuses, north_tally, open_called, open_tallied, totals,
 }
 
 with test_tabs
 
-const north_tally = "Precinct,Ballots cast,Sheriff: Ann,Sheriff: Bo,Council: Cy,Council: Di,Council: Ed,Levy: Yes,Levy: No\nNorth,570,310,250,400,308,350,290,260"
-
-fn open_called() -> BrowserTab {
-  tab = open_tab("/")
-  start_three_contests(tab)
-  type_north_call(tab)
-  tab.click("Save")
-  tab
-}
-
-pub fn open_tallied() -> BrowserTab {
-  tab = open_called()
-  paste_tallies(tab, "{north_tally}\nSouth,45,20,19,,,,25,15")
-  tab.click("Enter 2 rows")
-  tab
-}
-
-// Each of these looks in another tab, and returns what Sheriff, Council and Levy show.
-pub fn totals() -> List<Text> { in_each(open_tab("/?screen=log"), ".closing dd") }
-
-pub fn logs() -> List<Text> {
-  in_each(open_tab("/?screen=log"), ".log :is(.change, .reason:not(:empty))")
-}
-
-pub fn north() -> List<Text> {
-  in_each(open_tab("/?precinct=North"), ".panel header .badge")
-}
-
-fn amend_call(tab: BrowserTab, field: Str, typed: Str, reason: Str) {
-  tab.click("Amend the phoned figures")
-  tab.type(field, typed)
-  tab.type("Reason for the change", reason)
-  tab.click("Save")
-}
-
 test "a count for a contest that a precinct doesn't vote in refuses the whole import" {
   tab = open_called()
-  paste_tallies(tab, "{north_tally}\nSouth,45,20,19,0,0,0,25,15")
+  paste_rows(tab, "{north_tally}\nSouth,45,20,19,0,0,0,25,15")
   expect problems(tab) == ["South doesn't vote in Council. Leave those cells blank."]
   expect tab.is_disabled("Enter 0 rows")
-  expect north()
+  expect north_statuses()
     == ["Unsettled: awaiting tally", "Unsettled: awaiting tally", "Unsettled: no figures"]
 
   tab.type("Rows", "{north_tally}\nSouth,45,20,19,,,,25,15")
@@ -84,7 +49,7 @@ test "the overview has the contest in doubt first, and each precinct once" {
 test "the totals and the log print for the open contest, or for all under their titles" {
   set_time_limit(120s)
   tab = open_tallied()
-  amend_call(tab, "Council: Di", "308", "Misheard.")
+  amend(tab, "phoned figures", "Council: Di", "308", "Misheard.")
   for screen in ["County totals", "Correction log"] {
     tab.click(screen)
     tab.set_printing(true)
@@ -112,11 +77,11 @@ test "settling in one contest locks its sheets and the ballots that it needs, an
   set_time_limit(120s)
   tab = open_tallied()
   settle(tab, "North", "Tally figures", "Agrees.")
-  expect north() == ["Settled", "Unsettled: differs", "Unsettled: not phoned"]
+  expect north_statuses() == ["Settled", "Unsettled: differs", "Unsettled: not phoned"]
 
   switch_to(tab, "Council")
   locked = "North is settled in Sheriff. Reopen it there before making this change."
-  amend_call(tab, "Ballots cast", "555", "Poll book recounted")
+  amend(tab, "phoned figures", "Ballots cast", "555", "Poll book recounted")
   expect problems(tab) == [
     "North is settled in Sheriff, with more votes than 555 ballots can hold. Reopen it there before making this change.",
   ]
@@ -125,29 +90,23 @@ test "settling in one contest locks its sheets and the ballots that it needs, an
   expect problems(tab) == [locked]
   tab.click("Cancel")
 
-  amend_call(tab, "Council: Di", "308", "Misheard.")
+  amend(tab, "phoned figures", "Council: Di", "308", "Misheard.")
   expect logs() == ["Agrees.", "Di: 380 → 308 / Misheard.", ""]
   expect tab.is_visible("Ed leads Di by 42 for a seat")
 
   // A backup brings all of that back.
-  tab.click("Contest")
-  tab.click("Save a backup")
-  tab.click("Start the sample afresh")
-  tab.click("Replace it")
-  tab.click("Contest")
-  expect tab.texts(css(".contests li > div")) == ["Alder County Sheriff"]
-  tab.add_file("night.json", "application/json", tab.downloads()[0].text().bytes)
-  tab.type(css("input[type=file]"), "night.json")
+  restore_from_backup(tab)
   expect logs() == ["Agrees.", "Di: 380 → 308 / Misheard.", ""]
-  expect north() == ["Settled", "Unsettled: agrees", "Unsettled: not phoned"]
+  expect north_statuses() == ["Settled", "Unsettled: agrees", "Unsettled: not phoned"]
 }
 
 test "amended ballots cast are printed in every contest, and limit each of them" {
   set_time_limit(120s)
   tab = open_tallied()
-  amend_call(tab, "Ballots cast", "555", "Poll book recounted")
+  amend(tab, "phoned figures", "Ballots cast", "555", "Poll book recounted")
   expect logs() == List.filled(3, Text("Ballots cast: 570 → 555 / Poll book recounted"))
-  expect north() == ["Unsettled: over ballots", "Unsettled: over ballots", "Unsettled: not phoned"]
+  expect north_statuses()
+    == ["Unsettled: over ballots", "Unsettled: over ballots", "Unsettled: not phoned"]
 
   tab.click("Tally figures")
   expect tab.is_disabled("Settle North")
@@ -156,7 +115,7 @@ test "amended ballots cast are printed in every contest, and limit each of them"
     settle(tab, "North", "Tally figures")
   }
 
-  expect north() == ["Unsettled: over ballots", "Settled", "Settled"]
+  expect north_statuses() == ["Unsettled: over ballots", "Settled", "Settled"]
 }
 
 test "a withdrawn call takes the ballots cast from every contest, until they're entered once" {
@@ -179,5 +138,5 @@ test "a withdrawn call takes the ballots cast from every contest, until they're 
     settle(tab, "North", "Tally figures")
   }
 
-  expect north() == ["Settled", "Settled", "Settled"]
+  expect north_statuses() == ["Settled", "Settled", "Settled"]
 }

@@ -1,20 +1,17 @@
 // What becomes of the ballots cast when a call or a tally is withdrawn.
-import test_tabs { BrowserTab, css, open_tab }
-import ./steps { enter, paste_tallies, printed, problems, start_contest, totals_shown, withdraw }
+import test_tabs { open_tab }
+import ./steps {
+  enter, open_election, out_of_date, paste_rows, printed, problems, totals_shown, type_votes,
+  withdraw,
+}
 
 with test_tabs
 
-fn open_precinct() -> BrowserTab {
-  tab = open_tab("/")
-  start_contest(tab, "Ann\nBo\nCy", "P")
-  tab
-}
-
 test "a tally isn't settled against the ballots of a call that was withdrawn" {
-  tab = open_precinct()
+  tab = open_election("Ann\nBo\nCy", "P")
   enter(tab, "P", "phoned figures", [310, 250, 3], cast: "570")
   withdraw(tab, "phoned figures")
-  paste_tallies(tab, "Precinct,Ann,Bo,Cy\nP,200,19,5")
+  paste_rows(tab, "Precinct,Ann,Bo,Cy\nP,200,19,5")
   tab.click("Enter 1 row")
   expect not tab.is_visible("Settle P")
   expect tab.is_visible("A precinct can't be settled until its ballots cast are entered.")
@@ -30,7 +27,7 @@ test "a tally isn't settled against the ballots of a call that was withdrawn" {
 }
 
 test "the other sheet's votes stay, and the ballots cast come back with no reason" {
-  tab = open_precinct()
+  tab = open_election("Ann\nBo\nCy", "P")
   enter(tab, "P", "phoned figures", [20, 19, 5], cast: "45")
   enter(tab, "P", "signed tally", [20, 19, 5])
   withdraw(tab, "signed tally")
@@ -39,7 +36,7 @@ test "the other sheet's votes stay, and the ballots cast come back with no reaso
   expect tab.value("Ballots cast") == ""
   tab.click("Cancel")
 
-  paste_tallies(tab, "Precinct,Ballots cast,Ann,Bo,Cy\nP,45,,,")
+  paste_rows(tab, "Precinct,Ballots cast,Ann,Bo,Cy\nP,45,,,")
   tab.click("Enter 1 row")
   expect printed(tab)[4..]
     == ["Ballots cast: 45 → withdrawn", "Entered the ballots cast", "Ballots cast: 45"]
@@ -52,13 +49,11 @@ test "the form says beforehand that the ballots cast go too" {
 }
 
 test "a form that was left open doesn't bring back ballots cast that another tab has withdrawn" {
-  slow = open_precinct()
+  slow = open_election("Ann\nBo\nCy", "P")
   enter(slow, "P", "phoned figures", [310, 250, 3], cast: "570")
   slow.click("Enter the signed tally")
-  steps.type_votes(slow, "Votes", [200, 19, 5], names: ["Ann", "Bo", "Cy"])
+  type_votes(slow, "Votes", [200, 19, 5], names: ["Ann", "Bo", "Cy"])
   withdraw(open_tab("/"), "phoned figures")
   slow.click("Save")
-  expect problems(slow) == [
-    "Another tab has changed these figures since this form was opened. Cancel, and open it again.",
-  ]
+  expect problems(slow) == [out_of_date]
 }
