@@ -1,5 +1,5 @@
 import test_tabs { css, open_tab }
-import ./steps { add_contest }
+import ./page_tests/steps { add_contest }
 
 with test_tabs
 

@@ -69,7 +69,7 @@ test "a saved election can't be read if a precinct's contests disagree on its ba
   expect json.try_decode<Election>(first + "Sheriff" + rest) is none
 }
 
-const old_contest: Str = embed "old_contest.json"
+const old_contest: Str = embed "earlier_saves/old_contest.json"
 
 test "ballots cast that an earlier withdrawal left are held in every contest that they reach" {
   var night = Election(json.decode<Contest>(old_contest))

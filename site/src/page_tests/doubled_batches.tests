@@ -1,6 +1,6 @@
 // What the list and the log call a batch that may not have been counted twice.
 import test_tabs { css }
-import ./precinct { Batch }
+import ../precinct { Batch }
 import ./steps { earlier_backup, enter, open_backup, open_election, printed, settle }
 
 with test_tabs

@@ -1,6 +1,6 @@
 // Steps that several page tests take.
 import test_tabs { BrowserTab, css, open_tab }
-import ./precinct { Batch }
+import ../precinct { Batch }
 
 pub const sample_totals: List<Text> = ["2,992", "2,932", "525", "124"]
 
@@ -166,4 +166,4 @@ pub fn restore_from_backup(tab: BrowserTab) {
 
 // An earlier version of the page saved this. North's first tally amends its ballots cast, and South
 // is settled on a tally that has ten votes more than its call.
-pub const earlier_backup: Str = embed "earlier_backup.json"
+pub const earlier_backup: Str = embed "../earlier_saves/earlier_backup.json"

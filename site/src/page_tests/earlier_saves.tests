@@ -8,7 +8,7 @@ import ./steps {
 
 with test_tabs
 
-const saved: Str = embed "old_contest.json"
+const saved: Str = embed "../earlier_saves/old_contest.json"
 
 fn open_saved() -> BrowserTab {
   tab = open_tab("/")

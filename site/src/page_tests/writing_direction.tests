@@ -1,11 +1,11 @@
 // Where a change is drawn when a name is written from right to left. The page's text can't show
 // this.
 import test_tabs { BrowserTab, css }
-import ./backup
-import ./contest { Contest }
-import ./election { Election }
-import ./fixtures { because }
-import ./precinct { Batch, Sheet }
+import ../backup
+import ../contest { Contest }
+import ../election { Election }
+import ../fixtures { because }
+import ../precinct { Batch, Sheet }
 import ./steps { open_backup, open_election, printed, settle, type_votes }
 
 with test_tabs

@@ -1,13 +1,13 @@
 // A large county's whole night has to fit in what a real browser will keep.
 import test_tabs { css, open_tab }
-import ./backup
-import ./ballots { Votes }
-import ./contest { Contest }
-import ./election { Election }
-import ./fixtures { because }
-import ./precinct { Source }
+import ../backup
+import ../ballots { Votes }
+import ../contest { Contest }
+import ../election { Election }
+import ../fixtures { because }
+import ../precinct { Source }
+import ../submission { Part, Submission }
 import ./steps { amend, open_file, paste_rows, problems, settle }
-import ./submission { Part, Submission }
 
 const reason = "Called the precinct judge, who read the signed tally back to us."
 

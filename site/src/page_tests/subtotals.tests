@@ -1,6 +1,6 @@
 // What the page says when a call and a tally differ by a batch.
 import test_tabs { BrowserTab, css }
-import ./precinct { Batch }
+import ../precinct { Batch }
 import ./steps {
   enter, needs_reason, open_election, printed, problems, reopen, save_with_reason, settle,
   totals_shown, type_votes,
