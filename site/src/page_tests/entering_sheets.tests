@@ -1,7 +1,7 @@
 import test_tabs { css, open_tab }
 import ./steps {
-  amend, needs_reason, open_file, paste_rows, problems, sample_totals, save_with_reason, settle,
-  totals_shown, type_votes, withdraw,
+  amend, needs_reason, problems, sample_totals, save_with_reason, settle, totals_shown, type_votes,
+  withdraw,
 }
 
 with test_tabs
@@ -110,35 +110,4 @@ test "whatever a field held when its form was saved, it holds when the form is o
   amend(tab, "signed tally", field, typed)
   if problems(tab).is_empty() { tab.click("Amend the signed tally") } else { expect typed == "" }
   expect tab.value(field) == typed
-}
-
-const headings = "Precinct,Sam Whitlock,Ruth Delgado,Tom Lindqvist,Maya Okafor"
-
-test "an import that replaces figures takes a reason, and enters nothing without one" {
-  tab = open_tab("/?precinct=North+Ridge")
-  paste_rows(tab, "")
-  open_file(
-    tab,
-    "tallies.csv",
-    "{headings}\nNorth Ridge,4,21,149,131\nLakeview,15,49,298,305".bytes,
-  )
-  expect tab.is_visible("This replaces what was entered for Lakeview.")
-  tab.click("Enter 2 rows")
-  expect problems(tab) == [needs_reason]
-  expect open_tab("/").texts(css(".priority-waiting strong")) == ["North Ridge"]
-
-  tab.type("Reason for the change", "Retyped from the sheet.")
-  tab.click("Enter 2 rows")
-  expect tab.texts(css(".paper-tally dd")) == ["131", "149", "21", "4", "305"]
-  expect totals_shown(tab) == sample_totals
-  tab.click("Correction log")
-  expect tab.texts(css(".log .change")).last() == "Sam Whitlock: 50 → 15"
-  expect tab.texts(css(".log .reason")).last() == "Retyped from the sheet."
-}
-
-test "an import with a missing column can't be entered" {
-  tab = open_tab("/")
-  paste_rows(tab, "Precinct,Maya Okafor\nLakeview,1", source: "Phoned in")
-  expect problems(tab) == ["No column is headed “Tom Lindqvist”."]
-    and tab.is_disabled("Enter 0 rows")
 }

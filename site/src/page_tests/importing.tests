@@ -1,8 +1,55 @@
-// What an import does with a column that isn't the precinct's, the ballots' or a candidate's.
-import test_tabs { css }
-import ./steps { open_election, paste_rows, problems }
+// The dialog that takes many rows at once. spreadsheet.tests has the rules for reading them.
+import test_tabs { BrowserTab, css, open_tab }
+import ./steps {
+  needs_reason, open_election, open_file, paste_rows, problems, sample_totals, totals_shown,
+}
+import ./three_contest_steps { north_statuses, north_tally, open_called, totals }
 
 with test_tabs
+
+const sample_headings = "Precinct,Sam Whitlock,Ruth Delgado,Tom Lindqvist,Maya Okafor"
+
+test "an import that replaces figures takes a reason, and enters nothing without one" {
+  tab = open_tab("/?precinct=North+Ridge")
+  paste_rows(tab, "")
+  open_file(
+    tab,
+    "tallies.csv",
+    "{sample_headings}\nNorth Ridge,4,21,149,131\nLakeview,15,49,298,305".bytes,
+  )
+  expect tab.is_visible("This replaces what was entered for Lakeview.")
+  tab.click("Enter 2 rows")
+  expect problems(tab) == [needs_reason]
+  expect open_tab("/").texts(css(".priority-waiting strong")) == ["North Ridge"]
+
+  tab.type("Reason for the change", "Retyped from the sheet.")
+  tab.click("Enter 2 rows")
+  expect tab.texts(css(".paper-tally dd")) == ["131", "149", "21", "4", "305"]
+  expect totals_shown(tab) == sample_totals
+  tab.click("Correction log")
+  expect tab.texts(css(".log .change")).last() == "Sam Whitlock: 50 → 15"
+  expect tab.texts(css(".log .reason")).last() == "Retyped from the sheet."
+}
+
+test "an import with a missing column can't be entered" {
+  tab = open_tab("/")
+  paste_rows(tab, "Precinct,Maya Okafor\nLakeview,1", source: "Phoned in")
+  expect problems(tab) == ["No column is headed “Tom Lindqvist”."]
+    and tab.is_disabled("Enter 0 rows")
+}
+
+test "a count for a contest that a precinct doesn't vote in refuses the whole import" {
+  tab = open_called()
+  paste_rows(tab, "{north_tally}\nSouth,45,20,19,0,0,0,25,15")
+  expect problems(tab) == ["South doesn't vote in Council. Leave those cells blank."]
+  expect tab.is_disabled("Enter 0 rows")
+  expect north_statuses()
+    == ["Unsettled: awaiting tally", "Unsettled: awaiting tally", "Unsettled: no figures"]
+
+  tab.type("Rows", "{north_tally}\nSouth,45,20,19,,,,25,15")
+  tab.click("Enter 2 rows")
+  expect totals() == ["330 / 269", "400 / 380 / 350", "315 / 275"]
+}
 
 test "an import is refused if it has counts that would be left out" {
   (rows, column) = each(
@@ -25,4 +72,60 @@ test "columns that have only words or blanks are ignored" {
   tab.click("Enter 1 row")
   expect tab.texts(css(".paper-tally dd")) == ["4", "3", "2", "9"]
   expect tab.is_visible("10 ballots can hold up to 10 votes.")
+}
+
+const runs_on = "A cell that starts on line 3 runs past the end of that line. Check its quotes."
+
+fn open_three_calls() -> BrowserTab {
+  tab = open_election(precincts: "North\nSouth\nEast")
+  paste_rows(tab, "", source: "Phoned in")
+  tab.paste(
+    "Rows",
+    "Precinct,Ballots cast,Ann,Bo\nNorth,570,310,250\nSouth,45,20,19\nEast,300,190,100",
+  )
+  tab.click("Enter 3 rows")
+  tab
+}
+
+fn tallies(south_note: Str, east_note: Str, separator: Str = "\t") -> List<Text> {
+  rows: List<List<Text>> = [
+    ["Precinct", "Ann", "Bo", "Notes"],
+    ["North", "310", "250", "Brought by the judge"],
+    ["South", "20", "19", south_note],
+    ["East", "100", "190", east_note],
+  ]
+  rows.map(cells => cells.join(separator))
+}
+
+fn expect_to_run_on(tab: BrowserTab) {
+  expect problems(tab) == [runs_on] and tab.is_disabled("Enter 0 rows")
+  tab.click("Cancel")
+  expect tab.texts(css(".worklist small")) == List.filled(3, Text("Awaiting tally"))
+}
+
+test "ditto marks refuse pasted rows, and the message gives the first one's line" {
+  tab = open_three_calls()
+  paste_rows(tab, tallies(`"`, `"`, separator: each("\t", ",")).join("\n"))
+  expect_to_run_on(tab)
+}
+
+test "ditto marks refuse a file too" {
+  tab = open_three_calls()
+  paste_rows(tab, "")
+  open_file(tab, "tallies.csv", tallies(`"`, `"`, separator: ",").join("\r\n").bytes)
+  expect_to_run_on(tab)
+}
+
+test "a note that's properly quoted refuses an import, if it has a line break" {
+  tab = open_three_calls()
+  paste_rows(tab, tallies("\"Late\nand wet\"", "").join("\n"))
+  expect_to_run_on(tab)
+}
+
+test "a quoted note within one line is passed over, and every row is entered" {
+  tab = open_three_calls()
+  paste_rows(tab, tallies(`"Late, and ""wet"""`, "").join("\n"))
+  tab.click("Enter 3 rows")
+  expect tab.is_visible("The lead could change") and tab.is_visible("Ann leads Bo by 151")
+  expect tab.texts(css(".worklist strong"))[0] == "East"
 }

@@ -1,25 +1,10 @@
 // A night of three contests. North has called for Sheriff and Council, and the tallies are
 // imported.
 import test_tabs { css }
-import ./steps { amend, paste_rows, problems, restore_from_backup, settle, switch_to, withdraw }
-import ./three_contest_steps {
-  in_each, logs, north_statuses, north_tally, open_called, open_tallied, totals,
-}
+import ./steps { amend, problems, restore_from_backup, settle, switch_to, withdraw }
+import ./three_contest_steps { in_each, logs, north_statuses, open_tallied, totals }
 
 with test_tabs
-
-test "a count for a contest that a precinct doesn't vote in refuses the whole import" {
-  tab = open_called()
-  paste_rows(tab, "{north_tally}\nSouth,45,20,19,0,0,0,25,15")
-  expect problems(tab) == ["South doesn't vote in Council. Leave those cells blank."]
-  expect tab.is_disabled("Enter 0 rows")
-  expect north_statuses()
-    == ["Unsettled: awaiting tally", "Unsettled: awaiting tally", "Unsettled: no figures"]
-
-  tab.type("Rows", "{north_tally}\nSouth,45,20,19,,,,25,15")
-  tab.click("Enter 2 rows")
-  expect totals() == ["330 / 269", "400 / 380 / 350", "315 / 275"]
-}
 
 test "the overview has the contest in doubt first, and each precinct once" {
   tab = open_tallied()
