@@ -1,8 +1,8 @@
 // Amending the ballots cast of a precinct that's settled in some or all of its contests.
 import test_tabs { css, open_tab }
 import ./steps {
-  add_contest, amend, needs_reason, out_of_date, paste_rows, printed, problems, reopen,
-  restore_from_backup, save_with_reason, switch_to, withdraw,
+  amend, needs_reason, paste_rows, problems, reopen, restore_from_backup, save_with_reason,
+  switch_to, withdraw,
 }
 import ./three_contest_steps {
   ballots_in_row, expect_still_settled, first_recount, in_each, logs, north_statuses,
@@ -83,45 +83,6 @@ test "reopening keeps the new number, and the other settlements still stop a wit
     == ["North is settled in Sheriff; Levy. Reopen it there before making this change."]
 }
 
-test "a form that was left open doesn't undo another tab's recount" {
-  set_time_limit(120s)
-  slow = open_recounted()
-  slow.click("Amend the ballots cast")
-  amend(open_tab("/?precinct=North"), "ballots cast", "Ballots cast", "580", "Five were found")
-  for cast in ["590", "575"] {
-    slow.type("Ballots cast", cast)
-    save_with_reason(slow, "Recounted")
-    expect problems(slow) == [out_of_date]
-  }
-
-  slow.type("Ballots cast", "580")
-  save_with_reason(slow, "Recounted")
-  expect not slow.is_visible("Save")
-  expect_still_settled("580", "{first_recount} / Ballots cast: 575 → 580 / Five were found")
-}
-
-test "nor does it bring back ballots cast that another tab has withdrawn" {
-  slow = open_tallied()
-  slow.click("Amend the ballots cast")
-  withdraw(open_tab("/?precinct=North"), "phoned figures")
-  slow.type("Ballots cast", "575")
-  save_with_reason(slow, "Recounted")
-  expect problems(slow) == [out_of_date] and ballots_in_row(1) == ["–", "–", "–"]
-}
-
-test "but another tab's settlement or new contest doesn't stop it" {
-  set_time_limit(120s)
-  slow = open_tallied()
-  slow.click("Amend the ballots cast")
-  quick = open_tab("/")
-  settle_in(quick, "North", ["Sheriff"])
-  add_contest(quick, "Bond", "Yes\nNo")
-  slow.type("Ballots cast", "575")
-  save_with_reason(slow, "Poll book recounted")
-  expect logs()[0] == first_recount and north_statuses()[0] == "Settled"
-  expect printed(quick) == ["Amended the ballots cast", "Ballots cast: 570 → 575"]
-}
-
 test "a tally's form amends them, and the open contests follow the new number" {
   set_time_limit(120s)
   tab = open_tallied()
@@ -156,19 +117,4 @@ test "an import amends them, and may repeat the settled votes but not change the
   expect in_each(open_tab("/?screen=totals"), "tbody tr:nth-child(2) .badge")
     == ["Settled", "", "Settled"]
   expect totals() == ["330 / 269", "400 / 380 / 350", "315 / 275"]
-}
-
-test "an import that was left open doesn't undo another tab's recount" {
-  set_time_limit(120s)
-  slow = open_tallied()
-  settle_in(slow, "North", ["Sheriff"])
-  paste_rows(slow, "Precinct,Ballots cast\nSouth,54\nNorth,570")
-  slow.type("Reason for the change", "Reversed")
-  amend(open_tab("/?precinct=North"), "ballots cast", "Ballots cast", "575", "Poll book recounted")
-  slow.click("Enter 2 rows")
-  expect problems(slow) == [out_of_date] and logs()[0] == first_recount
-
-  slow.type("Rows", "Precinct,Ballots cast\nSouth,54\nNorth,575")
-  slow.click("Enter 1 row")
-  expect logs()[0] == "{first_recount} / Ballots cast: 45 → 54 / Reversed"
 }

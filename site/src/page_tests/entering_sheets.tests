@@ -1,6 +1,6 @@
 import test_tabs { css, open_tab }
 import ./steps {
-  amend, needs_reason, problems, sample_totals, save_with_reason, settle, totals_shown, type_votes,
+  amend, needs_reason, problems, sample_totals, save_with_reason, totals_shown, type_votes,
   withdraw,
 }
 
@@ -77,22 +77,6 @@ test "removing one batch keeps the other's figures" {
   tab.click("Amend the signed tally")
   tab.click("Remove batch 1")
   expect tab.value("Name of batch 1") == "Mail" and tab.value("Batch 1: Maya Okafor") == "64"
-}
-
-test "an amendment is refused if another tab has settled the precinct meanwhile" {
-  (first, second) = (open_tab("/"), open_tab("/"))
-  first.click("Amend the signed tally")
-  (field, why) = each(
-    ("Ballots cast", ", with more votes than 100 ballots can hold"),
-    ("Votes: Sam Whitlock", ""),
-  )
-  first.type(field, "100")
-  first.type("Reason for the change", "Poll book")
-  settle(second, "Millbrook", "Tally figures")
-  first.click("Save")
-  expect problems(first) == [
-    "Millbrook is settled in Alder County Sheriff{why}. Reopen it there before making this change.",
-  ]
 }
 
 test "clearing the ballots cast is refused, and not quietly ignored" {

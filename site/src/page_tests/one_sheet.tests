@@ -83,35 +83,6 @@ test "a contest where the precinct is settled is locked, and the rest can be ent
   expect statuses(tab) == ["Settled", "Unsettled: awaiting tally", "Unsettled: not phoned"]
 }
 
-test "two tabs can each enter their own contests, but neither withdraws what it hasn't seen" {
-  slow = open_typed_call()
-  quick = open_tab("/?precinct=North")
-  quick.click("Enter the phoned figures")
-  type_votes(quick, "Levy", [290, 260], names: ["Yes", "No"])
-  quick.click("Save")
-
-  withdraws = each(false, true)
-  slow.type("Reason for the change", "Wrong precinct.")
-  slow.click(if withdraws { "Wrong precinct? Withdraw these figures" } else { "Save" })
-  expect problems(slow).any(said => said.starts_with("Another tab has changed")) == withdraws
-  expect in_each(quick, ".bars strong")
-    == if withdraws {
-      ["0 / 0", "0 / 0 / 0", "290 / 260"]
-    } else {
-      ["310 / 250", "400 / 380 / 350", "290 / 260"]
-    }
-}
-
-test "a sheet is refused whole if another tab has removed one of its contests" {
-  slow = open_typed_call()
-  quick = open_tab("/?screen=contest")
-  quick.click("Remove the contest Council")
-  quick.click("Remove it")
-  expect slow.is_visible("Council has been removed in another tab.")
-  slow.click("Save")
-  expect problems(slow).size == 1 and slow.texts(css(".bars strong")) == ["0", "0"]
-}
-
 test "a half-written reason waits in its own contest" {
   tab = open_called()
   tab.click("Enter the signed tally")

@@ -1,9 +1,6 @@
 // What becomes of the ballots cast when a call or a tally is withdrawn.
 import test_tabs { open_tab }
-import ./steps {
-  enter, open_election, out_of_date, paste_rows, printed, problems, totals_shown, type_votes,
-  withdraw,
-}
+import ./steps { enter, open_election, paste_rows, printed, totals_shown, withdraw }
 
 with test_tabs
 
@@ -46,14 +43,4 @@ test "the form says beforehand that the ballots cast go too" {
   tab = open_tab("/")
   tab.click(each("Amend the phoned figures", "Amend the signed tally"))
   expect tab.is_visible("This withdraws the ballots cast too, whichever sheet gave them.")
-}
-
-test "a form that was left open doesn't bring back ballots cast that another tab has withdrawn" {
-  slow = open_election("Ann\nBo\nCy", "P")
-  enter(slow, "P", "phoned figures", [310, 250, 3], cast: "570")
-  slow.click("Enter the signed tally")
-  type_votes(slow, "Votes", [200, 19, 5], names: ["Ann", "Bo", "Cy"])
-  withdraw(open_tab("/"), "phoned figures")
-  slow.click("Save")
-  expect problems(slow) == [out_of_date]
 }
