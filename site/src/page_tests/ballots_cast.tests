@@ -1,7 +1,7 @@
-// Amending the ballots cast of a precinct that's settled in some or all of its contests.
+// A precinct's one number of ballots cast, and amending it whether or not the precinct is settled.
 import test_tabs { css, open_tab }
 import ./steps {
-  amend, needs_reason, paste_rows, problems, reopen, restore_from_backup, save_with_reason,
+  amend, needs_reason, paste_rows, problems, reopen, restore_from_backup, save_with_reason, settle,
   switch_to, withdraw,
 }
 import ./three_contest_steps {
@@ -117,4 +117,29 @@ test "an import amends them, and may repeat the settled votes but not change the
   expect in_each(open_tab("/?screen=totals"), "tbody tr:nth-child(2) .badge")
     == ["Settled", "", "Settled"]
   expect totals() == ["330 / 269", "400 / 380 / 350", "315 / 275"]
+}
+
+test "amended ballots cast are printed in every contest, and limit each of them" {
+  set_time_limit(120s)
+  tab = open_tallied()
+  amend(tab, "phoned figures", "Ballots cast", "555", "Poll book recounted")
+  expect logs() == List.filled(3, Text("Ballots cast: 570 → 555 / Poll book recounted"))
+  expect north_statuses()
+    == ["Unsettled: over ballots", "Unsettled: over ballots", "Unsettled: not phoned"]
+
+  tab.click("Tally figures")
+  expect tab.is_disabled("Settle North")
+  for title in ["Council", "Levy"] {
+    switch_to(tab, title)
+    settle(tab, "North", "Tally figures")
+  }
+
+  expect north_statuses() == ["Unsettled: over ballots", "Settled", "Settled"]
+}
+
+test "clearing the ballots cast is refused, and not quietly ignored" {
+  tab = open_tab("/")
+  amend(tab, "signed tally", "Ballots cast", "", "That was another precinct's poll book.")
+  expect problems(tab)
+    == ["The ballots cast are already in as 693. They can be amended, but not left blank."]
 }

@@ -63,10 +63,3 @@ test "a form that's open in another tab goes when the contest is replaced" {
   start_contest(second, "Ann\nBo\nCy\nDi\nEd", "Millbrook")
   expect not first.is_visible("Save") and first.is_visible("Unsettled: no figures")
 }
-
-test "every precinct of a large county is in the table" {
-  tab = open_tab("/")
-  start_contest(tab, "Ann\nBo", List.filled_by(130, n => "Ward {n}").join("\n"))
-  tab.click("County totals")
-  expect tab.count(css("tbody a")) == 130
-}

@@ -1,7 +1,10 @@
+// Settling and reopening a precinct, and what waits half written meanwhile.
 import test_tabs { css, open_tab }
 import ./steps {
-  amend, fill_every_row, needs_reason, problems, sample_totals, settle, totals_shown,
+  amend, fill_every_row, needs_reason, problems, restore_from_backup, sample_totals, settle,
+  switch_to, totals_shown, type_votes, withdraw,
 }
+import ./three_contest_steps { logs, north_statuses, open_called, open_tallied }
 
 with test_tabs
 
@@ -195,4 +198,45 @@ test "a reason quotes the findings for just as long as the checks give them" {
   tab.click("Open {name}")
   expect tab.value("Reason") == if outlasts { written } else { "Called the judge." }
   expect tab.is_visible("Add the findings to the reason") == not outlasts
+}
+
+test "settling in one contest locks its sheets and the ballots that it needs, and leaves the others open" {
+  set_time_limit(120s)
+  tab = open_tallied()
+  settle(tab, "North", "Tally figures", "Agrees.")
+  expect north_statuses() == ["Settled", "Unsettled: differs", "Unsettled: not phoned"]
+
+  switch_to(tab, "Council")
+  locked = "North is settled in Sheriff. Reopen it there before making this change."
+  amend(tab, "phoned figures", "Ballots cast", "555", "Poll book recounted")
+  expect problems(tab) == [
+    "North is settled in Sheriff, with more votes than 555 ballots can hold. Reopen it there before making this change.",
+  ]
+  tab.click("Cancel")
+  withdraw(tab, "phoned figures")
+  expect problems(tab) == [locked]
+  tab.click("Cancel")
+
+  amend(tab, "phoned figures", "Council: Di", "308", "Misheard.")
+  expect logs() == ["Agrees.", "Di: 380 → 308 / Misheard.", ""]
+  expect tab.is_visible("Ed leads Di by 42 for a seat")
+
+  // A backup brings all of that back.
+  restore_from_backup(tab)
+  expect logs() == ["Agrees.", "Di: 380 → 308 / Misheard.", ""]
+  expect north_statuses() == ["Settled", "Unsettled: agrees", "Unsettled: not phoned"]
+}
+
+test "a half-written reason waits in its own contest" {
+  tab = open_called()
+  tab.click("Enter the signed tally")
+  type_votes(tab, "Sheriff", [310, 250], names: ["Ann", "Bo"])
+  type_votes(tab, "Levy", [290, 260], names: ["Yes", "No"])
+  tab.click("Save")
+  tab.type("Reason", "The judge says")
+  tab.click("Corrected figures")
+  switch_to(tab, "Levy")
+  expect tab.value("Reason") == "" and not tab.is_checked("Corrected figures")
+  switch_to(tab, "Sheriff")
+  expect tab.value("Reason") == "The judge says"
 }

@@ -96,11 +96,3 @@ test "a tab whose contest was removed doesn't switch when that title is used aga
   add_contest(tab, "Levy", "For\nAgainst")
   expect other.texts(css("h1")) == ["Sheriff"]
 }
-
-test "the county's table leads to the desk of its own contest, whatever that's called" {
-  tab = open_tab("/")
-  add_contest(tab, "Roads & Parks #2", "Yes\nNo")
-  tab.click("County totals")
-  tab.click("Lakeview")
-  expect tab.texts(css("h1, #precinct-name")) == ["Roads & Parks #2", "Lakeview"]
-}

@@ -1,6 +1,9 @@
-// What becomes of the ballots cast when a call or a tally is withdrawn.
-import test_tabs { open_tab }
-import ./steps { enter, open_election, paste_rows, printed, totals_shown, withdraw }
+// Withdrawing a call or a tally, which takes the ballots cast with it.
+import test_tabs { css, open_tab }
+import ./steps {
+  enter, open_election, paste_rows, printed, settle, switch_to, totals_shown, withdraw,
+}
+import ./three_contest_steps { in_each, logs, north_statuses, open_tallied, totals }
 
 with test_tabs
 
@@ -43,4 +46,34 @@ test "the form says beforehand that the ballots cast go too" {
   tab = open_tab("/")
   tab.click(each("Amend the phoned figures", "Amend the signed tally"))
   expect tab.is_visible("This withdraws the ballots cast too, whichever sheet gave them.")
+}
+
+test "figures can be withdrawn, and the precinct stays open as its rank changes" {
+  tab = open_tab("/")
+  withdraw(tab, "signed tally", "This was another precinct's sheet.")
+  expect tab.texts(css("#precinct-name")) == ["Millbrook"]
+  expect tab.is_visible("Unsettled: awaiting tally")
+}
+
+test "a withdrawn call takes the ballots cast from every contest, until they're entered once" {
+  set_time_limit(120s)
+  tab = open_tallied()
+  withdraw(tab, "phoned figures")
+  expect totals() == ["330 / 269", "400 / 308 / 350", "315 / 275"]
+  expect logs()
+    .all(log => log.ends_with("Ballots cast: 570 → withdrawn / This was another precinct's."))
+  expect logs()[1].starts_with("Cy: 400 → withdrawn / Di: 380 → withdrawn / Ed: 350 → withdrawn")
+  expect in_each(tab, ".panel > p")
+    == List.filled(3, Text("A precinct can't be settled until its ballots cast are entered."))
+
+  tab.click(each("Enter the phoned figures", "Amend the signed tally"))
+  tab.type("Ballots cast", "570")
+  tab.click("Save")
+  expect logs().all(log => log.ends_with("Ballots cast: 570"))
+  for title in ["Sheriff", "Council", "Levy"] {
+    switch_to(tab, title)
+    settle(tab, "North", "Tally figures")
+  }
+
+  expect north_statuses() == ["Settled", "Settled", "Settled"]
 }
