@@ -1,3 +1,4 @@
+// The Desk's list of precincts, and what it shows of each one's figures.
 import test_tabs { css, open_tab }
 
 with test_tabs

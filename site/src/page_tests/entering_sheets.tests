@@ -26,16 +26,6 @@ test "a tally that arrives is diagnosed and ranked, and changes no count" {
   expect totals_shown(tab) == sample_totals
 }
 
-test "a batch that no subtotal confirms is only called possible" {
-  tab = open_tab("/?precinct=North+Ridge")
-  tab.click("Enter the signed tally")
-  type_votes(tab, "Votes", [110, 125, 18, 4])
-  tab.click("Save")
-  expect tab.texts(css(".check-possible .detail")) == [
-    "The 50 extra in the phoned figures split as the precinct does, but no batch subtotal confirms it.",
-  ]
-}
-
 test "a blank or mistyped figure is never saved" {
   tab = open_tab("/?precinct=North+Ridge")
   tab.click("Enter the signed tally")
@@ -65,13 +55,6 @@ test "amending takes a reason, and clears a choice that was made before it" {
   save_with_reason(tab, "The slip says 343.")
   expect totals_shown(tab) == ["2,993", "2,932", "525", "124"]
   expect not tab.is_checked("Phoned figures")
-}
-
-test "removing one batch keeps the other's figures" {
-  tab = open_tab("/?precinct=Riverside")
-  tab.click("Amend the signed tally")
-  tab.click("Remove batch 1")
-  expect tab.value("Name of batch 1") == "Mail" and tab.value("Batch 1: Maya Okafor") == "64"
 }
 
 test "whatever a field held when its form was saved, it holds when the form is opened again" {

@@ -1,4 +1,5 @@
-// A row keeps its votes whatever it's called, so its name decides who has won them.
+// Renaming a candidate. A row keeps its votes whatever it's called, so its name decides who has
+// won them.
 import test_tabs { BrowserTab, css, open_tab }
 import ./steps { enter, needs_reason, open_election, printed, problems, rename, settle, withdraw }
 
@@ -62,4 +63,18 @@ test "votes count even if they're withdrawn, or arrive in another tab while a na
   withdraw(other, "phoned figures")
   tab.click("Rename Ann")
   expect problems(tab) == [needs_reason] and tab.is_visible("Reason for renaming Ann")
+}
+
+test "renaming a candidate doesn't reword the entries that were made before it" {
+  tab = open_tab("/?screen=contest")
+  rename(tab, 3, "Ruth Delgado", "Ruth Ortiz", reason: "As on the ballot")
+  rename(tab, 1, "Maya Okafor", "Maya Obi", reason: "As on the ballot")
+  tab.click("Desk")
+  settle(tab, "Millbrook", "Tally figures")
+
+  tab.click("Open Fire Station")
+  expect tab.texts(css(".history li > small"))[0] == "Ruth Delgado: 74 → 47"
+  tab.click("Correction log")
+  expect tab.texts(css(".log .change"))
+    == ["Ruth Delgado: 74 → 47", "Maya Obi: 342 → 289", "Tom Lindqvist: 289 → 342"]
 }

@@ -1,6 +1,7 @@
-// No claim can say that a form's own function runs only when staff submit it, so these tests do.
+// What's saved and when, and backups. No claim can say that a form's own function runs only when
+// staff submit it, so these tests do.
 import test_tabs { BrowserTab, css, open_tab, wait }
-import ./steps { paste_rows, settle, type_votes }
+import ./steps { open_file, paste_rows, problems, settle, totals_shown, type_votes }
 
 with test_tabs
 
@@ -86,4 +87,35 @@ test "reading every diagnosis and every screen saves nothing" {
     wait(1h)
     expect saved(tab) == before
   }
+}
+
+test "a backup carries the work to another browser, unless it breaks the rules" {
+  tab = open_tab("/")
+  settle(tab, "Millbrook", "Tally figures", "Read back.")
+  tab.click("Contest")
+  tab.click("Save a backup")
+  saved = tab.downloads()[0].text()
+
+  other = open_tab("/?screen=contest", browser: "laptop")
+  for at, damaged in ["", saved.replace(":693", ":600"), saved.replace("Lakeview", "Millbrook")] {
+    open_file(other, "{at}.json", damaged.bytes)
+    expect problems(other) == ["That file isn't a backup from this page, or it has been damaged."]
+  }
+
+  open_file(other, "good.json", saved.bytes)
+  expect totals_shown(other) == ["2,985", "2,939", "525", "124"]
+  other.click("Correction log")
+  expect other.texts(css(".log .reason")).last() == "Read back."
+
+  // What was opened is real work, so it isn't replaced without a question.
+  other.click("Contest")
+  other.click("Start the sample afresh")
+  expect other.is_visible("Replace it")
+}
+
+test "staff are told if what the browser saved can't be read" {
+  tab = open_tab("/")
+  tab.store(:unsent, "contest", "nonsense")
+  tab.reload()
+  expect problems(tab)[0].starts_with("The election saved in this browser can't be read")
 }

@@ -1,5 +1,5 @@
-// What the page says when a call and a tally differ by a batch.
-import test_tabs { BrowserTab, css }
+// A tally's subtotals: what they say of a batch counted twice, and how a change to them is logged.
+import test_tabs { BrowserTab, css, open_tab }
 import ../precinct { Batch }
 import ./steps {
   enter, needs_reason, open_election, printed, problems, reopen, save_with_reason, settle,
@@ -167,4 +167,11 @@ test "an earlier settlement's entry stays as it was when the subtotals change" {
   expect printed(tab)[..3]
     == ["Settled on the phoned figures", "Reopened", "Amended the batch subtotals"]
   expect tab.texts(css(".log .finding"))[0] == "Possibly a batch counted twice"
+}
+
+test "removing one batch keeps the other's figures" {
+  tab = open_tab("/?precinct=Riverside")
+  tab.click("Amend the signed tally")
+  tab.click("Remove batch 1")
+  expect tab.value("Name of batch 1") == "Mail" and tab.value("Batch 1: Maya Okafor") == "64"
 }

@@ -1,7 +1,7 @@
-// What the list and the log call a batch that may not have been counted twice.
-import test_tabs { css }
+// What the Desk and the log call a batch that may not have been counted twice.
+import test_tabs { css, open_tab }
 import ../precinct { Batch }
-import ./steps { earlier_backup, enter, open_backup, open_election, printed, settle }
+import ./steps { earlier_backup, enter, open_backup, open_election, printed, settle, type_votes }
 
 with test_tabs
 
@@ -43,4 +43,14 @@ test "a settlement in an earlier backup is worded the same way" {
   expect printed(tab)[4..] == ["Settled on the signed tally", "Ann: 300 → 306", "Bo: 250 → 254"]
   expect tab.texts(css(".log .finding")) == [possibly]
   expect tab.texts(css(".log .reason"))[1] == "Ten provisional ballots were counted after the call"
+}
+
+test "a batch that no subtotal confirms is only called possible" {
+  tab = open_tab("/?precinct=North+Ridge")
+  tab.click("Enter the signed tally")
+  type_votes(tab, "Votes", [110, 125, 18, 4])
+  tab.click("Save")
+  expect tab.texts(css(".check-possible .detail")) == [
+    "The 50 extra in the phoned figures split as the precinct does, but no batch subtotal confirms it.",
+  ]
 }

@@ -1,7 +1,8 @@
-// Adding, removing and switching contests.
+// Adding, removing and switching contests, and adding and removing their precincts.
 import test_tabs { BrowserTab, css, open_tab }
 import ./steps {
-  add_contest, enter, open_election, problems, start_contest, switch_to, totals_shown, type_votes,
+  add_contest, add_precinct, enter, open_election, problems, rename, sample_totals, start_contest,
+  switch_to, totals_shown, type_votes,
 }
 
 with test_tabs
@@ -95,4 +96,28 @@ test "a tab whose contest was removed doesn't switch when that title is used aga
   tab.click("Remove it")
   add_contest(tab, "Levy", "For\nAgainst")
   expect other.texts(css("h1")) == ["Sheriff"]
+}
+
+test "changes to the lists of candidates and precincts are logged" {
+  tab = open_tab("/?screen=contest")
+  tab.type("Candidate 2", "maya okafor")
+  tab.click("Rename Tom Lindqvist")
+  expect problems(tab) == ["That name is already in the list."]
+  rename(tab, 2, "Tom Lindqvist", "Tom Lindquist", reason: "Spelling")
+
+  for name in ["Airport", "Zoo", " zoo "] { add_precinct(tab, name) }
+
+  expect problems(tab) == ["That name is already in the list."]
+  expect tab.count(css(".precincts button")) == 2
+  tab.click("Remove Zoo")
+
+  tab.click("Correction log")
+  expect tab.texts(css(".log .summary"))[3..] == [
+    "Renamed Tom Lindqvist to Tom Lindquist",
+    "Added to the contest",
+    "Added to the contest",
+    "Removed from the contest",
+  ]
+  expect tab.is_visible("These totals are provisional, with 10 of 13 precincts unsettled.")
+  expect tab.texts(css(".closing dd")) == sample_totals
 }
