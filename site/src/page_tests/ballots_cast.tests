@@ -1,8 +1,9 @@
 // A precinct's one number of ballots cast, and amending it whether or not the precinct is settled.
-import test_tabs { css, open_tab }
+import test_tabs { BrowserTab, css, open_tab }
 import ./steps {
-  amend, needs_reason, paste_rows, problems, reopen, restore_from_backup, save_with_reason, settle,
-  switch_to, withdraw,
+  add_contest, add_precinct, amend, needs_reason, open_election, paste_rows, printed,
+  printed_in_full, problems, reopen, restore_from_backup, save_with_reason, settle, switch_to,
+  withdraw,
 }
 import ./three_contest_steps {
   ballots_in_row, expect_still_settled, first_recount, in_each, logs, north_statuses,
@@ -142,4 +143,39 @@ test "clearing the ballots cast is refused, and not quietly ignored" {
   amend(tab, "signed tally", "Ballots cast", "", "That was another precinct's poll book.")
   expect problems(tab)
     == ["The ballots cast are already in as 693. They can be amended, but not left blank."]
+}
+
+fn open_with_south_ballots() -> BrowserTab {
+  tab = open_election()
+  paste_rows(tab, "Precinct,Ballots cast\nSouth,45")
+  tab.click("Enter 1 row")
+  tab
+}
+
+test "a precinct brings its ballots cast to a contest that it joins, as a first entry" {
+  tab = open_with_south_ballots()
+  add_contest(tab, "Levy", "Yes\nNo", precincts: "North")
+  add_precinct(tab, "south")
+  expect printed(tab) == ["Added to the contest"] and tab.texts(css(".log strong")) == ["South"]
+  expect printed_in_full(tab)
+    == ["Added to the contest", "Entered the ballots cast", "Ballots cast: 45"]
+
+  tab.click("Desk")
+  tab.click("Open South")
+  expect tab.texts(css("h1")) == ["Levy"]
+  expect tab.is_visible("45 ballots cast") and tab.is_visible("Unsettled: no figures")
+}
+
+test "a precinct that leaves its last contest loses its ballots cast and its spelling" {
+  tab = open_with_south_ballots()
+  tab.click("Open South")
+  expect tab.is_visible("Amend the ballots cast")
+  tab.click("Contest")
+  tab.click("Remove South")
+  add_precinct(tab, "SOUTH")
+
+  tab.click("Desk")
+  tab.click("Open SOUTH")
+  expect tab.texts(css("#precinct-name")) == ["SOUTH"] and tab.count(css(".poll-book")) == 0
+  expect not tab.is_visible("Amend the ballots cast")
 }

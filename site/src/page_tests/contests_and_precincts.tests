@@ -1,7 +1,7 @@
 // Adding, removing and switching contests, and adding and removing their precincts.
 import test_tabs { BrowserTab, css, open_tab }
 import ./steps {
-  add_contest, add_precinct, enter, open_election, problems, rename, sample_totals, start_contest,
+  add_contest, add_precinct, open_with_north_call, problems, rename, sample_totals, start_contest,
   switch_to, totals_shown, type_votes,
 }
 
@@ -9,8 +9,7 @@ with test_tabs
 
 // North calls while there's only Sheriff, and then Council and Levy are added.
 fn open_three() -> BrowserTab {
-  tab = open_election()
-  enter(tab, "North", "phoned figures", [310, 250], cast: "570")
+  tab = open_with_north_call()
   add_contest(tab, "Council", "Cy\nDi\nEd", precincts: "North", seats: 2)
   add_contest(tab, "Levy", "Yes\nNo")
   tab

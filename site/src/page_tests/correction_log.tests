@@ -1,8 +1,8 @@
 // What the correction log and a precinct's history say of each act.
 import test_tabs { css, open_tab }
 import ./steps {
-  amend, earlier_backup, enter, open_backup, open_election, paste_rows, printed, reopen,
-  save_with_reason, settle, totals_shown, type_votes, withdraw,
+  amend, earlier_backup, enter, open_backup, open_election, open_with_north_call, paste_rows,
+  printed, reopen, save_with_reason, settle, totals_shown, type_votes, withdraw,
 }
 
 with test_tabs
@@ -144,8 +144,7 @@ const first_tally: List<Text> = [
 ]
 
 test "a first tally is only entered, by form or by import" {
-  tab = open_election()
-  enter(tab, "North", "phoned figures", [310, 250], cast: "570")
+  tab = open_with_north_call()
   if each(false, true) {
     paste_rows(tab, "Precinct,Ballots cast,Ann,Bo\nNorth,575,310,250")
     tab.type("Reason for the change", "Poll book recounted")

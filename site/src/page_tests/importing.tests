@@ -1,7 +1,8 @@
 // The dialog that takes many rows at once. spreadsheet.tests has the rules for reading them.
 import test_tabs { BrowserTab, css, open_tab }
 import ./steps {
-  needs_reason, open_election, open_file, paste_rows, problems, sample_totals, totals_shown,
+  add_contest, needs_reason, open_desk, open_election, open_file, open_with_north_call, paste_rows,
+  printed, printed_in_full, problems, sample_totals, switch_to, totals_shown,
 }
 import ./three_contest_steps { north_statuses, north_tally, open_called, totals }
 
@@ -128,4 +129,41 @@ test "a quoted note within one line is passed over, and every row is entered" {
   tab.click("Enter 3 rows")
   expect tab.is_visible("The lead could change") and tab.is_visible("Ann leads Bo by 151")
   expect tab.texts(css(".worklist strong"))[0] == "East"
+}
+
+test "an import's reason goes on all of its entries in a contest that it amends, and in no other" {
+  tab = open_with_north_call()
+  add_contest(tab, "Levy", "Yes\nNo")
+  open_desk(tab, "Sheriff")
+  rows = "Precinct,Ann,Bo,Levy: Yes,Levy: No\nNorth,301,250,290,260\nSouth,20,19,25,15"
+  paste_rows(tab, rows, source: "Phoned in")
+  tab.type("Reason for the change", "Misheard")
+  tab.click("Enter 2 rows")
+
+  expect printed(tab) == ["Amended the phoned figures", "Ann: 310 → 301"]
+  expect printed_in_full(tab)[6..] == ["Entered the phoned figures", "Ann: 20", "Bo: 19"]
+  expect tab.texts(css(".log strong")) == ["North", "North", "South"]
+  expect tab.texts(css(".log .reason:not(:empty)")) == ["Misheard", "Misheard"]
+  expect tab.texts(css(".log tr:last-child .reason")) == ["Misheard"]
+
+  switch_to(tab, "Levy")
+  expect printed(tab).is_empty()
+  expect printed_in_full(tab).count(line => line == "Entered the phoned figures") == 2
+  expect tab.texts(css(".log .reason:not(:empty)")).is_empty()
+}
+
+test "an import that has nothing to enter says why" {
+  tab = open_with_north_call()
+  tab.click("Import figures")
+  tab.type("Rows", "Precinct,Ann,Bo\nNorth,310,250")
+  expect problems(tab) == ["Choose where these figures came from."]
+  expect tab.is_disabled("Enter 0 rows")
+
+  tab.type("Where they came from", "Phoned in")
+  expect problems(tab) == ["These rows have no new figures."]
+  expect tab.is_disabled("Enter 0 rows")
+
+  open_file(tab, "calls.csv", [80, 255, 254])
+  expect problems(tab) == ["That file couldn't be read. Save it as CSV in UTF-8."]
+  expect tab.is_disabled("Enter 0 rows")
 }

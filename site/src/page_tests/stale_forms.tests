@@ -2,8 +2,9 @@
 // refuse, so each has its own tests: a sheet's, then the recount's, then the import's.
 import test_tabs { BrowserTab, css, open_tab }
 import ./steps {
-  add_contest, amend, enter, open_election, out_of_date, paste_rows, printed, problems, rename,
-  save_with_reason, settle, switch_to, totals_shown, type_votes, withdraw,
+  add_contest, amend, enter, open_desk, open_election, open_with_north_call, out_of_date,
+  paste_rows, printed, problems, rename, save_with_reason, settle, totals_shown, type_votes,
+  withdraw,
 }
 import ./three_contest_steps {
   ballots_in_row, expect_still_settled, first_recount, in_each, logs, north_statuses,
@@ -101,12 +102,27 @@ test "a sheet is refused whole if another tab has removed one of its contests" {
   expect problems(slow).size == 1 and slow.texts(css(".bars strong")) == ["0", "0"]
 }
 
+test "a sheet is refused whole if another tab has taken its precinct out of one of its contests" {
+  slow = open_election()
+  add_contest(slow, "Levy", "Yes\nNo")
+  open_desk(slow, "Sheriff")
+  slow.click("Open South")
+  slow.click("Enter the phoned figures")
+  slow.type("Ballots cast", "45")
+  type_votes(slow, "Sheriff", [20, 19], names: ["Ann", "Bo"])
+  type_votes(slow, "Levy", [25, 15], names: ["Yes", "No"])
+
+  open_tab("/?screen=contest&contest=Levy").click("Remove South")
+  slow.click("Save")
+  expect problems(slow) == ["That precinct is no longer in the contest."]
+  expect open_tab("/?contest=Sheriff&precinct=South").is_visible("Unsettled: no figures")
+}
+
 // Adds Mayor, opens North's form from Sheriff's desk, and fills in all but Mayor's votes.
 fn open_with_mayor(source: Str, candidates: Str) -> BrowserTab {
   tab = open_election(precincts: "North")
   add_contest(tab, "Mayor", candidates)
-  switch_to(tab, "Sheriff")
-  tab.click("Desk")
+  open_desk(tab, "Sheriff")
   tab.click("Enter the {source}")
   tab.type("Ballots cast", "45")
   type_votes(tab, "Sheriff", [20, 19], names: ["Ann", "Bo"])
@@ -251,4 +267,24 @@ test "an import that was left open doesn't undo another tab's recount" {
   slow.type("Rows", "Precinct,Ballots cast\nSouth,54\nNorth,575")
   slow.click("Enter 1 row")
   expect logs()[0] == "{first_recount} / Ballots cast: 45 → 54 / Reversed"
+}
+
+test "nor does it undo a withdrawal of the ballots cast, or their first entry" {
+  slow = open_with_north_call()
+  paste_rows(slow, "Precinct,Ballots cast,Ann,Bo\nNorth,570,310,250\nSouth,45,20,19")
+  quick = open_tab("/?precinct=North")
+  if each(true, false) {
+    withdraw(quick, "phoned figures")
+  } else {
+    paste_rows(quick, "Precinct,Ballots cast\nSouth,54")
+    quick.click("Enter 1 row")
+    slow.type("Reason for the change", "From the poll book")
+  }
+
+  slow.click("Enter 2 rows")
+  expect problems(slow) == [out_of_date]
+  for name in ["North", "South"] {
+    quick.click("Open {name}")
+    expect quick.is_visible("Enter the signed tally")
+  }
 }

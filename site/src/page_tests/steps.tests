@@ -40,6 +40,13 @@ pub fn open_election(candidates: Str = "Ann\nBo", precincts: Str = "North\nSouth
   tab
 }
 
+// The same, once North has phoned in 310 for Ann and 250 for Bo, on 570 ballots.
+pub fn open_with_north_call() -> BrowserTab {
+  tab = open_election()
+  enter(tab, "North", "phoned figures", [310, 250], cast: "570")
+  tab
+}
+
 pub fn start_contest(
   tab: BrowserTab,
   candidates: Str,
@@ -75,6 +82,11 @@ fn create_contest(tab: BrowserTab, title: Str, candidates: Str, precincts: Str?,
 pub fn add_precinct(tab: BrowserTab, name: Str) {
   tab.type("New precinct", name)
   tab.click("Add")
+}
+
+pub fn open_desk(tab: BrowserTab, title: Str) {
+  switch_to(tab, title)
+  tab.click("Desk")
 }
 
 pub fn switch_to(tab: BrowserTab, title: Str) { tab.type("Open contest", title) }
@@ -131,6 +143,13 @@ pub fn withdraw(tab: BrowserTab, source: Str, reason: Str = "This was another pr
 // Turns to the default log, and returns each entry's action, followed by its changes.
 pub fn printed(tab: BrowserTab) -> List<Text> {
   tab.click("Correction log")
+  tab.texts(css(".log :is(.summary, .change)"))
+}
+
+// The same for the full log, which has the first entries too.
+pub fn printed_in_full(tab: BrowserTab) -> List<Text> {
+  tab.click("Correction log")
+  tab.click("Include the first entry of each call and tally")
   tab.texts(css(".log :is(.summary, .change)"))
 }
 

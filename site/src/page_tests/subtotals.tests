@@ -2,8 +2,8 @@
 import test_tabs { BrowserTab, css, open_tab }
 import ../precinct { Batch }
 import ./steps {
-  enter, needs_reason, open_election, printed, problems, reopen, save_with_reason, settle,
-  totals_shown, type_votes,
+  enter, needs_reason, open_election, open_with_north_call, printed, problems, reopen,
+  save_with_reason, settle, totals_shown, type_votes,
 }
 
 with test_tabs
@@ -154,6 +154,24 @@ test "so is one that's changed, renamed or removed, with its figures before and 
     "Subtotal “Mail” changed · Ann: 30 → 31 · Bo: 40, unchanged · Cy: 2, unchanged",
     "Subtotal “In person” renamed “At the polls” · Ann: 200, unchanged · Bo: 180, unchanged · Cy: 10, unchanged",
     "Subtotal “Mail” withdrawn · Ann: 31 → withdrawn · Bo: 40 → withdrawn · Cy: 2 → withdrawn",
+  ]
+}
+
+test "one that gets both a new name and new figures is withdrawn and added" {
+  tab = open_with_north_call()
+  enter(tab, "North", "signed tally", [310, 250], batches: [Batch { name: "", votes: [30, 40] }])
+  tab.click("Amend the signed tally")
+  tab.type("Name of batch 1", "Mail")
+  tab.type("Batch 1: Ann", "31")
+  save_with_reason(tab, "Misread")
+  expect printed(tab) == [
+    "Amended the batch subtotals",
+    "Subtotal “Batch 1” withdrawn",
+    "Ann: 30 → withdrawn",
+    "Bo: 40 → withdrawn",
+    "Subtotal “Mail” added",
+    "Ann: 31",
+    "Bo: 40",
   ]
 }
 

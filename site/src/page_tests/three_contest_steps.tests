@@ -2,15 +2,15 @@
 // council. Each `open_` step goes on from the one above it, and ends on Sheriff's desk.
 import test_tabs { BrowserTab, css, open_tab }
 import ./steps {
-  add_contest, open_election, paste_rows, save_with_reason, settle, switch_to, type_votes,
+  add_contest, open_desk, open_election, paste_rows, save_with_reason, settle, switch_to,
+  type_votes,
 }
 
 pub fn open_three_contests() -> BrowserTab {
   tab = open_election()
   add_contest(tab, "Council", "Cy\nDi\nEd", precincts: "North", seats: 2)
   add_contest(tab, "Levy", "Yes\nNo")
-  switch_to(tab, "Sheriff")
-  tab.click("Desk")
+  open_desk(tab, "Sheriff")
   tab
 }
 

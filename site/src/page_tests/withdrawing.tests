@@ -1,7 +1,8 @@
 // Withdrawing a call or a tally, which takes the ballots cast with it.
 import test_tabs { css, open_tab }
 import ./steps {
-  enter, open_election, paste_rows, printed, settle, switch_to, totals_shown, withdraw,
+  add_contest, enter, open_election, open_with_north_call, paste_rows, printed, settle, switch_to,
+  totals_shown, withdraw,
 }
 import ./three_contest_steps { in_each, logs, north_statuses, open_tallied, totals }
 
@@ -76,4 +77,25 @@ test "a withdrawn call takes the ballots cast from every contest, until they're 
   }
 
   expect north_statuses() == ["Settled", "Settled", "Settled"]
+}
+
+test "a call can be withdrawn from a contest that has only its ballots cast" {
+  tab = open_with_north_call()
+  add_contest(tab, "Levy", "Yes\nNo")
+  tab.click("Desk")
+  tab.click("Open North")
+  tab.click("Enter the phoned figures")
+  tab.type("Reason for the change", "Another precinct's")
+  tab.click("Wrong precinct? Withdraw these figures")
+  expect printed(tab) == ["Amended the ballots cast", "Ballots cast: 570 → withdrawn"]
+  expect tab.texts(css(".log .reason")) == ["Another precinct's"]
+
+  switch_to(tab, "Sheriff")
+  expect printed(tab) == [
+    "Amended the phoned figures",
+    "Ann: 310 → withdrawn",
+    "Bo: 250 → withdrawn",
+    "Ballots cast: 570 → withdrawn",
+  ]
+  expect tab.texts(css(".log .reason")) == ["Another precinct's"]
 }
