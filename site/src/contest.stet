@@ -4,7 +4,7 @@ import json { Json }
 import unicode
 import ./ballots { votes_in }
 import ./log { Entry, Stamp }
-import ./precinct { Choice, Figures, Precinct, Sheet }
+import ./precinct { Choice, Figures, Precinct, Sheet, Update }
 import ./refusal { Refusal }
 
 pub type Contest {
@@ -107,22 +107,22 @@ fn Contest.place_of(self, name: Str) -> Size {
   @precincts.find_where(p => p.name == name) else fail Refusal.unknown_precinct
 }
 
-// Records what staff copied from a call or a tally sheet.
-pub fn Contest.enter(edit self, name: Str, sheet: Sheet, stamp: Stamp) {
+// Records a sheet, a withdrawal or the ballots cast alone.
+pub fn Contest.enter(edit self, name: Str, update: Update<Sheet>, stamp: Stamp) {
   claim if fails { identical(self, old self) }
   claim @precincts.size == old @precincts.size
   claim succeeds == any was in old @precincts {
-    now = was.figures.after(sheet)
+    now = was.figures.after(update)
     was.name == name
       and (was.choice is none or keeps_settlement(was, now, old @seats))
       and now.has_rows(old @candidates.size)
       and (keeps_counts(was.figures, now) or not stamp.reason.is_blank())
   }
 
-  // The sheet goes into that precinct alone, and into the log unless it says nothing new.
+  // The update goes into that precinct alone, and into the log unless it says nothing new.
   claim every at, was in old @precincts {
     if succeeds and was.name == name {
-      now = was.figures.after(sheet)
+      now = was.figures.after(update)
       entry = Entry { stamp, subject: name, event: event_for(was.figures, now) }
       @precincts == (old @precincts).with_item_at(at, Precinct { ..was, figures: now })
         and if now == was.figures { @log == old @log } else { @log == old @log + [entry] }
@@ -134,14 +134,15 @@ pub fn Contest.enter(edit self, name: Str, sheet: Sheet, stamp: Stamp) {
     if stamp.reason.is_blank() { keeps_counts(was.figures, @precincts[at].figures) }
   }
 
-  // A tally that arrives never moves the count away from the phoned figures.
+  // Only a change to the call moves the count away from the phoned figures, and a tally never does.
+  spec is_about_call = update is :sheet(:phoned, _, _) | :withdrawal(:phoned)
   claim every at, was in old @precincts {
-    if sheet.source == :tally and was.figures.phoned is not none {
+    if not is_about_call and was.figures.phoned is not none {
       @precincts[at].counted() == was.counted()
     }
   }
 
-  claim if sheet.votes is not none and @log != old @log { @has_had_votes() }
+  claim if update is :sheet(_, _, _) and @log != old @log { @has_had_votes() }
 
   // Ballots cast that are entered now can always be settled against.
   claim every at, was in old @precincts {
@@ -152,13 +153,13 @@ pub fn Contest.enter(edit self, name: Str, sheet: Sheet, stamp: Stamp) {
   }
 
   place = @place_of(name)
-  if @precincts[place].obstacle_to(sheet, @seats) is some(obstacle) { fail obstacle }
+  if @precincts[place].obstacle_to(update, @seats) is some(obstacle) { fail obstacle }
   before = @precincts[place].figures
-  after = before.after(sheet)
+  after = before.after(update)
   if not after.has_rows(@candidates.size) { fail Refusal.wrong_rows }
   if after == before { return }
 
-  is_amendment = before.is_amended_by(sheet)
+  is_amendment = before.is_amended_by(update)
   if is_amendment and stamp.reason.is_blank() { fail Refusal.needs_reason }
   event: log.Event = if is_amendment { :amended(before, after) } else { :entered(before, after) }
   @log.push(Entry { stamp, subject: name, event })

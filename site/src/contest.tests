@@ -1,5 +1,5 @@
 import ./ballots { Count, Votes }
-import ./fixtures { because, report }
+import ./fixtures { because, report, sheet }
 
 fn mill(phoned: Votes?, tally: Votes?, cast: Count?) -> Contest {
   var race = Contest("Mayor", ["Ann", "Bo"], 1, ["Mill"])
@@ -29,18 +29,18 @@ test "settling takes the tally, the ballots cast and a reason" {
 
 test "a settled precinct's votes, and the ballots that they need, are locked until it's reopened" {
   var race = mill([61, 30], [16, 30], 100)
-  fewer_ballots = Sheet { source: :tally, votes: [16, 30], ballots_cast: 10 }
+  fewer_ballots = sheet(:tally, [16, 30], cast: 10)
   expect race.reopen("Mill", because("Again")) fails Refusal.not_settled
   race.settle("Mill", :tally, because("Reversed"))
   expect race.settle("Mill", :phoned, because("Twice")) fails Refusal.already_settled
   expect race.enter("Mill", fewer_ballots, because("Poll book")) fails Refusal.over_ballots
-  for sheet in [
-    Sheet { ..fewer_ballots, votes: [17, 30], ballots_cast: 101 },
-    Sheet { ..fewer_ballots, batches: [precinct.Batch { name: "Mail", votes: [1, 2] }] },
-    Sheet { source: :phoned, votes: [16, 30] },
-    Sheet { source: :phoned, votes: none },
+  for update in [
+    sheet(:tally, [17, 30], cast: 101),
+    sheet(:tally, [16, 30], cast: 10, batches: [precinct.Batch { name: "Mail", votes: [1, 2] }]),
+    sheet(:phoned, [16, 30]),
+    :withdrawal(:phoned),
   ] {
-    expect race.enter("Mill", sheet, because("Misread")) fails Refusal.already_settled
+    expect race.enter("Mill", update, because("Misread")) fails Refusal.already_settled
   }
 
   expect race.reopen("Mill", because("")) fails Refusal.needs_reason
@@ -59,8 +59,8 @@ test "a settled precinct's ballots cast can fall as far as the settled figures a
   var race = Contest("Council", ["Ann", "Bo", "Cy"], 2, ["Mill"])
   report(edit race, "Mill", [90, 80, 7], [90, 8, 70], 100)
   race.settle("Mill", :corrected(votes.map(count => count)), because("Recount"))
-  fewest = Sheet { source: :tally, votes: [90, 8, 70], ballots_cast: least }
-  too_few = Sheet { ..fewest, ballots_cast: least - 1 }
+  fewest = sheet(:tally, [90, 8, 70], cast: least)
+  too_few = sheet(:tally, [90, 8, 70], cast: least - 1)
   expect race.enter("Mill", too_few, because("Poll book")) fails Refusal.over_ballots
   expect race.enter("Mill", fewest, because(" ")) fails Refusal.needs_reason
   race.enter("Mill", fewest, because("Poll book"))
@@ -69,7 +69,7 @@ test "a settled precinct's ballots cast can fall as far as the settled figures a
 
 test "entering the same sheet twice logs it once" {
   var race = mill([6, 3], none, 10)
-  race.enter("Mill", Sheet { source: :phoned, votes: [6, 3] }, because(""))
+  race.enter("Mill", sheet(:phoned, [6, 3]), because(""))
   expect race.log.size == 1
 }
 
@@ -124,15 +124,12 @@ test "a renaming is refused just when it lacks a reason or takes a rival's name"
           because(if has_reason { "Spelling" } else { " " }),
         ) catch _ {}
       }
-      :ballots_alone => {
-        votes = copy race.precincts[0].figures.phoned
-        race.enter("Mill", Sheet { source: :phoned, votes, ballots_cast: 9 }, because(""))
-      }
+      :ballots_alone => race.enter("Mill", :ballots(9), because(""))
       :call => {
-        race.enter("Mill", Sheet { source: :phoned, votes: [2, 1] }, because(""))
+        race.enter("Mill", sheet(:phoned, [2, 1]), because(""))
         has_votes = true
       }
-      :withdraw => race.enter("Mill", Sheet { source: :phoned, votes: none }, because("Wrong"))
+      :withdraw => race.enter("Mill", :withdrawal(:phoned), because("Wrong"))
     }
 
     expect race.candidates == names.map(name => name.text)

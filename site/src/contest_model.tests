@@ -5,9 +5,9 @@ import ./ballots { Count, Votes }
 import ./checks
 import ./contest { Contest }
 import ./election { Election }
-import ./fixtures { because, changes_in }
+import ./fixtures { because, changes_in, sheet }
 import ./narration
-import ./precinct { Choice, Sheet, Source }
+import ./precinct { Choice, Source }
 import ./ranking
 import ./spreadsheet
 import ./verdict
@@ -17,9 +17,9 @@ type Few = Int where 0 <= it <= 4
 type Cast = Int where 3 <= it <= 9
 
 type Act =
-  | call([Few; 3]?)
+  | call([Few; 3])
   | sign([Few; 3], Cast)
-  | withdraw_tally
+  | withdraw(Source)
   | take_call
   | take_tally
   | correct([Few; 3])
@@ -56,10 +56,10 @@ fn Model.act(edit self, act: Act, seats: Size) {
   }
 
   match act {
-    :call(some(counts)) => @phoned = votes_of(counts)
-    :call(none) => if @phoned is not none { (@phoned, @cast) = (none, none) }
+    :call(counts) => @phoned = votes_of(counts)
     :sign(counts, cast) => (@tally, @cast) = (votes_of(counts), cast)
-    :withdraw_tally => if @tally is not none { (@tally, @cast) = (none, none) }
+    :withdraw(:phoned) => (@phoned, @cast) = (none, none)
+    :withdraw(:tally) => (@tally, @cast) = (none, none)
     :take_call => @settle(copy @phoned, seats)
     :take_tally => @settle(copy @tally, seats)
     :correct(counts) => @settle(votes_of(counts), seats)
@@ -70,11 +70,9 @@ fn Model.act(edit self, act: Act, seats: Size) {
 fn play(edit race: Contest, name: Str, act: Act) {
   stamp = because("Checked")
   match act {
-    :call(counts) =>
-      race.enter(name, Sheet { source: :phoned, votes: counts.map(it => votes_of(it)) }, stamp)
-    :sign(counts, cast) =>
-      race.enter(name, Sheet { source: :tally, votes: votes_of(counts), ballots_cast: cast }, stamp)
-    :withdraw_tally => race.enter(name, Sheet { source: :tally, votes: none }, stamp)
+    :call(counts) => race.enter(name, sheet(:phoned, votes_of(counts)), stamp)
+    :sign(counts, cast) => race.enter(name, sheet(:tally, votes_of(counts), cast), stamp)
+    :withdraw(source) => race.enter(name, :withdrawal(source), stamp)
     :take_call => race.settle(name, :phoned, stamp)
     :take_tally => race.settle(name, :tally, stamp)
     :correct(counts) => race.settle(name, Choice.corrected(votes_of(counts)), stamp)
@@ -169,26 +167,24 @@ test "ballots cast go with any sheet, and the default log prints them going and 
   papers: Papers,
 ) {
   var race = Contest("Council", ["Ann", "Bo", "Cy"], 1, ["mill"])
-  var sheets = Set<Source>(), has_ballots = false, were_withdrawn = false
+  var has_ballots = false, were_withdrawn = false
   for paper in papers {
     had_ballots = has_ballots
     printed_before = narration.corrections(race.log).size
     match paper {
       :votes(source, gives_ballots) => {
         ballots_cast: Count? = if gives_ballots { 9 } else { none }
-        race.enter("mill", Sheet { source, votes: [3, 2, 1], ballots_cast }, because(""))
-        _ = sheets.add(source)
+        race.enter("mill", sheet(source, [3, 2, 1], ballots_cast), because(""))
         has_ballots = has_ballots or gives_ballots
       }
       :ballots_alone(source) => {
-        votes = copy race.precincts[0].figures.votes(source)
-        race.enter("mill", Sheet { source, votes, ballots_cast: 9 }, because(""))
+        repeated = race.precincts[0].figures.votes(source).map(votes => sheet(source, votes, 9))
+        race.enter("mill", repeated else :ballots(9), because(""))
         has_ballots = true
       }
       :withdrawal(source) => {
-        race.enter("mill", Sheet { source, votes: none }, because("Wrong precinct"))
-        if sheets.has(source) { has_ballots = false }
-        _ = sheets.swap_remove(source)
+        race.enter("mill", :withdrawal(source), because("Wrong precinct"))
+        has_ballots = false
       }
     }
 

@@ -6,7 +6,7 @@ import ./agreement
 import ./ballots { Count }
 import ./contest { Contest }
 import ./log { Entry, Stamp }
-import ./precinct { Choice, Figures, Precinct, Sheet }
+import ./precinct { Choice, Figures, Precinct }
 import ./refusal { Refusal }
 import ./setup
 import ./submission { Submission }
@@ -183,7 +183,7 @@ pub fn Election.share_ballots(self, edit race: Contest, name: Str, stamp: Stamp)
   }
 
   some(some(cast)) = @poll_book.get(name) else return
-  race.enter(name, Sheet { source: :phoned, votes: none, ballots_cast: cast }, stamp)
+  race.enter(name, :ballots(cast), stamp)
   if @contests.any(other => other.find(name) is not none and other.awaits_new_ballots(name)) {
     race.hold(name, stamp)
   }
@@ -325,7 +325,7 @@ pub fn Election.enter(edit self, submissions: [Submission], stamp: Stamp) {
       )
     }
 
-    poll_book[given.name] = given.ballots_after(known)
+    poll_book[given.name] = given.update.ballots_after(known)
   }
 
   self = Election { contests, poll_book }
@@ -334,11 +334,12 @@ pub fn Election.enter(edit self, submissions: [Submission], stamp: Stamp) {
 // The contest has its part and the ballots cast, or after a withdrawal, has neither.
 spec fn is_entered(given: Submission, race: Contest) -> Bool {
   every p in race.precincts {
-    if p.name == given.name and given.is_withdrawal {
-      p.figures.votes(given.source) is none and p.figures.ballots_cast is none
-    } else if p.name == given.name {
-      if given.parts.get(race.title) is some(part) { p.figures.votes(given.source) == part.votes }
-        and if given.ballots_cast is some(cast) { p.figures.ballots_cast == cast }
+    p.name != given.name or match given.update {
+      :sheet(source, parts, ballots_cast) => if parts.get(race.title) is some(part) {
+        p.figures.votes(source) == part.sheet.votes
+      } and if ballots_cast is some(cast) { p.figures.ballots_cast == cast }
+      :ballots(cast) => p.figures.ballots_cast == cast
+      :withdrawal(source) => p.figures.votes(source) is none and p.figures.ballots_cast is none
     }
   }
 }
@@ -391,7 +392,7 @@ spec fn has_taken(given: Submission, was: Contest, now: Contest) -> Bool {
       former = was.precincts[at]
       p.name == former.name
         and if p.name == given.name {
-          p.figures.ballots_cast == given.ballots_after(former.figures.ballots_cast)
+          p.figures.ballots_cast == given.update.ballots_after(former.figures.ballots_cast)
             and if given.has_no_new_votes(was.title, former) { keeps_votes(former, p) }
         } else {
           p == former
@@ -405,7 +406,7 @@ fn enter_part(edit race: Contest, given: Submission, stamp: Stamp) {
   }
 
   change = given.change_in(race) else return
-  race.enter(given.name, change.sheet, stamp)
+  race.enter(given.name, change.update, stamp)
 }
 
 // Records a recount of the poll book in all of the precinct's contests, settled or not.
@@ -430,9 +431,7 @@ pub fn Election.amend_ballots(edit self, name: Str, cast: Count, stamp: Stamp) {
   }
 
   if stamp.reason.is_blank() { fail Refusal.needs_reason }
-
-  // With no votes, it makes no difference which source the sheet has.
-  @enter([Submission { name, source: :tally, ballots_cast: cast }], stamp)
+  @enter([Submission { name, update: :ballots(cast) }], stamp)
 }
 
 // Whether these ballots cast would replace what the precinct has been given since it had `seen`.

@@ -34,7 +34,7 @@ test "so does a precinct that joins a contest later" {
 test "a contest can be removed unless it has ever had votes, or is the only one" {
   var race = copy sheriff().contests[0]
   for source in precinct.Source.all {
-    race.enter("North", Sheet { source, votes: none }, because("Wrong precinct"))
+    race.enter("North", :withdrawal(source), because("Wrong precinct"))
   }
 
   var night = Election(race)

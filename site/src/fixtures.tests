@@ -4,14 +4,34 @@ import ./contest { Contest }
 import ./election { Election }
 import ./log { Entry, Stamp }
 import ./narration
-import ./precinct { Sheet }
+import ./precinct { Batch, Sheet, Source, Update }
+import ./submission { Part, Parts }
 
 pub fn because(reason: Str) -> Stamp { Stamp { at: Moment.from_ms(0), reason } }
 
-// Enters both sets of figures for a precinct.
+pub fn sheet(
+  source: Source,
+  votes: Votes,
+  cast: Count? = none,
+  batches: List<Batch> = [],
+) -> Update<Sheet> {
+  :sheet(source, Sheet { votes, batches }, cast)
+}
+
+// A submission's parts, when it has votes for just one contest.
+pub fn only_part(race: Contest, votes: Votes) -> Parts {
+  Map.of_pairs([(race.title, Part { candidates: race.candidates, sheet: Sheet { votes } })])
+}
+
+// Enters whichever of a precinct's figures are given. The ballots cast come with any call.
 pub fn report(edit race: Contest, name: Str, phoned: Votes?, tally: Votes?, cast: Count? = 1000) {
-  race.enter(name, Sheet { source: :phoned, votes: phoned, ballots_cast: cast }, because(""))
-  race.enter(name, Sheet { source: :tally, votes: tally }, because(""))
+  if phoned is some(votes) {
+    race.enter(name, sheet(:phoned, votes, cast), because(""))
+  } else if cast is some(known) {
+    race.enter(name, :ballots(known), because(""))
+  }
+
+  if tally is some(votes) { race.enter(name, sheet(:tally, votes), because("")) }
 }
 
 // Sheriff, Council and Levy, with no figures. South doesn't vote for the council.

@@ -1,14 +1,12 @@
-import ./fixtures { because, changes_in }
-import ./precinct { Batch, Sheet }
+import ./fixtures { because, changes_in, sheet }
+import ./precinct { Batch }
 
 type Few = Int where 0 <= it <= 1
 type Label = mail | early | polls
 type Subtotals = List<(Label, [Few; 2])> where it.size <= 4
 
-fn tally_with(subtotals: Subtotals, votes: Votes?) -> Sheet {
-  batches =
-    subtotals.map(((label, counts)) => Batch { name: label.name, votes: counts.map(n => n) })
-  Sheet { source: :tally, votes, batches }
+fn batches_of(subtotals: Subtotals) -> List<Batch> {
+  subtotals.map(((label, counts)) => Batch { name: label.name, votes: counts.map(n => n) })
 }
 
 fn spelled(batch: Batch) -> Text { "{batch.name} {batch.votes[0]} {batch.votes[1]}" }
@@ -30,18 +28,17 @@ test "the default log gives just the subtotals that changed, in full, before and
   second: Subtotals,
   withdraws: Bool,
 ) {
-  before = tally_with(first, [9, 9])
-  after = if withdraws { tally_with([], none) } else { tally_with(second, [9, 9]) }
+  (before, after) = (batches_of(first), batches_of(if withdraws { [] } else { second }))
   var race = Contest("Mayor", ["Ann", "Bo"], 1, ["Mill"])
-  race.enter("Mill", before, because(""))
+  race.enter("Mill", sheet(:tally, [9, 9], batches: before), because(""))
   expect corrections(race.log).is_empty()
-  race.enter("Mill", after, because("Misread"))
-  expect corrections(race.log).size == if before == after { 0 } else { 1 }
+  amended = sheet(:tally, [9, 9], batches: after)
+  race.enter("Mill", if withdraws { :withdrawal(:tally) } else { amended }, because("Misread"))
+  expect corrections(race.log).size == if before == after and not withdraws { 0 } else { 1 }
 
   lines = corrections(race.log).flat_map(entry => changes_in(race, entry))
   printed = lines[if withdraws { 2 } else { 0 }..].chunks(3).map(read_back)
   (gone, come) = (printed.filter_map(pair => pair.0), printed.filter_map(pair => pair.1))
-  expect (before.batches.map(spelled) + come).sorted()
-    == (after.batches.map(spelled) + gone).sorted()
+  expect (before.map(spelled) + come).sorted() == (after.map(spelled) + gone).sorted()
   expect not gone.any(subtotal => come.has(subtotal))
 }

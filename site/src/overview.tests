@@ -1,7 +1,7 @@
 import ./ballots { Votes }
-import ./fixtures { because }
+import ./fixtures { because, only_part }
 import ./precinct { Source }
-import ./submission { Part, Submission }
+import ./submission { Submission }
 
 type Few = Int where 0 <= it <= 6
 type Place = weir | mill | dam
@@ -15,9 +15,9 @@ test "the overview agrees with each contest's own desk" (sheets: Sheets) {
   for title in ["levy", "sheriff"] { night.add_precinct(title, "dam", because("")) }
 
   for (title, place, source, counts, settles) in sheets {
-    var given = Submission { name: place.name, source, ballots_cast: 10 }
     votes: Votes = counts.map(count => count)
-    given.parts[title.name] = Part { candidates: night.contests[Int(title)].candidates, votes }
+    parts = only_part(night.contests[Int(title)], votes)
+    given = Submission { name: place.name, update: :sheet(source, parts, 10) }
     night.enter([given], because("Misread")) catch _ { continue }
     if settles {
       night.settle(title.name, place.name, :tally, because("Signed")) catch _ {}

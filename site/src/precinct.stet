@@ -22,14 +22,24 @@ pub data Figures {
   batches: List<Batch> = [],
 }
 
-// What staff copy from one call or one tally sheet. A sheet with no votes withdraws that source.
-// `withdraws_ballots` takes the ballots cast even if only other contests had votes from it.
-pub data Sheet {
-  source: Source,
-  votes: Votes?,
-  ballots_cast: Count? = none,
-  batches: List<Batch> = [],
-  withdraws_ballots: Bool = false,
+// What a call or a tally gives for one contest. Only a tally's subtotals are kept.
+pub data Sheet { votes: Votes, batches: List<Batch> = [] }
+
+// The three ways to change a precinct's figures. In a contest, what's `Given` is one Sheet. In a
+// Submission, which is for the whole election, it's a Part for each contest.
+pub type Update<Given> =
+  | sheet(source: Source, given: Given, ballots_cast: Count?)
+  | ballots(Count)
+  | withdrawal(Source)
+
+// A sheet that leaves the ballots cast blank keeps the number that's already known. A withdrawal
+// takes that number, whichever sheet gave it, since it may be another precinct's as well.
+pub fn Update.ballots_after(self, known: Count?) -> Count? {
+  match self {
+    :sheet(_, _, none) => known
+    :sheet(_, _, some(cast)) | :ballots(cast) => cast
+    :withdrawal(_) => none
+  }
 }
 
 // The figures that staff settled on.
@@ -76,40 +86,44 @@ pub fn Figures.chosen(self, choice: Choice) -> Votes? {
   }
 }
 
-// A sheet that leaves the ballots cast blank keeps the number that's already known. One that
-// withdraws its source takes that number too, since it may be another precinct's as well.
-pub fn Figures.after(self, sheet: Sheet) -> Figures {
-  claim if sheet.source == :phoned {
-    result.phoned == sheet.votes and result.tally == @tally and result.batches == @batches
-  } else {
-    result.phoned == @phoned and result.tally == sheet.votes and result.batches == sheet.batches
+pub fn Figures.after(self, update: Update<Sheet>) -> Figures {
+  claim match update {
+    :sheet(:phoned, sheet, _) =>
+      result.phoned == sheet.votes and result.tally == @tally and result.batches == @batches
+    :sheet(:tally, sheet, _) =>
+      result.phoned == @phoned and result.tally == sheet.votes and result.batches == sheet.batches
+    :ballots(cast) => result == Figures { ..self, ballots_cast: cast }
+    :withdrawal(:phoned) => result == Figures { tally: @tally, batches: @batches }
+    :withdrawal(:tally) => result == Figures { phoned: @phoned }
   }
 
-  claim if sheet.withdraws_ballots or (@votes(sheet.source) is not none and sheet.votes is none) {
-    result.ballots_cast is none
-  } else if sheet.ballots_cast is some(cast) {
-    result.ballots_cast == cast
-  } else {
-    result.ballots_cast == @ballots_cast
+  claim if update is :sheet(_, _, cast) {
+    result.ballots_cast == if cast is none { @ballots_cast } else { cast }
   }
 
-  is_withdrawal = @votes(sheet.source) is not none and sheet.votes is none
-  latest = if sheet.ballots_cast is none { @ballots_cast } else { sheet.ballots_cast }
-  ballots_cast = if is_withdrawal or sheet.withdraws_ballots { none } else { latest }
-  match sheet.source {
-    :phoned => Figures { ..self, phoned: sheet.votes, ballots_cast }
-    :tally => Figures { ..self, tally: sheet.votes, ballots_cast, batches: sheet.batches }
+  ballots_cast = update.ballots_after(@ballots_cast)
+  match update {
+    :sheet(:phoned, sheet, _) => Figures { ..self, phoned: sheet.votes, ballots_cast }
+    :sheet(:tally, sheet, _) => Figures {
+      ..self,
+      tally: sheet.votes,
+      ballots_cast,
+      batches: sheet.batches,
+    }
+    :ballots(_) => Figures { ..self, ballots_cast }
+    :withdrawal(:phoned) => Figures { ..self, phoned: none, ballots_cast }
+    :withdrawal(:tally) => Figures { ..self, tally: none, ballots_cast, batches: [] }
   }
 }
 
-// Whether the sheet would replace a count that was entered before, or change the subtotals of a
+// Whether the update would replace a count that was entered before, or change the subtotals of a
 // tally that's already in. Either takes a reason.
-pub fn Figures.is_amended_by(self, sheet: Sheet) -> Bool {
-  earlier = @votes(sheet.source)
-  changes_votes = earlier is not none and earlier != sheet.votes
-  changes_ballots = @ballots_cast is not none and @ballots_cast != @after(sheet).ballots_cast
-  changes_subtotals = @tally is not none and @batches != @after(sheet).batches
-  changes_votes or changes_ballots or changes_subtotals
+pub fn Figures.is_amended_by(self, update: Update<Sheet>) -> Bool {
+  after = @after(update)
+  changes_call = @phoned is not none and @phoned != after.phoned
+  changes_tally = @tally is not none and (@tally != after.tally or @batches != after.batches)
+  changes_ballots = @ballots_cast is not none and @ballots_cast != after.ballots_cast
+  changes_call or changes_tally or changes_ballots
 }
 
 pub spec fn Figures.has_the_votes_of(self, other: Figures) -> Bool {
@@ -121,8 +135,8 @@ pub fn Figures.lacks_a_sheet_of(self, earlier: Figures) -> Bool {
 }
 
 // Whether a sheet that was filled in when the figures were `seen` would undo a change made since.
-pub fn Figures.is_undone_by(self, sheet: Sheet, seen: Figures) -> Bool {
-  after = @after(sheet)
+pub fn Figures.is_undone_by(self, update: Update<Sheet>, seen: Figures) -> Bool {
+  after = @after(update)
   (@phoned != seen.phoned and @phoned != after.phoned)
     or (@tally != seen.tally and @tally != after.tally)
     or (@ballots_cast != seen.ballots_cast and @ballots_cast != after.ballots_cast)
@@ -184,9 +198,9 @@ pub fn Precinct.excess(self, seats: Size) -> Int {
 pub fn Precinct.is_settled(self) -> Bool { @choice is not none }
 
 // A settlement locks all but the number of ballots cast, which has to go on allowing its figures.
-pub fn Precinct.obstacle_to(self, sheet: Sheet, seats: Size) -> Refusal? {
+pub fn Precinct.obstacle_to(self, update: Update<Sheet>, seats: Size) -> Refusal? {
   if not @is_settled() { return none }
-  after = @figures.after(sheet)
+  after = @figures.after(update)
   cast = after.ballots_cast else return :already_settled
   if after != Figures { ..@figures, ballots_cast: cast } { return :already_settled }
   if ballots.allow(@counted() else [], cast, seats) { none } else { :over_ballots }

@@ -1,3 +1,5 @@
+import ./fixtures { sheet }
+
 const both = Figures { phoned: [61, 30], tally: [16, 30], ballots_cast: 100 }
 
 fn status_of(figures: Figures) -> Status { Precinct { name: "Mill", figures }.status(1) }
@@ -24,11 +26,11 @@ test "figures that agree are still checked against the ballots" {
 }
 
 test "only a sheet that replaces a count is an amendment" {
-  expect not Figures {}.is_amended_by(Sheet { source: :tally, votes: [1, 2], ballots_cast: 3 })
-  expect not both.is_amended_by(Sheet { source: :tally, votes: [16, 30] })
-  expect both.is_amended_by(Sheet { source: :tally, votes: [17, 30] })
-  expect both.is_amended_by(Sheet { source: :tally, votes: none })
-  expect both.is_amended_by(Sheet { source: :tally, votes: [16, 30], ballots_cast: 101 })
+  expect not Figures {}.is_amended_by(sheet(:tally, [1, 2], cast: 3))
+  expect not both.is_amended_by(sheet(:tally, [16, 30]))
+  expect both.is_amended_by(sheet(:tally, [17, 30]))
+  expect both.is_amended_by(:withdrawal(:tally))
+  expect both.is_amended_by(sheet(:tally, [16, 30], cast: 101))
 }
 
 fn adds_up(subtotals: [Votes], cast: Count? = none, seats: Size = 1) -> Bool {

@@ -42,13 +42,18 @@ fn play_out() -> Contest {
   close = time.parse("2026-11-04T02:00:00Z") else panic("that's a time")
 
   for at, polls in Polls.all {
-    call = Sheet { source: :phoned, votes: polls.phoned, ballots_cast: polls.cast }
-    race.enter(polls.title, call, Stamp { at: close + 30m + 4m * at, by: "JM" })
+    stamp = Stamp { at: close + 30m + 4m * at, by: "JM" }
+    race.enter(polls.title, :sheet(:phoned, Sheet { votes: polls.phoned }, polls.cast), stamp)
   }
 
   for at, polls in Polls.all {
-    signed = Sheet { source: :tally, votes: polls.tally, batches: batches_at(polls) }
-    race.enter(polls.title, signed, Stamp { at: close + 3h + 4m * at, by: "RP" })
+    votes = polls.tally else continue
+    stamp = Stamp { at: close + 3h + 4m * at, by: "RP" }
+    race.enter(
+      polls.title,
+      :sheet(:tally, Sheet { votes, batches: batches_at(polls) }, none),
+      stamp,
+    )
   }
 
   agreed = Stamp { at: close + 4h, by: "RP", reason: agreement.reason }

@@ -5,8 +5,8 @@ import unicode
 import ./ballots { Count }
 import ./contest { Contest }
 import ./election { Election }
-import ./precinct { Source }
-import ./submission { Part, Submission }
+import ./precinct { Sheet, Source }
+import ./submission { Part, Parts, Submission }
 import ./totals
 
 const precinct_column = "Precinct"
@@ -224,7 +224,7 @@ fn read_row(
     )
   }
 
-  var given = Submission { name, source }
+  var parts = Parts()
   for contest, candidates in columns.votes {
     if candidates.all(at => cells[at].is_blank()) { continue }
     race = night.contests[contest]
@@ -232,18 +232,16 @@ fn read_row(
       else fail refusal("{name} doesn't vote in {race.title}. Leave those cells blank.")
     whose: Text = if night.contests.size == 1 { name } else { "In {race.title}, {name}" }
     votes = candidates.map(at => read_count(cells[at], whose))
-    given.parts[race.title] = Part {
-      candidates: race.candidates,
-      votes,
-      batches: place.figures.batches,
-    }
+    sheet = Sheet { votes, batches: place.figures.batches }
+    parts[race.title] = Part { candidates: race.candidates, sheet }
   }
 
+  var cast: Count? = none
   if columns.ballots_cast is some(at) and not cells[at].is_blank() {
-    given.ballots_cast = read_count(cells[at], name)
+    cast = read_count(cells[at], name)
   }
 
-  given
+  Submission { name, update: :sheet(source, parts, cast) }
 }
 
 fn read_count(cell: Str, name: Str) -> Count {

@@ -1,13 +1,13 @@
-import ./fixtures { because, report, three_contests }
-import ./precinct { Sheet }
+import ./fixtures { because, report, sheet, three_contests }
+import ./precinct { Update }
 
-data Entered { name: Text, sheet: Sheet, is_amendment: Bool }
+data Entered { name: Text, update: Update<Sheet>, is_amendment: Bool }
 
 // Reads rows for an election of just this contest, and returns what each has for it.
 fn read_alone(race: Contest, source: Source, text: Str) -> List<Entered> {
   read(Election(race), race.title, source, text).map(row => {
     change = row.given.change_in(race) else panic("each row changes something")
-    Entered { name: row.given.name, sheet: change.sheet, is_amendment: row.is_amendment }
+    Entered { name: row.given.name, update: change.update, is_amendment: row.is_amendment }
   })
 }
 
@@ -32,17 +32,16 @@ test "the totals are written with the unsettled precincts labeled" {
 
 test "columns are found by name, in any order" {
   pasted = "bo, jr.\tPRECINCT\tAnn\tNotes\n1,204\t dam\t9\tlate\n30\tMill\t16\t"
-  expect read_alone(county(), :tally, pasted) == [
-    Entered { name: "Dam", sheet: Sheet { source: :tally, votes: [9, 1204] }, is_amendment: false },
-  ]
+  expect read_alone(county(), :tally, pasted)
+    == [Entered { name: "Dam", update: sheet(:tally, [9, 1204]), is_amendment: false }]
 }
 
 test "the blank sheet reads back, with only the rows that were filled in" {
   blank = write_blank(Election(county()))
   expect read_alone(county(), :phoned, blank).is_empty()
   expect read_alone(county(), :phoned, blank.replace(`007","","",""`, `007",9,3,4`))
-      .map(row => row.sheet)
-    == [Sheet { source: :phoned, votes: [3, 4], ballots_cast: 9 }]
+      .map(row => row.update)
+    == [sheet(:phoned, [3, 4], cast: 9)]
 }
 
 test "a bad row refuses the whole text" {
@@ -64,8 +63,9 @@ test "a bad row refuses the whole text" {
 test "importing a tally keeps the batch subtotals that were typed in" {
   var race = county()
   batches: List<precinct.Batch> = [precinct.Batch { name: "Mail", votes: [1, 2] }]
-  race.enter("Dam", Sheet { source: :tally, votes: [5, 7], batches }, because(""))
-  expect read_alone(race, :tally, "Precinct;Ann;Bo, Jr.\nDam;5;8")[0].sheet.batches == batches
+  race.enter("Dam", sheet(:tally, [5, 7], batches: batches), because(""))
+  expect read_alone(race, :tally, "Precinct;Ann;Bo, Jr.\nDam;5;8")[0].update
+    == sheet(:tally, [5, 8], batches: batches)
 }
 
 test "a heading that's repeated is refused, since either column could be meant" {
@@ -87,19 +87,14 @@ test "each figure goes to its own candidate, however the columns are ordered" (
   columns = [0, 1, 2, 3, 4].sorted_by(at => order[at])
   text = [headings, cells].map(line => columns.map(at => line[at]).join("\t")).join("\n")
 
-  sheet = Sheet { source, votes: counts[..3].map(count => count), ballots_cast: counts[3] }
-  expect read_alone(race, source, text) == [Entered { name: "Dam", sheet, is_amendment: false }]
+  update = sheet(source, counts[..3].map(count => count), cast: counts[3])
+  expect read_alone(race, source, text) == [Entered { name: "Dam", update, is_amendment: false }]
 }
 
 test "a row that gives only the ballots cast is entered, and keeps the precinct's votes" {
   text = "Precinct;Ballots cast;Ann;Bo, Jr.\n007;9;3;4\nDam;10;;"
-  expect read_alone(county(), :phoned, text)[1..] == [
-    Entered {
-      name: "Dam",
-      sheet: Sheet { source: :phoned, votes: [5, 7], ballots_cast: 10 },
-      is_amendment: true,
-    },
-  ]
+  expect read_alone(county(), :phoned, text)[1..]
+    == [Entered { name: "Dam", update: :ballots(10), is_amendment: true }]
 }
 
 test "a row whose figures stop short of the candidates' columns isn't passed over" {
@@ -125,7 +120,7 @@ test "every figure in an import is entered, or else the import is refused" (cell
   }
 
   before = copy race.precincts[1].figures
-  for row in rows { race.enter(row.name, row.sheet, because("Imported")) }
+  for row in rows { race.enter(row.name, row.update, because("Imported")) }
 
   wanted: List<Count?> = [before.ballots_cast] + [0, 1].map(row => before.votes(source)?.get(row))
   after = race.precincts[1].figures
@@ -220,8 +215,8 @@ test "whatever its notes hold, an import enters every row or names the first lin
     var cells: List<Text> = [names[at], "9", "{at}", "3"]
     cells.insert(position, note.text)
     lines.push(cells.join(separator))
-    sheet = Sheet { source: :tally, votes: [at, 3], ballots_cast: 9 }
-    wanted.push(Entered { name: names[at], sheet, is_amendment: false })
+    update = sheet(:tally, [at, 3], cast: 9)
+    wanted.push(Entered { name: names[at], update, is_amendment: false })
     if note.shape != :whole { faults.push((lines.size, note.shape)) }
   }
 
@@ -249,13 +244,16 @@ test "a ditto mark above quoted notes doesn't make commas look like the separato
 // and the votes that it has for each contest.
 fn outcome(night: Election, open: Str, text: Str) -> Text {
   rows = read(night, open, :tally, text) catch problem { return problem.message }
-  rows
-    .flat_map(
-      row => [row.given.name] + row.given.parts.map((title, part) => {
-        "{title} {part.votes.map(count => "{count}").join("/")}"
-      })
-    )
-    .join(" ")
+  var words = List<Text>()
+  for row in rows {
+    :sheet(_, parts, _) = row.given.update else panic("each row is a sheet")
+    words.push(row.given.name)
+    for title, part in parts {
+      words.push("{title} {part.sheet.votes.map(count => "{count}").join("/")}")
+    }
+  }
+
+  words.join(" ")
 }
 
 test "a heading names its contest, or else means the open one" {

@@ -61,7 +61,7 @@ pub fn enter_all(rows: [Submission], seen: PollBook, reason: Str) {
   stamp = stamp_now(reason)
   @saved.change(it => {
     for row in rows {
-      cast = row.ballots_cast else continue
+      cast = row.update.ballots_after(none) else continue
       if it.night.is_undone_by(row.name, cast, seen.get(row.name) else none) {
         fail Refusal.out_of_date
       }

@@ -1,8 +1,10 @@
 // Plays generated nights of three contests, and compares them with a plain model of the rules.
 import json
+import ./ballots { Votes }
 import ./election { Election }
-import ./fixtures { because, changes_in, three_contests }
+import ./fixtures { because, changes_in, only_part, three_contests }
 import ./narration
+import ./precinct { Source }
 
 table Office | title: Text | rows: Size | seats: Int {
   sheriff    | "Sheriff"   | 2          | 1
@@ -105,19 +107,21 @@ fn play(edit night: Election, act: Act) {
   stamp = because("Checked")
   match act {
     :sheet(source, cast, counts, has_reason) => {
-      var given = Submission { name: "South", source, ballots_cast: cast }
+      var parts = Parts()
       for office in Office.all {
         count = counts[Int(office)] else continue
         candidates = night.contests[Int(office)].candidates
-        given.parts[office.title] = Part { candidates, votes: List.filled(office.rows, count) }
+        sheet = Sheet { votes: List.filled(office.rows, count) }
+        parts[office.title] = Part { candidates, sheet }
       }
 
+      given = Submission { name: "South", update: :sheet(source, parts, cast) }
       night.enter([given], if has_reason { stamp } else { because("") })
     }
     :recount(cast, has_reason) =>
       night.amend_ballots("South", cast, if has_reason { stamp } else { because(" ") })
     :withdraw(source) =>
-      night.enter([Submission { name: "South", source, is_withdrawal: true }], stamp)
+      night.enter([Submission { name: "South", update: :withdrawal(source) }], stamp)
     :settle(office) => night.settle(office.title, "South", :tally, stamp)
     :reopen(office) => night.reopen(office.title, "South", stamp)
     :join => night.add_precinct("Council", "south", because(""))
@@ -179,11 +183,10 @@ test "a precinct's contests have the figures, locks and reasons that the model h
   expect json.decode<Election>(json.encode(night)) == night
 }
 
-fn tally(name: Str, title: Str, votes: Votes) -> Submission {
+fn tally(name: Str, title: Str, votes: Votes, cast: Count = 50) -> Submission {
   night = three_contests()
   race = night.find(title) else panic("it's one of the three")
-  parts = Map.of_pairs([(Text(title), Part { candidates: race.candidates, votes })])
-  Submission { name, source: :tally, ballots_cast: 50, parts }
+  Submission { name, update: :sheet(:tally, only_part(race, votes), cast) }
 }
 
 test "if the last of several submissions is refused, none of them is entered" {
@@ -198,14 +201,16 @@ test "a refusal names each contest whose settlement is in the way" {
   night.enter([tally("North", "Sheriff", [3, 2]), tally("North", "Levy", [4, 2])], because(""))
   for title in ["Levy", "Sheriff"] { night.settle(title, "North", :tally, because("Agrees")) }
 
-  sheet = Submission { name: "North", source: :phoned }
   (given, said) = each(
-    (Submission { ..sheet, is_withdrawal: true }, "Sheriff; Levy"),
-    (Submission { ..tally("North", "Levy", [4, 1]), ballots_cast: 51 }, "Levy"),
-    (Submission { ..tally("North", "Levy", [2, 1]), ballots_cast: 4 }, "Sheriff; Levy"),
-    (Submission { ..sheet, ballots_cast: 5 }, "Levy, with more votes than 5 ballots can hold"),
+    (Submission { name: "North", update: :withdrawal(:phoned) }, "Sheriff; Levy"),
+    (tally("North", "Levy", [4, 1], cast: 51), "Levy"),
+    (tally("North", "Levy", [2, 1], cast: 4), "Sheriff; Levy"),
     (
-      Submission { ..sheet, ballots_cast: 1 },
+      Submission { name: "North", update: :sheet(:phoned, Map(), 5) },
+      "Levy, with more votes than 5 ballots can hold",
+    ),
+    (
+      Submission { name: "North", update: :ballots(1) },
       "Sheriff; Levy, with more votes than 1 ballot can hold",
     ),
   )

@@ -5,7 +5,7 @@ import ../ballots { Votes }
 import ../contest { Contest }
 import ../election { Election }
 import ../fixtures { because }
-import ../precinct { Source }
+import ../precinct { Sheet, Source }
 import ../submission { Part, Submission }
 import ./steps { amend, open_file, paste_rows, problems, settle }
 
@@ -20,10 +20,10 @@ fn nearly_settled() -> Election {
   for plan in plans[1..] { night.add_contest(plan, because("")) }
 
   votes: Votes = [1400, 1300, 1200, 1100]
-  parts = Map.of(plans, plan => (plan.title, Part { candidates, votes }))
+  parts = Map.of(plans, plan => (plan.title, Part { candidates, sheet: Sheet { votes } }))
   for source in Source.all {
     night.enter(
-      names.map(name => Submission { name, source, ballots_cast: 5000, parts }),
+      names.map(name => Submission { name, update: :sheet(source, parts, 5000) }),
       because(""),
     )
   }

@@ -4,8 +4,8 @@ import test_tabs { BrowserTab, css }
 import ../backup
 import ../contest { Contest }
 import ../election { Election }
-import ../fixtures { because }
-import ../precinct { Batch, Sheet }
+import ../fixtures { because, sheet }
+import ../precinct { Batch }
 import ./steps { open_backup, open_election, printed, settle, type_votes }
 
 with test_tabs
@@ -70,21 +70,19 @@ table Script | name: Text        | is_right_to_left: Bool {
 fn contest_in(script: Script) -> Contest {
   (one, other) = (script.name, "{script.name}.")
   var race = Contest("Sheriff", [one, other], 1, ["North"])
-  call = Sheet { source: :phoned, votes: [74, 226], ballots_cast: 600 }
-  tally = Sheet { source: :tally, votes: [47, 262] }
-  sheets = [
-    call,
-    tally,
-    Sheet { ..tally, batches: [Batch { name: one, votes: [3, 4] }] },
-    Sheet { ..tally, batches: [Batch { name: other, votes: [3, 4] }] },
-    Sheet { ..tally, batches: [Batch { name: other, votes: [3, 5] }] },
-    Sheet { ..tally, ballots_cast: 601 },
+  updates = [
+    sheet(:phoned, [74, 226], cast: 600),
+    sheet(:tally, [47, 262]),
+    sheet(:tally, [47, 262], batches: [Batch { name: one, votes: [3, 4] }]),
+    sheet(:tally, [47, 262], batches: [Batch { name: other, votes: [3, 4] }]),
+    sheet(:tally, [47, 262], batches: [Batch { name: other, votes: [3, 5] }]),
+    sheet(:tally, [47, 262], cast: 601),
   ]
-  for sheet in sheets { race.enter("North", sheet, because("Misread")) }
+  for update in updates { race.enter("North", update, because("Misread")) }
 
   race.settle("North", :tally, because("Signed"))
   race.reopen("North", because("Queried"))
-  race.enter("North", Sheet { source: :phoned, votes: none }, because("Another precinct's"))
+  race.enter("North", :withdrawal(:phoned), because("Another precinct's"))
   race
 }
 

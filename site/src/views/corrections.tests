@@ -1,6 +1,6 @@
 import ../ballots { Votes }
-import ../fixtures { because }
-import ../precinct { Sheet }
+import ../fixtures { because, sheet }
+import ../precinct
 
 type Few = Int where 0 <= it <= 3
 type Row = Int where 0 <= it <= 1
@@ -14,7 +14,7 @@ fn play(edit race: Contest, act: Act) {
     :call(counts) | :sign(counts) => {
       votes: Votes = counts.map(count => count)
       source: precinct.Source = if act is :call(_) { :phoned } else { :tally }
-      race.enter("Mill", Sheet { source, votes, ballots_cast: 9 }, stamp)
+      race.enter("Mill", sheet(source, votes, cast: 9), stamp)
     }
     :settle => race.settle("Mill", :tally, stamp)
     :reopen => race.reopen("Mill", stamp)

@@ -6,10 +6,10 @@ import unicode
 import widgets/dialog
 import ../ballots { Count }
 import ../contest { Contest }
-import ../precinct { Batch, Precinct, Source }
+import ../precinct { Batch, Precinct, Sheet, Source }
 import ../refusal { Refusal }
 import ../store
-import ../submission { Locked, Part, Submission }
+import ../submission { Locked, Part, Parts, Submission }
 import ./inputs { BallotsField, Draft, InitialsField, Problem, VoteFields }
 
 data BatchDraft { name: Text, counts: Draft }
@@ -34,13 +34,8 @@ pub view EntryDialog(place: Precinct, source: Source, on.close) {
   var reason = ""
   var problem = ""
 
-  live typed = Submission {
-    name: place.name,
-    source,
-    ballots_cast: @cast,
-    parts: parts_of(@sections),
-  }
-
+  live parts = parts_of(@sections)
+  live typed = Submission { name: place.name, update: :sheet(source, @parts, @cast) }
   live was_entered = store.night.places(place.name).any(p => p.figures.votes(source) is not none)
   live needs_reason =
     @was_entered or @typed.changes(store.night.contests).any(it => it.is_amendment())
@@ -52,7 +47,7 @@ pub view EntryDialog(place: Precinct, source: Source, on.close) {
       @problem = "{if @has_several { "{section.title}: " } else { "" }}{inputs.fill_every_row}"
     } else if @cast is none and @seen_cast is some(known) {
       @problem = "The ballots cast are already in as {known.with_commas()}. They can be amended, but not left blank."
-    } else if @typed.parts.is_empty() and @cast == @seen_cast {
+    } else if @parts.is_empty() and @cast == @seen_cast {
       @problem = inputs.fill_every_row
     } else {
       save(copy @typed)
@@ -60,7 +55,7 @@ pub view EntryDialog(place: Precinct, source: Source, on.close) {
   }
 
   fn withdraw() {
-    save(Submission { name: place.name, source, is_withdrawal: true })
+    save(Submission { name: place.name, update: :withdrawal(source) })
   }
 
   fn save(given: Submission) {
@@ -216,7 +211,7 @@ fn Section.part(self) -> Part? {
     batches.push(Batch { name, votes: try inputs.complete(draft.counts) })
   }
 
-  Part { candidates: @candidates, votes: try inputs.complete(@counts), batches }
+  Part { candidates: @candidates, sheet: Sheet { votes: try inputs.complete(@counts), batches } }
 }
 
 // Only a contest that doesn't have this sheet yet may be left wholly blank.
@@ -225,7 +220,7 @@ fn Section.is_unfinished(self, source: Source) -> Bool {
   @part() is none and not (is_blank and @seen.figures.votes(source) is none)
 }
 
-fn parts_of(sections: [Section]) -> Map<Text, Part> {
+fn parts_of(sections: [Section]) -> Parts {
   open = sections.filter(section => not section.seen.is_settled())
   Map.of_pairs(open.filter_map(section => (section.title, try section.part())))
 }
