@@ -434,12 +434,6 @@ pub fn Election.amend_ballots(edit self, name: Str, cast: Count, stamp: Stamp) {
   @enter([Submission { name, update: :ballots(cast) }], stamp)
 }
 
-// Whether these ballots cast would replace what the precinct has been given since it had `seen`.
-pub fn Election.is_undone_by(self, name: Str, cast: Count, seen: Count?) -> Bool {
-  now = @poll_book.get(name) else return false
-  now != seen and now != cast
-}
-
 pub fn Election.settle(edit self, title: Str, name: Str, choice: Choice, stamp: Stamp) {
   claim keeps_all_but(title, old @contests, @contests)
 

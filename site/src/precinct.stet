@@ -134,15 +134,6 @@ pub fn Figures.lacks_a_sheet_of(self, earlier: Figures) -> Bool {
   (earlier.phoned is not none and @phoned is none) or (earlier.tally is not none and @tally is none)
 }
 
-// Whether a sheet that was filled in when the figures were `seen` would undo a change made since.
-pub fn Figures.is_undone_by(self, update: Update<Sheet>, seen: Figures) -> Bool {
-  after = @after(update)
-  (@phoned != seen.phoned and @phoned != after.phoned)
-    or (@tally != seen.tally and @tally != after.tally)
-    or (@ballots_cast != seen.ballots_cast and @ballots_cast != after.ballots_cast)
-    or (@batches != seen.batches and @batches != after.batches)
-}
-
 pub fn Figures.has_rows(self, rows: Size) -> Bool {
   claim result
     == (if @phoned is some(votes) { votes.size == rows }

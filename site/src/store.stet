@@ -8,11 +8,12 @@ import widgets/toasts
 import ./agreement
 import ./ballots { Count }
 import ./contest { Contest }
-import ./election { Election, PollBook }
+import ./election { Election }
 import ./log { Stamp }
-import ./precinct { Choice, Figures }
+import ./precinct { Choice }
 import ./refusal { Refusal }
 import ./sample
+import ./staleness { Seen }
 import ./submission { Submission }
 
 // `edition` goes up each time that another election is opened.
@@ -44,38 +45,27 @@ pub live clerk = @initials.value
 
 pub fn set_clerk(name: Str) { @initials.set(name) }
 
-// `seen` is what the precinct had in each contest when the sheet's form was opened.
-pub fn enter(given: Submission, seen: Map<Text, Figures>, reason: Str) {
+// Each form has its own function here, so that app.stet can claim which form calls it.
+pub fn enter(given: Submission, seen: Seen, reason: Str) {
   stamp = stamp_now(reason)
   @saved.change(it => {
-    if given.changes(it.night.contests).any(change => change.undoes_work_since(seen)) {
-      fail Refusal.out_of_date
-    }
-
+    staleness.check(seen, it.night, [given])
     it.night.enter([given], stamp)
   })
 }
 
-// `seen` is the poll book as it was when the import's form was opened.
-pub fn enter_all(rows: [Submission], seen: PollBook, reason: Str) {
+pub fn enter_all(rows: [Submission], seen: Seen, reason: Str) {
   stamp = stamp_now(reason)
   @saved.change(it => {
-    for row in rows {
-      cast = row.update.ballots_after(none) else continue
-      if it.night.is_undone_by(row.name, cast, seen.get(row.name) else none) {
-        fail Refusal.out_of_date
-      }
-    }
-
+    staleness.check(seen, it.night, rows)
     it.night.enter(rows, stamp)
   })
 }
 
-// `seen` is the number that the precinct had when the form was opened.
-pub fn amend_ballots(name: Str, cast: Count, seen: Count?, reason: Str) {
+pub fn amend_ballots(name: Str, cast: Count, seen: Seen, reason: Str) {
   stamp = stamp_now(reason)
   @saved.change(it => {
-    if it.night.is_undone_by(name, cast, seen) { fail Refusal.out_of_date }
+    staleness.check(seen, it.night, [Submission { name, update: :ballots(cast) }])
     it.night.amend_ballots(name, cast, stamp)
   })
 }

@@ -1,7 +1,7 @@
 // What one form or one imported row gives for a precinct, in every contest on its ballot.
 import ./ballots { Count }
 import ./contest { Contest }
-import ./precinct { Figures, Precinct, Sheet, Update }
+import ./precinct { Precinct, Sheet, Update }
 import ./refusal { Refusal }
 
 // `candidates` has the name that each of the sheet's rows was given for.
@@ -28,13 +28,6 @@ pub fn Locked.cause(self) -> Text {
 pub fn Locked.message(self) -> Text { "{@cause()}. Reopen it there before making this change." }
 
 pub fn Change.is_amendment(self) -> Bool { @place.figures.is_amended_by(@update) }
-
-// `seen` is what the precinct had in each contest when the sheet was filled in. A withdrawal that
-// another tab has already made would take the ballots cast that were entered after it.
-pub fn Change.undoes_work_since(self, seen: Map<Text, Figures>) -> Bool {
-  (now, then) = (@place.figures, seen.get(@title) else Figures {})
-  now.is_undone_by(@update, then) or (@update is :withdrawal(_) and now.lacks_a_sheet_of(then))
-}
 
 // It isn't for this precinct, has no part for the contest, or repeats the sheet that's there.
 pub spec fn Submission.has_no_new_votes(self, title: Text, place: Precinct) -> Bool {

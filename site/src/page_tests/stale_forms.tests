@@ -1,5 +1,5 @@
 // What becomes of a form that's left open while another tab works. The forms differ in what they
-// refuse, so each has its own tests: a sheet's, then the recount's, then the import's.
+// refuse, as staleness.stet says, so these are a sheet's tests, then a recount's, then an import's.
 import test_tabs { BrowserTab, css, open_tab }
 import ./steps {
   add_contest, amend, enter, open_desk, open_election, open_with_north_call, out_of_date,

@@ -8,6 +8,7 @@ import ../ballots { Count }
 import ../contest { Contest }
 import ../precinct { Batch, Precinct, Sheet, Source }
 import ../refusal { Refusal }
+import ../staleness { Seen }
 import ../store
 import ../submission { Locked, Part, Parts, Submission }
 import ./inputs { BallotsField, Draft, InitialsField, Problem, VoteFields }
@@ -29,7 +30,6 @@ pub view EntryDialog(place: Precinct, source: Source, on.close) {
 
   // The fields start from these, and don't follow what another tab does to the precinct.
   var sections = store.night.contests.filter_map(race => section_of(race, place.name, source))
-  var seen_cast = place.figures.ballots_cast
   var cast = place.figures.ballots_cast
   var reason = ""
   var problem = ""
@@ -43,11 +43,13 @@ pub view EntryDialog(place: Precinct, source: Source, on.close) {
   live title = "{place.name}: {source.noun}"
 
   fn submit() {
+    // Every contest has the same ballots cast.
+    known = @sections[0].seen.figures.ballots_cast
     if @sections.first_where(it => it.is_unfinished(source)) is some(section) {
       @problem = "{if @has_several { "{section.title}: " } else { "" }}{inputs.fill_every_row}"
-    } else if @cast is none and @seen_cast is some(known) {
-      @problem = "The ballots cast are already in as {known.with_commas()}. They can be amended, but not left blank."
-    } else if @parts.is_empty() and @cast == @seen_cast {
+    } else if @cast is none and known is some(number) {
+      @problem = "The ballots cast are already in as {number.with_commas()}. They can be amended, but not left blank."
+    } else if @parts.is_empty() and @cast == known {
       @problem = inputs.fill_every_row
     } else {
       save(copy @typed)
@@ -59,7 +61,7 @@ pub view EntryDialog(place: Precinct, source: Source, on.close) {
   }
 
   fn save(given: Submission) {
-    seen = Map.of(@sections, section => (section.title, section.seen.figures))
+    seen = Seen.figures(Map.of(@sections, section => (section.title, section.seen.figures)))
     store.enter(given, seen, if @needs_reason { @reason } else { "" }) catch refusal {
       @problem = match refusal {
         Refusal(it) => it.message

@@ -8,6 +8,7 @@ import ../election { Election }
 import ../precinct { Source }
 import ../refusal { Refusal }
 import ../spreadsheet { Row }
+import ../staleness { Seen }
 import ../store
 import ../submission { Locked }
 import ./inputs { InitialsField, Problem }
@@ -17,7 +18,7 @@ data Reading { rows: List<Row> = [], problem: Text = "" }
 pub view ImportDialog(race: Contest, on.close) {
   claim never uses store.enter_all except [submit]
 
-  var seen = store.night.poll_book
+  var seen = Seen.poll_book(store.night.poll_book)
   var source: Source? = none
   var text = ""
   var reason = ""

@@ -3,6 +3,7 @@
 import widgets/dialog
 import ../precinct { Precinct }
 import ../refusal { Refusal }
+import ../staleness { Seen }
 import ../store
 import ../submission { Locked }
 import ./inputs { BallotsField, InitialsField, Problem }
@@ -10,8 +11,8 @@ import ./inputs { BallotsField, InitialsField, Problem }
 pub view RecountDialog(place: Precinct, on.close) {
   claim never uses store.amend_ballots except [submit]
 
-  // The field starts from this, and doesn't follow what another tab does to the precinct.
-  var seen = place.figures.ballots_cast
+  // These don't follow what another tab does to the precinct.
+  var seen = Seen.poll_book(store.night.poll_book)
   var cast = place.figures.ballots_cast
   var reason = ""
   var problem = ""
