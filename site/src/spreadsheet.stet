@@ -6,6 +6,7 @@ import ./ballots { Count }
 import ./contest { Contest }
 import ./election { Election }
 import ./precinct { Sheet, Source }
+import ./refusal { Refusal }
 import ./submission { Part, Parts, Submission }
 import ./totals
 
@@ -16,7 +17,6 @@ const ballots_column = "Ballots cast"
 const byte_order_mark = "\u{feff}"
 
 pub data Row { given: Submission, is_amendment: Bool }
-pub data Unreadable { message: Text }
 
 pub fn write_totals(race: Contest) -> Text {
   var out = csv.Writer.for_people(',', [:words])
@@ -63,16 +63,13 @@ pub fn read(night: Election, open: Str, source: Source, text: Str) -> List<Row> 
     if cells.size == columns.count { check_other_columns(lines[0], columns, cells) }
     if has_no_figures(cells, columns, places) { continue }
     typed_name = cells.get(columns.name) else ""
-    name =
-      places.get(key_of(typed_name)) else fail refusal("There's no precinct called “{typed_name}”.")
+    name = places.get(key_of(typed_name))
+      else fail Refusal.unreadable("There's no precinct called “{typed_name}”.")
     given = read_row(night, name, source, columns, cells)
-    if not seen.add(name) { fail refusal("{name} is listed twice.") }
+    if not seen.add(name) { fail Refusal.unreadable("{name} is listed twice.") }
     changes = given.changes(night.contests)
     if changes.is_empty() { continue }
-    if given.lock_on(changes) is some(locked) {
-      fail refusal("{locked.cause()}. Reopen it, or leave its row out.")
-    }
-
+    if given.lock_on(changes) is some(lock) { fail Refusal.locked_row(lock) }
     rows.push(Row { given, is_amendment: changes.any(it => it.is_amendment()) })
   }
 
@@ -92,7 +89,7 @@ fn split_rows(text: Str) -> List<List<Text>> {
   for at, line in lines {
     found = csv.rows(line, separator) catch error {
       if error.kind == :unclosed_quote { fail runs_on(at + 1) }
-      fail refusal("{csv.ParseError { ..error, line: at + 1 }}")
+      fail Refusal.unreadable("{csv.ParseError { ..error, line: at + 1 }}")
     }
 
     // A lone CR ends a line too, in some files.
@@ -103,8 +100,10 @@ fn split_rows(text: Str) -> List<List<Text>> {
   rows
 }
 
-fn runs_on(line: Size) -> Unreadable {
-  refusal("A cell that starts on line {line} runs past the end of that line. Check its quotes.")
+fn runs_on(line: Size) -> Refusal {
+  Refusal.unreadable(
+    "A cell that starts on line {line} runs past the end of that line. Check its quotes."
+  )
 }
 
 // `votes` has the candidates' columns for each contest that has any, by its place in the election.
@@ -117,12 +116,12 @@ fn find_columns(header: [Text], night: Election, open: Str) -> Columns {
   for at, cell in header {
     meanings = meanings_of(cell, night, open)
     if meanings.size > 1 {
-      fail refusal("The heading “{unicode.trim(cell)}” could mean two things.")
+      fail Refusal.unreadable("The heading “{unicode.trim(cell)}” could mean two things.")
     }
 
     meaning = meanings.first() else continue
     if found.put(meaning, at) is not none {
-      fail refusal("Two columns are headed “{meaning.heading(night)}”.")
+      fail Refusal.unreadable("Two columns are headed “{meaning.heading(night)}”.")
     }
   }
 
@@ -175,7 +174,7 @@ fn Meaning.heading(self, night: Election) -> Text {
 }
 
 fn column_for(found: Map<Meaning, Size>, meaning: Meaning, night: Election) -> Size {
-  found.get(meaning) else fail refusal("No column is headed “{meaning.heading(night)}”.")
+  found.get(meaning) else fail Refusal.unreadable("No column is headed “{meaning.heading(night)}”.")
 }
 
 fn Columns.holds_figures(self, at: Size) -> Bool {
@@ -188,7 +187,7 @@ fn check_other_columns(header: [Text], columns: Columns, cells: [Text]) {
     if at == columns.name or columns.holds_figures(at) or count_in(cell) is none { continue }
     heading = unicode.trim(header[at])
     column = if heading.is_empty() { "Column {at + 1}" } else { "The column “{heading}”" }
-    fail refusal(
+    fail Refusal.unreadable(
       "{column} has counts that wouldn't be entered. Correct its heading or take it out."
     )
   }
@@ -219,7 +218,7 @@ fn read_row(
   cells: [Text],
 ) -> Submission {
   if cells.size != columns.count {
-    fail refusal(
+    fail Refusal.unreadable(
       "The row that starts “{cells[0]}” has {cells.size} cells, and not {columns.count}."
     )
   }
@@ -229,7 +228,7 @@ fn read_row(
     if candidates.all(at => cells[at].is_blank()) { continue }
     race = night.contests[contest]
     place = race.find(name)
-      else fail refusal("{name} doesn't vote in {race.title}. Leave those cells blank.")
+      else fail Refusal.unreadable("{name} doesn't vote in {race.title}. Leave those cells blank.")
     whose: Text = if night.contests.size == 1 { name } else { "In {race.title}, {name}" }
     votes = candidates.map(at => read_count(cells[at], whose))
     sheet = Sheet { votes, batches: place.figures.batches }
@@ -246,8 +245,11 @@ fn read_row(
 
 fn read_count(cell: Str, name: Str) -> Count {
   typed = unicode.trim(cell)
-  if typed.is_empty() { fail refusal("{name} has a blank. Enter 0 for no votes.") }
-  count_in(typed) else fail refusal("{name} has “{typed}”, which isn't a count.")
+  if typed.is_empty() {
+    fail Refusal.unreadable("{name} has a blank. Enter 0 for no votes.")
+  }
+
+  count_in(typed) else fail Refusal.unreadable("{name} has “{typed}”, which isn't a count.")
 }
 
 // A comma is accepted only where it separates thousands.
@@ -260,5 +262,3 @@ fn count_in(cell: Str) -> Count? {
 fn is_named(cell: Str, name: Str) -> Bool { key_of(cell) == unicode.name_key(name) }
 
 fn key_of(cell: Str) -> Text { unicode.name_key(csv.unescape_formula(cell)) }
-
-fn refusal(message: Str) -> Unreadable { Unreadable { message } }

@@ -56,7 +56,7 @@ test "a bad row refuses the whole text" {
   )
   text = "Precinct;Ann;Bo, Jr.\n007;1;2\n{line}"
   race = county()
-  said = "{read_alone(race, :tally, text).size} rows" catch problem { problem.message }
+  said = "{read_alone(race, :tally, text).size} rows" catch refusal { refusal.message() }
   expect said == message
 }
 
@@ -71,9 +71,9 @@ test "importing a tally keeps the batch subtotals that were typed in" {
 test "a heading that's repeated is refused, since either column could be meant" {
   heading = each("Precinct", "Ann", "Ballots cast")
   text = "Precinct;Ballots cast;Ann;Bo, Jr.;{heading}\n007;900;50;40;80"
-  expect read_alone(county(), :tally, text) fails Unreadable {
-    message: "Two columns are headed “{heading}”.",
-  }
+  expect read_alone(county(), :tally, text) fails Refusal.unreadable(
+    "Two columns are headed “{heading}”."
+  )
 }
 
 test "each figure goes to its own candidate, however the columns are ordered" (
@@ -100,7 +100,7 @@ test "a row that gives only the ballots cast is entered, and keeps the precinct'
 test "a row whose figures stop short of the candidates' columns isn't passed over" {
   line = each("Dam;9", "Dam\t20\t5\t9")
   text = "Precinct;Ballots cast;Ann;Bo, Jr.\n007;9;3;4\n{line}"
-  expect read_alone(county(), :phoned, text) fails Unreadable { .. }
+  expect read_alone(county(), :phoned, text) fails Refusal.unreadable(_)
 }
 
 type Digit = Int where 0 <= it <= 9
@@ -173,9 +173,9 @@ test "an import enters every count in it, whatever its column and row, or is ref
   }
 
   has_count = others.any(other => other is :count(_))
-  rows = read_alone(race, :tally, lines.map(cells => cells.join("\t")).join("\n")) catch problem {
+  rows = read_alone(race, :tally, lines.map(cells => cells.join("\t")).join("\n")) catch refusal {
     name = if heading == :untitled { "Column {position + 1} " } else { "“{heading.text}”" }
-    expect has_count and problem.message.contains(name)
+    expect has_count and refusal.message().contains(name)
     return
   }
 
@@ -221,10 +221,10 @@ test "whatever its notes hold, an import enters every row or names the first lin
   }
 
   race = Contest("Mayor", ["Ann", "Bo"], 1, names)
-  rows = read_alone(race, :tally, lines.join(ending)) catch problem {
-    (line, shape) = faults.first() else panic("it was refused for nothing: {problem.message}")
-    expect problem.message.contains("on line {line} ")
-    expect problem.message.ends_with("Check its quotes.") == (shape == :runs_on)
+  rows = read_alone(race, :tally, lines.join(ending)) catch refusal {
+    (line, shape) = faults.first() else panic("it was refused for nothing: {refusal.message()}")
+    expect refusal.message().contains("on line {line} ")
+    expect refusal.message().ends_with("Check its quotes.") == (shape == :runs_on)
     return
   }
 
@@ -235,15 +235,15 @@ test "whatever its notes hold, an import enters every row or names the first lin
 test "a ditto mark above quoted notes doesn't make commas look like the separator" {
   note = Note.quoted.text
   text = "Precinct\tNotes\tAnn\tBo, Jr.\nMill\t\"\t1\t2\nDam\t{note}\t1\t2\n007\t{note}\t1\t2"
-  expect read_alone(county(), :tally, text) fails Unreadable {
-    message: "A cell that starts on line 2 runs past the end of that line. Check its quotes.",
-  }
+  expect read_alone(county(), :tally, text) fails Refusal.unreadable(
+    "A cell that starts on line 2 runs past the end of that line. Check its quotes."
+  )
 }
 
 // Reads rows for an election of several contests. Returns the refusal, or else each row's precinct
 // and the votes that it has for each contest.
 fn outcome(night: Election, open: Str, text: Str) -> Text {
-  rows = read(night, open, :tally, text) catch problem { return problem.message }
+  rows = read(night, open, :tally, text) catch refusal { return refusal.message() }
   var words = List<Text>()
   for row in rows {
     :sheet(_, parts, _) = row.given.update else panic("each row is a sheet")

@@ -1,8 +1,7 @@
 // What one form or one imported row gives for a precinct, in every contest on its ballot.
-import ./ballots { Count }
 import ./contest { Contest }
 import ./precinct { Precinct, Sheet, Update }
-import ./refusal { Refusal }
+import ./refusal { Lock, Refusal }
 
 // `candidates` has the name that each of the sheet's rows was given for.
 pub data Part { candidates: List<Text>, sheet: Sheet }
@@ -14,18 +13,6 @@ pub data Submission { name: Text, update: Update<Parts> }
 
 // What a submission would do to the precinct in one contest, and what stops it there.
 pub data Change { title: Text, place: Precinct, update: Update<Sheet>, obstacle: Refusal? }
-
-// A submission would upset the precinct's settlement in these contests. It would change a sheet
-// there, or else leave `too_few` ballots for the figures that were settled on.
-pub data Locked { name: Text, titles: List<Text>, too_few: Count? = none }
-
-pub fn Locked.cause(self) -> Text {
-  settled = "{@name} is settled in {@titles.join("; ")}"
-  cast = @too_few else return settled
-  "{settled}, with more votes than {cast.with_noun("ballot", "ballots")} can hold"
-}
-
-pub fn Locked.message(self) -> Text { "{@cause()}. Reopen it there before making this change." }
 
 pub fn Change.is_amendment(self) -> Bool { @place.figures.is_amended_by(@update) }
 
@@ -74,15 +61,11 @@ pub fn Submission.changes(self, contests: [Contest]) -> List<Change> {
 }
 
 // Says which settlements stand in the way of the submission's changes, if any do.
-pub fn Submission.lock_on(self, changes: [Change]) -> Locked? {
+pub fn Submission.lock_on(self, changes: [Change]) -> Lock? {
   titles = changes.filter(it => it.obstacle is not none).map(it => it.title)
   if titles.is_empty() { return none }
   is_too_few = changes.all(it => it.obstacle != Refusal.already_settled)
-  Locked {
-    name: @name,
-    titles,
-    too_few: if is_too_few { @update.ballots_after(none) } else { none },
-  }
+  Lock { name: @name, titles, too_few: if is_too_few { @update.ballots_after(none) } else { none } }
 }
 
 // Refuses a submission that has votes with nowhere to go, that was made for another list of
@@ -113,5 +96,5 @@ pub fn Submission.check(self, contests: [Contest]) {
     }
   }
 
-  if @lock_on(@changes(contests)) is some(locked) { fail locked }
+  if @lock_on(@changes(contests)) is some(lock) { fail Refusal.locked(lock) }
 }

@@ -1,6 +1,6 @@
 // Plays generated nights of three contests, and compares them with a plain model of the rules.
 import json
-import ./ballots { Votes }
+import ./ballots { Count, Votes }
 import ./election { Election }
 import ./fixtures { because, changes_in, only_part, three_contests }
 import ./narration
@@ -214,8 +214,8 @@ test "a refusal names each contest whose settlement is in the way" {
       "Sheriff; Levy, with more votes than 1 ballot can hold",
     ),
   )
-  night.enter([given], because("Recounted")) catch Locked(locked) {
-    expect locked.cause() == "North is settled in {said}"
+  night.enter([given], because("Recounted")) catch :locked(lock) {
+    expect lock.cause() == "North is settled in {said}"
     return
   }
 

@@ -7,10 +7,9 @@ import widgets/dialog
 import ../ballots { Count }
 import ../contest { Contest }
 import ../precinct { Batch, Precinct, Sheet, Source }
-import ../refusal { Refusal }
 import ../staleness { Seen }
 import ../store
-import ../submission { Locked, Part, Parts, Submission }
+import ../submission { Part, Parts, Submission }
 import ./inputs { BallotsField, Draft, InitialsField, Problem, VoteFields }
 
 data BatchDraft { name: Text, counts: Draft }
@@ -63,11 +62,7 @@ pub view EntryDialog(place: Precinct, source: Source, on.close) {
   fn save(given: Submission) {
     seen = Seen.figures(Map.of(@sections, section => (section.title, section.seen.figures)))
     store.enter(given, seen, if @needs_reason { @reason } else { "" }) catch refusal {
-      @problem = match refusal {
-        Refusal(it) => it.message
-        Locked(it) => it.message()
-      }
-
+      @problem = refusal.message()
       return
     }
 

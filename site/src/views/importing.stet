@@ -6,11 +6,9 @@ import widgets/toasts
 import ../contest { Contest }
 import ../election { Election }
 import ../precinct { Source }
-import ../refusal { Refusal }
 import ../spreadsheet { Row }
 import ../staleness { Seen }
 import ../store
-import ../submission { Locked }
 import ./inputs { InitialsField, Problem }
 
 data Reading { rows: List<Row> = [], problem: Text = "" }
@@ -37,11 +35,7 @@ pub view ImportDialog(race: Contest, on.close) {
   fn submit() {
     rows = @reading.rows.map(row => row.given)
     store.enter_all(rows, @seen, @reason) catch refusal {
-      @problem = match refusal {
-        Refusal(it) => it.message
-        Locked(it) => it.message()
-      }
-
+      @problem = refusal.message()
       return
     }
 
@@ -113,7 +107,7 @@ fn read_rows(night: Election, open: Str, source: Source?, text: Str) -> Reading 
   if text.is_blank() { return Reading {} }
   chosen = source else return Reading { problem: "Choose where these figures came from." }
   rows = spreadsheet.read(night, open, chosen, text) catch refusal {
-    return Reading { problem: refusal.message }
+    return Reading { problem: refusal.message() }
   }
 
   if rows.is_empty() {

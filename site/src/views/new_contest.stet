@@ -29,7 +29,7 @@ pub view AddContestDialog(on.added: Text, on.close) {
 
   fn add(plan: Contest) {
     store.add_contest(plan) catch refusal {
-      @problem = refusal.message
+      @problem = refusal.message()
       return
     }
 
@@ -60,7 +60,7 @@ view ContestDialog(
 
   fn submit() {
     race = setup.build(@title, @candidates, @seats else 0, @precincts) catch refusal {
-      @problem = refusal.message
+      @problem = refusal.message()
       return
     }
 

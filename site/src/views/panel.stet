@@ -61,11 +61,11 @@ view Decision(race: Contest, place: Precinct, on.settled) {
     <Counted candidates={race.candidates} votes={place.counted() else []}/>
     <ReopenForm title={race.title} place={place} choice={choice}/>
   } else if place.figures.tally is none {
-    <p class="muted">{Refusal.needs_tally.message}</p>
+    <p class="muted">{Refusal.needs_tally.message()}</p>
   } else if place.figures.ballots_cast is none {
-    <p class="muted">{Refusal.needs_ballots.message}</p>
+    <p class="muted">{Refusal.needs_ballots.message()}</p>
   } else if race.awaits_new_ballots(place.name) {
-    <p class="muted">{Refusal.stale_ballots.message}</p>
+    <p class="muted">{Refusal.stale_ballots.message()}</p>
   } else {
     <SettleForm key={place.name} race={race} place={place} on.settled={on.settled()}/>
   }

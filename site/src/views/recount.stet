@@ -2,10 +2,8 @@
 // book's number and not one that would fit them.
 import widgets/dialog
 import ../precinct { Precinct }
-import ../refusal { Refusal }
 import ../staleness { Seen }
 import ../store
-import ../submission { Locked }
 import ./inputs { BallotsField, InitialsField, Problem }
 
 pub view RecountDialog(place: Precinct, on.close) {
@@ -26,11 +24,7 @@ pub view RecountDialog(place: Precinct, on.close) {
     })
 
     store.amend_ballots(place.name, typed, @seen, @reason) catch refusal {
-      @problem = match refusal {
-        Refusal(it) => it.message
-        Locked(it) => it.message()
-      }
-
+      @problem = refusal.message()
       return
     }
 

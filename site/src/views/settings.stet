@@ -44,7 +44,9 @@ view Candidate(title: Str, row: Size, name: Str, needs_reason: Bool) {
   var problem = ""
 
   fn rename() {
-    store.rename_candidate(title, row, @typed, @reason) catch refusal { @problem = refusal.message }
+    store.rename_candidate(title, row, @typed, @reason) catch refusal {
+      @problem = refusal.message()
+    }
   }
 
   <form on.submit={rename()} on.input={@problem = ""}>
@@ -63,7 +65,7 @@ view Precincts(race: Contest) {
 
   fn add() {
     store.add_precinct(race.title, @typed) catch refusal {
-      @problem = refusal.message
+      @problem = refusal.message()
       return
     }
 
@@ -72,7 +74,7 @@ view Precincts(race: Contest) {
   }
 
   fn remove(name: Str) {
-    store.remove_precinct(race.title, name) catch refusal { @problem = refusal.message }
+    store.remove_precinct(race.title, name) catch refusal { @problem = refusal.message() }
   }
 
   <div class="card stack">
@@ -105,7 +107,7 @@ view Contests(on.added: Text) {
   action remove(race: Contest) {
     skip if running
 
-    @problem = store.night.obstacle_to_removing(race)?.message else ""
+    @problem = store.night.obstacle_to_removing(race)?.message() else ""
     if @problem != "" { return }
 
     edition = store.edition
@@ -116,7 +118,7 @@ view Contests(on.added: Text) {
       accept: "Remove it",
       is_destructive: true,
     ) {
-      store.remove_contest(race.title, edition) catch refusal { @problem = refusal.message }
+      store.remove_contest(race.title, edition) catch refusal { @problem = refusal.message() }
     }
   }
 

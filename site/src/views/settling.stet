@@ -73,12 +73,17 @@ pub view SettleForm(race: Contest, place: Precinct, on.settled) {
 
   fn submit() {
     made = copy (@choice else {
-      @problem = if @basis is none { Refusal.needs_figures.message } else { inputs.fill_every_row }
+      @problem = if @basis is none {
+        Refusal.needs_figures.message()
+      } else {
+        inputs.fill_every_row
+      }
+
       return
     })
 
     store.settle(race.title, place.name, made, reason_for(@spot, @findings)) catch refusal {
-      @problem = refusal.message
+      @problem = refusal.message()
       return
     }
 
@@ -94,7 +99,7 @@ pub view SettleForm(race: Contest, place: Precinct, on.settled) {
       <VoteFields legend="Corrected" candidates={race.candidates} counts={edit @counts}/>
     }
     if @obstacle is some(refusal) {
-      <Problem message={refusal.message}/>
+      <Problem message={refusal.message()}/>
     } else if @choice is some(made) and verdict.preview(race, place.name, made) is some(headline) {
       <p class="preview" role="status">"Once this is settled, {headline}."</p>
     }
@@ -183,7 +188,7 @@ pub view ReopenForm(title: Str, place: Precinct, choice: Choice) {
 
   fn submit() {
     store.reopen(title, place.name, @reason) catch refusal {
-      @problem = refusal.message
+      @problem = refusal.message()
       return
     }
 
