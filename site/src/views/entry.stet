@@ -10,7 +10,8 @@ import ../precinct { Batch, Precinct, Sheet, Source }
 import ../staleness { Seen }
 import ../store
 import ../submission { Part, Parts, Submission }
-import ./inputs { BallotsField, Draft, InitialsField, Problem, VoteFields }
+import ./dialog_parts { DialogFooter, ReasonForChange }
+import ./inputs { BallotsField, Draft, VoteFields }
 
 data BatchDraft { name: Text, counts: Draft }
 
@@ -87,14 +88,9 @@ pub view EntryDialog(place: Precinct, source: Source, on.close) {
         </small>
       }
       if @needs_reason {
-        <label>"Reason for the change" <input autocomplete="off" value={edit @reason}/></label>
+        <ReasonForChange reason={edit @reason}/>
       }
-      <Problem message={@problem}/>
-      <footer>
-        <InitialsField/>
-        <button type="button" on.click={on.close()}>"Cancel"</button>
-        <button class="primary">"Save"</button>
-      </footer>
+      <DialogFooter problem={@problem} on.cancel={on.close()}/>
       if @was_entered {
         <div class="withdraw">
           <button type="button" class="link" on.click={withdraw()}>

@@ -9,7 +9,8 @@ import ../precinct { Source }
 import ../spreadsheet { Row }
 import ../staleness { Seen }
 import ../store
-import ./inputs { InitialsField, Problem }
+import ./dialog_parts { DialogFooter, ReasonForChange }
+import ./inputs { Problem }
 
 data Reading { rows: List<Row> = [], problem: Text = "" }
 
@@ -84,17 +85,15 @@ pub view ImportDialog(race: Contest, on.close) {
       </div>
       if not @amended.is_empty() {
         <p class="alert warning">"This replaces what was entered for {@amended.join("; ")}."</p>
-        <label>"Reason for the change" <input autocomplete="off" value={edit @reason}/></label>
+        <ReasonForChange reason={edit @reason}/>
       }
       <Problem message={@reading.problem}/>
-      <Problem message={@problem}/>
-      <footer>
-        <InitialsField/>
-        <button type="button" on.click={on.close()}>"Cancel"</button>
-        <button class="primary" disabled={@reading.rows.is_empty()}>
-          "Enter {@reading.rows.size.with_noun("row", "rows")}"
-        </button>
-      </footer>
+      <DialogFooter
+        problem={@problem}
+        on.cancel={on.close()}
+        submit_label="Enter {@reading.rows.size.with_noun("row", "rows")}"
+        is_disabled={@reading.rows.is_empty()}
+      />
     </form>
   </dialog.AlertDialog>
 }

@@ -4,7 +4,8 @@ import widgets/dialog
 import ../precinct { Precinct }
 import ../staleness { Seen }
 import ../store
-import ./inputs { BallotsField, InitialsField, Problem }
+import ./dialog_parts { DialogFooter, ReasonForChange }
+import ./inputs { BallotsField }
 
 pub view RecountDialog(place: Precinct, on.close) {
   claim never uses store.amend_ballots except [submit]
@@ -35,14 +36,9 @@ pub view RecountDialog(place: Precinct, on.close) {
     <form on.submit={submit()} on.input={@problem = ""}>
       <h2>{@title}</h2>
       <BallotsField cast={edit @cast}/>
-      <label>"Reason for the change" <input autocomplete="off" value={edit @reason}/></label>
+      <ReasonForChange reason={edit @reason}/>
       <p class="muted">"This applies to every contest in {place.name}. No votes will change."</p>
-      <Problem message={@problem}/>
-      <footer>
-        <InitialsField/>
-        <button type="button" on.click={on.close()}>"Cancel"</button>
-        <button class="primary">"Save"</button>
-      </footer>
+      <DialogFooter problem={@problem} on.cancel={on.close()}/>
     </form>
   </dialog.AlertDialog>
 }
