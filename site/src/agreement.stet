@@ -15,7 +15,7 @@ pub fn ready(race: Contest) -> List<Text> {
   // Few precincts have had a withdrawal, and this saves searching the log for each of the rest.
   withdrawn = Set.of(race.log.filter(entry => entry.event.withdraws_sheet()).map(it => it.subject))
   race.precincts
-    .filter(p => p.status(race.seats) == :agrees and race.obstacle(p.figures, :tally) is none)
+    .filter(p => p.status(race.seats) == :agrees and race.obstacle_in(p.figures, :tally) is none)
     .filter(p => not (withdrawn.has(p.name) and race.awaits_new_ballots(p.name)))
     .map(p => p.name)
 }

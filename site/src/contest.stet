@@ -195,14 +195,21 @@ spec fn Contest.is_fair(self, figures: Figures, choice: Choice) -> Bool {
     and every count in picked { count <= known }
 }
 
-// Says what stops a precinct with these figures from being settled on a choice, if anything does.
-pub fn Contest.obstacle(self, figures: Figures, choice: Choice) -> Refusal? {
+// Says what stops an open precinct from being settled, if anything does. With no choice, it says
+// what would stop every choice.
+pub fn Contest.obstacle_to_settling(self, place: Precinct, choice: read Choice?) -> Refusal? {
+  if @obstacle_in(place.figures, choice) is some(obstacle) { return obstacle }
+  if @awaits_new_ballots(place.name) { :stale_ballots } else { none }
+}
+
+// The part of that which the figures decide, with no search of the log.
+pub fn Contest.obstacle_in(self, figures: Figures, choice: read Choice?) -> Refusal? {
   // Figures that the ballots allow are never turned away, once the tally is in.
-  claim (result is none) == @is_fair(figures, choice)
+  claim if choice is some(made) { (result is none) == @is_fair(figures, made) }
 
   if figures.tally is none { return :needs_tally }
   cast = figures.ballots_cast else return :needs_ballots
-  votes = figures.chosen(choice) else return :needs_figures
+  votes = figures.chosen(try choice) else return :needs_figures
   if votes.size != @candidates.size { return :wrong_rows }
   if not ballots.allow(votes, cast, @seats) { return :over_ballots }
   none
@@ -254,12 +261,10 @@ pub fn Contest.settle(edit self, name: Str, choice: Choice, stamp: Stamp) {
 
   place = @place_of(name)
   if @precincts[place].is_settled() { fail Refusal.already_settled }
-  figures = @precincts[place].figures
-  if @obstacle(figures, choice) is some(obstacle) { fail obstacle }
-  if @awaits_new_ballots(name) { fail Refusal.stale_ballots }
+  if @obstacle_to_settling(@precincts[place], choice) is some(obstacle) { fail obstacle }
   if stamp.reason.is_blank() { fail Refusal.needs_reason }
 
-  @log.push(Entry { stamp, subject: name, event: :settled(figures, choice) })
+  @log.push(Entry { stamp, subject: name, event: :settled(@precincts[place].figures, choice) })
   @precincts[place].choice = choice
 }
 

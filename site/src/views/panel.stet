@@ -4,7 +4,6 @@ import ../checks
 import ../contest { Contest }
 import ../precinct { Precinct, Source }
 import ../ranking { Item }
-import ../refusal { Refusal }
 import ../store
 import ../verdict
 import ./checklist { Checklist }
@@ -60,12 +59,8 @@ view Decision(race: Contest, place: Precinct, on.settled) {
   if place.choice is some(choice) {
     <Counted candidates={race.candidates} votes={place.counted() else []}/>
     <ReopenForm title={race.title} place={place} choice={choice}/>
-  } else if place.figures.tally is none {
-    <p class="muted">{Refusal.needs_tally.message()}</p>
-  } else if place.figures.ballots_cast is none {
-    <p class="muted">{Refusal.needs_ballots.message()}</p>
-  } else if race.awaits_new_ballots(place.name) {
-    <p class="muted">{Refusal.stale_ballots.message()}</p>
+  } else if race.obstacle_to_settling(place, none) is some(obstacle) {
+    <p class="muted">{obstacle.message()}</p>
   } else {
     <SettleForm key={place.name} race={race} place={place} on.settled={on.settled()}/>
   }

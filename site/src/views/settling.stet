@@ -54,7 +54,7 @@ pub view SettleForm(race: Contest, place: Precinct, on.settled) {
 
   live spot = spot_of(race.title, place.name)
   live choice = if @basis is some(picked) { choice_for(picked, @counts) } else { none }
-  live obstacle = if @choice is some(made) { race.obstacle(place.figures, made) } else { none }
+  live obstacle = if @choice is some(made) { race.obstacle_in(place.figures, made) } else { none }
   live figures = place.figures
   live findings = checks.quote(race, place.figures)
 
