@@ -5,7 +5,10 @@ import unicode
 import ./agreement
 import ./ballots { Count }
 import ./contest { Contest }
-import ./log { Entry, Stamp }
+import ./entering {
+  changes_only_new_votes, differs_only_in_ballots, is_entered, logs_recounts, spares_settled,
+}
+import ./log { Stamp }
 import ./precinct { Choice, Figures, Precinct }
 import ./refusal { Refusal }
 import ./setup
@@ -255,7 +258,9 @@ pub fn Election.enter(edit self, submissions: [Submission], stamp: Stamp) {
   claim @contests.size == old @contests.size
 
   // A settled precinct keeps its choice, its votes and its subtotals.
-  claim every at, was in old @contests { keeps_settled(was, @contests[at]) }
+  claim every at, was in old @contests { spares_settled(was, @contests[at]) }
+
+  // Each contest gets its part and the ballots cast.
   claim if succeeds and submissions.all_distinct(given => given.name) {
     every given in submissions {
       every race in @contests { is_entered(given, race) }
@@ -270,13 +275,14 @@ pub fn Election.enter(edit self, submissions: [Submission], stamp: Stamp) {
   }
 
   // Whatever becomes of the ballots cast, votes change only where a submission has other ones.
-  claim every at, was in old @contests { keeps_repeated(submissions, was, @contests[at]) }
+  claim every at, was in old @contests { changes_only_new_votes(submissions, was, @contests[at]) }
+
+  // An amendment to the ballots cast is logged in each contest, with its reason.
   claim if submissions.all_distinct(given => given.name) {
     every at, was in old @contests { logs_recounts(stamp, was, @contests[at]) }
   }
 
-  changes = submissions.flat_map(given => given.changes(@contests))
-  amended = Set.of(changes.filter(it => it.is_amendment()).map(it => it.title))
+  stamps = entering.stamps_for(submissions, @contests, stamp)
   var contests = copy @contests, poll_book = copy @poll_book
   for done, given in submissions {
     // The poll book and the contests agree again after each submission.
@@ -284,129 +290,17 @@ pub fn Election.enter(edit self, submissions: [Submission], stamp: Stamp) {
       every p in race.precincts { poll_book.get(p.name) == some(p.figures.ballots_cast) }
     }
 
-    invariant if submissions.all_distinct(it => it.name) {
-      every earlier in submissions[..done] {
-        every race in contests { is_entered(earlier, race) }
-      }
-    }
-
     invariant every at, was in @contests {
-      contests[at].candidates == was.candidates
-        and every earlier in submissions[..done] { earlier.names_the_rows_of(was) }
-    }
-
-    invariant every at, was in @contests { keeps_repeated(submissions, was, contests[at]) }
-    invariant if submissions.all_distinct(it => it.name) {
-      every at, was in @contests {
-        logs_recounts(stamp, was, contests[at]) and every row, p in was.precincts {
-          contests[at].precincts[row] == p or submissions[..done].any(it => it.name == p.name)
-        }
-      }
+      entering.is_outcome_of(submissions[..done], stamp, was, contests[at])
     }
 
     known = copy (poll_book.get(given.name) else fail Refusal.unknown_precinct)
     given.check(contests)
-    spec before = contests
-    for at in 0..contests.size {
-      invariant every other, was in before {
-        if other < at {
-          has_taken(given, was, contests[other]) and logs_recounts(stamp, was, contests[other])
-        } else {
-          contests[other] == was
-        }
-      }
-
-      // A reason is for the amendments, so the contests that have none don't log it.
-      is_explained = amended.is_empty() or amended.has(contests[at].title)
-      enter_part(
-        edit contests[at],
-        given,
-        if is_explained { stamp } else { Stamp { ..stamp, reason: "" } },
-      )
-    }
-
+    entering.enter_in_each(edit contests, given, stamps)
     poll_book[given.name] = given.update.ballots_after(known)
   }
 
   self = Election { contests, poll_book }
-}
-
-// The contest has its part and the ballots cast, or after a withdrawal, has neither.
-spec fn is_entered(given: Submission, race: Contest) -> Bool {
-  every p in race.precincts {
-    p.name != given.name or match given.update {
-      :sheet(source, parts, ballots_cast) => if parts.get(race.title) is some(part) {
-        p.figures.votes(source) == part.sheet.votes
-      } and if ballots_cast is some(cast) { p.figures.ballots_cast == cast }
-      :ballots(cast) => p.figures.ballots_cast == cast
-      :withdrawal(source) => p.figures.votes(source) is none and p.figures.ballots_cast is none
-    }
-  }
-}
-
-spec fn keeps_settled(was: Contest, now: Contest) -> Bool {
-  now.precincts.size == was.precincts.size
-    and every at, p in was.precincts { p.choice is none or keeps_votes(p, now.precincts[at]) }
-}
-
-// Nothing differs, unless it's the ballots cast.
-spec fn keeps_votes(was: Precinct, now: Precinct) -> Bool {
-  now.name == was.name and now.choice == was.choice and now.figures.has_the_votes_of(was.figures)
-}
-
-spec fn keeps_repeated(submissions: [Submission], was: Contest, now: Contest) -> Bool {
-  now.title == was.title
-    and now.precincts.size == was.precincts.size
-    and every at, p in was.precincts {
-      now.precincts[at].name == p.name
-        and if submissions.all(given => given.has_no_new_votes(was.title, p)) {
-          keeps_votes(p, now.precincts[at])
-        }
-    }
-}
-
-// Ballots cast that were replaced or withdrawn have a new amendment in the log, with this reason.
-spec fn logs_recounts(stamp: Stamp, was: Contest, now: Contest) -> Bool {
-  now.precincts.size == was.precincts.size
-    and now.log.size >= was.log.size
-    and now.log[..was.log.size] == was.log
-    and every at, p in was.precincts {
-      (before, after) = (p.figures, now.precincts[at].figures)
-      if before.ballots_cast is not none and after.ballots_cast != before.ballots_cast {
-        not stamp.reason.is_blank() and now.log[was.log.size..].has(Entry {
-          stamp,
-          subject: p.name,
-          event: :amended(before, after),
-        })
-      }
-    }
-}
-
-// The submission is entered, and has touched no other precinct.
-spec fn has_taken(given: Submission, was: Contest, now: Contest) -> Bool {
-  now.title == was.title
-    and now.candidates == was.candidates
-    and is_entered(given, now)
-    and keeps_settled(was, now)
-    and every at, p in now.precincts {
-      former = was.precincts[at]
-      p.name == former.name
-        and if p.name == given.name {
-          p.figures.ballots_cast == given.update.ballots_after(former.figures.ballots_cast)
-            and if given.has_no_new_votes(was.title, former) { keeps_votes(former, p) }
-        } else {
-          p == former
-        }
-    }
-}
-
-fn enter_part(edit race: Contest, given: Submission, stamp: Stamp) {
-  claim if succeeds {
-    has_taken(given, old race, race) and logs_recounts(stamp, old race, race)
-  }
-
-  change = given.change_in(race) else return
-  race.enter(given.name, change.update, stamp)
 }
 
 // Records a recount of the poll book in all of the precinct's contests, settled or not.
@@ -416,7 +310,8 @@ pub fn Election.amend_ballots(edit self, name: Str, cast: Count, stamp: Stamp) {
   claim every at, was in old @contests {
     every row, p in was.precincts {
       now = @contests[at].precincts[row]
-      keeps_votes(p, now) and if succeeds and p.name == name { now.figures.ballots_cast == cast }
+      differs_only_in_ballots(p, now)
+        and if succeeds and p.name == name { now.figures.ballots_cast == cast }
     }
   }
 
