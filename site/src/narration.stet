@@ -5,8 +5,8 @@ import ./diagnosis
 import ./log { Entry, Event }
 import ./precinct { Batch, Figures, Source }
 
-// The log without the first entry of each call and tally, unless that changes a count that was
-// already in. Figures that take the place of withdrawn ones are half of that correction, and stay.
+// The default log. It leaves out figures that were only entered, unless they change a count that
+// was already in, or they're a sheet or the ballots cast coming back after a withdrawal.
 pub fn corrections(entries: [Entry]) -> List<Entry> {
   claim result.filter(entry => entry.event is not :entered(_, _))
     == entries.filter(entry => entry.event is not :entered(_, _))
@@ -18,34 +18,47 @@ pub fn corrections(entries: [Entry]) -> List<Entry> {
     printed == moves or (moves.size > 0 and printed == moves[1..])
   }
 
-  var kept = List<Entry>(), seen = Set<(Text, Source)>(), counted = Set<Text>()
-  var lost_ballots = Set<Text>()
+  var kept = List<Entry>(), pasts = Map<Text, Past>()
   for at, entry in entries {
     invariant every name: Text {
       moves = entries[..at].filter(other => is_sheet_that_moves(other, name))
       printed = kept.filter(other => is_sheet_that_moves(other, name))
-      counted.has(name) == (moves.size > 0)
+      (pasts.get(name)?.was_counted else false) == (moves.size > 0)
         and (printed == moves or (moves.size > 0 and printed == moves[1..]))
     }
 
     if entry.event is :entered(before, after) | :amended(before, after) {
-      is_repeat =
-        source_changed(before, after) is some(source) and not seen.add((entry.subject, source))
-      moves_count = before.provisional() != after.provisional() and not counted.add(entry.subject)
-      if before.ballots_cast is not none and after.ballots_cast is none {
-        _ = lost_ballots.add(entry.subject)
-      }
-
-      restores_ballots = after.ballots_cast is not none and lost_ballots.swap_remove(entry.subject)
-      if entry.event is :entered(_, _) and not (is_repeat or moves_count or restores_ballots) {
-        continue
-      }
+      edit past = pasts.get_or_insert(entry.subject, Past {})
+      is_correction = entry.event is :amended(_, _) or past.is_corrected_by(before, after)
+      past.add(before, after)
+      if not is_correction { continue }
     }
 
     kept.push(entry)
   }
 
   kept
+}
+
+// From a precinct's earlier entries: which sheets it has ever had, whether it has ever had votes in
+// the count, and whether its ballots cast were withdrawn and haven't come back.
+data Past { sheets: List<Source> = [], was_counted: Bool = false, lost_ballots: Bool = false }
+
+// Whether figures that replace none are a correction all the same.
+fn Past.is_corrected_by(self, before: Figures, after: Figures) -> Bool {
+  replaces_withdrawn = source_changed(before, after) is some(source) and @sheets.has(source)
+  moves_count = @was_counted and before.provisional() != after.provisional()
+  returns_ballots = @lost_ballots and after.ballots_cast is not none
+  replaces_withdrawn or moves_count or returns_ballots
+}
+
+fn Past.add(edit self, before: Figures, after: Figures) {
+  if source_changed(before, after) is some(source) and not @sheets.has(source) {
+    @sheets.push(source)
+  }
+
+  @was_counted = @was_counted or before.provisional() != after.provisional()
+  @lost_ballots = after.ballots_cast is none and (@lost_ballots or before.ballots_cast is not none)
 }
 
 spec fn is_sheet_that_moves(entry: Entry, name: Text) -> Bool {
@@ -141,26 +154,29 @@ fn subtotal_changes(names: [Text], event: Event) -> List<Phrase> {
   var lines = List<Phrase>()
   for was in gone {
     if added.find_where(batch => batch.name == was.name) is some(at) {
-      lines += subtotal_lines(names, [was.name, "” changed"], was.votes, added.remove(at).votes)
+      lines.push(["Subtotal “", was.name, "” changed"])
+      lines += subtotal_rows(names, was.votes, added.remove(at).votes)
     } else if added.find_where(batch => batch.votes == was.votes) is some(at) {
       now = added.remove(at)
-      lines += subtotal_lines(names, [was.name, "” renamed “", now.name, "”"], was.votes, now.votes)
+      lines.push(["Subtotal “", was.name, "” renamed “", now.name, "”"])
+      lines += subtotal_rows(names, was.votes, now.votes)
     } else {
-      lines += subtotal_lines(names, [was.name, "” withdrawn"], was.votes, none)
+      lines.push(["Subtotal “", was.name, "” withdrawn"])
+      lines += subtotal_rows(names, was.votes, none)
     }
   }
 
-  lines + added.flat_map(now => subtotal_lines(names, [now.name, "” added"], none, now.votes))
+  for now in added {
+    lines.push(["Subtotal “", now.name, "” added"])
+    lines += subtotal_rows(names, none, now.votes)
+  }
+
+  lines
 }
 
 // A subtotal is printed in full, since no earlier entry may have its figures.
-fn subtotal_lines(
-  names: [Text],
-  heading: Phrase,
-  before: read Votes?,
-  after: read Votes?,
-) -> List<Phrase> {
-  var lines: List<Phrase> = [["Subtotal “"] + heading]
+fn subtotal_rows(names: [Text], before: read Votes?, after: read Votes?) -> List<Phrase> {
+  var lines = List<Phrase>()
   for row, name in names {
     (was, now) = (before?.get(row), after?.get(row))
     lines += change(name, was, now)
