@@ -103,7 +103,7 @@ pub fn Contest.find(self, name: Str) -> read Precinct? {
   @precincts.first_where(p => p.name == name)
 }
 
-fn Contest.place_of(self, name: Str) -> Size {
+fn Contest.index_of(self, name: Str) -> Size {
   @precincts.find_where(p => p.name == name) else fail Refusal.unknown_precinct
 }
 
@@ -152,9 +152,9 @@ pub fn Contest.enter(edit self, name: Str, update: Update<Sheet>, stamp: Stamp) 
     }
   }
 
-  place = @place_of(name)
-  if @precincts[place].obstacle_to(update, @seats) is some(obstacle) { fail obstacle }
-  before = @precincts[place].figures
+  index = @index_of(name)
+  if @precincts[index].obstacle_to(update, @seats) is some(obstacle) { fail obstacle }
+  before = @precincts[index].figures
   after = before.after(update)
   if not after.has_rows(@candidates.size) { fail Refusal.wrong_rows }
   if after == before { return }
@@ -163,7 +163,7 @@ pub fn Contest.enter(edit self, name: Str, update: Update<Sheet>, stamp: Stamp) 
   if is_amendment and stamp.reason.is_blank() { fail Refusal.needs_reason }
   event: log.Event = if is_amendment { :amended(before, after) } else { :entered(before, after) }
   @log.push(Entry { stamp, subject: name, event })
-  @precincts[place].figures = after
+  @precincts[index].figures = after
 }
 
 spec fn keeps_counts(was: Figures, now: Figures) -> Bool {
@@ -259,13 +259,13 @@ pub fn Contest.settle(edit self, name: Str, choice: Choice, stamp: Stamp) {
     }
   }
 
-  place = @place_of(name)
-  if @precincts[place].is_settled() { fail Refusal.already_settled }
-  if @obstacle_to_settling(@precincts[place], choice) is some(obstacle) { fail obstacle }
+  index = @index_of(name)
+  if @precincts[index].is_settled() { fail Refusal.already_settled }
+  if @obstacle_to_settling(@precincts[index], choice) is some(obstacle) { fail obstacle }
   if stamp.reason.is_blank() { fail Refusal.needs_reason }
 
-  @log.push(Entry { stamp, subject: name, event: :settled(@precincts[place].figures, choice) })
-  @precincts[place].choice = choice
+  @log.push(Entry { stamp, subject: name, event: :settled(@precincts[index].figures, choice) })
+  @precincts[index].choice = choice
 }
 
 pub fn Contest.reopen(edit self, name: Str, stamp: Stamp) {
@@ -282,12 +282,12 @@ pub fn Contest.reopen(edit self, name: Str, stamp: Stamp) {
     }
   }
 
-  place = @place_of(name)
-  choice = @precincts[place].choice else fail Refusal.not_settled
+  index = @index_of(name)
+  choice = @precincts[index].choice else fail Refusal.not_settled
   if stamp.reason.is_blank() { fail Refusal.needs_reason }
 
-  @log.push(Entry { stamp, subject: name, event: :reopened(@precincts[place].figures, choice) })
-  @precincts[place].choice = none
+  @log.push(Entry { stamp, subject: name, event: :reopened(@precincts[index].figures, choice) })
+  @precincts[index].choice = none
 }
 
 pub fn Contest.add_precinct(edit self, name: Str, stamp: Stamp) {
@@ -321,11 +321,11 @@ pub fn Contest.remove_precinct(edit self, name: Str, stamp: Stamp) {
     if was.counted() is not none { @precincts.has(was) }
   }
 
-  place = @place_of(name)
-  if @precincts[place].counted() is not none { fail Refusal.has_figures }
+  index = @index_of(name)
+  if @precincts[index].counted() is not none { fail Refusal.has_figures }
   if @precincts.size == 1 { fail Refusal.last_precinct }
   @log.push(Entry { stamp, subject: name, event: :removed })
-  _ = @precincts.remove(place)
+  _ = @precincts.remove(index)
 }
 
 // This is logged, since giving a row another name would give its votes to someone else.

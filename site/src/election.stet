@@ -95,7 +95,7 @@ pub fn Election.places(self, name: Str) -> List<Precinct> {
   @contests.filter_map(race => race.find(name))
 }
 
-fn Election.place_of(self, title: Str) -> Size {
+fn Election.index_of(self, title: Str) -> Size {
   @contests.find_where(race => race.title == title) else fail Refusal.unknown_contest
 }
 
@@ -208,9 +208,9 @@ pub fn Election.remove_contest(edit self, title: Str) {
     if succeeds and race.title == title { @contests == (old @contests).without(at) }
   }
 
-  place = @place_of(title)
-  if @obstacle_to_removing(@contests[place]) is some(obstacle) { fail obstacle }
-  _ = @contests.remove(place)
+  index = @index_of(title)
+  if @obstacle_to_removing(@contests[index]) is some(obstacle) { fail obstacle }
+  _ = @contests.remove(index)
   @poll_book = still_listed(@poll_book, @contests)
 }
 
@@ -218,21 +218,21 @@ pub fn Election.add_precinct(edit self, title: Str, typed: Str, stamp: Stamp) {
   claim if fails { identical(self, old self) }
   claim keeps_all_but(title, old @contests, @contests)
 
-  place = @place_of(title)
+  index = @index_of(title)
   name: Text = @spellings().get(unicode.name_key(typed)) else typed
-  var race = copy @contests[place]
+  var race = copy @contests[index]
   race.add_precinct(name, stamp)
   @share_ballots(edit race, name, stamp)
   _ = @poll_book.get_or_insert(name, none)
-  @contests[place] = race
+  @contests[index] = race
 }
 
 pub fn Election.remove_precinct(edit self, title: Str, name: Str, stamp: Stamp) {
   claim if fails { identical(self, old self) }
   claim keeps_all_but(title, old @contests, @contests)
 
-  place = @place_of(title)
-  @contests[place].remove_precinct(name, stamp)
+  index = @index_of(title)
+  @contests[index].remove_precinct(name, stamp)
   @poll_book = still_listed(@poll_book, @contests)
 }
 
@@ -332,27 +332,27 @@ pub fn Election.amend_ballots(edit self, name: Str, cast: Count, stamp: Stamp) {
 pub fn Election.settle(edit self, title: Str, name: Str, choice: Choice, stamp: Stamp) {
   claim keeps_all_but(title, old @contests, @contests)
 
-  place = @place_of(title)
-  @contests[place].settle(name, choice, stamp)
+  index = @index_of(title)
+  @contests[index].settle(name, choice, stamp)
 }
 
 pub fn Election.settle_agreeing(edit self, title: Str, confirmed: [Text], stamp: Stamp) {
   claim keeps_all_but(title, old @contests, @contests)
 
-  place = @place_of(title)
-  agreement.settle(edit @contests[place], confirmed, stamp)
+  index = @index_of(title)
+  agreement.settle(edit @contests[index], confirmed, stamp)
 }
 
 pub fn Election.reopen(edit self, title: Str, name: Str, stamp: Stamp) {
   claim keeps_all_but(title, old @contests, @contests)
 
-  place = @place_of(title)
-  @contests[place].reopen(name, stamp)
+  index = @index_of(title)
+  @contests[index].reopen(name, stamp)
 }
 
 pub fn Election.rename_candidate(edit self, title: Str, row: Size, name: Str, stamp: Stamp) {
   claim keeps_all_but(title, old @contests, @contests)
 
-  place = @place_of(title)
-  @contests[place].rename_candidate(row, name, stamp)
+  index = @index_of(title)
+  @contests[index].rename_candidate(row, name, stamp)
 }

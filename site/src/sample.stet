@@ -3,6 +3,7 @@ import time
 import ./agreement
 import ./ballots { Count, Votes }
 import ./contest { Contest }
+import ./election { Election }
 import ./log { Stamp }
 import ./precinct { Batch, Sheet }
 
@@ -32,8 +33,9 @@ fn batches_at(polls: Polls) -> List<Batch> {
   }
 }
 
-pub fn night() -> Contest {
-  play_out() catch _ { panic("the sample keeps the rules") }
+pub fn night() -> Election {
+  race = play_out() catch _ { panic("the sample keeps the rules") }
+  Election(race)
 }
 
 fn play_out() -> Contest {

@@ -56,14 +56,14 @@ fn write_line(edit out: csv.Writer, labels: [Text], by_candidate: [Text]) {
 pub fn read(night: Election, open: Str, source: Source, text: Str) -> List<Row> {
   lines = split_rows(text)
   columns = find_columns(lines.first() else return [], night, open)
-  places = night.spellings()
+  spellings = night.spellings()
 
   var rows = List<Row>(), seen = Set<Text>()
   for cells in lines[1..] {
     if cells.size == columns.count { check_other_columns(lines[0], columns, cells) }
-    if has_no_figures(cells, columns, places) { continue }
+    if has_no_figures(cells, columns, spellings) { continue }
     typed_name = cells.get(columns.name) else ""
-    name = places.get(key_of(typed_name))
+    name = spellings.get(key_of(typed_name))
       else fail Refusal.unreadable("There's no precinct called “{typed_name}”.")
     given = read_row(night, name, source, columns, cells)
     if not seen.add(name) { fail Refusal.unreadable("{name} is listed twice.") }
@@ -106,7 +106,7 @@ fn runs_on(line: Size) -> Refusal {
   )
 }
 
-// `votes` has the candidates' columns for each contest that has any, by its place in the election.
+// `votes` has the candidates' columns for each contest that has any, by its index in the election.
 type Columns { count: Size, name: Size, ballots_cast: Size?, votes: Map<Size, List<Size>> }
 
 type Meaning = precinct | ballots_cast | candidate(contest: Size, row: Size)
@@ -194,12 +194,12 @@ fn check_other_columns(header: [Text], columns: Columns, cells: [Text]) {
 }
 
 // A row of the wrong length could have figures in any cell, so it may hold only a precinct's name.
-fn has_no_figures(cells: [Text], columns: Columns, places: Map<Text, Text>) -> Bool {
+fn has_no_figures(cells: [Text], columns: Columns, spellings: Map<Text, Text>) -> Bool {
   for at, cell in cells {
     is_figure = if cells.size == columns.count {
       columns.holds_figures(at)
     } else {
-      at != columns.name or not places.has(key_of(cell))
+      at != columns.name or not spellings.has(key_of(cell))
     }
 
     if is_figure and not cell.is_blank() { return false }

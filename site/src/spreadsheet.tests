@@ -344,12 +344,12 @@ test "every count goes to its own contest, candidate and precinct, or the import
   order: [u8; 8],
   source: Source,
 ) {
-  places: List<(Text, [Share; 3])> = [("North", north), ("South", south)]
+  by_precinct: List<(Text, [Share; 3])> = [("North", north), ("South", south)]
   var lines: List<List<Text>> = [["Precinct"], ["North"], ["South"]]
   for contest, names in contest_headings {
     for row, heading in names {
       lines[0].push(heading)
-      for at, (_, cells) in places {
+      for at, (_, cells) in by_precinct {
         lines[at + 1].push(cells[contest].count(row).map(count => "{count}") else "")
       }
     }
@@ -357,8 +357,8 @@ test "every count goes to its own contest, candidate and precinct, or the import
 
   columns = List.filled_by(8, at => at).sorted_by(at => order[at])
   text = lines.map(line => columns.map(at => line[at]).join("\t")).join("\n")
-  is_sound =
-    south[1] == :blank and places.all(((_, cells)) => cells.all(it => it is not :only_first(_)))
+  is_sound = south[1] == :blank
+    and by_precinct.all(((_, cells)) => cells.all(it => it is not :only_first(_)))
 
   var night = three_contests()
   rows = read(night, "Council", source, text) catch _ {
@@ -369,7 +369,7 @@ test "every count goes to its own contest, candidate and precinct, or the import
   expect is_sound
   night.enter(rows.map(row => row.given), because(""))
   for contest, race in night.contests {
-    for (name, cells) in places {
+    for (name, cells) in by_precinct {
       for row in 0..race.candidates.size {
         expect race.find(name)?.figures.votes(source)?.get(row) == cells[contest].count(row)
       }

@@ -33,7 +33,7 @@ SavedV1 is Json
 
 // A save in the area :unsent survives a browser that's killed.
 live saved =
-  storage.slot("contest", Saved { night: sample_election(), is_sample: true }, area: :unsent)
+  storage.slot("contest", Saved { night: sample.night(), is_sample: true }, area: :unsent)
 
 pub live night = @saved.value.night
 pub live is_sample = @saved.value.is_sample
@@ -113,12 +113,10 @@ pub fn rename_candidate(title: Str, row: Size, name: Str, reason: Str) {
   @saved.change(it => it.night.rename_candidate(title, row, unicode.trim(name), stamp))
 }
 
-fn sample_election() -> Election { Election(sample.night()) }
-
 pub action open_sample() {
   skip if running
 
-  _ = await offer_to_open(sample_election(), as_sample: true)
+  _ = await offer_to_open(sample.night(), as_sample: true)
 }
 
 // Puts another election in place of this one, and returns whether it did. It asks first, unless
@@ -128,7 +126,7 @@ pub fn offer_to_open(other: Election, as_sample: Bool = false) -> Bool {
   question = "Replace the whole election?"
   titles = @night.contests.map(race => race.title).join("; ")
   detail = "The figures and the logs of {titles} will be erased from this browser. Save a backup first to keep them."
-  if asked_about != sample_election()
+  if asked_about != sample.night()
       and not await dialog.confirm(question, detail, accept: "Replace it", is_destructive: true) {
     return false
   }

@@ -11,9 +11,9 @@ import ../staleness { Seen }
 import ../store
 import ../submission { Part, Parts, Submission }
 import ./dialog_parts { DialogFooter, ReasonForChange }
-import ./inputs { BallotsField, Draft, VoteFields }
+import ./inputs { BallotsField, VoteDraft, VoteFields }
 
-data BatchDraft { name: Text, counts: Draft }
+data BatchDraft { name: Text, counts: VoteDraft }
 
 // One contest's fields. `candidates` and `seen` are its list and the precinct, as they were when
 // the form was opened.
@@ -21,7 +21,7 @@ data Section {
   title: Text,
   candidates: List<Text>,
   seen: Precinct,
-  counts: Draft,
+  counts: VoteDraft,
   batches: List<BatchDraft>,
 }
 
@@ -133,7 +133,7 @@ view ContestFields(edit section: Section, source: Source, cast: Count?, is_named
 }
 
 // Figures that can't be right may still be saved, since they're what was reported.
-view RunningTotal(counts: Draft, cast: Count?, seats: Size) {
+view RunningTotal(counts: VoteDraft, cast: Count?, seats: Size) {
   votes = counts.filter_map(count => count)
   excess = if cast is some(known) { ballots.excess(votes, known, seats) } else { 0 }
 

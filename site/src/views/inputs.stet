@@ -3,9 +3,11 @@ import ../ballots { Count, Votes }
 import ../store
 
 // Votes as they're being typed. A blank is never taken for a zero.
-pub type Draft = List<Count?>
+pub type VoteDraft = List<Count?>
 
-pub fn draft_of(votes: Votes?, rows: Size) -> Draft { List.filled_by(rows, row => votes?.get(row)) }
+pub fn draft_of(votes: Votes?, rows: Size) -> VoteDraft {
+  List.filled_by(rows, row => votes?.get(row))
+}
 
 // Returns none until every row is filled in.
 pub fn complete(draft: [Count?]) -> Votes? {
@@ -17,7 +19,7 @@ pub fn complete(draft: [Count?]) -> Votes? {
 
 pub const fill_every_row = "Enter a figure for every candidate, with 0 for no votes."
 
-pub view VoteFields(legend: Str, candidates: List<Text>, edit counts: Draft) {
+pub view VoteFields(legend: Str, candidates: List<Text>, edit counts: VoteDraft) {
   <fieldset class="votes">
     <legend>{legend}</legend>
     for row, name in candidates key row {

@@ -6,7 +6,7 @@ import ../precinct { Choice, Figures, Precinct }
 import ../refusal { Refusal }
 import ../store
 import ../verdict
-import ./inputs { InitialsField, Problem, VoteFields }
+import ./inputs { InitialsField, Problem, VoteDraft, VoteFields }
 
 table Basis | label: Str {
   phoned    | "Phoned figures"
@@ -15,10 +15,10 @@ table Basis | label: Str {
 }
 
 // `findings` is what the checks said when the text was last changed.
-data Draft { text: Text, findings: Text }
+data ReasonDraft { text: Text, findings: Text }
 
 // `figures` is what the precinct had when the counts were typed.
-data Correction { counts: inputs.Draft, figures: Figures }
+data Correction { counts: VoteDraft, figures: Figures }
 
 // A precinct in one contest of one election.
 data Spot { edition: Int, title: Text, name: Text }
@@ -26,7 +26,7 @@ data Spot { edition: Int, title: Text, name: Text }
 fn spot_of(title: Str, name: Str) -> Spot { Spot { edition: store.edition, title, name } }
 
 // What's half written is kept while staff turn to another precinct, as when the phone rings.
-var reasons = Map<Spot, Draft>()
+var reasons = Map<Spot, ReasonDraft>()
 var corrections = Map<Spot, Correction>()
 var reasons_to_reopen = Map<Spot, Text>()
 
@@ -37,9 +37,11 @@ fn reason_for(spot: Spot, findings: Str) -> Text {
   draft.text.replace(draft.findings, "").trim()
 }
 
-fn set_reason(spot: Spot, text: Str, findings: Str) { @reasons[spot] = Draft { text, findings } }
+fn set_reason(spot: Spot, text: Str, findings: Str) {
+  @reasons[spot] = ReasonDraft { text, findings }
+}
 
-fn counts_for(spot: Spot, figures: Figures, rows: Size) -> inputs.Draft {
+fn counts_for(spot: Spot, figures: Figures, rows: Size) -> VoteDraft {
   if @corrections.get(spot) is some(kept) and kept.figures == figures { return kept.counts }
 
   inputs.draft_of(figures.tally, rows)
@@ -155,7 +157,7 @@ view ReasonField(spot: Spot, findings: Str, on.quote) {
   }
 }
 
-fn choice_for(basis: Basis, counts: inputs.Draft) -> Choice? {
+fn choice_for(basis: Basis, counts: VoteDraft) -> Choice? {
   match basis {
     :phoned => Choice.phoned
     :tally => Choice.tally
