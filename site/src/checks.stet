@@ -6,6 +6,8 @@ import ./diagnosis { Diagnosis, Finding, Mistake, Shift }
 import ./doubling { Doubling }
 import ./precinct { Figures, Precinct, Source }
 
+const other_differences = "Other differences"
+
 pub table Outcome | label: Str {
   fits            | "Fits"
   possible        | "Possible"
@@ -16,8 +18,7 @@ pub table Outcome | label: Str {
   unknown         | "Not entered"
 }
 
-// `label` takes the title's place in a reason, which doesn't give the outcome.
-pub data Check { title: Text, outcome: Outcome, detail: Text = "", label: Text? = none }
+pub data Check { title: Text, outcome: Outcome, detail: Text = "" }
 
 // The tests for mistakes are left out unless there's a mismatch to explain.
 pub fn run(race: Contest, place: Precinct) -> List<Check> {
@@ -48,11 +49,20 @@ spec fn reports(checks: [Check], found: Diagnosis, figures: Figures) -> Bool {
     }
 }
 
-// What the checks found, as sentences that staff may put in a reason.
+// What the checks found, as sentences that staff may put in a reason. A reason gives no outcome, so
+// each finding goes by its own label, which shows any doubt.
 pub fn quote(race: Contest, figures: Figures) -> Text {
   if figures.phoned == figures.tally { return agreement.reason }
-  found = mismatch_checks(race, figures).filter(check => check.outcome != :no_sign)
-  found.map(check => "{check.label else check.title}: {check.detail}").join(" ")
+  (some(phoned), some(tally)) = (figures.phoned, figures.tally) else return ""
+  found = diagnosis.diagnose(figures, race.seats)
+  rows = Rows { names: race.candidates, phoned, tally }
+
+  var sentences = found.findings.map(finding => "{finding.label()}: {rows.describe(finding)}")
+  if not found.unexplained.is_empty() {
+    sentences.push("{other_differences}: {rows.describe_unexplained(found, figures, race.seats)}")
+  }
+
+  sentences.join(" ")
 }
 
 fn mismatch_checks(race: Contest, figures: Figures) -> List<Check> {
@@ -76,18 +86,13 @@ fn mismatch_checks(race: Contest, figures: Figures) -> List<Check> {
 
     for finding in findings {
       outcome: Outcome = if finding.is_exact() { :fits } else { :possible }
-      detail = rows.describe(finding)
-      checks.push(Check { title: mistake.label, outcome, detail, label: finding.label() })
+      checks.push(Check { title: mistake.label, outcome, detail: rows.describe(finding) })
     }
   }
 
   if not found.unexplained.is_empty() {
-    var detail = found.unexplained.map(row => rows.contrast(row)).join(" ")
-    if diagnosis.left_out_batch(figures, race.seats) is some(batch) {
-      detail.add(" The call may have left out the batch “{batch.name}”.")
-    }
-
-    checks.push(Check { title: "Other differences", outcome: :unexplained, detail })
+    detail = rows.describe_unexplained(found, figures, race.seats)
+    checks.push(Check { title: other_differences, outcome: :unexplained, detail })
   }
 
   checks
@@ -102,6 +107,12 @@ fn Rows.describe(self, finding: Finding) -> Text {
     :shifted(shift) => @describe_shift(shift)
     :doubled(batch) => describe_doubling(batch)
   }
+}
+
+fn Rows.describe_unexplained(self, found: Diagnosis, figures: Figures, seats: Size) -> Text {
+  contrasts = found.unexplained.map(row => @contrast(row)).join(" ")
+  batch = diagnosis.left_out_batch(figures, seats) else return contrasts
+  "{contrasts} The call may have left out the batch “{batch.name}”."
 }
 
 fn Rows.contrast(self, row: Size) -> Text {
@@ -129,7 +140,7 @@ fn describe_doubling(batch: Doubling) -> Text {
     :similar_shares => "{extra} split as the precinct does, but no batch subtotal confirms it."
   }
 
-  if batch.source == :tally { "{finding} Or the call left those votes out." } else { finding }
+  if batch.may_be_left_out() { "{finding} Or the call left those votes out." } else { finding }
 }
 
 fn ballots_check(place: Precinct, seats: Size) -> Check {

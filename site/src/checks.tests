@@ -139,7 +139,21 @@ test "the log names just the mistakes that the checklist found, and is no surer 
   expect Set.of(logged.flat_map(note => note.split_text(" · ").list().map(name => "{name}")))
     == Set.of(found.map(warranted_by))
 
-  for check in found.filter(it => it.outcome != :unexplained) {
-    expect quote(race, figures).contains("{warranted_by(check)}: {check.detail}")
-  }
+  sentences = found.map(check => {
+    name = if check.outcome == :unexplained { copy check.title } else { warranted_by(check) }
+    "{name}: {check.detail}"
+  })
+
+  expect quote(race, figures)
+    == if phoned == tally { agreement.reason } else { sentences.join(" ") }
+}
+
+test "a reason quotes several findings in the checklist's order" {
+  race = Contest("Mayor", ["Ann", "Bo", "Cy", "Di"], 1, ["Mill"])
+  expect quote(race, Figures { phoned: [200, 150, 14, 9], tally: [150, 200, 41, 7] })
+    == [
+      "Reversed digits: Cy has 14 by phone and 41 on the tally.",
+      "Swapped candidates: Ann and Bo have each other's figures.",
+      "Other differences: Di has 9 by phone and 7 on the tally.",
+    ].join(" ")
 }

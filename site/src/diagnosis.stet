@@ -160,10 +160,9 @@ pub fn Diagnosis.summary(self) -> Text {
   labels.join(" · ")
 }
 
-// What a finding is called away from the checklist, which has its own words for any doubt. Extra
-// votes in the tally may always be ones that the call left out.
+// What a finding is called away from the checklist, which has its own words for any doubt.
 pub fn Finding.label(self) -> Text {
-  is_in_doubt = self is :doubled(batch) and (not batch.is_exact() or batch.source == :tally)
+  is_in_doubt = self is :doubled(batch) and batch.is_in_doubt()
   if is_in_doubt { "Possibly a batch counted twice" } else { @mistake().label }
 }
 

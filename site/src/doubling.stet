@@ -25,6 +25,12 @@ pub fn Doubling.is_exact(self) -> Bool {
   @evidence is :listed_batch(_) | :whole_precinct
 }
 
+// Extra votes in the tally may always be ones that the call left out.
+pub fn Doubling.may_be_left_out(self) -> Bool { @source == :tally }
+
+// Whether the checklist has any doubt of it, which the list and the log then have to show too.
+pub fn Doubling.is_in_doubt(self) -> Bool { not @is_exact() or @may_be_left_out() }
+
 // The other source holds the batch once, and adding it again gives this source's every figure.
 pub spec fn Doubling.gives(self, figures: Figures) -> Bool {
   (twice, once) = if @source == :phoned {
