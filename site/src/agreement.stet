@@ -16,7 +16,7 @@ pub fn ready(race: Contest) -> List<Text> {
   withdrawn = Set.of(race.log.filter(entry => entry.event.withdraws_sheet()).map(it => it.subject))
   race.precincts
     .filter(p => p.status(race.seats) == :agrees and race.obstacle_in(p.figures, :tally) is none)
-    .filter(p => not (withdrawn.has(p.name) and race.awaits_new_ballots(p.name)))
+    .filter(p => not (withdrawn.has(p.name) and race.are_ballots_held(p.name)))
     .map(p => p.name)
 }
 

@@ -7,6 +7,8 @@ import ./log { Entry, Stamp }
 import ./precinct { Choice, Figures, Precinct, Sheet, Update }
 import ./refusal { Refusal }
 
+part held_ballots
+
 pub type Contest {
   pub readonly title: Text,
   pub readonly candidates: List<Text>,
@@ -148,7 +150,7 @@ pub fn Contest.enter(edit self, name: Str, update: Update<Sheet>, stamp: Stamp) 
   claim every at, was in old @precincts {
     now = @precincts[at].figures
     if now.ballots_cast is not none and now.ballots_cast != was.figures.ballots_cast {
-      not @awaits_new_ballots(was.name)
+      not @are_ballots_held(was.name)
     }
   }
 
@@ -199,7 +201,7 @@ spec fn Contest.is_fair(self, figures: Figures, choice: Choice) -> Bool {
 // what would stop every choice.
 pub fn Contest.obstacle_to_settling(self, place: Precinct, choice: read Choice?) -> Refusal? {
   if @obstacle_in(place.figures, choice) is some(obstacle) { return obstacle }
-  if @awaits_new_ballots(place.name) { :stale_ballots } else { none }
+  if @are_ballots_held(place.name) { :ballots_held } else { none }
 }
 
 // The part of that which the figures decide, with no search of the log.
@@ -215,30 +217,13 @@ pub fn Contest.obstacle_in(self, figures: Figures, choice: read Choice?) -> Refu
   none
 }
 
-// Whether a sheet has been withdrawn since the precinct's ballots cast were last entered. Only if
-// that was under earlier rules can the number still be there.
-pub fn Contest.awaits_new_ballots(self, name: Str) -> Bool {
-  latest = @log.find_last_where(
-    entry => entry.subject == name
-      and (entry.event.withdraws_sheet() or entry.event.enters_ballots())
-  )
-  latest is some(at) and @log[at].event.withdraws_sheet()
-}
-
-// Carries such a withdrawal over from another contest, whose ballots cast the precinct has brought.
-pub fn Contest.hold(edit self, name: Str, stamp: Stamp) {
-  claim @awaits_new_ballots(name)
-
-  @log.push(Entry { stamp, subject: name, event: :held })
-}
-
 pub fn Contest.settle(edit self, name: Str, choice: Choice, stamp: Stamp) {
   claim if fails { identical(self, old self) }
   claim succeeds == any was in old @precincts {
     was.name == name
       and was.choice is none
       and (old self).is_fair(was.figures, choice)
-      and not (old self).awaits_new_ballots(name)
+      and not (old self).are_ballots_held(name)
       and not stamp.reason.is_blank()
   }
 

@@ -168,8 +168,8 @@ pub fn Election.share_ballots(self, edit race: Contest, name: Str, stamp: Stamp)
   proved require every p in race.precincts { p.name != name or p == Precinct { name } }
   claim if succeeds and @poll_book.get(name) is some(some(_)) {
     every other in @contests {
-      if other.find(name) is not none and other.awaits_new_ballots(name) {
-        race.awaits_new_ballots(name)
+      if other.find(name) is not none and other.are_ballots_held(name) {
+        race.are_ballots_held(name)
       }
     }
   }
@@ -187,8 +187,8 @@ pub fn Election.share_ballots(self, edit race: Contest, name: Str, stamp: Stamp)
 
   some(some(cast)) = @poll_book.get(name) else return
   race.enter(name, :ballots(cast), stamp)
-  if @contests.any(other => other.find(name) is not none and other.awaits_new_ballots(name)) {
-    race.hold(name, stamp)
+  if @contests.any(other => other.find(name) is not none and other.are_ballots_held(name)) {
+    race.hold_ballots(name, stamp)
   }
 }
 

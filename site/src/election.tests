@@ -77,5 +77,5 @@ test "ballots cast that an earlier withdrawal left are held in every contest tha
   add(edit night, "Bond", ["Ford"])
   night.add_precinct("Bond", "Mill", because(""))
   expect ballots_of(night, "Mill") == [570, 570, 570]
-  expect night.contests.all(race => race.awaits_new_ballots("Mill"))
+  expect night.contests.all(race => race.are_ballots_held("Mill"))
 }

@@ -16,7 +16,7 @@ pub type Event =
   | added
   | removed
   | renamed(from: Text, to: Text)
-  // The precinct joined with ballots cast that a withdrawal in another contest had left behind.
+  // Only an earlier save leads to this. See held_ballots.stet.
   | held
 
 // What an event says that it added to one candidate's county total.

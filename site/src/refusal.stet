@@ -16,7 +16,7 @@ pub type Refusal =
   // Settling and reopening.
   | needs_tally
   | needs_ballots
-  | stale_ballots
+  | ballots_held
   | needs_figures
   | over_ballots
   | not_settled
@@ -48,7 +48,7 @@ pub table Refusal.message(self) -> Text {
   :unreadable(why)    => why
   :needs_tally        => "A precinct can't be settled until its signed tally is entered."
   :needs_ballots      => "A precinct can't be settled until its ballots cast are entered."
-  :stale_ballots      => "These ballots cast were entered before a sheet was withdrawn, so they may be another precinct's. Amend them or, if they're right, withdraw the tally and enter both again."
+  :ballots_held       => "These ballots cast were entered before a sheet was withdrawn, so they may be another precinct's. Amend them or, if they're right, withdraw the tally and enter both again."
   :needs_figures      => "Choose the figures that should stand."
   :over_ballots       => "These figures show more votes than the ballots allow, so they can't be settled."
   :not_settled        => "That precinct is already open."
