@@ -81,9 +81,11 @@ pub spec fn changes_only_new_votes(submissions: [Submission], was: Contest, now:
 pub spec fn is_entered(given: Submission, race: Contest) -> Bool {
   every p in race.precincts {
     p.name != given.name or match given.update {
-      :sheet(source, parts, ballots_cast) => if parts.get(race.title) is some(part) {
-        p.figures.votes(source) == part.sheet.votes
-      } and if ballots_cast is some(cast) { p.figures.ballots_cast == cast }
+      :sheet(source, parts, ballots_cast) => {
+        votes = parts.get(race.title)?.sheet.votes
+        (votes is none or p.figures.votes(source) == votes)
+          and (ballots_cast is none or p.figures.ballots_cast == ballots_cast)
+      }
       :ballots(cast) => p.figures.ballots_cast == cast
       :withdrawal(source) => p.figures.votes(source) is none and p.figures.ballots_cast is none
     }
