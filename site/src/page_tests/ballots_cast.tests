@@ -29,7 +29,7 @@ test "a settled precinct takes the new number everywhere, and keeps it in a relo
   expect_still_settled("575", first_recount)
 }
 
-test "the number can fall, but not below the votes that were settled on" {
+test "the ballots cast can fall, but not below the votes that were settled on" {
   set_time_limit(120s)
   tab = open_recounted()
   amend(tab, "ballots cast", "Ballots cast", "565", "Ten were spoiled")
@@ -58,7 +58,7 @@ test "a blank number or reason is refused, and the same number isn't logged" {
   expect_still_settled("575", first_recount)
 }
 
-test "it's offered once the ballots cast are in, and shows no votes" {
+test "a recount is offered once the ballots cast are in, and shows no votes" {
   tab = open_three_contests()
   tab.click("Open South")
   expect not tab.is_visible("Amend the ballots cast")
@@ -84,7 +84,7 @@ test "reopening keeps the new number, and the other settlements still stop a wit
     == ["North is settled in Sheriff; Levy. Reopen it there before making this change."]
 }
 
-test "a tally's form amends them, and the open contests follow the new number" {
+test "a tally's form amends the ballots cast, and the open contests follow the new number" {
   set_time_limit(120s)
   tab = open_tallied()
   settle_in(tab, "North", ["Levy"])
@@ -99,7 +99,7 @@ test "a tally's form amends them, and the open contests follow the new number" {
   expect logs() == [both, both, "Signed. / {both}"]
 }
 
-test "an import amends them, and may repeat the settled votes but not change them" {
+test "an import amends the ballots cast, and may repeat the settled votes but not change them" {
   set_time_limit(120s)
   tab = open_tallied()
   settle_in(tab, "South", ["Sheriff", "Levy"])

@@ -17,7 +17,7 @@ fn open_saved() -> BrowserTab {
   tab
 }
 
-test "it opens with the same counts and the same log, from the browser or from a backup" {
+test "an earlier contest opens with the same counts and the same log, from the browser or from a backup" {
   tab = if each(false, true) { open_backup(saved) } else { open_saved() }
   expect problems(tab).is_empty() and totals_shown(tab) == ["220", "38", "10"]
   expect tab.is_visible("Bo leads Ann by 182")
@@ -40,7 +40,7 @@ test "it opens with the same counts and the same log, from the browser or from a
   ]
 }
 
-test "a second contest can be added to it, where the same ballots cast are held" {
+test "a second contest can be added to an earlier one, and holds the same ballots cast" {
   set_time_limit(120s)
   tab = if each(false, true) { open_backup(saved) } else { open_saved() }
   add_contest(tab, "Levy", "Yes\nNo")
@@ -81,7 +81,7 @@ test "ballots cast that outlasted a withdrawn sheet hold their precinct until th
   expect tab.is_visible("All precincts settled")
 }
 
-test "nor is such a precinct settled along with the others that agree" {
+test "a precinct whose ballots cast are held isn't settled along with the others that agree" {
   tab = open_saved()
   tab.click("Contest")
   for name in ["Ford", "Weir"] { add_precinct(tab, name) }
@@ -98,7 +98,7 @@ test "nor is such a precinct settled along with the others that agree" {
   expect tab.texts(css("tbody .badge")) == ["Unsettled: agrees", "Settled", "Settled", "Settled"]
 }
 
-test "a recount frees such a precinct, but saving the same number doesn't" {
+test "a recount frees held ballots cast, but saving the same number doesn't" {
   tab = open_saved()
   tab.click("Open Mill")
   for cast in ["570", "230"] {

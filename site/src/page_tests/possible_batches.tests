@@ -20,7 +20,7 @@ test "a batch that's only possible is called that in the list and the log" {
   expect tab.texts(css(".log .finding")) == [possibly]
 }
 
-test "so is one that fits, unless it's the call that has the extra votes" {
+test "a batch that fits is only called possible too, unless it's the call that has the extra votes" {
   (call, tally, said) =
     each(([300, 250], [330, 290], possibly), ([330, 290], [300, 250], "Batch counted twice"))
   tab = open_election(precincts: "North")

@@ -232,7 +232,7 @@ test "a recount that was left open doesn't undo another tab's" {
   expect_still_settled("580", "{first_recount} / Ballots cast: 575 → 580 / Five were found")
 }
 
-test "nor does it bring back ballots cast that another tab has withdrawn" {
+test "a recount that was left open doesn't bring back ballots cast that another tab has withdrawn" {
   slow = open_tallied()
   slow.click("Amend the ballots cast")
   withdraw(open_tab("/?precinct=North"), "phoned figures")
@@ -241,7 +241,7 @@ test "nor does it bring back ballots cast that another tab has withdrawn" {
   expect problems(slow) == [out_of_date] and ballots_in_row(1) == ["–", "–", "–"]
 }
 
-test "but another tab's settlement or new contest doesn't stop it" {
+test "another tab's settlement or new contest doesn't stop a recount" {
   set_time_limit(120s)
   slow = open_tallied()
   slow.click("Amend the ballots cast")
@@ -269,7 +269,7 @@ test "an import that was left open doesn't undo another tab's recount" {
   expect logs()[0] == "{first_recount} / Ballots cast: 45 → 54 / Reversed"
 }
 
-test "nor does it undo a withdrawal of the ballots cast, or their first entry" {
+test "an import that was left open doesn't undo a withdrawal, or a first entry of ballots cast" {
   slow = open_with_north_call()
   paste_rows(slow, "Precinct,Ballots cast,Ann,Bo\nNorth,570,310,250\nSouth,45,20,19")
   quick = open_tab("/?precinct=North")

@@ -52,7 +52,7 @@ test "a tally that adds up isn't blamed on the desk or in the log" {
   expect not tab.screen().lower_ascii().contains("batch counted twice")
 }
 
-test "nor is it suspected when the call left out two batches" {
+test "a tally that adds up isn't suspected when the call left out two batches" {
   tab = open_with_subtotals(batches: [
     in_person,
     Batch { name: "Mail", votes: [20, 25, 1] },
@@ -136,7 +136,7 @@ test "a subtotal that's added to a tally takes a reason, and is printed as a cor
   expect tab.texts(css(".log .reason")) == ["Second page of the sheet"]
 }
 
-test "so is one that's changed, renamed or removed, with its figures before and after" {
+test "a subtotal that's changed, renamed or removed takes a reason, and is printed before and after" {
   set_time_limit(120s)
   tab = open_with_subtotals(batches: [mail, in_person])
   for (field, typed) in [("Batch 1: Ann", "31"), ("Name of batch 2", "At the polls")] {
@@ -157,7 +157,7 @@ test "so is one that's changed, renamed or removed, with its figures before and 
   ]
 }
 
-test "one that gets both a new name and new figures is withdrawn and added" {
+test "a subtotal that gets both a new name and new figures is withdrawn and added" {
   tab = open_with_north_call()
   enter(tab, "North", "signed tally", [310, 250], batches: [Batch { name: "", votes: [30, 40] }])
   tab.click("Amend the signed tally")
