@@ -31,17 +31,7 @@ pub fn enter_in_each(edit contests: List<Contest>, given: Submission, stamps: [S
     }
   }
 
-  for done, stamp in stamps {
-    invariant every at, was in old contests {
-      if at < done {
-        enters_only(given, was, contests[at]) and logs_recounts(stamps[at], was, contests[at])
-      } else {
-        contests[at] == was
-      }
-    }
-
-    enter_in(edit contests[done], given, stamp)
-  }
+  for at, stamp in stamps { enter_in(edit contests[at], given, stamp) }
 }
 
 fn enter_in(edit race: Contest, given: Submission, stamp: Stamp) {
